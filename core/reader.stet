@@ -1,0 +1,75 @@
+// Reads a frame from the wire a bit at a time, from its start to the end of its checksum.
+//
+// After five equal bits, a sender adds one of the other level, which is called a stuff bit. So no
+// frame has six equal bits in this part, and six in a row can signal an error.
+import ./frame { Bit, Frame, checksum_bits, header_bits, id_bits, size_in_header }
+
+const longest_run = 5
+const polynomial: u16 = 0x4599  // This is CAN's CRC-15.
+
+// A new Reader has just read the zero that starts a frame.
+pub type Reader {
+  // The number of bits since the start, without the stuff bits.
+  pub readonly position: Size = 0,
+  // Where the checksum begins. It moves once the frame's size has been read.
+  content_end: Size = header_bits,
+  header: u32 = 0,
+  data: u64 = 0,
+  // The checksum's own bits are divided too, so a good frame leaves zero here.
+  remainder: u16 = 0,
+  last_bit: Bit = 0,
+  run_length: u8 = 1,
+}
+
+pub fn Reader.new() -> Reader { Reader {} }
+
+pub fn Reader.expects_stuff_bit(self) -> Bool { @run_length == longest_run }
+
+// Whether the next bit is one of the identifier's, or a stuff bit that follows one of those.
+pub fn Reader.is_in_arbitration(self) -> Bool {
+  @position < id_bits or (@position == id_bits and @expects_stuff_bit())
+}
+
+// Returns the next bit if it follows from those before it, as stuff bits and the checksum do. A
+// sender reads its own frame, so it gets these from its Reader, and never has to encode them.
+pub fn Reader.implied_bit(self) -> Bit? {
+  if @expects_stuff_bit() { return 1 - @last_bit }
+  if @position >= @content_end { highest_bit(@remainder) } else { none }
+}
+
+// Returns false, and reads nothing, if this is a sixth equal bit.
+pub fn Reader.push(edit self, bit: Bit) -> Bool {
+  is_stuff_bit = @expects_stuff_bit()
+  if is_stuff_bit and bit == @last_bit { return false }
+  @run_length = @run_length * u8(bit == @last_bit) + 1
+  @last_bit = bit
+  if is_stuff_bit { return true }
+
+  @remainder = divide_bit(@remainder, bit)
+  @position += 1
+  if @position <= header_bits {
+    @header = (@header << 1) | u32(bit)
+    if @position == header_bits { @content_end += 8 * size_in_header(@header) }
+  } else if @position <= @content_end {
+    @data = (@data << 1) | u64(bit)
+  }
+
+  true
+}
+
+pub fn Reader.is_done(self) -> Bool {
+  @position == @content_end + checksum_bits and not @expects_stuff_bit()
+}
+
+// Returns none if the checksum was wrong.
+pub fn Reader.frame(self) -> Frame? {
+  require @is_done()
+
+  if @remainder == 0 { Frame.from_content(@header, @data) } else { none }
+}
+
+fn highest_bit(remainder: u16) -> Bit { u8((remainder >> (checksum_bits - 1)) & 1) }
+
+fn divide_bit(remainder: u16, bit: Bit) -> u16 {
+  ((remainder <<% 1) & 0x7fff) ^ (polynomial * u16(highest_bit(remainder) ^ bit))
+}
