@@ -1,0 +1,60 @@
+// The fault counts that take a failing node off the wire, by CAN's rules. Each node has one count
+// for the errors that it meets as a sender, and one for those that it meets as a receiver.
+import ./counters { Counters }
+import ./nodes { Mask, Node, has }
+
+const penalty = 8
+
+pub type Standing =
+  // The node signals an error with zeros, which spoil the frame for everyone.
+  | active
+  // One of its counts is over 127. It signals with ones, and pauses after each frame that it sends.
+  | passive
+  // Its count as a sender is over 255, which is the fault limit. It drives no bits.
+  | silenced
+
+pub data Health { standing: Standing, send_faults: Int, receive_faults: Int }
+
+pub type Faults { sending: Counters, receiving: Counters }
+
+pub fn Faults.new() -> Faults { Faults { sending: Counters(), receiving: Counters() } }
+
+pub fn Faults.silenced(self) -> Mask { @sending.over_255() }
+
+// The nodes that aren't active, including those that are silenced.
+pub fn Faults.passive(self) -> Mask { @sending.over_127() | @receiving.over_127() }
+
+pub fn Faults.health(self, node: Node) -> Health {
+  claim (result.standing is :silenced) == (result.send_faults > 255)
+  claim (result.standing is :active) == (result.send_faults <= 127 and result.receive_faults <= 127)
+
+  var standing = Standing.active
+  if has(@passive(), node) { standing = :passive }
+  if has(@silenced(), node) { standing = :silenced }
+  Health { standing, send_faults: @sending.get(node), receive_faults: @receiving.get(node) }
+}
+
+// Counts an error that these nodes noticed. A receiver pays less, as it's seldom the cause.
+pub fn Faults.count_error(edit self, senders: Mask, receivers: Mask) {
+  @sending.add(senders, penalty)
+  @receiving.add(receivers & ~@receiving.over_127(), 1)
+}
+
+// Counts an error that these nodes probably caused.
+pub fn Faults.blame(edit self, senders: Mask, receivers: Mask) {
+  @sending.add(senders, penalty)
+  @receiving.add(receivers & ~@receiving.over_127(), penalty)
+}
+
+pub fn Faults.credit_senders(edit self, senders: Mask) { @sending.decrement(senders) }
+
+pub fn Faults.credit_receivers(edit self, receivers: Mask) {
+  forgiven = receivers & @receiving.over_127()
+  @receiving.decrement(receivers)
+  if forgiven != 0 { @receiving.set(forgiven, 127) }
+}
+
+pub fn Faults.clear(edit self, nodes: Mask) {
+  @sending.set(nodes, 0)
+  @receiving.set(nodes, 0)
+}

@@ -1,0 +1,51 @@
+import ./nodes { only }
+
+test "a sender turns passive at its 16th error, and is silenced at its 32nd" {
+  var faults = Faults()
+  for errors in 1..=100 {
+    faults.count_error(only(63), 0)
+    standing: Standing = if errors < 16 {
+      :active
+    } else if errors < 32 {
+      :passive
+    } else {
+      :silenced
+    }
+
+    expect faults.health(63)
+      == Health { standing, send_faults: 8 * min(errors, 32), receive_faults: 0 }
+  }
+
+  expect faults.passive() == only(63)
+}
+
+test "a receiver turns passive but is never silenced, and one good frame restores it" {
+  var faults = Faults()
+  for _ in 0..1000 { faults.count_error(0, only(0)) }
+  expect faults.health(0) == Health { standing: :passive, send_faults: 0, receive_faults: 128 }
+  faults.credit_receivers(only(0))
+  expect faults.health(0) == Health { standing: :active, send_faults: 0, receive_faults: 127 }
+}
+
+test "each success takes one fault away, down to zero" (
+  senders: Mask,
+  receivers: Mask,
+  node: Node,
+) {
+  var faults = Faults()
+  faults.blame(senders, receivers)
+  for left in [7, 6, 5, 4, 3, 2, 1, 0, 0] {
+    faults.credit_senders(u64.max_value())
+    faults.credit_receivers(u64.max_value())
+    expect faults.health(node).send_faults == if has(senders, node) { left } else { 0 }
+    expect faults.health(node).receive_faults == if has(receivers, node) { left } else { 0 }
+  }
+}
+
+test "clearing one node's counts leaves its neighbor's" {
+  var faults = Faults()
+  faults.blame(0b11, 0b11)
+  faults.clear(only(0))
+  expect faults.health(0) == Health { standing: :active, send_faults: 0, receive_faults: 0 }
+  expect faults.health(1) == Health { standing: :active, send_faults: 8, receive_faults: 8 }
+}
