@@ -11,3 +11,17 @@ pub type Mask = u64
 pub fn only(node: Node) -> Mask { u64(1) << node }
 
 pub fn has(nodes: Mask, node: Node) -> Bool { (nodes >> node) & 1 == 1 }
+
+pub fn first(nodes: Mask) -> Node {
+  require nodes != 0
+
+  nodes.trailing_zeros()
+}
+
+pub inline fn each_node(nodes: Mask, visit: fn(Node)) {
+  var rest = nodes
+  while rest != 0 {
+    visit(first(rest))
+    rest &= rest - 1
+  }
+}
