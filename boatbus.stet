@@ -1,11 +1,26 @@
 // A simulated two-wire bus, on which senders settle priority bit by bit.
+//
+// All times are counted in bits. At 250 kbit/s, a bit takes 4 microseconds.
 
 pub module
 
+import ./core/bus
 import ./core/frame
+import ./core/nodes
+import ./core/outboxes
 
+pub type Bus = bus.Bus
+pub type Wire = bus.Wire
+pub type Event = bus.Event
+pub type EventKind = bus.EventKind
+pub type IdTaken = outboxes.IdTaken
+
+pub type Frame = frame.Frame
 pub type Bit = frame.Bit
 pub type Id = frame.Id
 pub type DataSize = frame.DataSize
-pub type Frame = frame.Frame
 pub type TooLong = frame.TooLong
+
+pub type Node = nodes.Node
+pub type NodeCount = nodes.NodeCount
+pub type NodeSet = nodes.NodeSet

@@ -10,6 +10,11 @@ pub type Mask = u64
 
 pub fn only(node: Node) -> Mask { u64(1) << node }
 
+// Returns nodes 0 to count - 1.
+pub fn first_nodes(count: NodeCount) -> Mask {
+  if count == max_nodes { u64.max_value() } else { only(count) - 1 }
+}
+
 pub fn has(nodes: Mask, node: Node) -> Bool { (nodes >> node) & 1 == 1 }
 
 pub fn first(nodes: Mask) -> Node {
@@ -24,4 +29,21 @@ pub inline fn each_node(nodes: Mask, visit: fn(Node)) {
     visit(first(rest))
     rest &= rest - 1
   }
+}
+
+// A set of nodes, as the package's users see it.
+pub data NodeSet { mask: Mask = 0 }
+
+pub fn NodeSet.of(nodes: [Node]) -> NodeSet {
+  var mask: Mask = 0
+  for node in nodes { mask |= only(node) }
+  NodeSet { mask }
+}
+
+pub fn NodeSet.has(self, node: Node) -> Bool { has(@mask, node) }
+
+pub fn NodeSet.list(self) -> List<Node> {
+  var nodes = List<Node>()
+  each_node(@mask, node => nodes.push(node))
+  nodes
 }

@@ -1,0 +1,87 @@
+// The bus: a wire, and the nodes on it.
+
+part protocol
+
+import ./frame { Bit, Frame, id_bits }
+import ./nodes { Mask, Node, NodeCount, NodeSet, first, first_nodes }
+import ./outboxes { IdTaken, Outboxes }
+import ./reader { Reader }
+
+// One bit on the wire, and the nodes that drove a zero. A node sends a one by driving nothing.
+pub data Wire { level: Bit, drivers: NodeSet }
+
+// Something that happened to all of `nodes`, during the bit at time `at`.
+pub data Event { at: Int, nodes: NodeSet, kind: EventKind }
+
+pub type EventKind =
+  | started
+  // They withdrew in favor of a lower identifier, and will try again.
+  | lost_arbitration
+  | received(Frame)
+  // The frame was acknowledged. The number is its wait, from being queued to its last bit.
+  | sent(Frame, Int)
+
+pub type Bus {
+  pub readonly node_count: NodeCount,
+  // The number of bits so far, which is the time of the next one.
+  pub readonly now: Int = 0,
+  outboxes: Outboxes,
+  // Every node is in one group.
+  groups: List<Group>,
+  // The groups as they were before the current bit. It's only kept to save allocating it.
+  earlier_groups: List<Group> = [],
+  // The nodes that started the latest frame, and haven't lost arbitration.
+  senders: Mask = 0,
+  events: List<Event> = [],
+}
+
+// Returns an idle bus, whose nodes are numbered from 0.
+pub fn Bus.new(node_count: NodeCount) -> Bus {
+  everyone = Group { nodes: first_nodes(node_count), phase: :idle }
+  Bus { node_count, outboxes: Outboxes(node_count), groups: [everyone] }
+}
+
+// Queues a frame. The node keeps trying until it has been sent and acknowledged.
+pub fn Bus.send(edit self, node: Node, frame: Frame) fails IdTaken {
+  require node < @node_count
+
+  @outboxes.push(node, frame, @now)
+}
+
+// Returns how many frames a node has yet to send, including one that it's sending.
+pub fn Bus.backlog(self, node: Node) -> Int {
+  require node < @node_count
+
+  @outboxes.backlog(node)
+}
+
+// Simulates one bit.
+pub fn Bus.step(edit self) -> ignorable Wire {
+  var drivers: Mask = 0
+  for group in @groups { drivers |= @drivers_in(group) }
+  level = u8(drivers == 0)
+
+  swap(edit @groups, edit @earlier_groups)
+  @groups.clear()
+  for index in 0..@earlier_groups.size {
+    Group { nodes, phase } = @earlier_groups[index]
+    @read_bit(nodes, phase, level)
+  }
+
+  @now += 1
+  Wire { level, drivers: NodeSet { mask: drivers } }
+}
+
+// Simulates a number of bits.
+pub fn Bus.run(edit self, bits: Size) {
+  for _ in 0..bits { @step() }
+}
+
+// Returns what has happened since the last call, oldest first. Events pile up until they're taken.
+pub fn Bus.take_events(edit self) -> List<Event> { replace(edit @events, []) }
+
+fn Bus.report(edit self, nodes: Mask, kind: EventKind) {
+  if nodes != 0 {
+    @events.push(Event { at: @now, nodes: NodeSet { mask: nodes }, kind })
+  }
+}
