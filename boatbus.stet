@@ -11,8 +11,10 @@ import ./core/outboxes
 
 pub type Bus = bus.Bus
 pub type Wire = bus.Wire
+pub type Noise = bus.Noise
 pub type Event = bus.Event
 pub type EventKind = bus.EventKind
+pub type BusError = bus.BusError
 pub type IdTaken = outboxes.IdTaken
 
 pub type Frame = frame.Frame

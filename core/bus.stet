@@ -1,6 +1,6 @@
 // The bus: a wire, and the nodes on it.
 
-part protocol
+part protocol, signals
 
 import ./frame { Bit, Frame, id_bits }
 import ./nodes { Mask, Node, NodeCount, NodeSet, first, first_nodes }
@@ -9,6 +9,10 @@ import ./reader { Reader }
 
 // One bit on the wire, and the nodes that drove a zero. A node sends a one by driving nothing.
 pub data Wire { level: Bit, drivers: NodeSet }
+
+// What disturbs one bit. A short or a break forces the wire's level for everyone. A node with a bad
+// contact misreads it, and sees the opposite of what the others do.
+pub data Noise { forced: Bit? = none, misread_by: NodeSet = NodeSet {} }
 
 // Something that happened to all of `nodes`, during the bit at time `at`.
 pub data Event { at: Int, nodes: NodeSet, kind: EventKind }
@@ -20,6 +24,19 @@ pub type EventKind =
   | received(Frame)
   // The frame was acknowledged. The number is its wait, from being queued to its last bit.
   | sent(Frame, Int)
+  // They noticed an error, and signal it from the next bit. A sender will try again.
+  | error(BusError)
+
+pub type BusError =
+  // The node sent one level and read the other.
+  | bit
+  // It read six equal bits inside a frame.
+  | stuffing
+  | checksum
+  // It read a zero where the protocol has a one.
+  | form
+  // Nobody acknowledged its frame.
+  | no_ack
 
 pub type Bus {
   pub readonly node_count: NodeCount,
@@ -56,23 +73,25 @@ pub fn Bus.backlog(self, node: Node) -> Int {
 }
 
 // Simulates one bit.
-pub fn Bus.step(edit self) -> ignorable Wire {
+pub fn Bus.step(edit self, noise: Noise = Noise {}) -> ignorable Wire {
   var drivers: Mask = 0
   for group in @groups { drivers |= @drivers_in(group) }
-  level = u8(drivers == 0)
+  level = noise.forced else u8(drivers == 0)
+  misread = noise.misread_by.mask
 
   swap(edit @groups, edit @earlier_groups)
   @groups.clear()
   for index in 0..@earlier_groups.size {
     Group { nodes, phase } = @earlier_groups[index]
-    @read_bit(nodes, phase, level)
+    if nodes & ~misread != 0 { @read_bit(nodes & ~misread, phase, level) }
+    if nodes & misread != 0 { @read_bit(nodes & misread, phase, 1 - level) }
   }
 
   @now += 1
   Wire { level, drivers: NodeSet { mask: drivers } }
 }
 
-// Simulates a number of bits.
+// Simulates a number of bits, without noise.
 pub fn Bus.run(edit self, bits: Size) {
   for _ in 0..bits { @step() }
 }

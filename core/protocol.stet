@@ -1,6 +1,7 @@
 // What nodes drive in each phase of the protocol, and what they do with the bit that they read.
 //
-// Nodes that are in the same phase make up a group, and are handled together as one word.
+// Nodes that are in the same phase make up a group, and are handled together as one word. Noise
+// can split a group, and its nodes come together again once they reach the same phase.
 
 part of bus
 
@@ -19,6 +20,7 @@ type Phase =
   | gap_after_ack(Frame?)
   | frame_end(Frame, u8)
   | intermission(u8)
+  | signal(Signal)
 
 // Returns the nodes of a group that drive a zero during the next bit.
 fn Bus.drivers_in(self, group: Group) -> Mask {
@@ -26,6 +28,7 @@ fn Bus.drivers_in(self, group: Group) -> Mask {
     :idle => group.nodes & @outboxes.pending
     :frame(reader) => @frame_drivers(group.nodes & @senders, reader)
     :ack(some(_)) => group.nodes & ~@senders
+    :signal(:flag(_, _)) => group.nodes
     else => 0
   }
 }
@@ -47,12 +50,14 @@ fn Bus.read_bit(edit self, nodes: Mask, phase: Phase, bit: Bit) {
   match phase {
     :idle => @read_idle(nodes, bit)
     :frame(reader) => @read_frame(nodes, reader, bit)
+    :gap_before_ack(_) | :gap_after_ack(_) if bit == 0 => @raise_error(nodes, :form)
     :gap_before_ack(frame) => @enter(nodes, :ack(frame))
-    :ack(frame) => @enter(nodes, :gap_after_ack(if bit == 0 { frame } else { none }))
-    :gap_after_ack(none) => @enter(nodes, :intermission(0))
+    :ack(frame) => @read_ack(nodes, frame, bit)
+    :gap_after_ack(none) => @raise_error(nodes, :checksum)
     :gap_after_ack(some(frame)) => @enter(nodes, :frame_end(frame, 0))
-    :frame_end(frame, passed) => @read_frame_end(nodes, frame, passed + 1)
-    :intermission(passed) => @read_intermission(nodes, passed + 1)
+    :frame_end(frame, passed) => @read_frame_end(nodes, frame, passed + 1, bit)
+    :intermission(passed) => @read_intermission(nodes, passed + 1, bit)
+    :signal(signal) => @read_signal(nodes, signal, bit)
   }
 }
 
@@ -67,8 +72,11 @@ fn Bus.enter(edit self, nodes: Mask, phase: Phase) {
 }
 
 fn Bus.read_idle(edit self, nodes: Mask, bit: Bit) {
-  @choose_senders(nodes, nodes & @outboxes.pending)
-  @enter(nodes, if bit == 0 { :frame(Reader()) } else { :idle })
+  starting = nodes & @outboxes.pending
+  @choose_senders(nodes, starting)
+  if bit == 0 { return @enter(nodes, :frame(Reader())) }
+  @raise_error(starting, :bit)
+  @enter(nodes & ~starting, :idle)
 }
 
 // Makes `starting` the senders of a new frame, and the rest of `nodes` its receivers.
@@ -80,16 +88,16 @@ fn Bus.choose_senders(edit self, nodes: Mask, starting: Mask) {
 
 fn Bus.read_frame(edit self, nodes: Mask, reader: Reader, bit: Bit) {
   senders = nodes & @senders
-  if bit == 0 and reader.is_in_arbitration() {
-    @withdraw(senders & ~@frame_drivers(senders, reader))
-  }
+  drivers = @frame_drivers(senders, reader)
+  contradicted = if bit == 0 { senders & ~drivers } else { drivers }
+  may_be_overridden = bit == 0 and reader.is_in_arbitration()
+  failed = if may_be_overridden { 0 } else { contradicted }
+  @raise_error(failed, :bit)
 
   var next = reader
-  if not next.push(bit) {
-    panic("a wire without noise never has six equal bits in a frame")
-  }
-
-  @enter(nodes, if next.is_done() { :gap_before_ack(next.frame()) } else { :frame(next) })
+  if not next.push(bit) { return @raise_error(nodes & ~failed, :stuffing) }
+  if may_be_overridden { @withdraw(contradicted) }
+  @enter(nodes & ~failed, if next.is_done() { :gap_before_ack(next.frame()) } else { :frame(next) })
 }
 
 // The losers of an arbitration read the rest of the frame as receivers.
@@ -98,11 +106,27 @@ fn Bus.withdraw(edit self, losers: Mask) {
   @report(losers, :lost_arbitration)
 }
 
-fn Bus.read_frame_end(edit self, nodes: Mask, frame: Frame, count: u8) {
-  if count == end_bits - 1 { @report(nodes & ~@senders, :received(frame)) }
-  if count < end_bits { return @enter(nodes, :frame_end(frame, count)) }
-  if nodes & @senders != 0 { @finish_sending(nodes & @senders) }
-  @enter(nodes, :intermission(0))
+fn Bus.read_ack(edit self, nodes: Mask, frame: Frame?, bit: Bit) {
+  if bit == 0 or frame is none { return @enter(nodes, :gap_after_ack(frame)) }
+  @raise_error(nodes & @senders, :no_ack)
+  @raise_error(nodes & ~@senders, :bit)
+}
+
+// Receivers accept a frame one bit before its sender does, so that it hears any of their errors.
+fn Bus.read_frame_end(edit self, nodes: Mask, frame: Frame, count: u8, bit: Bit) {
+  sender = nodes & @senders
+  receivers = nodes & ~@senders
+  if count < end_bits {
+    if bit == 0 { return @raise_error(nodes, :form) }
+    if count == end_bits - 1 { @report(receivers, :received(frame)) }
+    @enter(nodes, :frame_end(frame, count))
+  } else if bit == 0 {
+    @raise_error(sender, :form)
+    @raise_overload(receivers)
+  } else {
+    if sender != 0 { @finish_sending(sender) }
+    @enter(nodes, :intermission(0))
+  }
 }
 
 fn Bus.finish_sending(edit self, sender: Mask) {
@@ -110,6 +134,14 @@ fn Bus.finish_sending(edit self, sender: Mask) {
   @report(sender, :sent(queued.frame, @now + 1 - queued.queued_at))
 }
 
-fn Bus.read_intermission(edit self, nodes: Mask, count: u8) {
-  @enter(nodes, if count < intermission_bits { :intermission(count) } else { :idle })
+fn Bus.read_intermission(edit self, nodes: Mask, count: u8, bit: Bit) {
+  if count < intermission_bits {
+    if bit == 0 { @raise_overload(nodes) } else { @enter(nodes, :intermission(count)) }
+  } else if bit == 0 {
+    // Another node has started one bit early. Those with a frame take that start as their own.
+    @choose_senders(nodes, nodes & @outboxes.pending)
+    @enter(nodes, :frame(Reader()))
+  } else {
+    @enter(nodes, :idle)
+  }
 }
