@@ -5,6 +5,7 @@
 pub module
 
 import ./core/bus
+import ./core/faults
 import ./core/frame
 import ./core/nodes
 import ./core/outboxes
@@ -26,3 +27,5 @@ pub type TooLong = frame.TooLong
 pub type Node = nodes.Node
 pub type NodeCount = nodes.NodeCount
 pub type NodeSet = nodes.NodeSet
+pub type Health = faults.Health
+pub type Standing = faults.Standing

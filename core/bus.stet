@@ -2,6 +2,7 @@
 
 part protocol, signals
 
+import ./faults { Faults, Health }
 import ./frame { Bit, Frame, id_bits }
 import ./nodes { Mask, Node, NodeCount, NodeSet, first, first_nodes }
 import ./outboxes { IdTaken, Outboxes }
@@ -26,6 +27,8 @@ pub type EventKind =
   | sent(Frame, Int)
   // They noticed an error, and signal it from the next bit. A sender will try again.
   | error(BusError)
+  // They passed the fault limit, and have left the wire. They keep their queued frames.
+  | silenced
 
 pub type BusError =
   // The node sent one level and read the other.
@@ -43,7 +46,8 @@ pub type Bus {
   // The number of bits so far, which is the time of the next one.
   pub readonly now: Int = 0,
   outboxes: Outboxes,
-  // Every node is in one group.
+  faults: Faults = Faults(),
+  // Every node is in one group, unless it's silenced.
   groups: List<Group>,
   // The groups as they were before the current bit. It's only kept to save allocating it.
   earlier_groups: List<Group> = [],
@@ -72,10 +76,18 @@ pub fn Bus.backlog(self, node: Node) -> Int {
   @outboxes.backlog(node)
 }
 
+pub fn Bus.health(self, node: Node) -> Health {
+  require node < @node_count
+
+  @faults.health(node)
+}
+
 // Simulates one bit.
 pub fn Bus.step(edit self, noise: Noise = Noise {}) -> ignorable Wire {
   var drivers: Mask = 0
   for group in @groups { drivers |= @drivers_in(group) }
+  silenced = @faults.silenced()
+  drivers &= ~silenced
   level = noise.forced else u8(drivers == 0)
   misread = noise.misread_by.mask
 
@@ -87,6 +99,7 @@ pub fn Bus.step(edit self, noise: Noise = Noise {}) -> ignorable Wire {
     if nodes & misread != 0 { @read_bit(nodes & misread, phase, 1 - level) }
   }
 
+  @report(@faults.silenced() & ~silenced, :silenced)
   @now += 1
   Wire { level, drivers: NodeSet { mask: drivers } }
 }

@@ -7,6 +7,7 @@ part of bus
 
 const end_bits = 7
 const intermission_bits = 3
+const pause_bits = 8
 
 type Group { nodes: Mask, phase: Phase }
 
@@ -20,6 +21,8 @@ type Phase =
   | gap_after_ack(Frame?)
   | frame_end(Frame, u8)
   | intermission(u8)
+  // A passive node that has just sent lets the others go first.
+  | pause(u8)
   | signal(Signal)
 
 // Returns the nodes of a group that drive a zero during the next bit.
@@ -57,12 +60,15 @@ fn Bus.read_bit(edit self, nodes: Mask, phase: Phase, bit: Bit) {
     :gap_after_ack(some(frame)) => @enter(nodes, :frame_end(frame, 0))
     :frame_end(frame, passed) => @read_frame_end(nodes, frame, passed + 1, bit)
     :intermission(passed) => @read_intermission(nodes, passed + 1, bit)
+    :pause(passed) => @read_pause(nodes, passed + 1, bit)
     :signal(signal) => @read_signal(nodes, signal, bit)
   }
 }
 
-// Puts nodes in a phase for the next bit, together with any others that are in it.
-fn Bus.enter(edit self, nodes: Mask, phase: Phase) {
+// Puts nodes in a phase for the next bit, leaving out any that have just been silenced.
+fn Bus.enter(edit self, nodes: Mask, phase: Phase) { @join(nodes & ~@faults.silenced(), phase) }
+
+fn Bus.join(edit self, nodes: Mask, phase: Phase) {
   if nodes == 0 { return }
   if edit @groups.first_where(group => group.phase == phase) is some(same) {
     same.nodes |= nodes
@@ -95,7 +101,12 @@ fn Bus.read_frame(edit self, nodes: Mask, reader: Reader, bit: Bit) {
   @raise_error(failed, :bit)
 
   var next = reader
-  if not next.push(bit) { return @raise_error(nodes & ~failed, :stuffing) }
+  if not next.push(bit) {
+    // A sender that's overridden in arbitration isn't at fault, even if that was in a stuff bit.
+    @raise_error(senders & ~failed, :stuffing, :excused)
+    return @raise_error(nodes & ~senders, :stuffing)
+  }
+
   if may_be_overridden { @withdraw(contradicted) }
   @enter(nodes & ~failed, if next.is_done() { :gap_before_ack(next.frame()) } else { :frame(next) })
 }
@@ -107,9 +118,15 @@ fn Bus.withdraw(edit self, losers: Mask) {
 }
 
 fn Bus.read_ack(edit self, nodes: Mask, frame: Frame?, bit: Bit) {
-  if bit == 0 or frame is none { return @enter(nodes, :gap_after_ack(frame)) }
-  @raise_error(nodes & @senders, :no_ack)
-  @raise_error(nodes & ~@senders, :bit)
+  if frame is none {
+    @enter(nodes, :gap_after_ack(none))
+  } else if bit == 0 {
+    @faults.credit_receivers(nodes & ~@senders)
+    @enter(nodes, :gap_after_ack(frame))
+  } else {
+    @raise_error(nodes & @senders, :no_ack)
+    @raise_error(nodes & ~@senders, :bit)
+  }
 }
 
 // Receivers accept a frame one bit before its sender does, so that it hears any of their errors.
@@ -131,17 +148,29 @@ fn Bus.read_frame_end(edit self, nodes: Mask, frame: Frame, count: u8, bit: Bit)
 
 fn Bus.finish_sending(edit self, sender: Mask) {
   queued = @outboxes.finish(first(sender))
+  @faults.credit_senders(sender)
   @report(sender, :sent(queued.frame, @now + 1 - queued.queued_at))
 }
 
 fn Bus.read_intermission(edit self, nodes: Mask, count: u8, bit: Bit) {
+  pausing = nodes & @senders & @faults.passive()
   if count < intermission_bits {
     if bit == 0 { @raise_overload(nodes) } else { @enter(nodes, :intermission(count)) }
   } else if bit == 0 {
     // Another node has started one bit early. Those with a frame take that start as their own.
-    @choose_senders(nodes, nodes & @outboxes.pending)
+    @choose_senders(nodes, nodes & @outboxes.pending & ~pausing)
     @enter(nodes, :frame(Reader()))
   } else {
-    @enter(nodes, :idle)
+    @enter(pausing, :pause(0))
+    @enter(nodes & ~pausing, :idle)
   }
+}
+
+fn Bus.read_pause(edit self, nodes: Mask, count: u8, bit: Bit) {
+  if bit == 1 {
+    return @enter(nodes, if count < pause_bits { :pause(count) } else { :idle })
+  }
+
+  @choose_senders(nodes, 0)
+  @enter(nodes, :frame(Reader()))
 }

@@ -7,14 +7,49 @@ part of bus
 const flag_bits = 6
 const delimiter_bits = 8
 
+// The others' flags can't add this many zeros to a node's own, so it counts them as a fault.
+const too_many_zeros = 8
+
 // An overload is a zero between frames. It's signaled as an error is, but spoils no frame.
 type Cause = error | overload
 
-type Signal = flag(Cause, u8) | after_flag | delimiter(u8)
+type Signal =
+  | flag(Cause, u8)
+  | passive_flag(PassiveFlag)
+  // The first bit after a node's own error flag.
+  | after_error_flag
+  // Waiting for the others' flags to end. The u8 counts the zeros toward `too_many_zeros`.
+  | other_flags(u8)
+  | delimiter(u8)
 
-fn Bus.raise_error(edit self, nodes: Mask, error: BusError) {
+// A passive node drives nothing, and its flag lasts until it has read six equal bits.
+type PassiveFlag { last_bit: Bit = 1, run_length: u8 = 0, has_deferred_fault: Bool }
+
+// What an error does to the fault count of a node that notices it.
+type Charge = excused | ordinary | blamed
+
+fn Bus.raise_error(edit self, nodes: Mask, error: BusError, charge: Charge = :ordinary) {
+  if nodes == 0 { return }
   @report(nodes, :error(error))
-  @enter(nodes, :signal(:flag(:error, 0)))
+
+  // This is read first, since the error that makes a node passive still gets a flag of zeros.
+  passive = nodes & @faults.passive()
+
+  // A node shouldn't be silenced just for being alone. So once it's passive, a missing
+  // acknowledgment only counts if another node then flags the frame.
+  has_deferred_fault = error is :no_ack
+  @charge(if has_deferred_fault { nodes & ~passive } else { nodes }, charge)
+
+  @enter(nodes & ~passive, :signal(:flag(:error, 0)))
+  @enter(passive, :signal(:passive_flag(PassiveFlag { has_deferred_fault })))
+}
+
+fn Bus.charge(edit self, nodes: Mask, charge: Charge) {
+  match charge {
+    :excused => {}
+    :ordinary => @faults.count_error(nodes & @senders, nodes & ~@senders)
+    :blamed => @faults.blame(nodes & @senders, nodes & ~@senders)
+  }
 }
 
 fn Bus.raise_overload(edit self, nodes: Mask) { @enter(nodes, :signal(:flag(:overload, 0))) }
@@ -22,14 +57,41 @@ fn Bus.raise_overload(edit self, nodes: Mask) { @enter(nodes, :signal(:flag(:ove
 fn Bus.read_signal(edit self, nodes: Mask, signal: Signal, bit: Bit) {
   match signal {
     :flag(cause, passed) => @read_flag(nodes, cause, passed + 1, bit)
-    :after_flag => @enter(nodes, :signal(if bit == 0 { :after_flag } else { :delimiter(1) }))
+    :passive_flag(flag) => @read_passive_flag(nodes, flag, bit)
+    :after_error_flag => @read_after_error_flag(nodes, bit)
+    :other_flags(zeros) => @read_other_flags(nodes, zeros + 1, bit)
     :delimiter(passed) => @read_delimiter(nodes, passed + 1, bit)
   }
 }
 
 fn Bus.read_flag(edit self, nodes: Mask, cause: Cause, count: u8, bit: Bit) {
-  if bit == 1 { return @raise_error(nodes, :bit) }
-  @enter(nodes, :signal(if count < flag_bits { :flag(cause, count) } else { :after_flag }))
+  if bit == 1 { return @raise_error(nodes, :bit, :blamed) }
+  if count < flag_bits { return @enter(nodes, :signal(:flag(cause, count))) }
+  @enter(nodes, :signal(if cause is :error { :after_error_flag } else { :other_flags(0) }))
+}
+
+fn Bus.read_passive_flag(edit self, nodes: Mask, flag: PassiveFlag, bit: Bit) {
+  if flag.has_deferred_fault and bit == 0 { @charge(nodes, :ordinary) }
+  next = PassiveFlag {
+    last_bit: bit,
+    run_length: if bit == flag.last_bit { flag.run_length + 1 } else { 1 },
+    has_deferred_fault: flag.has_deferred_fault and bit == 1,
+  }
+
+  if next.run_length < flag_bits { return @enter(nodes, :signal(:passive_flag(next))) }
+  @enter(nodes, :signal(:after_error_flag))
+}
+
+// If the others' flags end later, this node was the first to complain, and is the likely cause.
+fn Bus.read_after_error_flag(edit self, nodes: Mask, bit: Bit) {
+  if bit == 0 { @charge(nodes & ~@senders, :blamed) }
+  @read_other_flags(nodes, 1, bit)
+}
+
+fn Bus.read_other_flags(edit self, nodes: Mask, count: u8, bit: Bit) {
+  if bit == 1 { return @enter(nodes, :signal(:delimiter(1))) }
+  if count == too_many_zeros { @charge(nodes, :blamed) }
+  @enter(nodes, :signal(:other_flags(count % too_many_zeros)))
 }
 
 fn Bus.read_delimiter(edit self, nodes: Mask, count: u8, bit: Bit) {

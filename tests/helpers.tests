@@ -1,4 +1,6 @@
-import boatbus { BusError, Event, Frame, Node, NodeSet, Noise }
+import boatbus { Bus, BusError, Event, Frame, Health, Node, NodeSet, Noise }
+
+pub const faultless = Health { standing: :active, send_faults: 0, receive_faults: 0 }
 
 pub fn misread_by(node: Node) -> Noise { Noise { misread_by: NodeSet.of([node]) } }
 
@@ -12,4 +14,17 @@ pub fn received_by(events: [Event], node: Node) -> List<Frame> {
   events.filter_map(event => {
     if event.nodes.has(node) and event.kind is :received(frame) { frame } else { none }
   })
+}
+
+// Returns a bus of three nodes, just after node 0 has failed to send frame 0x155 this many times.
+pub fn after_failures(failures: Size) -> Bus {
+  var bus = Bus(3)
+  bus.send(0, Frame(0x155, [1]))
+  for _ in 0..failures {
+    while not bus.take_events().any(event => event.kind is :started) { bus.step() }
+    bus.run(11)
+    bus.step(misread_by(0))  // This is the first bit after the identifier.
+  }
+
+  bus
 }

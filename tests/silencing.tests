@@ -1,0 +1,91 @@
+// Fault counts, and what they do to a node.
+import boatbus { Bus, Frame, Health, Noise }
+import ./helpers { after_failures, errors_of, faultless, misread_by, received_by }
+
+test "losing arbitration never counts as a fault, however often it happens" {
+  var bus = Bus(2)
+  bus.send(1, Frame(0x7ff, []))
+  for id in 0..300 { bus.send(0, Frame(2046 - id, [])) }
+  while bus.backlog(1) > 0 {
+    bus.step()
+    expect bus.health(0) == faultless and bus.health(1) == faultless
+  }
+
+  expect bus.take_events().count(event => event.kind is :lost_arbitration) == 300
+}
+
+test "an error costs its sender 8 and each receiver 1, and the retry gives 1 back" {
+  var bus = after_failures(1)
+  bus.run(12)
+  expect bus.health(0).send_faults == 8 and bus.health(1).receive_faults == 1
+  bus.run(200)
+  expect bus.health(0).send_faults == 7 and bus.health(1) == faultless
+}
+
+test "a receiver that complains alone is blamed" {
+  var bus = Bus(3)
+  bus.send(0, Frame(0, []))
+  bus.run(17)
+  bus.step(misread_by(2))  // This is a stuff bit.
+  bus.run(15)
+  expect bus.health(2).receive_faults == 9 and bus.health(1).receive_faults == 1
+}
+
+test "a sender isn't charged when a stuff bit in its identifier is overridden" {
+  var bus = Bus(2)
+  bus.send(0, Frame(0, []))
+  bus.run(5)
+  bus.step(Noise { forced: 0 })
+  expect errors_of(bus.take_events(), 0) == [:stuffing] and bus.health(0) == faultless
+}
+
+test "a passive sender lets a less urgent frame go first" {
+  var bus = after_failures(16)
+  expect bus.health(0).standing == :passive
+  bus.send(1, Frame(0x700, []))
+  bus.run(300)
+  expect received_by(bus.take_events(), 2).map(frame => frame.id) == [0x700, 0x155]
+  expect bus.health(0).standing == :active
+}
+
+test "a passive receiver can't spoil the others' frames" {
+  var bus = after_failures(20)
+  bus.run(300)
+  _ = bus.take_events()
+  bus.send(1, Frame(0, []))
+  bus.run(5)
+  bus.step(misread_by(0))
+  bus.run(100)
+
+  events = bus.take_events()
+  expect errors_of(events, 0) == [:stuffing] and errors_of(events, 1).is_empty()
+  expect received_by(events, 2) == [Frame(0, [])] and received_by(events, 0).is_empty()
+}
+
+test "a node past its fault limit drives no bits, and the others carry on" (noises: List<Noise>) {
+  var bus = after_failures(32)
+  expect bus.take_events().any(event => event.kind is :silenced and event.nodes.list() == [0])
+  bus.send(1, Frame(0x700, []))
+  for _ in 0..200 { expect not bus.step().drivers.has(0) }
+  expect received_by(bus.take_events(), 2) == [Frame(0x700, [])]
+
+  for noise in noises { expect not bus.step(noise).drivers.has(0) }
+  bus.run(5000)
+  expect bus.health(0) == Health { standing: :silenced, send_faults: 256, receive_faults: 0 }
+  expect bus.backlog(0) == 1
+}
+
+test "a node that's alone turns passive, but isn't silenced" {
+  var bus = Bus(1)
+  bus.send(0, Frame(1, []))
+  bus.run(10_000)
+  expect bus.health(0) == Health { standing: :passive, send_faults: 128, receive_faults: 0 }
+}
+
+test "a shorted wire silences the sender, and only makes a receiver passive" {
+  var bus = Bus(2)
+  bus.send(0, Frame(0x155, [0xff]))
+  bus.run(12)
+  for _ in 0..1000 { bus.step(Noise { forced: 0 }) }
+  expect bus.health(0).standing == :silenced and bus.health(1).standing == :passive
+}
