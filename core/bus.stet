@@ -1,10 +1,10 @@
 // The bus: a wire, and the nodes on it.
 
-part protocol, signals
+part protocol, signals, restarting
 
 import ./faults { Faults, Health }
 import ./frame { Bit, Frame, id_bits }
-import ./nodes { Mask, Node, NodeCount, NodeSet, first, first_nodes }
+import ./nodes { Mask, Node, NodeCount, NodeSet, first, first_nodes, only }
 import ./outboxes { IdTaken, Outboxes }
 import ./reader { Reader }
 
@@ -29,6 +29,8 @@ pub type EventKind =
   | error(BusError)
   // They passed the fault limit, and have left the wire. They keep their queued frames.
   | silenced
+  // They were restarted, and are back with no faults.
+  | rejoined
 
 pub type BusError =
   // The node sent one level and read the other.
@@ -47,7 +49,7 @@ pub type Bus {
   pub readonly now: Int = 0,
   outboxes: Outboxes,
   faults: Faults = Faults(),
-  // Every node is in one group, unless it's silenced.
+  // Every node is in one group, unless it's silenced and hasn't been restarted.
   groups: List<Group>,
   // The groups as they were before the current bit. It's only kept to save allocating it.
   earlier_groups: List<Group> = [],

@@ -24,6 +24,7 @@ type Phase =
   // A passive node that has just sent lets the others go first.
   | pause(u8)
   | signal(Signal)
+  | restarting(Restart)
 
 // Returns the nodes of a group that drive a zero during the next bit.
 fn Bus.drivers_in(self, group: Group) -> Mask {
@@ -62,6 +63,7 @@ fn Bus.read_bit(edit self, nodes: Mask, phase: Phase, bit: Bit) {
     :intermission(passed) => @read_intermission(nodes, passed + 1, bit)
     :pause(passed) => @read_pause(nodes, passed + 1, bit)
     :signal(signal) => @read_signal(nodes, signal, bit)
+    :restarting(restart) => @read_restarting(nodes, restart, bit)
   }
 }
 

@@ -89,3 +89,32 @@ test "a shorted wire silences the sender, and only makes a receiver passive" {
   for _ in 0..1000 { bus.step(Noise { forced: 0 }) }
   expect bus.health(0).standing == :silenced and bus.health(1).standing == :passive
 }
+
+test "a restarted node stays off the wire for 128 gaps, and then sends what it kept" {
+  var bus = after_failures(32)
+  bus.run(100)
+  expect not bus.restart(1)
+  expect bus.restart(0)
+  for _ in 0..128 * 11 {
+    expect bus.health(0).standing == :silenced
+    expect not bus.restart(0)
+    expect bus.step().level == 1
+  }
+
+  expect bus.health(0) == faultless
+  bus.run(100)
+  expect received_by(bus.take_events(), 1) == [Frame(0x155, [1])]
+}
+
+test "a node rejoins a busy bus without disturbing it" {
+  var bus = after_failures(32)
+  bus.run(100)
+  _ = bus.take_events()
+  for _ in 0..140 { bus.send(1, Frame(0x700, [])) }
+  bus.restart(0)
+  bus.run(10_000)
+
+  events = bus.take_events()
+  expect not events.any(event => event.kind is :error(_))
+  expect received_by(events, 2).find(Frame(0x155, [1])) == 128
+}
