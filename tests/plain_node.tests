@@ -1,0 +1,206 @@
+// A plain model of one node, written from CAN's rules. It keeps lists of bits and ordinary numbers,
+// and takes only types from the package.
+import boatbus { BusError, EventKind, Frame, Health }
+import ../core/plain_wire { checksum_of, encode, ends_with_run, number_of }
+
+pub type Mode =
+  | idle
+  | body
+  | tail
+  | active_flag
+  | passive_flag
+  | waiting
+  | delimiter
+  | intermission
+  | pause
+  | off
+  | restarting
+
+pub data PlainNode {
+  now: Int = 0,
+  queue: List<(Frame, Int)> = [],
+  // The place in the queue of the frame that it started, and that frame's bits.
+  sending: Int? = none,
+  script: List<u8> = [],
+  mode: Mode = :idle,
+  // The bits read since the mode began, and the latest frame's bits without its stuff bits.
+  seen: List<u8> = [],
+  unstuffed: List<u8> = [],
+  frame: Frame? = none,
+  is_overload: Bool = false,
+  owes_for_ack: Bool = false,
+  gaps: Int = 0,
+  send_faults: Int = 0,
+  receive_faults: Int = 0,
+  events: List<(Int, EventKind)> = [],
+}
+
+pub fn PlainNode.health(self) -> Health {
+  Health {
+    standing: if @send_faults > 255 {
+      :silenced
+    } else if @is_passive() {
+      :passive
+    } else {
+      :active
+    },
+    send_faults: @send_faults,
+    receive_faults: @receive_faults,
+  }
+}
+
+pub fn PlainNode.restart(edit self) -> Bool {
+  if @mode is not :off { return false }
+  @begin(:restarting)
+  @gaps = 0
+  true
+}
+
+pub fn PlainNode.output(self) -> u8 {
+  match @mode {
+    :idle if not @queue.is_empty() => 0
+    :body if @is_sender() => @script[@seen.size]
+    :tail if @seen.size == 1 and not @is_sender() and @frame is not none => 0
+    :active_flag => 0
+    else => 1
+  }
+}
+
+pub fn PlainNode.input(edit self, bit: u8) {
+  sent = @output()
+  @seen.push(bit)
+  count = @seen.size
+  match @mode {
+    :idle => if bit == 0 or sent == 0 {
+      @start_frame(true)
+      if bit == 1 { @error(:bit) }
+    }
+    :body => @body_bit(sent, bit)
+    :tail => @tail_bit(sent, bit)
+    :active_flag => if bit == 1 { @error(:bit, 8, 8) } else if count == 6 { @begin(:waiting) }
+    :passive_flag => {
+      if @owes_for_ack and @seen.find(0) == count - 1 { @count_fault(8, 0) }
+      if ends_with_run(@seen, 6) { @begin(:waiting) }
+    }
+    :waiting if bit == 1 => @begin(:delimiter)
+    :waiting if count == 1 and not @is_overload => @count_fault(0, 8)
+    :waiting => if count % 8 == 0 { @count_fault(8, 8) }
+    :delimiter if count < 7 => if bit == 0 { @error(:form) }
+    :delimiter => if bit == 0 { @overload() } else { @begin(:intermission) }
+    :intermission if count < 3 => if bit == 0 { @overload() }
+    :intermission => {
+      must_pause = @is_sender() and @is_passive()
+      if bit == 0 {
+        @start_frame(not must_pause)
+      } else {
+        @begin(if must_pause { :pause } else { :idle })
+      }
+    }
+    :pause => if bit == 0 { @start_frame(false) } else if count == 8 { @begin(:idle) }
+    :off => {}
+    :restarting => if bit == 1 and ends_with_run(@seen, 11) { @count_gap() }
+  }
+
+  if @send_faults > 255 and @mode is not :off and @mode is not :restarting {
+    @note(:silenced)
+    @begin(:off)
+  }
+
+  @now += 1
+}
+
+fn PlainNode.start_frame(edit self, may_send: Bool) {
+  @mode = :body
+  @seen = [0]
+  @unstuffed = [0]
+  @sending = if may_send { @queue.find_min_by(entry => entry.0.id) } else { none }
+  place = @sending else return
+  @script = encode(@queue[place].0.id, @queue[place].0.data())
+  @note(:started)
+}
+
+fn PlainNode.body_bit(edit self, sent: u8, bit: u8) {
+  is_stuff_bit = ends_with_run(@seen[..@seen.size - 1], 5)
+  if not is_stuff_bit { @unstuffed.push(bit) }
+  if @is_sender() and sent != bit {
+    if bit == 1 or @unstuffed.size > 12 { return @error(:bit) }
+    if is_stuff_bit { return @error(:stuffing, 0) }
+    @sending = none
+    @note(:lost_arbitration)
+  }
+
+  if ends_with_run(@seen, 6) { return @error(:stuffing) }
+  if @unstuffed.size < 19 or ends_with_run(@seen, 5) { return }
+  size = min(number_of(@unstuffed[15..19]), 8)
+  end = 19 + 8 * size
+  if @unstuffed.size < end + 15 { return }
+
+  data = List.filled_by(size, i => u8(number_of(@unstuffed[19 + 8 * i..27 + 8 * i])))
+  is_intact = checksum_of(@unstuffed[..end]) == @unstuffed[end..]
+  @frame = if is_intact { Frame(number_of(@unstuffed[1..12]), data) } else { none }
+  @begin(:tail)
+}
+
+// The tail is a gap, the acknowledgment, another gap and seven end bits.
+fn PlainNode.tail_bit(edit self, sent: u8, bit: u8) {
+  match @seen.size {
+    2 if @is_sender() => if bit == 1 { @error(:no_ack) }
+    2 if sent == 1 => {}
+    2 if bit == 1 => @error(:bit)
+    2 => @receive_faults = (@receive_faults - 1).clamp(0, 127)
+    10 if bit == 0 and not @is_sender() => @overload()
+    _ if bit == 0 => @error(:form)
+    3 if @frame is none => @error(:checksum)
+    9 => if not @is_sender() and @frame is some(frame) { @note(:received(frame)) }
+    10 => {
+      if @sending is some(place) {
+        (frame, queued_at) = @queue.remove(place)
+        @note(:sent(frame, @now + 1 - queued_at))
+        @send_faults = max(@send_faults - 1, 0)
+      }
+
+      @begin(:intermission)
+    }
+    else => {}
+  }
+}
+
+fn PlainNode.error(edit self, error: BusError, as_sender: Int = 8, as_receiver: Int = 1) {
+  @note(:error(error))
+  @begin(if @is_passive() { :passive_flag } else { :active_flag })
+  @is_overload = false
+  @owes_for_ack = @is_passive() and error is :no_ack
+  if not @owes_for_ack { @count_fault(as_sender, as_receiver) }
+}
+
+fn PlainNode.overload(edit self) {
+  @begin(:active_flag)
+  @is_overload = true
+}
+
+fn PlainNode.count_fault(edit self, as_sender: Int, as_receiver: Int) {
+  if @is_sender() {
+    @send_faults += as_sender
+  } else if @receive_faults < 128 {
+    @receive_faults += as_receiver
+  }
+}
+
+fn PlainNode.count_gap(edit self) {
+  @seen.clear()
+  @gaps += 1
+  if @gaps < 128 { return }
+  @send_faults = 0
+  @receive_faults = 0
+  @note(:rejoined)
+  @begin(:idle)
+}
+
+fn PlainNode.begin(edit self, mode: Mode) {
+  @mode = mode
+  @seen.clear()
+}
+
+fn PlainNode.note(edit self, kind: EventKind) { @events.push((@now, kind)) }
+fn PlainNode.is_sender(self) -> Bool { @sending is not none }
+fn PlainNode.is_passive(self) -> Bool { @send_faults >= 128 or @receive_faults >= 128 }
