@@ -9,6 +9,7 @@ import ./core/faults
 import ./core/frame
 import ./core/nodes
 import ./core/outboxes
+import ./core/schedule
 
 pub type Bus = bus.Bus
 pub type Wire = bus.Wire
@@ -29,3 +30,9 @@ pub type NodeCount = nodes.NodeCount
 pub type NodeSet = nodes.NodeSet
 pub type Health = faults.Health
 pub type Standing = faults.Standing
+
+pub type Schedule = schedule.Schedule
+pub type Message = schedule.Message
+pub type BitTime = schedule.BitTime
+pub type Period = schedule.Period
+pub type ScheduleError = schedule.ScheduleError

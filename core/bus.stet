@@ -3,7 +3,7 @@
 part protocol, signals, restarting
 
 import ./faults { Faults, Health }
-import ./frame { Bit, Frame, id_bits }
+import ./frame { Bit, Frame, end_bits, id_bits, intermission_bits }
 import ./nodes { Mask, Node, NodeCount, NodeSet, first, first_nodes, only }
 import ./outboxes { IdTaken, Outboxes }
 import ./reader { Reader }

@@ -9,6 +9,9 @@
 pub const id_bits = 11
 pub const header_bits = 18
 pub const checksum_bits = 15
+pub const ack_bits = 3
+pub const end_bits = 7
+pub const intermission_bits = 3
 pub const max_data_size = 8
 
 // A zero on the wire overrides a one.

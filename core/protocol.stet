@@ -5,8 +5,6 @@
 
 part of bus
 
-const end_bits = 7
-const intermission_bits = 3
 const pause_bits = 8
 
 type Group { nodes: Mask, phase: Phase }

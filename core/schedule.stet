@@ -1,0 +1,101 @@
+// The longest that each message can wait on an error-free bus.
+//
+// This is the analysis of Davis, Burns, Bril and Lukkien (2007). A frame waits for at most one less
+// urgent frame, which has already started. After that the bus is busy with the message's own frames
+// and more urgent ones, until none of those is left. Any of its frames in that stretch may be the
+// one that waits longest, so each is worked out. Times here are counted from the stretch's start.
+import ./frame { DataSize, Id, ack_bits, checksum_bits, end_bits, header_bits, intermission_bits }
+
+// This is a minute at 250 kbit/s.
+const default_horizon = 15_000_000
+
+// A time in bits. The limit, which is 50 days at 250 kbit/s, keeps the sums here within an Int.
+pub type BitTime = Int where 0 <= it <= 1 << 40
+pub type Period = Int where 1 <= it <= 1 << 40
+
+// A series of frames with one identifier and at most `size` bytes each. They fall due at least
+// `period` bits apart, and each is queued at most `jitter` bits after it's due.
+pub data Message { id: Id, size: DataSize, period: Period, jitter: BitTime = 0 }
+
+pub type ScheduleError =
+  | repeated_id(Id)
+  | unknown_id(Id)
+  // The message and those more urgent can keep the bus busy for longer than this horizon.
+  | overloaded(Id, BitTime)
+
+ScheduleError is Shown {
+  fn text(self) -> Text {
+    match self {
+      :repeated_id(id) => "two messages have identifier 0x{id.hex(3)}"
+      :unknown_id(id) => "no message has identifier 0x{id.hex(3)}"
+      :overloaded(id, horizon) =>
+        "messages up to 0x{id.hex(3)} can keep the bus busy past the horizon of {horizon} bits"
+    }
+  }
+}
+
+// All the messages that a bus carries, with the most urgent first.
+pub type Schedule { messages: List<Message> }
+
+pub fn Schedule.new(messages: [Message]) -> Schedule fails ScheduleError {
+  sorted = messages.sorted_by(message => message.id)
+  for at in 1..sorted.size {
+    if sorted[at - 1].id == sorted[at].id { fail :repeated_id(sorted[at].id) }
+  }
+
+  Schedule { messages: sorted }
+}
+
+// Returns the most bits that can pass from queuing one of a message's frames to the end of that
+// frame. An overloaded bus stays busy forever, so the search gives up at `horizon`.
+pub fn Schedule.wait_bound(self, id: Id, horizon: BitTime = default_horizon) -> Int
+    fails ScheduleError {
+  rank = @messages.find_where(message => message.id == id) else fail :unknown_id(id)
+  blocking = longest_blocking(@messages[rank + 1..])
+  longest_wait(@messages[rank], @messages[..rank], blocking, horizon)
+    else fail :overloaded(id, horizon)
+}
+
+// A less urgent frame is only in the way if it started at least one bit earlier.
+fn longest_blocking(less_urgent: [Message]) -> Int {
+  var blocking = 0
+  for message in less_urgent { blocking = max(blocking, message.slot() - 1) }
+  blocking
+}
+
+fn longest_wait(own: Message, urgent: [Message], blocking: Int, horizon: BitTime) -> Int? {
+  var longest = 0, start = 0, sent = 0
+  loop {
+    start = try latest_start(urgent, blocking + sent * own.slot(), start, horizon)
+    queued_at = own.earliest(sent)
+    if queued_at > start { return longest }
+    longest = max(longest, start + own.slot() - intermission_bits - queued_at)
+    sent += 1
+  }
+}
+
+// Returns the first time from `from` on by which the bus has carried `other_bits`, and also every
+// urgent frame that can have been queued.
+fn latest_start(urgent: [Message], other_bits: Int, from: Int, horizon: BitTime) -> Int? {
+  var start = from
+  while start <= horizon {
+    needed = other_bits + urgent.sum(message => message.queued_by(start) * message.slot())
+    if needed <= start { return start }
+    start = needed
+  }
+
+  none
+}
+
+// The most bits that one frame takes, with its intermission. At worst, there's a stuff bit after
+// the first five bits, and then after every four.
+fn Message.slot(self) -> Int {
+  stuffed_part = 1 + header_bits + 8 * @size + checksum_bits
+  stuffed_part + (stuffed_part - 1) / 4 + ack_bits + end_bits + intermission_bits
+}
+
+// The earliest that a frame can be queued, if `earlier` frames of the message came before it.
+fn Message.earliest(self, earlier: Int) -> Int { max(earlier * @period - @jitter, 0) }
+
+// The most frames that can be queued in time to compete at `time`.
+fn Message.queued_by(self, time: Int) -> Int { (time + @jitter) / @period + 1 }

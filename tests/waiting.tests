@@ -1,0 +1,134 @@
+// The bounds on waits, and how the bus keeps to them.
+import boatbus { Bus, Frame, Message, Schedule }
+import random { Rng }
+
+test "a message that's alone waits for one frame with all the stuff bits it could have" {
+  size = each(0..=8)
+  expect Schedule([Message { id: 1, size, period: 1000 }]).wait_bound(1) == 52 + 10 * size
+}
+
+test "a message waits for all that are more urgent, and for one that's less" {
+  schedule = Schedule([
+    Message { id: 3, size: 8, period: 1000 },
+    Message { id: 1, size: 0, period: 1000 },
+    Message { id: 2, size: 4, period: 1000 },
+  ])
+
+  expect schedule.wait_bound(1) == 134 + 52
+  expect schedule.wait_bound(2) == 134 + 55 + 92
+  expect schedule.wait_bound(3) == 55 + 95 + 132
+}
+
+// Davis and others refuted the older analysis with this example. That one would give 372.
+test "a message's second frame can wait longer than its first" {
+  schedule = Schedule([
+    Message { id: 1, size: 7, period: 312 },
+    Message { id: 2, size: 7, period: 437 },
+    Message { id: 3, size: 7, period: 437 },
+  ])
+
+  expect schedule.wait_bound(3) == 6 * 125 + 122 - 437
+}
+
+test "jitter lets a message's frames be queued together" {
+  schedule = Schedule([Message { id: 1, size: 0, period: 1000, jitter: 2000 }])
+  expect schedule.wait_bound(1) == 55 + 55 + 52
+}
+
+test "a message that overloads the bus has no bound, and a more urgent one keeps its own" {
+  schedule = Schedule([
+    Message { id: 1, size: 8, period: 270 },
+    Message { id: 2, size: 8, period: each(1, 269, 270) },
+  ])
+
+  expect schedule.wait_bound(1) == 134 + 132
+  expect schedule.wait_bound(2) fails :overloaded(2, 15_000_000)
+}
+
+test "the largest numbers don't overflow" {
+  messages = List.filled_by(2048, id => Message { id, size: 8, period: 1, jitter: 1 << 40 })
+  expect Schedule(messages).wait_bound(2047, 1 << 40) fails :overloaded(2047, _)
+}
+
+test "an identifier has to name exactly one message" {
+  message = Message { id: 1, size: 0, period: 1000 }
+  expect Schedule([message, Message { ..message, id: 2 }, message]) fails :repeated_id(1)
+  expect Schedule([]).wait_bound(1) fails :unknown_id(1)
+}
+
+data Release { at: Int, index: Int }
+
+// One message gets a head start of a bit, and the rest are then queued together. Each is as late
+// as its jitter allows at first, and usually on time afterward, which crowds its frames together.
+fn crowded_releases(messages: [Message], edit rng: Rng) -> List<Release> {
+  var releases = List<Release>()
+  blocker = rng.below(messages.size)
+  for index, message in messages {
+    first = Int(index != blocker)
+    var due = first - message.jitter
+    while due < 8000 {
+      delay = if rng.chance(0.2) { rng.below(message.jitter + 1) } else { 0 }
+      releases.push(Release { at: max(due + delay, first), index })
+      due += message.period + if rng.chance(0.1) { rng.below(100) } else { 0 }
+    }
+  }
+
+  releases.sorted_by(release => release.at)
+}
+
+// Returns the longest wait of each identifier, on a bus of three nodes.
+fn longest_waits(messages: [Message], releases: [Release]) -> Map<Int, Int> {
+  var bus = Bus(3)
+  for release in releases {
+    bus.run(release.at - bus.now)
+    message = messages[release.index]
+
+    // This byte needs the most stuff bits.
+    bus.send(release.index % 3, Frame(message.id, List.filled(message.size, u8(0x3c))))
+  }
+
+  while [0, 1, 2].any(node => bus.backlog(node) > 0) { bus.run(1000) }
+
+  var waits = Map<Int, Int>()
+  for event in bus.take_events() {
+    if event.kind is :sent(frame, wait) { waits[frame.id] = max(wait, waits.get(frame.id) else 0) }
+  }
+
+  waits
+}
+
+test "no message waits longer than its bound" (seed: Int) {
+  var rng = random.new(seed)
+  count = 1 + rng.below(8)
+  var messages = List.filled_by(count, index => Message {
+    id: 256 * index + rng.below(256),
+    size: rng.below(9),
+    period: 136 + rng.below(200 * count),
+    jitter: if rng.chance(0.3) { rng.below(1000) } else { 0 },
+  })
+
+  rng.shuffle(edit messages)
+  waits = longest_waits(messages, crowded_releases(messages, edit rng))
+  expect waits.size == count
+  for id, wait in waits {
+    bound = Schedule(messages).wait_bound(id) catch :overloaded(_, _) {
+      expect load(messages.filter(message => message.id <= id)) > 0.999
+      continue
+    }
+
+    expect wait <= bound
+  }
+}
+
+// The share of the bus's time that some messages can take.
+fn load(messages: [Message]) -> F64 {
+  messages.sum(message => F64(55 + 10 * message.size) / F64(message.period))
+}
+
+test "a real wait comes within a twentieth of its bound" {
+  messages = [0x078, 0x079, 0x07a].map(id => Message { id, size: 8, period: 1000 })
+  releases = [Release { at: 0, index: 2 }, Release { at: 1, index: 0 }, Release { at: 1, index: 1 }]
+  bound = Schedule(messages).wait_bound(0x079)
+  expect longest_waits(messages, releases).get(0x079) is some(wait)
+    and bound * 19 / 20 <= wait <= bound
+}
