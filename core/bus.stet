@@ -1,12 +1,12 @@
 // The bus: a wire, and the nodes on it.
 
-part protocol, signals, restarting
+part protocol, signals, restarting, shortcuts
 
 import ./faults { Faults, Health }
-import ./frame { Bit, Frame, end_bits, id_bits, intermission_bits }
+import ./frame { Bit, Frame, ack_bits, end_bits, id_bits, intermission_bits }
 import ./nodes { Mask, Node, NodeCount, NodeSet, first, first_nodes, only }
 import ./outboxes { IdTaken, Outboxes }
-import ./reader { Reader }
+import ./reader { Reader, stuffed_length }
 
 // One bit on the wire, and the nodes that drove a zero. A node sends a one by driving nothing.
 pub data Wire { level: Bit, drivers: NodeSet }
@@ -106,9 +106,12 @@ pub fn Bus.step(edit self, noise: Noise = Noise {}) -> ignorable Wire {
   Wire { level, drivers: NodeSet { mask: drivers } }
 }
 
-// Simulates a number of bits, without noise.
+// Simulates a number of bits, without noise. It does just what that many steps would, but faster.
 pub fn Bus.run(edit self, bits: Size) {
-  for _ in 0..bits { @step() }
+  end = @now + bits
+  while @now < end {
+    if not @skip_ahead(end) { @step() }
+  }
 }
 
 // Returns what has happened since the last call, oldest first. Events pile up until they're taken.

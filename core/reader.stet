@@ -2,6 +2,9 @@
 //
 // After five equal bits, a sender adds one of the other level, which is called a stuff bit. So no
 // frame has six equal bits in this part, and six in a row can signal an error.
+
+part frame_length
+
 import ./frame { Bit, Frame, checksum_bits, header_bits, id_bits, size_in_header }
 
 const longest_run = 5

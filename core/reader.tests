@@ -44,3 +44,12 @@ test "a frame with any one bit flipped isn't accepted" {
   wire[each(1..wire.size)] ^= 1
   expect decode(wire) is none
 }
+
+test "the tables give a frame's length" (id: Id, bytes: [u8; 8], size: DataSize) {
+  expect stuffed_length(Frame(id, bytes[..size])) == encode(id, bytes[..size]).size
+}
+
+// Some of these end with a stuff bit after the checksum.
+test "the tables give the length of every frame without data" {
+  for id in 0..2048 { expect stuffed_length(Frame(id, [])) == encode(id, []).size }
+}

@@ -1,0 +1,62 @@
+// Faster ways through the usual case, in which there's no noise and all the nodes are in step.
+// Nothing can go wrong then, so these leave out the tests for errors.
+
+part of bus
+
+// A frame of eight bytes, with its intermission and as many stuff bits as it could have.
+const longest_frame_bits = 135
+
+// Passes over idle time or one whole frame, without going past `end`. Returns false if it can't.
+fn Bus.skip_ahead(edit self, end: Int) -> Bool {
+  [Group { nodes, phase: :idle }] = @groups else return false
+  if nodes & @outboxes.pending == 0 {
+    @now = end
+    return true
+  }
+
+  // A node that's alone gets no acknowledgment.
+  if nodes.count_ones() < 2 or end - @now < longest_frame_bits { return false }
+  @carry_frame(nodes)
+  true
+}
+
+// It sets the clock to each bit at which something is reported.
+fn Bus.carry_frame(edit self, nodes: Mask) {
+  start = @now
+  @choose_senders(nodes, nodes & @outboxes.pending)
+  winner = @arbitrate(nodes & @senders)
+  frame = @outboxes.loaded(first(winner))
+  last_bit = start + stuffed_length(frame) + ack_bits + end_bits - 1
+
+  @now = last_bit - 1
+  @faults.credit_receivers(nodes & ~winner)
+  @report(nodes & ~winner, :received(frame))
+
+  @now = last_bit
+  @finish_sending(winner)
+
+  @groups.clear()
+  @read_intermission(nodes, intermission_bits, 1)
+  @now = last_bit + intermission_bits + 1
+}
+
+// Runs through the identifiers that follow a start bit, and returns the contender that's left.
+fn Bus.arbitrate(edit self, contenders: Mask) -> Mask {
+  var left = contenders, reader = Reader()
+  for position in 0..id_bits {
+    if reader.implied_bit() is some(stuff_bit) {
+      _ = reader.push(stuff_bit)
+      @now += 1
+    }
+
+    zeros = @outboxes.identifiers.zeros(left, position)
+    _ = reader.push(u8(zeros == 0))
+    @now += 1
+    if zeros != 0 {
+      @withdraw(left & ~zeros)
+      left = zeros
+    }
+  }
+
+  left
+}
