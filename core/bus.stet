@@ -88,20 +88,11 @@ pub fn Bus.health(self, node: Node) -> Health {
 pub fn Bus.step(edit self, noise: Noise = Noise {}) -> ignorable Wire {
   var drivers: Mask = 0
   for group in @groups { drivers |= @drivers_in(group) }
-  silenced = @faults.silenced()
-  drivers &= ~silenced
+  drivers &= ~@faults.silenced()
   level = noise.forced else u8(drivers == 0)
-  misread = noise.misread_by.mask
 
-  swap(edit @groups, edit @earlier_groups)
-  @groups.clear()
-  for index in 0..@earlier_groups.size {
-    Group { nodes, phase } = @earlier_groups[index]
-    if nodes & ~misread != 0 { @read_bit(nodes & ~misread, phase, level) }
-    if nodes & misread != 0 { @read_bit(nodes & misread, phase, 1 - level) }
-  }
-
-  @report(@faults.silenced() & ~silenced, :silenced)
+  is_quiet = noise == Noise {}
+  if not (is_quiet and @continue_frame(level)) { @read_wire(level, noise.misread_by.mask) }
   @now += 1
   Wire { level, drivers: NodeSet { mask: drivers } }
 }

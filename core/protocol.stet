@@ -47,6 +47,19 @@ fn Bus.frame_drivers(self, senders: Mask, reader: Reader) -> Mask {
   if @outboxes.loaded(first(senders)).content_bit(reader.position) == 0 { senders } else { 0 }
 }
 
+fn Bus.read_wire(edit self, level: Bit, misread: Mask) {
+  silenced = @faults.silenced()
+  swap(edit @groups, edit @earlier_groups)
+  @groups.clear()
+  for index in 0..@earlier_groups.size {
+    Group { nodes, phase } = @earlier_groups[index]
+    if nodes & ~misread != 0 { @read_bit(nodes & ~misread, phase, level) }
+    if nodes & misread != 0 { @read_bit(nodes & misread, phase, 1 - level) }
+  }
+
+  @report(@faults.silenced() & ~silenced, :silenced)
+}
+
 // Moves nodes that were in one phase, and all read the same bit, to their next phases.
 fn Bus.read_bit(edit self, nodes: Mask, phase: Phase, bit: Bit) {
   match phase {
@@ -66,9 +79,11 @@ fn Bus.read_bit(edit self, nodes: Mask, phase: Phase, bit: Bit) {
 }
 
 // Puts nodes in a phase for the next bit, leaving out any that have just been silenced.
-fn Bus.enter(edit self, nodes: Mask, phase: Phase) { @join(nodes & ~@faults.silenced(), phase) }
+inline fn Bus.enter(edit self, nodes: Mask, phase: Phase) {
+  @join(nodes & ~@faults.silenced(), phase)
+}
 
-fn Bus.join(edit self, nodes: Mask, phase: Phase) {
+inline fn Bus.join(edit self, nodes: Mask, phase: Phase) {
   if nodes == 0 { return }
   if edit @groups.first_where(group => group.phase == phase) is some(same) {
     same.nodes |= nodes

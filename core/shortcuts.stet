@@ -6,6 +6,19 @@ part of bus
 // A frame of eight bytes, with its intermission and as many stuff bits as it could have.
 const longest_frame_bits = 135
 
+// Reads a bit in place, if it's from the body of a frame that has won. Returns false if it isn't.
+fn Bus.continue_frame(edit self, bit: Bit) -> Bool {
+  if @groups.size != 1 or @groups[0].nodes & @senders == 0 { return false }
+  edit phase = @groups[0].phase
+  if edit phase is :frame(reader) and not reader.is_in_arbitration() {
+    _ = reader.push(bit)
+    if reader.is_done() { phase = :gap_before_ack(reader.frame()) }
+    return true
+  }
+
+  false
+}
+
 // Passes over idle time or one whole frame, without going past `end`. Returns false if it can't.
 fn Bus.skip_ahead(edit self, end: Int) -> Bool {
   [Group { nodes, phase: :idle }] = @groups else return false
