@@ -1,7 +1,10 @@
 // The identifiers that the nodes compete with, stored sideways, so that one word has the same bit
 // of all of them.
+
+part proofs/arbitration
+
 import ./frame { Id, id_bits }
-import ./nodes { Mask, Node, only }
+import ./nodes { Mask, Node, has, only }
 
 // Position 0 is an identifier's highest bit, which is sent first.
 pub type IdPosition = Int where 0 <= it < id_bits
@@ -33,4 +36,35 @@ pub fn Identifiers.set(edit self, node: Node, id: Id) {
 // Returns the contenders that send a zero at this position.
 pub fn Identifiers.zeros(self, contenders: Mask, position: IdPosition) -> Mask {
   contenders & ~@planes[position]
+}
+
+// Returns the contenders that are left after this position. A zero overrides a one.
+pub fn Identifiers.survivors(self, contenders: Mask, position: IdPosition) -> Mask {
+  zeros = @zeros(contenders, position)
+  if zeros == 0 { contenders } else { zeros }
+}
+
+// Whether `left` is just those contenders whose identifiers are lowest in their first `count` bits.
+pub spec fn Identifiers.are_leading(self, left: Mask, contenders: Mask, count: Int) -> Bool {
+  left != 0 and left & ~contenders == 0 and every a: Node {
+    every b: Node {
+      if has(left, a) and has(contenders, b) { @is_ranked(a, b, has(left, b), count) }
+    }
+  }
+}
+
+// Whether the first `count` bits of a's identifier tie with b's, or else are lower.
+pub spec fn Identifiers.is_ranked(self, a: Node, b: Node, is_tie: Bool, count: Int) -> Bool {
+  if not (0 <= count <= id_bits) { return false }
+  if is_tie {
+    @prefix(a, count) == @prefix(b, count)
+  } else {
+    @prefix(a, count) < @prefix(b, count)
+  }
+}
+
+pub fn Identifiers.prefix(self, node: Node, count: Int) -> Int {
+  require 0 <= count <= id_bits
+
+  @get(node) >> (id_bits - count)
 }

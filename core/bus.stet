@@ -2,6 +2,7 @@
 
 part protocol, signals, restarting, shortcuts
 
+import ./arbitration
 import ./faults { Faults, Health }
 import ./frame { Bit, Frame, ack_bits, end_bits, id_bits, intermission_bits }
 import ./nodes { Mask, Node, NodeCount, NodeSet, first, first_nodes, only }
@@ -86,6 +87,13 @@ pub fn Bus.health(self, node: Node) -> Health {
 
 // Simulates one bit.
 pub fn Bus.step(edit self, noise: Noise = Noise {}) -> ignorable Wire {
+  // A node past its fault limit drives no bits, and only drivers or noise can make the wire a zero.
+  claim every node: Node {
+    if (old @faults).health(node).send_faults > 255 { not result.drivers.has(node) }
+  }
+
+  claim if noise.forced is none { (result.level == 0) == (result.drivers.mask != 0) }
+
   var drivers: Mask = 0
   for group in @groups { drivers |= @drivers_in(group) }
   drivers &= ~@faults.silenced()

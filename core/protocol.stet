@@ -108,6 +108,17 @@ fn Bus.choose_senders(edit self, nodes: Mask, starting: Mask) {
 }
 
 fn Bus.read_frame(edit self, nodes: Mask, reader: Reader, bit: Bit) {
+  // If a bit of the identifiers is read as it was sent, just the overridden senders withdraw, and
+  // nobody counts a fault.
+  claim if reader.position < id_bits and reader.implied_bit() is none {
+    ids = (old @outboxes).identifiers
+    contenders = nodes & old @senders
+    if (bit == 0) == (ids.zeros(contenders, reader.position) != 0) {
+      nodes & @senders == ids.survivors(contenders, reader.position)
+        and identical(@faults, old @faults)
+    }
+  }
+
   senders = nodes & @senders
   drivers = @frame_drivers(senders, reader)
   contradicted = if bit == 0 { senders & ~drivers } else { drivers }

@@ -55,20 +55,30 @@ fn Bus.carry_frame(edit self, nodes: Mask) {
 
 // Runs through the identifiers that follow a start bit, and returns the contender that's left.
 fn Bus.arbitrate(edit self, contenders: Mask) -> Mask {
+  require contenders != 0
+
+  // The lowest identifier wins, and losing is no fault.
+  claim (old @outboxes).identifiers.are_leading(result, contenders, id_bits)
+  claim identical(@faults, old @faults)
+
+  identifiers = @outboxes.identifiers
   var left = contenders, reader = Reader()
+  proof arbitration.all_lead_at_first(identifiers, contenders)
   for position in 0..id_bits {
+    invariant identifiers.are_leading(left, contenders, position)
+
+    proof arbitration.survivors_lead(identifiers, left, contenders, position)
+
     if reader.implied_bit() is some(stuff_bit) {
       _ = reader.push(stuff_bit)
       @now += 1
     }
 
-    zeros = @outboxes.identifiers.zeros(left, position)
-    _ = reader.push(u8(zeros == 0))
+    _ = reader.push(u8(identifiers.zeros(left, position) == 0))
     @now += 1
-    if zeros != 0 {
-      @withdraw(left & ~zeros)
-      left = zeros
-    }
+    survivors = identifiers.survivors(left, position)
+    @withdraw(left & ~survivors)
+    left = survivors
   }
 
   left
