@@ -53,3 +53,13 @@ test "the tables give a frame's length" (id: Id, bytes: [u8; 8], size: DataSize)
 test "the tables give the length of every frame without data" {
   for id in 0..2048 { expect stuffed_length(Frame(id, [])) == encode(id, []).size }
 }
+
+// The bounds on waits rely on this. Thirteen bits follow the checksum.
+test "a frame takes at most 55 bits, and 10 more for each byte" {
+  size = each(0..=8)
+  for id in [0x000, 0x078, 0x7c3, 0x7ff] {
+    for byte in 0..256 {
+      expect stuffed_length(Frame(id, List.filled(size, u8(byte)))) + 13 <= 55 + 10 * size
+    }
+  }
+}

@@ -4,6 +4,9 @@
 // urgent frame, which has already started. After that the bus is busy with the message's own frames
 // and more urgent ones, until none of those is left. Any of its frames in that stretch may be the
 // one that waits longest, so each is worked out. Times here are counted from the stretch's start.
+
+part stretch, proofs/schedule
+
 import ./frame { DataSize, Id, ack_bits, checksum_bits, end_bits, header_bits, intermission_bits }
 
 // This is a minute at 250 kbit/s.
@@ -38,6 +41,11 @@ ScheduleError is Shown {
 pub type Schedule { messages: List<Message> }
 
 pub fn Schedule.new(messages: [Message]) -> Schedule fails ScheduleError {
+  claim if succeeds {
+    is_permutation(result.messages, messages)
+      and every at in 1..messages.size { result.messages[at - 1].id < result.messages[at].id }
+  }
+
   sorted = messages.sorted_by(message => message.id)
   for at in 1..sorted.size {
     if sorted[at - 1].id == sorted[at].id { fail :repeated_id(sorted[at].id) }
@@ -50,6 +58,16 @@ pub fn Schedule.new(messages: [Message]) -> Schedule fails ScheduleError {
 // frame. An overloaded bus stays busy forever, so the search gives up at `horizon`.
 pub fn Schedule.wait_bound(self, id: Id, horizon: BitTime = default_horizon) -> Int
     fails ScheduleError {
+  // No frame of the message waits longer, however its frames and the others' are timed.
+  claim if succeeds {
+    @messages.find_where(message => message.id == id) is some(rank) and every stretch: Stretch {
+      if stretch.is_blocked_by(@messages[rank + 1..])
+          and stretch.carries(@messages[rank], @messages[..rank]) {
+        stretch.has_waits_within(@messages[rank], rank, result)
+      }
+    }
+  }
+
   rank = @messages.find_where(message => message.id == id) else fail :unknown_id(id)
   blocking = longest_blocking(@messages[rank + 1..])
   longest_wait(@messages[rank], @messages[..rank], blocking, horizon)
@@ -58,18 +76,31 @@ pub fn Schedule.wait_bound(self, id: Id, horizon: BitTime = default_horizon) -> 
 
 // A less urgent frame is only in the way if it started at least one bit earlier.
 fn longest_blocking(less_urgent: [Message]) -> Int {
+  claim result >= 0 and every message in less_urgent { most_bits(message) - 1 <= result }
+
   var blocking = 0
   for message in less_urgent { blocking = max(blocking, message.slot() - 1) }
   blocking
 }
 
 fn longest_wait(own: Message, urgent: [Message], blocking: Int, horizon: BitTime) -> Int? {
+  claim if result is some(bound) { bounds_all_frames(own, urgent, blocking, bound) }
+
   var longest = 0, start = 0, sent = 0
   loop {
+    invariant start >= 0 and sent >= 0
+    invariant bounds_first_frames(own, urgent, blocking, sent, longest)
+
     start = try latest_start(urgent, blocking + sent * own.slot(), start, horizon)
     queued_at = own.earliest(sent)
-    if queued_at > start { return longest }
-    longest = max(longest, start + own.slot() - intermission_bits - queued_at)
+    if queued_at > start {
+      proof stretch_has_ended(own, urgent, blocking, sent, start, longest)
+      return longest
+    }
+
+    wait = start + own.slot() - intermission_bits - queued_at
+    proof one_more_frame(own, urgent, blocking, sent, start, longest, max(longest, wait))
+    longest = max(longest, wait)
     sent += 1
   }
 }
@@ -77,8 +108,13 @@ fn longest_wait(own: Message, urgent: [Message], blocking: Int, horizon: BitTime
 // Returns the first time from `from` on by which the bus has carried `other_bits`, and also every
 // urgent frame that can have been queued.
 fn latest_start(urgent: [Message], other_bits: Int, from: Int, horizon: BitTime) -> Int? {
+  require from >= 0
+  claim if result is some(time) { time >= 0 and other_bits + demand(urgent, time) <= time }
+
   var start = from
   while start <= horizon {
+    invariant start >= 0
+
     needed = other_bits + urgent.sum(message => message.queued_by(start) * message.slot())
     if needed <= start { return start }
     start = needed
@@ -90,6 +126,8 @@ fn latest_start(urgent: [Message], other_bits: Int, from: Int, horizon: BitTime)
 // The most bits that one frame takes, with its intermission. At worst, there's a stuff bit after
 // the first five bits, and then after every four.
 fn Message.slot(self) -> Int {
+  claim result == most_bits(self)
+
   stuffed_part = 1 + header_bits + 8 * @size + checksum_bits
   stuffed_part + (stuffed_part - 1) / 4 + ack_bits + end_bits + intermission_bits
 }
