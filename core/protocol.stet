@@ -30,7 +30,7 @@ fn Bus.drivers_in(self, group: Group) -> Mask {
     :idle => group.nodes & @outboxes.pending
     :frame(reader) => @frame_drivers(group.nodes & @senders, reader)
     :ack(some(_)) => group.nodes & ~@senders
-    :signal(:flag(_, _)) => group.nodes
+    :signal(:flag(_)) => group.nodes
     else => 0
   }
 }
@@ -65,12 +65,13 @@ fn Bus.read_bit(edit self, nodes: Mask, phase: Phase, bit: Bit) {
   match phase {
     :idle => @read_idle(nodes, bit)
     :frame(reader) => @read_frame(nodes, reader, bit)
-    :gap_before_ack(_) | :gap_after_ack(_) if bit == 0 => @raise_error(nodes, :form)
+    :gap_before_ack(_) | :gap_after_ack(_) | :frame_end(_, _) if bit == 0 =>
+      @raise_error(nodes, :form)
     :gap_before_ack(frame) => @enter(nodes, :ack(frame))
     :ack(frame) => @read_ack(nodes, frame, bit)
     :gap_after_ack(none) => @raise_error(nodes, :checksum)
     :gap_after_ack(some(frame)) => @enter(nodes, :frame_end(frame, 0))
-    :frame_end(frame, passed) => @read_frame_end(nodes, frame, passed + 1, bit)
+    :frame_end(frame, passed) => @read_frame_end(nodes, frame, passed + 1)
     :intermission(passed) => @read_intermission(nodes, passed + 1, bit)
     :pause(passed) => @read_pause(nodes, passed + 1, bit)
     :signal(signal) => @read_signal(nodes, signal, bit)
@@ -156,20 +157,11 @@ fn Bus.read_ack(edit self, nodes: Mask, frame: Frame?, bit: Bit) {
 }
 
 // Receivers accept a frame one bit before its sender does, so that it hears any of their errors.
-fn Bus.read_frame_end(edit self, nodes: Mask, frame: Frame, count: u8, bit: Bit) {
-  sender = nodes & @senders
-  receivers = nodes & ~@senders
-  if count < end_bits {
-    if bit == 0 { return @raise_error(nodes, :form) }
-    if count == end_bits - 1 { @report(receivers, :received(frame)) }
-    @enter(nodes, :frame_end(frame, count))
-  } else if bit == 0 {
-    @raise_error(sender, :form)
-    @raise_overload(receivers)
-  } else {
-    if sender != 0 { @finish_sending(sender) }
-    @enter(nodes, :intermission(0))
-  }
+fn Bus.read_frame_end(edit self, nodes: Mask, frame: Frame, count: u8) {
+  if count == end_bits - 1 { @report(nodes & ~@senders, :received(frame)) }
+  if count < end_bits { return @enter(nodes, :frame_end(frame, count)) }
+  if nodes & @senders != 0 { @finish_sending(nodes & @senders) }
+  @enter(nodes, :intermission(0))
 }
 
 fn Bus.finish_sending(edit self, sender: Mask) {
@@ -181,7 +173,11 @@ fn Bus.finish_sending(edit self, sender: Mask) {
 fn Bus.read_intermission(edit self, nodes: Mask, count: u8, bit: Bit) {
   pausing = nodes & @senders & @faults.passive()
   if count < intermission_bits {
-    if bit == 0 { @raise_overload(nodes) } else { @enter(nodes, :intermission(count)) }
+    if bit == 0 {
+      @raise_error(nodes, :form, :between_frames)
+    } else {
+      @enter(nodes, :intermission(count))
+    }
   } else if bit == 0 {
     // Another node has started one bit early. Those with a frame take that start as their own.
     @choose_senders(nodes, nodes & @outboxes.pending & ~pausing)

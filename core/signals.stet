@@ -1,6 +1,9 @@
 // Error signals. A node that notices an error sends a flag of six zeros. No frame has those, so the
 // other nodes notice an error too, and add their own flags. When the last flag has ended, they all
 // count a delimiter of eight ones, which puts them back in step.
+//
+// CAN answers a zero just after a frame with an overload flag, which costs no fault, so a corroded
+// node could hold the wire with those forever. Here that zero counts as an error.
 
 part of bus
 
@@ -10,14 +13,11 @@ const delimiter_bits = 8
 // The others' flags can't add this many zeros to a node's own, so it counts them as a fault.
 const too_many_zeros = 8
 
-// An overload is a zero between frames. It's signaled as an error is, but spoils no frame.
-type Cause = error | overload
-
 type Signal =
-  | flag(Cause, u8)
+  | flag(u8)
   | passive_flag(PassiveFlag)
-  // The first bit after a node's own error flag.
-  | after_error_flag
+  // The first bit after a node's own flag.
+  | after_flag
   // Waiting for the others' flags to end. The u8 counts the zeros toward `too_many_zeros`.
   | other_flags(u8)
   | delimiter(u8)
@@ -26,7 +26,12 @@ type Signal =
 type PassiveFlag { last_bit: Bit = 1, run_length: u8 = 0, has_deferred_fault: Bool }
 
 // What an error does to the fault count of a node that notices it.
-type Charge = excused | ordinary | blamed
+type Charge =
+  | excused
+  // No frame was spoiled, so the latest sender pays only what a receiver does.
+  | between_frames
+  | ordinary
+  | blamed
 
 fn Bus.raise_error(edit self, nodes: Mask, error: BusError, charge: Charge = :ordinary) {
   if nodes == 0 { return }
@@ -40,34 +45,32 @@ fn Bus.raise_error(edit self, nodes: Mask, error: BusError, charge: Charge = :or
   has_deferred_fault = error is :no_ack
   @charge(if has_deferred_fault { nodes & ~passive } else { nodes }, charge)
 
-  @enter(nodes & ~passive, :signal(:flag(:error, 0)))
+  @enter(nodes & ~passive, :signal(:flag(0)))
   @enter(passive, :signal(:passive_flag(PassiveFlag { has_deferred_fault })))
 }
 
 fn Bus.charge(edit self, nodes: Mask, charge: Charge) {
   match charge {
     :excused => {}
+    :between_frames => @faults.count_error(0, nodes)
     :ordinary => @faults.count_error(nodes & @senders, nodes & ~@senders)
     :blamed => @faults.blame(nodes & @senders, nodes & ~@senders)
   }
 }
 
-fn Bus.raise_overload(edit self, nodes: Mask) { @enter(nodes, :signal(:flag(:overload, 0))) }
-
 fn Bus.read_signal(edit self, nodes: Mask, signal: Signal, bit: Bit) {
   match signal {
-    :flag(cause, passed) => @read_flag(nodes, cause, passed + 1, bit)
+    :flag(passed) => @read_flag(nodes, passed + 1, bit)
     :passive_flag(flag) => @read_passive_flag(nodes, flag, bit)
-    :after_error_flag => @read_after_error_flag(nodes, bit)
+    :after_flag => @read_after_flag(nodes, bit)
     :other_flags(zeros) => @read_other_flags(nodes, zeros + 1, bit)
     :delimiter(passed) => @read_delimiter(nodes, passed + 1, bit)
   }
 }
 
-fn Bus.read_flag(edit self, nodes: Mask, cause: Cause, count: u8, bit: Bit) {
+fn Bus.read_flag(edit self, nodes: Mask, count: u8, bit: Bit) {
   if bit == 1 { return @raise_error(nodes, :bit, :blamed) }
-  if count < flag_bits { return @enter(nodes, :signal(:flag(cause, count))) }
-  @enter(nodes, :signal(if cause is :error { :after_error_flag } else { :other_flags(0) }))
+  @enter(nodes, :signal(if count < flag_bits { :flag(count) } else { :after_flag }))
 }
 
 fn Bus.read_passive_flag(edit self, nodes: Mask, flag: PassiveFlag, bit: Bit) {
@@ -79,11 +82,11 @@ fn Bus.read_passive_flag(edit self, nodes: Mask, flag: PassiveFlag, bit: Bit) {
   }
 
   if next.run_length < flag_bits { return @enter(nodes, :signal(:passive_flag(next))) }
-  @enter(nodes, :signal(:after_error_flag))
+  @enter(nodes, :signal(:after_flag))
 }
 
 // If the others' flags end later, this node was the first to complain, and is the likely cause.
-fn Bus.read_after_error_flag(edit self, nodes: Mask, bit: Bit) {
+fn Bus.read_after_flag(edit self, nodes: Mask, bit: Bit) {
   if bit == 0 { @charge(nodes & ~@senders, :blamed) }
   @read_other_flags(nodes, 1, bit)
 }
@@ -95,14 +98,6 @@ fn Bus.read_other_flags(edit self, nodes: Mask, count: u8, bit: Bit) {
 }
 
 fn Bus.read_delimiter(edit self, nodes: Mask, count: u8, bit: Bit) {
-  if bit == 1 {
-    @enter(
-      nodes,
-      if count < delimiter_bits { :signal(:delimiter(count)) } else { :intermission(0) },
-    )
-  } else if count < delimiter_bits {
-    @raise_error(nodes, :form)
-  } else {
-    @raise_overload(nodes)
-  }
+  if bit == 0 { return @raise_error(nodes, :form, :between_frames) }
+  @enter(nodes, if count < delimiter_bits { :signal(:delimiter(count)) } else { :intermission(0) })
 }

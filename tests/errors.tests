@@ -66,12 +66,12 @@ test "a frame that nobody acknowledges is kept" {
   expect bus.backlog(0) == 1
 }
 
-test "a zero between frames is flagged, but is no error" {
+test "a zero between frames is an error, but spoils no frame" {
   var bus = sending_for(ack_time + each(9, 10))
   bus.step(Noise { forced: 0 })
   expect bus.step().drivers.list() == [0, 1, 2]
 
   events = settle(edit bus)
-  expect not events.any(event => event.kind is :error(_))
+  expect errors_of(events, each(0..3)) == [:form]
   expect received_by(events, 1) == [depth()]
 }

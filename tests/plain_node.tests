@@ -27,7 +27,6 @@ pub data PlainNode {
   seen: List<u8> = [],
   unstuffed: List<u8> = [],
   frame: Frame? = none,
-  is_overload: Bool = false,
   owes_for_ack: Bool = false,
   gaps: Int = 0,
   send_faults: Int = 0,
@@ -83,11 +82,14 @@ pub fn PlainNode.input(edit self, bit: u8) {
       if ends_with_run(@seen, 6) { @begin(:waiting) }
     }
     :waiting if bit == 1 => @begin(:delimiter)
-    :waiting if count == 1 and not @is_overload => @count_fault(0, 8)
+    :waiting if count == 1 => @count_fault(0, 8)
     :waiting => if count % 8 == 0 { @count_fault(8, 8) }
-    :delimiter if count < 7 => if bit == 0 { @error(:form) }
-    :delimiter => if bit == 0 { @overload() } else { @begin(:intermission) }
-    :intermission if count < 3 => if bit == 0 { @overload() }
+    :delimiter => if bit == 0 {
+      @error_between_frames()
+    } else if count == 7 {
+      @begin(:intermission)
+    }
+    :intermission if count < 3 => if bit == 0 { @error_between_frames() }
     :intermission => {
       must_pause = @is_sender() and @is_passive()
       if bit == 0 {
@@ -148,7 +150,6 @@ fn PlainNode.tail_bit(edit self, sent: u8, bit: u8) {
     2 if sent == 1 => {}
     2 if bit == 1 => @error(:bit)
     2 => @receive_faults = (@receive_faults - 1).clamp(0, 127)
-    10 if bit == 0 and not @is_sender() => @overload()
     _ if bit == 0 => @error(:form)
     3 if @frame is none => @error(:checksum)
     9 => if not @is_sender() and @frame is some(frame) { @note(:received(frame)) }
@@ -168,14 +169,13 @@ fn PlainNode.tail_bit(edit self, sent: u8, bit: u8) {
 fn PlainNode.error(edit self, error: BusError, as_sender: Int = 8, as_receiver: Int = 1) {
   @note(:error(error))
   @begin(if @is_passive() { :passive_flag } else { :active_flag })
-  @is_overload = false
   @owes_for_ack = @is_passive() and error is :no_ack
   if not @owes_for_ack { @count_fault(as_sender, as_receiver) }
 }
 
-fn PlainNode.overload(edit self) {
-  @begin(:active_flag)
-  @is_overload = true
+fn PlainNode.error_between_frames(edit self) {
+  @error(:form, 0, 0)
+  if @receive_faults < 128 { @receive_faults += 1 }
 }
 
 fn PlainNode.count_fault(edit self, as_sender: Int, as_receiver: Int) {

@@ -1,0 +1,21 @@
+// A corroded node mustn't take the healthy ones down with it.
+import boatbus { Bus, Frame, Noise }
+import ./helpers { misread_by }
+
+// Node 0 sends a frame in each period, while node 2 misreads some bits.
+fn run_corroded(frames: Size, period: Size, misreads: fn(Int) -> Bool) -> Bus {
+  var bus = Bus(3)
+  for count in 0..frames {
+    bus.send(0, Frame(0x120, [u8.wrap(count), 42]))
+    for _ in 0..period {
+      bus.step(if misreads(bus.now) { misread_by(2) } else { Noise {} })
+    }
+  }
+
+  bus
+}
+
+test "a node that misreads at a steady beat can't hold the bus" {
+  beat = each(1..40)
+  expect run_corroded(50, 300, now => now % beat == 0).backlog(0) == 0
+}
