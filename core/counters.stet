@@ -70,15 +70,12 @@ pub fn Counters.decrement(edit self, nodes: Mask) {
   @planes = planes
 }
 
-pub fn Counters.set(edit self, nodes: Mask, count: u8) {
+pub fn Counters.clear(edit self, nodes: Mask) {
   claim every node in 0..64 {
-    @get(node) == if has(nodes, node) { Int(count) } else { (old self).get(node) }
+    @get(node) == if has(nodes, node) { 0 } else { (old self).get(node) }
   } by bits
 
   var planes = @planes
-  for k in 0..width {
-    planes[k] = (planes[k] & ~nodes) | (nodes * ((u64(count) >> k) & 1))
-  }
-
+  for k in 0..width { planes[k] &= ~nodes }
   @planes = planes
 }

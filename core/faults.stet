@@ -1,5 +1,5 @@
-// The fault counts that take a failing node off the wire, by CAN's rules. Each node has one count
-// for the errors that it meets as a sender, and one for those that it meets as a receiver.
+// The fault counts that take a failing node off the wire. Each node has one count for the errors
+// that it meets as a sender, and one for those that it meets as a receiver.
 import ./counters { Counters }
 import ./nodes { Mask, Node, has }
 
@@ -37,24 +37,22 @@ pub fn Faults.health(self, node: Node) -> Health {
 // Counts an error that these nodes noticed. A receiver pays less, as it's seldom the cause.
 pub fn Faults.count_error(edit self, senders: Mask, receivers: Mask) {
   @sending.add(senders, penalty)
-  @receiving.add(receivers & ~@receiving.over_127(), 1)
+  @receiving.add(receivers, 1)
 }
 
 // Counts an error that these nodes probably caused.
 pub fn Faults.blame(edit self, senders: Mask, receivers: Mask) {
   @sending.add(senders, penalty)
-  @receiving.add(receivers & ~@receiving.over_127(), penalty)
+  @receiving.add(receivers, penalty)
 }
 
 pub fn Faults.credit_senders(edit self, senders: Mask) { @sending.decrement(senders) }
 
-pub fn Faults.credit_receivers(edit self, receivers: Mask) {
-  forgiven = receivers & @receiving.over_127()
-  @receiving.decrement(receivers)
-  if forgiven != 0 { @receiving.set(forgiven, 127) }
-}
+// CAN makes a passive receiver active again after one good frame. A corroded one could then spoil
+// every other frame, and it would be the healthy sender that was silenced.
+pub fn Faults.credit_receivers(edit self, receivers: Mask) { @receiving.decrement(receivers) }
 
 pub fn Faults.clear(edit self, nodes: Mask) {
-  @sending.set(nodes, 0)
-  @receiving.set(nodes, 0)
+  @sending.clear(nodes)
+  @receiving.clear(nodes)
 }

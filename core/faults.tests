@@ -19,10 +19,12 @@ test "a sender turns passive at its 16th error, and is silenced at its 32nd" {
   expect faults.passive() == only(63)
 }
 
-test "a receiver turns passive but is never silenced, and one good frame restores it" {
+test "a receiver turns passive but is never silenced, and has to earn its way back" {
   var faults = Faults()
   for _ in 0..1000 { faults.count_error(0, only(0)) }
-  expect faults.health(0) == Health { standing: :passive, send_faults: 0, receive_faults: 128 }
+  expect faults.health(0) == Health { standing: :passive, send_faults: 0, receive_faults: 256 }
+  for _ in 0..128 { faults.credit_receivers(only(0)) }
+  expect faults.health(0).standing == :passive
   faults.credit_receivers(only(0))
   expect faults.health(0) == Health { standing: :active, send_faults: 0, receive_faults: 127 }
 }

@@ -1,5 +1,6 @@
 // A corroded node mustn't take the healthy ones down with it.
 import boatbus { Bus, Frame, Noise }
+import random
 import ./helpers { misread_by }
 
 // Node 0 sends a frame in each period, while node 2 misreads some bits.
@@ -18,4 +19,11 @@ fn run_corroded(frames: Size, period: Size, misreads: fn(Int) -> Bool) -> Bus {
 test "a node that misreads at a steady beat can't hold the bus" {
   beat = each(1..40)
   expect run_corroded(50, 300, now => now % beat == 0).backlog(0) == 0
+}
+
+test "a receiver that misreads at random doesn't get a healthy sender silenced" {
+  odds = each(3, 10, 30, 60, 100, 200, 300, 600, 1000)
+  var rng = random.new(1)
+  bus = run_corroded(10_000, 70, _ => rng.below(odds) == 0)
+  expect bus.health(0).standing is not :silenced
 }

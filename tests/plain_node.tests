@@ -1,5 +1,5 @@
-// A plain model of one node, written from CAN's rules. It keeps lists of bits and ordinary numbers,
-// and takes only types from the package.
+// A plain model of one node, written from CAN's rules and the changes in NOTES.md. It keeps lists
+// of bits and ordinary numbers, and takes only types from the package.
 import boatbus { BusError, EventKind, Frame, Health }
 import ../core/plain_wire { checksum_of, encode, ends_with_run, number_of }
 
@@ -149,7 +149,7 @@ fn PlainNode.tail_bit(edit self, sent: u8, bit: u8) {
     2 if @is_sender() => if bit == 1 { @error(:no_ack) }
     2 if sent == 1 => {}
     2 if bit == 1 => @error(:bit)
-    2 => @receive_faults = (@receive_faults - 1).clamp(0, 127)
+    2 => @receive_faults = max(@receive_faults - 1, 0)
     _ if bit == 0 => @error(:form)
     3 if @frame is none => @error(:checksum)
     9 => if not @is_sender() and @frame is some(frame) { @note(:received(frame)) }
@@ -175,13 +175,13 @@ fn PlainNode.error(edit self, error: BusError, as_sender: Int = 8, as_receiver: 
 
 fn PlainNode.error_between_frames(edit self) {
   @error(:form, 0, 0)
-  if @receive_faults < 128 { @receive_faults += 1 }
+  if @receive_faults < 256 { @receive_faults += 1 }
 }
 
 fn PlainNode.count_fault(edit self, as_sender: Int, as_receiver: Int) {
   if @is_sender() {
     @send_faults += as_sender
-  } else if @receive_faults < 128 {
+  } else if @receive_faults < 256 {
     @receive_faults += as_receiver
   }
 }
