@@ -88,7 +88,7 @@ fn longest_wait(own: Message, urgent: [Message], blocking: Int, horizon: BitTime
 
   var longest = 0, start = 0, sent = 0
   loop {
-    invariant start >= 0 and sent >= 0
+    // The message's first `sent` frames in a stretch wait no longer than `longest`.
     invariant bounds_first_frames(own, urgent, blocking, sent, longest)
 
     start = try latest_start(urgent, blocking + sent * own.slot(), start, horizon)

@@ -65,6 +65,7 @@ fn Bus.arbitrate(edit self, contenders: Mask) -> Mask {
   var left = contenders, reader = Reader()
   proof arbitration.all_lead_at_first(identifiers, contenders)
   for position in 0..id_bits {
+    // Those that are left have the lowest identifiers so far.
     invariant identifiers.are_leading(left, contenders, position)
 
     proof arbitration.survivors_lead(identifiers, left, contenders, position)

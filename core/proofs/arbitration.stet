@@ -5,8 +5,6 @@ part of arbitration
 pub proof fn all_lead_at_first(ids: Identifiers, contenders: Mask) {
   require contenders != 0
   claim ids.are_leading(contenders, contenders, 0)
-
-  prove every node: Node { ids.prefix(node, 0) == 0 } by { prefix_starts_empty(ids, node) }
 }
 
 pub proof fn survivors_lead(ids: Identifiers, left: Mask, contenders: Mask, position: IdPosition) {
@@ -21,25 +19,10 @@ pub proof fn survivors_lead(ids: Identifiers, left: Mask, contenders: Mask, posi
   } by {
     prefix_grows(ids, a, position)
     prefix_grows(ids, b, position)
-    who_survives(ids, left, a, position)
-    who_survives(ids, left, b, position)
   }
-}
-
-proof fn prefix_starts_empty(ids: Identifiers, node: Node) {
-  claim ids.prefix(node, 0) == 0 by bits
 }
 
 proof fn prefix_grows(ids: Identifiers, node: Node, position: IdPosition) {
   claim ids.prefix(node, position + 1)
     == 2 * ids.prefix(node, position) + Int(has(ids.planes[position], node)) by bits
-}
-
-proof fn who_survives(ids: Identifiers, left: Mask, node: Node, position: IdPosition) {
-  spec sends_one = has(ids.planes[position], node)
-  spec wire_is_one = ids.zeros(left, position) == 0
-
-  claim has(ids.survivors(left, position), node)
-    == (has(left, node) and sends_one == wire_is_one) by bits
-  claim if has(left, node) and wire_is_one { sends_one } by bits
 }

@@ -50,10 +50,6 @@ spec fn taken(stretch: Stretch, urgent: [Message], turn: Int, ranks: Int) -> Int
     + stretch.sent_before(turn, ranks - 1) * most_bits(urgent[ranks - 1])
 }
 
-proof fn nothing_taken_at_first(stretch: Stretch, urgent: [Message], ranks: Int) {
-  claim taken(stretch, urgent, 0, ranks) == 0
-}
-
 proof fn taken_grows(stretch: Stretch, urgent: [Message], turn: Int, ranks: Int) {
   require 0 <= turn < stretch.turns.size, 0 <= ranks <= urgent.size
 
@@ -73,27 +69,10 @@ proof fn turns_add_up(stretch: Stretch, own: Message, urgent: [Message], turn: I
       + taken(stretch, urgent, turn, urgent.size)
       + stretch.sent_before(turn, urgent.size) * most_bits(own)
 
-  nothing_taken_at_first(stretch, urgent, urgent.size)
   if turn > 0 {
     turns_add_up(stretch, own, urgent, turn - 1)
     taken_grows(stretch, urgent, turn - 1, urgent.size)
   }
-}
-
-proof fn taken_is_in_demand(stretch: Stretch, urgent: [Message], turn: Int, ranks: Int, time: Int) {
-  require 0 <= ranks <= urgent.size
-  require every rank, message in urgent {
-    stretch.sent_before(turn, rank) <= most_queued(message, time)
-  }
-
-  claim taken(stretch, urgent, turn, ranks) <= demand(urgent[..ranks], time)
-
-  if ranks > 0 { taken_is_in_demand(stretch, urgent, turn, ranks - 1, time) }
-}
-
-proof fn queued_in_time(message: Message, earlier: Int, time: Int) {
-  require first_queued(message, earlier) <= time
-  claim earlier < most_queued(message, time)
 }
 
 proof fn starts_in_time(
@@ -112,16 +91,9 @@ proof fn starts_in_time(
 
   claim stretch.start_of(turn) <= time
 
-  if turn > 0 {
-    starts_in_time(stretch, own, urgent, sent, time, turn - 1)
-    last = stretch.turns[turn - 1].rank
-    if last < urgent.size {
-      queued_in_time(urgent[last], stretch.sent_before(turn - 1, last), time)
-    }
-  }
+  if turn > 0 { starts_in_time(stretch, own, urgent, sent, time, turn - 1) }
 
   turns_add_up(stretch, own, urgent, turn)
-  taken_is_in_demand(stretch, urgent, turn, urgent.size, time)
 }
 
 proof fn no_more_frames(
