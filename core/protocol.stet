@@ -109,6 +109,11 @@ fn Bus.choose_senders(edit self, nodes: Mask, starting: Mask) {
 }
 
 fn Bus.read_frame(edit self, nodes: Mask, reader: Reader, bit: Bit) {
+  // Being overridden in arbitration is no fault, wherever the zero came from.
+  claim if reader.position < id_bits and reader.implied_bit() is none and bit == 0 {
+    identical(@faults, old @faults)
+  }
+
   // If a bit of the identifiers is read as it was sent, just the overridden senders withdraw, and
   // nobody counts a fault.
   claim if reader.position < id_bits and reader.implied_bit() is none {
