@@ -17,6 +17,7 @@ pub type Noise = bus.Noise
 pub type Event = bus.Event
 pub type EventKind = bus.EventKind
 pub type BusError = bus.BusError
+pub type OutOfTime = bus.OutOfTime
 pub type IdTaken = outboxes.IdTaken
 
 pub type Frame = frame.Frame

@@ -1,12 +1,12 @@
 // Times the package on a saturated bus, and on the largest schedule.
-import boatbus { Bus, Frame, Message, NodeCount, NodeSet, Noise, Schedule }
+import boatbus { Bus, Frame, Message, NodeCount, NodeSet, Noise, OutOfTime, Schedule }
 import random
 
 const total_bits = 50_000_000
 const batch_bits = 2000
 
 // Keeps every node supplied with frames, while `advance` simulates a batch of bits at a time.
-fn time_bus(title: Str, node_count: NodeCount, advance: fn(edit Bus)) {
+fn time_bus(title: Str, node_count: NodeCount, advance: fn(edit Bus) fails OutOfTime) {
   var bus = Bus(node_count), rng = random.new(1), sent = 0
   start = Clock.monotonic()
   while bus.now < total_bits {

@@ -44,6 +44,14 @@ pub type BusError =
   // Nobody acknowledged its frame.
   | no_ack
 
+// The clock is an Int, which lasts for a million years at 250 kbit/s. But idle time passes at once,
+// so a few long runs can use it up.
+pub data OutOfTime {}
+
+OutOfTime is Shown {
+  fn text(self) -> Text { "the bus's clock can't count that many bits" }
+}
+
 pub type Bus {
   pub readonly node_count: NodeCount,
   // The number of bits so far, which is the time of the next one.
@@ -86,14 +94,15 @@ pub fn Bus.health(self, node: Node) -> Health {
 }
 
 // Simulates one bit.
-pub fn Bus.step(edit self, noise: Noise = Noise {}) -> ignorable Wire {
+pub fn Bus.step(edit self, noise: Noise = Noise {}) -> ignorable Wire fails OutOfTime {
   // A node past its fault limit drives no bits, and only drivers or noise can make the wire a zero.
   claim every node: Node {
-    if (old @faults).health(node).send_faults > 255 { not result.drivers.has(node) }
+    if succeeds and (old @faults).health(node).send_faults > 255 { not result.drivers.has(node) }
   }
 
-  claim if noise.forced is none { (result.level == 0) == (result.drivers.mask != 0) }
+  claim if succeeds and noise.forced is none { (result.level == 0) == (result.drivers.mask != 0) }
 
+  if @now == Int.max_value() { fail OutOfTime {} }
   var drivers: Mask = 0
   for group in @groups { drivers |= @drivers_in(group) }
   drivers &= ~@faults.silenced()
@@ -106,8 +115,8 @@ pub fn Bus.step(edit self, noise: Noise = Noise {}) -> ignorable Wire {
 }
 
 // Simulates a number of bits, without noise. It does just what that many steps would, but faster.
-pub fn Bus.run(edit self, bits: Size) {
-  end = @now + bits
+pub fn Bus.run(edit self, bits: Size) fails OutOfTime {
+  end = @now.checked_add(bits) else fail OutOfTime {}
   while @now < end {
     if not @skip_ahead(end) { @step() }
   }

@@ -21,7 +21,12 @@ fn Bus.continue_frame(edit self, bit: Bit) -> Bool {
 
 // Passes over idle time or one whole frame, without going past `end`. Returns false if it can't.
 fn Bus.skip_ahead(edit self, end: Int) -> Bool {
-  [Group { nodes, phase: :idle }] = @groups else return false
+  nodes: Mask = match @groups {
+    [] => 0
+    [Group { nodes: idle, phase: :idle }] => idle
+    else => return false
+  }
+
   if nodes & @outboxes.pending == 0 {
     @now = end
     return true
