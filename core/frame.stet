@@ -7,6 +7,7 @@
 // frame's content.
 
 pub const id_bits = 11
+pub const id_count = 1 << id_bits
 pub const header_bits = 18
 pub const checksum_bits = 15
 pub const ack_bits = 3
@@ -18,7 +19,7 @@ pub const max_data_size = 8
 pub type Bit = u8 where it <= 1
 
 // A lower identifier is more urgent.
-pub type Id = Int where 0 <= it < 1 << id_bits
+pub type Id = Int where 0 <= it < id_count
 
 pub type DataSize = Int where 0 <= it <= max_data_size
 

@@ -7,7 +7,9 @@
 
 part stretch, proofs/schedule
 
-import ./frame { DataSize, Id, ack_bits, checksum_bits, end_bits, header_bits, intermission_bits }
+import ./frame {
+  DataSize, Id, ack_bits, checksum_bits, end_bits, header_bits, id_count, intermission_bits,
+}
 
 // This is a minute at 250 kbit/s.
 const default_horizon = 15_000_000
@@ -39,8 +41,13 @@ ScheduleError is Shown {
 
 // All the messages that a bus carries, with the most urgent first.
 pub type Schedule { messages: List<Message> }
+  claim @messages.size <= id_count
+  claim every later in 0..@messages.size {
+    every at in 0..later { @messages[at].id < @messages[later].id }
+  }
 
 pub fn Schedule.new(messages: [Message]) -> Schedule fails ScheduleError {
+  claim never panics
   claim if succeeds {
     is_permutation(result.messages, messages)
       and every at in 1..messages.size { result.messages[at - 1].id < result.messages[at].id }
@@ -51,6 +58,7 @@ pub fn Schedule.new(messages: [Message]) -> Schedule fails ScheduleError {
     if sorted[at - 1].id == sorted[at].id { fail :repeated_id(sorted[at].id) }
   }
 
+  prove every at in 0..sorted.size { sorted[at].id >= at }
   Schedule { messages: sorted }
 }
 
@@ -58,6 +66,9 @@ pub fn Schedule.new(messages: [Message]) -> Schedule fails ScheduleError {
 // frame. An overloaded bus stays busy forever, so the search gives up at `horizon`.
 pub fn Schedule.wait_bound(self, id: Id, horizon: BitTime = default_horizon) -> Int
     fails ScheduleError {
+  claim never panics
+  claim terminates
+
   // No frame of the message waits longer, however its frames and the others' are timed.
   claim if succeeds {
     @messages.find_where(message => message.id == id) is some(rank) and every stretch: Stretch {
@@ -76,7 +87,7 @@ pub fn Schedule.wait_bound(self, id: Id, horizon: BitTime = default_horizon) -> 
 
 // A less urgent frame is only in the way if it started at least one bit earlier.
 fn longest_blocking(less_urgent: [Message]) -> Int {
-  claim result >= 0 and every message in less_urgent { most_bits(message) - 1 <= result }
+  claim 0 <= result < 135 and every message in less_urgent { most_bits(message) - 1 <= result }
 
   var blocking = 0
   for message in less_urgent { blocking = max(blocking, message.slot() - 1) }
@@ -84,12 +95,16 @@ fn longest_blocking(less_urgent: [Message]) -> Int {
 }
 
 fn longest_wait(own: Message, urgent: [Message], blocking: Int, horizon: BitTime) -> Int? {
+  proved require urgent.size <= id_count, 0 <= blocking < 135
   claim if result is some(bound) { bounds_all_frames(own, urgent, blocking, bound) }
 
   var longest = 0, start = 0, sent = 0
   loop {
     // The message's first `sent` frames in a stretch wait no longer than `longest`.
     invariant bounds_first_frames(own, urgent, blocking, sent, longest)
+    invariant 0 <= sent <= horizon + 1 and (sent - 1) * own.period <= horizon + own.jitter
+    invariant start >= 0
+    decreases horizon + 1 - sent
 
     start = try latest_start(urgent, blocking + sent * own.slot(), start, horizon)
     queued_at = own.earliest(sent)
@@ -109,12 +124,16 @@ fn longest_wait(own: Message, urgent: [Message], blocking: Int, horizon: BitTime
 // urgent frame that can have been queued.
 fn latest_start(urgent: [Message], other_bits: Int, from: Int, horizon: BitTime) -> Int? {
   require from >= 0
-  claim if result is some(time) { time >= 0 and other_bits + demand(urgent, time) <= time }
+  proved require urgent.size <= id_count, 0 <= other_bits <= 1 << 50
+  claim if result is some(time) {
+    other_bits <= time <= horizon and other_bits + demand(urgent, time) <= time
+  }
 
   var start = from
   while start <= horizon {
     invariant start >= 0
 
+    proof demand_fits(urgent, start)
     needed = other_bits + urgent.sum(message => message.queued_by(start) * message.slot())
     if needed <= start { return start }
     start = needed

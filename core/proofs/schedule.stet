@@ -11,6 +11,14 @@ spec fn demand(urgent: [Message], time: Int) -> Int {
   urgent.sum(message => most_queued(message, time) * most_bits(message))
 }
 
+proof fn demand_fits(urgent: [Message], time: BitTime) {
+  claim every message in urgent {
+    0 <= most_queued(message, time) * most_bits(message) <= 1 << 49
+  }
+
+  claim 0 <= demand(urgent, time) <= urgent.size * (1 << 49)
+}
+
 // By `time`, there's room for `sent` of the message's own frames, and for all the urgent ones.
 spec fn has_room(own: Message, urgent: [Message], blocking: Int, sent: Int, time: Int) -> Bool {
   time >= 0 and sent >= 0 and blocking + sent * most_bits(own) + demand(urgent, time) <= time
