@@ -23,8 +23,9 @@ pub type Id = Int where 0 <= it < id_count
 
 pub type DataSize = Int where 0 <= it <= max_data_size
 
-// The bytes past `size` are zeros, so frames with the same data are equal.
 pub type Frame { pub readonly id: Id, pub readonly size: DataSize, bytes: [u8; max_data_size] }
+  // The bytes past `size` are zeros, so frames with the same data are equal.
+  claim every at in 0..8 { at < @size or @bytes[at] == 0 }
 
 pub Frame is Equal
 
@@ -57,6 +58,13 @@ internal fn Frame.content_bit(self, position: Int) -> Bit {
   if position < header_bits { return u8((@header() >> (header_bits - 1 - position)) & 1) }
   offset = position - header_bits
   (@bytes[offset / 8] >> (7 - offset % 8)) & 1
+}
+
+// The number that the first `count` bits of the data make.
+internal spec fn Frame.first_data_bits(self, count: Int) -> u64 {
+  var word: u64 = 0
+  for at in 0..max_data_size { word = (word <<% 8) | u64(@bytes[at]) }
+  if 0 < count <= 64 { word >> (64 - count) } else { 0 }
 }
 
 // The size has four bits, so noise can make it as much as 15. As in CAN, 9 to 15 mean 8.

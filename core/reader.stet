@@ -3,7 +3,7 @@
 // After five equal bits, a sender adds one of the other level, which is called a stuff bit. So no
 // frame has six equal bits in this part, and six in a row can signal an error.
 
-part frame_length
+part frame_length, proofs/reader
 
 import ./frame { Bit, Frame, checksum_bits, header_bits, id_bits, size_in_header }
 
@@ -23,8 +23,18 @@ pub type Reader {
   last_bit: Bit = 0,
   run_length: u8 = 1,
 }
+  claim 1 <= @run_length <= longest_run and @remainder < 1 << checksum_bits
+  claim @content_end
+    == header_bits + if @position < header_bits { 0 } else { 8 * size_in_header(@header) }
+  claim @position <= @content_end + checksum_bits
+  claim @header < 1 << min(@position, header_bits)
+  claim @data < 1 << max(min(@position, @content_end) - header_bits, 0)
 
-pub fn Reader.new() -> Reader { Reader {} }
+pub fn Reader.new() -> Reader {
+  claim every frame: Frame { result.is_reading(frame) }
+
+  Reader {}
+}
 
 pub fn Reader.expects_stuff_bit(self) -> Bool { @run_length == longest_run }
 
@@ -42,6 +52,25 @@ pub fn Reader.implied_bit(self) -> Bit? {
 
 // Returns false, and reads nothing, if this is a sixth equal bit.
 pub fn Reader.push(edit self, bit: Bit) -> Bool {
+  require not @is_done()
+
+  // It never refuses a sender's bit, and each one brings the frame's end nearer.
+  claim every frame: Frame {
+    if (old self).is_reading(frame) and bit == (old self).next_bit(frame) {
+      result and @is_reading(frame) and @most_bits_left(frame) < (old self).most_bits_left(frame)
+    }
+  } by {
+    content_is_enough(frame)
+    if old @position < header_bits { header_grows(frame, old @position) }
+    if 0 <= old @position - header_bits < 8 * frame.size {
+      data_grows(frame, old @position - header_bits)
+    }
+
+    if 0 <= old @position - old @content_end < checksum_bits {
+      remainder_empties(old @remainder, old @position - old @content_end)
+    }
+  }
+
   is_stuff_bit = @expects_stuff_bit()
   if is_stuff_bit and bit == @last_bit { return false }
   @run_length = @run_length * u8(bit == @last_bit) + 1
@@ -68,7 +97,36 @@ pub fn Reader.is_done(self) -> Bool {
 pub fn Reader.frame(self) -> Frame? {
   require @is_done()
 
+  // What was read as it was sent comes out undamaged.
+  claim every sent: Frame {
+    if @is_reading(sent) { result == sent }
+  } by {
+    content_is_enough(sent)
+  }
+
   if @remainder == 0 { Frame.from_content(@header, @data) } else { none }
+}
+
+// Whether all that has been read is what a sender of this frame sends.
+pub spec fn Reader.is_reading(self, frame: Frame) -> Bool {
+  opaque
+
+  @header == frame.header() >> max(header_bits - @position, 0)
+    and @data == frame.first_data_bits(min(@position, @content_end) - header_bits)
+    and ends_with_zeros(@remainder, max(@position - @content_end, 0))
+    and (@position < header_bits or @content_end == header_bits + 8 * frame.size)
+}
+
+// The bit that a sender of this frame sends next.
+pub spec fn Reader.next_bit(self, frame: Frame) -> Bit {
+  if @implied_bit() is some(bit) { return bit }
+  if @position < header_bits + 8 * frame.size { frame.content_bit(@position) } else { 1 }
+}
+
+// The most bits until the end of this frame's checksum. A stuff bit takes four others to earn.
+pub spec fn Reader.most_bits_left(self, frame: Frame) -> Int {
+  left = header_bits + 8 * frame.size + checksum_bits - @position
+  left + (left + @run_length - 1) / 4
 }
 
 fn highest_bit(remainder: u16) -> Bit { u8((remainder >> (checksum_bits - 1)) & 1) }
