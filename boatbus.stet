@@ -8,6 +8,7 @@ import ./core/bus
 import ./core/faults
 import ./core/frame
 import ./core/nodes
+import ./core/outbox
 import ./core/outboxes
 import ./core/schedule
 
@@ -18,6 +19,7 @@ pub type Event = bus.Event
 pub type EventKind = bus.EventKind
 pub type BusError = bus.BusError
 pub type OutOfTime = bus.OutOfTime
+pub type Time = outbox.Time
 pub type IdTaken = outboxes.IdTaken
 
 pub type Frame = frame.Frame

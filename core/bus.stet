@@ -6,6 +6,7 @@ import ./arbitration
 import ./faults { Faults, Health }
 import ./frame { Bit, Frame, ack_bits, end_bits, id_bits, intermission_bits }
 import ./nodes { Mask, Node, NodeCount, NodeSet, first, first_nodes, only }
+import ./outbox { Time }
 import ./outboxes { IdTaken, Outboxes }
 import ./reader { Reader, stuffed_length }
 
@@ -55,7 +56,7 @@ OutOfTime is Shown {
 pub type Bus {
   pub readonly node_count: NodeCount,
   // The number of bits so far, which is the time of the next one.
-  pub readonly now: Int = 0,
+  pub readonly now: Time = 0,
   outboxes: Outboxes,
   faults: Faults = Faults(),
   // Every node is in one group, unless it's silenced and hasn't been restarted.
@@ -70,7 +71,7 @@ pub type Bus {
 // Returns an idle bus, whose nodes are numbered from 0.
 pub fn Bus.new(node_count: NodeCount) -> Bus {
   everyone = Group { nodes: first_nodes(node_count), phase: :idle }
-  Bus { node_count, outboxes: Outboxes(node_count), groups: [everyone] }
+  Bus { node_count, outboxes: Outboxes(), groups: [everyone] }
 }
 
 // Queues a frame. The node keeps trying until it has been sent and acknowledged.

@@ -19,6 +19,7 @@ pub fn has(nodes: Mask, node: Node) -> Bool { (nodes >> node) & 1 == 1 }
 
 pub fn first(nodes: Mask) -> Node {
   require nodes != 0
+  claim has(nodes, result)
 
   nodes.trailing_zeros()
 }

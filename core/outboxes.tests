@@ -1,5 +1,5 @@
 test "frames leave by identifier, and then in the order that they were queued" (ids: List<u8>) {
-  var outboxes = Outboxes(2)
+  var outboxes = Outboxes()
   queued = List.filled_by(ids.size, at => (Int(ids[at] % 4), at))
   for (id, at) in queued { outboxes.push(1, Frame(id, []), at) }
   for (id, at) in queued.sorted() {
@@ -12,8 +12,22 @@ test "frames leave by identifier, and then in the order that they were queued" (
   expect outboxes.pending == 0 and outboxes.backlog(1) == 0
 }
 
+test "frames that are queued in one bit keep their order" (bursts: List<u8>) {
+  var outboxes = Outboxes(), expected = Deque<Frame>()
+  for now, burst in bursts {
+    for index in 0..Int(burst % 4) + 1 {
+      frame = Frame(7, [u8.wrap(now), u8(index)])
+      outboxes.push(0, frame, now)
+      expected.push_back(frame)
+    }
+
+    outboxes.load(1)
+    expect outboxes.finish(0).frame == expected.pop_front()
+  }
+}
+
 test "an urgent frame overtakes the loaded one at the next attempt, and not during this one" {
-  var outboxes = Outboxes(1)
+  var outboxes = Outboxes()
   outboxes.push(0, Frame(9, []), 0)
   outboxes.load(1)
   outboxes.push(0, Frame(2, []), 1)
@@ -23,7 +37,7 @@ test "an urgent frame overtakes the loaded one at the next attempt, and not duri
 }
 
 test "an identifier belongs to the first node that sends it" {
-  var outboxes = Outboxes(2)
+  var outboxes = Outboxes()
   outboxes.push(0, Frame(9, []), 0)
   expect outboxes.push(1, Frame(9, []), 0) fails IdTaken { id: 9, owner: 0 }
   expect outboxes.backlog(1) == 0
