@@ -1,6 +1,6 @@
 // The bus: a wire, and the nodes on it.
 
-part protocol, signals, restarting, shortcuts
+part network, protocol, signals, restarting, shortcuts
 
 import ./arbitration
 import ./faults { Faults, Health }
@@ -57,77 +57,68 @@ pub type Bus {
   pub readonly node_count: NodeCount,
   // The number of bits so far, which is the time of the next one.
   pub readonly now: Time = 0,
-  outboxes: Outboxes,
-  faults: Faults = Faults(),
-  // Every node is in one group, unless it's silenced and hasn't been restarted.
-  groups: List<Group>,
-  // The groups as they were before the current bit. It's only kept to save allocating it.
-  earlier_groups: List<Group> = [],
-  // The nodes that started the latest frame, and haven't lost arbitration.
-  senders: Mask = 0,
-  events: List<Event> = [],
+  // It's a record of its own, so that the claims here only have to hold between calls.
+  network: Network,
 }
+  claim @now == @network.now
 
 // Returns an idle bus, whose nodes are numbered from 0.
 pub fn Bus.new(node_count: NodeCount) -> Bus {
   everyone = Group { nodes: first_nodes(node_count), phase: :idle }
-  Bus { node_count, outboxes: Outboxes(), groups: [everyone] }
+  Bus { node_count, network: Network { groups: [everyone] } }
 }
 
 // Queues a frame. The node keeps trying until it has been sent and acknowledged.
 pub fn Bus.send(edit self, node: Node, frame: Frame) fails IdTaken {
   require node < @node_count
 
-  @outboxes.push(node, frame, @now)
+  @network.outboxes.push(node, frame, @now)
 }
 
 // Returns how many frames a node has yet to send, including one that it's sending.
 pub fn Bus.backlog(self, node: Node) -> Int {
   require node < @node_count
 
-  @outboxes.backlog(node)
+  @network.outboxes.backlog(node)
 }
 
 pub fn Bus.health(self, node: Node) -> Health {
   require node < @node_count
 
-  @faults.health(node)
+  @network.faults.health(node)
 }
 
 // Simulates one bit.
 pub fn Bus.step(edit self, noise: Noise = Noise {}) -> ignorable Wire fails OutOfTime {
   // A node past its fault limit drives no bits, and only drivers or noise can make the wire a zero.
   claim every node: Node {
-    if succeeds and (old @faults).health(node).send_faults > 255 { not result.drivers.has(node) }
+    if succeeds and (old @network).faults.health(node).send_faults > 255 {
+      not result.drivers.has(node)
+    }
   }
 
   claim if succeeds and noise.forced is none { (result.level == 0) == (result.drivers.mask != 0) }
 
   if @now == Int.max_value() { fail OutOfTime {} }
-  var drivers: Mask = 0
-  for group in @groups { drivers |= @drivers_in(group) }
-  drivers &= ~@faults.silenced()
-  level = noise.forced else u8(drivers == 0)
-
-  is_quiet = noise == Noise {}
-  if not (is_quiet and @continue_frame(level)) { @read_wire(level, noise.misread_by.mask) }
-  @now += 1
-  Wire { level, drivers: NodeSet { mask: drivers } }
+  wire = @network.step(noise)
+  @now = @network.now
+  wire
 }
 
 // Simulates a number of bits, without noise. It does just what that many steps would, but faster.
 pub fn Bus.run(edit self, bits: Size) fails OutOfTime {
   end = @now.checked_add(bits) else fail OutOfTime {}
-  while @now < end {
-    if not @skip_ahead(end) { @step() }
-  }
+  @network.run_until(end)
+  @now = @network.now
+}
+
+// Starts bringing a silenced node back, which takes at least 1,408 bits. Returns false, and does
+// nothing, if the node isn't silenced or is already on its way.
+pub fn Bus.restart(edit self, node: Node) -> ignorable Bool {
+  require node < @node_count
+
+  @network.restart(node)
 }
 
 // Returns what has happened since the last call, oldest first. Events pile up until they're taken.
-pub fn Bus.take_events(edit self) -> List<Event> { replace(edit @events, []) }
-
-fn Bus.report(edit self, nodes: Mask, kind: EventKind) {
-  if nodes != 0 {
-    @events.push(Event { at: @now, nodes: NodeSet { mask: nodes }, kind })
-  }
-}
+pub fn Bus.take_events(edit self) -> List<Event> { replace(edit @network.events, []) }

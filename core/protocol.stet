@@ -25,7 +25,7 @@ type Phase =
   | restarting(Restart)
 
 // Returns the nodes of a group that drive a zero during the next bit.
-fn Bus.drivers_in(self, group: Group) -> Mask {
+fn Network.drivers_in(self, group: Group) -> Mask {
   match group.phase {
     :idle => group.nodes & @outboxes.pending
     :frame(reader) => @frame_drivers(group.nodes & @senders, reader)
@@ -35,7 +35,7 @@ fn Bus.drivers_in(self, group: Group) -> Mask {
   }
 }
 
-fn Bus.frame_drivers(self, senders: Mask, reader: Reader) -> Mask {
+fn Network.frame_drivers(self, senders: Mask, reader: Reader) -> Mask {
   if senders == 0 { return 0 }
   if reader.implied_bit() is some(bit) {
     return if bit == 0 { senders } else { 0 }
@@ -47,7 +47,7 @@ fn Bus.frame_drivers(self, senders: Mask, reader: Reader) -> Mask {
   if @outboxes.loaded(first(senders)).content_bit(reader.position) == 0 { senders } else { 0 }
 }
 
-fn Bus.read_wire(edit self, level: Bit, misread: Mask) {
+fn Network.read_wire(edit self, level: Bit, misread: Mask) {
   silenced = @faults.silenced()
   swap(edit @groups, edit @earlier_groups)
   @groups.clear()
@@ -61,7 +61,7 @@ fn Bus.read_wire(edit self, level: Bit, misread: Mask) {
 }
 
 // Moves nodes that were in one phase, and all read the same bit, to their next phases.
-fn Bus.read_bit(edit self, nodes: Mask, phase: Phase, bit: Bit) {
+fn Network.read_bit(edit self, nodes: Mask, phase: Phase, bit: Bit) {
   match phase {
     :idle => @read_idle(nodes, bit)
     :frame(reader) => @read_frame(nodes, reader, bit)
@@ -80,11 +80,11 @@ fn Bus.read_bit(edit self, nodes: Mask, phase: Phase, bit: Bit) {
 }
 
 // Puts nodes in a phase for the next bit, leaving out any that have just been silenced.
-inline fn Bus.enter(edit self, nodes: Mask, phase: Phase) {
+inline fn Network.enter(edit self, nodes: Mask, phase: Phase) {
   @join(nodes & ~@faults.silenced(), phase)
 }
 
-inline fn Bus.join(edit self, nodes: Mask, phase: Phase) {
+inline fn Network.join(edit self, nodes: Mask, phase: Phase) {
   if nodes == 0 { return }
   if edit @groups.first_where(group => group.phase == phase) is some(same) {
     same.nodes |= nodes
@@ -93,7 +93,7 @@ inline fn Bus.join(edit self, nodes: Mask, phase: Phase) {
   }
 }
 
-fn Bus.read_idle(edit self, nodes: Mask, bit: Bit) {
+fn Network.read_idle(edit self, nodes: Mask, bit: Bit) {
   starting = nodes & @outboxes.pending
   @choose_senders(nodes, starting)
   if bit == 0 { return @enter(nodes, :frame(Reader())) }
@@ -102,13 +102,13 @@ fn Bus.read_idle(edit self, nodes: Mask, bit: Bit) {
 }
 
 // Makes `starting` the senders of a new frame, and the rest of `nodes` its receivers.
-fn Bus.choose_senders(edit self, nodes: Mask, starting: Mask) {
+fn Network.choose_senders(edit self, nodes: Mask, starting: Mask) {
   @senders = (@senders & ~nodes) | starting
   @outboxes.load(starting)
   @report(starting, :started)
 }
 
-fn Bus.read_frame(edit self, nodes: Mask, reader: Reader, bit: Bit) {
+fn Network.read_frame(edit self, nodes: Mask, reader: Reader, bit: Bit) {
   // Being overridden in arbitration is no fault, wherever the zero came from.
   claim if reader.position < id_bits and reader.implied_bit() is none and bit == 0 {
     identical(@faults, old @faults)
@@ -144,12 +144,12 @@ fn Bus.read_frame(edit self, nodes: Mask, reader: Reader, bit: Bit) {
 }
 
 // The losers of an arbitration read the rest of the frame as receivers.
-fn Bus.withdraw(edit self, losers: Mask) {
+fn Network.withdraw(edit self, losers: Mask) {
   @senders &= ~losers
   @report(losers, :lost_arbitration)
 }
 
-fn Bus.read_ack(edit self, nodes: Mask, frame: Frame?, bit: Bit) {
+fn Network.read_ack(edit self, nodes: Mask, frame: Frame?, bit: Bit) {
   if frame is none {
     @enter(nodes, :gap_after_ack(none))
   } else if bit == 0 {
@@ -162,20 +162,20 @@ fn Bus.read_ack(edit self, nodes: Mask, frame: Frame?, bit: Bit) {
 }
 
 // Receivers accept a frame one bit before its sender does, so that it hears any of their errors.
-fn Bus.read_frame_end(edit self, nodes: Mask, frame: Frame, count: u8) {
+fn Network.read_frame_end(edit self, nodes: Mask, frame: Frame, count: u8) {
   if count == end_bits - 1 { @report(nodes & ~@senders, :received(frame)) }
   if count < end_bits { return @enter(nodes, :frame_end(frame, count)) }
   if nodes & @senders != 0 { @finish_sending(nodes & @senders) }
   @enter(nodes, :intermission(0))
 }
 
-fn Bus.finish_sending(edit self, sender: Mask) {
+fn Network.finish_sending(edit self, sender: Mask) {
   queued = @outboxes.finish(first(sender))
   @faults.credit_senders(sender)
   @report(sender, :sent(queued.frame, @now + 1 - queued.queued_at))
 }
 
-fn Bus.read_intermission(edit self, nodes: Mask, count: u8, bit: Bit) {
+fn Network.read_intermission(edit self, nodes: Mask, count: u8, bit: Bit) {
   pausing = nodes & @senders & @faults.passive()
   if count < intermission_bits {
     if bit == 0 {
@@ -193,7 +193,7 @@ fn Bus.read_intermission(edit self, nodes: Mask, count: u8, bit: Bit) {
   }
 }
 
-fn Bus.read_pause(edit self, nodes: Mask, count: u8, bit: Bit) {
+fn Network.read_pause(edit self, nodes: Mask, count: u8, bit: Bit) {
   if bit == 1 {
     return @enter(nodes, if count < pause_bits { :pause(count) } else { :idle })
   }

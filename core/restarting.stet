@@ -8,17 +8,13 @@ const gaps_to_rejoin = 128
 
 type Restart { gaps: u8 = 0, ones: u8 = 0 }
 
-// Starts bringing a silenced node back, which takes at least 1,408 bits. Returns false, and does
-// nothing, if the node isn't silenced or is already on its way.
-pub fn Bus.restart(edit self, node: Node) -> ignorable Bool {
-  require node < @node_count
-
+fn Network.restart(edit self, node: Node) -> Bool {
   if @groups.any(group => group.nodes & only(node) != 0) { return false }
   @join(only(node), :restarting(Restart {}))
   true
 }
 
-fn Bus.read_restarting(edit self, nodes: Mask, restart: Restart, bit: Bit) {
+fn Network.read_restarting(edit self, nodes: Mask, restart: Restart, bit: Bit) {
   var next = Restart { ..restart, ones: if bit == 1 { restart.ones + 1 } else { 0 } }
   if next.ones == gap_bits { next = Restart { gaps: next.gaps + 1 } }
   if next.gaps < gaps_to_rejoin { return @join(nodes, :restarting(next)) }

@@ -7,7 +7,7 @@ part of bus
 const longest_frame_bits = 135
 
 // Reads a bit in place, if it's from the body of a frame that has won. Returns false if it isn't.
-fn Bus.continue_frame(edit self, bit: Bit) -> Bool {
+fn Network.continue_frame(edit self, bit: Bit) -> Bool {
   if @groups.size != 1 or @groups[0].nodes & @senders == 0 { return false }
   edit phase = @groups[0].phase
   if edit phase is :frame(reader) and not reader.is_in_arbitration() {
@@ -20,7 +20,7 @@ fn Bus.continue_frame(edit self, bit: Bit) -> Bool {
 }
 
 // Passes over idle time or one whole frame, without going past `end`. Returns false if it can't.
-fn Bus.skip_ahead(edit self, end: Int) -> Bool {
+fn Network.skip_ahead(edit self, end: Int) -> Bool {
   nodes: Mask = match @groups {
     [] => 0
     [Group { nodes: idle, phase: :idle }] => idle
@@ -39,7 +39,7 @@ fn Bus.skip_ahead(edit self, end: Int) -> Bool {
 }
 
 // It sets the clock to each bit at which something is reported.
-fn Bus.carry_frame(edit self, nodes: Mask) {
+fn Network.carry_frame(edit self, nodes: Mask) {
   start = @now
   @choose_senders(nodes, nodes & @outboxes.pending)
   winner = @arbitrate(nodes & @senders)
@@ -59,7 +59,7 @@ fn Bus.carry_frame(edit self, nodes: Mask) {
 }
 
 // Runs through the identifiers that follow a start bit, and returns the contender that's left.
-fn Bus.arbitrate(edit self, contenders: Mask) -> Mask {
+fn Network.arbitrate(edit self, contenders: Mask) -> Mask {
   require contenders != 0
 
   // The lowest identifier wins, and losing is no fault.

@@ -33,7 +33,7 @@ type Charge =
   | ordinary
   | blamed
 
-fn Bus.raise_error(edit self, nodes: Mask, error: BusError, charge: Charge = :ordinary) {
+fn Network.raise_error(edit self, nodes: Mask, error: BusError, charge: Charge = :ordinary) {
   if nodes == 0 { return }
   @report(nodes, :error(error))
 
@@ -49,7 +49,7 @@ fn Bus.raise_error(edit self, nodes: Mask, error: BusError, charge: Charge = :or
   @enter(passive, :signal(:passive_flag(PassiveFlag { has_deferred_fault })))
 }
 
-fn Bus.charge(edit self, nodes: Mask, charge: Charge) {
+fn Network.charge(edit self, nodes: Mask, charge: Charge) {
   match charge {
     :excused => {}
     :between_frames => @faults.count_error(0, nodes)
@@ -58,7 +58,7 @@ fn Bus.charge(edit self, nodes: Mask, charge: Charge) {
   }
 }
 
-fn Bus.read_signal(edit self, nodes: Mask, signal: Signal, bit: Bit) {
+fn Network.read_signal(edit self, nodes: Mask, signal: Signal, bit: Bit) {
   match signal {
     :flag(passed) => @read_flag(nodes, passed + 1, bit)
     :passive_flag(flag) => @read_passive_flag(nodes, flag, bit)
@@ -68,12 +68,12 @@ fn Bus.read_signal(edit self, nodes: Mask, signal: Signal, bit: Bit) {
   }
 }
 
-fn Bus.read_flag(edit self, nodes: Mask, count: u8, bit: Bit) {
+fn Network.read_flag(edit self, nodes: Mask, count: u8, bit: Bit) {
   if bit == 1 { return @raise_error(nodes, :bit, :blamed) }
   @enter(nodes, :signal(if count < flag_bits { :flag(count) } else { :after_flag }))
 }
 
-fn Bus.read_passive_flag(edit self, nodes: Mask, flag: PassiveFlag, bit: Bit) {
+fn Network.read_passive_flag(edit self, nodes: Mask, flag: PassiveFlag, bit: Bit) {
   if flag.has_deferred_fault and bit == 0 { @charge(nodes, :ordinary) }
   next = PassiveFlag {
     last_bit: bit,
@@ -86,18 +86,18 @@ fn Bus.read_passive_flag(edit self, nodes: Mask, flag: PassiveFlag, bit: Bit) {
 }
 
 // If the others' flags end later, this node was the first to complain, and is the likely cause.
-fn Bus.read_after_flag(edit self, nodes: Mask, bit: Bit) {
+fn Network.read_after_flag(edit self, nodes: Mask, bit: Bit) {
   if bit == 0 { @charge(nodes & ~@senders, :blamed) }
   @read_other_flags(nodes, 1, bit)
 }
 
-fn Bus.read_other_flags(edit self, nodes: Mask, count: u8, bit: Bit) {
+fn Network.read_other_flags(edit self, nodes: Mask, count: u8, bit: Bit) {
   if bit == 1 { return @enter(nodes, :signal(:delimiter(1))) }
   if count == too_many_zeros { @charge(nodes, :blamed) }
   @enter(nodes, :signal(:other_flags(count % too_many_zeros)))
 }
 
-fn Bus.read_delimiter(edit self, nodes: Mask, count: u8, bit: Bit) {
+fn Network.read_delimiter(edit self, nodes: Mask, count: u8, bit: Bit) {
   if bit == 0 { return @raise_error(nodes, :form, :between_frames) }
   @enter(nodes, if count < delimiter_bits { :signal(:delimiter(count)) } else { :intermission(0) })
 }

@@ -1,0 +1,40 @@
+// The state of all the nodes, and how it moves on by one bit or by many.
+
+part of bus
+
+type Network {
+  now: Time = 0,
+  outboxes: Outboxes = Outboxes(),
+  faults: Faults = Faults(),
+  // Every node is in one group, unless it's silenced and hasn't been restarted.
+  groups: List<Group>,
+  // The groups as they were before the current bit. It's only kept to save allocating it.
+  earlier_groups: List<Group> = [],
+  // The nodes that started the latest frame, and haven't lost arbitration.
+  senders: Mask = 0,
+  events: List<Event> = [],
+}
+
+fn Network.step(edit self, noise: Noise) -> ignorable Wire {
+  var drivers: Mask = 0
+  for group in @groups { drivers |= @drivers_in(group) }
+  drivers &= ~@faults.silenced()
+  level = noise.forced else u8(drivers == 0)
+
+  is_quiet = noise == Noise {}
+  if not (is_quiet and @continue_frame(level)) { @read_wire(level, noise.misread_by.mask) }
+  @now += 1
+  Wire { level, drivers: NodeSet { mask: drivers } }
+}
+
+fn Network.run_until(edit self, end: Time) {
+  while @now < end {
+    if not @skip_ahead(end) { @step(Noise {}) }
+  }
+}
+
+fn Network.report(edit self, nodes: Mask, kind: EventKind) {
+  if nodes != 0 {
+    @events.push(Event { at: @now, nodes: NodeSet { mask: nodes }, kind })
+  }
+}
