@@ -5,7 +5,7 @@ part network, protocol, signals, restarting, shortcuts
 import ./arbitration
 import ./faults { Faults, Health }
 import ./frame { Bit, Frame, ack_bits, end_bits, id_bits, intermission_bits }
-import ./nodes { Mask, Node, NodeCount, NodeSet, first, first_nodes, only }
+import ./nodes { Mask, Node, NodeCount, NodeSet, first, first_nodes, has_several, only }
 import ./outbox { Time }
 import ./outboxes { IdTaken, Outboxes }
 import ./reader { Reader, stuffed_length }
@@ -87,6 +87,10 @@ pub fn Bus.health(self, node: Node) -> Health {
 
   @network.faults.health(node)
 }
+
+// Whether nothing is left of earlier traffic or errors. From any such moment, the bounds on waits
+// apply to the nodes that aren't silenced, until the next noise or restart.
+pub fn Bus.is_settled(self) -> Bool { @network.is_settled() }
 
 // Simulates one bit.
 pub fn Bus.step(edit self, noise: Noise = Noise {}) -> ignorable Wire fails OutOfTime {

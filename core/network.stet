@@ -33,6 +33,13 @@ fn Network.run_until(edit self, end: Time) {
   }
 }
 
+fn Network.is_settled(self) -> Bool {
+  [Group { nodes, phase: :idle }] = @groups else return false
+
+  // A node that's alone gets no acknowledgment, and a passive one pauses after each frame.
+  has_several(nodes) and nodes & (@outboxes.pending | @faults.passive()) == 0
+}
+
 fn Network.report(edit self, nodes: Mask, kind: EventKind) {
   if nodes != 0 {
     @events.push(Event { at: @now, nodes: NodeSet { mask: nodes }, kind })

@@ -17,6 +17,8 @@ pub fn first_nodes(count: NodeCount) -> Mask {
 
 pub fn has(nodes: Mask, node: Node) -> Bool { (nodes >> node) & 1 == 1 }
 
+pub fn has_several(nodes: Mask) -> Bool { nodes & (nodes -% 1) != 0 }
+
 pub fn first(nodes: Mask) -> Node {
   require nodes != 0
   claim has(nodes, result)

@@ -33,7 +33,7 @@ fn Network.skip_ahead(edit self, end: Int) -> Bool {
   }
 
   // A node that's alone gets no acknowledgment.
-  if nodes.count_ones() < 2 or end - @now < longest_frame_bits { return false }
+  if not has_several(nodes) or end - @now < longest_frame_bits { return false }
   @carry_frame(nodes)
   true
 }

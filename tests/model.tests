@@ -57,6 +57,12 @@ fn Trial.compare(edit self) {
     node.events.clear()
   }
 
+  on_wire = @nodes.count(node => node.mode is not :off)
+  resting = @nodes.count(node => {
+    node.mode is :idle and node.queue.is_empty() and node.health().standing is :active
+  })
+
+  expect @bus.is_settled() == (on_wire >= 2 and resting == on_wire)
   @events.append(events)
 }
 

@@ -1,0 +1,72 @@
+// When the bounds on waits apply again after errors, and why they don't any sooner.
+import boatbus { Bus, Event, Frame, Id, Message, Noise, Schedule }
+import ./helpers { after_failures }
+
+fn longest_wait(events: [Event], id: Id) -> Int {
+  waits = events.filter_map(event => {
+    if event.kind is :sent(frame, wait) and frame.id == id { wait } else { none }
+  })
+
+  waits.max() else panic("no such frame was sent")
+}
+
+const compass = Message { id: 0x100, size: 8, period: 2500 }
+const depth = Message { id: 0x120, size: 8, period: 25_000 }
+
+// Runs for one of the compass's periods. Node 0 is the compass, and node 1 the depth sounder.
+fn sail(edit bus: Bus) {
+  bus.send(0, Frame(compass.id, "heading!"))
+  if bus.now % depth.period == 0 { bus.send(1, Frame(depth.id, "4.2 m")) }
+  bus.run(compass.period)
+}
+
+test "the frames that a silenced node kept hold up the others, until the bus has settled" {
+  schedule = Schedule([compass, depth])
+  var bus = after_failures(32)
+  bus.run(depth.period - bus.now)
+
+  // They're in nobody's way while it's silenced.
+  expect bus.is_settled()
+  while bus.now < 75_000_000 { sail(edit bus) }
+  expect longest_wait(bus.take_events(), depth.id) <= schedule.wait_bound(depth.id)
+
+  expect bus.restart(0) and not bus.is_settled()
+  sail(edit bus)
+  expect [0, 1, 2].all(node => bus.health(node).standing is :active) and not bus.is_settled()
+  while not bus.is_settled() { sail(edit bus) }
+  expect longest_wait(bus.take_events(), depth.id) > 3_000_000
+
+  for _ in 0..100 { sail(edit bus) }
+  events = bus.take_events()
+  for id in [compass.id, depth.id] { expect longest_wait(events, id) <= schedule.wait_bound(id) }
+}
+
+test "a bus isn't settled during an error signal, which a frame would wait for" {
+  var bus = Bus(2)
+  bus.step(Noise { forced: 0 })
+  bus.run(7)
+  expect not bus.is_settled()
+
+  bus.send(0, Frame(1, []))
+  bus.run(200)
+  schedule = Schedule([Message { id: 1, size: 0, period: 1000 }])
+  expect longest_wait(bus.take_events(), 1) > schedule.wait_bound(1)
+  expect bus.is_settled()
+}
+
+test "a bus isn't settled while a node is passive, since it pauses between its frames" {
+  var bus = after_failures(17)
+  bus.run(1000)
+  expect bus.backlog(0) == 0 and not bus.is_settled()
+
+  for _ in 0..8 { bus.send(0, Frame(1, [])) }
+  bus.run(1000)
+  schedule = Schedule([Message { id: 1, size: 0, period: 1000, jitter: 7000 }])
+  expect longest_wait(bus.take_events(), 1) > schedule.wait_bound(1)
+  expect bus.is_settled()
+}
+
+test "a new bus is settled, unless there's nobody to acknowledge a frame" {
+  node_count = each(0, 1, 2, 64)
+  expect Bus(node_count).is_settled() == (node_count >= 2)
+}
