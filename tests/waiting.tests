@@ -1,6 +1,7 @@
 // The bounds on waits, and how the bus keeps to them.
-import boatbus { Bus, Frame, Message, Schedule }
+import boatbus { Bus, Frame, Message, NodeSet, Noise, Schedule }
 import random { Rng }
+import ./helpers { misread_by }
 
 test "a message that's alone waits for one frame with all the stuff bits it could have" {
   size = each(0..=8)
@@ -131,4 +132,81 @@ test "a real wait comes within a twentieth of its bound" {
   bound = Schedule(messages).wait_bound(0x079)
   expect longest_waits(messages, releases).get(0x079) is some(wait)
     and bound * 19 / 20 <= wait <= bound
+}
+
+type Crew = Int where 2 <= it <= 64
+
+// Returns a bus that has been through noise, and has then settled. A node may still be silenced.
+fn after_storm(node_count: Crew, edit rng: Rng) -> Bus {
+  var bus = Bus(node_count)
+  corroded = rng.below(node_count)
+  for _ in 0..rng.below(3000) {
+    node = if rng.chance(0.5) { corroded } else { rng.below(node_count) }
+    if rng.chance(0.02) { bus.send(node, Frame(node, [])) }
+    spark = Noise { misread_by: NodeSet { mask: if rng.chance(0.01) { rng.next() } else { 0 } } }
+    bus.step(if rng.chance(0.2) { misread_by(corroded) } else { spark })
+  }
+
+  restarted = if rng.chance(0.5) { 2 } else { node_count }
+  while not bus.is_settled() {
+    expect bus.now < 2_000_000
+    for node in 0..restarted { bus.restart(node) }
+
+    // A passive node counts its way down by sending, and by receiving its neighbor's frames.
+    for node in 0..node_count {
+      if bus.health(node).standing is not :passive { continue }
+      for sender in [node, Int(node == 0)] {
+        if bus.backlog(sender) == 0 { bus.send(sender, Frame(sender, [])) }
+      }
+    }
+
+    for _ in 0..100 * node_count {
+      if bus.is_settled() { break }
+      bus.step()
+    }
+  }
+
+  _ = bus.take_events()
+  bus
+}
+
+test "the bounds hold from the bit that a bus settles, for any nodes, frames and calls" (
+  node_count: Crew,
+  seed: Int,
+) {
+  var rng = random.new(seed)
+  var bus = after_storm(node_count, edit rng)
+  var ids = List.filled_by(2048, id => id)
+  ids.retain(id => bus.health(id % node_count).standing is :active)
+  rng.shuffle(edit ids)
+
+  // Together, the messages take up to 99% of the bus's time.
+  count = 1 + rng.below(if rng.chance(0.3) { 150 } else { 12 })
+  messages = ids.first_items(count).map(id => {
+    size = rng.below(9)
+    period = (55 + 10 * size) * count * (102 + rng.below(30)) / 100
+    Message { id, size, period, jitter: if rng.chance(0.3) { rng.below(3 * period) } else { 0 } }
+  })
+
+  start = bus.now
+  releases = crowded_releases(messages, edit rng)
+  for release in releases {
+    if rng.chance(0.5) { bus.run(start + release.at - bus.now) }
+    while bus.now < start + release.at { bus.step() }
+
+    Message { id, size, .. } = messages[release.index]
+    bytes = rng.bytes(if rng.chance(0.8) { size } else { rng.below(size + 1) })
+    bus.send(id % node_count, Frame(id, bytes.map(byte => [byte, 0, 0x3c, 0xff][rng.below(4)])))
+  }
+
+  bus.run(135 * releases.size)
+  schedule = Schedule(messages)
+  bounds = Map.of(messages, message => (message.id, schedule.wait_bound(message.id)))
+  events = bus.take_events()
+  expect events.count(event => event.kind is :sent(_, _)) == releases.size
+  for event in events {
+    if event.kind is :sent(frame, wait) {
+      expect bounds.get(frame.id) is some(most) and wait <= most
+    }
+  }
 }
