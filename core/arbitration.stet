@@ -35,6 +35,10 @@ pub fn Identifiers.set(edit self, node: Node, id: Id) {
 
 // Returns the contenders that send a zero at this position.
 pub fn Identifiers.zeros(self, contenders: Mask, position: IdPosition) -> Mask {
+  claim every node in 0..64 {
+    has(result, node) == (has(contenders, node) and (@get(node) >> (10 - position)) & 1 == 0)
+  } by bits
+
   contenders & ~@planes[position]
 }
 

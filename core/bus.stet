@@ -1,12 +1,12 @@
 // The bus: a wire, and the nodes on it.
 
-part network, protocol, signals, restarting, shortcuts
+part network, protocol, signals, restarting, shortcuts, node_state, proofs/moving
 
 import ./arbitration
 import ./faults { Faults, Health }
 import ./frame { Bit, Frame, ack_bits, end_bits, id_bits, intermission_bits }
-import ./nodes { Mask, Node, NodeCount, NodeSet, first, first_nodes, has_several, only }
-import ./outbox { Time }
+import ./nodes { Mask, Node, NodeCount, NodeSet, first, first_nodes, has, has_several, only }
+import ./outbox { Outbox, Time }
 import ./outboxes { IdTaken, Outboxes }
 import ./reader { Reader, stuffed_length }
 
@@ -60,12 +60,13 @@ pub type Bus {
   // It's a record of its own, so that the claims here only have to hold between calls.
   network: Network,
 }
-  claim @now == @network.now
+  claim @now == @network.now and @node_count == @network.node_count
+  claim @network.is_sound()
 
 // Returns an idle bus, whose nodes are numbered from 0.
 pub fn Bus.new(node_count: NodeCount) -> Bus {
   everyone = Group { nodes: first_nodes(node_count), phase: :idle }
-  Bus { node_count, network: Network { groups: [everyone] } }
+  Bus { node_count, network: Network { node_count: proof_only(node_count), groups: [everyone] } }
 }
 
 // Queues a frame. The node keeps trying until it has been sent and acknowledged.

@@ -17,7 +17,13 @@ pub data Health { standing: Standing, send_faults: Int, receive_faults: Int }
 
 pub type Faults { sending: Counters, receiving: Counters }
 
-pub fn Faults.new() -> Faults { Faults { sending: Counters(), receiving: Counters() } }
+pub fn Faults.new() -> Faults {
+  claim every node: Node {
+    result.health(node).send_faults == 0 and result.health(node).receive_faults == 0
+  }
+
+  Faults { sending: Counters(), receiving: Counters() }
+}
 
 pub fn Faults.silenced(self) -> Mask { @sending.over_255() }
 
@@ -27,6 +33,8 @@ pub fn Faults.passive(self) -> Mask { @sending.over_127() | @receiving.over_127(
 pub fn Faults.health(self, node: Node) -> Health {
   claim (result.standing is :silenced) == (result.send_faults > 255)
   claim (result.standing is :active) == (result.send_faults <= 127 and result.receive_faults <= 127)
+  claim has(@silenced(), node) == (result.standing is :silenced)
+  claim has(@passive(), node) == (result.standing is not :active)
 
   var standing = Standing.active
   if has(@passive(), node) { standing = :passive }
@@ -46,11 +54,31 @@ pub fn Faults.blame(edit self, senders: Mask, receivers: Mask) {
   @receiving.add(receivers, penalty)
 }
 
-pub fn Faults.credit_senders(edit self, senders: Mask) { @sending.decrement(senders) }
+pub fn Faults.credit_senders(edit self, senders: Mask) {
+  claim @has_only_credited(old self, senders)
+
+  @sending.decrement(senders)
+}
 
 // CAN makes a passive receiver active again after one good frame. A corroded one could then spoil
 // every other frame, and it would be the healthy sender that was silenced.
-pub fn Faults.credit_receivers(edit self, receivers: Mask) { @receiving.decrement(receivers) }
+pub fn Faults.credit_receivers(edit self, receivers: Mask) {
+  claim @has_only_credited(old self, receivers)
+
+  @receiving.decrement(receivers)
+}
+
+// Whether no count has risen, and only those of `nodes` may have fallen.
+pub spec fn Faults.has_only_credited(self, before: Faults, nodes: Mask) -> Bool {
+  every node: Node {
+    @health(node).is_no_worse(before.health(node))
+      and (has(nodes, node) or @health(node) == before.health(node))
+  }
+}
+
+internal spec fn Health.is_no_worse(self, before: Health) -> Bool {
+  @send_faults <= before.send_faults and @receive_faults <= before.receive_faults
+}
 
 pub fn Faults.clear(edit self, nodes: Mask) {
   @sending.clear(nodes)

@@ -54,6 +54,7 @@ internal fn Frame.header(self) -> u32 { (u32(@id) << (header_bits - id_bits)) | 
 // Position 0 is the identifier's highest bit.
 internal fn Frame.content_bit(self, position: Int) -> Bit {
   require 0 <= position < header_bits + 8 * @size
+  claim if position < id_bits { result == (@id >> (10 - position)) & 1 }
 
   if position < header_bits { return u8((@header() >> (header_bits - 1 - position)) & 1) }
   offset = position - header_bits

@@ -3,6 +3,7 @@
 part of bus
 
 type Network {
+  node_count: ProofOnly<NodeCount>,
   now: Time = 0,
   outboxes: Outboxes = Outboxes(),
   faults: Faults = Faults(),
@@ -16,8 +17,20 @@ type Network {
 }
 
 fn Network.step(edit self, noise: Noise) -> ignorable Wire {
+  proved require @is_sound(), @now < Int.max_value()
+  claim @is_sound() and @now == old @now + 1
+
+  proof groups_are_sound(self)
+
   var drivers: Mask = 0
-  for group in @groups { drivers |= @drivers_in(group) }
+  for at, group in @groups {
+    invariant if at <= 1 {
+      drivers == if at == 0 { 0 } else { @drivers_in(@groups[0]) }
+    }
+
+    drivers |= @drivers_in(group)
+  }
+
   drivers &= ~@faults.silenced()
   level = noise.forced else u8(drivers == 0)
 
@@ -28,7 +41,13 @@ fn Network.step(edit self, noise: Noise) -> ignorable Wire {
 }
 
 fn Network.run_until(edit self, end: Time) {
+  proved require @is_sound(), @now <= end
+  claim @is_sound() and @now == end
+
   while @now < end {
+    invariant @is_sound() and @now <= end
+    decreases end - @now
+
     if not @skip_ahead(end) { @step(Noise {}) }
   }
 }
@@ -41,6 +60,16 @@ fn Network.is_settled(self) -> Bool {
 }
 
 fn Network.report(edit self, nodes: Mask, kind: EventKind) {
+  claim every node: Node {
+    event = Event { at: @now, nodes: NodeSet { mask: nodes }, kind }
+    events_of(@events, node)
+      == if has(nodes, node) {
+        events_of(old @events, node) + [event]
+      } else {
+        events_of(old @events, node)
+      }
+  }
+
   if nodes != 0 {
     @events.push(Event { at: @now, nodes: NodeSet { mask: nodes }, kind })
   }

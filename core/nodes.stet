@@ -12,6 +12,8 @@ pub fn only(node: Node) -> Mask { u64(1) << node }
 
 // Returns nodes 0 to count - 1.
 pub fn first_nodes(count: NodeCount) -> Mask {
+  claim every node in 0..64 { has(result, node) == (node < count) }
+
   if count == max_nodes { u64.max_value() } else { only(count) - 1 }
 }
 

@@ -26,6 +26,8 @@ type Phase =
 
 // Returns the nodes of a group that drive a zero during the next bit.
 fn Network.drivers_in(self, group: Group) -> Mask {
+  proved require @are_sending(group.nodes & @senders, group.phase)
+
   match group.phase {
     :idle => group.nodes & @outboxes.pending
     :frame(reader) => @frame_drivers(group.nodes & @senders, reader)
@@ -36,6 +38,16 @@ fn Network.drivers_in(self, group: Group) -> Mask {
 }
 
 fn Network.frame_drivers(self, senders: Mask, reader: Reader) -> Mask {
+  proved require @are_sending(senders, :frame(reader))
+
+  // Each sender drives the next bit of the frame that it loaded.
+  claim result & ~senders == 0
+  claim every node: Node {
+    if has(senders, node) and @outboxes.of_node(node).loaded() is some(queued) {
+      has(result, node) == (reader.next_bit(queued.frame) == 0)
+    }
+  }
+
   if senders == 0 { return 0 }
   if reader.implied_bit() is some(bit) {
     return if bit == 0 { senders } else { 0 }
@@ -44,14 +56,21 @@ fn Network.frame_drivers(self, senders: Mask, reader: Reader) -> Mask {
   if reader.position < id_bits { return @outboxes.identifiers.zeros(senders, reader.position) }
 
   // No two nodes share an identifier, so only one sender is left.
+  proof one_sender_is_left(self, senders, :frame(reader))
   if @outboxes.loaded(first(senders)).content_bit(reader.position) == 0 { senders } else { 0 }
 }
 
 fn Network.read_wire(edit self, level: Bit, misread: Mask) {
+  proved require @is_sound()
+  claim @is_sound() and @now == old @now
+
   silenced = @faults.silenced()
   swap(edit @groups, edit @earlier_groups)
   @groups.clear()
   for index in 0..@earlier_groups.size {
+    invariant @is_partway(old self, index)
+
+    proof group_is_ready(self, old self, index)
     Group { nodes, phase } = @earlier_groups[index]
     if nodes & ~misread != 0 { @read_bit(nodes & ~misread, phase, level) }
     if nodes & misread != 0 { @read_bit(nodes & misread, phase, 1 - level) }
@@ -62,6 +81,9 @@ fn Network.read_wire(edit self, level: Bit, misread: Mask) {
 
 // Moves nodes that were in one phase, and all read the same bit, to their next phases.
 fn Network.read_bit(edit self, nodes: Mask, phase: Phase, bit: Bit) {
+  proved require @are_moving(nodes, phase)
+  claim @has_moved(old self, nodes)
+
   match phase {
     :idle => @read_idle(nodes, bit)
     :frame(reader) => @read_frame(nodes, reader, bit)
@@ -85,6 +107,17 @@ inline fn Network.enter(edit self, nodes: Mask, phase: Phase) {
 }
 
 inline fn Network.join(edit self, nodes: Mask, phase: Phase) {
+  claim every node: Node {
+    before = place_in(old @groups, old @groups.size, node)
+    after = place_in(@groups, @groups.size, node)
+    if has(nodes, node) { before is not :off or after == :at(phase) } else { after == before }
+  } by {
+    changed = (old @groups).find_where(group => group.phase == phase) else old @groups.size
+    if nodes != 0 {
+      place_follows_groups(old @groups, @groups, changed, old @groups.size, node)
+    }
+  }
+
   if nodes == 0 { return }
   if edit @groups.first_where(group => group.phase == phase) is some(same) {
     same.nodes |= nodes
@@ -109,6 +142,9 @@ fn Network.choose_senders(edit self, nodes: Mask, starting: Mask) {
 }
 
 fn Network.read_frame(edit self, nodes: Mask, reader: Reader, bit: Bit) {
+  proved require @are_moving(nodes, :frame(reader))
+  claim @has_moved(old self, nodes)
+
   // Being overridden in arbitration is no fault, wherever the zero came from.
   claim if reader.position < id_bits and reader.implied_bit() is none and bit == 0 {
     identical(@faults, old @faults)
@@ -163,19 +199,33 @@ fn Network.read_ack(edit self, nodes: Mask, frame: Frame?, bit: Bit) {
 
 // Receivers accept a frame one bit before its sender does, so that it hears any of their errors.
 fn Network.read_frame_end(edit self, nodes: Mask, frame: Frame, count: u8) {
+  proved require count > 0, @are_moving(nodes, :frame_end(frame, count - 1))
+  claim @has_moved(old self, nodes)
+
   if count == end_bits - 1 { @report(nodes & ~@senders, :received(frame)) }
   if count < end_bits { return @enter(nodes, :frame_end(frame, count)) }
-  if nodes & @senders != 0 { @finish_sending(nodes & @senders) }
+  if nodes & @senders != 0 {
+    proof one_sender_is_left(self, nodes & @senders, :frame_end(frame, count))
+    @finish_sending(nodes & @senders)
+  }
+
   @enter(nodes, :intermission(0))
 }
 
 fn Network.finish_sending(edit self, sender: Mask) {
+  proved require sender != 0 and sender == only(first(sender))
+  claim @faults.has_only_credited(old @faults, sender)
+  claim @has_only_changed(old self, sender)
+
   queued = @outboxes.finish(first(sender))
   @faults.credit_senders(sender)
   @report(sender, :sent(queued.frame, @now + 1 - queued.queued_at))
 }
 
 fn Network.read_intermission(edit self, nodes: Mask, count: u8, bit: Bit) {
+  proved require count > 0, @are_moving(nodes, :intermission(count - 1))
+  claim @has_moved(old self, nodes)
+
   pausing = nodes & @senders & @faults.passive()
   if count < intermission_bits {
     if bit == 0 {

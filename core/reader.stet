@@ -111,10 +111,18 @@ pub fn Reader.frame(self) -> Frame? {
 pub spec fn Reader.is_reading(self, frame: Frame) -> Bool {
   opaque
 
+  claim if result and @position >= id_bits { frame.id == @id() }
+  claim if result and @implied_bit() is none { @position < header_bits + 8 * frame.size }
+
   @header == frame.header() >> max(header_bits - @position, 0)
     and @data == frame.first_data_bits(min(@position, @content_end) - header_bits)
     and ends_with_zeros(@remainder, max(@position - @content_end, 0))
     and (@position < header_bits or @content_end == header_bits + 8 * frame.size)
+}
+
+// The identifier, once all of it has been read.
+pub spec fn Reader.id(self) -> Int {
+  Int(@header) >> max(min(@position, header_bits) - id_bits, 0)
 }
 
 // The bit that a sender of this frame sends next.

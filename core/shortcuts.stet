@@ -8,7 +8,31 @@ const longest_frame_bits = 135
 
 // Reads a bit in place, if it's from the body of a frame that has won. Returns false if it isn't.
 fn Network.continue_frame(edit self, bit: Bit) -> Bool {
+  proved require @is_sound()
+  proved require if @groups is [group] {
+    (bit == 0) == (@drivers_in(group) & ~@faults.silenced() != 0)
+  }
+
+  claim @is_sound()
+  claim result or identical(self, old self)
+
+  proof groups_are_sound(self)
+
   if @groups.size != 1 or @groups[0].nodes & @senders == 0 { return false }
+  prove every node: Node {
+    if has(@groups[0].nodes & @senders, node)
+        and @groups[0].phase is :frame(so_far)
+        and so_far.position >= id_bits {
+      @outboxes.of_node(node).loaded() is some(queued)
+        and so_far.is_reading(queued.frame)
+        and bit == so_far.next_bit(queued.frame)
+    }
+  } by {
+    if @groups[0].phase is :frame(so_far) and so_far.position >= id_bits {
+      one_sender_is_left(self, @groups[0].nodes & @senders, @groups[0].phase)
+    }
+  }
+
   edit phase = @groups[0].phase
   if edit phase is :frame(reader) and not reader.is_in_arbitration() {
     _ = reader.push(bit)
@@ -21,6 +45,9 @@ fn Network.continue_frame(edit self, bit: Bit) -> Bool {
 
 // Passes over idle time or one whole frame, without going past `end`. Returns false if it can't.
 fn Network.skip_ahead(edit self, end: Int) -> Bool {
+  proved require @is_sound(), @now < end
+  claim if result { @is_sound() and old @now < @now <= end } else { identical(self, old self) }
+
   nodes: Mask = match @groups {
     [] => 0
     [Group { nodes: idle, phase: :idle }] => idle
@@ -40,31 +67,61 @@ fn Network.skip_ahead(edit self, end: Int) -> Bool {
 
 // It sets the clock to each bit at which something is reported.
 fn Network.carry_frame(edit self, nodes: Mask) {
+  proved require @is_sound(), @groups == [Group { nodes, phase: :idle }]
+  proved require nodes & @outboxes.pending != 0, @now <= Int.max_value() - longest_frame_bits
+  claim @is_sound() and old @now < @now <= old @now + longest_frame_bits
+
+  proof place_in_one_group(@groups)
   start = @now
   @choose_senders(nodes, nodes & @outboxes.pending)
   winner = @arbitrate(nodes & @senders)
+  @deliver(winner, nodes & ~winner, start)
+  @pass_intermission(nodes)
+}
+
+fn Network.pass_intermission(edit self, nodes: Mask) {
+  proved require @is_sound(), @groups == [Group { nodes, phase: :idle }]
+  proved require @now < Int.max_value() - intermission_bits
+  claim @is_sound() and @now == old @now + intermission_bits + 1
+
+  proof place_in_one_group(@groups)
+  @now += intermission_bits + 1
+  @groups.clear()
+  @read_intermission(nodes, intermission_bits, 1)
+}
+
+// Passes to the last bit of the winner's frame.
+fn Network.deliver(edit self, winner: Mask, receivers: Mask, start: Time) {
+  proved require winner != 0 and winner == only(first(winner))
+  proved require start <= Int.max_value() - longest_frame_bits
+  claim @faults.has_only_credited(old @faults, winner | receivers)
+  claim @has_only_changed(old self, winner | receivers)
+  claim start < @now < start + longest_frame_bits - intermission_bits
+
   frame = @outboxes.loaded(first(winner))
   last_bit = start + stuffed_length(frame) + ack_bits + end_bits - 1
 
   @now = last_bit - 1
-  @faults.credit_receivers(nodes & ~winner)
-  @report(nodes & ~winner, :received(frame))
+  @faults.credit_receivers(receivers)
+  @report(receivers, :received(frame))
 
   @now = last_bit
   @finish_sending(winner)
-
-  @groups.clear()
-  @read_intermission(nodes, intermission_bits, 1)
-  @now = last_bit + intermission_bits + 1
 }
 
 // Runs through the identifiers that follow a start bit, and returns the contender that's left.
 fn Network.arbitrate(edit self, contenders: Mask) -> Mask {
   require contenders != 0
+  proved require @now <= Int.max_value() - longest_frame_bits
+  proved require every node: Node {
+    if has(contenders, node) { @outboxes.of_node(node).loaded() is not none }
+  }
 
   // The lowest identifier wins, and losing is no fault.
   claim (old @outboxes).identifiers.are_leading(result, contenders, id_bits)
+  claim result != 0 and result == only(first(result)) and result & ~contenders == 0
   claim identical(@faults, old @faults)
+  claim @senders == old @senders & ~(contenders & ~result)
 
   identifiers = @outboxes.identifiers
   var left = contenders, reader = Reader()
@@ -72,6 +129,8 @@ fn Network.arbitrate(edit self, contenders: Mask) -> Mask {
   for position in 0..id_bits {
     // Those that are left have the lowest identifiers so far.
     invariant identifiers.are_leading(left, contenders, position)
+    invariant @senders == old @senders & ~(contenders & ~left)
+    invariant reader.position <= position and @now <= old @now + 2 * position
 
     proof arbitration.survivors_lead(identifiers, left, contenders, position)
 
@@ -87,5 +146,6 @@ fn Network.arbitrate(edit self, contenders: Mask) -> Mask {
     left = survivors
   }
 
+  proof one_is_leading(@outboxes, left, contenders)
   left
 }

@@ -34,6 +34,12 @@ type Charge =
   | blamed
 
 fn Network.raise_error(edit self, nodes: Mask, error: BusError, charge: Charge = :ordinary) {
+  claim every node: Node {
+    before = (old self).state_of(node)
+    after = @state_of(node)
+    if has(nodes, node) { after.has_erred(before) } else { identical(after, before) }
+  }
+
   if nodes == 0 { return }
   @report(nodes, :error(error))
 
@@ -59,6 +65,9 @@ fn Network.charge(edit self, nodes: Mask, charge: Charge) {
 }
 
 fn Network.read_signal(edit self, nodes: Mask, signal: Signal, bit: Bit) {
+  proved require @are_moving(nodes, :signal(signal))
+  claim @has_moved(old self, nodes)
+
   match signal {
     :flag(passed) => @read_flag(nodes, passed + 1, bit)
     :passive_flag(flag) => @read_passive_flag(nodes, flag, bit)

@@ -1,0 +1,90 @@
+// Words for claims about one node. The code keeps each node's state spread over many words.
+
+part of bus
+
+spec data NodeState {
+  place: Place,
+  is_sender: Bool,
+  outbox: Outbox,
+  health: Health,
+  // Its events that haven't been taken.
+  events: List<Event>,
+}
+
+// A node is in no group, in one group with this phase, or in several, which never happens.
+spec type Place = off | at(Phase) | several
+
+spec fn Network.state_of(self, node: Node) -> NodeState {
+  NodeState {
+    place: place_in(@groups, @groups.size, node),
+    is_sender: has(@senders, node),
+    outbox: @outboxes.of_node(node),
+    health: @faults.health(node),
+    events: events_of(@events, node),
+  }
+}
+
+// Where a node is among the first `count` groups.
+spec fn place_in(groups: [Group], count: Int, node: Node) -> Place {
+  if not (0 < count <= groups.size) { return :off }
+  earlier = place_in(groups, count - 1, node)
+  if not has(groups[count - 1].nodes, node) { return earlier }
+  if earlier is :off { :at(groups[count - 1].phase) } else { :several }
+}
+
+spec fn events_of(events: [Event], node: Node) -> List<Event> {
+  opaque
+
+  events.filter(event => event.nodes.has(node))
+}
+
+spec fn NodeState.is_silenced(self) -> Bool { @health.send_faults > 255 }
+
+// What's true of every node between two bits, whatever the noise has been.
+spec fn NodeState.is_sound(self) -> Bool {
+  match @place {
+    :off => @is_silenced()
+    :at(phase) => @suits(phase)
+    :several => false
+  }
+}
+
+spec fn NodeState.suits(self, phase: Phase) -> Bool {
+  phase.is_unfinished()
+    and @is_silenced() == (phase is :restarting(_))
+    and if @is_sender { phase.is_sending(@outbox.loaded()?.frame) }
+}
+
+spec fn Phase.is_unfinished(self) -> Bool {
+  match self {
+    :idle | :gap_before_ack(_) | :ack(_) | :gap_after_ack(_) | :signal(:after_flag) => true
+    :frame(reader) => not reader.is_done()
+    :frame_end(_, passed) => passed < end_bits
+    :intermission(passed) => passed < intermission_bits
+    :pause(passed) => passed < pause_bits
+    :signal(:flag(passed)) => passed < flag_bits
+    :signal(:passive_flag(flag)) => flag.run_length < flag_bits
+    :signal(:other_flags(zeros)) => zeros < too_many_zeros
+    :signal(:delimiter(passed)) => passed < delimiter_bits
+    :restarting(restart) => restart.ones < gap_bits and restart.gaps < gaps_to_rejoin
+  }
+}
+
+// A sender that's still in its frame has read nothing but the frame that it loaded.
+spec fn Phase.is_sending(self, loaded: Frame?) -> Bool {
+  match self {
+    :frame(reader) => loaded is some(frame) and reader.is_reading(frame)
+    :gap_before_ack(frame) | :ack(frame) | :gap_after_ack(frame) =>
+      frame is not none and frame == loaded
+    :frame_end(frame, _) => frame == loaded
+    else => true
+  }
+}
+
+spec fn Network.is_sound(self) -> Bool {
+  opaque
+
+  every node: Node {
+    if node < @node_count { @state_of(node).is_sound() } else { @state_of(node).place is :off }
+  }
+}

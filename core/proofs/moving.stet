@@ -1,0 +1,171 @@
+// Why a bit leaves every node sound. All the nodes leave their groups, and each is then moved once.
+
+part of bus
+
+// Whether these nodes have just left this phase, and have yet to be given their next.
+spec fn Network.are_moving(self, nodes: Mask, phase: Phase) -> Bool {
+  phase.is_unfinished() and every node: Node {
+    if has(nodes, node) {
+      @state_of(node).place is :off and @state_of(node).suits(phase)
+    }
+  }
+}
+
+spec fn Network.has_only_changed(self, before: Network, nodes: Mask) -> Bool {
+  every node: Node {
+    has(nodes, node) or identical(@state_of(node), before.state_of(node))
+  }
+}
+
+// Whether these nodes have been given their next phases, and no others have changed.
+spec fn Network.has_moved(self, before: Network, nodes: Mask) -> Bool {
+  @now == before.now and @has_only_changed(before, nodes) and every node: Node {
+    if has(nodes, node) { @state_of(node).is_sound() }
+  }
+}
+
+spec fn NodeState.has_erred(self, before: NodeState) -> Bool {
+  if before.place is :off { @is_sound() and @place is :off | :at(:signal(_)) }
+}
+
+// Whether the nodes of the first `count` groups have moved, and the rest have only left theirs.
+spec fn Network.is_partway(self, before: Network, count: Int) -> Bool {
+  @now == before.now and @earlier_groups == before.groups and every node: Node {
+    if place_in(before.groups, count, node) is :off {
+      identical(@state_of(node), NodeState { ..before.state_of(node), place: :off })
+    } else {
+      @state_of(node).is_sound()
+    }
+  }
+}
+
+proof fn group_is_ready(network: Network, before: Network, index: Int) {
+  require 0 <= index < before.groups.size, before.is_sound(), network.is_partway(before, index)
+
+  spec group = before.groups[index]
+
+  claim group.nodes == 0 or network.are_moving(group.nodes, group.phase)
+  claim every node: Node {
+    if has(group.nodes, node) { place_in(before.groups, index, node) is :off }
+  }
+
+  groups_are_sound(before)
+}
+
+proof fn groups_are_sound(network: Network) {
+  require network.is_sound()
+  claim every at, group in network.groups {
+    every node: Node {
+      if has(group.nodes, node) {
+        network.state_of(node).place == :at(group.phase)
+          and place_in(network.groups, at, node) is :off
+      }
+    }
+  } by {
+    place_is_found(network.groups, network.groups.size, node)
+  }
+
+  claim every group in network.groups {
+    network.are_sending(group.nodes & network.senders, group.phase)
+  }
+
+  claim every group in network.groups {
+    if group.nodes != 0 { network.state_of(first(group.nodes)).suits(group.phase) }
+  }
+}
+
+proof fn place_is_found(groups: [Group], count: Int, node: Node) {
+  require 0 <= count <= groups.size
+
+  spec place = place_in(groups, count, node)
+
+  claim (place is :off) == every at in 0..count { not has(groups[at].nodes, node) }
+  claim every at in 0..count {
+    if has(groups[at].nodes, node) and place is not :several {
+      place == :at(groups[at].phase) and place_in(groups, at, node) is :off
+    }
+  }
+
+  if count > 0 { place_is_found(groups, count - 1, node) }
+}
+
+proof fn place_in_one_group(groups: [Group]) {
+  claim if groups is [group] {
+    every node: Node {
+      place_in(groups, 1, node) == if has(group.nodes, node) { Place.at(group.phase) } else { :off }
+    }
+  }
+}
+
+// The lists are the same, except that the group at `changed` may have gained nodes.
+proof fn place_follows_groups(
+  before: [Group],
+  after: [Group],
+  changed: Int,
+  count: Int,
+  node: Node,
+) {
+  require 0 <= count <= before.size <= after.size, 0 <= changed < after.size
+  require every at in 0..before.size { at == changed or after[at] == before[at] }
+
+  spec was_there = changed < count and has(before[changed].nodes, node)
+  spec is_there = changed < count and has(after[changed].nodes, node)
+
+  claim if was_there == is_there
+      and (not is_there or after[changed].phase == before[changed].phase) {
+    place_in(after, count, node) == place_in(before, count, node)
+  }
+
+  claim if is_there and place_in(before, count, node) is :off {
+    place_in(after, count, node) == :at(after[changed].phase)
+  }
+
+  if count > 0 {
+    place_follows_groups(before, after, changed, count - 1, node)
+  }
+}
+
+// Senders that are in step past their identifiers have the same one, and so are the same node.
+proof fn one_sender_is_left(network: Network, senders: Mask, phase: Phase) {
+  require senders != 0, network.are_sending(senders, phase)
+  require phase is :frame_end(_, _) or (phase is :frame(reader) and reader.position >= id_bits)
+  claim every node: Node { has(senders, node) == (node == first(senders)) }
+  claim senders == only(first(senders))
+
+  only_one(senders)
+}
+
+proof fn one_is_leading(outboxes: Outboxes, left: Mask, contenders: Mask) {
+  require outboxes.identifiers.are_leading(left, contenders, id_bits)
+  require every node: Node {
+    if has(contenders, node) { outboxes.of_node(node).loaded() is not none }
+  }
+
+  claim left == only(first(left))
+
+  prove every node: Node {
+    if has(left, node) {
+      has(contenders, node) and outboxes.identifiers.is_ranked(first(left), node, true, id_bits)
+    }
+  }
+
+  only_one(left)
+}
+
+proof fn only_one(nodes: Mask) {
+  require nodes != 0,
+    every node: Node {
+      if has(nodes, node) { node == first(nodes) }
+    }
+
+  claim nodes == only(first(nodes))
+
+  others = nodes & ~only(first(nodes))
+  if others != 0 { prove has(nodes, first(others)) }
+}
+
+spec fn Network.are_sending(self, senders: Mask, phase: Phase) -> Bool {
+  every node: Node {
+    if has(senders, node) { phase.is_sending(@outboxes.of_node(node).loaded()?.frame) }
+  }
+}
