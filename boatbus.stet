@@ -4,6 +4,9 @@
 
 pub module
 
+must not panic
+must terminate
+
 import ./core/bus
 import ./core/faults
 import ./core/frame

@@ -44,10 +44,11 @@ fn Network.run_until(edit self, end: Time) {
   proved require @is_sound(), @now <= end
   claim @is_sound() and @now == end
 
-  while @now < end {
-    invariant @is_sound() and @now <= end
-    decreases end - @now
+  // Each pass takes at least one bit.
+  for earliest in @now..end {
+    invariant @is_sound() and earliest <= @now <= end
 
+    if @now == end { return }
     if not @skip_ahead(end) { @step(Noise {}) }
   }
 }

@@ -53,12 +53,13 @@ pub fn Outbox.load(edit self) -> Frame {
 
 // Removes the loaded frame.
 pub fn Outbox.finish(edit self) -> Queued {
+  proved require @loaded() is not none
   claim (old self).loaded() == result and @loaded() is none
   claim every queued: Queued {
     @copies(queued) == (old self).copies(queued) - Int(queued == result)
   }
 
-  @chosen.take()?.queued else panic("a sender has loaded a frame")
+  @chosen.take()?.queued else never
 }
 
 // How many of the node's frames are this one, and were queued at this time.

@@ -82,17 +82,18 @@ pub fn Outboxes.load(edit self, nodes: Mask) {
     if has(nodes & @pending, node) { @of_node(node).has_loaded_first() }
   }
 
-  while nodes & @stale != 0 {
-    invariant @has_only_loaded(old self, nodes)
-    decreases @stale
+  var rest = nodes & @stale
+  while rest != 0 {
+    invariant @has_only_loaded(old self, nodes) and rest == nodes & @stale
 
-    @load_node(first(nodes & @stale))
+    @load_node(first(rest))
+    rest &= rest - 1
   }
 }
 
 fn Outboxes.load_node(edit self, node: Node) {
   proved require has(@stale, node)
-  claim @has_only_loaded(old self, only(node)) and @stale < old @stale
+  claim @has_only_loaded(old self, only(node)) and @stale == old @stale & ~only(node)
 
   @identifiers.set(node, @by_node[node].load().id)
   @stale &= ~only(node)
@@ -112,11 +113,14 @@ pub spec fn Outboxes.has_only_loaded(self, before: Outboxes, nodes: Mask) -> Boo
 }
 
 pub fn Outboxes.loaded(self, node: Node) -> Frame {
-  @by_node[node].loaded()?.frame else panic("a sender has loaded a frame")
+  proved require @of_node(node).loaded() is not none
+
+  @by_node[node].loaded()?.frame else never
 }
 
 // Removes the loaded frame, once it has been sent. This is the only way that a frame leaves.
 pub fn Outboxes.finish(edit self, node: Node) -> Queued {
+  proved require @of_node(node).loaded() is not none
   claim (old self).of_node(node).loaded() == result
   claim every other: Node {
     other == node or identical(@of_node(other), (old self).of_node(other))

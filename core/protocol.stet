@@ -61,7 +61,7 @@ fn Network.frame_drivers(self, senders: Mask, reader: Reader) -> Mask {
 }
 
 fn Network.read_wire(edit self, level: Bit, misread: Mask) {
-  proved require @is_sound()
+  proved require @is_sound(), @now < Int.max_value()
   claim @is_sound() and @now == old @now
 
   silenced = @faults.silenced()
@@ -214,6 +214,7 @@ fn Network.read_frame_end(edit self, nodes: Mask, frame: Frame, count: u8) {
 
 fn Network.finish_sending(edit self, sender: Mask) {
   proved require sender != 0 and sender == only(first(sender))
+  proved require @outboxes.of_node(first(sender)).loaded() is not none, @now < Int.max_value()
   claim @faults.has_only_credited(old @faults, sender)
   claim @has_only_changed(old self, sender)
 

@@ -52,7 +52,7 @@ pub fn Reader.implied_bit(self) -> Bit? {
 
 // Returns false, and reads nothing, if this is a sixth equal bit.
 pub fn Reader.push(edit self, bit: Bit) -> Bool {
-  require not @is_done()
+  proved require not @is_done()
 
   // It never refuses a sender's bit, and each one brings the frame's end nearer.
   claim every frame: Frame {

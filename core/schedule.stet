@@ -98,13 +98,12 @@ fn longest_wait(own: Message, urgent: [Message], blocking: Int, horizon: BitTime
   proved require urgent.size <= id_count, 0 <= blocking < 135
   claim if result is some(bound) { bounds_all_frames(own, urgent, blocking, bound) }
 
-  var longest = 0, start = 0, sent = 0
-  loop {
+  var longest = 0, start = 0
+  for sent in 0..horizon + 1 {
     // The message's first `sent` frames in a stretch wait no longer than `longest`.
     invariant bounds_first_frames(own, urgent, blocking, sent, longest)
-    invariant 0 <= sent <= horizon + 1 and (sent - 1) * own.period <= horizon + own.jitter
+    invariant (sent - 1) * own.period <= horizon + own.jitter
     invariant start >= 0
-    decreases horizon + 1 - sent
 
     start = try latest_start(urgent, blocking + sent * own.slot(), start, horizon)
     queued_at = own.earliest(sent)
@@ -116,8 +115,9 @@ fn longest_wait(own: Message, urgent: [Message], blocking: Int, horizon: BitTime
     wait = start + own.slot() - intermission_bits - queued_at
     proof one_more_frame(own, urgent, blocking, sent, start, longest, max(longest, wait))
     longest = max(longest, wait)
-    sent += 1
   }
+
+  none
 }
 
 // Returns the first time from `from` on by which the bus has carried `other_bits`, and also every

@@ -44,7 +44,7 @@ fn Network.continue_frame(edit self, bit: Bit) -> Bool {
 }
 
 // Passes over idle time or one whole frame, without going past `end`. Returns false if it can't.
-fn Network.skip_ahead(edit self, end: Int) -> Bool {
+fn Network.skip_ahead(edit self, end: Time) -> Bool {
   proved require @is_sound(), @now < end
   claim if result { @is_sound() and old @now < @now <= end } else { identical(self, old self) }
 
@@ -85,14 +85,15 @@ fn Network.pass_intermission(edit self, nodes: Mask) {
   claim @is_sound() and @now == old @now + intermission_bits + 1
 
   proof place_in_one_group(@groups)
-  @now += intermission_bits + 1
   @groups.clear()
   @read_intermission(nodes, intermission_bits, 1)
+  @now += intermission_bits + 1
 }
 
 // Passes to the last bit of the winner's frame.
 fn Network.deliver(edit self, winner: Mask, receivers: Mask, start: Time) {
   proved require winner != 0 and winner == only(first(winner))
+  proved require @outboxes.of_node(first(winner)).loaded() is not none
   proved require start <= Int.max_value() - longest_frame_bits
   claim @faults.has_only_credited(old @faults, winner | receivers)
   claim @has_only_changed(old self, winner | receivers)

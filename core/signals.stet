@@ -83,6 +83,8 @@ fn Network.read_flag(edit self, nodes: Mask, count: u8, bit: Bit) {
 }
 
 fn Network.read_passive_flag(edit self, nodes: Mask, flag: PassiveFlag, bit: Bit) {
+  proved require flag.run_length < flag_bits
+
   if flag.has_deferred_fault and bit == 0 { @charge(nodes, :ordinary) }
   next = PassiveFlag {
     last_bit: bit,

@@ -4,7 +4,7 @@ part of bus
 
 // Whether these nodes have just left this phase, and have yet to be given their next.
 spec fn Network.are_moving(self, nodes: Mask, phase: Phase) -> Bool {
-  phase.is_unfinished() and every node: Node {
+  @now < Int.max_value() and phase.is_unfinished() and every node: Node {
     if has(nodes, node) {
       @state_of(node).place is :off and @state_of(node).suits(phase)
     }
@@ -41,6 +41,7 @@ spec fn Network.is_partway(self, before: Network, count: Int) -> Bool {
 
 proof fn group_is_ready(network: Network, before: Network, index: Int) {
   require 0 <= index < before.groups.size, before.is_sound(), network.is_partway(before, index)
+  require before.now < Int.max_value()
 
   spec group = before.groups[index]
 
