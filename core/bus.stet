@@ -6,7 +6,7 @@ import ./arbitration
 import ./faults { Faults, Health }
 import ./frame { Bit, Frame, ack_bits, end_bits, id_bits, intermission_bits }
 import ./nodes { Mask, Node, NodeCount, NodeSet, first, first_nodes, has, has_several, only }
-import ./outbox { Outbox, Time }
+import ./outbox { Outbox, Queued, Time }
 import ./outboxes { IdTaken, Outboxes }
 import ./reader { Reader, stuffed_length }
 
@@ -63,6 +63,29 @@ pub type Bus {
   claim @now == @network.now and @node_count == @network.node_count
   claim @network.is_sound()
 
+  // A node past its fault limit stays there until it has rejoined, which takes a restart.
+  claim every pub method {
+    every node: Node {
+      (before, after) = ((old self).state_of(node), @state_of(node))
+      if before.is_silenced() {
+        after.is_silenced() or after.tally.rejoins > before.tally.rejoins
+      }
+    }
+  }
+
+  claim every pub method except [restart] {
+    every node: Node {
+      if (old self).state_of(node).awaits_restart() { @state_of(node).awaits_restart() }
+    }
+  }
+
+  // A node keeps each frame until it reports it as sent.
+  claim every pub method except [send, take_events] {
+    every node: Node { @state_of(node).has_kept_frames((old self).state_of(node)) }
+  }
+
+spec fn Bus.state_of(self, node: Node) -> NodeState { @network.state_of(node) }
+
 // Returns an idle bus, whose nodes are numbered from 0.
 pub fn Bus.new(node_count: NodeCount) -> Bus {
   everyone = Group { nodes: first_nodes(node_count), phase: :idle }
@@ -72,6 +95,14 @@ pub fn Bus.new(node_count: NodeCount) -> Bus {
 // Queues a frame. The node keeps trying until it has been sent and acknowledged.
 pub fn Bus.send(edit self, node: Node, frame: Frame) fails IdTaken {
   require node < @node_count
+  claim if fails { identical(self, old self) }
+  claim every other: Node {
+    every queued: Queued {
+      is_new = succeeds and other == node and queued == Queued { frame, queued_at: @now }
+      @state_of(other).outbox.copies(queued)
+        == (old self).state_of(other).outbox.copies(queued) + Int(is_new)
+    }
+  }
 
   @network.outboxes.push(node, frame, @now)
 }
@@ -104,6 +135,18 @@ pub fn Bus.step(edit self, noise: Noise = Noise {}) -> ignorable Wire fails OutO
 
   claim if succeeds and noise.forced is none { (result.level == 0) == (result.drivers.mask != 0) }
 
+  // A silenced node takes no part, and losing arbitration is no fault, whatever the noise.
+  claim every node: Node {
+    (before, after) = ((old self).state_of(node), @state_of(node))
+    after.has_kept_silence(before) and after.has_lost_for_free(before)
+  }
+
+  claim if old @now < Int.max_value() {
+    succeeds and @now == old @now + 1
+  } else {
+    fails and identical(self, old self)
+  }
+
   if @now == Int.max_value() { fail OutOfTime {} }
   wire = @network.step(noise)
   @now = @network.now
@@ -112,6 +155,14 @@ pub fn Bus.step(edit self, noise: Noise = Noise {}) -> ignorable Wire fails OutO
 
 // Simulates a number of bits, without noise. It does just what that many steps would, but faster.
 pub fn Bus.run(edit self, bits: Size) fails OutOfTime {
+  // A silenced node doesn't start, send or receive a frame.
+  claim every node: Node { @state_of(node).has_kept_silence((old self).state_of(node)) }
+  claim if old @now + bits <= Int.max_value() {
+    succeeds and @now == old @now + bits
+  } else {
+    fails and identical(self, old self)
+  }
+
   end = @now.checked_add(bits) else fail OutOfTime {}
   @network.run_until(end)
   @now = @network.now
@@ -126,4 +177,9 @@ pub fn Bus.restart(edit self, node: Node) -> ignorable Bool {
 }
 
 // Returns what has happened since the last call, oldest first. Events pile up until they're taken.
-pub fn Bus.take_events(edit self) -> List<Event> { replace(edit @network.events, []) }
+pub fn Bus.take_events(edit self) -> List<Event> {
+  claim result == old @network.events
+  claim identical(@network, Network { ..old @network, events: [] })
+
+  replace(edit @network.events, [])
+}

@@ -18,7 +18,8 @@ type Network {
 
 fn Network.step(edit self, noise: Noise) -> ignorable Wire {
   proved require @is_sound(), @now < Int.max_value()
-  claim @is_sound() and @now == old @now + 1
+  claim @is_sound() and @follows(old self) and @now == old @now + 1
+  claim every node: Node { @state_of(node).has_lost_for_free((old self).state_of(node)) }
 
   proof groups_are_sound(self)
 
@@ -42,11 +43,11 @@ fn Network.step(edit self, noise: Noise) -> ignorable Wire {
 
 fn Network.run_until(edit self, end: Time) {
   proved require @is_sound(), @now <= end
-  claim @is_sound() and @now == end
+  claim @is_sound() and @follows(old self) and @now == end
 
   // Each pass takes at least one bit.
   for earliest in @now..end {
-    invariant @is_sound() and earliest <= @now <= end
+    invariant @is_sound() and @follows(old self) and earliest <= @now <= end
 
     if @now == end { return }
     if not @skip_ahead(end) { @step(Noise {}) }
@@ -63,12 +64,8 @@ fn Network.is_settled(self) -> Bool {
 fn Network.report(edit self, nodes: Mask, kind: EventKind) {
   claim every node: Node {
     event = Event { at: @now, nodes: NodeSet { mask: nodes }, kind }
-    events_of(@events, node)
-      == if has(nodes, node) {
-        events_of(old @events, node) + [event]
-      } else {
-        events_of(old @events, node)
-      }
+    before = tally_of(old @events, node)
+    tally_of(@events, node) == if has(nodes, node) { before.add(event) } else { before }
   }
 
   if nodes != 0 {

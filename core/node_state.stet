@@ -2,14 +2,10 @@
 
 part of bus
 
-spec data NodeState {
-  place: Place,
-  is_sender: Bool,
-  outbox: Outbox,
-  health: Health,
-  // Its events that haven't been taken.
-  events: List<Event>,
-}
+spec data NodeState { place: Place, is_sender: Bool, outbox: Outbox, health: Health, tally: Tally }
+
+// A summary of one node's events, among those that haven't been taken.
+spec data Tally { events: Int, losses: Int, rejoins: Int, sent: List<Event> }
 
 // A node is in no group, in one group with this phase, or in several, which never happens.
 spec type Place = off | at(Phase) | several
@@ -20,7 +16,7 @@ spec fn Network.state_of(self, node: Node) -> NodeState {
     is_sender: has(@senders, node),
     outbox: @outboxes.of_node(node),
     health: @faults.health(node),
-    events: events_of(@events, node),
+    tally: tally_of(@events, node),
   }
 }
 
@@ -32,13 +28,49 @@ spec fn place_in(groups: [Group], count: Int, node: Node) -> Place {
   if earlier is :off { :at(groups[count - 1].phase) } else { :several }
 }
 
-spec fn events_of(events: [Event], node: Node) -> List<Event> {
+spec fn tally_of(events: [Event], node: Node) -> Tally {
   opaque
 
-  events.filter(event => event.nodes.has(node))
+  Tally {
+    events: events.count(event => event.nodes.has(node)),
+    losses: events.count(event => event.nodes.has(node) and event.kind is :lost_arbitration),
+    rejoins: events.count(event => event.nodes.has(node) and event.kind is :rejoined),
+    sent: events.filter(event => event.nodes.has(node) and event.kind is :sent(_, _)),
+  }
 }
 
 spec fn NodeState.is_silenced(self) -> Bool { @health.send_faults > 255 }
+
+spec fn NodeState.awaits_restart(self) -> Bool { @is_silenced() and not @is_restarting() }
+
+spec fn NodeState.is_restarting(self) -> Bool { @place is :at(:restarting(_)) }
+
+// How many copies of a queued frame the node still holds, or has reported as sent.
+spec fn NodeState.accounts_for(self, queued: Queued) -> Int {
+  @outbox.copies(queued) + @tally.sent.count(event => event.reports_sent(queued))
+}
+
+spec fn Event.reports_sent(self, queued: Queued) -> Bool {
+  @kind is :sent(frame, wait) and frame == queued.frame and wait == @at + 1 - queued.queued_at
+}
+
+// Rule 5: no frame has been dropped, made up, or reported with the wrong wait.
+spec fn NodeState.has_kept_frames(self, before: NodeState) -> Bool {
+  every queued: Queued { @accounts_for(queued) == before.accounts_for(queued) }
+}
+
+// Rule 3: a silenced node takes no part in anything, and stays silenced, until it has rejoined.
+spec fn NodeState.has_kept_silence(self, before: NodeState) -> Bool {
+  @tally.rejoins >= before.tally.rejoins
+    and if before.is_silenced() and @tally.rejoins == before.tally.rejoins {
+      @health == before.health and @tally == before.tally and identical(@outbox, before.outbox)
+    }
+}
+
+// Rule 2: if the node has lost an arbitration, its fault counts are as they were.
+spec fn NodeState.has_lost_for_free(self, before: NodeState) -> Bool {
+  @tally.losses == before.tally.losses or @health == before.health
+}
 
 // What's true of every node between two bits, whatever the noise has been.
 spec fn NodeState.is_sound(self) -> Bool {

@@ -62,7 +62,8 @@ fn Network.frame_drivers(self, senders: Mask, reader: Reader) -> Mask {
 
 fn Network.read_wire(edit self, level: Bit, misread: Mask) {
   proved require @is_sound(), @now < Int.max_value()
-  claim @is_sound() and @now == old @now
+  claim @is_sound() and @follows(old self) and @now == old @now
+  claim every node: Node { @state_of(node).has_lost_for_free((old self).state_of(node)) }
 
   silenced = @faults.silenced()
   swap(edit @groups, edit @earlier_groups)
@@ -217,6 +218,12 @@ fn Network.finish_sending(edit self, sender: Mask) {
   proved require @outboxes.of_node(first(sender)).loaded() is not none, @now < Int.max_value()
   claim @faults.has_only_credited(old @faults, sender)
   claim @has_only_changed(old self, sender)
+  claim every node: Node {
+    (after, before) = (@state_of(node), (old self).state_of(node))
+    after.has_kept_frames(before)
+      and after.tally.losses == before.tally.losses
+      and after.tally.rejoins == before.tally.rejoins
+  }
 
   queued = @outboxes.finish(first(sender))
   @faults.credit_senders(sender)

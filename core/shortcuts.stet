@@ -13,7 +13,7 @@ fn Network.continue_frame(edit self, bit: Bit) -> Bool {
     (bit == 0) == (@drivers_in(group) & ~@faults.silenced() != 0)
   }
 
-  claim @is_sound()
+  claim @is_sound() and @follows(old self)
   claim result or identical(self, old self)
 
   proof groups_are_sound(self)
@@ -46,7 +46,11 @@ fn Network.continue_frame(edit self, bit: Bit) -> Bool {
 // Passes over idle time or one whole frame, without going past `end`. Returns false if it can't.
 fn Network.skip_ahead(edit self, end: Time) -> Bool {
   proved require @is_sound(), @now < end
-  claim if result { @is_sound() and old @now < @now <= end } else { identical(self, old self) }
+  claim if result {
+    @is_sound() and @follows(old self) and old @now < @now <= end
+  } else {
+    identical(self, old self)
+  }
 
   nodes: Mask = match @groups {
     [] => 0
@@ -67,22 +71,37 @@ fn Network.skip_ahead(edit self, end: Time) -> Bool {
 
 // It sets the clock to each bit at which something is reported.
 fn Network.carry_frame(edit self, nodes: Mask) {
-  proved require @is_sound(), @groups == [Group { nodes, phase: :idle }]
+  proved require @is_idle(nodes)
   proved require nodes & @outboxes.pending != 0, @now <= Int.max_value() - longest_frame_bits
-  claim @is_sound() and old @now < @now <= old @now + longest_frame_bits
+  claim @is_sound() and @follows(old self) and old @now < @now <= old @now + longest_frame_bits
 
-  proof place_in_one_group(@groups)
   start = @now
-  @choose_senders(nodes, nodes & @outboxes.pending)
-  winner = @arbitrate(nodes & @senders)
-  @deliver(winner, nodes & ~winner, start)
+  winner = @start_frame(nodes)
+  @deliver(nodes, winner, start)
   @pass_intermission(nodes)
 }
 
+// Passes to the last bit of the identifiers, and returns the node that has won.
+fn Network.start_frame(edit self, nodes: Mask) -> Mask {
+  proved require @is_idle(nodes), nodes & @outboxes.pending != 0
+  proved require @now <= Int.max_value() - longest_frame_bits
+  claim @is_sound() and @follows(old self) and @has_winner(nodes, result)
+
+  proof place_in_one_group(@groups)
+  @choose_senders(nodes, nodes & @outboxes.pending)
+  winner = @arbitrate(nodes & @senders)
+  prove @senders == (old @senders & ~nodes) | winner and winner & ~nodes == 0
+  prove every node: Node {
+    has(nodes, node) or has(@senders, node) == has(old @senders, node)
+  }
+
+  winner
+}
+
 fn Network.pass_intermission(edit self, nodes: Mask) {
-  proved require @is_sound(), @groups == [Group { nodes, phase: :idle }]
+  proved require @is_idle(nodes)
   proved require @now < Int.max_value() - intermission_bits
-  claim @is_sound() and @now == old @now + intermission_bits + 1
+  claim @is_sound() and @follows(old self) and @now == old @now + intermission_bits + 1
 
   proof place_in_one_group(@groups)
   @groups.clear()
@@ -91,20 +110,20 @@ fn Network.pass_intermission(edit self, nodes: Mask) {
 }
 
 // Passes to the last bit of the winner's frame.
-fn Network.deliver(edit self, winner: Mask, receivers: Mask, start: Time) {
-  proved require winner != 0 and winner == only(first(winner))
-  proved require @outboxes.of_node(first(winner)).loaded() is not none
+fn Network.deliver(edit self, nodes: Mask, winner: Mask, start: Time) {
+  proved require @is_idle(nodes), @has_winner(nodes, winner)
   proved require start <= Int.max_value() - longest_frame_bits
-  claim @faults.has_only_credited(old @faults, winner | receivers)
-  claim @has_only_changed(old self, winner | receivers)
+  claim @faults.has_only_credited(old @faults, nodes)
+  claim @is_sound() and @follows(old self)
   claim start < @now < start + longest_frame_bits - intermission_bits
 
+  proof place_in_one_group(@groups)
   frame = @outboxes.loaded(first(winner))
   last_bit = start + stuffed_length(frame) + ack_bits + end_bits - 1
 
   @now = last_bit - 1
-  @faults.credit_receivers(receivers)
-  @report(receivers, :received(frame))
+  @faults.credit_receivers(nodes & ~winner)
+  @report(nodes & ~winner, :received(frame))
 
   @now = last_bit
   @finish_sending(winner)
@@ -121,7 +140,7 @@ fn Network.arbitrate(edit self, contenders: Mask) -> Mask {
   // The lowest identifier wins, and losing is no fault.
   claim (old @outboxes).identifiers.are_leading(result, contenders, id_bits)
   claim result != 0 and result == only(first(result)) and result & ~contenders == 0
-  claim identical(@faults, old @faults)
+  claim identical(@faults, old @faults) and has_only_noted(@events, old @events, contenders)
   claim @senders == old @senders & ~(contenders & ~result)
 
   identifiers = @outboxes.identifiers
@@ -131,6 +150,7 @@ fn Network.arbitrate(edit self, contenders: Mask) -> Mask {
     // Those that are left have the lowest identifiers so far.
     invariant identifiers.are_leading(left, contenders, position)
     invariant @senders == old @senders & ~(contenders & ~left)
+    invariant has_only_noted(@events, old @events, contenders)
     invariant reader.position <= position and @now <= old @now + 2 * position
 
     proof arbitration.survivors_lead(identifiers, left, contenders, position)

@@ -20,12 +20,58 @@ spec fn Network.has_only_changed(self, before: Network, nodes: Mask) -> Bool {
 // Whether these nodes have been given their next phases, and no others have changed.
 spec fn Network.has_moved(self, before: Network, nodes: Mask) -> Bool {
   @now == before.now and @has_only_changed(before, nodes) and every node: Node {
-    if has(nodes, node) { @state_of(node).is_sound() }
+    if has(nodes, node) { @state_of(node).has_stepped(before.state_of(node)) }
+  }
+}
+
+spec fn NodeState.has_stepped(self, before: NodeState) -> Bool {
+  @is_sound() and @follows(before) and @has_lost_for_free(before)
+}
+
+// What holds over any number of bits.
+spec fn NodeState.follows(self, before: NodeState) -> Bool {
+  @has_kept_frames(before) and @has_kept_silence(before)
+}
+
+spec fn Network.follows(self, before: Network) -> Bool {
+  opaque
+
+  every node: Node {
+    if before.state_of(node).place is :off {
+      identical(@state_of(node), before.state_of(node))
+    } else {
+      @state_of(node).follows(before.state_of(node))
+    }
+  }
+}
+
+proof fn following_adds_up(early: Network, middle: Network, late: Network) {
+  about middle.follows(early), late.follows(middle)
+  claim if middle.follows(early) and late.follows(middle) { late.follows(early) }
+}
+
+// Whether the only new events are of these nodes, which have neither sent a frame nor rejoined.
+spec fn has_only_noted(events: [Event], before: [Event], nodes: Mask) -> Bool {
+  every node: Node {
+    (tally, earlier) = (tally_of(events, node), tally_of(before, node))
+    tally.sent == earlier.sent
+      and tally.rejoins == earlier.rejoins
+      and (has(nodes, node) or tally == earlier)
+  }
+}
+
+spec fn Tally.add(self, event: Event) -> Tally {
+  Tally {
+    events: @events + 1,
+    losses: @losses + Int(event.kind is :lost_arbitration),
+    rejoins: @rejoins + Int(event.kind is :rejoined),
+    sent: if event.kind is :sent(_, _) { @sent + [event] } else { @sent },
   }
 }
 
 spec fn NodeState.has_erred(self, before: NodeState) -> Bool {
-  if before.place is :off { @is_sound() and @place is :off | :at(:signal(_)) }
+  @tally == Tally { ..before.tally, events: before.tally.events + 1 }
+    and if before.place is :off { @is_sound() and @place is :off | :at(:signal(_)) }
 }
 
 // Whether the nodes of the first `count` groups have moved, and the rest have only left theirs.
@@ -34,7 +80,7 @@ spec fn Network.is_partway(self, before: Network, count: Int) -> Bool {
     if place_in(before.groups, count, node) is :off {
       identical(@state_of(node), NodeState { ..before.state_of(node), place: :off })
     } else {
-      @state_of(node).is_sound()
+      @state_of(node).has_stepped(before.state_of(node))
     }
   }
 }
@@ -169,4 +215,15 @@ spec fn Network.are_sending(self, senders: Mask, phase: Phase) -> Bool {
   every node: Node {
     if has(senders, node) { phase.is_sending(@outboxes.of_node(node).loaded()?.frame) }
   }
+}
+
+spec fn Network.is_idle(self, nodes: Mask) -> Bool {
+  @is_sound() and @groups == [Group { nodes, phase: :idle }]
+}
+
+spec fn Network.has_winner(self, nodes: Mask, winner: Mask) -> Bool {
+  winner != 0
+    and winner == only(first(winner))
+    and winner == nodes & @senders
+    and @outboxes.of_node(first(winner)).loaded() is not none
 }
