@@ -141,6 +141,10 @@ pub fn Bus.step(edit self, noise: Noise = Noise {}) -> ignorable Wire fails OutO
     after.has_kept_silence(before) and after.has_lost_for_free(before)
   }
 
+  claim if succeeds {
+    @network.has_waited_for_acks(old @network, result.level, noise.misread_by.mask)
+  }
+
   claim if old @now < Int.max_value() {
     succeeds and @now == old @now + 1
   } else {

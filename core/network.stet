@@ -19,6 +19,7 @@ type Network {
 fn Network.step(edit self, noise: Noise) -> ignorable Wire {
   proved require @is_sound(), @now < Int.max_value()
   claim @is_sound() and @follows(old self) and @now == old @now + 1
+  claim @has_waited_for_acks(old self, result.level, noise.misread_by.mask)
   claim every node: Node { @state_of(node).has_lost_for_free((old self).state_of(node)) }
 
   proof groups_are_sound(self)

@@ -59,6 +59,24 @@ spec fn NodeState.has_kept_frames(self, before: NodeState) -> Bool {
   every queued: Queued { @accounts_for(queued) == before.accounts_for(queued) }
 }
 
+// Rule 5: a node only reports a frame as sent once it has read a zero as the acknowledgment.
+spec fn NodeState.has_waited_for_ack(self, before: NodeState, bit: Bit) -> Bool {
+  (before.place is :at(phase) and phase.has_ack(bit)) or @is_without_ack(before)
+}
+
+spec fn NodeState.is_without_ack(self, before: NodeState) -> Bool {
+  @tally.sent == before.tally.sent and not (@place is :at(phase) and phase.has_ack(1))
+}
+
+// Whether the frame has been acknowledged, once this bit has been read.
+spec fn Phase.has_ack(self, bit: Bit) -> Bool {
+  self is :gap_after_ack(some(_)) | :frame_end(_, _) or (self is :ack(_) and bit == 0)
+}
+
+spec fn as_read(level: Bit, misread: Mask, node: Node) -> Bit {
+  if has(misread, node) { 1 - level } else { level }
+}
+
 // Rule 3: a silenced node takes no part in anything, and stays silenced, until it has rejoined.
 spec fn NodeState.has_kept_silence(self, before: NodeState) -> Bool {
   @tally.rejoins >= before.tally.rejoins
@@ -118,5 +136,11 @@ spec fn Network.is_sound(self) -> Bool {
 
   every node: Node {
     if node < @node_count { @state_of(node).is_sound() } else { @state_of(node).place is :off }
+  }
+}
+
+spec fn Network.has_waited_for_acks(self, before: Network, level: Bit, misread: Mask) -> Bool {
+  every node: Node {
+    @state_of(node).has_waited_for_ack(before.state_of(node), as_read(level, misread, node))
   }
 }

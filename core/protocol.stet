@@ -63,27 +63,41 @@ fn Network.frame_drivers(self, senders: Mask, reader: Reader) -> Mask {
 fn Network.read_wire(edit self, level: Bit, misread: Mask) {
   proved require @is_sound(), @now < Int.max_value()
   claim @is_sound() and @follows(old self) and @now == old @now
+  claim @has_waited_for_acks(old self, level, misread)
   claim every node: Node { @state_of(node).has_lost_for_free((old self).state_of(node)) }
 
   silenced = @faults.silenced()
   swap(edit @groups, edit @earlier_groups)
   @groups.clear()
   for index in 0..@earlier_groups.size {
-    invariant @is_partway(old self, index)
+    invariant @is_partway(old self, index, level, misread)
 
-    proof group_is_ready(self, old self, index)
+    proof group_is_ready(self, old self, index, level, misread)
     Group { nodes, phase } = @earlier_groups[index]
-    if nodes & ~misread != 0 { @read_bit(nodes & ~misread, phase, level) }
-    if nodes & misread != 0 { @read_bit(nodes & misread, phase, 1 - level) }
+    @read_group(nodes, phase, level, misread)
   }
 
   @report(@faults.silenced() & ~silenced, :silenced)
 }
 
+inline fn Network.read_group(edit self, nodes: Mask, phase: Phase, level: Bit, misread: Mask) {
+  proved require nodes == 0 or @are_moving(nodes, phase)
+  claim @now == old @now and @has_only_changed(old self, nodes)
+  claim every node: Node {
+    has_ack = phase.has_ack(as_read(level, misread, node))
+    if has(nodes, node) {
+      @state_of(node).has_stepped((old self).state_of(node), has_ack)
+    }
+  }
+
+  if nodes & ~misread != 0 { @read_bit(nodes & ~misread, phase, level) }
+  if nodes & misread != 0 { @read_bit(nodes & misread, phase, 1 - level) }
+}
+
 // Moves nodes that were in one phase, and all read the same bit, to their next phases.
 fn Network.read_bit(edit self, nodes: Mask, phase: Phase, bit: Bit) {
   proved require @are_moving(nodes, phase)
-  claim @has_moved(old self, nodes)
+  claim @has_moved(old self, nodes, phase.has_ack(bit))
 
   match phase {
     :idle => @read_idle(nodes, bit)
@@ -144,7 +158,7 @@ fn Network.choose_senders(edit self, nodes: Mask, starting: Mask) {
 
 fn Network.read_frame(edit self, nodes: Mask, reader: Reader, bit: Bit) {
   proved require @are_moving(nodes, :frame(reader))
-  claim @has_moved(old self, nodes)
+  claim @has_moved(old self, nodes, false)
 
   // Being overridden in arbitration is no fault, wherever the zero came from.
   claim if reader.position < id_bits and reader.implied_bit() is none and bit == 0 {
@@ -201,7 +215,7 @@ fn Network.read_ack(edit self, nodes: Mask, frame: Frame?, bit: Bit) {
 // Receivers accept a frame one bit before its sender does, so that it hears any of their errors.
 fn Network.read_frame_end(edit self, nodes: Mask, frame: Frame, count: u8) {
   proved require count > 0, @are_moving(nodes, :frame_end(frame, count - 1))
-  claim @has_moved(old self, nodes)
+  claim @has_moved(old self, nodes, true)
 
   if count == end_bits - 1 { @report(nodes & ~@senders, :received(frame)) }
   if count < end_bits { return @enter(nodes, :frame_end(frame, count)) }
@@ -232,7 +246,7 @@ fn Network.finish_sending(edit self, sender: Mask) {
 
 fn Network.read_intermission(edit self, nodes: Mask, count: u8, bit: Bit) {
   proved require count > 0, @are_moving(nodes, :intermission(count - 1))
-  claim @has_moved(old self, nodes)
+  claim @has_moved(old self, nodes, false)
 
   pausing = nodes & @senders & @faults.passive()
   if count < intermission_bits {

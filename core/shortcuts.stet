@@ -15,6 +15,9 @@ fn Network.continue_frame(edit self, bit: Bit) -> Bool {
 
   claim @is_sound() and @follows(old self)
   claim result or identical(self, old self)
+  claim if result {
+    every node: Node { @state_of(node).is_without_ack((old self).state_of(node)) }
+  }
 
   proof groups_are_sound(self)
 
@@ -71,12 +74,13 @@ fn Network.skip_ahead(edit self, end: Time) -> Bool {
 
 // It sets the clock to each bit at which something is reported.
 fn Network.carry_frame(edit self, nodes: Mask) {
-  proved require @is_idle(nodes)
+  proved require @is_idle(nodes), has_several(nodes)
   proved require nodes & @outboxes.pending != 0, @now <= Int.max_value() - longest_frame_bits
   claim @is_sound() and @follows(old self) and old @now < @now <= old @now + longest_frame_bits
 
   start = @now
   winner = @start_frame(nodes)
+  proof someone_acknowledges(self, nodes, winner)
   @deliver(nodes, winner, start)
   @pass_intermission(nodes)
 }
@@ -113,6 +117,9 @@ fn Network.pass_intermission(edit self, nodes: Mask) {
 fn Network.deliver(edit self, nodes: Mask, winner: Mask, start: Time) {
   proved require @is_idle(nodes), @has_winner(nodes, winner)
   proved require start <= Int.max_value() - longest_frame_bits
+
+  // Some node that isn't silenced is there to acknowledge it.
+  proved require nodes & ~winner & ~@faults.silenced() != 0
   claim @faults.has_only_credited(old @faults, nodes)
   claim @is_sound() and @follows(old self)
   claim start < @now < start + longest_frame_bits - intermission_bits

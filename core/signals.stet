@@ -66,7 +66,7 @@ fn Network.charge(edit self, nodes: Mask, charge: Charge) {
 
 fn Network.read_signal(edit self, nodes: Mask, signal: Signal, bit: Bit) {
   proved require @are_moving(nodes, :signal(signal))
-  claim @has_moved(old self, nodes)
+  claim @has_moved(old self, nodes, false)
 
   match signal {
     :flag(passed) => @read_flag(nodes, passed + 1, bit)

@@ -75,6 +75,17 @@ test "a node past its fault limit drives no bits, and the others carry on" (nois
   expect bus.backlog(0) == 1
 }
 
+test "a silenced node doesn't acknowledge a frame, even in a long run" {
+  var bus = Bus(2)
+  bus.send(0, Frame(1, []))
+  for _ in 0..1000 { bus.step(Noise { forced: 1 }) }
+  expect bus.health(0).standing == :silenced and bus.health(1) == faultless
+
+  bus.send(1, Frame(2, []))
+  bus.run(10_000)
+  expect bus.backlog(1) == 1 and errors_of(bus.take_events(), 1).first() == :no_ack
+}
+
 test "a node that's alone turns passive, but isn't silenced" {
   var bus = Bus(1)
   bus.send(0, Frame(1, []))

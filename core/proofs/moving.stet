@@ -18,14 +18,19 @@ spec fn Network.has_only_changed(self, before: Network, nodes: Mask) -> Bool {
 }
 
 // Whether these nodes have been given their next phases, and no others have changed.
-spec fn Network.has_moved(self, before: Network, nodes: Mask) -> Bool {
+spec fn Network.has_moved(self, before: Network, nodes: Mask, may_have_ack: Bool) -> Bool {
   @now == before.now and @has_only_changed(before, nodes) and every node: Node {
-    if has(nodes, node) { @state_of(node).has_stepped(before.state_of(node)) }
+    if has(nodes, node) {
+      @state_of(node).has_stepped(before.state_of(node), may_have_ack)
+    }
   }
 }
 
-spec fn NodeState.has_stepped(self, before: NodeState) -> Bool {
-  @is_sound() and @follows(before) and @has_lost_for_free(before)
+spec fn NodeState.has_stepped(self, before: NodeState, may_have_ack: Bool) -> Bool {
+  @is_sound()
+    and @follows(before)
+    and @has_lost_for_free(before)
+    and (may_have_ack or @is_without_ack(before))
 }
 
 // What holds over any number of bits.
@@ -75,18 +80,21 @@ spec fn NodeState.has_erred(self, before: NodeState) -> Bool {
 }
 
 // Whether the nodes of the first `count` groups have moved, and the rest have only left theirs.
-spec fn Network.is_partway(self, before: Network, count: Int) -> Bool {
+spec fn Network.is_partway(self, before: Network, count: Int, level: Bit, misread: Mask) -> Bool {
   @now == before.now and @earlier_groups == before.groups and every node: Node {
-    if place_in(before.groups, count, node) is :off {
-      identical(@state_of(node), NodeState { ..before.state_of(node), place: :off })
-    } else {
-      @state_of(node).has_stepped(before.state_of(node))
+    unplaced = NodeState { ..before.state_of(node), place: :off }
+    match place_in(before.groups, count, node) {
+      :off => identical(@state_of(node), unplaced)
+      :at(phase) =>
+        @state_of(node).has_stepped(unplaced, phase.has_ack(as_read(level, misread, node)))
+      :several => false
     }
   }
 }
 
-proof fn group_is_ready(network: Network, before: Network, index: Int) {
-  require 0 <= index < before.groups.size, before.is_sound(), network.is_partway(before, index)
+proof fn group_is_ready(network: Network, before: Network, index: Int, level: Bit, misread: Mask) {
+  require 0 <= index < before.groups.size, before.is_sound()
+  require network.is_partway(before, index, level, misread)
   require before.now < Int.max_value()
 
   spec group = before.groups[index]
@@ -226,4 +234,19 @@ spec fn Network.has_winner(self, nodes: Mask, winner: Mask) -> Bool {
     and winner == only(first(winner))
     and winner == nodes & @senders
     and @outboxes.of_node(first(winner)).loaded() is not none
+}
+
+proof fn someone_acknowledges(network: Network, nodes: Mask, winner: Mask) {
+  require network.is_idle(nodes), network.has_winner(nodes, winner), has_several(nodes)
+  claim nodes & ~winner & ~network.faults.silenced() != 0
+
+  place_in_one_group(network.groups)
+  others_are_left(nodes, first(winner))
+  receiver = first(nodes & ~winner)
+  prove has(nodes, receiver) and not network.state_of(receiver).is_silenced()
+  prove has(nodes & ~winner & ~network.faults.silenced(), receiver)
+}
+
+proof fn others_are_left(nodes: Mask, node: Node) {
+  claim if has_several(nodes) { nodes & ~only(node) != 0 } by bits
 }
