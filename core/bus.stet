@@ -1,6 +1,6 @@
 // The bus: a wire, and the nodes on it.
 
-part network, protocol, signals, restarting, shortcuts, node_state, proofs/moving
+part network, protocol, signals, restarting, shortcuts, node_state, proofs/moving, proofs/in_step
 
 import ./arbitration
 import ./faults { Faults, Health }
@@ -8,7 +8,7 @@ import ./frame { Bit, Frame, ack_bits, end_bits, id_bits, intermission_bits }
 import ./nodes { Mask, Node, NodeCount, NodeSet, first, first_nodes, has, has_several, only }
 import ./outbox { Outbox, Queued, Time }
 import ./outboxes { IdTaken, Outboxes }
-import ./reader { Reader, stuffed_length }
+import ./reader { Reader, stuffed_length, zero_is_lower }
 
 // One bit on the wire, and the nodes that drove a zero. A node sends a one by driving nothing.
 pub data Wire { level: Bit, drivers: NodeSet }

@@ -28,7 +28,11 @@ pub fn Faults.new() -> Faults {
 pub fn Faults.silenced(self) -> Mask { @sending.over_255() }
 
 // The nodes that aren't active, including those that are silenced.
-pub fn Faults.passive(self) -> Mask { @sending.over_127() | @receiving.over_127() }
+pub fn Faults.passive(self) -> Mask {
+  claim @silenced() & ~result == 0
+
+  @sending.over_127() | @receiving.over_127()
+}
 
 pub fn Faults.health(self, node: Node) -> Health {
   claim (result.standing is :silenced) == (result.send_faults > 255)
@@ -70,10 +74,13 @@ pub fn Faults.credit_receivers(edit self, receivers: Mask) {
 
 // Whether no count has risen, and only those of `nodes` may have fallen.
 pub spec fn Faults.has_only_credited(self, before: Faults, nodes: Mask) -> Bool {
-  every node: Node {
-    @health(node).is_no_worse(before.health(node))
-      and (has(nodes, node) or @health(node) == before.health(node))
-  }
+  (every active: Mask {
+    if active & before.passive() == 0 { active & @passive() == 0 }
+  })
+    and every node: Node {
+      @health(node).is_no_worse(before.health(node))
+        and (has(nodes, node) or @health(node) == before.health(node))
+    }
 }
 
 internal spec fn Health.is_no_worse(self, before: Health) -> Bool {

@@ -20,6 +20,10 @@ fn Network.step(edit self, noise: Noise) -> ignorable Wire {
   proved require @is_sound(), @now < Int.max_value()
   claim @is_sound() and @follows(old self) and @now == old @now + 1
   claim @has_waited_for_acks(old self, result.level, noise.misread_by.mask)
+  claim if noise == Noise {} and (old self).is_in_step() {
+    @has_kept_step(old self, (old @groups)[0].nodes, (old @groups)[0].phase)
+  }
+
   claim every node: Node { @state_of(node).has_lost_for_free((old self).state_of(node)) }
 
   proof groups_are_sound(self)
@@ -33,10 +37,12 @@ fn Network.step(edit self, noise: Noise) -> ignorable Wire {
     drivers |= @drivers_in(group)
   }
 
+  proof if @is_in_step() { active_nodes_drive(@faults, @groups[0].nodes, drivers) }
   drivers &= ~@faults.silenced()
   level = noise.forced else u8(drivers == 0)
 
   is_quiet = noise == Noise {}
+  prove if is_quiet and @is_in_step() { @is_quiet_bit(@groups[0].nodes, @groups[0].phase, level) }
   if not (is_quiet and @continue_frame(level)) { @read_wire(level, noise.misread_by.mask) }
   @now += 1
   Wire { level, drivers: NodeSet { mask: drivers } }
@@ -63,6 +69,20 @@ fn Network.is_settled(self) -> Bool {
 }
 
 fn Network.report(edit self, nodes: Mask, kind: EventKind) {
+  claim @events
+    == if nodes == 0 {
+      old @events
+    } else {
+      old @events + [Event { at: @now, nodes: NodeSet { mask: nodes }, kind }]
+    }
+
+  claim outcomes(@events)
+    == if nodes == 0 or kind is :started | :lost_arbitration {
+      outcomes(old @events)
+    } else {
+      outcomes(old @events) + [Event { at: @now, nodes: NodeSet { mask: nodes }, kind }]
+    }
+
   claim every node: Node {
     event = Event { at: @now, nodes: NodeSet { mask: nodes }, kind }
     before = tally_of(old @events, node)

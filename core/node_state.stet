@@ -144,3 +144,26 @@ spec fn Network.has_waited_for_acks(self, before: Network, level: Bit, misread: 
     @state_of(node).has_waited_for_ack(before.state_of(node), as_read(level, misread, node))
   }
 }
+
+// Whether the nodes that aren't silenced are all active and at the same bit, with no error to
+// signal.
+spec fn Network.is_in_step(self) -> Bool {
+  @groups is [Group { nodes, phase }] and @are_in_step(nodes, phase)
+}
+
+spec fn Network.are_in_step(self, nodes: Mask, phase: Phase) -> Bool {
+  has_several(nodes)
+    and nodes & @faults.passive() == 0
+    and (phase is :idle | :intermission(_) or (phase.is_in_frame() and nodes & @senders != 0))
+}
+
+spec fn Phase.is_in_frame(self) -> Bool {
+  self is :frame(_) | :gap_before_ack(_) | :ack(_) | :gap_after_ack(_) | :frame_end(_, _)
+}
+
+// The events, without the starts and losses that come before a frame is carried.
+spec fn outcomes(events: [Event]) -> List<Event> {
+  opaque
+
+  events.filter(event => event.kind is not :started and event.kind is not :lost_arbitration)
+}

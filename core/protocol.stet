@@ -27,6 +27,7 @@ type Phase =
 // Returns the nodes of a group that drive a zero during the next bit.
 fn Network.drivers_in(self, group: Group) -> Mask {
   proved require @are_sending(group.nodes & @senders, group.phase)
+  claim result & ~group.nodes == 0
 
   match group.phase {
     :idle => group.nodes & @outboxes.pending
@@ -42,6 +43,11 @@ fn Network.frame_drivers(self, senders: Mask, reader: Reader) -> Mask {
 
   // Each sender drives the next bit of the frame that it loaded.
   claim result & ~senders == 0
+  claim if reader.position < id_bits and reader.implied_bit() is none {
+    result == @outboxes.identifiers.zeros(senders, reader.position)
+  }
+
+  claim result == 0 or result == senders or reader.position < id_bits
   claim every node: Node {
     if has(senders, node) and @outboxes.of_node(node).loaded() is some(queued) {
       has(result, node) == (reader.next_bit(queued.frame) == 0)
@@ -64,6 +70,12 @@ fn Network.read_wire(edit self, level: Bit, misread: Mask) {
   proved require @is_sound(), @now < Int.max_value()
   claim @is_sound() and @follows(old self) and @now == old @now
   claim @has_waited_for_acks(old self, level, misread)
+  claim if misread == 0
+      and old @groups is [group]
+      and (old self).is_quiet_bit(group.nodes, group.phase, level) {
+    @has_kept_step(old self, group.nodes, group.phase)
+  }
+
   claim every node: Node { @state_of(node).has_lost_for_free((old self).state_of(node)) }
 
   silenced = @faults.silenced()
@@ -71,6 +83,16 @@ fn Network.read_wire(edit self, level: Bit, misread: Mask) {
   @groups.clear()
   for index in 0..@earlier_groups.size {
     invariant @is_partway(old self, index, level, misread)
+    invariant if index == 0 {
+      identical(self, Network { ..old self, groups: [], earlier_groups: old @groups })
+    }
+
+    invariant if index == 1
+        and misread == 0
+        and old @groups is [group]
+        and (old self).is_quiet_bit(group.nodes, group.phase, level) {
+      @has_kept_step(old self, group.nodes, group.phase)
+    }
 
     proof group_is_ready(self, old self, index, level, misread)
     Group { nodes, phase } = @earlier_groups[index]
@@ -83,6 +105,10 @@ fn Network.read_wire(edit self, level: Bit, misread: Mask) {
 inline fn Network.read_group(edit self, nodes: Mask, phase: Phase, level: Bit, misread: Mask) {
   proved require nodes == 0 or @are_moving(nodes, phase)
   claim @now == old @now and @has_only_changed(old self, nodes)
+  claim if misread == 0 and old @groups.size == 0 and (old self).is_quiet_bit(nodes, phase, level) {
+    @has_kept_step(old self, nodes, phase)
+  }
+
   claim every node: Node {
     has_ack = phase.has_ack(as_read(level, misread, node))
     if has(nodes, node) {
@@ -98,6 +124,9 @@ inline fn Network.read_group(edit self, nodes: Mask, phase: Phase, level: Bit, m
 fn Network.read_bit(edit self, nodes: Mask, phase: Phase, bit: Bit) {
   proved require @are_moving(nodes, phase)
   claim @has_moved(old self, nodes, phase.has_ack(bit))
+  claim if old @groups.size == 0 and (old self).is_quiet_bit(nodes, phase, bit) {
+    @has_kept_step(old self, nodes, phase)
+  }
 
   match phase {
     :idle => @read_idle(nodes, bit)
@@ -118,6 +147,18 @@ fn Network.read_bit(edit self, nodes: Mask, phase: Phase, bit: Bit) {
 
 // Puts nodes in a phase for the next bit, leaving out any that have just been silenced.
 inline fn Network.enter(edit self, nodes: Mask, phase: Phase) {
+  claim if old @groups.size == 0 and nodes != 0 and nodes & @faults.passive() == 0 {
+    @groups == [Group { nodes, phase }]
+  }
+
+  claim @has_only_changed(old self, nodes)
+  claim every node: Node {
+    before = (old self).state_of(node)
+    if has(nodes, node) and before.place is :off {
+      @state_of(node).place == if before.is_silenced() { Place.off } else { :at(phase) }
+    }
+  }
+
   @join(nodes & ~@faults.silenced(), phase)
 }
 
@@ -133,6 +174,9 @@ inline fn Network.join(edit self, nodes: Mask, phase: Phase) {
     }
   }
 
+  claim if old @groups.size == 0 and nodes != 0 { @groups == [Group { nodes, phase }] }
+  claim if nodes == 0 { @groups == old @groups }
+
   if nodes == 0 { return }
   if edit @groups.first_where(group => group.phase == phase) is some(same) {
     same.nodes |= nodes
@@ -142,6 +186,12 @@ inline fn Network.join(edit self, nodes: Mask, phase: Phase) {
 }
 
 fn Network.read_idle(edit self, nodes: Mask, bit: Bit) {
+  proved require @are_moving(nodes, :idle)
+  claim @has_moved(old self, nodes, false)
+  claim if old @groups.size == 0 and (old self).is_quiet_bit(nodes, :idle, bit) {
+    @has_kept_step(old self, nodes, :idle)
+  }
+
   starting = nodes & @outboxes.pending
   @choose_senders(nodes, starting)
   if bit == 0 { return @enter(nodes, :frame(Reader())) }
@@ -151,6 +201,20 @@ fn Network.read_idle(edit self, nodes: Mask, bit: Bit) {
 
 // Makes `starting` the senders of a new frame, and the rest of `nodes` its receivers.
 fn Network.choose_senders(edit self, nodes: Mask, starting: Mask) {
+  proved require starting & ~(nodes & @outboxes.pending) == 0
+  claim nodes & @senders == starting and @has_only_changed(old self, nodes)
+  claim @outboxes.has_only_loaded(old @outboxes, starting)
+    and @are_sending(starting, :frame(Reader()))
+  claim every node: Node {
+    if has(starting, node) { @outboxes.of_node(node).has_loaded_first() }
+  }
+
+  claim outcomes(@events) == outcomes(old @events)
+  claim every node: Node {
+    before = tally_of(old @events, node)
+    tally_of(@events, node) == Tally { ..before, events: before.events + Int(has(starting, node)) }
+  }
+
   @senders = (@senders & ~nodes) | starting
   @outboxes.load(starting)
   @report(starting, :started)
@@ -159,6 +223,9 @@ fn Network.choose_senders(edit self, nodes: Mask, starting: Mask) {
 fn Network.read_frame(edit self, nodes: Mask, reader: Reader, bit: Bit) {
   proved require @are_moving(nodes, :frame(reader))
   claim @has_moved(old self, nodes, false)
+  claim if old @groups.size == 0 and (old self).is_quiet_bit(nodes, :frame(reader), bit) {
+    @has_kept_step(old self, nodes, :frame(reader))
+  }
 
   // Being overridden in arbitration is no fault, wherever the zero came from.
   claim if reader.position < id_bits and reader.implied_bit() is none and bit == 0 {
@@ -178,20 +245,62 @@ fn Network.read_frame(edit self, nodes: Mask, reader: Reader, bit: Bit) {
 
   senders = nodes & @senders
   drivers = @frame_drivers(senders, reader)
-  contradicted = if bit == 0 { senders & ~drivers } else { drivers }
-  may_be_overridden = bit == 0 and reader.is_in_arbitration()
-  failed = if may_be_overridden { 0 } else { contradicted }
-  @raise_error(failed, :bit)
+  agreeing = if bit == 0 { drivers } else { senders & ~drivers }
+  prove are_sending_bit(@outboxes, agreeing, reader, bit)
+  proof drivers_are_lower(self, senders, reader)
+  prove if @is_quiet_bit(nodes, :frame(reader), bit) {
+    agreeing != 0 and (agreeing == drivers or agreeing == senders)
+  }
 
+  may_be_overridden = bit == 0 and reader.is_in_arbitration()
+  if may_be_overridden or agreeing == senders { return @take_bit(nodes, agreeing, reader, bit) }
+
+  prove not @is_quiet_bit(nodes, :frame(reader), bit)
+  failed = senders & ~agreeing
+  @raise_error(failed, :bit)
+  @take_bit(nodes & ~failed, agreeing, reader, bit)
+}
+
+// Adds a bit to what these nodes have read. Their senders have lost, apart from `agreeing`.
+inline fn Network.take_bit(edit self, nodes: Mask, agreeing: Mask, reader: Reader, bit: Bit) {
+  proved require @are_moving(nodes, :frame(reader)),
+    are_sending_bit(@outboxes, agreeing, reader, bit)
+  proved require agreeing & ~(nodes & @senders) == 0
+  claim @has_moved(old self, nodes, false)
+  claim reader.expects_stuff_bit() or identical(@faults, old @faults)
+  claim if agreeing != 0 or not reader.expects_stuff_bit() { nodes & @senders == agreeing }
+  claim if agreeing != 0
+      and old @groups.size == 0
+      and (old self).are_in_step(nodes, :frame(reader)) {
+    identical(@faults, old @faults)
+      and outcomes(@events) == outcomes(old @events)
+      and @groups is [group]
+      and group.nodes == nodes
+      and group.phase.is_past(reader, bit)
+  }
+
+  prove agreeing == 0 or has(agreeing, first(agreeing))
   var next = reader
   if not next.push(bit) {
     // A sender that's overridden in arbitration isn't at fault, even if that was in a stuff bit.
-    @raise_error(senders & ~failed, :stuffing, :excused)
-    return @raise_error(nodes & ~senders, :stuffing)
+    @raise_error(nodes & @senders, :stuffing, :excused)
+    return @raise_error(nodes & ~@senders, :stuffing)
   }
 
-  if may_be_overridden { @withdraw(contradicted) }
-  @enter(nodes & ~failed, if next.is_done() { :gap_before_ack(next.frame()) } else { :frame(next) })
+  prove phase_after(next).is_past(reader, bit)
+  @withdraw(nodes & @senders & ~agreeing)
+  @enter(nodes, phase_after(next))
+}
+
+inline fn phase_after(reader: Reader) -> Phase {
+  claim result is :frame(_) | :gap_before_ack(_) and result.is_unfinished()
+  claim every frame: Frame {
+    if reader.is_reading(frame) {
+      result.is_sending(frame) and result.most_bits_left(frame) == reader.most_bits_left(frame) + 13
+    }
+  }
+
+  if reader.is_done() { :gap_before_ack(reader.frame()) } else { :frame(reader) }
 }
 
 // The losers of an arbitration read the rest of the frame as receivers.
@@ -201,6 +310,13 @@ fn Network.withdraw(edit self, losers: Mask) {
 }
 
 fn Network.read_ack(edit self, nodes: Mask, frame: Frame?, bit: Bit) {
+  proved require @are_moving(nodes, :ack(frame))
+  claim @has_moved(old self, nodes, bit == 0)
+  claim if old @groups.size == 0 and (old self).is_quiet_bit(nodes, :ack(frame), bit) {
+    @has_kept_step(old self, nodes, :ack(frame))
+  }
+
+  proof someone_receives(self, nodes, :ack(frame))
   if frame is none {
     @enter(nodes, :gap_after_ack(none))
   } else if bit == 0 {
@@ -216,7 +332,12 @@ fn Network.read_ack(edit self, nodes: Mask, frame: Frame?, bit: Bit) {
 fn Network.read_frame_end(edit self, nodes: Mask, frame: Frame, count: u8) {
   proved require count > 0, @are_moving(nodes, :frame_end(frame, count - 1))
   claim @has_moved(old self, nodes, true)
+  claim if old @groups.size == 0
+      and (old self).is_quiet_bit(nodes, :frame_end(frame, count - 1), 1) {
+    @has_kept_step(old self, nodes, :frame_end(frame, count - 1))
+  }
 
+  proof someone_receives(self, nodes, :frame_end(frame, count - 1))
   if count == end_bits - 1 { @report(nodes & ~@senders, :received(frame)) }
   if count < end_bits { return @enter(nodes, :frame_end(frame, count)) }
   if nodes & @senders != 0 {
@@ -231,7 +352,7 @@ fn Network.finish_sending(edit self, sender: Mask) {
   proved require sender != 0 and sender == only(first(sender))
   proved require @outboxes.of_node(first(sender)).loaded() is not none, @now < Int.max_value()
   claim @faults.has_only_credited(old @faults, sender)
-  claim @has_only_changed(old self, sender)
+  claim @has_only_changed(old self, sender) and @has_finished(old self, sender)
   claim every node: Node {
     (after, before) = (@state_of(node), (old self).state_of(node))
     after.has_kept_frames(before)
@@ -247,6 +368,9 @@ fn Network.finish_sending(edit self, sender: Mask) {
 fn Network.read_intermission(edit self, nodes: Mask, count: u8, bit: Bit) {
   proved require count > 0, @are_moving(nodes, :intermission(count - 1))
   claim @has_moved(old self, nodes, false)
+  claim if old @groups.size == 0 and (old self).is_quiet_bit(nodes, :intermission(count - 1), bit) {
+    @has_kept_step(old self, nodes, :intermission(count - 1))
+  }
 
   pausing = nodes & @senders & @faults.passive()
   if count < intermission_bits {

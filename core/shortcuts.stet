@@ -15,6 +15,10 @@ fn Network.continue_frame(edit self, bit: Bit) -> Bool {
 
   claim @is_sound() and @follows(old self)
   claim result or identical(self, old self)
+  claim if result and (old self).is_in_step() {
+    @has_kept_step(old self, (old @groups)[0].nodes, (old @groups)[0].phase)
+  }
+
   claim if result {
     every node: Node { @state_of(node).is_without_ack((old self).state_of(node)) }
   }
@@ -22,18 +26,9 @@ fn Network.continue_frame(edit self, bit: Bit) -> Bool {
   proof groups_are_sound(self)
 
   if @groups.size != 1 or @groups[0].nodes & @senders == 0 { return false }
-  prove every node: Node {
-    if has(@groups[0].nodes & @senders, node)
-        and @groups[0].phase is :frame(so_far)
-        and so_far.position >= id_bits {
-      @outboxes.of_node(node).loaded() is some(queued)
-        and so_far.is_reading(queued.frame)
-        and bit == so_far.next_bit(queued.frame)
-    }
-  } by {
-    if @groups[0].phase is :frame(so_far) and so_far.position >= id_bits {
-      one_sender_is_left(self, @groups[0].nodes & @senders, @groups[0].phase)
-    }
+  proof if @groups[0].phase is :frame(so_far) and so_far.position >= id_bits {
+    one_sender_is_left(self, @groups[0].nodes & @senders, @groups[0].phase)
+    prove are_sending_bit(@outboxes, @groups[0].nodes & @senders, so_far, bit)
   }
 
   edit phase = @groups[0].phase

@@ -34,6 +34,7 @@ type Charge =
   | blamed
 
 fn Network.raise_error(edit self, nodes: Mask, error: BusError, charge: Charge = :ordinary) {
+  claim if nodes == 0 { identical(self, old self) }
   claim every node: Node {
     before = (old self).state_of(node)
     after = @state_of(node)

@@ -183,7 +183,8 @@ proof fn place_follows_groups(
 // Senders that are in step past their identifiers have the same one, and so are the same node.
 proof fn one_sender_is_left(network: Network, senders: Mask, phase: Phase) {
   require senders != 0, network.are_sending(senders, phase)
-  require phase is :frame_end(_, _) or (phase is :frame(reader) and reader.position >= id_bits)
+  require phase is :ack(_) | :frame_end(_, _)
+    or (phase is :frame(reader) and reader.position >= id_bits)
   claim every node: Node { has(senders, node) == (node == first(senders)) }
   claim senders == only(first(senders))
 

@@ -32,3 +32,10 @@ proof fn remainder_empties(remainder: u16, count: Int) {
     ends_with_zeros(divide_bit(remainder, highest_bit(remainder)), count + 1)
   } by bits
 }
+
+pub proof fn zero_is_lower(reader: Reader, low: Frame, high: Frame) {
+  require reader.is_reading(low), reader.is_reading(high), reader.position < id_bits
+  claim if reader.next_bit(low) < reader.next_bit(high) { low.id < high.id }
+
+  cases reader.position
+}
