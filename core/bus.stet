@@ -1,8 +1,10 @@
 // The bus: a wire, and the nodes on it.
 
-part network, protocol, signals, restarting, shortcuts, node_state, proofs/moving, proofs/in_step
+part network, protocol, signals, restarting, shortcuts
+part node_state, traffic, proofs/moving, proofs/in_step, proofs/order
 
 import ./arbitration
+import ./deliveries { Delivery, are_orderly, free_after }
 import ./faults { Faults, Health }
 import ./frame { Bit, Frame, ack_bits, end_bits, id_bits, intermission_bits }
 import ./nodes { Mask, Node, NodeCount, NodeSet, first, first_nodes, has, has_several, only }

@@ -20,6 +20,7 @@ fn Network.step(edit self, noise: Noise) -> ignorable Wire {
   proved require @is_sound(), @now < Int.max_value()
   claim @is_sound() and @follows(old self) and @now == old @now + 1
   claim @has_waited_for_acks(old self, result.level, noise.misread_by.mask)
+  claim if noise == Noise {} { @has_stayed_calm(old self) }
   claim if noise == Noise {} and (old self).is_in_step() {
     @has_kept_step(old self, (old @groups)[0].nodes, (old @groups)[0].phase)
   }
@@ -45,16 +46,23 @@ fn Network.step(edit self, noise: Noise) -> ignorable Wire {
   prove if is_quiet and @is_in_step() { @is_quiet_bit(@groups[0].nodes, @groups[0].phase, level) }
   if not (is_quiet and @continue_frame(level)) { @read_wire(level, noise.misread_by.mask) }
   @now += 1
+  prove every taken: Traffic {
+    if is_quiet and (old self).is_orderly(taken) { @is_orderly(taken) }
+  } by {
+    step_keeps_order(old self, self, taken)
+  }
+
   Wire { level, drivers: NodeSet { mask: drivers } }
 }
 
 fn Network.run_until(edit self, end: Time) {
   proved require @is_sound(), @now <= end
-  claim @is_sound() and @follows(old self) and @now == end
+  claim @is_sound() and @follows(old self) and @now == end and @has_stayed_calm(old self)
 
   // Each pass takes at least one bit.
   for earliest in @now..end {
     invariant @is_sound() and @follows(old self) and earliest <= @now <= end
+    invariant @has_stayed_calm(old self)
 
     if @now == end { return }
     if not @skip_ahead(end) { @step(Noise {}) }

@@ -45,7 +45,7 @@ fn Network.continue_frame(edit self, bit: Bit) -> Bool {
 fn Network.skip_ahead(edit self, end: Time) -> Bool {
   proved require @is_sound(), @now < end
   claim if result {
-    @is_sound() and @follows(old self) and old @now < @now <= end
+    @is_sound() and @follows(old self) and @has_stayed_calm(old self) and old @now < @now <= end
   } else {
     identical(self, old self)
   }
@@ -72,12 +72,21 @@ fn Network.carry_frame(edit self, nodes: Mask) {
   proved require @is_idle(nodes), has_several(nodes)
   proved require nodes & @outboxes.pending != 0, @now <= Int.max_value() - longest_frame_bits
   claim @is_sound() and @follows(old self) and old @now < @now <= old @now + longest_frame_bits
+  claim @has_stayed_calm(old self)
 
   start = @now
   winner = @start_frame(nodes)
+  spec started = self
   proof someone_acknowledges(self, nodes, winner)
   @deliver(nodes, winner, start)
+  spec delivered = self
   @pass_intermission(nodes)
+  prove if (old self).is_in_step() { delivered.is_in_step() and @is_in_step() }
+  prove every taken: Traffic {
+    if (old self).is_orderly(taken) { @is_orderly(taken) }
+  } by {
+    carrying_keeps_order(taken, old self, started, delivered, self, nodes, winner)
+  }
 }
 
 // Passes to the last bit of the identifiers, and returns the node that has won.
@@ -85,6 +94,8 @@ fn Network.start_frame(edit self, nodes: Mask) -> Mask {
   proved require @is_idle(nodes), nodes & @outboxes.pending != 0
   proved require @now <= Int.max_value() - longest_frame_bits
   claim @is_sound() and @follows(old self) and @has_winner(nodes, result)
+  claim @has_loaded(old self, nodes & old @outboxes.pending)
+  claim leads(@outboxes, nodes & old @outboxes.pending, first(result))
 
   proof place_in_one_group(@groups)
   @choose_senders(nodes, nodes & @outboxes.pending)
@@ -101,6 +112,13 @@ fn Network.pass_intermission(edit self, nodes: Mask) {
   proved require @is_idle(nodes)
   proved require @now < Int.max_value() - intermission_bits
   claim @is_sound() and @follows(old self) and @now == old @now + intermission_bits + 1
+  claim if (old self).is_in_step() {
+    @groups == old @groups
+      and @is_in_step()
+      and @faults.has_only_credited(old @faults, nodes)
+      and @events == old @events
+      and identical(@outboxes, old @outboxes)
+  }
 
   proof place_in_one_group(@groups)
   @groups.clear()
@@ -117,6 +135,7 @@ fn Network.deliver(edit self, nodes: Mask, winner: Mask, start: Time) {
   proved require nodes & ~winner & ~@faults.silenced() != 0
   claim @faults.has_only_credited(old @faults, nodes)
   claim @is_sound() and @follows(old self)
+  claim @has_delivered(old self, nodes, winner, start)
   claim start < @now < start + longest_frame_bits - intermission_bits
 
   proof place_in_one_group(@groups)
@@ -142,6 +161,7 @@ fn Network.arbitrate(edit self, contenders: Mask) -> Mask {
   // The lowest identifier wins, and losing is no fault.
   claim (old @outboxes).identifiers.are_leading(result, contenders, id_bits)
   claim result != 0 and result == only(first(result)) and result & ~contenders == 0
+  claim leads(@outboxes, contenders, first(result))
   claim identical(@faults, old @faults) and has_only_noted(@events, old @events, contenders)
   claim @senders == old @senders & ~(contenders & ~result)
 

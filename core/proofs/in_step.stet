@@ -35,7 +35,11 @@ spec fn Network.has_started(self, before: Network, nodes: Mask, next: Phase) -> 
   starting = nodes & before.outboxes.pending
   nodes & @senders == starting
     and (if starting == 0 { next is :idle } else { next == :frame(Reader()) })
-    and outcomes(@events) == outcomes(before.events)
+    and @has_loaded(before, starting)
+}
+
+spec fn Network.has_loaded(self, before: Network, starting: Mask) -> Bool {
+  outcomes(@events) == outcomes(before.events)
     and @outboxes.has_only_loaded(before.outboxes, starting)
     and every node: Node {
       if has(starting, node) { @outboxes.of_node(node).has_loaded_first() }

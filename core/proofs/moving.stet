@@ -57,7 +57,7 @@ proof fn following_adds_up(early: Network, middle: Network, late: Network) {
 
 // Whether the only new events are of these nodes, which have neither sent a frame nor rejoined.
 spec fn has_only_noted(events: [Event], before: [Event], nodes: Mask) -> Bool {
-  every node: Node {
+  outcomes(events) == outcomes(before) and every node: Node {
     (tally, earlier) = (tally_of(events, node), tally_of(before, node))
     tally.sent == earlier.sent
       and tally.rejoins == earlier.rejoins
@@ -197,11 +197,13 @@ proof fn one_is_leading(outboxes: Outboxes, left: Mask, contenders: Mask) {
     if has(contenders, node) { outboxes.of_node(node).loaded() is not none }
   }
 
-  claim left == only(first(left))
+  claim left == only(first(left)) and leads(outboxes, contenders, first(left))
 
   prove every node: Node {
-    if has(left, node) {
-      has(contenders, node) and outboxes.identifiers.is_ranked(first(left), node, true, id_bits)
+    if has(contenders, node) {
+      outboxes.identifiers.is_ranked(first(left), node, has(left, node), id_bits)
+    } else {
+      not has(left, node)
     }
   }
 

@@ -1,0 +1,305 @@
+// Why an error-free bus makes orderly deliveries.
+
+part of bus
+
+// Whether a bus that was orderly still is. `taken` stands for the events that have been taken.
+spec fn Network.has_kept_order(self, before: Network) -> Bool {
+  opaque
+
+  every taken: Traffic {
+    if before.is_orderly(taken) { @is_orderly(taken) }
+  }
+}
+
+spec fn Network.is_orderly(self, taken: Traffic) -> Bool {
+  opaque
+
+  [Group { nodes, phase }] = @groups else return false
+  traffic = taken.after(outcomes(@events))
+  @is_in_step()
+    and nodes == traffic.nodes
+    and traffic.is_at(phase, @outboxes, nodes & @senders, @now)
+}
+
+spec fn Traffic.is_at(self, phase: Phase, outboxes: Outboxes, senders: Mask, now: Int) -> Bool {
+  @has_been_fair(outboxes, now)
+    and (if phase is :frame_end(frame, 6) {
+      @was_received(frame, @nodes & ~senders)
+    } else {
+      @receipt is none
+    })
+    and match phase {
+      :idle => @is_free(outboxes, now)
+      :intermission(passed) => @free_from() == now + 3 - Int(passed)
+      else => every node: Node {
+        if leads(outboxes, senders, node) {
+          outboxes.of_node(node).loaded() is some(queued)
+            and @may_send(outboxes, queued)
+            and @start_of(queued) < now
+            and now + phase.most_bits_left(queued.frame) <= @deadline(queued)
+        }
+      }
+    }
+}
+
+spec fn Traffic.start_of(self, queued: Queued) -> Int { max(@free_from(), queued.queued_at) }
+
+spec fn Traffic.deadline(self, queued: Queued) -> Int {
+  @start_of(queued) + 55 + 10 * queued.frame.size
+}
+
+spec fn Traffic.holds(self, outboxes: Outboxes, node: Node, queued: Queued) -> Bool {
+  has(@nodes, node) and outboxes.of_node(node).copies(queued) > 0
+}
+
+spec fn Traffic.was_fair_to(self, queued: Queued) -> Bool {
+  every delivery in @deliveries { delivery.is_fair_to(queued.frame.id, queued.queued_at) }
+}
+
+// The deliveries so far were fair to the frames that are waiting, and to any that are queued later.
+spec fn Traffic.has_been_fair(self, outboxes: Outboxes, now: Int) -> Bool {
+  @is_clean
+    and are_orderly(@deliveries)
+    and (every delivery in @deliveries { delivery.start() < now })
+    and every node: Node {
+      every queued: Queued {
+        if @holds(outboxes, node, queued) { queued.queued_at <= now and @was_fair_to(queued) }
+      }
+    }
+}
+
+// The bus is free, and no frame could have started earlier.
+spec fn Traffic.is_free(self, outboxes: Outboxes, now: Int) -> Bool {
+  @free_from() <= now and every node: Node {
+    every queued: Queued {
+      if @holds(outboxes, node, queued) { now <= @start_of(queued) }
+    }
+  }
+}
+
+spec fn Traffic.may_send(self, outboxes: Outboxes, chosen: Queued) -> Bool {
+  @was_fair_to(chosen) and every node: Node {
+    every queued: Queued {
+      if @holds(outboxes, node, queued) {
+        @next(chosen.frame, chosen.queued_at, 0).is_fair_to(queued.frame.id, queued.queued_at)
+      }
+    }
+  }
+}
+
+// Each node starts its most urgent frame, so the lowest of those is the most urgent of all.
+proof fn leader_may_send(traffic: Traffic, before: Network, after: Network, leader: Node) {
+  require traffic.is_at(:idle, before.outboxes, 0, before.now)
+  require after.has_loaded(before, traffic.nodes & before.outboxes.pending)
+  require leads(after.outboxes, traffic.nodes & before.outboxes.pending, leader)
+  claim after.outboxes.of_node(leader).loaded() is some(chosen)
+    and traffic.start_of(chosen) == before.now
+    and traffic.may_send(after.outboxes, chosen)
+
+  prove every node: Node {
+    every queued: Queued {
+      if traffic.holds(after.outboxes, node, queued) {
+        has(after.outboxes.pending, node) and after.outboxes.of_node(node).has_loaded_first()
+      }
+    }
+  }
+}
+
+proof fn delivery_is_fair(
+  traffic: Traffic,
+  before: Outboxes,
+  after: Outboxes,
+  chosen: Queued,
+  event: Event,
+) {
+  require traffic.has_been_fair(before, event.at), traffic.may_send(before, chosen)
+  require traffic.start_of(chosen) <= event.at, event.at + 4 <= traffic.deadline(chosen)
+  require event.reports_sent(chosen), holds_no_more(after, before)
+  require traffic.was_received(chosen.frame, traffic.nodes & ~event.nodes.mask)
+
+  spec next = traffic.add(event)
+
+  claim next.nodes == traffic.nodes and next.is_at(:intermission(0), after, 0, event.at + 1)
+}
+
+proof fn one_more_event(taken: Traffic, events: [Event], event: Event) {
+  claim taken.after(events + [event]) == taken.after(events).add(event)
+}
+
+proof fn start_keeps_order(traffic: Traffic, before: Network, after: Network, next: Phase) {
+  spec nodes = traffic.nodes
+
+  require traffic.is_at(:idle, before.outboxes, 0, before.now),
+    after.has_started(before, nodes, next)
+
+  claim traffic.is_at(next, after.outboxes, nodes & after.senders, before.now + 1)
+
+  prove traffic.has_been_fair(after.outboxes, before.now + 1)
+  prove every node: Node {
+    every queued: Queued {
+      if traffic.holds(after.outboxes, node, queued) { has(nodes & before.outboxes.pending, node) }
+    }
+  }
+
+  prove every leader: Node {
+    if leads(after.outboxes, nodes & after.senders, leader) {
+      after.outboxes.of_node(leader).loaded() is some(chosen)
+        and traffic.start_of(chosen) == before.now
+        and traffic.may_send(after.outboxes, chosen)
+    }
+  } by {
+    leader_may_send(traffic, before, after, leader)
+  }
+}
+
+proof fn going_on_keeps_order(
+  taken: Traffic,
+  before: Network,
+  after: Network,
+  phase: Phase,
+  next: Phase,
+) {
+  spec traffic = taken.after(outcomes(before.events))
+  spec later = taken.after(outcomes(after.events))
+  spec nodes = traffic.nodes
+
+  require phase.is_in_frame(), phase is not :frame_end(_, 6)
+  require traffic.is_at(phase, before.outboxes, nodes & before.senders, before.now)
+  require after.has_gone_on(before, nodes, phase, next)
+
+  claim later.nodes == nodes
+    and later.is_at(next, after.outboxes, nodes & after.senders, before.now + 1)
+
+  if next is :frame_end(frame, 6) {
+    receivers = NodeSet { mask: nodes & ~after.senders }
+    one_more_event(taken, outcomes(before.events), Event {
+      at: before.now,
+      nodes: receivers,
+      kind: :received(frame),
+    })
+  }
+
+  prove identical(later, Traffic { ..traffic, receipt: later.receipt })
+  prove every queued: Queued {
+    if traffic.may_send(after.outboxes, queued) { later.may_send(after.outboxes, queued) }
+  }
+}
+
+proof fn step_keeps_order(before: Network, after: Network, taken: Traffic) {
+  require before.is_sound(),
+    before.is_orderly(taken),
+    before.is_in_step(),
+    after.now == before.now + 1
+  require after.has_kept_step(before, before.groups[0].nodes, before.groups[0].phase)
+  claim after.is_orderly(taken)
+
+  Group { nodes, phase } = before.groups[0]
+  traffic = taken.after(outcomes(before.events))
+  groups_are_sound(before)
+  unfold before.is_orderly(taken)
+  unfold after.has_kept_step(before, nodes, phase)
+  next = after.groups[0].phase
+  if phase is :idle {
+    start_keeps_order(traffic, before, after, next)
+    prove after.is_orderly(taken)
+  } else if phase is :frame_end(_, 6) {
+    sender = first(nodes & before.senders)
+    prove leads(before.outboxes, nodes & before.senders, sender)
+    if before.outboxes.of_node(sender).loaded() is some(chosen)
+        and after.events.last() is some(event) {
+      one_more_event(taken, outcomes(before.events), event)
+      delivery_is_fair(traffic, before.outboxes, after.outboxes, chosen, event)
+    }
+
+    prove after.is_orderly(taken)
+  } else if phase.is_in_frame() {
+    going_on_keeps_order(taken, before, after, phase, next)
+  }
+}
+
+// Whether the winner's frame has been received and then sent, in good time.
+spec fn Network.has_delivered(
+  self,
+  before: Network,
+  nodes: Mask,
+  winner: Mask,
+  start: Int,
+) -> Bool {
+  opaque
+
+  if winner == 0 { return false }
+  chosen = before.outboxes.of_node(first(winner)).loaded() else return false
+  sent = @events.last() else return false
+  received = Event {
+    at: @now - 1,
+    nodes: NodeSet { mask: nodes & ~winner },
+    kind: :received(chosen.frame),
+  }
+
+  outcomes(@events) == outcomes(before.events) + [received] + [sent]
+    and sent.at == @now
+    and sent.nodes.mask == winner
+    and sent.reports_sent(chosen)
+    and start < @now <= start + 51 + 10 * chosen.frame.size
+    and holds_no_more(@outboxes, before.outboxes)
+}
+
+// The four networks are those before and after each stage of `carry_frame`.
+proof fn carrying_keeps_order(
+  taken: Traffic,
+  before: Network,
+  started: Network,
+  delivered: Network,
+  after: Network,
+  nodes: Mask,
+  winner: Mask,
+) {
+  require before.is_idle(nodes), before.is_orderly(taken), winner != 0
+  require started.has_loaded(before, nodes & before.outboxes.pending)
+  require leads(started.outboxes, nodes & before.outboxes.pending, first(winner))
+  require delivered.has_delivered(started, nodes, winner, before.now)
+  require after.is_idle(nodes), after.is_in_step(), after.now == delivered.now + 4
+  require after.events == delivered.events, identical(after.outboxes, delivered.outboxes)
+  claim after.is_orderly(taken)
+
+  unfold before.is_orderly(taken)
+  unfold delivered.has_delivered(started, nodes, winner, before.now)
+  earlier = outcomes(before.events)
+  traffic = taken.after(earlier)
+  leader_may_send(traffic, before, started, first(winner))
+  if started.outboxes.of_node(first(winner)).loaded() is some(chosen)
+      and delivered.events.last() is some(sent) {
+    received = Event {
+      at: delivered.now - 1,
+      nodes: NodeSet { mask: nodes & ~winner },
+      kind: :received(chosen.frame),
+    }
+
+    one_more_event(taken, earlier, received)
+    one_more_event(taken, earlier + [received], sent)
+    prove identical(traffic.add(received), Traffic { ..traffic, receipt: received })
+    delivery_is_fair(traffic.add(received), started.outboxes, delivered.outboxes, chosen, sent)
+    prove traffic
+      .add(received)
+      .add(sent)
+      .is_at(:idle, after.outboxes, nodes & after.senders, after.now)
+  }
+}
+
+// What holds of any number of bits without noise.
+spec fn Network.has_stayed_calm(self, before: Network) -> Bool {
+  opaque
+
+  @has_kept_order(before)
+    and if before.is_in_step() {
+      @is_in_step()
+        and every node: Node { @faults.health(node).is_no_worse(before.faults.health(node)) }
+    }
+}
+
+proof fn calm_adds_up(early: Network, middle: Network, late: Network) {
+  about middle.has_stayed_calm(early), late.has_stayed_calm(middle)
+  claim if middle.has_stayed_calm(early) and late.has_stayed_calm(middle) {
+    late.has_stayed_calm(early)
+  }
+}
