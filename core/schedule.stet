@@ -5,8 +5,9 @@
 // and more urgent ones, until none of those is left. Any of its frames in that stretch may be the
 // one that waits longest, so each is worked out. Times here are counted from the stretch's start.
 
-part stretch, proofs/schedule
+part stretch, proofs/schedule, proofs/deliveries
 
+import ./deliveries { Delivery, are_orderly }
 import ./frame {
   DataSize, Id, ack_bits, checksum_bits, end_bits, header_bits, id_count, intermission_bits,
 }
@@ -70,19 +71,33 @@ pub fn Schedule.wait_bound(self, id: Id, horizon: BitTime = default_horizon) -> 
   claim terminates
 
   // No frame of the message waits longer, however its frames and the others' are timed.
-  claim if succeeds {
-    @messages.find_where(message => message.id == id) is some(rank) and every stretch: Stretch {
-      if stretch.is_blocked_by(@messages[rank + 1..])
-          and stretch.carries(@messages[rank], @messages[..rank]) {
-        stretch.has_waits_within(@messages[rank], rank, result)
-      }
-    }
-  }
+  claim if succeeds { @bounds_stretches(id, result) }
 
   rank = @messages.find_where(message => message.id == id) else fail :unknown_id(id)
   blocking = longest_blocking(@messages[rank + 1..])
   longest_wait(@messages[rank], @messages[..rank], blocking, horizon)
     else fail :overloaded(id, horizon)
+}
+
+// Whether these frames keep to the schedule, if they fell due at these times.
+internal spec fn Schedule.allows(self, deliveries: [Delivery], dues: [Int]) -> Bool {
+  dues.size == deliveries.size and every at, delivery in deliveries {
+    @messages.get(@rank_of(delivery.frame.id)) is some(message)
+      and delivery.frame.size <= message.size
+      and dues[at] <= delivery.queued_at <= dues[at] + message.jitter
+      and every earlier in 0..at {
+        if deliveries[earlier].frame.id == message.id { dues[earlier] + message.period <= dues[at] }
+      }
+  }
+}
+
+// This is the number of messages, if none has the identifier.
+spec fn Schedule.rank_of(self, id: Id) -> Size {
+  opaque
+
+  claim result <= @messages.size and if result < @messages.size { @messages[result].id == id }
+
+  @messages.find_where(message => message.id == id) else @messages.size
 }
 
 // A less urgent frame is only in the way if it started at least one bit earlier.

@@ -52,3 +52,13 @@ spec fn Stretch.has_waits_within(self, own: Message, rank: Int, bound: Int) -> B
     if turn.rank == rank { @wait_of(at, own, rank) <= bound }
   }
 }
+
+spec fn Schedule.bounds_stretches(self, id: Id, bound: Int) -> Bool {
+  rank = @rank_of(id)
+  rank < @messages.size and every stretch: Stretch {
+    if stretch.is_blocked_by(@messages[rank + 1..])
+        and stretch.carries(@messages[rank], @messages[..rank]) {
+      stretch.has_waits_within(@messages[rank], rank, bound)
+    }
+  }
+}
