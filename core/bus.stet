@@ -1,7 +1,7 @@
 // The bus: a wire, and the nodes on it.
 
 part network, protocol, signals, restarting, shortcuts
-part node_state, traffic, proofs/moving, proofs/in_step, proofs/order
+part node_state, traffic, voyage, proofs/moving, proofs/in_step, proofs/order
 
 import ./arbitration
 import ./deliveries { Delivery, are_orderly, free_after }
@@ -11,6 +11,7 @@ import ./nodes { Mask, Node, NodeCount, NodeSet, first, first_nodes, has, has_se
 import ./outbox { Outbox, Queued, Time }
 import ./outboxes { IdTaken, Outboxes }
 import ./reader { Reader, stuffed_length, zero_is_lower }
+import ./schedule { keep_their_bounds, orderly_waits_are_bounded }
 
 // One bit on the wire, and the nodes that drove a zero. A node sends a one by driving nothing.
 pub data Wire { level: Bit, drivers: NodeSet }
@@ -106,7 +107,23 @@ pub fn Bus.send(edit self, node: Node, frame: Frame) fails IdTaken {
     }
   }
 
+  claim @network.has_kept_order(old @network)
+
   @network.outboxes.push(node, frame, @now)
+  prove every taken: Traffic {
+    if (old @network).is_orderly(taken) { @network.is_orderly(taken) }
+  } by {
+    Group { nodes, phase } = @network.groups[0]
+    traffic = taken.after(outcomes(@network.events))
+    queuing_keeps_order(
+      traffic,
+      phase,
+      (old @network).outboxes,
+      @network.outboxes,
+      nodes & @network.senders,
+      @now,
+    )
+  }
 }
 
 // Returns how many frames a node has yet to send, including one that it's sending.

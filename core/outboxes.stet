@@ -57,6 +57,7 @@ pub spec fn Outboxes.of_node(self, node: Node) -> Outbox { @by_node[node] }
 
 pub fn Outboxes.push(edit self, node: Node, frame: Frame, now: Time) fails IdTaken {
   claim if fails { identical(self, old self) }
+  claim identical(@identifiers, old @identifiers)
   claim every other: Node {
     @of_node(other).loaded() == (old self).of_node(other).loaded()
   }

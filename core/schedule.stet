@@ -79,8 +79,26 @@ pub fn Schedule.wait_bound(self, id: Id, horizon: BitTime = default_horizon) -> 
     else fail :overloaded(id, horizon)
 }
 
+// Whether each frame's wait is within its bound, for any schedule that the frames keep to.
+pub spec fn keep_their_bounds(deliveries: [Delivery]) -> Bool {
+  opaque
+
+  every schedule: Schedule {
+    every dues: List<Int> {
+      every horizon: BitTime {
+        every delivery in deliveries {
+          if schedule.allows(deliveries, dues)
+              and schedule.wait_bound(delivery.frame.id, horizon) returns bound {
+            delivery.end - delivery.queued_at <= bound
+          }
+        }
+      }
+    }
+  }
+}
+
 // Whether these frames keep to the schedule, if they fell due at these times.
-internal spec fn Schedule.allows(self, deliveries: [Delivery], dues: [Int]) -> Bool {
+spec fn Schedule.allows(self, deliveries: [Delivery], dues: [Int]) -> Bool {
   dues.size == deliveries.size and every at, delivery in deliveries {
     @messages.get(@rank_of(delivery.frame.id)) is some(message)
       and delivery.frame.size <= message.size

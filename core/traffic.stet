@@ -40,3 +40,34 @@ spec fn Traffic.free_from(self) -> Int { free_after(@deliveries, @deliveries.siz
 spec fn Traffic.next(self, frame: Frame, queued_at: Int, end: Int) -> Delivery {
   Delivery { frame, queued_at, free_from: @free_from(), end }
 }
+
+// While any frame is waiting, the next delivery is less than a longest frame away.
+spec fn Traffic.is_under_way(self, outboxes: Outboxes, now: Int) -> Bool {
+  every node: Node {
+    every queued: Queued {
+      if @holds(outboxes, node, queued) { now < @start_of(queued) + 135 }
+    }
+  }
+}
+
+spec fn Traffic.start_of(self, queued: Queued) -> Int { max(@free_from(), queued.queued_at) }
+
+spec fn Traffic.holds(self, outboxes: Outboxes, node: Node, queued: Queued) -> Bool {
+  has(@nodes, node) and outboxes.of_node(node).copies(queued) > 0
+}
+
+spec fn Traffic.was_fair_to(self, queued: Queued) -> Bool {
+  every delivery in @deliveries { delivery.is_fair_to(queued.frame.id, queued.queued_at) }
+}
+
+// The deliveries so far were fair to the frames that are waiting, and to any that are queued later.
+spec fn Traffic.has_been_fair(self, outboxes: Outboxes, now: Int) -> Bool {
+  @is_clean
+    and are_orderly(@deliveries)
+    and (every delivery in @deliveries { delivery.start() < now })
+    and every node: Node {
+      every queued: Queued {
+        if @holds(outboxes, node, queued) { queued.queued_at <= now and @was_fair_to(queued) }
+      }
+    }
+}

@@ -149,19 +149,24 @@ proof fn wait_is_bounded(
   turn_is_not_early(stretch, schedule, deliveries, dues, first, origin, turn, turn)
 }
 
-pub proof fn orderly_waits_are_bounded(
-  schedule: Schedule,
-  deliveries: [Delivery],
-  dues: [Int],
-  at: Int,
-  horizon: BitTime,
-) {
-  require are_orderly(deliveries), schedule.allows(deliveries, dues), 0 <= at < deliveries.size
-  claim if schedule.wait_bound(deliveries[at].frame.id, horizon) returns bound {
-    deliveries[at].end - deliveries[at].queued_at <= bound
-  }
+pub proof fn orderly_waits_are_bounded(deliveries: [Delivery]) {
+  require are_orderly(deliveries)
+  claim keep_their_bounds(deliveries)
 
-  if schedule.wait_bound(deliveries[at].frame.id, horizon) returns bound {
-    wait_is_bounded(schedule, deliveries, dues, at, bound)
+  prove every schedule: Schedule {
+    every dues: List<Int> {
+      every horizon: BitTime {
+        every at, delivery in deliveries {
+          if schedule.allows(deliveries, dues)
+              and schedule.wait_bound(delivery.frame.id, horizon) returns bound {
+            delivery.end - delivery.queued_at <= bound
+          }
+        }
+      }
+    }
+  } by {
+    if schedule.wait_bound(delivery.frame.id, horizon) returns most {
+      wait_is_bounded(schedule, deliveries, dues, at, most)
+    }
   }
 }

@@ -42,30 +42,8 @@ spec fn Traffic.is_at(self, phase: Phase, outboxes: Outboxes, senders: Mask, now
     }
 }
 
-spec fn Traffic.start_of(self, queued: Queued) -> Int { max(@free_from(), queued.queued_at) }
-
 spec fn Traffic.deadline(self, queued: Queued) -> Int {
   @start_of(queued) + 55 + 10 * queued.frame.size
-}
-
-spec fn Traffic.holds(self, outboxes: Outboxes, node: Node, queued: Queued) -> Bool {
-  has(@nodes, node) and outboxes.of_node(node).copies(queued) > 0
-}
-
-spec fn Traffic.was_fair_to(self, queued: Queued) -> Bool {
-  every delivery in @deliveries { delivery.is_fair_to(queued.frame.id, queued.queued_at) }
-}
-
-// The deliveries so far were fair to the frames that are waiting, and to any that are queued later.
-spec fn Traffic.has_been_fair(self, outboxes: Outboxes, now: Int) -> Bool {
-  @is_clean
-    and are_orderly(@deliveries)
-    and (every delivery in @deliveries { delivery.start() < now })
-    and every node: Node {
-      every queued: Queued {
-        if @holds(outboxes, node, queued) { queued.queued_at <= now and @was_fair_to(queued) }
-      }
-    }
 }
 
 // The bus is free, and no frame could have started earlier.
@@ -302,4 +280,96 @@ proof fn calm_adds_up(early: Network, middle: Network, late: Network) {
   claim if middle.has_stayed_calm(early) and late.has_stayed_calm(middle) {
     late.has_stayed_calm(early)
   }
+}
+
+proof fn queuing_keeps_order(
+  traffic: Traffic,
+  phase: Phase,
+  before: Outboxes,
+  after: Outboxes,
+  senders: Mask,
+  now: Int,
+) {
+  require traffic.is_at(phase, before, senders, now),
+    identical(after.identifiers, before.identifiers)
+  require every node: Node {
+    after.of_node(node).loaded() == before.of_node(node).loaded()
+  }
+
+  require every node: Node {
+    every queued: Queued {
+      if traffic.holds(after, node, queued) {
+        traffic.holds(before, node, queued) or queued.queued_at == now
+      }
+    }
+  }
+
+  claim traffic.is_at(phase, after, senders, now)
+}
+
+proof fn settled_is_orderly(network: Network, start: Traffic) {
+  require network.is_sound(), network.is_settled(), network.events == []
+  require start == Traffic { nodes: network.groups[0].nodes }
+  claim outcomes([]) == [] and network.is_orderly(start)
+  claim every node: Node {
+    has(start.nodes, node)
+      == (node < network.node_count and not network.state_of(node).is_silenced())
+  }
+
+  place_in_one_group(network.groups)
+  prove every node: Node {
+    every queued: Queued { not start.holds(network.outboxes, node, queued) }
+  } by {
+    prove not has(start.nodes & network.outboxes.pending, node)
+  }
+}
+
+proof fn outcomes_add_up(start: Traffic, earlier: [Event], later: [Event]) {
+  claim start.after(outcomes(earlier + later))
+    == start.after(outcomes(earlier)).after(outcomes(later))
+  claim outcomes([]) == []
+
+  prove outcomes(earlier + later) == outcomes(earlier) + outcomes(later)
+
+  events_add_up(start, outcomes(earlier), outcomes(later))
+}
+
+proof fn events_add_up(start: Traffic, earlier: [Event], later: [Event]) {
+  claim start.after(earlier + later) == start.after(earlier).after(later)
+
+  if later.last() is some(last) {
+    events_add_up(start, earlier, later[..later.size - 1])
+    one_more_event(start, earlier + later[..later.size - 1], last)
+    prove earlier + later == earlier + later[..later.size - 1] + [last]
+  }
+}
+
+proof fn orderly_is_under_way(network: Network, traffic: Traffic) {
+  require network.is_sound(), network.is_orderly(traffic), network.events == []
+  claim traffic.has_been_fair(network.outboxes, network.now)
+  claim traffic.is_under_way(network.outboxes, network.now)
+
+  unfold network.is_orderly(traffic)
+  groups_are_sound(network)
+  prove outcomes(network.events) == []
+  senders = network.groups[0].nodes & network.senders
+  if senders != 0 {
+    prove leads(network.outboxes, senders, lowest(network.outboxes, senders, 64))
+  }
+}
+
+// A sender whose identifier is no higher than those of the senders below node `count`.
+spec fn lowest(outboxes: Outboxes, senders: Mask, count: Int) -> Node {
+  require senders != 0, 0 <= count <= 64
+
+  spec ids = outboxes.identifiers
+
+  claim has(senders, result) and every node in 0..count {
+    if has(senders, node) { ids.get(result) <= ids.get(node) }
+  }
+
+  if count == 0 { return first(senders) }
+  best = lowest(outboxes, senders, count - 1)
+  is_lower = outboxes.identifiers.get(count - 1) < outboxes.identifiers.get(best)
+  if has(senders, count - 1) and is_lower { count - 1 } else { best }
 }

@@ -1,0 +1,55 @@
+// The claims about a whole error-free voyage: any calls without noise, from a settled bus.
+
+part of bus
+
+pub type Call = send(Node, Frame) | step | run(Size) | take_events
+
+// Makes the calls, and returns all their events. It's only here to be proved.
+pub fn sail(edit bus: Bus, calls: [Call]) -> List<Event> {
+  require bus.is_settled()
+
+  spec start = Traffic { nodes: (old bus).network.groups[0].nodes }
+
+  claim every node: Node {
+    has(start.nodes, node) == (node < bus.node_count and not (old bus).state_of(node).is_silenced())
+  }
+
+  // Rule 1: there's no error, the most urgent frame goes first, and all the others receive it.
+  claim start.after(outcomes(result)).has_been_fair(bus.network.outboxes, bus.now)
+
+  // Rule 4: if the frames keep to a schedule, none waits longer than that schedule's bound.
+  claim keep_their_bounds(start.after(outcomes(result)).deliveries)
+
+  // Nor can the bus keep those rules by sending nothing.
+  claim start.after(outcomes(result)).is_under_way(bus.network.outboxes, bus.now)
+
+  _ = bus.take_events()
+  proof settled_is_orderly(bus.network, start)
+
+  var events = List<Event>()
+  for call in calls {
+    invariant bus.network.is_orderly(start.after(outcomes(events)))
+
+    match call {
+      :send(node, frame) => if node < bus.node_count {
+        bus.send(node, frame) catch _ {}
+      }
+      :step => _ = bus.step() catch _ { continue }
+      :run(bits) => bus.run(bits) catch _ {}
+      :take_events => collect(edit bus, edit events, proof_only(start))
+    }
+  }
+
+  collect(edit bus, edit events, proof_only(start))
+  proof orderly_is_under_way(bus.network, start.after(outcomes(events)))
+  proof orderly_waits_are_bounded(start.after(outcomes(events)).deliveries)
+  events
+}
+
+fn collect(edit bus: Bus, edit events: List<Event>, start: ProofOnly<Traffic>) {
+  proved require bus.network.is_orderly(start.after(outcomes(events)))
+  claim bus.network.is_orderly(start.after(outcomes(events))) and bus.network.events == []
+
+  proof outcomes_add_up(start, events, bus.network.events)
+  events.append(bus.take_events())
+}
