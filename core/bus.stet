@@ -82,6 +82,13 @@ pub type Bus {
     }
   }
 
+  // However many arbitrations a node loses, only an error adds to its fault counts.
+  claim every pub method except [take_events] {
+    every node: Node {
+      @state_of(node).has_paid_only_for_errors((old self).state_of(node))
+    }
+  }
+
   // A node keeps each frame until it reports it as sent.
   claim every pub method except [send, take_events] {
     every node: Node { @state_of(node).has_kept_frames((old self).state_of(node)) }
@@ -91,6 +98,8 @@ spec fn Bus.state_of(self, node: Node) -> NodeState { @network.state_of(node) }
 
 // Returns an idle bus, whose nodes are numbered from 0.
 pub fn Bus.new(node_count: NodeCount) -> Bus {
+  claim result.node_count == node_count and result.is_settled() == (node_count >= 2)
+
   everyone = Group { nodes: first_nodes(node_count), phase: :idle }
   Bus { node_count, network: Network { node_count: proof_only(node_count), groups: [everyone] } }
 }
@@ -98,6 +107,9 @@ pub fn Bus.new(node_count: NodeCount) -> Bus {
 // Queues a frame. The node keeps trying until it has been sent and acknowledged.
 pub fn Bus.send(edit self, node: Node, frame: Frame) fails IdTaken {
   require node < @node_count
+
+  // It's only refused if the identifier is another node's, and is otherwise queued just once.
+  claim fails == ((old @network).outboxes.owner_of(frame.id) is some(owner) and owner != node)
   claim if fails { identical(self, old self) }
   claim every other: Node {
     every queued: Queued {

@@ -18,6 +18,7 @@ pub data Health { standing: Standing, send_faults: Int, receive_faults: Int }
 pub type Faults { sending: Counters, receiving: Counters }
 
 pub fn Faults.new() -> Faults {
+  claim result.passive() == 0
   claim every node: Node {
     result.health(node).send_faults == 0 and result.health(node).receive_faults == 0
   }

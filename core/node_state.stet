@@ -5,7 +5,7 @@ part of bus
 spec data NodeState { place: Place, is_sender: Bool, outbox: Outbox, health: Health, tally: Tally }
 
 // A summary of one node's events, among those that haven't been taken.
-spec data Tally { events: Int, losses: Int, rejoins: Int, sent: List<Event> }
+spec data Tally { events: Int, losses: Int, errors: Int, rejoins: Int, sent: List<Event> }
 
 // A node is in no group, in one group with this phase, or in several, which never happens.
 spec type Place = off | at(Phase) | several
@@ -34,6 +34,7 @@ spec fn tally_of(events: [Event], node: Node) -> Tally {
   Tally {
     events: events.count(event => event.nodes.has(node)),
     losses: events.count(event => event.nodes.has(node) and event.kind is :lost_arbitration),
+    errors: events.count(event => event.nodes.has(node) and event.kind is :error(_)),
     rejoins: events.count(event => event.nodes.has(node) and event.kind is :rejoined),
     sent: events.filter(event => event.nodes.has(node) and event.kind is :sent(_, _)),
   }
@@ -88,6 +89,14 @@ spec fn NodeState.has_kept_silence(self, before: NodeState) -> Bool {
 // Rule 2: if the node has lost an arbitration, its fault counts are as they were.
 spec fn NodeState.has_lost_for_free(self, before: NodeState) -> Bool {
   @tally.losses == before.tally.losses or @health == before.health
+}
+
+// Rule 2, over any number of bits: a count only rises while its node is signaling an error.
+spec fn NodeState.has_paid_only_for_errors(self, before: NodeState) -> Bool {
+  @tally.errors >= before.tally.errors
+    and if @tally.errors == before.tally.errors and before.place is not :at(:signal(_)) {
+      @health.is_no_worse(before.health) and @place is not :at(:signal(_))
+    }
 }
 
 // What's true of every node between two bits, whatever the noise has been.

@@ -55,6 +55,8 @@ pub fn Outboxes.new() -> Outboxes {
 
 pub spec fn Outboxes.of_node(self, node: Node) -> Outbox { @by_node[node] }
 
+pub spec fn Outboxes.owner_of(self, id: Id) -> Node? { @owners[id] }
+
 pub fn Outboxes.push(edit self, node: Node, frame: Frame, now: Time) fails IdTaken {
   claim if fails { identical(self, old self) }
   claim identical(@identifiers, old @identifiers)

@@ -110,9 +110,9 @@ inline fn Network.read_group(edit self, nodes: Mask, phase: Phase, level: Bit, m
   }
 
   claim every node: Node {
-    has_ack = phase.has_ack(as_read(level, misread, node))
+    bit = as_read(level, misread, node)
     if has(nodes, node) {
-      @state_of(node).has_stepped((old self).state_of(node), has_ack)
+      @state_of(node).has_stepped((old self).state_of(node).at(phase), bit)
     }
   }
 
@@ -123,7 +123,7 @@ inline fn Network.read_group(edit self, nodes: Mask, phase: Phase, level: Bit, m
 // Moves nodes that were in one phase, and all read the same bit, to their next phases.
 fn Network.read_bit(edit self, nodes: Mask, phase: Phase, bit: Bit) {
   proved require @are_moving(nodes, phase)
-  claim @has_moved(old self, nodes, phase.has_ack(bit))
+  claim @has_moved(old self, nodes, phase, bit)
   claim if old @groups.size == 0 and (old self).is_quiet_bit(nodes, phase, bit) {
     @has_kept_step(old self, nodes, phase)
   }
@@ -187,7 +187,7 @@ inline fn Network.join(edit self, nodes: Mask, phase: Phase) {
 
 fn Network.read_idle(edit self, nodes: Mask, bit: Bit) {
   proved require @are_moving(nodes, :idle)
-  claim @has_moved(old self, nodes, false)
+  claim @has_moved(old self, nodes, :idle, bit)
   claim if old @groups.size == 0 and (old self).is_quiet_bit(nodes, :idle, bit) {
     @has_kept_step(old self, nodes, :idle)
   }
@@ -222,7 +222,7 @@ fn Network.choose_senders(edit self, nodes: Mask, starting: Mask) {
 
 fn Network.read_frame(edit self, nodes: Mask, reader: Reader, bit: Bit) {
   proved require @are_moving(nodes, :frame(reader))
-  claim @has_moved(old self, nodes, false)
+  claim @has_moved(old self, nodes, :frame(reader), bit)
   claim if old @groups.size == 0 and (old self).is_quiet_bit(nodes, :frame(reader), bit) {
     @has_kept_step(old self, nodes, :frame(reader))
   }
@@ -266,7 +266,7 @@ inline fn Network.take_bit(edit self, nodes: Mask, agreeing: Mask, reader: Reade
   proved require @are_moving(nodes, :frame(reader)),
     are_sending_bit(@outboxes, agreeing, reader, bit)
   proved require agreeing & ~(nodes & @senders) == 0
-  claim @has_moved(old self, nodes, false)
+  claim @has_moved(old self, nodes, :frame(reader), bit)
   claim reader.expects_stuff_bit() or identical(@faults, old @faults)
   claim if agreeing != 0 or not reader.expects_stuff_bit() { nodes & @senders == agreeing }
   claim if agreeing != 0
@@ -311,7 +311,7 @@ fn Network.withdraw(edit self, losers: Mask) {
 
 fn Network.read_ack(edit self, nodes: Mask, frame: Frame?, bit: Bit) {
   proved require @are_moving(nodes, :ack(frame))
-  claim @has_moved(old self, nodes, bit == 0)
+  claim @has_moved(old self, nodes, :ack(frame), bit)
   claim if old @groups.size == 0 and (old self).is_quiet_bit(nodes, :ack(frame), bit) {
     @has_kept_step(old self, nodes, :ack(frame))
   }
@@ -331,7 +331,7 @@ fn Network.read_ack(edit self, nodes: Mask, frame: Frame?, bit: Bit) {
 // Receivers accept a frame one bit before its sender does, so that it hears any of their errors.
 fn Network.read_frame_end(edit self, nodes: Mask, frame: Frame, count: u8) {
   proved require count > 0, @are_moving(nodes, :frame_end(frame, count - 1))
-  claim @has_moved(old self, nodes, true)
+  claim @has_moved(old self, nodes, :frame_end(frame, count - 1), 1)
   claim if old @groups.size == 0
       and (old self).is_quiet_bit(nodes, :frame_end(frame, count - 1), 1) {
     @has_kept_step(old self, nodes, :frame_end(frame, count - 1))
@@ -357,6 +357,7 @@ fn Network.finish_sending(edit self, sender: Mask) {
     (after, before) = (@state_of(node), (old self).state_of(node))
     after.has_kept_frames(before)
       and after.tally.losses == before.tally.losses
+      and after.tally.errors == before.tally.errors
       and after.tally.rejoins == before.tally.rejoins
   }
 
@@ -367,7 +368,7 @@ fn Network.finish_sending(edit self, sender: Mask) {
 
 fn Network.read_intermission(edit self, nodes: Mask, count: u8, bit: Bit) {
   proved require count > 0, @are_moving(nodes, :intermission(count - 1))
-  claim @has_moved(old self, nodes, false)
+  claim @has_moved(old self, nodes, :intermission(count - 1), bit)
   claim if old @groups.size == 0 and (old self).is_quiet_bit(nodes, :intermission(count - 1), bit) {
     @has_kept_step(old self, nodes, :intermission(count - 1))
   }

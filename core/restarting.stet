@@ -21,7 +21,7 @@ fn Network.restart(edit self, node: Node) -> Bool {
 
 fn Network.read_restarting(edit self, nodes: Mask, restart: Restart, bit: Bit) {
   proved require @are_moving(nodes, :restarting(restart))
-  claim @has_moved(old self, nodes, false)
+  claim @has_moved(old self, nodes, :restarting(restart), bit)
 
   var next = Restart { ..restart, ones: if bit == 1 { restart.ones + 1 } else { 0 } }
   if next.ones == gap_bits { next = Restart { gaps: next.gaps + 1 } }

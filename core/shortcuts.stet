@@ -147,7 +147,12 @@ fn Network.deliver(edit self, nodes: Mask, winner: Mask, start: Time) {
   @report(nodes & ~winner, :received(frame))
 
   @now = last_bit
+
+  // This halves the proof, which is otherwise slow.
+  prove @is_sound() and @follows(old self)
+  spec received = self
   @finish_sending(winner)
+  prove @follows(received)
 }
 
 // Runs through the identifiers that follow a start bit, and returns the contender that's left.

@@ -67,7 +67,7 @@ fn Network.charge(edit self, nodes: Mask, charge: Charge) {
 
 fn Network.read_signal(edit self, nodes: Mask, signal: Signal, bit: Bit) {
   proved require @are_moving(nodes, :signal(signal))
-  claim @has_moved(old self, nodes, false)
+  claim @has_moved(old self, nodes, :signal(signal), bit)
 
   match signal {
     :flag(passed) => @read_flag(nodes, passed + 1, bit)

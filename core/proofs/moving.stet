@@ -17,25 +17,27 @@ spec fn Network.has_only_changed(self, before: Network, nodes: Mask) -> Bool {
   }
 }
 
-// Whether these nodes have been given their next phases, and no others have changed.
-spec fn Network.has_moved(self, before: Network, nodes: Mask, may_have_ack: Bool) -> Bool {
+// Whether these nodes have read this bit in this phase, and no others have changed.
+spec fn Network.has_moved(self, before: Network, nodes: Mask, phase: Phase, bit: Bit) -> Bool {
   @now == before.now and @has_only_changed(before, nodes) and every node: Node {
     if has(nodes, node) {
-      @state_of(node).has_stepped(before.state_of(node), may_have_ack)
+      @state_of(node).has_stepped(before.state_of(node).at(phase), bit)
     }
   }
 }
 
-spec fn NodeState.has_stepped(self, before: NodeState, may_have_ack: Bool) -> Bool {
+spec fn NodeState.at(self, phase: Phase) -> NodeState { NodeState { ..self, place: :at(phase) } }
+
+spec fn NodeState.has_stepped(self, before: NodeState, bit: Bit) -> Bool {
   @is_sound()
     and @follows(before)
     and @has_lost_for_free(before)
-    and (may_have_ack or @is_without_ack(before))
+    and @has_waited_for_ack(before, bit)
 }
 
 // What holds over any number of bits.
 spec fn NodeState.follows(self, before: NodeState) -> Bool {
-  @has_kept_frames(before) and @has_kept_silence(before)
+  @has_kept_frames(before) and @has_kept_silence(before) and @has_paid_only_for_errors(before)
 }
 
 spec fn Network.follows(self, before: Network) -> Bool {
@@ -55,12 +57,13 @@ proof fn following_adds_up(early: Network, middle: Network, late: Network) {
   claim if middle.follows(early) and late.follows(middle) { late.follows(early) }
 }
 
-// Whether the only new events are of these nodes, which have neither sent a frame nor rejoined.
+// Whether the only new events are of these nodes, and are starts or losses.
 spec fn has_only_noted(events: [Event], before: [Event], nodes: Mask) -> Bool {
   outcomes(events) == outcomes(before) and every node: Node {
     (tally, earlier) = (tally_of(events, node), tally_of(before, node))
     tally.sent == earlier.sent
       and tally.rejoins == earlier.rejoins
+      and tally.errors == earlier.errors
       and (has(nodes, node) or tally == earlier)
   }
 }
@@ -69,25 +72,25 @@ spec fn Tally.add(self, event: Event) -> Tally {
   Tally {
     events: @events + 1,
     losses: @losses + Int(event.kind is :lost_arbitration),
+    errors: @errors + Int(event.kind is :error(_)),
     rejoins: @rejoins + Int(event.kind is :rejoined),
     sent: if event.kind is :sent(_, _) { @sent + [event] } else { @sent },
   }
 }
 
 spec fn NodeState.has_erred(self, before: NodeState) -> Bool {
-  @tally == Tally { ..before.tally, events: before.tally.events + 1 }
+  @tally
+      == Tally { ..before.tally, events: before.tally.events + 1, errors: before.tally.errors + 1 }
     and if before.place is :off { @is_sound() and @place is :off | :at(:signal(_)) }
 }
 
 // Whether the nodes of the first `count` groups have moved, and the rest have only left theirs.
 spec fn Network.is_partway(self, before: Network, count: Int, level: Bit, misread: Mask) -> Bool {
   @now == before.now and @earlier_groups == before.groups and every node: Node {
-    unplaced = NodeState { ..before.state_of(node), place: :off }
-    match place_in(before.groups, count, node) {
-      :off => identical(@state_of(node), unplaced)
-      :at(phase) =>
-        @state_of(node).has_stepped(unplaced, phase.has_ack(as_read(level, misread, node)))
-      :several => false
+    if place_in(before.groups, count, node) is :off {
+      identical(@state_of(node), NodeState { ..before.state_of(node), place: :off })
+    } else {
+      @state_of(node).has_stepped(before.state_of(node), as_read(level, misread, node))
     }
   }
 }
@@ -101,7 +104,10 @@ proof fn group_is_ready(network: Network, before: Network, index: Int, level: Bi
 
   claim group.nodes == 0 or network.are_moving(group.nodes, group.phase)
   claim every node: Node {
-    if has(group.nodes, node) { place_in(before.groups, index, node) is :off }
+    if has(group.nodes, node) {
+      place_in(before.groups, index, node) is :off
+        and identical(network.state_of(node).at(group.phase), before.state_of(node))
+    }
   }
 
   groups_are_sound(before)
