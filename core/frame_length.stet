@@ -60,11 +60,8 @@ fn count_stuff_bits(edit run: Run, bytes: [u8]) -> Int {
   // Each stuff bit takes four bits to earn, which may have begun in the run before.
   claim 0 <= result and 4 * result + run % 4 <= 8 * bytes.size + old run % 4
 
-  spec first_run = run
   var count = 0
-  for at, byte in bytes {
-    invariant 0 <= count and 4 * count + run % 4 <= 8 * at + first_run % 4
-
+  for byte in bytes {
     stuffing = stuffing_table.get(run, byte)
     count += stuffing.count
     run = stuffing.run

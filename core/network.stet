@@ -62,6 +62,8 @@ fn Network.run_until(edit self, end: Time) {
   // Each pass takes at least one bit.
   for earliest in @now..end {
     invariant @is_sound() and @follows(old self) and earliest <= @now <= end
+
+    // There's no noise, so nodes that began in step are still in step.
     invariant @has_stayed_calm(old self)
 
     if @now == end { return }

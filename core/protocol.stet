@@ -246,6 +246,8 @@ fn Network.read_frame(edit self, nodes: Mask, reader: Reader, bit: Bit) {
   senders = nodes & @senders
   drivers = @frame_drivers(senders, reader)
   agreeing = if bit == 0 { drivers } else { senders & ~drivers }
+
+  // These senders have read just what they sent.
   prove are_sending_bit(@outboxes, agreeing, reader, bit)
   proof drivers_are_lower(self, senders, reader)
   prove if @is_quiet_bit(nodes, :frame(reader), bit) {
@@ -255,6 +257,7 @@ fn Network.read_frame(edit self, nodes: Mask, reader: Reader, bit: Bit) {
   may_be_overridden = bit == 0 and reader.is_in_arbitration()
   if may_be_overridden or agreeing == senders { return @take_bit(nodes, agreeing, reader, bit) }
 
+  // Without noise, nodes that are in step never get here.
   prove not @is_quiet_bit(nodes, :frame(reader), bit)
   failed = senders & ~agreeing
   @raise_error(failed, :bit)

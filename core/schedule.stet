@@ -135,8 +135,6 @@ fn longest_wait(own: Message, urgent: [Message], blocking: Int, horizon: BitTime
   for sent in 0..horizon + 1 {
     // The message's first `sent` frames in a stretch wait no longer than `longest`.
     invariant bounds_first_frames(own, urgent, blocking, sent, longest)
-    invariant (sent - 1) * own.period <= horizon + own.jitter
-    invariant start >= 0
 
     start = try latest_start(urgent, blocking + sent * own.slot(), start, horizon)
     queued_at = own.earliest(sent)

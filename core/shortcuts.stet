@@ -172,12 +172,15 @@ fn Network.arbitrate(edit self, contenders: Mask) -> Mask {
 
   identifiers = @outboxes.identifiers
   var left = contenders, reader = Reader()
+
+  // With no bits compared, they all tie.
   proof arbitration.all_lead_at_first(identifiers, contenders)
   for position in 0..id_bits {
     // Those that are left have the lowest identifiers so far.
     invariant identifiers.are_leading(left, contenders, position)
     invariant @senders == old @senders & ~(contenders & ~left)
-    invariant has_only_noted(@events, old @events, contenders)
+
+    // Each bit of an identifier follows at most one stuff bit.
     invariant reader.position <= position and @now <= old @now + 2 * position
 
     proof arbitration.survivors_lead(identifiers, left, contenders, position)

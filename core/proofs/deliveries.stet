@@ -135,16 +135,13 @@ proof fn wait_is_bounded(
 
   if is_blocked {
     blocker = schedule.rank_of(deliveries[first - 1].frame.id)
-    prove rank < blocker < schedule.messages.size
     prove stretch.blocked < most_bits(schedule.messages[rank + 1..][blocker - rank - 1])
   }
 
-  prove stretch.is_blocked_by(schedule.messages[rank + 1..])
   stretch_fits(stretch, schedule, deliveries, dues, first, origin, rank)
   prove stretch.has_waits_within(schedule.messages[rank], rank, bound)
 
   turn = last - first
-  prove stretch.turns[turn].rank == rank
   turn_is_on_time(stretch, schedule, deliveries, first, origin, turn)
   turn_is_not_early(stretch, schedule, deliveries, dues, first, origin, turn, turn)
 }

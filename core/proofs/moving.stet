@@ -193,8 +193,6 @@ proof fn one_sender_is_left(network: Network, senders: Mask, phase: Phase) {
     or (phase is :frame(reader) and reader.position >= id_bits)
   claim every node: Node { has(senders, node) == (node == first(senders)) }
   claim senders == only(first(senders))
-
-  only_one(senders)
 }
 
 proof fn one_is_leading(outboxes: Outboxes, left: Mask, contenders: Mask) {
@@ -223,9 +221,6 @@ proof fn only_one(nodes: Mask) {
     }
 
   claim nodes == only(first(nodes))
-
-  others = nodes & ~only(first(nodes))
-  if others != 0 { prove has(nodes, first(others)) }
 }
 
 spec fn Network.are_sending(self, senders: Mask, phase: Phase) -> Bool {
@@ -249,11 +244,9 @@ proof fn someone_acknowledges(network: Network, nodes: Mask, winner: Mask) {
   require network.is_idle(nodes), network.has_winner(nodes, winner), has_several(nodes)
   claim nodes & ~winner & ~network.faults.silenced() != 0
 
-  place_in_one_group(network.groups)
   others_are_left(nodes, first(winner))
   receiver = first(nodes & ~winner)
   prove has(nodes, receiver) and not network.state_of(receiver).is_silenced()
-  prove has(nodes & ~winner & ~network.faults.silenced(), receiver)
 }
 
 proof fn others_are_left(nodes: Mask, node: Node) {

@@ -113,11 +113,6 @@ proof fn start_keeps_order(traffic: Traffic, before: Network, after: Network, ne
   claim traffic.is_at(next, after.outboxes, nodes & after.senders, before.now + 1)
 
   prove traffic.has_been_fair(after.outboxes, before.now + 1)
-  prove every node: Node {
-    every queued: Queued {
-      if traffic.holds(after.outboxes, node, queued) { has(nodes & before.outboxes.pending, node) }
-    }
-  }
 
   prove every leader: Node {
     if leads(after.outboxes, nodes & after.senders, leader) {
@@ -174,22 +169,16 @@ proof fn step_keeps_order(before: Network, after: Network, taken: Traffic) {
   Group { nodes, phase } = before.groups[0]
   traffic = taken.after(outcomes(before.events))
   groups_are_sound(before)
-  unfold before.is_orderly(taken)
-  unfold after.has_kept_step(before, nodes, phase)
   next = after.groups[0].phase
   if phase is :idle {
     start_keeps_order(traffic, before, after, next)
-    prove after.is_orderly(taken)
   } else if phase is :frame_end(_, 6) {
     sender = first(nodes & before.senders)
     prove leads(before.outboxes, nodes & before.senders, sender)
     if before.outboxes.of_node(sender).loaded() is some(chosen)
         and after.events.last() is some(event) {
-      one_more_event(taken, outcomes(before.events), event)
       delivery_is_fair(traffic, before.outboxes, after.outboxes, chosen, event)
     }
-
-    prove after.is_orderly(taken)
   } else if phase.is_in_frame() {
     going_on_keeps_order(taken, before, after, phase, next)
   }
@@ -240,8 +229,6 @@ proof fn carrying_keeps_order(
   require after.events == delivered.events, identical(after.outboxes, delivered.outboxes)
   claim after.is_orderly(taken)
 
-  unfold before.is_orderly(taken)
-  unfold delivered.has_delivered(started, nodes, winner, before.now)
   earlier = outcomes(before.events)
   traffic = taken.after(earlier)
   leader_may_send(traffic, before, started, first(winner))
@@ -254,13 +241,8 @@ proof fn carrying_keeps_order(
     }
 
     one_more_event(taken, earlier, received)
-    one_more_event(taken, earlier + [received], sent)
     prove identical(traffic.add(received), Traffic { ..traffic, receipt: received })
     delivery_is_fair(traffic.add(received), started.outboxes, delivered.outboxes, chosen, sent)
-    prove traffic
-      .add(received)
-      .add(sent)
-      .is_at(:idle, after.outboxes, nodes & after.senders, after.now)
   }
 }
 
@@ -319,8 +301,6 @@ proof fn settled_is_orderly(network: Network, start: Traffic) {
   place_in_one_group(network.groups)
   prove every node: Node {
     every queued: Queued { not start.holds(network.outboxes, node, queued) }
-  } by {
-    prove not has(start.nodes & network.outboxes.pending, node)
   }
 }
 
@@ -329,19 +309,13 @@ proof fn outcomes_add_up(start: Traffic, earlier: [Event], later: [Event]) {
     == start.after(outcomes(earlier)).after(outcomes(later))
   claim outcomes([]) == []
 
-  prove outcomes(earlier + later) == outcomes(earlier) + outcomes(later)
-
   events_add_up(start, outcomes(earlier), outcomes(later))
 }
 
 proof fn events_add_up(start: Traffic, earlier: [Event], later: [Event]) {
   claim start.after(earlier + later) == start.after(earlier).after(later)
 
-  if later.last() is some(last) {
-    events_add_up(start, earlier, later[..later.size - 1])
-    one_more_event(start, earlier + later[..later.size - 1], last)
-    prove earlier + later == earlier + later[..later.size - 1] + [last]
-  }
+  if later.last() is some(last) { events_add_up(start, earlier, later[..later.size - 1]) }
 }
 
 proof fn orderly_is_under_way(network: Network, traffic: Traffic) {
