@@ -5,15 +5,17 @@
 
 part frame_length, proofs/reader
 
-import ./frame { Bit, Frame, checksum_bits, header_bits, id_bits, size_in_header }
+import ./frame { Bit, Frame, checksum_bits, header_bits, id_bits, max_data_size, size_in_header }
 
 const longest_run = 5
 const polynomial: u16 = 0x4599  // This is CAN's CRC-15.
 
+pub type Position = Int where 0 <= it <= header_bits + 8 * max_data_size + checksum_bits
+
 // A new Reader has just read the zero that starts a frame.
 pub type Reader {
   // The number of bits since the start, without the stuff bits.
-  pub readonly position: Size = 0,
+  pub readonly position: Position = 0,
   // Where the checksum begins. It moves once the frame's size has been read.
   content_end: Size = header_bits,
   header: u32 = 0,
