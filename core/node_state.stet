@@ -149,6 +149,8 @@ spec fn Network.is_sound(self) -> Bool {
 }
 
 spec fn Network.has_waited_for_acks(self, before: Network, level: Bit, misread: Mask) -> Bool {
+  opaque
+
   every node: Node {
     @state_of(node).has_waited_for_ack(before.state_of(node), as_read(level, misread, node))
   }

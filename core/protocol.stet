@@ -151,6 +151,7 @@ inline fn Network.enter(edit self, nodes: Mask, phase: Phase) {
     @groups == [Group { nodes, phase }]
   }
 
+  claim if nodes == 0 { identical(self, old self) }
   claim @has_only_changed(old self, nodes)
   claim every node: Node {
     before = (old self).state_of(node)
@@ -388,6 +389,8 @@ fn Network.read_intermission(edit self, nodes: Mask, count: u8, bit: Bit) {
     @choose_senders(nodes, nodes & @outboxes.pending & ~pausing)
     @enter(nodes, :frame(Reader()))
   } else {
+    // Active nodes don't pause, so they stay together.
+    prove if nodes & @faults.passive() == 0 { pausing == 0 and nodes & ~pausing == nodes }
     @enter(pausing, :pause(0))
     @enter(nodes & ~pausing, :idle)
   }

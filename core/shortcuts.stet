@@ -19,22 +19,23 @@ fn Network.continue_frame(edit self, bit: Bit) -> Bool {
     @has_kept_step(old self, (old @groups)[0].nodes, (old @groups)[0].phase)
   }
 
-  claim if result {
-    every node: Node { @state_of(node).is_without_ack((old self).state_of(node)) }
-  }
-
-  proof groups_are_sound(self)
+  claim if result { @has_waited_for_acks(old self, bit, 0) }
 
   if @groups.size != 1 or @groups[0].nodes & @senders == 0 { return false }
-  proof if @groups[0].phase is :frame(so_far) and so_far.position >= id_bits {
-    one_sender_is_left(self, @groups[0].nodes & @senders, @groups[0].phase)
-    prove are_sending_bit(@outboxes, @groups[0].nodes & @senders, so_far, bit)
-  }
+  proof body_bit_is_sent(self, bit)
+  if not @groups[0].phase.read_body(bit) { return false }
+  proof body_bit_is_harmless(old self, self, bit)
+  proof body_bit_keeps_step(old self, self, bit)
+  true
+}
 
-  edit phase = @groups[0].phase
-  if edit phase is :frame(reader) and not reader.is_in_arbitration() {
+inline fn Phase.read_body(edit self, bit: Bit) -> Bool {
+  proved require @is_unfinished()
+  claim if result { @is_later_in_body(old self, bit) } else { self == old self }
+
+  if edit self is :frame(reader) and not reader.is_in_arbitration() {
     _ = reader.push(bit)
-    if reader.is_done() { phase = :gap_before_ack(reader.frame()) }
+    if reader.is_done() { self = :gap_before_ack(reader.frame()) }
     return true
   }
 

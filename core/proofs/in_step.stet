@@ -166,3 +166,69 @@ proof fn active_nodes_drive(faults: Faults, nodes: Mask, drivers: Mask) {
   require nodes & faults.passive() == 0, drivers & ~nodes == 0
   claim drivers & ~faults.silenced() == drivers
 }
+
+spec fn Phase.is_later_in_body(self, before: Phase, bit: Bit) -> Bool {
+  before is :frame(reader)
+    and reader.position >= id_bits
+    and @is_past(reader, bit)
+    and @is_unfinished()
+}
+
+// Whether there's one group, and this is its sender's next bit if it's past the identifiers.
+spec fn Network.is_sending_bit(self, bit: Bit) -> Bool {
+  [Group { nodes, phase }] = @groups else return false
+  phase.is_unfinished()
+    and if phase is :frame(reader) and reader.position >= id_bits {
+      are_sending_bit(@outboxes, nodes & @senders, reader, bit)
+    }
+}
+
+proof fn body_bit_is_sent(network: Network, bit: Bit) {
+  require network.is_sound(), network.groups.size == 1
+
+  spec group = network.groups[0]
+
+  require group.nodes & network.senders != 0
+
+  claim if network.are_sending(group.nodes & network.senders, group.phase)
+      and (bit == 0) == (network.drivers_in(group) & ~network.faults.silenced() != 0) {
+    network.is_sending_bit(bit)
+  }
+
+  claim network.are_sending(group.nodes & network.senders, group.phase)
+
+  groups_are_sound(network)
+  Group { nodes, phase } = network.groups[0]
+  senders = nodes & network.senders
+  if phase is :frame(reader) and reader.position >= id_bits {
+    one_sender_is_left(network, senders, phase)
+    drivers = network.frame_drivers(senders, reader)
+
+    // The sender isn't silenced, so its zero reaches the wire.
+    prove has(nodes, first(senders)) and not network.state_of(first(senders)).is_silenced()
+    prove drivers == 0 or has(drivers & ~network.faults.silenced(), first(senders))
+  }
+}
+
+spec fn Network.has_read_body(self, before: Network, bit: Bit) -> Bool {
+  before.groups is [earlier]
+    and @groups is [group]
+    and group.nodes == earlier.nodes
+    and group.phase.is_later_in_body(earlier.phase, bit)
+    and identical(self, Network { ..before, groups: @groups })
+}
+
+proof fn body_bit_is_harmless(before: Network, after: Network, bit: Bit) {
+  require before.is_sound(), before.is_sending_bit(bit), after.has_read_body(before, bit)
+  claim after.is_sound() and after.follows(before) and after.has_waited_for_acks(before, bit, 0)
+
+  place_in_one_group(before.groups)
+  place_in_one_group(after.groups)
+}
+
+proof fn body_bit_keeps_step(before: Network, after: Network, bit: Bit) {
+  require before.is_sending_bit(bit), after.has_read_body(before, bit)
+  claim if before.is_in_step() {
+    after.has_kept_step(before, before.groups[0].nodes, before.groups[0].phase)
+  }
+}

@@ -19,6 +19,8 @@ spec fn Network.has_only_changed(self, before: Network, nodes: Mask) -> Bool {
 
 // Whether these nodes have read this bit in this phase, and no others have changed.
 spec fn Network.has_moved(self, before: Network, nodes: Mask, phase: Phase, bit: Bit) -> Bool {
+  opaque
+
   @now == before.now and @has_only_changed(before, nodes) and every node: Node {
     if has(nodes, node) {
       @state_of(node).has_stepped(before.state_of(node).at(phase), bit)
