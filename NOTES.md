@@ -7,14 +7,16 @@
 - **How many nodes?** SPEC.md has all nodes evaluated together with word operations, so a bus has up to 64, one for each bit of a word.
 - **What if two nodes send the same identifier?** They would tie in arbitration and then spoil each other's data, which breaks rule 1. So an identifier belongs to the first node that sends it, and is refused to the others.
 - **Does a silenced node come back?** Only if the caller restarts it, since a corroded sensor that came back by itself would disturb the bus again.
+- **When is a bus error-free again?** Once `is_settled` is true (README.md). By rule 5, a silenced node keeps every frame that's queued on it, so after a restart its stale readings can hold up less urgent ones for millions of bits. Dropping them at the restart would end that, but would need an exception to rule 5.
 - **When does a wait end?** The longer reading is taken: it runs from the call that queues a frame to that frame's last bit.
 
 ## Rules that must always hold
 1. Among frames that start together, the lowest identifier wins, and arrives undamaged.
 2. Losing arbitration never counts as a fault.
 3. A node past its fault limit drives no bits.
-4. On an error-free bus, no message waits longer than its computed bound.
+4. On an error-free bus, no message waits longer than its computed bound. After errors, that holds again as soon as the bus has settled.
 5. A queued frame is never dropped: its node keeps it until it has been sent and acknowledged.
+6. No noise, and no order of valid calls, makes the package panic or loop forever.
 
 ## Other rules
 - A node sends its lowest identifier first, and chooses again before each attempt. Frames with one identifier keep their order.
