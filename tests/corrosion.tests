@@ -1,5 +1,5 @@
 // A corroded node mustn't take the healthy ones down with it.
-import boatbus { Bus, Frame, Noise }
+import boatbus { Bit, Bus, Frame, Noise }
 import random
 import ./helpers { misread_by }
 
@@ -26,4 +26,21 @@ test "a receiver that misreads at random doesn't get a healthy sender silenced" 
   var rng = random.new(1)
   bus = run_corroded(10_000, 70, _ => rng.below(odds) == 0)
   expect bus.health(0).standing is not :silenced
+}
+
+fn next_level(take bus: Bus) -> Bit { bus.step().level }
+
+// Each of these identifiers has a stuff bit that's a one.
+test "a sensor that misses the one after five zeros is silenced, and doesn't hold the bus" {
+  var bus = Bus(3), zeros = 0
+  bus.send(0, Frame(0x700, []))
+  bus.send(2, Frame(each(0x010, 0x120, 0x1a0), []))
+  for _ in 0..20_000 {
+    is_missed = zeros == 5 and next_level(bus) == 1
+    wire = bus.step(if is_missed { misread_by(2) } else { Noise {} })
+    zeros = if wire.level == 0 { zeros + 1 } else { 0 }
+  }
+
+  expect bus.health(2).standing == :silenced
+  expect bus.backlog(0) == 0
 }
