@@ -17,6 +17,7 @@
 4. On an error-free bus, no message waits longer than its computed bound. After errors, that holds again as soon as the bus has settled.
 5. A queued frame is never dropped: its node keeps it until it has been sent and acknowledged.
 6. No noise, and no order of valid calls, makes the package panic or loop forever.
+7. Every error costs the node that reports it, and one in its own frame takes it nearer to being silenced. The only exceptions are a passive sender's missing acknowledgment, and a count that's already over 255.
 
 ## Other rules
 - A node sends its lowest identifier first, and chooses again before each attempt. Frames with one identifier keep their order.

@@ -172,6 +172,11 @@ pub fn Bus.step(edit self, noise: Noise = Noise {}) -> ignorable Wire fails OutO
     after.has_kept_silence(before) and after.has_lost_for_free(before)
   }
 
+  // A node that keeps causing errors keeps paying for them.
+  claim every node: Node {
+    @state_of(node).has_paid_for_error((old self).state_of(node))
+  }
+
   claim if succeeds {
     @network.has_waited_for_acks(old @network, result.level, noise.misread_by.mask)
   }

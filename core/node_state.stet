@@ -99,6 +99,18 @@ spec fn NodeState.has_paid_only_for_errors(self, before: NodeState) -> Bool {
     }
 }
 
+// Rule 7: no node can go on spoiling frames for nothing. An error in its own frame takes it nearer
+// to being silenced, unless it's passive and has only missed an acknowledgment.
+spec fn NodeState.has_paid_for_error(self, before: NodeState) -> Bool {
+  if @tally.errors == before.tally.errors { return true }
+  if @health.send_faults > before.health.send_faults { return true }
+  if before.is_sender and before.place is :at(phase) and phase.is_in_frame() {
+    return phase is :ack(_) and before.health.standing is not :active
+  }
+
+  @health.receive_faults > min(before.health.receive_faults, 255)
+}
+
 // What's true of every node between two bits, whatever the noise has been.
 spec fn NodeState.is_sound(self) -> Bool {
   match @place {

@@ -77,6 +77,9 @@ fn Network.read_wire(edit self, level: Bit, misread: Mask) {
   }
 
   claim every node: Node { @state_of(node).has_lost_for_free((old self).state_of(node)) }
+  claim every node: Node {
+    @state_of(node).has_paid_for_error((old self).state_of(node))
+  }
 
   silenced = @faults.silenced()
   swap(edit @groups, edit @earlier_groups)

@@ -41,6 +41,17 @@ fn Network.raise_error(edit self, nodes: Mask, error: BusError, charge: Charge =
     if has(nodes, node) { after.has_erred(before) } else { identical(after, before) }
   }
 
+  claim every node: Node {
+    (before, after) = ((old @faults).health(node), @faults.health(node))
+    if has(nodes, node) and (error is not :no_ack or before.standing is :active) {
+      if has(@senders, node) and charge is not :between_frames {
+        after.send_faults > min(before.send_faults, 255)
+      } else {
+        after.receive_faults > min(before.receive_faults, 255)
+      }
+    }
+  }
+
   if nodes == 0 { return }
   @report(nodes, :error(error))
 

@@ -34,6 +34,7 @@ spec fn NodeState.has_stepped(self, before: NodeState, bit: Bit) -> Bool {
   @is_sound()
     and @follows(before)
     and @has_lost_for_free(before)
+    and @has_paid_for_error(before)
     and @has_waited_for_ack(before, bit)
 }
 
