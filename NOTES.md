@@ -2,7 +2,7 @@
 
 ## Open questions
 - **Which protocol?** SPEC.md describes a CAN bus without naming one. The package takes its frames, error signals and fault limits from CAN 2.0A: 11-bit identifiers and up to 8 bytes. It has no remote frames, and not the 29-bit identifiers that NMEA 2000 instruments use.
-- **Should it match CAN where CAN punishes the wrong node?** It doesn't. Under CAN's rules, a corroded receiver could hold the wire forever, or get a healthy sender silenced (tests/corrosion.tests). The three rules marked "unlike CAN" below stop those cases, so fault counts can differ from a real controller's. Noise that's aimed at one sender's frames can still silence it.
+- **Should it match CAN where CAN punishes the wrong node?** It doesn't. Under CAN's rules, a corroded node could hold the wire forever, or get a healthy sender silenced (tests/corrosion.tests). The four rules marked "unlike CAN" below stop those cases, so fault counts can differ from a real controller's. Noise that's aimed at one sender's frames can still silence it.
 - **Should a node that only listens be silenced?** It only turns passive, since a shorted wire would otherwise silence every node on the boat.
 - **How many nodes?** SPEC.md has all nodes evaluated together with word operations, so a bus has up to 64, one for each bit of a word.
 - **What if two nodes send the same identifier?** They would tie in arbitration and then spoil each other's data, which breaks rule 1. So an identifier belongs to the first node that sends it, and is refused to the others.
@@ -27,9 +27,9 @@
 - An error costs a receiver 1 fault, and 8 more if its flag ends before the others'. Each frame that it acknowledges takes 1 away.
 - A node pays 8 for misreading its own flag, and for every 8 zeros in a row after it.
 - A count stops rising once it's over 255.
-- A sender pays nothing when a stuff bit in its identifier is overridden.
 - A passive sender pays nothing for a missing acknowledgment that nobody flags, so a node that's alone retries forever.
 - A passive sender waits 8 more bits after each attempt, so a less urgent frame can start before its next one.
+- Unlike CAN, a sender pays 1 when a stuff bit in its identifier is overridden. That's an error and not a lost arbitration, since those still competing have the same stuff bits.
 - Unlike CAN, a zero just after a frame or an error signal is an error. There are no overload flags.
 - Unlike CAN, an error between frames costs the latest sender only 1, as a receiver.
 - Unlike CAN, one good frame doesn't make a passive receiver active again. It has to count its way down.

@@ -53,6 +53,12 @@ pub fn Faults.count_error(edit self, senders: Mask, receivers: Mask) {
   @receiving.add(receivers, 1)
 }
 
+// Counts an error that's no more likely to be a sender's than a receiver's.
+pub fn Faults.count_slight_error(edit self, senders: Mask, receivers: Mask) {
+  @sending.add(senders, 1)
+  @receiving.add(receivers, 1)
+}
+
 // Counts an error that these nodes probably caused.
 pub fn Faults.blame(edit self, senders: Mask, receivers: Mask) {
   @sending.add(senders, penalty)

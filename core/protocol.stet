@@ -288,11 +288,9 @@ inline fn Network.take_bit(edit self, nodes: Mask, agreeing: Mask, reader: Reade
 
   prove agreeing == 0 or has(agreeing, first(agreeing))
   var next = reader
-  if not next.push(bit) {
-    // A sender that's overridden in arbitration isn't at fault, even if that was in a stuff bit.
-    @raise_error(nodes & @senders, :stuffing, :excused)
-    return @raise_error(nodes & ~@senders, :stuffing)
-  }
+
+  // A sender only meets this error in its identifier, as it would be a bit error anywhere else.
+  if not next.push(bit) { return @raise_error(nodes, :stuffing, :slight) }
 
   prove phase_after(next).is_past(reader, bit)
   @withdraw(nodes & @senders & ~agreeing)

@@ -27,7 +27,9 @@ type PassiveFlag { last_bit: Bit = 1, run_length: u8 = 0, has_deferred_fault: Bo
 
 // What an error does to the fault count of a node that notices it.
 type Charge =
-  | excused
+  // A sender pays just 1. Its stuff bit may have met the flag of a corroded node that was still
+  // between frames, and paid only 1 for that. At 8, the healthy sender would be silenced first.
+  | slight
   // No frame was spoiled, so the latest sender pays only what a receiver does.
   | between_frames
   | ordinary
@@ -69,7 +71,7 @@ fn Network.raise_error(edit self, nodes: Mask, error: BusError, charge: Charge =
 
 fn Network.charge(edit self, nodes: Mask, charge: Charge) {
   match charge {
-    :excused => {}
+    :slight => @faults.count_slight_error(nodes & @senders, nodes & ~@senders)
     :between_frames => @faults.count_error(0, nodes)
     :ordinary => @faults.count_error(nodes & @senders, nodes & ~@senders)
     :blamed => @faults.blame(nodes & @senders, nodes & ~@senders)

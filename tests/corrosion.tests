@@ -44,3 +44,17 @@ test "a sensor that misses the one after five zeros is silenced, and doesn't hol
   expect bus.health(2).standing == :silenced
   expect bus.backlog(0) == 0
 }
+
+// Node 2 meets an error between frames, and flags it as node 0 starts. If that cost node 0 a whole
+// penalty, it would be silenced.
+test "a healthy sender outlasts a node whose flags keep landing on its identifier's stuff bit" {
+  beat = each(17, 22)
+  var bus = Bus(3)
+  bus.send(0, Frame(0x011, [1, 2]))
+  bus.send(2, Frame(0x010, [1, 2]))
+  for now in 0..20_000 {
+    bus.step(if now % beat == 0 { misread_by(2) } else { Noise {} })
+  }
+
+  expect bus.backlog(0) == 0
+}

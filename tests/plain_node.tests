@@ -126,7 +126,7 @@ fn PlainNode.body_bit(edit self, sent: u8, bit: u8) {
   if not is_stuff_bit { @unstuffed.push(bit) }
   if @is_sender() and sent != bit {
     if bit == 1 or @unstuffed.size > 12 { return @error(:bit) }
-    if is_stuff_bit { return @error(:stuffing, 0) }
+    if is_stuff_bit { return @error(:stuffing, 1) }
     @sending = none
     @note(:lost_arbitration)
   }

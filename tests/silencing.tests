@@ -31,12 +31,13 @@ test "a receiver that complains alone is blamed" {
   expect bus.health(2).receive_faults == 9 and bus.health(1).receive_faults == 1
 }
 
-test "a sender isn't charged when a stuff bit in its identifier is overridden" {
+test "a sender pays just 1 when a stuff bit in its identifier is overridden" {
   var bus = Bus(2)
   bus.send(0, Frame(0, []))
   bus.run(5)
   bus.step(Noise { forced: 0 })
-  expect errors_of(bus.take_events(), 0) == [:stuffing] and bus.health(0) == faultless
+  expect errors_of(bus.take_events(), 0) == [:stuffing]
+  expect bus.health(0) == Health { ..faultless, send_faults: 1 }
 }
 
 test "a passive sender lets a less urgent frame go first" {
