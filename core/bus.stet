@@ -6,7 +6,7 @@ part node_state, traffic, voyage, proofs/moving, proofs/in_step, proofs/order
 import ./arbitration
 import ./deliveries { Delivery, are_orderly, free_after }
 import ./faults { Faults, Health }
-import ./frame { Bit, Frame, ack_bits, end_bits, id_bits, intermission_bits }
+import ./frame { Bit, Frame, Id, ack_bits, end_bits, id_bits, intermission_bits }
 import ./nodes { Mask, Node, NodeCount, NodeSet, first, first_nodes, has, has_several, only }
 import ./outbox { Outbox, Queued, Time }
 import ./outboxes { IdTaken, Outboxes }
@@ -94,11 +94,19 @@ pub type Bus {
     every node: Node { @state_of(node).has_kept_frames((old self).state_of(node)) }
   }
 
+  // An identifier only comes to belong to a node by being sent.
+  claim every pub method except [send] {
+    every id: Id { @owner_of(id) == (old self).owner_of(id) }
+  }
+
 spec fn Bus.state_of(self, node: Node) -> NodeState { @network.state_of(node) }
+
+spec fn Bus.owner_of(self, id: Id) -> Node? { @network.outboxes.owner_of(id) }
 
 // Returns an idle bus, whose nodes are numbered from 0.
 pub fn Bus.new(node_count: NodeCount) -> Bus {
   claim result.node_count == node_count and result.is_settled() == (node_count >= 2)
+  claim every id: Id { result.owner_of(id) is none }
 
   everyone = Group { nodes: first_nodes(node_count), phase: :idle }
   Bus { node_count, network: Network { node_count: proof_only(node_count), groups: [everyone] } }
@@ -109,7 +117,15 @@ pub fn Bus.send(edit self, node: Node, frame: Frame) fails IdTaken {
   require node < @node_count
 
   // It's only refused if the identifier is another node's, and is otherwise queued just once.
-  claim fails == ((old @network).outboxes.owner_of(frame.id) is some(owner) and owner != node)
+  claim fails == ((old self).owner_of(frame.id) is some(owner) and owner != node)
+  claim every id: Id {
+    if succeeds and id == frame.id {
+      @owner_of(id) == node
+    } else {
+      @owner_of(id) == (old self).owner_of(id)
+    }
+  }
+
   claim if fails { identical(self, old self) }
   claim every other: Node {
     every queued: Queued {
@@ -119,6 +135,8 @@ pub fn Bus.send(edit self, node: Node, frame: Frame) fails IdTaken {
     }
   }
 
+  // Queuing a frame reports nothing, and changes no node's counts or phase.
+  claim identical(@network, Network { ..old @network, outboxes: @network.outboxes })
   claim @network.has_kept_order(old @network)
 
   @network.outboxes.push(node, frame, @now)
@@ -141,12 +159,14 @@ pub fn Bus.send(edit self, node: Node, frame: Frame) fails IdTaken {
 // Returns how many frames a node has yet to send, including one that it's sending.
 pub fn Bus.backlog(self, node: Node) -> Int {
   require node < @node_count
+  claim result == @state_of(node).outbox.backlog()
 
   @network.outboxes.backlog(node)
 }
 
 pub fn Bus.health(self, node: Node) -> Health {
   require node < @node_count
+  claim result == @state_of(node).health
 
   @network.faults.health(node)
 }
@@ -212,6 +232,16 @@ pub fn Bus.run(edit self, bits: Size) fails OutOfTime {
 // nothing, if the node isn't silenced or is already on its way.
 pub fn Bus.restart(edit self, node: Node) -> ignorable Bool {
   require node < @node_count
+
+  // A silenced node can always be restarted, and that brings no other node back.
+  claim result == (old self).state_of(node).awaits_restart()
+  claim every other: Node {
+    before = (old self).state_of(other)
+    identical(
+      @state_of(other),
+      if result and other == node { before.at(:restarting(Restart {})) } else { before },
+    )
+  }
 
   @network.restart(node)
 }

@@ -99,12 +99,12 @@ spec fn NodeState.has_paid_only_for_errors(self, before: NodeState) -> Bool {
     }
 }
 
-// Rule 7: no node can go on spoiling frames for nothing. An error in its own frame takes it nearer
-// to being silenced, unless it's passive and has only missed an acknowledgment.
+// Rule 7: an error costs the node that reports it. One in its own frame, from the start bit on,
+// takes it nearer to being silenced, unless it's passive and has only missed an acknowledgment.
 spec fn NodeState.has_paid_for_error(self, before: NodeState) -> Bool {
   if @tally.errors == before.tally.errors { return true }
   if @health.send_faults > before.health.send_faults { return true }
-  if before.is_sender and before.place is :at(phase) and phase.is_in_frame() {
+  if before.place is :at(phase) and (phase is :idle or (before.is_sender and phase.is_in_frame())) {
     return phase is :ack(_) and before.health.standing is not :active
   }
 

@@ -49,6 +49,10 @@ pub type Schedule { messages: List<Message> }
 
 pub fn Schedule.new(messages: [Message]) -> Schedule fails ScheduleError {
   claim never panics
+  claim if fails {
+    any message in messages { messages.count(other => other.id == message.id) > 1 }
+  }
+
   claim if succeeds {
     is_permutation(result.messages, messages)
       and every at in 1..messages.size { result.messages[at - 1].id < result.messages[at].id }
