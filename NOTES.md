@@ -1,8 +1,13 @@
 # Notes
 
 ## Open questions
+tests/open_questions.tests shows the first four.
+- **May a false loss count as a fault?** A sender that keeps misreading the same one in its identifier as a zero withdraws each time, and leaves nobody sending. It pays only as a receiver, so it's never silenced, and less urgent frames wait forever. SPEC.md wants it off the wire, but also says that losing never counts as a fault, and the node reads just what a true loser does if the winner then breaks off. Rule 2 is kept. The alternative is to charge a loser as a sender when the frame then fails, which could silence a healthy node.
+- **Who pays when a frame's only receiver is corroded?** The sender, as in CAN. With two nodes on the wire, a receiver that misreads one bit in 300 can get a healthy sender silenced, and stay active itself. Both nodes read the same bits as if the sender's own contact were bad, so no rule can tell which is at fault. It isn't enough to charge the receiver 8 for a wrong checksum, or to make a passive sender's missing acknowledgment always free.
+- **Should sending take away faults that a node got as a receiver?** It doesn't, as in CAN. So a short of 250 bits leaves a boat's only sender passive for good, and the bounds never apply again. `restart` doesn't help, since the node isn't silenced. The alternative would let a corroded receiver that also sends spoil frames again sooner.
+- **Should a passive node get back in step on a busy bus?** As in CAN, its error signal needs a longer gap than there is between two frames. So after one misread bit it neither sends nor receives until the bus goes idle or another node flags an error, however urgent its frames are. The alternative is a shorter signal for a passive node.
 - **Which protocol?** SPEC.md describes a CAN bus without naming one. The package takes its frames, error signals and fault limits from CAN 2.0A: 11-bit identifiers and up to 8 bytes. It has no remote frames, and not the 29-bit identifiers that NMEA 2000 instruments use.
-- **Should it match CAN where CAN punishes the wrong node?** It doesn't. Under CAN's rules, a corroded node could hold the wire forever, or get a healthy sender silenced (tests/corrosion.tests). The four rules marked "unlike CAN" below stop those cases, so fault counts can differ from a real controller's. Noise that's aimed at one sender's frames can still silence it.
+- **Should it match CAN where CAN punishes the wrong node?** It doesn't. Under CAN's rules, a corroded node could hold the wire forever, or get a healthy sender silenced (tests/corrosion.tests). The four rules marked "unlike CAN" below stop the cases in those tests, so fault counts can differ from a real controller's. Besides the cases above, a sender can still be silenced by noise that's aimed at its frames, or rarely by a neighbor that misreads at a steady beat.
 - **Should a node that only listens be silenced?** It only turns passive, since a shorted wire would otherwise silence every node on the boat.
 - **How many nodes?** SPEC.md has all nodes evaluated together with word operations, so a bus has up to 64, one for each bit of a word.
 - **What if two nodes send the same identifier?** They would tie in arbitration and then spoil each other's data, which breaks rule 1. So an identifier belongs to the first node that sends it, and is refused to the others.
@@ -22,7 +27,7 @@
 ## Other rules
 - A node sends its lowest identifier first, and chooses again before each attempt. Frames with one identifier keep their order.
 - A sender doesn't receive its own frame.
-- An error in a frame's last two bits makes its sender repeat it, so a receiver can get it twice.
+- An error in a frame's last two bits makes its sender repeat it, so a receiver can get it twice. So can an earlier one that only a passive sender notices.
 - A passive node that misreads a frame misses it, and the frame isn't repeated if another node acknowledged it.
 - An error costs a receiver 1 fault, and 8 more if its flag ends before the others'. Each frame that it acknowledges takes 1 away.
 - A node pays 8 for misreading its own flag, and for every 8 zeros in a row after it.

@@ -1,7 +1,7 @@
 // Error signals and retries.
 import boatbus { Bus, Frame, Noise }
 import ../core/plain_wire { encode }
-import ./helpers { errors_of, misread_by, received_by }
+import ./helpers { after_failures, errors_of, misread_by, received_by }
 
 const ack_time = encode(0x120, "4.2").size + 1
 
@@ -74,4 +74,25 @@ test "a zero between frames is an error, but spoils no frame" {
   events = settle(edit bus)
   expect errors_of(events, each(0..3)) == [:form]
   expect received_by(events, 1) == [depth()]
+}
+
+test "a passive sender that misreads the acknowledgment repeats a frame that was accepted" {
+  var bus = after_failures(20)
+  _ = settle(edit bus)
+  bus.send(0, depth())
+  bus.run(ack_time)
+  bus.step(misread_by(0))
+  expect received_by(settle(edit bus), 1) == [depth(), depth()]
+}
+
+// The bit is in the frame's size, and the last two bytes happen to pass for a checksum. The sender
+// is passive and nobody else listens, so there's no flag to stop the receiver.
+test "one misread bit can get a damaged frame past the checksum" {
+  var bus = after_failures(20, node_count: 2)
+  _ = settle(edit bus)
+  frame = Frame(0x120, [226, 10, 26, 84, 155, 87])
+  bus.send(0, frame)
+  bus.run(18)
+  bus.step(misread_by(1))
+  expect received_by(settle(edit bus), 1) == [Frame(0x120, [226, 10, 26, 84]), frame]
 }

@@ -1,4 +1,4 @@
-import boatbus { Bus, BusError, Event, Frame, Health, Node, NodeSet, Noise }
+import boatbus { Bus, BusError, Event, Frame, Health, Node, NodeCount, NodeSet, Noise }
 
 pub const faultless = Health { standing: :active, send_faults: 0, receive_faults: 0 }
 
@@ -16,9 +16,9 @@ pub fn received_by(events: [Event], node: Node) -> List<Frame> {
   })
 }
 
-// Returns a bus of three nodes, just after node 0 has failed to send frame 0x155 this many times.
-pub fn after_failures(failures: Size) -> Bus {
-  var bus = Bus(3)
+// Returns a bus just after node 0 has failed to send frame 0x155 this many times.
+pub fn after_failures(failures: Size, node_count: NodeCount = 3) -> Bus {
+  var bus = Bus(node_count)
   bus.send(0, Frame(0x155, [1]))
   for _ in 0..failures {
     while not bus.take_events().any(event => event.kind is :started) { bus.step() }

@@ -1,0 +1,59 @@
+// What the bus does today in cases that NOTES.md puts to the owner. None of this is wanted, so
+// change a test when its question is settled.
+import boatbus { Bus, Frame, Health, Noise }
+import ./helpers { after_failures, faultless, misread_by, received_by }
+
+test "a node that keeps losing to a zero that nobody sent holds the bus, and isn't silenced" {
+  var bus = Bus(3), start = 0
+  bus.send(0, Frame(0x700, []))
+  bus.send(2, Frame(0x120, []))
+  for now in 0..50_000 {
+    // This is the first one in its identifier.
+    bus.step(if now == start + 3 { misread_by(2) } else { Noise {} })
+    if bus.take_events().any(event => event.nodes.has(2) and event.kind is :started) { start = now }
+  }
+
+  expect bus.backlog(0) == 1
+  expect bus.health(each(0..3))
+    == Health { standing: :passive, send_faults: 0, receive_faults: 256 }
+}
+
+test "a healthy sender is silenced if its only receiver is corroded" {
+  var bus = Bus(2)
+
+  // Each frame fails once, which costs its sender 8, and its retry gives 1 back.
+  for now in 0..37 * 300 {
+    if now % 300 == 0 { bus.send(0, Frame(0x120, "4.2")) }
+    bus.step(if now % 300 == 30 { misread_by(1) } else { Noise {} })
+  }
+
+  expect bus.health(0).standing == :silenced
+  expect bus.health(1) == Health { ..faultless, receive_faults: 1 }
+}
+
+test "a short leaves the only sender passive for good, so the bus never settles" {
+  var bus = Bus(2)
+  for _ in 0..250 { bus.step(Noise { forced: 0 }) }
+  for _ in 0..1000 {
+    bus.send(0, Frame(1, []))
+    bus.run(200)
+  }
+
+  expect bus.backlog(0) == 0 and bus.health(1) == faultless
+  expect bus.health(0).standing == :passive and not bus.is_settled()
+}
+
+test "a passive node that misreads one bit is shut out for as long as the bus stays busy" {
+  var bus = after_failures(20)
+  bus.run(300)
+  _ = bus.take_events()
+  for _ in 0..1000 { bus.send(1, Frame(0x700, [])) }
+  bus.run(9)
+  bus.step(misread_by(0))
+  bus.send(0, Frame(0x155, []))
+  bus.run(60_000)
+
+  events = bus.take_events()
+  expect received_by(events, 0).is_empty()
+  expect received_by(events, 2).find(Frame(0x155, [])) == 1000
+}
