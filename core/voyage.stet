@@ -28,6 +28,8 @@ pub fn sail(edit bus: Bus, calls: [Call]) -> List<Event> {
 
   var events = List<Event>()
   for call in calls {
+    // Bus claims this already, but the proof takes five times as long without it.
+    invariant bus.network.is_sound()
     invariant bus.network.is_orderly(start.after(outcomes(events)))
 
     match call {
