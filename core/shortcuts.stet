@@ -25,6 +25,8 @@ fn Network.continue_frame(edit self, bit: Bit) -> Bool {
   proof body_bit_is_sent(self, bit)
   if not @groups[0].phase.read_body(bit) { return false }
   proof body_bit_is_harmless(old self, self, bit)
+
+  // An importer has no saved proofs, and its release can miss this one without the step.
   proof body_bit_keeps_step(old self, self, bit)
   true
 }

@@ -247,6 +247,7 @@ proof fn someone_acknowledges(network: Network, nodes: Mask, winner: Mask) {
   require network.is_idle(nodes), network.has_winner(nodes, winner), has_several(nodes)
   claim nodes & ~winner & ~network.faults.silenced() != 0
 
+  // The winner isn't alone, and no idle node is silenced.
   others_are_left(nodes, first(winner))
   receiver = first(nodes & ~winner)
   prove has(nodes, receiver) and not network.state_of(receiver).is_silenced()
