@@ -1,7 +1,7 @@
 // A corroded node mustn't take the healthy ones down with it.
-import boatbus { Bit, Bus, Frame, Noise }
+import boatbus { Bus, Frame, Noise }
 import random
-import ./helpers { misread_by }
+import ./helpers { misread_by, next_level }
 
 // Node 0 sends a frame in each period, while node 2 misreads some bits.
 fn run_corroded(frames: Size, period: Size, misreads: fn(Int) -> Bool) -> Bus {
@@ -27,8 +27,6 @@ test "a receiver that misreads at random doesn't get a healthy sender silenced" 
   bus = run_corroded(10_000, 70, _ => rng.below(odds) == 0)
   expect bus.health(0).standing is not :silenced
 }
-
-fn next_level(take bus: Bus) -> Bit { bus.step().level }
 
 // Each of these identifiers has a stuff bit that's a one.
 test "a sensor that misses the one after five zeros is silenced, and doesn't hold the bus" {

@@ -1,8 +1,10 @@
-import boatbus { Bus, BusError, Event, Frame, Health, Node, NodeCount, NodeSet, Noise }
+import boatbus { Bit, Bus, BusError, Event, Frame, Health, Id, Node, NodeCount, NodeSet, Noise }
 
 pub const faultless = Health { standing: :active, send_faults: 0, receive_faults: 0 }
 
 pub fn misread_by(node: Node) -> Noise { Noise { misread_by: NodeSet.of([node]) } }
+
+pub fn next_level(take bus: Bus) -> Bit { bus.step().level }
 
 pub fn errors_of(events: [Event], node: Node) -> List<BusError> {
   events.filter_map(event => {
@@ -13,6 +15,13 @@ pub fn errors_of(events: [Event], node: Node) -> List<BusError> {
 pub fn received_by(events: [Event], node: Node) -> List<Frame> {
   events.filter_map(event => {
     if event.nodes.has(node) and event.kind is :received(frame) { frame } else { none }
+  })
+}
+
+// Returns the identifier, last bit and wait of each frame that was sent.
+pub fn sendings(events: [Event]) -> List<(Id, Int, Int)> {
+  events.filter_map(event => {
+    if event.kind is :sent(frame, wait) { (frame.id, event.at, wait) } else { none }
   })
 }
 

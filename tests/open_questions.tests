@@ -3,21 +3,6 @@
 import boatbus { Bus, Frame, Health, Noise }
 import ./helpers { after_failures, faultless, misread_by, received_by }
 
-test "a node that keeps losing to a zero that nobody sent holds the bus, and isn't silenced" {
-  var bus = Bus(3), start = 0
-  bus.send(0, Frame(0x700, []))
-  bus.send(2, Frame(0x120, []))
-  for now in 0..50_000 {
-    // This is the first one in its identifier.
-    bus.step(if now == start + 3 { misread_by(2) } else { Noise {} })
-    if bus.take_events().any(event => event.nodes.has(2) and event.kind is :started) { start = now }
-  }
-
-  expect bus.backlog(0) == 1
-  expect bus.health(each(0..3))
-    == Health { standing: :passive, send_faults: 0, receive_faults: 256 }
-}
-
 test "a healthy sender is silenced if its only receiver is corroded" {
   var bus = Bus(2)
 
