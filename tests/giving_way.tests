@@ -1,5 +1,7 @@
 // A node that loses to a zero that nobody sent has to give way to the healthy ones.
-import boatbus { Bus, Event, Frame, Id, Noise }
+import boatbus { Bus, Event, Frame, Id, NodeSet, Noise }
+import random { Rng }
+import ../core/plain_wire { encode, ends_with_run }
 import ./helpers { misread_by, next_level, sendings }
 
 // Returns a bus on which node 0 has queued a frame with this identifier, and node 2 has 0x120.
@@ -35,4 +37,70 @@ test "a sluggish contact doesn't hold the bus, or get the others silenced" {
 
   expect sendings(bus.take_events()) is [(0x700, at, _)] and at < 1000
   for node in 0..2 { expect bus.health(node).standing is not :silenced }
+}
+
+// Returns where an identifier's ones are on the wire, counted from the start bit.
+fn offsets_of_ones(id: Id) -> List<Int> {
+  wire = encode(id, [])
+  unstuffed = List.filled_by(wire.size, at => at).filter(at => not ends_with_run(wire[..at], 5))
+  unstuffed[1..12].filter(at => wire[at] == 1)
+}
+
+// Node 0 misreads a one of its identifier in each attempt, unless it has lost before that bit.
+type FalseLoser {
+  offsets: List<Int>,
+  next_misread: Int = 0,
+  competing: NodeSet = NodeSet {},
+  // The senders of each misread bit that a healthy node was sending too.
+  victims: List<NodeSet> = [],
+}
+
+fn FalseLoser.step(edit self, edit bus: Bus, edit rng: Rng) {
+  is_missed = @competing.has(0) and @next_misread == bus.now and next_level(bus) == 1
+  if is_missed and @competing.list() != [0] { @victims.push(@competing) }
+  bus.step(if is_missed { misread_by(0) } else { Noise {} })
+  for event in bus.take_events() {
+    if event.kind is :started {
+      @competing.mask |= event.nodes.mask
+      if event.nodes.has(0) {
+        @next_misread = event.at + @offsets[rng.below(@offsets.size)]
+      }
+    } else {
+      @competing.mask &= ~event.nodes.mask
+    }
+  }
+}
+
+type Crew = Int where 3 <= it <= 64
+
+test "wherever a node keeps losing falsely, the healthy nodes' frames get their turn" (
+  node_count: Crew,
+  seed: Int,
+) {
+  var rng = random.new(seed), bus = Bus(node_count)
+  var ids = List.filled_by(2047, index => index + 1)
+  rng.shuffle(edit ids)
+  var offsets = offsets_of_ones(ids[0])
+  if rng.chance(0.7) { offsets = [offsets[rng.below(offsets.size)]] }
+  var loser = FalseLoser { offsets }
+
+  // With a long head start, it turns the others passive.
+  bus.send(0, Frame(ids[0], []))
+  for _ in 0..rng.below(10_000) { loser.step(edit bus, edit rng) }
+
+  senders = List.filled_by(1 + rng.below(12), _ => 1 + rng.below(node_count - 1))
+  for node in senders { bus.send(node, Frame(ids[node], rng.bytes(rng.below(9)))) }
+  deadline = bus.now + 500 * senders.size
+  while senders.any(node => bus.backlog(node) > 0 and bus.health(node).standing is not :silenced) {
+    // An attempt that the misread bit was part of may have to be repeated.
+    expect bus.now < deadline + 200 * loser.victims.size
+    loser.step(edit bus, edit rng)
+  }
+
+  // A sender only pays when the misread bit was its own too, which can get it silenced.
+  for node in senders {
+    expect bus.health(node).send_faults <= 8 * loser.victims.count(nodes => nodes.has(node))
+  }
+
+  expect bus.backlog(0) == 1 and bus.health(0).send_faults == 0
 }
