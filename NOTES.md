@@ -1,13 +1,12 @@
 # Notes
 
 ## Open questions
-tests/open_questions.tests shows the first four.
-- **May a false loss count as a fault?** A sender that keeps misreading the same one in its identifier as a zero withdraws each time, and leaves nobody sending. It pays only as a receiver, so it's never silenced, and less urgent frames wait forever. SPEC.md wants it off the wire, but also says that losing never counts as a fault, and the node reads just what a true loser does if the winner then breaks off. Rule 2 is kept. The alternative is to charge a loser as a sender when the frame then fails, which could silence a healthy node.
+tests/open_questions.tests shows the first three.
 - **Who pays when a frame's only receiver is corroded?** The sender, as in CAN. With two nodes on the wire, a receiver that misreads one bit in 300 can get a healthy sender silenced, and stay active itself. Both nodes read the same bits as if the sender's own contact were bad, so no rule can tell which is at fault. It isn't enough to charge the receiver 8 for a wrong checksum, or to make a passive sender's missing acknowledgment always free.
 - **Should sending take away faults that a node got as a receiver?** It doesn't, as in CAN. So a short of 250 bits leaves a boat's only sender passive for good, and the bounds never apply again. `restart` doesn't help, since the node isn't silenced. The alternative would let a corroded receiver that also sends spoil frames again sooner.
 - **Should a passive node get back in step on a busy bus?** As in CAN, its error signal needs a longer gap than there is between two frames. So after one misread bit it neither sends nor receives until the bus goes idle or another node flags an error, however urgent its frames are. The alternative is a shorter signal for a passive node.
 - **Which protocol?** SPEC.md describes a CAN bus without naming one. The package takes its frames, error signals and fault limits from CAN 2.0A: 11-bit identifiers and up to 8 bytes. It has no remote frames, and not the 29-bit identifiers that NMEA 2000 instruments use.
-- **Should it match CAN where CAN punishes the wrong node?** It doesn't. Under CAN's rules, a corroded node could hold the wire forever, or get a healthy sender silenced (tests/corrosion.tests). The four rules marked "unlike CAN" below stop the cases in those tests, so fault counts can differ from a real controller's. Besides the cases above, a sender can still be silenced by noise that's aimed at its frames, or rarely by a neighbor that misreads at a steady beat.
+- **Should it match CAN where CAN punishes the wrong node?** It doesn't. Under CAN's rules, a corroded node could hold the wire forever, or get a healthy sender silenced (tests/corrosion.tests). The rules marked "unlike CAN" below stop the cases in those tests, so fault counts can differ from a real controller's. Besides the cases above, a sender can still be silenced by noise that's aimed at its frames, or rarely by a neighbor that misreads at a steady beat.
 - **Should a node that only listens be silenced?** It only turns passive, since a shorted wire would otherwise silence every node on the boat.
 - **How many nodes?** SPEC.md has all nodes evaluated together with word operations, so a bus has up to 64, one for each bit of a word.
 - **What if two nodes send the same identifier?** They would tie in arbitration and then spoil each other's data, which breaks rule 1. So an identifier belongs to the first node that sends it, and is refused to the others.
@@ -17,12 +16,13 @@ tests/open_questions.tests shows the first four.
 
 ## Rules that must always hold
 1. Among frames that start together, the lowest identifier wins, and arrives undamaged.
-2. Losing arbitration never counts as a fault.
+2. Losing arbitration never counts as a fault, even when the loss was false or the winner's frame then fails.
 3. A node past its fault limit drives no bits.
 4. On an error-free bus, no message waits longer than its computed bound. After errors, that holds again as soon as the bus has settled.
 5. A queued frame is never dropped: its node keeps it until it has been sent and acknowledged.
 6. No noise, and no order of valid calls, makes the package panic or loop forever.
 7. Every error costs the node that reports it, and one in its own frame takes it nearer to being silenced. The only exceptions are a passive sender's missing acknowledgment, and a count that's already over 255.
+8. One node that keeps losing to a zero that nobody sent can't hold the bus: on a bus with two healthy nodes or more, their frames get their turn.
 
 ## Other rules
 - A node sends its lowest identifier first, and chooses again before each attempt. Frames with one identifier keep their order.
@@ -34,6 +34,8 @@ tests/open_questions.tests shows the first four.
 - A count stops rising once it's over 255.
 - A passive sender pays nothing for a missing acknowledgment that nobody flags, so a node that's alone retries forever.
 - A passive sender waits 8 more bits after each attempt, so a less urgent frame can start before its next one.
+- Unlike CAN, a node that loses an arbitration, and then meets a stuffing error in that frame, pauses after its error signal and the three-bit gap. The pause is 8 bits plus the place in the identifier at which it lost (1 to 11, not counting stuff bits), and costs no fault.
+- More errors before that pause don't cancel it. If another node starts first, the pause is over, and the node receives that frame.
 - Unlike CAN, a sender pays 1 when a stuff bit in its identifier is overridden. That's an error and not a lost arbitration, since those still competing have the same stuff bits.
 - Unlike CAN, a zero just after a frame or an error signal is an error. There are no overload flags.
 - Unlike CAN, an error between frames costs the latest sender only 1, as a receiver.

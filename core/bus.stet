@@ -7,6 +7,7 @@ import ./arbitration
 import ./deliveries { Delivery, are_orderly, free_after }
 import ./faults { Faults, Health }
 import ./frame { Bit, Frame, Id, ack_bits, end_bits, id_bits, intermission_bits }
+import ./losers { Losers }
 import ./nodes { Mask, Node, NodeCount, NodeSet, first, first_nodes, has, has_several, only }
 import ./outbox { Outbox, Queued, Time }
 import ./outboxes { IdTaken, Outboxes }

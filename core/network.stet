@@ -13,6 +13,7 @@ type Network {
   earlier_groups: List<Group> = [],
   // The nodes that started the latest frame, and haven't lost arbitration.
   senders: Mask = 0,
+  losers: Losers = Losers(),
   events: List<Event> = [],
 }
 

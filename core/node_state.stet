@@ -132,7 +132,7 @@ spec fn Phase.is_unfinished(self) -> Bool {
     :frame(reader) => not reader.is_done()
     :frame_end(_, passed) => passed < end_bits
     :intermission(passed) => passed < intermission_bits
-    :pause(passed) => passed < pause_bits
+    :pause(passed) => passed < pause_bits + id_bits
     :signal(:flag(passed)) => passed < flag_bits
     :signal(:passive_flag(flag)) => flag.run_length < flag_bits
     :signal(:other_flags(zeros)) => zeros < too_many_zeros
@@ -169,7 +169,7 @@ spec fn Network.has_waited_for_acks(self, before: Network, level: Bit, misread: 
 }
 
 // Whether the nodes that aren't silenced are all active and at the same bit, with no error to
-// signal.
+// signal or to give way for.
 spec fn Network.is_in_step(self) -> Bool {
   @groups is [Group { nodes, phase }] and @are_in_step(nodes, phase)
 }
@@ -177,6 +177,7 @@ spec fn Network.is_in_step(self) -> Bool {
 spec fn Network.are_in_step(self, nodes: Mask, phase: Phase) -> Bool {
   has_several(nodes)
     and nodes & @faults.passive() == 0
+    and (phase is :idle or nodes & @losers.giving_way == 0)
     and (phase is :idle | :intermission(_) or (phase.is_in_frame() and nodes & @senders != 0))
 }
 

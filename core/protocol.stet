@@ -19,7 +19,7 @@ type Phase =
   | gap_after_ack(Frame?)
   | frame_end(Frame, u8)
   | intermission(u8)
-  // A passive node that has just sent lets the others go first.
+  // A passive node that has just sent lets the others go first, and so does a loser that gives way.
   | pause(u8)
   | signal(Signal)
   | restarting(Restart)
@@ -207,6 +207,7 @@ fn Network.read_idle(edit self, nodes: Mask, bit: Bit) {
 fn Network.choose_senders(edit self, nodes: Mask, starting: Mask) {
   proved require starting & ~(nodes & @outboxes.pending) == 0
   claim nodes & @senders == starting and @has_only_changed(old self, nodes)
+  claim nodes & @losers.giving_way == 0
   claim @outboxes.has_only_loaded(old @outboxes, starting)
     and @are_sending(starting, :frame(Reader()))
   claim every node: Node {
@@ -220,6 +221,7 @@ fn Network.choose_senders(edit self, nodes: Mask, starting: Mask) {
   }
 
   @senders = (@senders & ~nodes) | starting
+  @losers.forget(nodes)
   @outboxes.load(starting)
   @report(starting, :started)
 }
@@ -273,6 +275,9 @@ inline fn Network.take_bit(edit self, nodes: Mask, agreeing: Mask, reader: Reade
   proved require @are_moving(nodes, :frame(reader)),
     are_sending_bit(@outboxes, agreeing, reader, bit)
   proved require agreeing & ~(nodes & @senders) == 0
+  proved require agreeing == nodes & @senders
+    or reader.position < id_bits
+    or (reader.expects_stuff_bit() and reader.implied_bit() != bit)
   claim @has_moved(old self, nodes, :frame(reader), bit)
   claim reader.expects_stuff_bit() or identical(@faults, old @faults)
   claim if agreeing != 0 or not reader.expects_stuff_bit() { nodes & @senders == agreeing }
@@ -280,6 +285,7 @@ inline fn Network.take_bit(edit self, nodes: Mask, agreeing: Mask, reader: Reade
       and old @groups.size == 0
       and (old self).are_in_step(nodes, :frame(reader)) {
     identical(@faults, old @faults)
+      and @losers.giving_way == old @losers.giving_way
       and outcomes(@events) == outcomes(old @events)
       and @groups is [group]
       and group.nodes == nodes
@@ -288,12 +294,20 @@ inline fn Network.take_bit(edit self, nodes: Mask, agreeing: Mask, reader: Reade
 
   prove agreeing == 0 or has(agreeing, first(agreeing))
   var next = reader
+  if not next.push(bit) {
+    @losers.note_stuffing_error(nodes)
 
-  // A sender only meets this error in its identifier, as it would be a bit error anywhere else.
-  if not next.push(bit) { return @raise_error(nodes, :stuffing, :slight) }
+    // A sender only meets this error in its identifier, as it would be a bit error anywhere else.
+    return @raise_error(nodes, :stuffing, :slight)
+  }
 
   prove phase_after(next).is_past(reader, bit)
-  @withdraw(nodes & @senders & ~agreeing)
+  overridden = nodes & @senders & ~agreeing
+  if overridden != 0 {
+    @losers.add(overridden, reader.position)
+    @withdraw(overridden)
+  }
+
   @enter(nodes, phase_after(next))
 }
 
@@ -378,7 +392,7 @@ fn Network.read_intermission(edit self, nodes: Mask, count: u8, bit: Bit) {
     @has_kept_step(old self, nodes, :intermission(count - 1))
   }
 
-  pausing = nodes & @senders & @faults.passive()
+  pausing = nodes & ((@senders & @faults.passive()) | @losers.giving_way)
   if count < intermission_bits {
     if bit == 0 {
       @raise_error(nodes, :form, :between_frames)
@@ -390,8 +404,11 @@ fn Network.read_intermission(edit self, nodes: Mask, count: u8, bit: Bit) {
     @choose_senders(nodes, nodes & @outboxes.pending & ~pausing)
     @enter(nodes, :frame(Reader()))
   } else {
-    // Active nodes don't pause, so they stay together.
-    prove if nodes & @faults.passive() == 0 { pausing == 0 and nodes & ~pausing == nodes }
+    // Nodes that are in step don't pause, so they stay together.
+    prove if @are_in_step(nodes, :intermission(count - 1)) {
+      pausing == 0 and nodes & ~pausing == nodes
+    }
+
     @enter(pausing, :pause(0))
     @enter(nodes & ~pausing, :idle)
   }
@@ -399,7 +416,14 @@ fn Network.read_intermission(edit self, nodes: Mask, count: u8, bit: Bit) {
 
 fn Network.read_pause(edit self, nodes: Mask, count: u8, bit: Bit) {
   if bit == 1 {
-    return @enter(nodes, if count < pause_bits { :pause(count) } else { :idle })
+    waiting = if count < pause_bits {
+      nodes
+    } else {
+      nodes & @losers.waiting_after(count - pause_bits)
+    }
+
+    @enter(waiting, :pause(count))
+    return @enter(nodes & ~waiting, :idle)
   }
 
   @choose_senders(nodes, 0)

@@ -99,6 +99,7 @@ fn Network.start_frame(edit self, nodes: Mask) -> Mask {
   claim @is_sound() and @follows(old self) and @has_winner(nodes, result)
   claim @has_loaded(old self, nodes & old @outboxes.pending)
   claim leads(@outboxes, nodes & old @outboxes.pending, first(result))
+  claim nodes & @losers.giving_way == 0
 
   proof place_in_one_group(@groups)
   @choose_senders(nodes, nodes & @outboxes.pending)
@@ -112,7 +113,7 @@ fn Network.start_frame(edit self, nodes: Mask) -> Mask {
 }
 
 fn Network.pass_intermission(edit self, nodes: Mask) {
-  proved require @is_idle(nodes)
+  proved require @is_idle(nodes), nodes & @losers.giving_way == 0
   proved require @now < Int.max_value() - intermission_bits
   claim @is_sound() and @follows(old self) and @now == old @now + intermission_bits + 1
   claim if (old self).is_in_step() {

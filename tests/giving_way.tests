@@ -1,8 +1,8 @@
 // A node that loses to a zero that nobody sent has to give way to the healthy ones.
-import boatbus { Bus, Event, Frame, Id, NodeSet, Noise }
+import boatbus { Bus, Event, Frame, Health, Id, NodeSet, Noise }
 import random { Rng }
 import ../core/plain_wire { encode, ends_with_run }
-import ./helpers { misread_by, next_level, sendings }
+import ./helpers { errors_of, faultless, misread_by, next_level, sendings }
 
 // Returns a bus on which node 0 has queued a frame with this identifier, and node 2 has 0x120.
 fn against_0x120(id: Id) -> Bus {
@@ -37,6 +37,69 @@ test "a sluggish contact doesn't hold the bus, or get the others silenced" {
 
   expect sendings(bus.take_events()) is [(0x700, at, _)] and at < 1000
   for node in 0..2 { expect bus.health(node).standing is not :silenced }
+}
+
+// Returns a bus just after its only node has misread this bit of its frame, and met a stuffing
+// error.
+fn after_false_loss(id: Id, offset: Size) -> Bus {
+  var bus = Bus(1)
+  bus.send(0, Frame(id, []))
+  bus.run(offset)
+  bus.step(misread_by(0))
+  bus.run(6)
+  expect errors_of(bus.take_events(), 0) == [:stuffing]
+  bus
+}
+
+fn bits_until_start(edit bus: Bus) -> Int {
+  start = bus.now
+  while not bus.take_events().any(event => event.kind is :started) { bus.step() }
+  bus.now - 1 - start
+}
+
+// A flag, a delimiter and the gap between frames.
+const signal_bits = 6 + 8 + 3
+
+test "a loser pauses for 8 bits plus its place, without the stuff bits, and at no cost" {
+  place = each(1..=11)
+  id = 1 << (11 - place)
+  var bus = after_false_loss(id, offsets_of_ones(id)[0])
+  expect bits_until_start(edit bus) == signal_bits + 8 + place
+  expect bus.health(0) == Health { ..faultless, receive_faults: 1 }
+}
+
+test "another error before the pause doesn't cancel it" {
+  var bus = after_false_loss(0x120, 3)
+
+  // In bit 6 a zero is another node's flag, and in bit 16 it's a start.
+  bus.run(each(0, 5, 7, 13, 14, 15))
+  bus.step(misread_by(0))
+  expect bits_until_start(edit bus) == signal_bits + 8 + 3
+}
+
+test "if another node starts first, the pause is over and the loser receives that frame" {
+  var bus = after_false_loss(0x120, 3)
+  bus.run(signal_bits + each(-1..8 + 3))
+  for bit in encode(0x700, []) { expect bus.step(Noise { forced: bit }).drivers.list() == [] }
+  bus.run(10)
+  expect bus.take_events().map(event => event.kind) == [:received(Frame(0x700, []))]
+  expect bits_until_start(edit bus) == 3
+}
+
+test "a loser doesn't pause for another kind of error" {
+  var bus = Bus(1)
+  bus.send(0, Frame(0x700, []))
+  for bit in encode(0x120, []) + [0] { bus.step(Noise { forced: bit }) }
+  expect errors_of(bus.take_events(), 0) == [:form]
+  expect bits_until_start(edit bus) == signal_bits
+}
+
+test "a loser doesn't pause again for a stuffing error in a later frame" {
+  var bus = after_false_loss(0x120, 3)
+  bus.run(signal_bits)
+  for _ in 0..6 { bus.step(Noise { forced: 0 }) }
+  expect errors_of(bus.take_events(), 0) == [:stuffing]
+  expect bits_until_start(edit bus) == signal_bits
 }
 
 // Returns where an identifier's ones are on the wire, counted from the start bit.

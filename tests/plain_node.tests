@@ -28,6 +28,9 @@ pub data PlainNode {
   unstuffed: List<u8> = [],
   frame: Frame? = none,
   owes_for_ack: Bool = false,
+  // The place in the identifier at which it lost, and the pause that it owes for that.
+  lost_at: Int? = none,
+  owed_pause: Int? = none,
   gaps: Int = 0,
   send_faults: Int = 0,
   receive_faults: Int = 0,
@@ -91,14 +94,18 @@ pub fn PlainNode.input(edit self, bit: u8) {
     }
     :intermission if count < 3 => if bit == 0 { @error_between_frames() }
     :intermission => {
-      must_pause = @is_sender() and @is_passive()
+      must_pause = @owed_pause is not none or (@is_sender() and @is_passive())
       if bit == 0 {
         @start_frame(not must_pause)
       } else {
         @begin(if must_pause { :pause } else { :idle })
       }
     }
-    :pause => if bit == 0 { @start_frame(false) } else if count == 8 { @begin(:idle) }
+    :pause => if bit == 0 {
+      @start_frame(false)
+    } else if count == (@owed_pause else 8) {
+      @begin(:idle)
+    }
     :off => {}
     :restarting => if bit == 1 and ends_with_run(@seen, 11) { @count_gap() }
   }
@@ -115,6 +122,8 @@ fn PlainNode.start_frame(edit self, may_send: Bool) {
   @mode = :body
   @seen = [0]
   @unstuffed = [0]
+  @lost_at = none
+  @owed_pause = none
   @sending = if may_send { @queue.find_min_by(entry => entry.0.id) } else { none }
   place = @sending else return
   @script = encode(@queue[place].0.id, @queue[place].0.data())
@@ -128,10 +137,15 @@ fn PlainNode.body_bit(edit self, sent: u8, bit: u8) {
     if bit == 1 or @unstuffed.size > 12 { return @error(:bit) }
     if is_stuff_bit { return @error(:stuffing, 1) }
     @sending = none
+    @lost_at = @unstuffed.size - 1
     @note(:lost_arbitration)
   }
 
-  if ends_with_run(@seen, 6) { return @error(:stuffing) }
+  if ends_with_run(@seen, 6) {
+    @owed_pause = @lost_at.map(place => 8 + place)
+    return @error(:stuffing)
+  }
+
   if @unstuffed.size < 19 or ends_with_run(@seen, 5) { return }
   size = min(number_of(@unstuffed[15..19]), 8)
   end = 19 + 8 * size

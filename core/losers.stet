@@ -1,0 +1,34 @@
+// The nodes that lost the arbitration of their latest frame, and where they lost it.
+//
+// A node that misreads a one in its identifier withdraws, and may leave nobody sending, so that
+// the frame ends in a stuffing error. It can't tell that from a winner that broke off, so every
+// loser of such a frame gives way. The false one withdrew last, and so waits longest.
+import ./arbitration { IdPosition }
+import ./frame { id_bits }
+import ./nodes { Mask }
+
+pub type Losers {
+  // Plane k has the nodes that lost at position k of the identifier, or later.
+  planes: [Mask; id_bits],
+  // The losers that went on to meet a stuffing error.
+  pub readonly giving_way: Mask = 0,
+}
+
+pub fn Losers.new() -> Losers { Losers { planes: [0; id_bits] } }
+
+pub fn Losers.add(edit self, nodes: Mask, position: IdPosition) {
+  for k in 0..=position { @planes[k] |= nodes }
+}
+
+pub fn Losers.note_stuffing_error(edit self, nodes: Mask) { @giving_way |= nodes & @planes[0] }
+
+// Returns the nodes that give way for more than this many bits beyond a passive sender's pause.
+pub fn Losers.waiting_after(self, extra_bits: Size) -> Mask {
+  if extra_bits < id_bits { @giving_way & @planes[extra_bits] } else { 0 }
+}
+
+// These nodes are done with their latest frame, and with any pause after it.
+pub fn Losers.forget(edit self, nodes: Mask) {
+  for k in 0..id_bits { @planes[k] &= ~nodes }
+  @giving_way &= ~nodes
+}
