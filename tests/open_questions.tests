@@ -1,7 +1,7 @@
 // What the bus does today in cases that NOTES.md puts to the owner. None of this is wanted, so
 // change a test when its question is settled.
 import boatbus { Bus, Frame, Health, Noise }
-import ./helpers { after_failures, faultless, misread_by, received_by }
+import ./helpers { faultless, misread_by }
 
 test "a healthy sender is silenced if its only receiver is corroded" {
   var bus = Bus(2)
@@ -26,19 +26,4 @@ test "a short leaves the only sender passive for good, so the bus never settles"
 
   expect bus.backlog(0) == 0 and bus.health(1) == faultless
   expect bus.health(0).standing == :passive and not bus.is_settled()
-}
-
-test "a passive node that misreads one bit is shut out for as long as the bus stays busy" {
-  var bus = after_failures(20)
-  bus.run(300)
-  _ = bus.take_events()
-  for _ in 0..1000 { bus.send(1, Frame(0x700, [])) }
-  bus.run(9)
-  bus.step(misread_by(0))
-  bus.send(0, Frame(0x155, []))
-  bus.run(60_000)
-
-  events = bus.take_events()
-  expect received_by(events, 0).is_empty()
-  expect received_by(events, 2).find(Frame(0x155, [])) == 1000
 }

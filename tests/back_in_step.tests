@@ -1,0 +1,39 @@
+// A passive node that misreads a bit has to get back in step, however busy the bus is.
+import boatbus { Bus, Frame, Health, NodeCount, Noise }
+import ../core/plain_wire { encode }
+import ./helpers { faultless, misread_by, next_level, received_by, sendings }
+
+// Returns an idle bus on which only node 0 is passive.
+fn with_passive_receiver(node_count: NodeCount) -> Bus {
+  var bus = Bus(node_count)
+  for _ in 0..250 {
+    bus.step(if next_level(bus) == 1 { misread_by(0) } else { Noise {} })
+  }
+
+  bus.run(300)
+  expect bus.health(0) == Health { standing: :passive, send_faults: 0, receive_faults: 241 }
+  bus
+}
+
+// Node 0 misreads this bit of node 1's thousand frames, and then queues a more urgent one.
+fn after_misreading(bit: Size) -> Bus {
+  var bus = with_passive_receiver(3)
+  for _ in 0..1000 { bus.send(1, Frame(0x700, [])) }
+  bus.run(bit)
+  bus.step(misread_by(0))
+  bus.send(0, Frame(0x155, []))
+  bus.run(60_000)
+  bus
+}
+
+test "a passive node that misreads one bit misses just that frame, and sends its own next" {
+  var bus = after_misreading(9)
+  events = bus.take_events()
+  expect sendings(events)[1] == (0x155, 645, 86)
+  expect received_by(events, 0).size == 999 and bus.health(0) == faultless
+}
+
+test "whichever bit of a frame it misreads, at most two frames go before its own" {
+  var bus = after_misreading(each(0..encode(0x700, []).size + 10))
+  expect sendings(bus.take_events())[..3].any(((id, _, _)) => id == 0x155)
+}
