@@ -1,7 +1,8 @@
 // A passive node that misreads a bit has to get back in step, however busy the bus is.
 import boatbus { Bus, Frame, Health, NodeCount, Noise }
+import random
 import ../core/plain_wire { encode }
-import ./helpers { faultless, misread_by, next_level, received_by, sendings }
+import ./helpers { after_failures, faultless, misread_by, next_level, received_by, sendings }
 
 // Returns an idle bus on which only node 0 is passive.
 fn with_passive_receiver(node_count: NodeCount) -> Bus {
@@ -36,4 +37,39 @@ test "a passive node that misreads one bit misses just that frame, and sends its
 test "whichever bit of a frame it misreads, at most two frames go before its own" {
   var bus = after_misreading(each(0..encode(0x700, []).size + 10))
   expect sendings(bus.take_events())[..3].any(((id, _, _)) => id == 0x155)
+}
+
+type Crew = Int where 3 <= it <= 64
+
+test "on any busy bus, one misread bit keeps a passive node out for at most two frames" (
+  node_count: Crew,
+  is_passive_as_sender: Bool,
+  seed: Int,
+) {
+  var rng = random.new(seed)
+  var bus = if is_passive_as_sender {
+    after_failures(20, node_count)
+  } else {
+    with_passive_receiver(node_count)
+  }
+
+  bus.run(300)
+  for _ in 0..20 {
+    node = 1 + rng.below(node_count - 1)
+    data = rng.bytes(rng.below(9)).map(byte => [byte, byte, 0, 0xff][rng.below(4)])
+    bus.send(node, Frame(0x200 + 64 * rng.below(24) + node, data))
+  }
+
+  bus.run(rng.below(400))
+  _ = bus.take_events()
+  bus.step(misread_by(0))
+  urgent = rng.below(0x200)
+  bus.send(0, Frame(urgent, []))
+  bus.run(5000)
+
+  events = bus.take_events()
+  sent = sendings(events).map(((id, _, _)) => id)
+  later = sent[3..]
+  expect sent[..3].has(urgent)
+  expect received_by(events, 0).map(frame => frame.id).last_items(later.size) == later
 }
