@@ -1,10 +1,9 @@
 # Notes
 
 ## Open questions
-tests/open_questions.tests shows the first three.
+tests/open_questions.tests shows the first two.
 - **Who pays when a frame's only receiver is corroded?** The sender, as in CAN. With two nodes on the wire, a receiver that misreads one bit in 300 can get a healthy sender silenced, and stay active itself. Both nodes read the same bits as if the sender's own contact were bad, so no rule can tell which is at fault. It isn't enough to charge the receiver 8 for a wrong checksum, or to make a passive sender's missing acknowledgment always free.
 - **Should sending take away faults that a node got as a receiver?** It doesn't, as in CAN. So a short of 250 bits leaves a boat's only sender passive for good, and the bounds never apply again. `restart` doesn't help, since the node isn't silenced. The alternative would let a corroded receiver that also sends spoil frames again sooner.
-- **Should a passive node get back in step on a busy bus?** As in CAN, its error signal needs a longer gap than there is between two frames. So after one misread bit it neither sends nor receives until the bus goes idle or another node flags an error, however urgent its frames are. The alternative is a shorter signal for a passive node.
 - **Which protocol?** SPEC.md describes a CAN bus without naming one. The package takes its frames, error signals and fault limits from CAN 2.0A: 11-bit identifiers and up to 8 bytes. It has no remote frames, and not the 29-bit identifiers that NMEA 2000 instruments use.
 - **Should it match CAN where CAN punishes the wrong node?** It doesn't. Under CAN's rules, a corroded node could hold the wire forever, or get a healthy sender silenced (tests/corrosion.tests). The rules marked "unlike CAN" below stop the cases in those tests, so fault counts can differ from a real controller's. Besides the cases above, a sender can still be silenced by noise that's aimed at its frames, or rarely by a neighbor that misreads at a steady beat.
 - **Should a node that only listens be silenced?** It only turns passive, since a shorted wire would otherwise silence every node on the boat.
@@ -29,13 +28,14 @@ tests/open_questions.tests shows the first three.
 - A sender doesn't receive its own frame.
 - An error in a frame's last two bits makes its sender repeat it, so a receiver can get it twice. So can an earlier one that only a passive sender notices.
 - A passive node that misreads a frame misses it, and the frame isn't repeated if another node acknowledged it.
-- An error costs a receiver 1 fault, and 8 more if its flag ends before the others'. Each frame that it acknowledges takes 1 away.
+- An error costs a receiver 1 fault, and 8 more if its flag ends in zeros, and before the others'. Each frame that it acknowledges takes 1 away.
 - A node pays 8 for misreading its own flag, and for every 8 zeros in a row after it.
 - A count stops rising once it's over 255.
 - A passive sender pays nothing for a missing acknowledgment that nobody flags, so a node that's alone retries forever.
 - A passive sender waits 8 more bits after each attempt, so a less urgent frame can start before its next one.
 - Unlike CAN, a node that loses an arbitration, and then meets a stuffing error in that frame, pauses after its error signal and the three-bit gap. The pause is 8 bits plus the place in the identifier at which it lost (1 to 11, not counting stuff bits), and costs no fault.
 - More errors before that pause don't cancel it. If another node starts first, the pause is over, and the node receives that frame.
+- Unlike CAN, when the six equal bits that end a passive node's flag are ones, they also count as the first six of the eight ones that end its error signal. So a zero just after them is an error between frames, as it is anywhere among those eight.
 - Unlike CAN, a sender pays 1 when a stuff bit in its identifier is overridden. That's an error and not a lost arbitration, since those still competing have the same stuff bits.
 - Unlike CAN, a zero just after a frame or an error signal is an error. There are no overload flags.
 - Unlike CAN, an error between frames costs the latest sender only 1, as a receiver.

@@ -107,7 +107,10 @@ fn Network.read_passive_flag(edit self, nodes: Mask, flag: PassiveFlag, bit: Bit
   }
 
   if next.run_length < flag_bits { return @enter(nodes, :signal(:passive_flag(next))) }
-  @enter(nodes, :signal(:after_flag))
+
+  // Ones count toward the delimiter too. A frame that went on without this node ends in eight of
+  // them, so the node is back in step for the next one.
+  @enter(nodes, :signal(if bit == 1 { :delimiter(flag_bits) } else { :after_flag }))
 }
 
 // If the others' flags end later, this node was the first to complain, and is the likely cause.

@@ -39,6 +39,16 @@ test "whichever bit of a frame it misreads, at most two frames go before its own
   expect sendings(bus.take_events())[..3].any(((id, _, _)) => id == 0x155)
 }
 
+test "a passive flag of ones counts toward the delimiter, and one of zeros doesn't" {
+  (level, ones_left) = each((u8(1), 2), (u8(0), 8))
+  var bus = with_passive_receiver(1)
+  for _ in 0..6 { bus.step(Noise { forced: 0 }) }
+  for _ in 0..6 { bus.step(Noise { forced: level }) }
+  bus.send(0, Frame(0x155, []))
+  for _ in 0..ones_left + 3 { expect bus.step().level == 1 }
+  expect bus.step().level == 0
+}
+
 type Crew = Int where 3 <= it <= 64
 
 test "on any busy bus, one misread bit keeps a passive node out for at most two frames" (

@@ -82,14 +82,16 @@ pub fn PlainNode.input(edit self, bit: u8) {
     :active_flag => if bit == 1 { @error(:bit, 8, 8) } else if count == 6 { @begin(:waiting) }
     :passive_flag => {
       if @owes_for_ack and @seen.find(0) == count - 1 { @count_fault(8, 0) }
-      if ends_with_run(@seen, 6) { @begin(:waiting) }
+      if ends_with_run(@seen, 6) {
+        if bit == 1 { @begin_delimiter(6) } else { @begin(:waiting) }
+      }
     }
-    :waiting if bit == 1 => @begin(:delimiter)
+    :waiting if bit == 1 => @begin_delimiter(1)
     :waiting if count == 1 => @count_fault(0, 8)
     :waiting => if count % 8 == 0 { @count_fault(8, 8) }
     :delimiter => if bit == 0 {
       @error_between_frames()
-    } else if count == 7 {
+    } else if count == 8 {
       @begin(:intermission)
     }
     :intermission if count < 3 => if bit == 0 { @error_between_frames() }
@@ -213,6 +215,11 @@ fn PlainNode.count_gap(edit self) {
 fn PlainNode.begin(edit self, mode: Mode) {
   @mode = mode
   @seen.clear()
+}
+
+fn PlainNode.begin_delimiter(edit self, ones_so_far: Size) {
+  @mode = :delimiter
+  @seen = List.filled(ones_so_far, u8(1))
 }
 
 fn PlainNode.note(edit self, kind: EventKind) { @events.push((@now, kind)) }

@@ -72,7 +72,9 @@ test "a node past its fault limit drives no bits, and the others carry on" (nois
 
   for noise in noises { expect not bus.step(noise).drivers.has(0) }
   bus.run(5000)
-  expect bus.health(0) == Health { standing: :silenced, send_faults: 256, receive_faults: 0 }
+
+  // In attempts 17 to 31 its flag was six ones, so the others' flags broke into its delimiter.
+  expect bus.health(0) == Health { standing: :silenced, send_faults: 256, receive_faults: 15 }
   expect bus.backlog(0) == 1
 }
 
