@@ -15,15 +15,3 @@ test "a healthy sender is silenced if its only receiver is corroded" {
   expect bus.health(0).standing == :silenced
   expect bus.health(1) == Health { ..faultless, receive_faults: 1 }
 }
-
-test "a short leaves the only sender passive for good, so the bus never settles" {
-  var bus = Bus(2)
-  for _ in 0..250 { bus.step(Noise { forced: 0 }) }
-  for _ in 0..1000 {
-    bus.send(0, Frame(1, []))
-    bus.run(200)
-  }
-
-  expect bus.backlog(0) == 0 and bus.health(1) == faultless
-  expect bus.health(0).standing == :passive and not bus.is_settled()
-}

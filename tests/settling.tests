@@ -1,5 +1,5 @@
 // When the bounds on waits apply again after errors, and why they don't any sooner.
-import boatbus { Bus, Event, Frame, Id, Message, Noise, Schedule }
+import boatbus { Bus, Event, Frame, Health, Id, Message, Noise, Schedule }
 import ./helpers { after_failures }
 
 fn longest_wait(events: [Event], id: Id) -> Int {
@@ -64,6 +64,44 @@ test "a bus isn't settled while a node is passive, since it pauses between its f
   schedule = Schedule([Message { id: 1, size: 0, period: 1000, jitter: 7000 }])
   expect longest_wait(bus.take_events(), 1) > schedule.wait_bound(1)
   expect bus.is_settled()
+}
+
+fn send_one(edit bus: Bus) {
+  bus.send(0, Frame(0x001, []))
+  bus.run(200)
+}
+
+test "after a short, the only sender recovers as its receiver does, and the bus settles" {
+  var bus = Bus(2)
+  for _ in 0..250 { bus.step(Noise { forced: 0 }) }
+  for rounds in 0..=113 {
+    passive = Health { standing: :passive, send_faults: 0, receive_faults: 241 - rounds }
+    expect bus.health(0) == passive and bus.health(1) == passive and not bus.is_settled()
+    send_one(edit bus)
+  }
+
+  active = Health { standing: :active, send_faults: 0, receive_faults: 127 }
+  expect bus.health(0) == active and bus.health(1) == active and bus.is_settled()
+}
+
+test "a frame that's sent takes 1 from the count as a sender, or else from that as a receiver" {
+  var bus = Bus(2)
+  for _ in 0..5 {
+    bus.step(Noise { forced: 0 })
+    bus.run(100)
+  }
+
+  // It pays 1 as a sender for a stuff bit in its identifier.
+  bus.send(0, Frame(0x001, []))
+  bus.run(5)
+  bus.step(Noise { forced: 0 })
+  expect bus.health(0) == Health { standing: :active, send_faults: 1, receive_faults: 5 }
+
+  bus.run(200)
+  for receive_faults in [5, 4, 3, 2, 1, 0, 0] {
+    expect bus.health(0) == Health { standing: :active, send_faults: 0, receive_faults }
+    send_one(edit bus)
+  }
 }
 
 test "a new bus is settled, unless there's nobody to acknowledge a frame" {
