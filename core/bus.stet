@@ -90,6 +90,13 @@ pub type Bus {
     }
   }
 
+  // A node that keeps sending without errors works off all its faults, of either kind.
+  claim every pub method except [take_events] {
+    every node: Node {
+      @state_of(node).has_recovered_by_sending((old self).state_of(node))
+    }
+  }
+
   // A node keeps each frame until it reports it as sent.
   claim every pub method except [send, take_events] {
     every node: Node { @state_of(node).has_kept_frames((old self).state_of(node)) }

@@ -67,6 +67,11 @@ pub fn Faults.blame(edit self, senders: Mask, receivers: Mask) {
 
 pub fn Faults.credit_senders(edit self, senders: Mask) {
   claim @has_only_credited(old self, senders)
+  claim every node: Node {
+    if has(senders, node) {
+      @health(node).all_faults() == max((old self).health(node).all_faults() - 1, 0)
+    }
+  }
 
   @sending.decrement(senders)
 }
@@ -89,6 +94,8 @@ pub spec fn Faults.has_only_credited(self, before: Faults, nodes: Mask) -> Bool 
         and (has(nodes, node) or @health(node) == before.health(node))
     }
 }
+
+internal spec fn Health.all_faults(self) -> Int { @send_faults + @receive_faults }
 
 internal spec fn Health.is_no_worse(self, before: Health) -> Bool {
   @send_faults <= before.send_faults and @receive_faults <= before.receive_faults

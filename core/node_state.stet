@@ -111,6 +111,15 @@ spec fn NodeState.has_paid_for_error(self, before: NodeState) -> Bool {
   @health.receive_faults > min(before.health.receive_faults, 255)
 }
 
+// Rule 9: while a node meets no error, each frame that it sends takes a fault away, if it has any.
+spec fn NodeState.has_recovered_by_sending(self, before: NodeState) -> Bool {
+  frames = @tally.sent.size - before.tally.sent.size
+  frames >= 0
+    and if @tally.errors == before.tally.errors and before.place is not :at(:signal(_)) {
+      @health.all_faults() <= max(before.health.all_faults() - frames, 0)
+    }
+}
+
 // What's true of every node between two bits, whatever the noise has been.
 spec fn NodeState.is_sound(self) -> Bool {
   match @place {

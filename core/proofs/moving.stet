@@ -40,7 +40,10 @@ spec fn NodeState.has_stepped(self, before: NodeState, bit: Bit) -> Bool {
 
 // What holds over any number of bits.
 spec fn NodeState.follows(self, before: NodeState) -> Bool {
-  @has_kept_frames(before) and @has_kept_silence(before) and @has_paid_only_for_errors(before)
+  @has_kept_frames(before)
+    and @has_kept_silence(before)
+    and @has_paid_only_for_errors(before)
+    and @has_recovered_by_sending(before)
 }
 
 spec fn Network.follows(self, before: Network) -> Bool {
