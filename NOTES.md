@@ -1,9 +1,8 @@
 # Notes
 
 ## Open questions
-tests/open_questions.tests shows the first two.
+tests/open_questions.tests shows the first.
 - **Who pays when a frame's only receiver is corroded?** The sender, as in CAN. With two nodes on the wire, a receiver that misreads one bit in 300 can get a healthy sender silenced, and stay active itself. Both nodes read the same bits as if the sender's own contact were bad, so no rule can tell which is at fault. It isn't enough to charge the receiver 8 for a wrong checksum, or to make a passive sender's missing acknowledgment always free.
-- **Should sending take away faults that a node got as a receiver?** It doesn't, as in CAN. So a short of 250 bits leaves a boat's only sender passive for good, and the bounds never apply again. `restart` doesn't help, since the node isn't silenced. The alternative would let a corroded receiver that also sends spoil frames again sooner.
 - **Which protocol?** SPEC.md describes a CAN bus without naming one. The package takes its frames, error signals and fault limits from CAN 2.0A: 11-bit identifiers and up to 8 bytes. It has no remote frames, and not the 29-bit identifiers that NMEA 2000 instruments use.
 - **Should it match CAN where CAN punishes the wrong node?** It doesn't. Under CAN's rules, a corroded node could hold the wire forever, or get a healthy sender silenced (tests/corrosion.tests). The rules marked "unlike CAN" below stop the cases in those tests, so fault counts can differ from a real controller's. Besides the cases above, a sender can still be silenced by noise that's aimed at its frames, or rarely by a neighbor that misreads at a steady beat.
 - **Should a node that only listens be silenced?** It only turns passive, since a shorted wire would otherwise silence every node on the boat.
@@ -22,6 +21,7 @@ tests/open_questions.tests shows the first two.
 6. No noise, and no order of valid calls, makes the package panic or loop forever.
 7. Every error costs the node that reports it, and one in its own frame takes it nearer to being silenced. The only exceptions are a passive sender's missing acknowledgment, and a count that's already over 255.
 8. One node that keeps losing to a zero that nobody sent can't hold the bus: on a bus with two healthy nodes or more, their frames get their turn.
+9. A node that keeps sending without errors becomes active again, whichever count made it passive.
 
 ## Other rules
 - A node sends its lowest identifier first, and chooses again before each attempt. Frames with one identifier keep their order.
@@ -39,4 +39,5 @@ tests/open_questions.tests shows the first two.
 - Unlike CAN, a sender pays 1 when a stuff bit in its identifier is overridden. That's an error and not a lost arbitration, since those still competing have the same stuff bits.
 - Unlike CAN, a zero just after a frame or an error signal is an error. There are no overload flags.
 - Unlike CAN, an error between frames costs the latest sender only 1, as a receiver.
+- Unlike CAN, each frame that's sent takes 1 from its node's count as a sender or, if that's already 0, from its count as a receiver. No count goes below 0.
 - Unlike CAN, one good frame doesn't make a passive receiver active again. It has to count its way down.

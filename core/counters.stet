@@ -18,6 +18,14 @@ pub fn Counters.get(self, node: Node) -> Int {
   Int(count)
 }
 
+pub fn Counters.over_0(self) -> Mask {
+  claim every node in 0..64 { has(result, node) == (@get(node) > 0) } by bits
+
+  var nodes: Mask = 0
+  for k in 0..width { nodes |= @planes[k] }
+  nodes
+}
+
 pub fn Counters.over_127(self) -> Mask {
   claim every node in 0..64 { has(result, node) == (@get(node) > 127) } by bits
 
@@ -56,9 +64,7 @@ pub fn Counters.decrement(edit self, nodes: Mask) {
     @get(node) == if has(nodes, node) and before > 0 { before - 1 } else { before }
   } by bits
 
-  var nonzero: Mask = 0
-  for k in 0..width { nonzero |= @planes[k] }
-  var borrow = nodes & nonzero
+  var borrow = nodes & @over_0()
   if borrow == 0 { return }
 
   var planes = @planes

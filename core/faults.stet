@@ -65,6 +65,8 @@ pub fn Faults.blame(edit self, senders: Mask, receivers: Mask) {
   @receiving.add(receivers, penalty)
 }
 
+// A sender with no faults as a sender works off those that it has as a receiver, since there may
+// be no frames for it to receive.
 pub fn Faults.credit_senders(edit self, senders: Mask) {
   claim @has_only_credited(old self, senders)
   claim every node: Node {
@@ -73,6 +75,7 @@ pub fn Faults.credit_senders(edit self, senders: Mask) {
     }
   }
 
+  @receiving.decrement(senders & ~@sending.over_0())
   @sending.decrement(senders)
 }
 

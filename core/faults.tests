@@ -37,11 +37,20 @@ test "each success takes one fault away, down to zero" (
   var faults = Faults()
   faults.blame(senders, receivers)
   for left in [7, 6, 5, 4, 3, 2, 1, 0, 0] {
-    faults.credit_senders(u64.max_value())
+    faults.credit_senders(senders | ~receivers)
     faults.credit_receivers(u64.max_value())
     expect faults.health(node).send_faults == if has(senders, node) { left } else { 0 }
     expect faults.health(node).receive_faults == if has(receivers, node) { left } else { 0 }
   }
+}
+
+test "a sender with no faults as a sender loses one as a receiver, and only then" {
+  var faults = Faults()
+  faults.blame(0b001, 0b111)
+  faults.credit_senders(0b011)
+  expect faults.health(0) == Health { standing: :active, send_faults: 7, receive_faults: 8 }
+  expect faults.health(1) == Health { standing: :active, send_faults: 0, receive_faults: 7 }
+  expect faults.health(2) == Health { standing: :active, send_faults: 0, receive_faults: 8 }
 }
 
 test "clearing one node's counts leaves its neighbor's" {

@@ -375,6 +375,7 @@ fn Network.finish_sending(edit self, sender: Mask) {
   claim every node: Node {
     (after, before) = (@state_of(node), (old self).state_of(node))
     after.has_kept_frames(before)
+      and after.has_recovered_by_sending(before)
       and after.tally.losses == before.tally.losses
       and after.tally.errors == before.tally.errors
       and after.tally.rejoins == before.tally.rejoins

@@ -173,7 +173,11 @@ fn PlainNode.tail_bit(edit self, sent: u8, bit: u8) {
       if @sending is some(place) {
         (frame, queued_at) = @queue.remove(place)
         @note(:sent(frame, @now + 1 - queued_at))
-        @send_faults = max(@send_faults - 1, 0)
+        if @send_faults > 0 {
+          @send_faults -= 1
+        } else if @receive_faults > 0 {
+          @receive_faults -= 1
+        }
       }
 
       @begin(:intermission)

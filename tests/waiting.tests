@@ -152,12 +152,10 @@ fn after_storm(node_count: Crew, edit rng: Rng) -> Bus {
     expect bus.now < 2_000_000
     for node in 0..restarted { bus.restart(node) }
 
-    // A passive node counts its way down by sending, and by receiving its neighbor's frames.
+    // A passive node counts its way down by sending, whichever count made it passive.
     for node in 0..node_count {
       if bus.health(node).standing is not :passive { continue }
-      for sender in [node, Int(node == 0)] {
-        if bus.backlog(sender) == 0 { bus.send(sender, Frame(sender, [])) }
-      }
+      if bus.backlog(node) == 0 { bus.send(node, Frame(node, [])) }
     }
 
     for _ in 0..100 * node_count {
