@@ -197,7 +197,9 @@ pub fn Bus.step(edit self, noise: Noise = Noise {}) -> ignorable Wire fails OutO
   // A silenced node takes no part, and losing arbitration is no fault, whatever the noise.
   claim every node: Node {
     (before, after) = ((old self).state_of(node), @state_of(node))
-    after.has_kept_silence(before) and after.has_lost_for_free(before)
+    after.has_kept_silence(before)
+      and after.has_lost_for_free(before)
+      and after.has_stayed_receiver(before)
   }
 
   // A node that keeps causing errors keeps paying for them.

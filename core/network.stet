@@ -28,6 +28,10 @@ fn Network.step(edit self, noise: Noise) -> ignorable Wire {
 
   claim every node: Node { @state_of(node).has_lost_for_free((old self).state_of(node)) }
   claim every node: Node {
+    @state_of(node).has_stayed_receiver((old self).state_of(node))
+  }
+
+  claim every node: Node {
     @state_of(node).has_paid_for_error((old self).state_of(node))
   }
 

@@ -5,7 +5,14 @@ part of bus
 spec data NodeState { place: Place, is_sender: Bool, outbox: Outbox, health: Health, tally: Tally }
 
 // A summary of one node's events, among those that haven't been taken.
-spec data Tally { events: Int, losses: Int, errors: Int, rejoins: Int, sent: List<Event> }
+spec data Tally {
+  events: Int,
+  starts: Int,
+  losses: Int,
+  errors: Int,
+  rejoins: Int,
+  sent: List<Event>,
+}
 
 // A node is in no group, in one group with this phase, or in several, which never happens.
 spec type Place = off | at(Phase) | several
@@ -33,6 +40,7 @@ spec fn tally_of(events: [Event], node: Node) -> Tally {
 
   Tally {
     events: events.count(event => event.nodes.has(node)),
+    starts: events.count(event => event.nodes.has(node) and event.kind is :started),
     losses: events.count(event => event.nodes.has(node) and event.kind is :lost_arbitration),
     errors: events.count(event => event.nodes.has(node) and event.kind is :error(_)),
     rejoins: events.count(event => event.nodes.has(node) and event.kind is :rejoined),
@@ -89,6 +97,15 @@ spec fn NodeState.has_kept_silence(self, before: NodeState) -> Bool {
 // Rule 2: if the node has lost an arbitration, its fault counts are as they were.
 spec fn NodeState.has_lost_for_free(self, before: NodeState) -> Bool {
   @tally.losses == before.tally.losses or @health == before.health
+}
+
+// Rule 2: a loser is a receiver until its next start, and so pays nothing as a sender, whatever
+// becomes of the frame.
+spec fn NodeState.has_stayed_receiver(self, before: NodeState) -> Bool {
+  has_lost = @tally.losses != before.tally.losses
+  if has_lost or (not before.is_sender and @tally.starts == before.tally.starts) {
+    not @is_sender and @health.send_faults <= before.health.send_faults
+  }
 }
 
 // Rule 2, over any number of bits: a count only rises while its node is signaling an error.

@@ -78,6 +78,10 @@ fn Network.read_wire(edit self, level: Bit, misread: Mask) {
 
   claim every node: Node { @state_of(node).has_lost_for_free((old self).state_of(node)) }
   claim every node: Node {
+    @state_of(node).has_stayed_receiver((old self).state_of(node))
+  }
+
+  claim every node: Node {
     @state_of(node).has_paid_for_error((old self).state_of(node))
   }
 
@@ -217,7 +221,9 @@ fn Network.choose_senders(edit self, nodes: Mask, starting: Mask) {
   claim outcomes(@events) == outcomes(old @events)
   claim every node: Node {
     before = tally_of(old @events, node)
-    tally_of(@events, node) == Tally { ..before, events: before.events + Int(has(starting, node)) }
+    added = Int(has(starting, node))
+    tally_of(@events, node)
+      == Tally { ..before, events: before.events + added, starts: before.starts + added }
   }
 
   @senders = (@senders & ~nodes) | starting

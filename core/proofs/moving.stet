@@ -34,6 +34,7 @@ spec fn NodeState.has_stepped(self, before: NodeState, bit: Bit) -> Bool {
   @is_sound()
     and @follows(before)
     and @has_lost_for_free(before)
+    and @has_stayed_receiver(before)
     and @has_paid_for_error(before)
     and @has_waited_for_ack(before, bit)
 }
@@ -77,6 +78,7 @@ spec fn has_only_noted(events: [Event], before: [Event], nodes: Mask) -> Bool {
 spec fn Tally.add(self, event: Event) -> Tally {
   Tally {
     events: @events + 1,
+    starts: @starts + Int(event.kind is :started),
     losses: @losses + Int(event.kind is :lost_arbitration),
     errors: @errors + Int(event.kind is :error(_)),
     rejoins: @rejoins + Int(event.kind is :rejoined),
