@@ -1,17 +1,5 @@
 # Notes
 
-## Open questions
-tests/open_questions.tests shows the first.
-- **Who pays when a frame's only receiver is corroded?** The sender, as in CAN. With two nodes on the wire, a receiver that misreads one bit in 300 can get a healthy sender silenced, and stay active itself. Both nodes read the same bits as if the sender's own contact were bad, so no rule can tell which is at fault. It isn't enough to charge the receiver 8 for a wrong checksum, or to make a passive sender's missing acknowledgment always free.
-- **Which protocol?** SPEC.md describes a CAN bus without naming one. The package takes its frames, error signals and fault limits from CAN 2.0A: 11-bit identifiers and up to 8 bytes. It has no remote frames, and not the 29-bit identifiers that NMEA 2000 instruments use.
-- **Should it match CAN where CAN punishes the wrong node?** It doesn't. Under CAN's rules, a corroded node could hold the wire forever, or get a healthy sender silenced (tests/corrosion.tests). The rules marked "unlike CAN" below stop the cases in those tests, so fault counts can differ from a real controller's. Besides the cases above, a sender can still be silenced by noise that's aimed at its frames, or rarely by a neighbor that misreads at a steady beat.
-- **Should a node that only listens be silenced?** It only turns passive, since a shorted wire would otherwise silence every node on the boat.
-- **How many nodes?** SPEC.md has all nodes evaluated together with word operations, so a bus has up to 64, one for each bit of a word.
-- **What if two nodes send the same identifier?** They would tie in arbitration and then spoil each other's data, which breaks rule 1. So an identifier belongs to the first node that sends it, and is refused to the others.
-- **Does a silenced node come back?** Only if the caller restarts it, since a corroded sensor that came back by itself would disturb the bus again.
-- **When is a bus error-free again?** Once `is_settled` is true (README.md). By rule 5, a silenced node keeps every frame that's queued on it, so after a restart its stale readings can hold up less urgent ones for millions of bits. Dropping them at the restart would end that, but would need an exception to rule 5.
-- **When does a wait end?** The longer reading is taken: it runs from the call that queues a frame to that frame's last bit.
-
 ## Rules that must always hold
 1. Among frames that start together, the lowest identifier wins, and arrives undamaged.
 2. Losing arbitration never counts as a fault, even when the loss was false or the winner's frame then fails.
@@ -24,6 +12,8 @@ tests/open_questions.tests shows the first.
 9. A node that keeps sending without errors becomes active again, whichever count made it passive.
 
 ## Other rules
+- An identifier belongs to the first node that sends it.
+- A node that only listens can turn passive, but is never silenced.
 - A node sends its lowest identifier first, and chooses again before each attempt. Frames with one identifier keep their order.
 - A sender doesn't receive its own frame.
 - An error in a frame's last two bits makes its sender repeat it, so a receiver can get it twice. So can an earlier one that only a passive sender notices.

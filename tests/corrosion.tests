@@ -1,7 +1,7 @@
 // A corroded node mustn't take the healthy ones down with it.
-import boatbus { Bus, Frame, Noise }
+import boatbus { Bus, Frame, Health, Noise }
 import random
-import ./helpers { misread_by, next_level }
+import ./helpers { faultless, misread_by, next_level }
 
 // Node 0 sends a frame in each period, while node 2 misreads some bits.
 fn run_corroded(frames: Size, period: Size, misreads: fn(Int) -> Bool) -> Bus {
@@ -55,4 +55,29 @@ test "a healthy sender outlasts a node whose flags keep landing on its identifie
   }
 
   expect bus.backlog(0) == 0
+}
+
+// This test and the next show limits that README.md gives.
+test "a healthy sender is silenced if its only receiver is corroded" {
+  var bus = Bus(2)
+
+  // Each frame fails once, which costs its sender 8, and its retry gives 1 back.
+  for now in 0..37 * 300 {
+    if now % 300 == 0 { bus.send(0, Frame(0x120, "4.2")) }
+    bus.step(if now % 300 == 30 { misread_by(1) } else { Noise {} })
+  }
+
+  expect bus.health(0).standing == :silenced
+  expect bus.health(1) == Health { ..faultless, receive_faults: 1 }
+}
+
+test "a healthy sender is silenced by noise that's aimed at its frames" {
+  var bus = Bus(3)
+  bus.send(0, Frame(0x155, []))
+  for _ in 0..32 {
+    while not bus.take_events().any(event => event.kind is :started) { bus.step() }
+    bus.step(Noise { forced: 1 })
+  }
+
+  expect bus.health(0).standing == :silenced
 }
