@@ -1,5 +1,11 @@
 # Notes
 
+## Open questions
+These follow from the rules on giving way and on passive flags, and are the limits of rule 8. tests/open_questions.tests shows each. The rates are from 30,000 trials on three nodes with random identifiers, in which one node misreads the same bit after each of its starts.
+- **Should a false winner give way too?** A node that misreads another's zero as its own one keeps sending, and overrides the true winner. If the true winner then meets a stuffing error, it gives way, and its pause can outlast the false winner's. If every node is passive, nobody flags the frame and the missing acknowledgment is free, so the false winner holds the bus for good (35 trials). One bad contact is enough, since its false losses turn every node passive.
+- **Should a loser give way after any error in its frame?** If a healthy node is still sending the misread bit, a false loser meets a wrong checksum, and doesn't pause. While it's active and the others are passive, its flag costs it 1 and the sender 8, so a healthy sender can be silenced (111 trials). That's taken as noise that's aimed at the sender's frames, which is an accepted limit. Giving way after any error left none silenced, but would make true losers pause more often.
+- **Should the more urgent of two true losers go first?** The first to withdraw has the shortest pause, and is the least urgent. So behind a false loser, a node can wait for as long as a less urgent one has frames.
+
 ## Rules that must always hold
 1. Among frames that start together, the lowest identifier wins, and arrives undamaged.
 2. Losing arbitration never counts as a fault, even when the loss was false or the winner's frame then fails.

@@ -1,0 +1,56 @@
+// What the bus does today in cases that NOTES.md puts to the owner. None of this is wanted, so
+// change a test when its question is settled.
+import boatbus { Bus, Event, Frame, Id, Noise }
+import ./helpers { errors_of, misread_by, sendings }
+
+// Node 2 misreads the bit at this offset from each of its own start bits, whatever its level.
+type Trial { bus: Bus, offset: Int, start: Int = 0 }
+
+fn Trial.new(id: Id, offset: Int) -> Trial {
+  var bus = Bus(3)
+  bus.send(2, Frame(id, []))
+  Trial { bus, offset }
+}
+
+fn Trial.run(edit self, bits: Size) -> List<Event> {
+  var events = List<Event>()
+  for _ in 0..bits {
+    @bus.step(if @bus.now == @start + @offset { misread_by(2) } else { Noise {} })
+    for event in @bus.take_events() {
+      if event.nodes.has(2) and event.kind is :started { @start = event.at }
+      events.push(event)
+    }
+  }
+
+  events
+}
+
+test "a false winner holds the bus once every node is passive" {
+  var trial = Trial(0x42c, 1)
+  _ = trial.run(7400)
+
+  // After node 0's frame, nodes 1 and 2 start together.
+  trial.bus.send(0, Frame(0x0ef, []))
+  trial.bus.send(1, Frame(0x3a2, []))
+  _ = trial.run(100)
+
+  errors = errors_of(trial.run(50_000), 2)
+  expect errors.size > 500 and errors.all(error => error is :no_ack)
+  expect trial.bus.backlog(1) == 1 and trial.bus.health(2).send_faults == 0
+}
+
+test "a false loser that's still active gets a passive sender silenced" {
+  var trial = Trial(0x6ca, 2)
+  _ = trial.run(1500)
+  trial.bus.send(0, Frame(0x775, []))
+  trial.bus.send(1, Frame(0x6b5, []))
+  _ = trial.run(20_000)
+  expect [0, 1].any(node => trial.bus.health(node).standing is :silenced)
+}
+
+test "behind a false loser, less urgent frames go first" {
+  var trial = Trial(0x120, 3)
+  trial.bus.send(0, Frame(0x200, []))
+  for _ in 0..500 { trial.bus.send(1, Frame(0x700, [])) }
+  expect sendings(trial.run(50_000)).find_where(((id, _, _)) => id == 0x200) == 500
+}
