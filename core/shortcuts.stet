@@ -105,9 +105,6 @@ fn Network.start_frame(edit self, nodes: Mask) -> Mask {
   @choose_senders(nodes, nodes & @outboxes.pending)
   winner = @arbitrate(nodes & @senders)
   prove @senders == (old @senders & ~nodes) | winner and winner & ~nodes == 0
-  prove every node: Node {
-    has(nodes, node) or has(@senders, node) == has(old @senders, node)
-  }
 
   winner
 }

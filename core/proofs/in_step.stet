@@ -201,7 +201,6 @@ proof fn body_bit_is_sent(network: Network, bit: Bit) {
   Group { nodes, phase } = network.groups[0]
   senders = nodes & network.senders
   if phase is :frame(reader) and reader.position >= id_bits {
-    one_sender_is_left(network, senders, phase)
     drivers = network.frame_drivers(senders, reader)
 
     // The sender isn't silenced, so its zero reaches the wire.
