@@ -8,7 +8,7 @@ import ./frame { id_bits }
 import ./nodes { Mask }
 
 pub type Losers {
-  // Plane k has the nodes that lost at position k of the identifier, or later.
+  // Plane k has the nodes that lost at position k of the identifier, or later, so plane 0 has all.
   planes: [Mask; id_bits],
   // The losers that went on to meet a stuffing error.
   pub readonly giving_way: Mask = 0,

@@ -201,6 +201,9 @@ fn Network.read_idle(edit self, nodes: Mask, bit: Bit) {
   }
 
   starting = nodes & @outboxes.pending
+
+  // Most idle bits change nothing.
+  if bit == 1 and starting == 0 and nodes & @senders == 0 { return @enter(nodes, :idle) }
   @choose_senders(nodes, starting)
   if bit == 0 { return @enter(nodes, :frame(Reader())) }
   @raise_error(starting, :bit)
