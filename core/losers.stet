@@ -1,8 +1,8 @@
 // The nodes that lost the arbitration of their latest frame, and where they lost it.
 //
-// A node that misreads a one in its identifier withdraws, and may leave nobody sending, so that
-// the frame ends in a stuffing error. It can't tell that from a winner that broke off, so every
-// loser of such a frame gives way. The false one withdrew last, and so waits longest.
+// A node that misreads a one in its identifier withdraws, and then meets an error, since nobody is
+// left sending or it has misread the winner. It can't tell that from a winner that failed, so every
+// loser that meets an error in that frame gives way. The last to withdraw waits longest.
 import ./arbitration { IdPosition }
 import ./frame { id_bits }
 import ./nodes { Mask }
@@ -10,7 +10,7 @@ import ./nodes { Mask }
 pub type Losers {
   // Plane k has the nodes that lost at position k of the identifier, or later, so plane 0 has all.
   planes: [Mask; id_bits],
-  // The losers that went on to meet a stuffing error.
+  // The losers that went on to meet an error in that frame.
   pub readonly giving_way: Mask = 0,
 }
 
@@ -20,7 +20,7 @@ pub fn Losers.add(edit self, nodes: Mask, position: IdPosition) {
   for k in 0..=position { @planes[k] |= nodes }
 }
 
-pub fn Losers.note_stuffing_error(edit self, nodes: Mask) { @giving_way |= nodes & @planes[0] }
+pub fn Losers.note_error(edit self, nodes: Mask) { @giving_way |= nodes & @planes[0] }
 
 // Returns the nodes that give way for more than this many bits beyond a passive sender's pause.
 pub fn Losers.waiting_after(self, extra_bits: Size) -> Mask {

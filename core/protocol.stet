@@ -304,8 +304,6 @@ inline fn Network.take_bit(edit self, nodes: Mask, agreeing: Mask, reader: Reade
   prove agreeing == 0 or has(agreeing, first(agreeing))
   var next = reader
   if not next.push(bit) {
-    @losers.note_stuffing_error(nodes)
-
     // A sender only meets this error in its identifier, as it would be a bit error anywhere else.
     return @raise_error(nodes, :stuffing, :slight)
   }

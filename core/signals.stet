@@ -57,6 +57,9 @@ fn Network.raise_error(edit self, nodes: Mask, error: BusError, charge: Charge =
   if nodes == 0 { return }
   @report(nodes, :error(error))
 
+  // The other two charges are for errors that come after a frame has ended or failed.
+  if charge is :slight | :ordinary { @losers.note_error(nodes) }
+
   // This is read first, since the error that makes a node passive still gets a flag of zeros.
   passive = nodes & @faults.passive()
 

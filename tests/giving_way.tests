@@ -86,11 +86,37 @@ test "if another node starts first, the pause is over and the loser receives tha
   expect bits_until_start(edit bus) == 3
 }
 
-test "a loser doesn't pause for another kind of error" {
+// Returns a bus whose only node has lost at place 1, and has read this from the wire.
+fn after_losing_to(wire: [u8]) -> Bus {
   var bus = Bus(1)
   bus.send(0, Frame(0x700, []))
-  for bit in encode(0x120, []) + [0] { bus.step(Noise { forced: bit }) }
-  expect errors_of(bus.take_events(), 0) == [:form]
+  for bit in wire { bus.step(Noise { forced: bit }) }
+  bus
+}
+
+// A gap, the acknowledgment, another gap and the seven end bits.
+const good_tail: List<u8> = [1, 0, 1, 1, 1, 1, 1, 1, 1, 1]
+
+test "a loser pauses for an error in any bit after the checksum, up to the frame's last" {
+  at = each(0..good_tail.size)
+  var bus = after_losing_to(encode(0x120, []) + good_tail[..at] + [1 - good_tail[at]])
+  expect errors_of(bus.take_events(), 0) == [if at == 1 { :bit } else { :form }]
+  expect bits_until_start(edit bus) == signal_bits + 8 + 1
+}
+
+test "a loser pauses for a wrong checksum" {
+  var wire = encode(0x120, []) + good_tail[..3]
+  wire[4] = 1
+  var bus = after_losing_to(wire)
+  expect errors_of(bus.take_events(), 0) == [:checksum]
+  expect bits_until_start(edit bus) == signal_bits + 8 + 1
+}
+
+test "a loser doesn't pause for an error after the frame, or for one in that error's flag" {
+  var bus = after_losing_to(encode(0x120, []) + good_tail)
+  bus.run(each(0, 1))
+  for _ in 0..each(1, 2) { bus.step(misread_by(0)) }
+  expect errors_of(bus.take_events(), 0).first() == :form
   expect bits_until_start(edit bus) == signal_bits
 }
 

@@ -143,11 +143,7 @@ fn PlainNode.body_bit(edit self, sent: u8, bit: u8) {
     @note(:lost_arbitration)
   }
 
-  if ends_with_run(@seen, 6) {
-    @owed_pause = @lost_at.map(place => 8 + place)
-    return @error(:stuffing)
-  }
-
+  if ends_with_run(@seen, 6) { return @error(:stuffing) }
   if @unstuffed.size < 19 or ends_with_run(@seen, 5) { return }
   size = min(number_of(@unstuffed[15..19]), 8)
   end = 19 + 8 * size
@@ -188,6 +184,7 @@ fn PlainNode.tail_bit(edit self, sent: u8, bit: u8) {
 
 fn PlainNode.error(edit self, error: BusError, as_sender: Int = 8, as_receiver: Int = 1) {
   @note(:error(error))
+  if @mode is :body | :tail and @lost_at is some(place) { @owed_pause = 8 + place }
   @begin(if @is_passive() { :passive_flag } else { :active_flag })
   @owes_for_ack = @is_passive() and error is :no_ack
   if not @owes_for_ack { @count_fault(as_sender, as_receiver) }

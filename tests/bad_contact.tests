@@ -1,5 +1,4 @@
-// What the bus does today in cases that NOTES.md puts to the owner. None of this is wanted, so
-// change a test when its question is settled.
+// A node with a bad contact misreads the same bit of each attempt, and so loses or wins falsely.
 import boatbus { Bus, Event, Frame, Id, Noise }
 import ./helpers { errors_of, misread_by, sendings }
 
@@ -39,13 +38,13 @@ test "a false winner holds the bus once every node is passive" {
   expect trial.bus.backlog(1) == 1 and trial.bus.health(2).send_faults == 0
 }
 
-test "a false loser that's still active gets a passive sender silenced" {
+test "a false loser that's still active doesn't get a passive sender silenced" {
   var trial = Trial(0x6ca, 2)
   _ = trial.run(1500)
   trial.bus.send(0, Frame(0x775, []))
   trial.bus.send(1, Frame(0x6b5, []))
-  _ = trial.run(20_000)
-  expect [0, 1].any(node => trial.bus.health(node).standing is :silenced)
+  expect sendings(trial.run(50_000)) is [(0x6b5, 1609, _), (0x775, 1722, _)]
+  for node in 0..3 { expect trial.bus.health(node).standing is not :silenced }
 }
 
 test "behind a false loser, less urgent frames go first" {
