@@ -158,7 +158,7 @@ spec fn Phase.is_unfinished(self) -> Bool {
     :frame(reader) => not reader.is_done()
     :frame_end(_, passed) => passed < end_bits
     :intermission(passed) => passed < intermission_bits
-    :pause(passed) => passed < pause_bits + id_bits
+    :pause(passed) => passed < pause_bits + losers.places
     :signal(:flag(passed)) => passed < flag_bits
     :signal(:passive_flag(flag)) => flag.run_length < flag_bits
     :signal(:other_flags(zeros)) => zeros < too_many_zeros

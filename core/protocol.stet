@@ -349,6 +349,8 @@ fn Network.read_ack(edit self, nodes: Mask, frame: Frame?, bit: Bit) {
     @faults.credit_receivers(nodes & ~@senders)
     @enter(nodes, :gap_after_ack(frame))
   } else {
+    // This comes first, since it leaves out a sender that only turns passive by this error.
+    @losers.add_unacknowledged(nodes & @senders & @faults.passive())
     @raise_error(nodes & @senders, :no_ack)
     @raise_error(nodes & ~@senders, :bit)
   }

@@ -1,6 +1,6 @@
 // A node with a bad contact misreads the same bit of each attempt, and so loses or wins falsely.
 import boatbus { Bus, Event, Frame, Id, Noise }
-import ./helpers { errors_of, misread_by, sendings }
+import ./helpers { misread_by, sendings }
 
 // Node 2 misreads the bit at this offset from each of its own start bits, whatever its level.
 type Trial { bus: Bus, offset: Int, start: Int = 0 }
@@ -24,18 +24,14 @@ fn Trial.run(edit self, bits: Size) -> List<Event> {
   events
 }
 
-test "a false winner holds the bus once every node is passive" {
+test "a false winner doesn't hold the bus once every node is passive" {
   var trial = Trial(0x42c, 1)
   _ = trial.run(7400)
 
   // After node 0's frame, nodes 1 and 2 start together.
   trial.bus.send(0, Frame(0x0ef, []))
   trial.bus.send(1, Frame(0x3a2, []))
-  _ = trial.run(100)
-
-  errors = errors_of(trial.run(50_000), 2)
-  expect errors.size > 500 and errors.all(error => error is :no_ack)
-  expect trial.bus.backlog(1) == 1 and trial.bus.health(2).send_faults == 0
+  expect sendings(trial.run(50_000)) is [(0x0ef, 7458, _), (0x3a2, 7564, _)]
 }
 
 test "a false loser that's still active doesn't get a passive sender silenced" {

@@ -128,6 +128,42 @@ test "a loser doesn't pause again for a stuffing error in a later frame" {
   expect bits_until_start(edit bus) == signal_bits
 }
 
+// Returns a bus just after its only node has missed this many acknowledgments.
+fn after_missed_acks(count: Size) -> Bus {
+  var bus = Bus(1)
+  bus.send(0, Frame(0x120, []))
+  for _ in 0..count {
+    while errors_of(bus.take_events(), 0) != [:no_ack] { bus.step() }
+  }
+
+  bus
+}
+
+// A passive flag of ones is also the first six bits of the delimiter.
+const passive_signal_bits = 8 + 3
+
+test "a sender pauses 20 bits for a missing acknowledgment, if it was passive already" {
+  // The 16th makes it passive.
+  (count, bits) = each((15, signal_bits), (16, signal_bits + 8), (17, passive_signal_bits + 20))
+  var bus = after_missed_acks(count)
+  expect bits_until_start(edit bus) == bits
+}
+
+test "another error doesn't cancel the pause for a missing acknowledgment" {
+  var bus = after_missed_acks(17)
+  bus.run(each(6..10))
+  bus.step(misread_by(0))
+  expect errors_of(bus.take_events(), 0) == [:form]
+  expect bits_until_start(edit bus) == passive_signal_bits + 20
+}
+
+test "a passive sender pauses 8 bits again if its next attempt fails in another way" {
+  var bus = after_missed_acks(17)
+  _ = bits_until_start(edit bus)
+  bus.step(misread_by(0))
+  expect bits_until_start(edit bus) == passive_signal_bits + 8
+}
+
 // Returns where an identifier's ones are on the wire, counted from the start bit.
 fn offsets_of_ones(id: Id) -> List<Int> {
   wire = encode(id, [])

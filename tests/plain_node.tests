@@ -28,7 +28,7 @@ pub data PlainNode {
   unstuffed: List<u8> = [],
   frame: Frame? = none,
   owes_for_ack: Bool = false,
-  // The place in the identifier at which it lost, and the pause that it owes for that.
+  // The place in the identifier at which it lost, and any longer pause than usual that it owes.
   lost_at: Int? = none,
   owed_pause: Int? = none,
   gaps: Int = 0,
@@ -187,7 +187,7 @@ fn PlainNode.error(edit self, error: BusError, as_sender: Int = 8, as_receiver: 
   if @mode is :body | :tail and @lost_at is some(place) { @owed_pause = 8 + place }
   @begin(if @is_passive() { :passive_flag } else { :active_flag })
   @owes_for_ack = @is_passive() and error is :no_ack
-  if not @owes_for_ack { @count_fault(as_sender, as_receiver) }
+  if @owes_for_ack { @owed_pause = 20 } else { @count_fault(as_sender, as_receiver) }
 }
 
 fn PlainNode.error_between_frames(edit self) {
