@@ -1,7 +1,7 @@
 # Notes
 
 ## Open questions
-None.
+- **Should the pause for a missing acknowledgment be 21 bits?** A node that lost at place 11 pauses 19 bits, but it meets a wrong checksum one bit after the sender misses its acknowledgment. So the two start together again, and if every node is passive, a false winner can still hold the bus for good. Rule 8 doesn't cover that, since the node no longer loses. In 30,000 trials with one bad contact, it happened once with random identifiers, and 6 times with similar ones. A pause of 21 bits cured those 6. tests/bad_contact.tests shows an example, which got through when losers only gave way after a stuffing error.
 
 ## Rules that must always hold
 1. Among frames that start together, the lowest identifier wins, and arrives undamaged.

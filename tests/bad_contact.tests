@@ -49,3 +49,13 @@ test "behind a false loser, less urgent frames go first" {
   for _ in 0..500 { trial.bus.send(1, Frame(0x700, [])) }
   expect sendings(trial.run(50_000)).find_where(((id, _, _)) => id == 0x200) == 500
 }
+
+// This isn't wanted. NOTES.md puts it to the owner.
+test "a false winner still holds the bus if the true one loses at place 11, to a wrong checksum" {
+  var trial = Trial(0x472, 5)
+  _ = trial.run(5958)
+  trial.bus.send(0, Frame(0x1f9, []))
+  trial.bus.send(1, Frame(0x433, []))
+  expect sendings(trial.run(50_000)) is [(0x1f9, _, _)]
+  expect trial.bus.backlog(1) == 1
+}
