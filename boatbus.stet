@@ -25,6 +25,10 @@ pub type OutOfTime = bus.OutOfTime
 pub type Time = outbox.Time
 pub type IdTaken = outboxes.IdTaken
 
+pub type DropReason = outbox.DropReason
+pub type FrameKind = outboxes.FrameKind
+pub type WrongKind = outboxes.WrongKind
+
 pub type Frame = frame.Frame
 pub type Bit = frame.Bit
 pub type Id = frame.Id

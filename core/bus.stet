@@ -1,6 +1,6 @@
 // The bus: a wire, and the nodes on it.
 
-part network, protocol, signals, restarting, shortcuts
+part network, protocol, signals, restarting, shortcuts, posting
 part node_state, traffic, voyage, proofs/moving, proofs/in_step, proofs/order
 
 import ./arbitration
@@ -8,9 +8,11 @@ import ./deliveries { Delivery, are_orderly, free_after }
 import ./faults { Faults, Health }
 import ./frame { Bit, Frame, Id, ack_bits, end_bits, id_bits, intermission_bits }
 import ./losers { Losers }
-import ./nodes { Mask, Node, NodeCount, NodeSet, first, first_nodes, has, has_several, only }
-import ./outbox { Outbox, Queued, Time }
-import ./outboxes { IdTaken, Outboxes }
+import ./nodes {
+  Mask, Node, NodeCount, NodeSet, each_node, first, first_nodes, has, has_several, only,
+}
+import ./outbox { DropReason, Outbox, Queued, Time }
+import ./outboxes { IdTaken, Outboxes, WrongKind }
 import ./reader { Reader, stuffed_length, zero_is_lower }
 import ./schedule { keep_their_bounds, orderly_waits_are_bounded }
 
@@ -21,7 +23,7 @@ pub data Wire { level: Bit, drivers: NodeSet }
 // contact misreads it, and sees the opposite of what the others do.
 pub data Noise { forced: Bit? = none, misread_by: NodeSet = NodeSet {} }
 
-// Something that happened to all of `nodes`, during the bit at time `at`.
+// Something that happened to all of `nodes`, during the bit at time `at`, or just before it.
 pub data Event { at: Int, nodes: NodeSet, kind: EventKind }
 
 pub type EventKind =
@@ -31,6 +33,8 @@ pub type EventKind =
   | received(Frame)
   // The frame was acknowledged. The number is its wait, from being queued to its last bit.
   | sent(Frame, Int)
+  // A reading has left its node without being sent.
+  | dropped(Frame, DropReason)
   // They noticed an error, and signal it from the next bit. A sender will try again.
   | error(BusError)
   // They passed the fault limit, and have left the wire. They keep their queued frames.
@@ -120,8 +124,8 @@ pub fn Bus.new(node_count: NodeCount) -> Bus {
   Bus { node_count, network: Network { node_count: proof_only(node_count), groups: [everyone] } }
 }
 
-// Queues a frame. The node keeps trying until it has been sent and acknowledged.
-pub fn Bus.send(edit self, node: Node, frame: Frame) fails IdTaken {
+// Queues an ordinary frame. The node keeps trying until it has been sent and acknowledged.
+pub fn Bus.send(edit self, node: Node, frame: Frame) fails IdTaken | WrongKind {
   require node < @node_count
 
   // It's only refused if the identifier is another node's, and is otherwise queued just once.
@@ -162,6 +166,14 @@ pub fn Bus.send(edit self, node: Node, frame: Frame) fails IdTaken {
       @now,
     )
   }
+}
+
+// Queues a frame as a reading, which replaces any earlier one with its identifier.
+pub fn Bus.post(edit self, node: Node, frame: Frame) fails IdTaken | WrongKind {
+  require node < @node_count
+
+  @network.outboxes.reserve(node, frame.id, :reading)
+  @network.post(node, frame)
 }
 
 // Returns how many frames a node has yet to send, including one that it's sending.

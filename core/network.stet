@@ -18,6 +18,14 @@ type Network {
 }
 
 fn Network.step(edit self, noise: Noise) -> ignorable Wire {
+  wire = @carry_bit(noise)
+  if @outboxes.outdated != 0 { @drop_failed_readings() }
+  @now += 1
+  wire
+}
+
+// Puts the current bit on the wire, and has every node read it.
+inline fn Network.carry_bit(edit self, noise: Noise) -> Wire {
   proved require @is_sound(), @now < Int.max_value()
   claim @is_sound() and @follows(old self) and @now == old @now + 1
   claim @has_waited_for_acks(old self, result.level, noise.misread_by.mask)
@@ -53,7 +61,6 @@ fn Network.step(edit self, noise: Noise) -> ignorable Wire {
   is_quiet = noise == Noise {}
   prove if is_quiet and @is_in_step() { @is_quiet_bit(@groups[0].nodes, @groups[0].phase, level) }
   if not (is_quiet and @continue_frame(level)) { @read_wire(level, noise.misread_by.mask) }
-  @now += 1
   prove every taken: Traffic {
     if is_quiet and (old self).is_orderly(taken) { @is_orderly(taken) }
   } by {

@@ -207,10 +207,6 @@ spec fn Network.are_in_step(self, nodes: Mask, phase: Phase) -> Bool {
     and (phase is :idle | :intermission(_) or (phase.is_in_frame() and nodes & @senders != 0))
 }
 
-spec fn Phase.is_in_frame(self) -> Bool {
-  self is :frame(_) | :gap_before_ack(_) | :ack(_) | :gap_after_ack(_) | :frame_end(_, _)
-}
-
 // The events, without the starts and losses that come before a frame is carried.
 spec fn outcomes(events: [Event]) -> List<Event> {
   opaque

@@ -1,5 +1,6 @@
 // One node's queue of frames.
-import ./frame { Frame }
+import ./frame { Frame, Id }
+import ./readings { Readings }
 
 // A count of bits since the bus was made.
 pub type Time = Int where it >= 0
@@ -9,8 +10,26 @@ pub data Queued { frame: Frame, queued_at: Time }
 // A ticket orders the frames that are queued in one bit.
 type Entry { queued: Queued, ticket: Int }
 
-// The chosen frame is the one that the node is sending, or last tried to send.
-pub type Outbox { chosen: Entry? = none, waiting: Heap<Entry> = Heap() }
+pub type DropReason =
+  // A newer reading with the same identifier was posted.
+  | replaced
+  // Its lifetime was over.
+  | expired
+
+type Status =
+  | ordinary
+  | fresh_reading
+  // It may finish an attempt that it has started, and is otherwise dropped.
+  | outdated_reading(DropReason)
+
+pub type Outbox {
+  // The frame that the node is sending, or last tried to send, and what kind it is.
+  chosen: Entry? = none,
+  status: Status = :ordinary,
+  // The node's other frames. The readings are kept apart, so that they can be found and dropped.
+  waiting: Heap<Entry> = Heap(),
+  readings: Readings = Readings(),
+}
   claim is_heap(@waiting.items(), goes_before)
 
 pub fn Outbox.new() -> Outbox {
@@ -25,7 +44,7 @@ pub fn Outbox.loaded(self) -> Queued? { @chosen?.queued }
 pub fn Outbox.backlog(self) -> Int {
   claim every queued: Queued { @copies(queued) <= result }
 
-  @waiting.size + Int(@chosen is not none)
+  @waiting.size + @readings.count() + Int(@chosen is not none)
 }
 
 pub fn Outbox.push(edit self, queued: Queued) {
@@ -34,9 +53,28 @@ pub fn Outbox.push(edit self, queued: Queued) {
     @copies(other) == (old self).copies(other) + Int(other == queued)
   }
 
-  // No frame leaves between two calls in one bit, so the later one sees a longer backlog.
+  // Between two bits, a frame only leaves by being replaced, so a later call sees a longer backlog.
   ticket = @backlog()
   @waiting.push(Entry { queued, ticket }, goes_before)
+}
+
+// Adds a reading. Any earlier one with its identifier has to be outdated first.
+pub fn Outbox.post(edit self, queued: Queued) { @readings.add(queued) }
+
+// Removes and returns the reading with this identifier. If it's the loaded frame, it may be on the
+// wire, so it's only marked.
+pub fn Outbox.outdate(edit self, id: Id, reason: DropReason) -> Queued? {
+  // Being replaced outranks having expired, whichever comes first.
+  if @loaded()?.frame.id == id and @status is :fresh_reading | :outdated_reading(:expired) {
+    @status = :outdated_reading(reason)
+  }
+
+  @readings.remove(id)
+}
+
+// Why the loaded frame is outdated, if it is.
+pub fn Outbox.drop_reason(self) -> DropReason? {
+  if @status is :outdated_reading(reason) { reason } else { none }
 }
 
 // Loads the most urgent frame, and returns it.
@@ -45,10 +83,27 @@ pub fn Outbox.load(edit self) -> Frame {
   claim @loaded()?.frame == result and @has_loaded_first() and @backlog() == (old self).backlog()
   claim every queued: Queued { @copies(queued) == (old self).copies(queued) }
 
-  if @chosen is some(entry) { @waiting.push(entry, goes_before) }
+  @unload()
+  if @readings.most_urgent() is some(queued) {
+    entry = Entry { queued, ticket: 0 }
+    if not (@waiting.peek() is some(ordinary) and goes_before(ordinary, entry)) {
+      @readings.remove(queued.frame.id)
+      @chosen = entry
+      @status = :fresh_reading
+      return queued.frame
+    }
+  }
+
   next = @waiting.pop(goes_before) else never
   @chosen = next
   next.queued.frame
+}
+
+// Puts the loaded frame back among the others.
+fn Outbox.unload(edit self) {
+  entry = @chosen.take() else return
+  if @status is :ordinary { @waiting.push(entry, goes_before) } else { @readings.add(entry.queued) }
+  @status = :ordinary
 }
 
 // Removes the loaded frame.
@@ -59,6 +114,7 @@ pub fn Outbox.finish(edit self) -> Queued {
     @copies(queued) == (old self).copies(queued) - Int(queued == result)
   }
 
+  @status = :ordinary
   @chosen.take()?.queued else never
 }
 

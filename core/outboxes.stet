@@ -2,19 +2,24 @@
 // one of low priority could hold up the rest for longer than their bounds allow.
 import ./arbitration { Identifiers }
 import ./frame { Frame, Id, id_count }
+import ./id_set { IdSet }
 import ./nodes { Mask, Node, first, has, max_nodes, only }
-import ./outbox { Outbox, Queued, Time }
+import ./outbox { DropReason, Outbox, Queued, Time }
 
 pub type Outboxes {
   by_node: List<Outbox>,
   // The node that each identifier belongs to.
   owners: List<Node?>,
+  // The identifiers that carry readings.
+  reading_ids: IdSet = IdSet(),
   // The identifiers of the loaded frames.
   pub readonly identifiers: Identifiers = Identifiers(),
   // The nodes that have a frame to send.
   pub readonly pending: Mask = 0,
   // The pending nodes whose most urgent frame may not be the loaded one.
   stale: Mask = 0,
+  // The nodes whose loaded frame is a reading that has been replaced, or has expired.
+  pub readonly outdated: Mask = 0,
 } where by_node.size == max_nodes and owners.size == id_count
   claim every node: Node { has(@pending, node) == (@by_node[node].backlog() > 0) }
   claim every node: Node {
@@ -44,6 +49,18 @@ IdTaken is Shown {
   fn text(self) -> Text { "identifier 0x{@id.hex(3)} belongs to node {@owner}" }
 }
 
+pub type FrameKind = ordinary | reading
+
+// The identifier has been used for the other kind of frame, which is the one that it `carries`.
+pub data WrongKind { id: Id, carries: FrameKind }
+
+WrongKind is Shown {
+  fn text(self) -> Text {
+    frames = if @carries is :reading { "readings" } else { "ordinary frames" }
+    "identifier 0x{@id.hex(3)} carries {frames}"
+  }
+}
+
 pub fn Outboxes.new() -> Outboxes {
   claim result.pending == 0
 
@@ -57,7 +74,24 @@ pub spec fn Outboxes.of_node(self, node: Node) -> Outbox { @by_node[node] }
 
 pub spec fn Outboxes.owner_of(self, id: Id) -> Node? { @owners[id] }
 
-pub fn Outboxes.push(edit self, node: Node, frame: Frame, now: Time) fails IdTaken {
+// It's ordinary if the identifier hasn't been used.
+pub fn Outboxes.kind_of(self, id: Id) -> FrameKind {
+  if @reading_ids.has(id) { :reading } else { :ordinary }
+}
+
+// Gives an identifier to a node for good, for one kind of frame.
+pub fn Outboxes.reserve(edit self, node: Node, id: Id, kind: FrameKind) fails IdTaken | WrongKind {
+  if @owners[id] is some(owner) {
+    if owner != node { fail IdTaken { id, owner } }
+    if @kind_of(id) != kind { fail WrongKind { id, carries: @kind_of(id) } }
+    return
+  }
+
+  @owners[id] = node
+  if kind is :reading { @reading_ids.add(id) }
+}
+
+pub fn Outboxes.push(edit self, node: Node, frame: Frame, now: Time) fails IdTaken | WrongKind {
   claim if fails { identical(self, old self) }
   claim identical(@identifiers, old @identifiers)
   claim every other: Node {
@@ -71,12 +105,23 @@ pub fn Outboxes.push(edit self, node: Node, frame: Frame, now: Time) fails IdTak
     }
   }
 
-  if @owners[frame.id] is some(owner) and owner != node { fail IdTaken { id: frame.id, owner } }
-  @owners[frame.id] = node
+  @reserve(node, frame.id, :ordinary)
   @by_node[node].push(Queued { frame, queued_at: now })
   @pending |= only(node)
   @stale |= only(node)
 }
+
+// Adds a reading, whose identifier has been reserved. Returns the one that it has removed, if any.
+pub fn Outboxes.post(edit self, node: Node, frame: Frame, now: Time) -> Queued? {
+  replaced = @by_node[node].outdate(frame.id, :replaced)
+  @by_node[node].post(Queued { frame, queued_at: now })
+  @pending |= only(node)
+  @stale |= only(node)
+  if @by_node[node].drop_reason() is not none { @outdated |= only(node) }
+  replaced
+}
+
+pub fn Outboxes.drop_reason(self, node: Node) -> DropReason? { @by_node[node].drop_reason() }
 
 // Loads the most urgent frame of each of these nodes, which are about to start sending.
 pub fn Outboxes.load(edit self, nodes: Mask) {
@@ -121,7 +166,7 @@ pub fn Outboxes.loaded(self, node: Node) -> Frame {
   @by_node[node].loaded()?.frame else never
 }
 
-// Removes the loaded frame, once it has been sent. This is the only way that a frame leaves.
+// Removes the loaded frame, once it has been sent or is to be dropped.
 pub fn Outboxes.finish(edit self, node: Node) -> Queued {
   proved require @of_node(node).loaded() is not none
   claim (old self).of_node(node).loaded() == result
@@ -134,7 +179,8 @@ pub fn Outboxes.finish(edit self, node: Node) -> Queued {
   }
 
   edit outbox = @by_node[node]
-  sent = outbox.finish()
+  finished = outbox.finish()
+  @outdated &= ~only(node)
   if outbox.backlog() > 0 {
     @stale |= only(node)
   } else {
@@ -142,7 +188,7 @@ pub fn Outboxes.finish(edit self, node: Node) -> Queued {
     @stale &= ~only(node)
   }
 
-  sent
+  finished
 }
 
 pub fn Outboxes.backlog(self, node: Node) -> Int { @by_node[node].backlog() }

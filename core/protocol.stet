@@ -24,6 +24,10 @@ type Phase =
   | signal(Signal)
   | restarting(Restart)
 
+fn Phase.is_in_frame(self) -> Bool {
+  self is :frame(_) | :gap_before_ack(_) | :ack(_) | :gap_after_ack(_) | :frame_end(_, _)
+}
+
 // Returns the nodes of a group that drive a zero during the next bit.
 fn Network.drivers_in(self, group: Group) -> Mask {
   proved require @are_sending(group.nodes & @senders, group.phase)

@@ -1,4 +1,6 @@
-import boatbus { Bit, Bus, BusError, Event, Frame, Health, Id, Node, NodeCount, NodeSet, Noise }
+import boatbus {
+  Bit, Bus, BusError, DropReason, Event, Frame, Health, Id, Node, NodeCount, NodeSet, Noise,
+}
 
 pub const faultless = Health { standing: :active, send_faults: 0, receive_faults: 0 }
 
@@ -22,6 +24,20 @@ pub fn received_by(events: [Event], node: Node) -> List<Frame> {
 pub fn sendings(events: [Event]) -> List<(Id, Int, Int)> {
   events.filter_map(event => {
     if event.kind is :sent(frame, wait) { (frame.id, event.at, wait) } else { none }
+  })
+}
+
+// These readings have one identifier, and are told apart by their only byte.
+pub fn reading(byte: u8) -> Frame { Frame(0x120, [byte]) }
+
+pub type Fate = sent_after(Int) | dropped(DropReason)
+
+// Returns the byte of each such reading that has left this node, and when and how it left.
+pub fn fates(events: [Event], node: Node) -> List<(u8, Int, Fate)> {
+  events.filter(event => event.nodes.list() == [node]).filter_map(event => match event.kind {
+    :sent(frame, wait) => (frame.data()[0], event.at, Fate.sent_after(wait))
+    :dropped(frame, reason) => (frame.data()[0], event.at, Fate.dropped(reason))
+    else => none
   })
 }
 

@@ -1,0 +1,30 @@
+// Posting readings, and dropping them. That's only done before or after the nodes read a bit, so
+// the protocol treats a reading like any other frame.
+
+part of bus
+
+fn Network.post(edit self, node: Node, frame: Frame) {
+  if @outboxes.post(node, frame, @now) is some(replaced) {
+    @report(only(node), :dropped(replaced.frame, :replaced))
+  }
+
+  @drop_if_outdated(node)
+}
+
+// Drops the outdated readings whose attempts have just lost, or met an error.
+fn Network.drop_failed_readings(edit self) {
+  each_node(@outboxes.outdated, node => @drop_if_outdated(node))
+}
+
+// Drops a node's loaded frame if it's outdated, unless it's on the wire.
+fn Network.drop_if_outdated(edit self, node: Node) {
+  reason = @outboxes.drop_reason(node) else return
+  if @is_attempting(node) { return }
+  dropped = @outboxes.finish(node)
+  @report(only(node), :dropped(dropped.frame, reason))
+}
+
+// A sender stays among `senders` after its frame has ended or failed, so its phase matters too.
+fn Network.is_attempting(self, node: Node) -> Bool {
+  has(@senders, node) and @groups.any(group => has(group.nodes, node) and group.phase.is_in_frame())
+}
