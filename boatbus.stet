@@ -25,6 +25,7 @@ pub type OutOfTime = bus.OutOfTime
 pub type Time = outbox.Time
 pub type IdTaken = outboxes.IdTaken
 
+pub type Lifetime = outboxes.Lifetime
 pub type DropReason = outbox.DropReason
 pub type FrameKind = outboxes.FrameKind
 pub type WrongKind = outboxes.WrongKind

@@ -12,7 +12,7 @@ import ./nodes {
   Mask, Node, NodeCount, NodeSet, each_node, first, first_nodes, has, has_several, only,
 }
 import ./outbox { DropReason, Outbox, Queued, Time }
-import ./outboxes { IdTaken, Outboxes, WrongKind }
+import ./outboxes { IdTaken, Lifetime, Outboxes, WrongKind }
 import ./reader { Reader, stuffed_length, zero_is_lower }
 import ./schedule { keep_their_bounds, orderly_waits_are_bounded }
 
@@ -168,12 +168,13 @@ pub fn Bus.send(edit self, node: Node, frame: Frame) fails IdTaken | WrongKind {
   }
 }
 
-// Queues a frame as a reading, which replaces any earlier one with its identifier.
-pub fn Bus.post(edit self, node: Node, frame: Frame) fails IdTaken | WrongKind {
+// Queues a frame as a reading, which replaces any earlier one with its identifier. It's dropped if
+// it's still waiting after `lifetime` bits.
+pub fn Bus.post(edit self, node: Node, frame: Frame, lifetime: Lifetime) fails IdTaken | WrongKind {
   require node < @node_count
 
   @network.outboxes.reserve(node, frame.id, :reading)
-  @network.post(node, frame)
+  @network.post(node, frame, lifetime)
 }
 
 // Returns how many frames a node has yet to send, including one that it's sending.

@@ -18,6 +18,7 @@ type Network {
 }
 
 fn Network.step(edit self, noise: Noise) -> ignorable Wire {
+  if @next_timer() <= @now { @fire_timers() }
   wire = @carry_bit(noise)
   if @outboxes.outdated != 0 { @drop_failed_readings() }
   @now += 1
@@ -82,7 +83,8 @@ fn Network.run_until(edit self, end: Time) {
     invariant @has_stayed_calm(old self)
 
     if @now == end { return }
-    if not @skip_ahead(end) { @step(Noise {}) }
+    if @next_timer() <= @now { @fire_timers() }
+    if not @skip_ahead(min(end, @next_timer())) { @step(Noise {}) }
   }
 }
 

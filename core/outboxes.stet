@@ -5,6 +5,10 @@ import ./frame { Frame, Id, id_count }
 import ./id_set { IdSet }
 import ./nodes { Mask, Node, first, has, max_nodes, only }
 import ./outbox { DropReason, Outbox, Queued, Time }
+import ./timers { Timers, time_after }
+
+// The number of bits for which a reading may start an attempt.
+pub type Lifetime = Int where 1 <= it <= 1 << 40
 
 pub type Outboxes {
   by_node: List<Outbox>,
@@ -20,6 +24,8 @@ pub type Outboxes {
   stale: Mask = 0,
   // The nodes whose loaded frame is a reading that has been replaced, or has expired.
   pub readonly outdated: Mask = 0,
+  // When the lifetime of each identifier's latest reading is over, even if that has been sent.
+  pub readonly expiries: Timers = Timers(),
 } where by_node.size == max_nodes and owners.size == id_count
   claim every node: Node { has(@pending, node) == (@by_node[node].backlog() > 0) }
   claim every node: Node {
@@ -72,7 +78,7 @@ pub fn Outboxes.new() -> Outboxes {
 
 pub spec fn Outboxes.of_node(self, node: Node) -> Outbox { @by_node[node] }
 
-pub spec fn Outboxes.owner_of(self, id: Id) -> Node? { @owners[id] }
+pub fn Outboxes.owner_of(self, id: Id) -> Node? { @owners[id] }
 
 // It's ordinary if the identifier hasn't been used.
 pub fn Outboxes.kind_of(self, id: Id) -> FrameKind {
@@ -112,13 +118,32 @@ pub fn Outboxes.push(edit self, node: Node, frame: Frame, now: Time) fails IdTak
 }
 
 // Adds a reading, whose identifier has been reserved. Returns the one that it has removed, if any.
-pub fn Outboxes.post(edit self, node: Node, frame: Frame, now: Time) -> Queued? {
-  replaced = @by_node[node].outdate(frame.id, :replaced)
-  @by_node[node].post(Queued { frame, queued_at: now })
+pub fn Outboxes.post(edit self, node: Node, queued: Queued, lifetime: Lifetime) -> Queued? {
+  replaced = @outdate(node, queued.frame.id, :replaced)
+  @by_node[node].post(queued)
   @pending |= only(node)
   @stale |= only(node)
-  if @by_node[node].drop_reason() is not none { @outdated |= only(node) }
+  @expiries.set(queued.frame.id, time_after(queued.queued_at, lifetime))
   replaced
+}
+
+// Ends the lifetime of an identifier's reading. Returns the reading, if that has removed it.
+pub fn Outboxes.expire(edit self, node: Node, id: Id) -> Queued? {
+  expired = @outdate(node, id, :expired)
+  @expiries.cancel(id)
+  expired
+}
+
+fn Outboxes.outdate(edit self, node: Node, id: Id, reason: DropReason) -> Queued? {
+  edit outbox = @by_node[node]
+  removed = outbox.outdate(id, reason)
+  if outbox.drop_reason() is not none { @outdated |= only(node) }
+  if outbox.backlog() == 0 {
+    @pending &= ~only(node)
+    @stale &= ~only(node)
+  }
+
+  removed
 }
 
 pub fn Outboxes.drop_reason(self, node: Node) -> DropReason? { @by_node[node].drop_reason() }

@@ -3,9 +3,25 @@
 
 part of bus
 
-fn Network.post(edit self, node: Node, frame: Frame) {
-  if @outboxes.post(node, frame, @now) is some(replaced) {
+fn Network.post(edit self, node: Node, frame: Frame, lifetime: Lifetime) {
+  if @outboxes.post(node, Queued { frame, queued_at: @now }, lifetime) is some(replaced) {
     @report(only(node), :dropped(replaced.frame, :replaced))
+  }
+
+  @drop_if_outdated(node)
+}
+
+// The time of the next bit that has something to do as it begins.
+fn Network.next_timer(self) -> Time { @outboxes.expiries.next }
+
+fn Network.fire_timers(edit self) {
+  while @outboxes.expiries.next <= @now { @expire(@outboxes.expiries.earliest()) }
+}
+
+fn Network.expire(edit self, id: Id) {
+  node = @outboxes.owner_of(id) else never
+  if @outboxes.expire(node, id) is some(expired) {
+    @report(only(node), :dropped(expired.frame, :expired))
   }
 
   @drop_if_outdated(node)
