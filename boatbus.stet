@@ -13,6 +13,7 @@ import ./core/frame
 import ./core/nodes
 import ./core/outbox
 import ./core/outboxes
+import ./core/repeats
 import ./core/schedule
 
 pub type Bus = bus.Bus
@@ -29,6 +30,8 @@ pub type Lifetime = outboxes.Lifetime
 pub type DropReason = outbox.DropReason
 pub type FrameKind = outboxes.FrameKind
 pub type WrongKind = outboxes.WrongKind
+pub type AlreadyRepeating = repeats.AlreadyRepeating
+pub type NotRepeating = repeats.NotRepeating
 
 pub type Frame = frame.Frame
 pub type Bit = frame.Bit

@@ -14,7 +14,9 @@ import ./nodes {
 import ./outbox { DropReason, Outbox, Queued, Time }
 import ./outboxes { IdTaken, Lifetime, Outboxes, WrongKind }
 import ./reader { Reader, stuffed_length, zero_is_lower }
-import ./schedule { keep_their_bounds, orderly_waits_are_bounded }
+import ./repeats { AlreadyRepeating, NotRepeating, Repeat, Repeats }
+import ./schedule { BitTime, Period, keep_their_bounds, orderly_waits_are_bounded }
+import ./timers { time_after }
 
 // One bit on the wire, and the nodes that drove a zero. A node sends a one by driving nothing.
 pub data Wire { level: Bit, drivers: NodeSet }
@@ -170,11 +172,41 @@ pub fn Bus.send(edit self, node: Node, frame: Frame) fails IdTaken | WrongKind {
 
 // Queues a frame as a reading, which replaces any earlier one with its identifier. It's dropped if
 // it's still waiting after `lifetime` bits.
-pub fn Bus.post(edit self, node: Node, frame: Frame, lifetime: Lifetime) fails IdTaken | WrongKind {
+pub fn Bus.post(edit self, node: Node, frame: Frame, lifetime: Lifetime)
+    fails IdTaken | WrongKind | AlreadyRepeating {
   require node < @node_count
 
-  @network.outboxes.reserve(node, frame.id, :reading)
+  @network.reserve_reading(node, frame.id)
   @network.post(node, frame, lifetime)
+}
+
+// Has a node post a reading as bit `now + delay` begins, and then every `period` bits.
+pub fn Bus.repeat(
+  edit self,
+  node: Node,
+  frame: Frame,
+  lifetime: Lifetime,
+  period: Period,
+  delay: BitTime = 0,
+) fails IdTaken | WrongKind | AlreadyRepeating {
+  require node < @node_count
+
+  @network.reserve_reading(node, frame.id)
+  @network.repeats.start(Repeat { node, frame, lifetime, period }, time_after(@now, delay))
+}
+
+// Has the later beats of this frame's identifier carry its data. It posts nothing itself.
+pub fn Bus.change_repeat(edit self, node: Node, frame: Frame) fails NotRepeating {
+  require node < @node_count
+
+  @network.repeats.change(node, frame)
+}
+
+// Stops a repeat, and leaves what it has already posted.
+pub fn Bus.stop_repeat(edit self, node: Node, id: Id) fails NotRepeating {
+  require node < @node_count
+
+  @network.repeats.stop(node, id)
 }
 
 // Returns how many frames a node has yet to send, including one that it's sending.

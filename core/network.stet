@@ -6,6 +6,7 @@ type Network {
   node_count: ProofOnly<NodeCount>,
   now: Time = 0,
   outboxes: Outboxes = Outboxes(),
+  repeats: Repeats = Repeats(),
   faults: Faults = Faults(),
   // Every node is in one group, unless it's silenced and hasn't been restarted.
   groups: List<Group>,

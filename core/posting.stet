@@ -3,6 +3,14 @@
 
 part of bus
 
+// Gives a node an identifier that it's about to post or repeat.
+fn Network.reserve_reading(edit self, node: Node, id: Id)
+    fails IdTaken | WrongKind | AlreadyRepeating {
+  // One that's repeating has been reserved before, so refusing it afterward changes nothing.
+  @outboxes.reserve(node, id, :reading)
+  if @repeats.get(id) is not none { fail AlreadyRepeating { id } }
+}
+
 fn Network.post(edit self, node: Node, frame: Frame, lifetime: Lifetime) {
   if @outboxes.post(node, Queued { frame, queued_at: @now }, lifetime) is some(replaced) {
     @report(only(node), :dropped(replaced.frame, :replaced))
@@ -12,9 +20,14 @@ fn Network.post(edit self, node: Node, frame: Frame, lifetime: Lifetime) {
 }
 
 // The time of the next bit that has something to do as it begins.
-fn Network.next_timer(self) -> Time { @outboxes.expiries.next }
+fn Network.next_timer(self) -> Time { min(@repeats.beats.next, @outboxes.expiries.next) }
 
 fn Network.fire_timers(edit self) {
+  while @repeats.beats.next <= @now {
+    repeat = @repeats.take_beat()
+    @post(repeat.node, repeat.frame, repeat.lifetime)
+  }
+
   while @outboxes.expiries.next <= @now { @expire(@outboxes.expiries.earliest()) }
 }
 

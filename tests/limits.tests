@@ -1,6 +1,6 @@
 // Calls at the ends of their ranges, which mustn't panic or hang.
 import boatbus { Bus, Frame, Noise }
-import ./helpers { received_by }
+import ./helpers { fates, received_by, sendings }
 
 const longest_run = 1 << 56
 
@@ -32,4 +32,40 @@ test "the bus works up to its clock's last bit, and then refuses to go on" {
   expect received_by(bus.take_events(), 1) == [Frame(1, "last")]
   expect bus.step() fails boatbus.OutOfTime {}
   expect bus.now == Int.max_value()
+}
+
+test "a beat or an expiry that's past the end of the clock never comes" {
+  var bus = Bus(1)
+  for _ in 0..127 { bus.run(longest_run) }
+  bus.run(longest_run - 201)
+
+  // The node is alone, so it sends nothing.
+  too_late = each(200, 201, 1 << 40)
+  bus.repeat(0, Frame(1, [1]), too_late, too_late)
+  bus.repeat(0, Frame(2, [2]), 1, 1, too_late)
+  bus.post(0, Frame(3, [3]), too_late)
+  bus.post(0, Frame(4, [4]), 199)
+  bus.repeat(0, Frame(5, [5]), too_late, 199)
+  bus.run(200)
+
+  last_bit = Int.max_value() - 1
+  expect fates(bus.take_events(), 0)
+    == [(5, last_bit, :dropped(:replaced)), (4, last_bit, :dropped(:expired))]
+  expect bus.step() fails boatbus.OutOfTime {}
+  expect bus.backlog(0) == 3 and bus.take_events() == []
+  bus.stop_repeat(0, 2)
+}
+
+test "time passes at once between beats, with every identifier repeating" {
+  node_count = each(2, 64)
+  spacing = each(0, 1 << 29)
+  var bus = Bus(node_count)
+  for id in 0..2048 {
+    bus.repeat(id % (node_count - 1), Frame(id, []), 1 << 40, 1 << 40, id * spacing)
+  }
+
+  bus.run(5 << 40)
+  expect sendings(bus.take_events()).map(sent => sent.0)
+    == List.filled_by(5 * 2048, at => at % 2048)
+  expect bus.is_settled()
 }

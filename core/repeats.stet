@@ -1,0 +1,57 @@
+// The readings that repeat by themselves, and the time of each one's next beat.
+import ./frame { Frame, Id }
+import ./nodes { Node }
+import ./outbox { Time }
+import ./outboxes { Lifetime }
+import ./schedule { Period }
+import ./timers { Timers, end_of_time, time_after }
+
+pub data Repeat { node: Node, frame: Frame, lifetime: Lifetime, period: Period }
+
+pub type Repeats { by_id: Map<Id, Repeat> = Map(), pub readonly beats: Timers = Timers() }
+
+pub data AlreadyRepeating { id: Id }
+
+AlreadyRepeating is Shown {
+  fn text(self) -> Text { "identifier 0x{@id.hex(3)} is already repeating" }
+}
+
+pub data NotRepeating { id: Id, node: Node }
+
+NotRepeating is Shown {
+  fn text(self) -> Text { "node {@node} isn't repeating identifier 0x{@id.hex(3)}" }
+}
+
+pub fn Repeats.new() -> Repeats { Repeats {} }
+
+pub fn Repeats.get(self, id: Id) -> Repeat? { @by_id.get(id) }
+
+pub fn Repeats.start(edit self, repeat: Repeat, first_beat: Time) {
+  @by_id[repeat.frame.id] = repeat
+  @beats.set(repeat.frame.id, first_beat)
+}
+
+pub fn Repeats.change(edit self, node: Node, frame: Frame) fails NotRepeating {
+  @by_id[frame.id] = Repeat { ..@find(node, frame.id), frame }
+}
+
+pub fn Repeats.stop(edit self, node: Node, id: Id) fails NotRepeating {
+  _ = @find(node, id)
+  _ = @by_id.swap_remove(id)
+  @beats.cancel(id)
+}
+
+fn Repeats.find(self, node: Node, id: Id) -> Repeat fails NotRepeating {
+  if @get(id) is some(repeat) and repeat.node == node { return repeat }
+  fail NotRepeating { id, node }
+}
+
+// Returns the repeat whose beat is next, and moves that beat on by a period.
+pub fn Repeats.take_beat(edit self) -> Repeat {
+  proved require @beats.next < end_of_time
+
+  id = @beats.earliest()
+  repeat = @by_id[id]
+  @beats.set(id, time_after(@beats.next, repeat.period))
+  repeat
+}
