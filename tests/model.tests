@@ -1,7 +1,7 @@
 // Runs the bus beside a list of plain nodes, with the same traffic and noise.
-import boatbus { Bus, Event, Frame, NodeCount, NodeSet, Noise }
+import boatbus { Bus, Event, Frame, Id, NodeCount, NodeSet, Noise, Wire }
 import random { Rng }
-import ./plain_node { PlainNode }
+import ./plain_node { Held, PlainNode, PlainRepeat }
 
 type Weather =
   | calm
@@ -14,29 +14,79 @@ type Weather =
   // Every node reads a burst of random bits of its own.
   | lightning
 
-type Trial { bus: Bus, nodes: List<PlainNode>, rng: Rng, events: List<Event> = [] }
+type Trial {
+  bus: Bus,
+  nodes: List<PlainNode>,
+  rng: Rng,
+  reading_ids: List<Id> = [],
+  events: List<Event> = [],
+}
 
 fn Trial.send(edit self) {
   node = @rng.below(@nodes.size)
   if @nodes[node].queue.size >= 4 { return }
 
-  // No two nodes share an identifier. Bytes of equal bits bring out the stuffing.
+  // No two nodes share an identifier.
   id = @rng.below(2048 / @nodes.size) * @nodes.size + node
-  data = @rng.bytes(@rng.below(9)).map(byte => [byte, byte, 0, 0xff][@rng.below(4)])
-  @bus.send(node, Frame(id, data))
-  @nodes[node].queue.push((Frame(id, data), @bus.now))
+  if @reading_ids.has(id) { return }
+  frame = @draw_frame(id)
+  @bus.send(node, frame)
+  @nodes[node].queue.push(Held { frame, queued_at: @bus.now })
 }
 
-fn Trial.step_plain_nodes(edit self, noise: Noise) -> u8 {
-  level = noise.forced else u8(@nodes.all(node => node.output() == 1))
+// Bytes of equal bits bring out the stuffing.
+fn Trial.draw_frame(edit self, id: Id) -> Frame {
+  Frame(id, @rng.bytes(@rng.below(9)).map(byte => [byte, byte, 0, 0xff][@rng.below(4)]))
+}
+
+// Round numbers make beats and expiries fall in the same bit.
+fn Trial.draw_bits(edit self) -> Int { (1 + @rng.below(8)) * [1, 10, 40, 200][@rng.below(4)] }
+
+// Posts a reading, or starts, changes or stops a repeat.
+fn Trial.use_reading(edit self) {
+  frame = @draw_frame(@reading_ids[@rng.below(@reading_ids.size)])
+  node = frame.id % @nodes.size
+  lifetime = @draw_bits()
+  match @nodes[node].repeats.find_where(repeat => repeat.frame.id == frame.id) {
+    some(at) if @rng.chance(0.5) => {
+      @bus.change_repeat(node, frame)
+      @nodes[node].repeats[at].frame = frame
+    }
+    some(at) => {
+      @bus.stop_repeat(node, frame.id)
+      _ = @nodes[node].repeats.remove(at)
+    }
+    none if @rng.chance(0.3) => {
+      (period, delay) = (@draw_bits(), @draw_bits() * @rng.below(2))
+      @bus.repeat(node, frame, lifetime, period, delay)
+      @nodes[node].repeats.push(PlainRepeat {
+        frame,
+        lifetime,
+        period,
+        first_beat: @bus.now + delay,
+      })
+    }
+    none => {
+      @bus.post(node, frame, lifetime)
+      @nodes[node].post(frame, lifetime)
+    }
+  }
+}
+
+fn Trial.step_plain_nodes(edit self, noise: Noise) -> Wire {
+  var drivers = NodeSet {}
+  for index, edit node in @nodes {
+    node.begin_bit()
+    if node.output() == 0 { drivers.mask |= u64(1) << index }
+  }
+
+  level = noise.forced else u8(drivers.mask == 0)
   for index, edit node in @nodes { node.input(level ^ u8(noise.misread_by.has(index))) }
-  level
+  Wire { level, drivers }
 }
 
 fn Trial.step(edit self, noise: Noise) {
-  wire = @bus.step(noise)
-  for index, node in @nodes { expect wire.drivers.has(index) == (node.output() == 0) }
-  expect wire.level == @step_plain_nodes(noise)
+  expect @bus.step(noise) == @step_plain_nodes(noise)
   @compare()
 }
 
@@ -83,12 +133,23 @@ fn Trial.disturb(edit self, weather: Weather) {
 }
 
 // Returns all that happened, once the bus and the plain nodes have agreed on it.
-fn compare_for(bits: Int, node_count: NodeCount, weather: Weather, seed: Int) -> List<Event> {
+fn compare_for(
+  bits: Int,
+  node_count: NodeCount,
+  weather: Weather,
+  seed: Int,
+  reading_count: Size = 0,
+) -> List<Event> {
   nodes = List.filled(node_count, PlainNode {})
   var trial = Trial { bus: Bus(node_count), nodes, rng: random.new(seed) }
   traffic = 2 + trial.rng.below(4)
+  for _ in 0..reading_count { trial.reading_ids.push(trial.rng.below(2048)) }
   while trial.bus.now < bits {
     for _ in 0..trial.rng.below(traffic) { trial.send() }
+    for _ in 0..reading_count {
+      if trial.rng.chance(0.3) { trial.use_reading() }
+    }
+
     trial.disturb(weather)
     if trial.rng.chance(0.5) { trial.run(trial.rng.below(400)) }
     node = trial.rng.below(node_count)
@@ -110,4 +171,32 @@ test "they agree through every kind of error, and as nodes are silenced and rejo
   events = Weather.all.flat_map(weather => compare_for(60_000, 4, weather, 2))
   for error in boatbus.BusError.all { expect events.any(event => event.kind == :error(error)) }
   expect events.count(event => event.kind is :rejoined) >= 10
+}
+
+test "a small bus with readings agrees with the model" (
+  node_count: FewNodes,
+  weather: Weather,
+  seed: Int,
+) {
+  _ = compare_for(3000, node_count, weather, seed, reading_count: 1 + seed.floor_mod(8))
+}
+
+test "a full bus with readings agrees with the model" {
+  _ = compare_for(4000, 64, each(Weather.all), 1, reading_count: 100)
+}
+
+test "they agree on readings that are dropped for each reason, as attempts fail in each way" {
+  events = Weather.all.flat_map(weather => compare_for(60_000, 4, weather, 2, reading_count: 8))
+  reason = each(boatbus.DropReason.all)
+  var lost = 0, erred = 0
+  for at in 1..events.size {
+    (cause, event) = (events[at - 1], events[at])
+    is_linked = cause.at == event.at and cause.nodes.mask & event.nodes.mask != 0
+    if is_linked and event.kind is :dropped(_, why) and why == reason {
+      lost += Int(cause.kind is :lost_arbitration)
+      erred += Int(cause.kind is :error(_))
+    }
+  }
+
+  expect lost >= 10 and erred >= 10
 }

@@ -1,6 +1,6 @@
 // A plain model of one node, written from CAN's rules and the changes in NOTES.md. It keeps lists
 // of bits and ordinary numbers, and takes only types from the package.
-import boatbus { BusError, EventKind, Frame, Health }
+import boatbus { BusError, DropReason, EventKind, Frame, Health }
 import ../core/plain_wire { checksum_of, encode, ends_with_run, number_of }
 
 pub type Mode =
@@ -16,11 +16,23 @@ pub type Mode =
   | off
   | restarting
 
+// An ordinary frame has no lifetime.
+pub data Held {
+  frame: Frame,
+  queued_at: Int,
+  lifetime: Int? = none,
+  is_on_wire: Bool = false,
+  is_replaced: Bool = false,
+}
+
+pub data PlainRepeat { frame: Frame, lifetime: Int, period: Int, first_beat: Int }
+
 pub data PlainNode {
   now: Int = 0,
-  queue: List<(Frame, Int)> = [],
-  // The place in the queue of the frame that it started, and that frame's bits.
-  sending: Int? = none,
+  queue: List<Held> = [],
+  repeats: List<PlainRepeat> = [],
+  // Whether it started the latest frame and hasn't lost, and that frame's bits.
+  is_sender: Bool = false,
   script: List<u8> = [],
   mode: Mode = :idle,
   // The bits read since the mode began, and the latest frame's bits without its stuff bits.
@@ -58,11 +70,48 @@ pub fn PlainNode.restart(edit self) -> Bool {
   true
 }
 
+pub fn PlainNode.post(edit self, frame: Frame, lifetime: Int) {
+  for edit held in @queue {
+    if held.frame.id == frame.id { held.is_replaced = true }
+  }
+
+  @drop_replaced()
+  @queue.push(Held { frame, queued_at: @now, lifetime })
+}
+
+// This comes before `output`.
+pub fn PlainNode.begin_bit(edit self) {
+  now = @now
+  beating = @repeats.filter(
+    repeat => now >= repeat.first_beat and (now - repeat.first_beat) % repeat.period == 0
+  )
+  for repeat in beating.sorted_by(repeat => repeat.frame.id) {
+    @post(repeat.frame, repeat.lifetime)
+  }
+
+  @drop_expired()
+}
+
+fn PlainNode.drop_replaced(edit self) { @drop_waiting(:replaced, held => held.is_replaced) }
+
+fn PlainNode.drop_expired(edit self) {
+  now = @now
+  @drop_waiting(:expired, held => held.lifetime is some(bits) and now >= held.queued_at + bits)
+}
+
+fn PlainNode.drop_waiting(edit self, reason: DropReason, is_outdated: fn(Held) -> Bool) {
+  dropped = @queue.filter(held => is_outdated(held) and not held.is_on_wire)
+  for held in dropped.sorted_by(held => held.frame.id) {
+    @queue.retain(other => other != held)
+    @note(:dropped(held.frame, reason))
+  }
+}
+
 pub fn PlainNode.output(self) -> u8 {
   match @mode {
     :idle if not @queue.is_empty() => 0
-    :body if @is_sender() => @script[@seen.size]
-    :tail if @seen.size == 1 and not @is_sender() and @frame is not none => 0
+    :body if @is_sender => @script[@seen.size]
+    :tail if @seen.size == 1 and not @is_sender and @frame is not none => 0
     :active_flag => 0
     else => 1
   }
@@ -96,7 +145,7 @@ pub fn PlainNode.input(edit self, bit: u8) {
     }
     :intermission if count < 3 => if bit == 0 { @error_between_frames() }
     :intermission => {
-      must_pause = @owed_pause is not none or (@is_sender() and @is_passive())
+      must_pause = @owed_pause is not none or (@is_sender and @is_passive())
       if bit == 0 {
         @start_frame(not must_pause)
       } else {
@@ -117,6 +166,9 @@ pub fn PlainNode.input(edit self, bit: u8) {
     @begin(:off)
   }
 
+  // An attempt may have just failed.
+  @drop_replaced()
+  @drop_expired()
   @now += 1
 }
 
@@ -126,19 +178,22 @@ fn PlainNode.start_frame(edit self, may_send: Bool) {
   @unstuffed = [0]
   @lost_at = none
   @owed_pause = none
-  @sending = if may_send { @queue.find_min_by(entry => entry.0.id) } else { none }
-  place = @sending else return
-  @script = encode(@queue[place].0.id, @queue[place].0.data())
+  @is_sender = may_send and not @queue.is_empty()
+  if not @is_sender { return }
+  place = @queue.find_min_by(held => held.frame.id) else panic("the queue isn't empty")
+  @queue[place].is_on_wire = true
+  @script = encode(@queue[place].frame.id, @queue[place].frame.data())
   @note(:started)
 }
 
 fn PlainNode.body_bit(edit self, sent: u8, bit: u8) {
   is_stuff_bit = ends_with_run(@seen[..@seen.size - 1], 5)
   if not is_stuff_bit { @unstuffed.push(bit) }
-  if @is_sender() and sent != bit {
+  if @is_sender and sent != bit {
     if bit == 1 or @unstuffed.size > 12 { return @error(:bit) }
     if is_stuff_bit { return @error(:stuffing, 1) }
-    @sending = none
+    @is_sender = false
+    @end_attempt()
     @lost_at = @unstuffed.size - 1
     @note(:lost_arbitration)
   }
@@ -158,16 +213,16 @@ fn PlainNode.body_bit(edit self, sent: u8, bit: u8) {
 // The tail is a gap, the acknowledgment, another gap and seven end bits.
 fn PlainNode.tail_bit(edit self, sent: u8, bit: u8) {
   match @seen.size {
-    2 if @is_sender() => if bit == 1 { @error(:no_ack) }
+    2 if @is_sender => if bit == 1 { @error(:no_ack) }
     2 if sent == 1 => {}
     2 if bit == 1 => @error(:bit)
     2 => @receive_faults = max(@receive_faults - 1, 0)
     _ if bit == 0 => @error(:form)
     3 if @frame is none => @error(:checksum)
-    9 => if not @is_sender() and @frame is some(frame) { @note(:received(frame)) }
+    9 => if not @is_sender and @frame is some(frame) { @note(:received(frame)) }
     10 => {
-      if @sending is some(place) {
-        (frame, queued_at) = @queue.remove(place)
+      if @queue.find_where(held => held.is_on_wire) is some(place) {
+        Held { frame, queued_at, .. } = @queue.remove(place)
         @note(:sent(frame, @now + 1 - queued_at))
         if @send_faults > 0 {
           @send_faults -= 1
@@ -184,10 +239,15 @@ fn PlainNode.tail_bit(edit self, sent: u8, bit: u8) {
 
 fn PlainNode.error(edit self, error: BusError, as_sender: Int = 8, as_receiver: Int = 1) {
   @note(:error(error))
+  @end_attempt()
   if @mode is :body | :tail and @lost_at is some(place) { @owed_pause = 8 + place }
   @begin(if @is_passive() { :passive_flag } else { :active_flag })
   @owes_for_ack = @is_passive() and error is :no_ack
   if @owes_for_ack { @owed_pause = 20 } else { @count_fault(as_sender, as_receiver) }
+}
+
+fn PlainNode.end_attempt(edit self) {
+  for edit held in @queue { held.is_on_wire = false }
 }
 
 fn PlainNode.error_between_frames(edit self) {
@@ -196,7 +256,7 @@ fn PlainNode.error_between_frames(edit self) {
 }
 
 fn PlainNode.count_fault(edit self, as_sender: Int, as_receiver: Int) {
-  if @is_sender() {
+  if @is_sender {
     @send_faults += as_sender
   } else if @receive_faults < 256 {
     @receive_faults += as_receiver
@@ -224,5 +284,4 @@ fn PlainNode.begin_delimiter(edit self, ones_so_far: Size) {
 }
 
 fn PlainNode.note(edit self, kind: EventKind) { @events.push((@now, kind)) }
-fn PlainNode.is_sender(self) -> Bool { @sending is not none }
 fn PlainNode.is_passive(self) -> Bool { @send_faults >= 128 or @receive_faults >= 128 }
