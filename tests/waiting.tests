@@ -1,7 +1,7 @@
 // The bounds on waits, and how the bus keeps to them.
 import boatbus { Bus, Frame, Message, NodeSet, Noise, Schedule }
 import random { Rng }
-import ./helpers { misread_by }
+import ./helpers { misread_by, sendings }
 
 test "a message that's alone waits for one frame with all the stuff bits it could have" {
   size = each(0..=8)
@@ -205,6 +205,57 @@ test "the bounds hold from the bit that a bus settles, for any nodes, frames and
   for event in events {
     if event.kind is :sent(frame, wait) {
       expect bounds.get(frame.id) is some(most) and wait <= most
+    }
+  }
+}
+
+type Source = ordinary | posted | repeated
+
+test "the bounds cover readings, and a repeat that outlasts its bound loses none" (
+  node_count: Crew,
+  seed: Int,
+) {
+  var rng = random.new(seed)
+  var bus = after_storm(node_count, edit rng)
+
+  // The storm has used the first identifiers for ordinary frames.
+  var ids = List.filled_by(2048, id => id)
+  ids.retain(id => id >= node_count and bus.health(id % node_count).standing is :active)
+  rng.shuffle(edit ids)
+  count = 1 + rng.below(20)
+  messages = ids.first_items(count).map(id => {
+    size = rng.below(9)
+    Message { id, size, period: (55 + 10 * size) * count * (102 + rng.below(60)) / 100 }
+  })
+
+  schedule = Schedule(messages)
+  bounds = messages.map(message => schedule.wait_bound(message.id))
+  lifetimes = bounds.map(bound => if rng.chance(0.6) { bound } else { 1 + rng.below(bound) })
+  sources = messages.map(_ => Source.all[rng.below(3)])
+
+  start = bus.now
+  var repeating = Set<Int>()
+  for release in crowded_releases(messages, edit rng) {
+    bus.run(start + release.at - bus.now)
+    Message { id, size, period, .. } = messages[release.index]
+    (node, frame) = (id % node_count, Frame(id, List.filled(size, u8(0x3c))))
+    match sources[release.index] {
+      :ordinary => bus.send(node, frame)
+      :posted => bus.post(node, frame, lifetimes[release.index])
+      :repeated => if repeating.add(id) {
+        bus.repeat(node, frame, lifetimes[release.index], period)
+      }
+    }
+  }
+
+  bus.run(bounds.max() else 0)
+  events = bus.take_events()
+  for index, message in messages {
+    waits = sendings(events).filter(sent => sent.0 == message.id).map(sent => sent.2)
+    expect waits.all(wait => wait <= bounds[index])
+    if sources[index] is :ordinary or min(lifetimes[index], message.period) >= bounds[index] {
+      expect not waits.is_empty()
+      expect not events.any(event => event.kind is :dropped(frame, _) and frame.id == message.id)
     }
   }
 }
