@@ -1,5 +1,7 @@
-// Times the package on a saturated bus, and on the largest schedule.
-import boatbus { Bus, Frame, Message, NodeCount, NodeSet, Noise, OutOfTime, Schedule }
+// Times the package on a saturated bus, on the most repeats, and on the largest schedule.
+import boatbus {
+  BitTime, Bus, Frame, Message, NodeCount, NodeSet, Noise, OutOfTime, Period, Schedule,
+}
 import random
 
 const total_bits = 50_000_000
@@ -21,6 +23,23 @@ fn time_bus(title: Str, node_count: NodeCount, advance: fn(edit Bus) fails OutOf
 
   rate = F64(bus.now) / (Clock.monotonic() - start).float_seconds() / 1e6
   Console.print("{title}, {node_count} nodes: {rate.to_fixed(0)} Mbit/s, {sent} frames sent")
+}
+
+// One node repeats every identifier, with `spacing` bits from each one's first beat to the next's.
+fn time_repeats(title: Str, period: Period, spacing: BitTime) {
+  var bus = Bus(2), sent = 0
+  start = Clock.monotonic()
+  for id in 0..2048 {
+    bus.repeat(0, Frame(id, "12345678"), period, period, id * spacing)
+  }
+
+  for _ in 0..200 {
+    bus.run(period)
+    sent += bus.take_events().count(event => event.kind is :sent(_, _))
+  }
+
+  rate = F64(sent) / (Clock.monotonic() - start).float_seconds() / 1e6
+  Console.print("2048 repeats, {title}: {rate.to_fixed(1)} million frames a second")
 }
 
 fn time_bounds() {
@@ -49,5 +68,8 @@ fn main() {
     })
   }
 
+  time_repeats("far apart", 1 << 40, 1 << 29)
+  time_repeats("all at once", 1 << 40, 0)
+  time_repeats("back to back", 2048 * 125, 125)
   time_bounds()
 }
