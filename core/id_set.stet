@@ -5,26 +5,30 @@ import ./nodes { first, has, only }
 const word_bits = 64
 const word_count = id_count / word_bits
 
-pub type IdSet { words: [u64; word_count] }
+// It has no words until it's first used, so a bus without readings stays quick to make and copy.
+pub type IdSet { words: List<u64> = [] } where words.size == 0 or words.size == word_count
 
 pub fn IdSet.new() -> IdSet {
   claim every id: Id { not result.has(id) }
 
-  IdSet { words: [0; word_count] }
+  IdSet {}
 }
 
-pub fn IdSet.has(self, id: Id) -> Bool { has(@words[id / word_bits], id % word_bits) }
+pub fn IdSet.has(self, id: Id) -> Bool {
+  not @words.is_empty() and has(@words[id / word_bits], id % word_bits)
+}
 
 pub fn IdSet.add(edit self, id: Id) {
   claim every other: Id { @has(other) == (other == id or (old self).has(other)) }
 
+  if @words.is_empty() { @words = List.filled(word_count, u64(0)) }
   @words[id / word_bits] |= only(id % word_bits)
 }
 
 pub fn IdSet.remove(edit self, id: Id) {
   claim every other: Id { @has(other) == (other != id and (old self).has(other)) }
 
-  @words[id / word_bits] &= ~only(id % word_bits)
+  if @has(id) { @words[id / word_bits] &= ~only(id % word_bits) }
 }
 
 pub fn IdSet.lowest(self) -> Id? {

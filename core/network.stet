@@ -20,14 +20,18 @@ type Network {
 
 fn Network.step(edit self, noise: Noise) -> ignorable Wire {
   if @next_timer() <= @now { @fire_timers() }
+  @finish_bit(noise)
+}
+
+// Simulates the rest of a bit, once its timers have fired.
+inline fn Network.finish_bit(edit self, noise: Noise) -> ignorable Wire {
   wire = @carry_bit(noise)
   if @outboxes.outdated != 0 { @drop_failed_readings() }
-  @now += 1
   wire
 }
 
-// Puts the current bit on the wire, and has every node read it.
-inline fn Network.carry_bit(edit self, noise: Noise) -> Wire {
+// Puts the current bit on the wire, has every node read it, and moves the clock on.
+fn Network.carry_bit(edit self, noise: Noise) -> Wire {
   proved require @is_sound(), @now < Int.max_value()
   claim @is_sound() and @follows(old self) and @now == old @now + 1
   claim @has_waited_for_acks(old self, result.level, noise.misread_by.mask)
@@ -63,6 +67,7 @@ inline fn Network.carry_bit(edit self, noise: Noise) -> Wire {
   is_quiet = noise == Noise {}
   prove if is_quiet and @is_in_step() { @is_quiet_bit(@groups[0].nodes, @groups[0].phase, level) }
   if not (is_quiet and @continue_frame(level)) { @read_wire(level, noise.misread_by.mask) }
+  @now += 1
   prove every taken: Traffic {
     if is_quiet and (old self).is_orderly(taken) { @is_orderly(taken) }
   } by {
@@ -85,7 +90,7 @@ fn Network.run_until(edit self, end: Time) {
 
     if @now == end { return }
     if @next_timer() <= @now { @fire_timers() }
-    if not @skip_ahead(min(end, @next_timer())) { @step(Noise {}) }
+    if not @skip_ahead(min(end, @next_timer())) { @finish_bit(Noise {}) }
   }
 }
 
