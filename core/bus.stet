@@ -1,18 +1,17 @@
 // The bus: a wire, and the nodes on it.
 
 part network, protocol, signals, restarting, shortcuts, posting
-part node_state, traffic, voyage, proofs/moving, proofs/in_step, proofs/order
+part node_state, freshness, traffic, voyage
+part proofs/moving, proofs/in_step, proofs/order, proofs/refreshing
 
 import ./arbitration
 import ./deliveries { Delivery, are_orderly, free_after }
 import ./faults { Faults, Health }
 import ./frame { Bit, Frame, Id, ack_bits, end_bits, id_bits, intermission_bits }
 import ./losers { Losers }
-import ./nodes {
-  Mask, Node, NodeCount, NodeSet, each_node, first, first_nodes, has, has_several, only,
-}
+import ./nodes { Mask, Node, NodeCount, NodeSet, first, first_nodes, has, has_several, only }
 import ./outbox { DropReason, Outbox, Queued, Time }
-import ./outboxes { IdTaken, Lifetime, Outboxes, WrongKind }
+import ./outboxes { IdTaken, Lifetime, Outboxes, Posting, WrongKind, fresh_frames_may_start }
 import ./reader { Reader, stuffed_length, zero_is_lower }
 import ./repeats { AlreadyRepeating, NotRepeating, Repeat, Repeats }
 import ./schedule { BitTime, Period, keep_their_bounds, orderly_waits_are_bounded }
@@ -71,7 +70,7 @@ pub type Bus {
   network: Network,
 }
   claim @now == @network.now and @node_count == @network.node_count
-  claim @network.is_sound()
+  claim @network.is_sound() and @network.is_up_to_date()
 
   // A node past its fault limit stays there until it has rejoined, which takes a restart.
   claim every pub method {
@@ -103,17 +102,22 @@ pub type Bus {
     }
   }
 
-  // A node keeps each frame until it reports it as sent.
+  // A node keeps each frame until it reports it as sent or, if it's a reading, as dropped.
   claim every pub method except [send, take_events] {
-    every node: Node { @state_of(node).has_kept_frames((old self).state_of(node)) }
+    @network.has_accounted_for_frames(old @network)
   }
 
-  // An identifier only comes to belong to a node by being sent.
-  claim every pub method except [send] {
-    every id: Id { @owner_of(id) == (old self).owner_of(id) }
+  // An identifier only comes to belong to a node, and a kind, by being sent, posted or repeated.
+  claim every pub method except [send, post, repeat] {
+    every id: Id {
+      @owner_of(id) == (old self).owner_of(id)
+        and @outboxes().kind_of(id) == (old self).outboxes().kind_of(id)
+    }
   }
 
 spec fn Bus.state_of(self, node: Node) -> NodeState { @network.state_of(node) }
+
+spec fn Bus.outboxes(self) -> Outboxes { @network.outboxes }
 
 spec fn Bus.owner_of(self, id: Id) -> Node? { @network.outboxes.owner_of(id) }
 
@@ -130,14 +134,11 @@ pub fn Bus.new(node_count: NodeCount) -> Bus {
 pub fn Bus.send(edit self, node: Node, frame: Frame) fails IdTaken | WrongKind {
   require node < @node_count
 
-  // It's only refused if the identifier is another node's, and is otherwise queued just once.
-  claim fails == ((old self).owner_of(frame.id) is some(owner) and owner != node)
-  claim every id: Id {
-    if succeeds and id == frame.id {
-      @owner_of(id) == node
-    } else {
-      @owner_of(id) == (old self).owner_of(id)
-    }
+  // It's only refused if the identifier is another node's or carries readings, and is otherwise
+  // queued just once.
+  claim fails == not (old self).outboxes().is_open_to(node, frame.id, :ordinary)
+  claim if succeeds {
+    @outboxes().has_reserved((old self).outboxes(), node, frame.id, :ordinary)
   }
 
   claim if fails { identical(self, old self) }
@@ -175,6 +176,18 @@ pub fn Bus.send(edit self, node: Node, frame: Frame) fails IdTaken | WrongKind {
 pub fn Bus.post(edit self, node: Node, frame: Frame, lifetime: Lifetime)
     fails IdTaken | WrongKind | AlreadyRepeating {
   require node < @node_count
+  claim fails == not (old @network).accepts_reading(node, frame.id)
+  claim if succeeds {
+    @outboxes().has_reserved((old self).outboxes(), node, frame.id, :reading)
+  }
+
+  claim if fails { identical(self, old self) }
+  claim @network.has_only_refreshed(old @network) and @network.has_kept_order(old @network)
+  claim if succeeds {
+    @outboxes().postings
+      == (old self).outboxes().postings
+        + [Posting { node, queued: Queued { frame, queued_at: @now }, lifetime }]
+  }
 
   @network.reserve_reading(node, frame.id)
   @network.post(node, frame, lifetime)
@@ -190,6 +203,13 @@ pub fn Bus.repeat(
   delay: BitTime = 0,
 ) fails IdTaken | WrongKind | AlreadyRepeating {
   require node < @node_count
+  claim fails == not (old @network).accepts_reading(node, frame.id)
+  claim if succeeds {
+    @outboxes().has_reserved((old self).outboxes(), node, frame.id, :reading)
+  }
+
+  claim if fails { identical(self, old self) }
+  claim @network.has_only_refreshed(old @network) and @network.has_kept_order(old @network)
 
   @network.reserve_reading(node, frame.id)
   @network.repeats.start(Repeat { node, frame, lifetime, period }, time_after(@now, delay))
@@ -198,6 +218,10 @@ pub fn Bus.repeat(
 // Has the later beats of this frame's identifier carry its data. It posts nothing itself.
 pub fn Bus.change_repeat(edit self, node: Node, frame: Frame) fails NotRepeating {
   require node < @node_count
+  claim fails == ((old @network).repeats.get(frame.id)?.node != node)
+  claim if fails { identical(self, old self) }
+  claim identical(@network, Network { ..old @network, repeats: @network.repeats })
+  claim @network.has_only_refreshed(old @network) and @network.has_kept_order(old @network)
 
   @network.repeats.change(node, frame)
 }
@@ -205,6 +229,10 @@ pub fn Bus.change_repeat(edit self, node: Node, frame: Frame) fails NotRepeating
 // Stops a repeat, and leaves what it has already posted.
 pub fn Bus.stop_repeat(edit self, node: Node, id: Id) fails NotRepeating {
   require node < @node_count
+  claim fails == ((old @network).repeats.get(id)?.node != node)
+  claim if fails { identical(self, old self) }
+  claim identical(@network, Network { ..old @network, repeats: @network.repeats })
+  claim @network.has_only_refreshed(old @network) and @network.has_kept_order(old @network)
 
   @network.repeats.stop(node, id)
 }
@@ -256,6 +284,7 @@ pub fn Bus.step(edit self, noise: Noise = Noise {}) -> ignorable Wire fails OutO
     @network.has_waited_for_acks(old @network, result.level, noise.misread_by.mask)
   }
 
+  claim if noise == Noise {} { @network.has_kept_order(old @network) }
   claim if old @now < Int.max_value() {
     succeeds and @now == old @now + 1
   } else {
@@ -272,6 +301,7 @@ pub fn Bus.step(edit self, noise: Noise = Noise {}) -> ignorable Wire fails OutO
 pub fn Bus.run(edit self, bits: Size) fails OutOfTime {
   // A silenced node doesn't start, send or receive a frame.
   claim every node: Node { @state_of(node).has_kept_silence((old self).state_of(node)) }
+  claim @network.has_kept_order(old @network)
   claim if old @now + bits <= Int.max_value() {
     succeeds and @now == old @now + bits
   } else {

@@ -7,3 +7,20 @@ test "a voyage makes its calls, and returns all their events" {
   sent = events.filter_map(event => if event.kind is :sent(frame, _) { frame } else { none })
   expect sent == [depth, wind] and bus.now == 300
 }
+
+test "a voyage posts and repeats readings too" {
+  var bus = Bus(2)
+  (depth, shallower, wind) = (Frame(0x120, "4.2"), Frame(0x120, "3.9"), Frame(0x1a0, "12"))
+  events = sail(edit bus, [
+    :post(0, wind, 500),
+    :repeat(1, depth, 500, 1000, 0),
+    :run(1000),
+    :change_repeat(1, shallower),
+    :run(1000),
+    :stop_repeat(1, 0x120),
+    :run(1000),
+  ])
+
+  sent = events.filter_map(event => if event.kind is :sent(frame, _) { frame } else { none })
+  expect sent == [depth, wind, shallower]
+}

@@ -16,23 +16,36 @@ type Network {
   senders: Mask = 0,
   losers: Losers = Losers(),
   events: List<Event> = [],
+  // Every reading that has been dropped.
+  drops: ProofOnly<List<Drop>> = proof_only([]),
 }
 
+data Drop { node: Node, queued: Queued }
+
 fn Network.step(edit self, noise: Noise) -> ignorable Wire {
+  proved require @is_sound(), @is_up_to_date(), @now < Int.max_value()
+  claim @has_stepped(old self, result.level, noise.misread_by.mask)
+  claim if noise == Noise {} { @has_stayed_calm(old self) }
+
   if @next_timer() <= @now { @fire_timers() }
   @finish_bit(noise)
 }
 
 // Simulates the rest of a bit, once its timers have fired.
 inline fn Network.finish_bit(edit self, noise: Noise) -> ignorable Wire {
+  proved require @is_sound(), @is_up_to_date(), @now < @next_timer()
+  claim @has_stepped(old self, result.level, noise.misread_by.mask)
+  claim if noise == Noise {} { @has_stayed_calm(old self) }
+
   wire = @carry_bit(noise)
+  proof following_keeps_rules(old self, self)
   if @outboxes.outdated != 0 { @drop_failed_readings() }
   wire
 }
 
 // Puts the current bit on the wire, has every node read it, and moves the clock on.
 fn Network.carry_bit(edit self, noise: Noise) -> Wire {
-  proved require @is_sound(), @now < Int.max_value()
+  proved require @is_sound(), @now < @next_timer(), @has_dropped_all_but(0)
   claim @is_sound() and @follows(old self) and @now == old @now + 1
   claim @has_waited_for_acks(old self, result.level, noise.misread_by.mask)
   claim if noise == Noise {} { @has_stayed_calm(old self) }
@@ -78,12 +91,14 @@ fn Network.carry_bit(edit self, noise: Noise) -> Wire {
 }
 
 fn Network.run_until(edit self, end: Time) {
-  proved require @is_sound(), @now <= end
-  claim @is_sound() and @follows(old self) and @now == end and @has_stayed_calm(old self)
+  proved require @is_sound(), @is_up_to_date(), @now <= end
+  claim @is_sound() and @is_up_to_date() and @has_kept_rules(old self)
+  claim @now == end and @has_stayed_calm(old self)
 
   // Each pass takes at least one bit.
   for earliest in @now..end {
-    invariant @is_sound() and @follows(old self) and earliest <= @now <= end
+    invariant @is_sound() and @is_up_to_date() and @has_kept_rules(old self)
+    invariant earliest <= @now <= end
 
     // There's no noise, so nodes that began in step are still in step.
     invariant @has_stayed_calm(old self)
@@ -102,6 +117,7 @@ fn Network.is_settled(self) -> Bool {
 }
 
 fn Network.report(edit self, nodes: Mask, kind: EventKind) {
+  proved require kind is not :dropped(_, _)
   claim @events
     == if nodes == 0 {
       old @events

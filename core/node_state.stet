@@ -6,12 +6,14 @@ spec data NodeState { place: Place, is_sender: Bool, outbox: Outbox, health: Hea
 
 // A summary of one node's events, among those that haven't been taken.
 spec data Tally {
+  // This leaves out its drops.
   events: Int,
   starts: Int,
   losses: Int,
   errors: Int,
   rejoins: Int,
   sent: List<Event>,
+  dropped: List<Event>,
 }
 
 // A node is in no group, in one group with this phase, or in several, which never happens.
@@ -39,13 +41,18 @@ spec fn tally_of(events: [Event], node: Node) -> Tally {
   opaque
 
   Tally {
-    events: events.count(event => event.nodes.has(node)),
+    events: events.count(event => event.nodes.has(node) and event.kind is not :dropped(_, _)),
     starts: events.count(event => event.nodes.has(node) and event.kind is :started),
     losses: events.count(event => event.nodes.has(node) and event.kind is :lost_arbitration),
     errors: events.count(event => event.nodes.has(node) and event.kind is :error(_)),
     rejoins: events.count(event => event.nodes.has(node) and event.kind is :rejoined),
     sent: events.filter(event => event.nodes.has(node) and event.kind is :sent(_, _)),
+    dropped: events.filter(event => event.nodes.has(node) and event.kind is :dropped(_, _)),
   }
+}
+
+spec fn Tally.has_only_dropped(self, before: Tally) -> Bool {
+  self == Tally { ..before, dropped: @dropped }
 }
 
 spec fn NodeState.is_silenced(self) -> Bool { @health.send_faults > 255 }
@@ -63,9 +70,10 @@ spec fn Event.reports_sent(self, queued: Queued) -> Bool {
   @kind is :sent(frame, wait) and frame == queued.frame and wait == @at + 1 - queued.queued_at
 }
 
-// Rule 5: no frame has been dropped, made up, or reported with the wrong wait.
+// Rule 5, as the wire is read: no frame has been dropped, made up, or reported with the wrong wait.
 spec fn NodeState.has_kept_frames(self, before: NodeState) -> Bool {
-  every queued: Queued { @accounts_for(queued) == before.accounts_for(queued) }
+  @tally.dropped == before.tally.dropped
+    and every queued: Queued { @accounts_for(queued) == before.accounts_for(queued) }
 }
 
 // Rule 5: a node only reports a frame as sent once it has read a zero as the acknowledgment.
@@ -86,11 +94,12 @@ spec fn as_read(level: Bit, misread: Mask, node: Node) -> Bit {
   if has(misread, node) { 1 - level } else { level }
 }
 
-// Rule 3: a silenced node takes no part in anything, and stays silenced, until it has rejoined.
+// Rule 3: a silenced node takes no part in anything, and stays silenced, until it has rejoined. Its
+// readings can still be dropped.
 spec fn NodeState.has_kept_silence(self, before: NodeState) -> Bool {
   @tally.rejoins >= before.tally.rejoins
     and if before.is_silenced() and @tally.rejoins == before.tally.rejoins {
-      @health == before.health and @tally == before.tally and identical(@outbox, before.outbox)
+      @health == before.health and @tally.has_only_dropped(before.tally)
     }
 }
 
@@ -207,9 +216,9 @@ spec fn Network.are_in_step(self, nodes: Mask, phase: Phase) -> Bool {
     and (phase is :idle | :intermission(_) or (phase.is_in_frame() and nodes & @senders != 0))
 }
 
-// The events, without the starts and losses that come before a frame is carried.
+// The events, without drops, or the starts and losses that come before a frame is carried.
 spec fn outcomes(events: [Event]) -> List<Event> {
   opaque
 
-  events.filter(event => event.kind is not :started and event.kind is not :lost_arbitration)
+  events.filter(event => not (event.kind is :started | :lost_arbitration | :dropped(_, _)))
 }

@@ -31,10 +31,22 @@ pub type Outbox {
   readings: Readings = Readings(),
 }
   claim is_heap(@waiting.items(), goes_before)
+  claim @chosen is not none or @status is :ordinary
+  claim if @status is :fresh_reading and @chosen is some(entry) {
+    @readings.get(entry.queued.frame.id) is none
+  }
+
+  claim if @loaded() is some(queued) and @drop_reason() is none {
+    @has_ordinary(queued) or @fresh(queued.frame.id) == queued
+  }
 
 pub fn Outbox.new() -> Outbox {
   claim result.backlog() == 0 and result.loaded() is none
-  claim every queued: Queued { result.copies(queued) == 0 }
+  claim every queued: Queued {
+    result.copies(queued) == 0 and not result.has_ordinary(queued)
+  }
+
+  claim result.drop_reason() is none and every id: Id { result.fresh(id) is none }
 
   Outbox {}
 }
@@ -53,17 +65,45 @@ pub fn Outbox.push(edit self, queued: Queued) {
     @copies(other) == (old self).copies(other) + Int(other == queued)
   }
 
+  claim @has_same_readings(old self)
+  claim every other: Queued {
+    @has_ordinary(other) == (other == queued or (old self).has_ordinary(other))
+  }
+
   // Between two bits, a frame only leaves by being replaced, so a later call sees a longer backlog.
   ticket = @backlog()
   @waiting.push(Entry { queued, ticket }, goes_before)
 }
 
 // Adds a reading. Any earlier one with its identifier has to be outdated first.
-pub fn Outbox.post(edit self, queued: Queued) { @readings.add(queued) }
+pub fn Outbox.post(edit self, queued: Queued) {
+  proved require @fresh(queued.frame.id) is none
+  claim @loaded() == (old self).loaded() and @backlog() > 0 and @has_same_ordinary(old self)
+  claim every other: Queued {
+    @copies(other) == (old self).copies(other) + Int(other == queued)
+  }
+
+  claim every id: Id {
+    @fresh(id) == if id == queued.frame.id { queued } else { (old self).fresh(id) }
+  }
+
+  @readings.add(queued)
+}
 
 // Removes and returns the reading with this identifier. If it's the loaded frame, it may be on the
 // wire, so it's only marked.
 pub fn Outbox.outdate(edit self, id: Id, reason: DropReason) -> Queued? {
+  claim @loaded() == (old self).loaded() and @has_same_ordinary(old self)
+  claim @backlog() == (old self).backlog() - Int(result is not none)
+  claim result is none or result == (old self).fresh(id)
+  claim every queued: Queued {
+    @copies(queued) == (old self).copies(queued) - Int(result == queued)
+  }
+
+  claim every other: Id {
+    @fresh(other) == if other == id { none } else { (old self).fresh(other) }
+  }
+
   // Being replaced outranks having expired, whichever comes first.
   if @loaded()?.frame.id == id and @status is :fresh_reading | :outdated_reading(:expired) {
     @status = :outdated_reading(reason)
@@ -79,7 +119,8 @@ pub fn Outbox.drop_reason(self) -> DropReason? {
 
 // Loads the most urgent frame, and returns it.
 pub fn Outbox.load(edit self) -> Frame {
-  proved require @backlog() > 0
+  proved require @backlog() > 0, @drop_reason() is none
+  claim @has_same_readings(old self) and @has_same_ordinary(old self)
   claim @loaded()?.frame == result and @has_loaded_first() and @backlog() == (old self).backlog()
   claim every queued: Queued { @copies(queued) == (old self).copies(queued) }
 
@@ -101,6 +142,11 @@ pub fn Outbox.load(edit self) -> Frame {
 
 // Puts the loaded frame back among the others.
 fn Outbox.unload(edit self) {
+  proved require @drop_reason() is none
+  claim @has_same_readings(old self) and @has_same_ordinary(old self)
+  claim @loaded() is none and @backlog() == (old self).backlog()
+  claim every queued: Queued { @copies(queued) == (old self).copies(queued) }
+
   entry = @chosen.take() else return
   if @status is :ordinary { @waiting.push(entry, goes_before) } else { @readings.add(entry.queued) }
   @status = :ordinary
@@ -114,6 +160,12 @@ pub fn Outbox.finish(edit self) -> Queued {
     @copies(queued) == (old self).copies(queued) - Int(queued == result)
   }
 
+  claim every queued: Queued {
+    if @has_ordinary(queued) { (old self).has_ordinary(queued) }
+  }
+
+  claim every id: Id { @fresh(id) is none or @fresh(id) == (old self).fresh(id) }
+
   @status = :ordinary
   @chosen.take()?.queued else never
 }
@@ -124,7 +176,39 @@ pub spec fn Outbox.copies(self, queued: Queued) -> Int {
 
   claim result >= Int(@chosen?.queued == queued)
 
-  @waiting.items().count(entry => entry.queued == queued) + Int(@chosen?.queued == queued)
+  @waiting.items().count(entry => entry.queued == queued)
+    + Int(@readings.get(queued.frame.id) == queued)
+    + Int(@chosen?.queued == queued)
+}
+
+pub spec fn Outbox.has_ordinary(self, queued: Queued) -> Bool {
+  opaque
+
+  claim if result { @copies(queued) > 0 }
+
+  @waiting.items().count(entry => entry.queued == queued) > 0
+    or (@status is :ordinary and @loaded() == queued)
+}
+
+// The node's reading with this identifier, unless it's outdated.
+pub spec fn Outbox.fresh(self, id: Id) -> Queued? {
+  opaque
+
+  claim if result is some(queued) { queued.frame.id == id and @copies(queued) > 0 }
+
+  if @status is :fresh_reading and @loaded()?.frame.id == id {
+    @loaded()
+  } else {
+    @readings.get(id)
+  }
+}
+
+spec fn Outbox.has_same_ordinary(self, before: Outbox) -> Bool {
+  every queued: Queued { @has_ordinary(queued) == before.has_ordinary(queued) }
+}
+
+spec fn Outbox.has_same_readings(self, before: Outbox) -> Bool {
+  @drop_reason() == before.drop_reason() and every id: Id { @fresh(id) == before.fresh(id) }
 }
 
 // Whether a frame is loaded, and none of the node's others should go before it.

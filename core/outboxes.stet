@@ -5,10 +5,12 @@ import ./frame { Frame, Id, id_count }
 import ./id_set { IdSet }
 import ./nodes { Mask, Node, first, has, max_nodes, only }
 import ./outbox { DropReason, Outbox, Queued, Time }
-import ./timers { Timers, time_after }
+import ./timers { Timers, end_of_time, time_after }
 
 // The number of bits for which a reading may start an attempt.
 pub type Lifetime = Int where 1 <= it <= 1 << 40
+
+pub data Posting { node: Node, queued: Queued, lifetime: Lifetime }
 
 pub type Outboxes {
   by_node: List<Outbox>,
@@ -26,6 +28,8 @@ pub type Outboxes {
   pub readonly outdated: Mask = 0,
   // When the lifetime of each identifier's latest reading is over, even if that has been sent.
   pub readonly expiries: Timers = Timers(),
+  // Every reading that has been posted, oldest first.
+  pub readonly postings: ProofOnly<List<Posting>> = proof_only([]),
 } where by_node.size == max_nodes and owners.size == id_count
   claim every node: Node { has(@pending, node) == (@by_node[node].backlog() > 0) }
   claim every node: Node {
@@ -48,6 +52,45 @@ pub type Outboxes {
     }
   }
 
+  claim every node: Node {
+    has(@outdated, node) == (@by_node[node].drop_reason() is not none)
+  }
+  claim every id: Id {
+    if @owners[id] is none {
+      not @reading_ids.has(id) and @expiries.time_of(id) == end_of_time
+    }
+  }
+
+  // An identifier's frames are all of its kind.
+  claim every node: Node {
+    every queued: Queued {
+      if @by_node[node].has_ordinary(queued) { not @reading_ids.has(queued.frame.id) }
+    }
+  }
+
+  claim every node: Node {
+    if has(@outdated, node) {
+      @by_node[node].loaded() is some(queued) and @reading_ids.has(queued.frame.id)
+    }
+  }
+
+  // A reading that isn't outdated is its identifier's latest, and has a timer for its lifetime.
+  claim every node: Node {
+    every id: Id {
+      if @by_node[node].fresh(id) is some(queued) {
+        @reading_ids.has(id)
+          and latest(@postings, id) is some(posting)
+          and posting.queued == queued
+          and @expiries.time_of(id) == min(queued.queued_at + posting.lifetime, end_of_time)
+      }
+    }
+  }
+
+pub spec fn latest(postings: [Posting], id: Id) -> Posting? {
+  last = postings.last() else return none
+  if last.queued.frame.id == id { last } else { latest(postings[..postings.size - 1], id) }
+}
+
 // Two nodes with one identifier would tie in arbitration, and then spoil each other's data.
 pub data IdTaken { id: Id, owner: Node }
 
@@ -68,7 +111,7 @@ WrongKind is Shown {
 }
 
 pub fn Outboxes.new() -> Outboxes {
-  claim result.pending == 0
+  claim result.pending == 0 and result.outdated == 0
 
   Outboxes {
     by_node: List.filled_by(max_nodes, _ => Outbox()),
@@ -87,6 +130,10 @@ pub fn Outboxes.kind_of(self, id: Id) -> FrameKind {
 
 // Gives an identifier to a node for good, for one kind of frame.
 pub fn Outboxes.reserve(edit self, node: Node, id: Id, kind: FrameKind) fails IdTaken | WrongKind {
+  claim fails == not (old self).is_open_to(node, id, kind)
+  claim if fails or (old self).owner_of(id) is not none { identical(self, old self) }
+  claim if succeeds { @has_reserved(old self, node, id, kind) }
+
   if @owners[id] is some(owner) {
     if owner != node { fail IdTaken { id, owner } }
     if @kind_of(id) != kind { fail WrongKind { id, carries: @kind_of(id) } }
@@ -95,6 +142,28 @@ pub fn Outboxes.reserve(edit self, node: Node, id: Id, kind: FrameKind) fails Id
 
   @owners[id] = node
   if kind is :reading { @reading_ids.add(id) }
+}
+
+pub spec fn Outboxes.is_reserved(self, node: Node, id: Id, kind: FrameKind) -> Bool {
+  @owner_of(id) == node and @kind_of(id) == kind
+}
+
+pub spec fn Outboxes.is_open_to(self, node: Node, id: Id, kind: FrameKind) -> Bool {
+  @owner_of(id) is none or @is_reserved(node, id, kind)
+}
+
+// Whether this identifier is reserved, and no other has changed its node or its kind.
+pub spec fn Outboxes.has_reserved(
+  self,
+  before: Outboxes,
+  node: Node,
+  id: Id,
+  kind: FrameKind,
+) -> Bool {
+  @is_reserved(node, id, kind) and every other: Id {
+    other == id
+      or (@owner_of(other) == before.owner_of(other) and @kind_of(other) == before.kind_of(other))
+  }
 }
 
 pub fn Outboxes.push(edit self, node: Node, frame: Frame, now: Time) fails IdTaken | WrongKind {
@@ -119,22 +188,38 @@ pub fn Outboxes.push(edit self, node: Node, frame: Frame, now: Time) fails IdTak
 
 // Adds a reading, whose identifier has been reserved. Returns the one that it has removed, if any.
 pub fn Outboxes.post(edit self, node: Node, queued: Queued, lifetime: Lifetime) -> Queued? {
+  proved require @is_reserved(node, queued.frame.id, :reading)
+  claim @has_exchanged(old self, node, queued, result)
+  claim @postings == old @postings + [Posting { node, queued, lifetime }]
+  claim @expiries.next >= min(old @expiries.next, queued.queued_at)
+
   replaced = @outdate(node, queued.frame.id, :replaced)
   @by_node[node].post(queued)
   @pending |= only(node)
   @stale |= only(node)
   @expiries.set(queued.frame.id, time_after(queued.queued_at, lifetime))
+  @postings = proof_only(@postings + [Posting { node, queued, lifetime }])
   replaced
 }
 
 // Ends the lifetime of an identifier's reading. Returns the reading, if that has removed it.
 pub fn Outboxes.expire(edit self, node: Node, id: Id) -> Queued? {
+  proved require @owner_of(id) == node
+  claim @has_exchanged(old self, node, none, result) and @expiries.next >= old @expiries.next
+  claim every now: Int {
+    if (old @expiries).time_of(id) <= now < end_of_time {
+      0 <= @expiries.due_by(now) < (old @expiries).due_by(now)
+    }
+  }
+
   expired = @outdate(node, id, :expired)
   @expiries.cancel(id)
   expired
 }
 
 fn Outboxes.outdate(edit self, node: Node, id: Id, reason: DropReason) -> Queued? {
+  claim @has_exchanged(old self, node, none, result) and @of_node(node).fresh(id) is none
+
   edit outbox = @by_node[node]
   removed = outbox.outdate(id, reason)
   if outbox.drop_reason() is not none { @outdated |= only(node) }
@@ -146,10 +231,50 @@ fn Outboxes.outdate(edit self, node: Node, id: Id, reason: DropReason) -> Queued
   removed
 }
 
+// Whether just this node has changed, by gaining and losing these readings, and has kept its loaded
+// frame.
+pub spec fn Outboxes.has_exchanged(
+  self,
+  before: Outboxes,
+  node: Node,
+  added: Queued?,
+  removed: Queued?,
+) -> Bool {
+  @of_node(node).loaded() == before.of_node(node).loaded()
+    and (if removed is some(queued) { @kind_of(queued.frame.id) is :reading })
+    and (every other: Node {
+      other == node or identical(@of_node(other), before.of_node(other))
+    })
+    and every queued: Queued {
+      @of_node(node).copies(queued)
+        == before.of_node(node).copies(queued) + Int(added == queued) - Int(removed == queued)
+    }
+}
+
+// Rule 10: whether the node's loaded frame is an ordinary one, or else is the newest reading with
+// its identifier, and within its lifetime.
+pub spec fn Outboxes.may_start(self, node: Node, now: Int) -> Bool {
+  queued = @of_node(node).loaded() else return false
+  if @kind_of(queued.frame.id) is :ordinary { return true }
+  latest(@postings, queued.frame.id) is some(posting)
+    and posting.queued == queued
+    and now < queued.queued_at + posting.lifetime
+}
+
+pub proof fn fresh_frames_may_start(outboxes: Outboxes, now: Int) {
+  require now < outboxes.expiries.next
+  claim every node: Node {
+    if outboxes.of_node(node).loaded() is not none and not has(outboxes.outdated, node) {
+      outboxes.may_start(node, now)
+    }
+  }
+}
+
 pub fn Outboxes.drop_reason(self, node: Node) -> DropReason? { @by_node[node].drop_reason() }
 
 // Loads the most urgent frame of each of these nodes, which are about to start sending.
 pub fn Outboxes.load(edit self, nodes: Mask) {
+  proved require nodes & @outdated == 0
   claim @has_only_loaded(old self, nodes)
   claim every node: Node {
     if has(nodes & @pending, node) { @of_node(node).has_loaded_first() }
@@ -165,7 +290,7 @@ pub fn Outboxes.load(edit self, nodes: Mask) {
 }
 
 fn Outboxes.load_node(edit self, node: Node) {
-  proved require has(@stale, node)
+  proved require has(@stale, node), not has(@outdated, node)
   claim @has_only_loaded(old self, only(node)) and @stale == old @stale & ~only(node)
 
   @identifiers.set(node, @by_node[node].load().id)
@@ -194,7 +319,7 @@ pub fn Outboxes.loaded(self, node: Node) -> Frame {
 // Removes the loaded frame, once it has been sent or is to be dropped.
 pub fn Outboxes.finish(edit self, node: Node) -> Queued {
   proved require @of_node(node).loaded() is not none
-  claim (old self).of_node(node).loaded() == result
+  claim (old self).of_node(node).loaded() == result and @outdated == old @outdated & ~only(node)
   claim every other: Node {
     other == node or identical(@of_node(other), (old self).of_node(other))
   }

@@ -8,16 +8,33 @@ import hint
 // Gives a node an identifier that it's about to post or repeat.
 fn Network.reserve_reading(edit self, node: Node, id: Id)
     fails IdTaken | WrongKind | AlreadyRepeating {
+  proved require @has_reserved_repeats()
+  claim fails == not (old self).accepts_reading(node, id)
+  claim if fails {
+    identical(self, old self)
+  } else {
+    @outboxes.has_reserved(old @outboxes, node, id, :reading)
+  }
+
+  claim @has_only_refreshed(old self) and @has_reserved_repeats()
+
   // One that's repeating has been reserved before, so refusing it afterward changes nothing.
   @outboxes.reserve(node, id, :reading)
   if @repeats.get(id) is not none { fail AlreadyRepeating { id } }
 }
 
 fn Network.post(edit self, node: Node, frame: Frame, lifetime: Lifetime) {
+  proved require @is_sound(), @is_up_to_date(), @outboxes.is_reserved(node, frame.id, :reading)
+  claim @has_only_refreshed(old self) and @is_up_to_date()
+  claim @outboxes.postings
+    == (old @outboxes).postings
+      + [Posting { node, queued: Queued { frame, queued_at: @now }, lifetime }]
+
   if @outboxes.post(node, Queued { frame, queued_at: @now }, lifetime) is some(replaced) {
     @report_drop(node, replaced, :replaced, @now)
   }
 
+  prove @has_only_refreshed(old self) and @has_dropped_all_but(only(node))
   @drop_if_outdated(node, @now)
 }
 
@@ -25,30 +42,67 @@ fn Network.post(edit self, node: Node, frame: Frame, lifetime: Lifetime) {
 fn Network.next_timer(self) -> Time { min(@repeats.beats.next, @outboxes.expiries.next) }
 
 fn Network.fire_timers(edit self) {
+  proved require @is_sound(), @is_up_to_date(), @now < Int.max_value()
+  claim @has_only_refreshed(old self) and @is_up_to_date() and @now < @next_timer()
+
   hint.no_inline()  // Otherwise it slows down every bit.
   while @repeats.beats.next <= @now {
+    invariant @has_only_refreshed(old self) and @is_up_to_date()
+    decreases @repeats.beats.due_by(@now)
+
+    spec before = self
     repeat = @repeats.take_beat()
+    prove @has_only_refreshed(before)
     @post(repeat.node, repeat.frame, repeat.lifetime)
   }
 
-  while @outboxes.expiries.next <= @now { @expire(@outboxes.expiries.earliest()) }
+  while @outboxes.expiries.next <= @now {
+    invariant @has_only_refreshed(old self) and @is_up_to_date()
+    decreases @outboxes.expiries.due_by(@now)
+
+    @expire(@outboxes.expiries.earliest())
+  }
 }
 
 fn Network.expire(edit self, id: Id) {
+  proved require @is_sound(),
+    @is_up_to_date(),
+    @outboxes.expiries.time_of(id) == @now,
+    @now < Int.max_value()
+  claim @has_only_refreshed(old self) and @is_up_to_date()
+  claim 0 <= @outboxes.expiries.due_by(@now) < (old @outboxes).expiries.due_by(@now)
+
   node = @outboxes.owner_of(id) else never
   if @outboxes.expire(node, id) is some(expired) { @report_drop(node, expired, :expired, @now) }
-
+  prove @has_only_refreshed(old self) and @has_dropped_all_but(only(node))
   @drop_if_outdated(node, @now)
 }
 
 // Drops the outdated readings that lost, or met an error, in the bit that has just ended.
 fn Network.drop_failed_readings(edit self) {
+  proved require @is_sound(), @now > 0
+  claim @has_only_refreshed(old self) and @has_dropped_all_but(0)
+
   hint.no_inline()  // Otherwise it slows down every bit.
-  each_node(@outboxes.outdated, node => @drop_if_outdated(node, @now - 1))
+  var rest = @outboxes.outdated
+  while rest != 0 {
+    invariant @has_only_refreshed(old self) and @has_dropped_all_but(rest)
+
+    @drop_if_outdated(first(rest), @now - 1)
+    rest &= rest - 1
+  }
 }
 
 // Drops a node's loaded frame if it's outdated, unless it's on the wire.
 fn Network.drop_if_outdated(edit self, node: Node, at: Time) {
+  proved require @is_sound()
+  claim @has_only_refreshed(old self)
+  claim every other: Node {
+    if has(@outboxes.outdated, other) {
+      has((old @outboxes).outdated, other) and (other != node or @state_of(node).is_attempting())
+    }
+  }
+
   reason = @outboxes.drop_reason(node) else return
   if @is_attempting(node) { return }
   dropped = @outboxes.finish(node)
@@ -56,6 +110,15 @@ fn Network.drop_if_outdated(edit self, node: Node, at: Time) {
 }
 
 fn Network.report_drop(edit self, node: Node, queued: Queued, reason: DropReason, at: Time) {
+  claim outcomes(@events) == outcomes(old @events)
+    and @drops == old @drops + [Drop { node, queued }]
+  claim every other: Node {
+    tally_of(@events, other).has_only_dropped(tally_of(old @events, other)) and every frame: Frame {
+      @unreported_drops(other, frame) == (old self).unreported_drops(other, frame)
+    }
+  }
+
+  @drops = proof_only(@drops + [Drop { node, queued }])
   @events.push(Event {
     at,
     nodes: NodeSet { mask: only(node) },
@@ -65,5 +128,9 @@ fn Network.report_drop(edit self, node: Node, queued: Queued, reason: DropReason
 
 // A sender stays among `senders` after its frame has ended or failed, so its phase matters too.
 fn Network.is_attempting(self, node: Node) -> Bool {
+  proved require @is_sound()
+  claim result == @state_of(node).is_attempting()
+
+  proof place_is_found(@groups, @groups.size, node)
   has(@senders, node) and @groups.any(group => has(group.nodes, node) and group.phase.is_in_frame())
 }

@@ -71,7 +71,7 @@ fn Network.frame_drivers(self, senders: Mask, reader: Reader) -> Mask {
 }
 
 fn Network.read_wire(edit self, level: Bit, misread: Mask) {
-  proved require @is_sound(), @now < Int.max_value()
+  proved require @is_sound(), @now < @next_timer(), @has_dropped_all_but(0)
   claim @is_sound() and @follows(old self) and @now == old @now
   claim @has_waited_for_acks(old self, level, misread)
   claim if misread == 0
@@ -217,6 +217,13 @@ fn Network.read_idle(edit self, nodes: Mask, bit: Bit) {
 // Makes `starting` the senders of a new frame, and the rest of `nodes` its receivers.
 fn Network.choose_senders(edit self, nodes: Mask, starting: Mask) {
   proved require starting & ~(nodes & @outboxes.pending) == 0
+  proved require nodes & @outboxes.outdated == 0, @now < @outboxes.expiries.next
+
+  // Every attempt starts here, and none is of a reading that has been replaced or has expired.
+  claim every node: Node {
+    if has(starting, node) { @outboxes.may_start(node, @now) }
+  }
+
   claim nodes & @senders == starting and @has_only_changed(old self, nodes)
   claim nodes & @losers.giving_way == 0
   claim @outboxes.has_only_loaded(old @outboxes, starting)
@@ -236,6 +243,7 @@ fn Network.choose_senders(edit self, nodes: Mask, starting: Mask) {
   @senders = (@senders & ~nodes) | starting
   @losers.forget(nodes)
   @outboxes.load(starting)
+  proof fresh_frames_may_start(@outboxes, @now)
   @report(starting, :started)
 }
 
@@ -353,8 +361,6 @@ fn Network.read_ack(edit self, nodes: Mask, frame: Frame?, bit: Bit) {
     @faults.credit_receivers(nodes & ~@senders)
     @enter(nodes, :gap_after_ack(frame))
   } else {
-    // This comes first, since it leaves out a sender that only turns passive by this error.
-    @losers.add_unacknowledged(nodes & @senders & @faults.passive())
     @raise_error(nodes & @senders, :no_ack)
     @raise_error(nodes & ~@senders, :bit)
   }
@@ -384,6 +390,7 @@ fn Network.finish_sending(edit self, sender: Mask) {
   proved require sender != 0 and sender == only(first(sender))
   proved require @outboxes.of_node(first(sender)).loaded() is not none, @now < Int.max_value()
   claim @faults.has_only_credited(old @faults, sender)
+  claim if old @outboxes.outdated == 0 { @outboxes.outdated == 0 }
   claim @has_only_changed(old self, sender) and @has_finished(old self, sender)
   claim every node: Node {
     (after, before) = (@state_of(node), (old self).state_of(node))
@@ -429,6 +436,9 @@ fn Network.read_intermission(edit self, nodes: Mask, count: u8, bit: Bit) {
 }
 
 fn Network.read_pause(edit self, nodes: Mask, count: u8, bit: Bit) {
+  proved require count > 0, @are_moving(nodes, :pause(count - 1))
+  claim @has_moved(old self, nodes, :pause(count - 1), bit)
+
   if bit == 1 {
     waiting = if count < pause_bits {
       nodes

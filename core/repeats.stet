@@ -9,6 +9,13 @@ import ./timers { Timers, end_of_time, time_after }
 pub data Repeat { node: Node, frame: Frame, lifetime: Lifetime, period: Period }
 
 pub type Repeats { by_id: Map<Id, Repeat> = Map(), pub readonly beats: Timers = Timers() }
+  claim every id: Id {
+    if @by_id.get(id) is some(repeat) {
+      repeat.frame.id == id
+    } else {
+      @beats.time_of(id) == end_of_time
+    }
+  }
 
 pub data AlreadyRepeating { id: Id }
 
@@ -49,6 +56,9 @@ fn Repeats.find(self, node: Node, id: Id) -> Repeat fails NotRepeating {
 // Returns the repeat whose beat is next, and moves that beat on by a period.
 pub fn Repeats.take_beat(edit self) -> Repeat {
   proved require @beats.next < end_of_time
+  claim @get(result.frame.id) == result
+  claim 0 <= @beats.due_by(old @beats.next) < (old @beats).due_by(old @beats.next)
+  claim @beats.next >= old @beats.next
 
   id = @beats.earliest()
   repeat = @by_id[id]

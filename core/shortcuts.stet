@@ -46,9 +46,13 @@ inline fn Phase.read_body(edit self, bit: Bit) -> Bool {
 
 // Passes over idle time or one whole frame, without going past `end`. Returns false if it can't.
 fn Network.skip_ahead(edit self, end: Time) -> Bool {
-  proved require @is_sound(), @now < end
+  proved require @is_sound(), @is_up_to_date(), @now < end <= @next_timer()
   claim if result {
-    @is_sound() and @follows(old self) and @has_stayed_calm(old self) and old @now < @now <= end
+    @is_sound()
+      and @is_up_to_date()
+      and @has_kept_rules(old self)
+      and @has_stayed_calm(old self)
+      and old @now < @now <= end
   } else {
     identical(self, old self)
   }
@@ -66,16 +70,19 @@ fn Network.skip_ahead(edit self, end: Time) -> Bool {
 
   // A node that's alone gets no acknowledgment.
   if not has_several(nodes) or end - @now < longest_frame_bits { return false }
+  proof nothing_is_outdated(self, nodes)
   @carry_frame(nodes)
+  proof following_keeps_rules(old self, self)
   true
 }
 
 // It sets the clock to each bit at which something is reported.
 fn Network.carry_frame(edit self, nodes: Mask) {
   proved require @is_idle(nodes), has_several(nodes)
-  proved require nodes & @outboxes.pending != 0, @now <= Int.max_value() - longest_frame_bits
+  proved require nodes & @outboxes.pending != 0, @outboxes.outdated == 0
+  proved require @now <= @next_timer() - longest_frame_bits
   claim @is_sound() and @follows(old self) and old @now < @now <= old @now + longest_frame_bits
-  claim @has_stayed_calm(old self)
+  claim @has_stayed_calm(old self) and @outboxes.outdated == 0
 
   start = @now
   winner = @start_frame(nodes)
@@ -94,8 +101,8 @@ fn Network.carry_frame(edit self, nodes: Mask) {
 
 // Passes to the last bit of the identifiers, and returns the node that has won.
 fn Network.start_frame(edit self, nodes: Mask) -> Mask {
-  proved require @is_idle(nodes), nodes & @outboxes.pending != 0
-  proved require @now <= Int.max_value() - longest_frame_bits
+  proved require @is_idle(nodes), nodes & @outboxes.pending != 0, @outboxes.outdated == 0
+  proved require @now <= @next_timer() - longest_frame_bits
   claim @is_sound() and @follows(old self) and @has_winner(nodes, result)
   claim @has_loaded(old self, nodes & old @outboxes.pending)
   claim leads(@outboxes, nodes & old @outboxes.pending, first(result))
@@ -111,7 +118,7 @@ fn Network.start_frame(edit self, nodes: Mask) -> Mask {
 
 fn Network.pass_intermission(edit self, nodes: Mask) {
   proved require @is_idle(nodes), nodes & @losers.giving_way == 0
-  proved require @now < Int.max_value() - intermission_bits
+  proved require @now < @next_timer() - intermission_bits, @outboxes.outdated == 0
   claim @is_sound() and @follows(old self) and @now == old @now + intermission_bits + 1
   claim if (old self).is_in_step() {
     @groups == old @groups
@@ -137,6 +144,7 @@ fn Network.deliver(edit self, nodes: Mask, winner: Mask, start: Time) {
   claim @faults.has_only_credited(old @faults, nodes)
   claim @is_sound() and @follows(old self)
   claim @has_delivered(old self, nodes, winner, start)
+  claim if old @outboxes.outdated == 0 { @outboxes.outdated == 0 }
   claim start < @now < start + longest_frame_bits - intermission_bits
 
   proof place_in_one_group(@groups)

@@ -62,6 +62,7 @@ fn Network.raise_error(edit self, nodes: Mask, error: BusError, charge: Charge =
 
   // This is read first, since the error that makes a node passive still gets a flag of zeros.
   passive = nodes & @faults.passive()
+  if error is :no_ack { @losers.add_unacknowledged(passive) }
 
   // A node shouldn't be silenced just for being alone. So once it's passive, a missing
   // acknowledgment only counts if another node then flags the frame.

@@ -2,7 +2,15 @@
 
 part of bus
 
-pub type Call = send(Node, Frame) | step | run(Size) | take_events
+pub type Call =
+  | send(Node, Frame)
+  | post(Node, Frame, Lifetime)
+  | repeat(Node, Frame, Lifetime, Period, BitTime)
+  | change_repeat(Node, Frame)
+  | stop_repeat(Node, Id)
+  | step
+  | run(Size)
+  | take_events
 
 // Makes the calls, and returns all their events. It's only here to be proved.
 pub fn sail(edit bus: Bus, calls: [Call]) -> List<Event> {
@@ -32,13 +40,10 @@ pub fn sail(edit bus: Bus, calls: [Call]) -> List<Event> {
     invariant bus.network.is_sound()
     invariant bus.network.is_orderly(start.after(outcomes(events)))
 
-    match call {
-      :send(node, frame) => if node < bus.node_count {
-        bus.send(node, frame) catch _ {}
-      }
-      :step => _ = bus.step() catch _ { continue }
-      :run(bits) => bus.run(bits) catch _ {}
-      :take_events => collect(edit bus, edit events, proof_only(start))
+    if call is :take_events {
+      collect(edit bus, edit events, proof_only(start))
+    } else {
+      make_call(edit bus, call)
     }
   }
 
@@ -46,6 +51,31 @@ pub fn sail(edit bus: Bus, calls: [Call]) -> List<Event> {
   proof orderly_is_under_way(bus.network, start.after(outcomes(events)))
   proof orderly_waits_are_bounded(start.after(outcomes(events)).deliveries)
   events
+}
+
+fn make_call(edit bus: Bus, call: Call) {
+  claim bus.network.has_kept_order((old bus).network)
+
+  match call {
+    :send(node, frame) => if node < bus.node_count {
+      bus.send(node, frame) catch _ {}
+    }
+    :post(node, frame, lifetime) => if node < bus.node_count {
+      bus.post(node, frame, lifetime) catch _ {}
+    }
+    :repeat(node, frame, lifetime, period, delay) => if node < bus.node_count {
+      bus.repeat(node, frame, lifetime, period, delay) catch _ {}
+    }
+    :change_repeat(node, frame) => if node < bus.node_count {
+      bus.change_repeat(node, frame) catch _ {}
+    }
+    :stop_repeat(node, id) => if node < bus.node_count {
+      bus.stop_repeat(node, id) catch _ {}
+    }
+    :step => _ = bus.step() catch _ { return }
+    :run(bits) => bus.run(bits) catch _ {}
+    :take_events => {}
+  }
 }
 
 fn collect(edit bus: Bus, edit events: List<Event>, start: ProofOnly<Traffic>) {

@@ -4,11 +4,14 @@ part of bus
 
 // Whether these nodes have just left this phase, and have yet to be given their next.
 spec fn Network.are_moving(self, nodes: Mask, phase: Phase) -> Bool {
-  @now < Int.max_value() and phase.is_unfinished() and every node: Node {
-    if has(nodes, node) {
-      @state_of(node).place is :off and @state_of(node).suits(phase)
+  @now < @outboxes.expiries.next
+    and (phase.is_in_frame() or nodes & @outboxes.outdated == 0)
+    and phase.is_unfinished()
+    and every node: Node {
+      if has(nodes, node) {
+        @state_of(node).place is :off and @state_of(node).suits(phase)
+      }
     }
-  }
 }
 
 spec fn Network.has_only_changed(self, before: Network, nodes: Mask) -> Bool {
@@ -39,7 +42,7 @@ spec fn NodeState.has_stepped(self, before: NodeState, bit: Bit) -> Bool {
     and @has_waited_for_ack(before, bit)
 }
 
-// What holds over any number of bits.
+// What holds over any number of bits that have no beat or drop.
 spec fn NodeState.follows(self, before: NodeState) -> Bool {
   @has_kept_frames(before)
     and @has_kept_silence(before)
@@ -69,14 +72,17 @@ spec fn has_only_noted(events: [Event], before: [Event], nodes: Mask) -> Bool {
   outcomes(events) == outcomes(before) and every node: Node {
     (tally, earlier) = (tally_of(events, node), tally_of(before, node))
     tally.sent == earlier.sent
+      and tally.dropped == earlier.dropped
       and tally.rejoins == earlier.rejoins
       and tally.errors == earlier.errors
       and (has(nodes, node) or tally == earlier)
   }
 }
 
+// The event isn't a drop.
 spec fn Tally.add(self, event: Event) -> Tally {
   Tally {
+    ..self,
     events: @events + 1,
     starts: @starts + Int(event.kind is :started),
     losses: @losses + Int(event.kind is :lost_arbitration),
@@ -106,7 +112,8 @@ spec fn Network.is_partway(self, before: Network, count: Int, level: Bit, misrea
 proof fn group_is_ready(network: Network, before: Network, index: Int, level: Bit, misread: Mask) {
   require 0 <= index < before.groups.size, before.is_sound()
   require network.is_partway(before, index, level, misread)
-  require before.now < Int.max_value()
+  require network.now < network.outboxes.expiries.next
+  require before.has_dropped_all_but(0)
 
   spec group = before.groups[index]
 

@@ -275,7 +275,9 @@ proof fn queuing_keeps_order(
   require traffic.is_at(phase, before, senders, now),
     identical(after.identifiers, before.identifiers)
   require every node: Node {
-    after.of_node(node).loaded() == before.of_node(node).loaded()
+    if has(senders, node) and phase is not :idle and phase is not :intermission(_) {
+      after.of_node(node).loaded() == before.of_node(node).loaded()
+    }
   }
 
   require every node: Node {
