@@ -11,7 +11,9 @@ import ./frame { Bit, Frame, Id, ack_bits, end_bits, id_bits, intermission_bits 
 import ./losers { Losers }
 import ./nodes { Mask, Node, NodeCount, NodeSet, first, first_nodes, has, has_several, only }
 import ./outbox { DropReason, Outbox, Queued, Time }
-import ./outboxes { IdTaken, Lifetime, Outboxes, Posting, WrongKind, fresh_frames_may_start }
+import ./outboxes {
+  IdTaken, Lifetime, Outboxes, Posting, WrongKind, fresh_frames_may_start, latest,
+}
 import ./reader { Reader, stuffed_length, zero_is_lower }
 import ./repeats { AlreadyRepeating, NotRepeating, Repeat, Repeats }
 import ./schedule { BitTime, Period, keep_their_bounds, orderly_waits_are_bounded }
@@ -210,6 +212,14 @@ pub fn Bus.repeat(
 
   claim if fails { identical(self, old self) }
   claim @network.has_only_refreshed(old @network) and @network.has_kept_order(old @network)
+  claim if succeeds {
+    @network.repeats.has_set(
+      (old @network).repeats,
+      frame.id,
+      Repeat { node, frame, lifetime, period },
+      @now + delay,
+    )
+  }
 
   @network.reserve_reading(node, frame.id)
   @network.repeats.start(Repeat { node, frame, lifetime, period }, time_after(@now, delay))
@@ -222,6 +232,15 @@ pub fn Bus.change_repeat(edit self, node: Node, frame: Frame) fails NotRepeating
   claim if fails { identical(self, old self) }
   claim identical(@network, Network { ..old @network, repeats: @network.repeats })
   claim @network.has_only_refreshed(old @network) and @network.has_kept_order(old @network)
+  claim if succeeds and (old @network).repeats.get(frame.id) is some(repeat) {
+    before = (old @network).repeats
+    @network.repeats.has_set(
+      before,
+      frame.id,
+      Repeat { ..repeat, frame },
+      before.beats.time_of(frame.id),
+    )
+  }
 
   @network.repeats.change(node, frame)
 }
@@ -233,6 +252,9 @@ pub fn Bus.stop_repeat(edit self, node: Node, id: Id) fails NotRepeating {
   claim if fails { identical(self, old self) }
   claim identical(@network, Network { ..old @network, repeats: @network.repeats })
   claim @network.has_only_refreshed(old @network) and @network.has_kept_order(old @network)
+  claim if succeeds {
+    @network.repeats.has_set((old @network).repeats, id, none, Int.max_value())
+  }
 
   @network.repeats.stop(node, id)
 }
@@ -284,6 +306,7 @@ pub fn Bus.step(edit self, noise: Noise = Noise {}) -> ignorable Wire fails OutO
     @network.has_waited_for_acks(old @network, result.level, noise.misread_by.mask)
   }
 
+  claim if succeeds { @network.has_posted_beats(old @network) }
   claim if noise == Noise {} { @network.has_kept_order(old @network) }
   claim if old @now < Int.max_value() {
     succeeds and @now == old @now + 1

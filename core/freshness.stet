@@ -28,6 +28,27 @@ spec fn Network.accepts_reading(self, node: Node, id: Id) -> Bool {
   @outboxes.is_open_to(node, id, :reading) and @repeats.get(id) is none
 }
 
+// If this identifier had a beat in this bit, it has posted its reading, and its next beat is a
+// period later. Otherwise it has posted nothing, and its next beat hasn't moved.
+spec fn Network.has_kept_beat(self, before: Network, id: Id, is_due: Bool) -> Bool {
+  posting = latest(@outboxes.postings, id)
+  next_beat = @repeats.beats.time_of(id)
+  if not is_due {
+    return posting == latest(before.outboxes.postings, id)
+      and next_beat == before.repeats.beats.time_of(id)
+  }
+
+  Repeat { node, frame, lifetime, period } = before.repeats.get(id) else return false
+  posting == Posting { node, queued: Queued { frame, queued_at: before.now }, lifetime }
+    and next_beat == min(before.now + period, Int.max_value())
+}
+
+spec fn Network.has_beat_due(self, id: Id) -> Bool { @repeats.beats.time_of(id) == @now }
+
+spec fn Network.has_posted_beats(self, before: Network) -> Bool {
+  every id: Id { @has_kept_beat(before, id, before.has_beat_due(id)) }
+}
+
 // Rule 5: a node still holds each frame that it held or has since posted, unless it has reported
 // it just once, as sent or else as a dropped reading.
 spec fn Network.has_accounted_for_frames(self, before: Network) -> Bool {

@@ -26,6 +26,7 @@ fn Network.step(edit self, noise: Noise) -> ignorable Wire {
   proved require @is_sound(), @is_up_to_date(), @now < Int.max_value()
   claim @has_stepped(old self, result.level, noise.misread_by.mask)
   claim if noise == Noise {} { @has_stayed_calm(old self) }
+  claim @has_posted_beats(old self)
 
   if @next_timer() <= @now { @fire_timers() }
   @finish_bit(noise)

@@ -44,10 +44,15 @@ fn Network.next_timer(self) -> Time { min(@repeats.beats.next, @outboxes.expirie
 fn Network.fire_timers(edit self) {
   proved require @is_sound(), @is_up_to_date(), @now < Int.max_value()
   claim @has_only_refreshed(old self) and @is_up_to_date() and @now < @next_timer()
+  claim @has_posted_beats(old self)
 
   hint.no_inline()  // Otherwise it slows down every bit.
   while @repeats.beats.next <= @now {
     invariant @has_only_refreshed(old self) and @is_up_to_date()
+    invariant every id: Id {
+      @has_kept_beat(old self, id, (old self).has_beat_due(id) and not @has_beat_due(id))
+    }
+
     decreases @repeats.beats.due_by(@now)
 
     spec before = self

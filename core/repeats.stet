@@ -33,6 +33,14 @@ pub fn Repeats.new() -> Repeats { Repeats {} }
 
 pub fn Repeats.get(self, id: Id) -> Repeat? { @by_id.get(id) }
 
+// Whether this identifier has this repeat and next beat, and no other has changed.
+pub spec fn Repeats.has_set(self, before: Repeats, id: Id, repeat: Repeat?, beat: Int) -> Bool {
+  @get(id) == repeat and @beats.time_of(id) == min(beat, end_of_time) and every other: Id {
+    other == id
+      or (@get(other) == before.get(other) and @beats.time_of(other) == before.beats.time_of(other))
+  }
+}
+
 pub fn Repeats.start(edit self, repeat: Repeat, first_beat: Time) {
   @by_id[repeat.frame.id] = repeat
   @beats.set(repeat.frame.id, first_beat)
@@ -56,7 +64,8 @@ fn Repeats.find(self, node: Node, id: Id) -> Repeat fails NotRepeating {
 // Returns the repeat whose beat is next, and moves that beat on by a period.
 pub fn Repeats.take_beat(edit self) -> Repeat {
   proved require @beats.next < end_of_time
-  claim @get(result.frame.id) == result
+  claim @has_set(old self, result.frame.id, result, old @beats.next + result.period)
+  claim (old @beats).time_of(result.frame.id) == old @beats.next
   claim 0 <= @beats.due_by(old @beats.next) < (old @beats).due_by(old @beats.next)
   claim @beats.next >= old @beats.next
 
