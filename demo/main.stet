@@ -1,7 +1,8 @@
 // Four instruments on a sloop settle who goes first, and then carry on without a corroded sensor.
-import boatbus { Bus, DataSize, Frame, Id, Message, Node, NodeSet, Noise, Period, Schedule }
+// The last scene has that sensor repeat a reading, and come back with only the newest.
+import boatbus { Bus, DataSize, Event, Frame, Id, Message, Node, NodeSet, Noise, Period, Schedule }
 
-// The bus runs at 250 kbit/s.
+const bits_per_second = 250_000
 const bit_time = 4us
 
 table Instrument | node: Node | id: Id | size: DataSize | period: Period {
@@ -11,7 +12,7 @@ table Instrument | node: Node | id: Id | size: DataSize | period: Period {
   bilge          | 3          | 0x510  | 1              | 250_000
 }
 
-fn send_readings(edit bus: Bus) {
+fn send_frames(edit bus: Bus) {
   for instrument in Instrument.all {
     bus.send(instrument.node, Frame(instrument.id, List.filled(instrument.size, u8(42))))
   }
@@ -22,7 +23,7 @@ fn print_row(label: Str, text: Str) { Console.print("  {label.pad_end(9)}{text}"
 fn show_arbitration() {
   Console.print("All four start together. One that sends a 1 and reads a 0 withdraws.")
   var bus = Bus(4), rows = List<Text>.filled(4, ""), levels = "", has_lost = [false; 4]
-  send_readings(edit bus)
+  send_frames(edit bus)
   for _ in 0..12 {
     wire = bus.step()
     levels.add("{wire.level}")
@@ -46,7 +47,7 @@ fn show_waits() {
   }))
 
   var bus = Bus(4)
-  send_readings(edit bus)
+  send_frames(edit bus)
   bus.run(1000)
   for event in bus.take_events() {
     :sent(frame, wait) = event.kind else continue
@@ -57,13 +58,11 @@ fn show_waits() {
 }
 
 fn show_corrosion() {
-  Console.print(
-    "The wind sensor corrodes, and misreads one bit in 50. Each has 20 readings to send."
-  )
+  Console.print("The wind sensor corrodes, and misreads one bit in 50. Each has 20 frames to send.")
   var bus = Bus(4)
   corrosion = Noise { misread_by: NodeSet.of([Instrument.wind.node]) }
   for _ in 0..20 {
-    send_readings(edit bus)
+    send_frames(edit bus)
     for bit in 0..1000 {
       bus.step(if bit % 50 == 49 { corrosion } else { Noise {} })
     }
@@ -80,8 +79,36 @@ fn show_corrosion() {
   }
 }
 
+fn show_repeating() {
+  Console.print(
+    "The wind sensor repeats a reading ten times a second, and is out for five minutes."
+  )
+  wind = Instrument.wind
+  var bus = Bus(4)
+  bus.repeat(wind.node, Frame(wind.id, "12kn"), lifetime: 20_000, period: wind.period)
+  bus.run(bits_per_second)
+  print_readings("healthy", bus.take_events())
+
+  for _ in 0..1000 { bus.step(Noise { misread_by: NodeSet.of([wind.node]) }) }
+  bus.run(300 * bits_per_second - 1000)
+  print_readings("silenced", bus.take_events())
+
+  bus.change_repeat(wind.node, Frame(wind.id, "19kn"))
+  bus.restart(wind.node)
+  bus.run(wind.period)
+  print_readings("back", bus.take_events())
+}
+
+fn print_readings(label: Str, events: [Event]) {
+  sent = events.filter_map(event => if event.kind is :sent(frame, _) { frame } else { none })
+  dropped = events.count(event => event.kind is :dropped(_, _))
+  latest = if sent.last() is some(frame) { " of {frame.data().utf8_lossy()}" } else { "" }
+  print_row(label, "sent {sent.size}{latest}, and dropped {dropped}")
+}
+
 fn main() {
   show_arbitration()
   show_waits()
   show_corrosion()
+  show_repeating()
 }
