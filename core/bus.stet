@@ -11,9 +11,7 @@ import ./frame { Bit, Frame, Id, ack_bits, end_bits, id_bits, intermission_bits 
 import ./losers { Losers }
 import ./nodes { Mask, Node, NodeCount, NodeSet, first, first_nodes, has, has_several, only }
 import ./outbox { DropReason, Outbox, Queued, Time }
-import ./outboxes {
-  IdTaken, Lifetime, Outboxes, Posting, WrongKind, fresh_frames_may_start, latest,
-}
+import ./outboxes { IdTaken, Lifetime, Outboxes, Posting, WrongKind, latest }
 import ./reader { Reader, stuffed_length, zero_is_lower }
 import ./repeats { AlreadyRepeating, NotRepeating, Repeat, Repeats }
 import ./schedule { BitTime, Period, keep_their_bounds, orderly_waits_are_bounded }

@@ -261,15 +261,6 @@ pub spec fn Outboxes.may_start(self, node: Node, now: Int) -> Bool {
     and now < queued.queued_at + posting.lifetime
 }
 
-pub proof fn fresh_frames_may_start(outboxes: Outboxes, now: Int) {
-  require now < outboxes.expiries.next
-  claim every node: Node {
-    if outboxes.of_node(node).loaded() is not none and not has(outboxes.outdated, node) {
-      outboxes.may_start(node, now)
-    }
-  }
-}
-
 pub fn Outboxes.drop_reason(self, node: Node) -> DropReason? { @by_node[node].drop_reason() }
 
 // Loads the most urgent frame of each of these nodes, which are about to start sending.

@@ -243,7 +243,6 @@ fn Network.choose_senders(edit self, nodes: Mask, starting: Mask) {
   @senders = (@senders & ~nodes) | starting
   @losers.forget(nodes)
   @outboxes.load(starting)
-  proof fresh_frames_may_start(@outboxes, @now)
   @report(starting, :started)
 }
 
@@ -313,7 +312,6 @@ inline fn Network.take_bit(edit self, nodes: Mask, agreeing: Mask, reader: Reade
       and group.phase.is_past(reader, bit)
   }
 
-  prove agreeing == 0 or has(agreeing, first(agreeing))
   var next = reader
   if not next.push(bit) {
     // A sender only meets this error in its identifier, as it would be a bit error anywhere else.

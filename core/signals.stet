@@ -57,12 +57,12 @@ fn Network.raise_error(edit self, nodes: Mask, error: BusError, charge: Charge =
   if nodes == 0 { return }
   @report(nodes, :error(error))
 
-  // The other two charges are for errors that come after a frame has ended or failed.
-  if charge is :slight | :ordinary { @losers.note_error(nodes) }
-
   // This is read first, since the error that makes a node passive still gets a flag of zeros.
   passive = nodes & @faults.passive()
-  if error is :no_ack { @losers.add_unacknowledged(passive) }
+  @losers.add_unacknowledged(if error is :no_ack { passive } else { 0 })
+
+  // The other two charges are for errors that come after a frame has ended or failed.
+  @losers.note_error(if charge is :slight | :ordinary { nodes } else { 0 })
 
   // A node shouldn't be silenced just for being alone. So once it's passive, a missing
   // acknowledgment only counts if another node then flags the frame.

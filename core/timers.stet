@@ -46,9 +46,7 @@ pub fn Timers.set(edit self, id: Id, time: Time) {
   if @tree.is_empty() { @tree = List.filled(2 * id_count, end_of_time) }
   var at = id_count + id
   @tree[at] = time
-  spec leaves = @tree[id_count..]
   while at > 1 {
-    invariant 1 <= at < @tree.size and @tree[id_count..] == leaves
     invariant every other in @tree { other >= min(@next, time) }
     invariant every parent in 1..id_count { parent == at / 2 or has_earlier_child(@tree, parent) }
 
@@ -70,11 +68,7 @@ pub fn Timers.earliest(self) -> Id {
   claim @time_of(result) == @next
 
   var at = 1
-  while at < id_count {
-    invariant 1 <= at < @tree.size and @tree[at] == @next
-
-    at = 2 * at + Int(@tree[2 * at] != @next)
-  }
+  while at < id_count { at = 2 * at + Int(@tree[2 * at] != @next) }
 
   at - id_count
 }
@@ -84,8 +78,5 @@ proof fn root_is_earliest(tree: [Time], at: Int) {
   require every parent in 1..id_count { has_earlier_child(tree, parent) }
   claim tree[1] <= tree[at]
 
-  if at > 1 {
-    prove has_earlier_child(tree, at / 2)
-    root_is_earliest(tree, at / 2)
-  }
+  if at > 1 { root_is_earliest(tree, at / 2) }
 }

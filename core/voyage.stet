@@ -38,6 +38,8 @@ pub fn sail(edit bus: Bus, calls: [Call]) -> List<Event> {
   for call in calls {
     // Bus claims this already, but the proof takes five times as long without it.
     invariant bus.network.is_sound()
+
+    // No call brings noise, so each one keeps the deliveries orderly.
     invariant bus.network.is_orderly(start.after(outcomes(events)))
 
     if call is :take_events {

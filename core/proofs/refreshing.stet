@@ -11,7 +11,7 @@ spec fn Network.has_kept_rules(self, before: Network) -> Bool {
     after.has_kept_silence(earlier)
       and after.has_paid_only_for_errors(earlier)
       and after.has_recovered_by_sending(earlier)
-      and if earlier.place is :off { after.place is :off }
+      and if earlier.place is :off { after.place is :off and after.health == earlier.health }
   }
 }
 
@@ -93,5 +93,4 @@ proof fn nothing_is_outdated(network: Network, nodes: Mask) {
   claim network.outboxes.outdated == 0
 
   place_in_one_group(network.groups)
-  prove every node: Node { not has(network.outboxes.outdated, node) }
 }
