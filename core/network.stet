@@ -45,7 +45,7 @@ inline fn Network.finish_bit(edit self, noise: Noise) -> ignorable Wire {
 }
 
 // Puts the current bit on the wire, has every node read it, and moves the clock on.
-fn Network.carry_bit(edit self, noise: Noise) -> Wire {
+inline fn Network.carry_bit(edit self, noise: Noise) -> Wire {
   proved require @is_sound(), @now < @next_timer(), @has_dropped_all_but(0)
   claim @is_sound() and @follows(old self) and @now == old @now + 1
   claim @has_waited_for_acks(old self, result.level, noise.misread_by.mask)

@@ -3,8 +3,6 @@
 
 part of bus
 
-import hint
-
 // Gives a node an identifier that it's about to post or repeat.
 fn Network.reserve_reading(edit self, node: Node, id: Id)
     fails IdTaken | WrongKind | AlreadyRepeating {
@@ -46,25 +44,27 @@ fn Network.fire_timers(edit self) {
   claim @has_only_refreshed(old self) and @is_up_to_date() and @now < @next_timer()
   claim @has_posted_beats(old self)
 
-  hint.no_inline()  // Otherwise it slows down every bit.
-  while @repeats.beats.next <= @now {
+  // Each identifier has at most one beat in a bit, and one expiry.
+  for fired in 0..id_count {
     invariant @has_only_refreshed(old self) and @is_up_to_date()
     invariant every id: Id {
       @has_kept_beat(old self, id, (old self).has_beat_due(id) and not @has_beat_due(id))
     }
 
-    decreases @repeats.beats.due_by(@now)
+    invariant @repeats.beats.due_by(@now) <= id_count - fired
 
+    if @repeats.beats.next > @now { break }
     spec before = self
     repeat = @repeats.take_beat()
     prove @has_only_refreshed(before)
     @post(repeat.node, repeat.frame, repeat.lifetime)
   }
 
-  while @outboxes.expiries.next <= @now {
+  for fired in 0..id_count {
     invariant @has_only_refreshed(old self) and @is_up_to_date()
-    decreases @outboxes.expiries.due_by(@now)
+    invariant @outboxes.expiries.due_by(@now) <= id_count - fired
 
+    if @outboxes.expiries.next > @now { break }
     @expire(@outboxes.expiries.earliest())
   }
 }
@@ -88,7 +88,6 @@ fn Network.drop_failed_readings(edit self) {
   proved require @is_sound(), @now > 0
   claim @has_only_refreshed(old self) and @has_dropped_all_but(0)
 
-  hint.no_inline()  // Otherwise it slows down every bit.
   var rest = @outboxes.outdated
   while rest != 0 {
     invariant @has_only_refreshed(old self) and @has_dropped_all_but(rest)

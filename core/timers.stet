@@ -30,6 +30,12 @@ pub spec fn Timers.time_of(self, id: Id) -> Int { @tree.get(id_count + id) else 
 
 // How many timers are set for this time or an earlier one.
 pub spec fn Timers.due_by(self, now: Int) -> Int {
+  claim 0 <= result <= id_count
+  claim if @next <= now < end_of_time { result > 0 } by {
+    prove @time_of(@earliest()) <= now
+    prove @tree[id_count..][@earliest()] <= now
+  }
+
   if @tree.is_empty() { 0 } else { @tree[id_count..].count(time => time <= now) }
 }
 
