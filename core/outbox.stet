@@ -36,6 +36,7 @@ pub type Outbox {
     @readings.get(entry.queued.frame.id) is none
   }
 
+  // This follows from two opaque definitions, but the proof of `choose_senders` needs it stated.
   claim if @loaded() is some(queued) and @drop_reason() is none {
     @has_ordinary(queued) or @fresh(queued.frame.id) == queued
   }
