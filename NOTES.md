@@ -1,7 +1,7 @@
 # Notes
 
 ## Open questions
-- **Should the pause for a missing acknowledgment be 21 bits?** A node that lost at place 11 pauses 19 bits, but it meets a wrong checksum one bit after the sender misses its acknowledgment. So the two start together again, and if every node is passive, a false winner can still hold the bus for good. Rule 8 doesn't cover that, since the node no longer loses. In 30,000 trials with one bad contact, it happened once with random identifiers, and 6 times with similar ones. A pause of 21 bits cured those 6. tests/bad_contact.tests shows an example, which got through when losers only gave way after a stuffing error.
+- **How should a spare take over from a node that still holds ordinary frames with that identifier?** For now that hand-over is refused, although the ticket lists no such refusal. Those frames can only leave their node by being sent (rule 5), so they'd tie with the spare's in arbitration, and both would be damaged (rules 1 and 4). It matters, since a node is silenced with its failed frame still queued, and so keeps that identifier until it has been restarted and has sent them. Readings have no such clash, and can always be handed over. If rule 5 may bend, I'd have the hand-over drop the old node's frames, and report each one.
 
 ## Rules that must always hold
 1. Among frames that start together, the lowest identifier wins, and arrives undamaged.
@@ -15,9 +15,12 @@
 9. A node that keeps sending without errors becomes active again, whichever count made it passive.
 10. A reading never starts an attempt once its lifetime is over, or once a newer one with its identifier has been posted.
 11. Dropping a reading never damages a frame on the wire, costs a fault, or makes any frame outwait its bound.
+12. An identifier has at most one owner, and only its owner can queue, post or repeat it.
+13. Handing over a repeat never skips, doubles or moves a beat.
 
 ## Other rules
-- An identifier belongs to the first node that sends, posts or repeats it, and carries only that kind of frame: ordinary frames or readings.
+- An identifier belongs to the first node that sends, posts or repeats it, until it's handed over. It only ever carries that kind of frame: ordinary frames or readings.
+- A hand-over moves no frame. A reading that the old node still holds stays there until it's sent, expires or is replaced by the new owner's next, and is reported on the old node.
 - A call that's wrong in several ways is refused for the first of these: another node's identifier, the wrong kind, an identifier that's repeating.
 - As a bit begins, its beats are posted, and then readings expire, each in the order of their identifiers. So a reading whose lifetime ends on a beat is replaced, and so is one whose lifetime ends just as a caller posts the next.
 - A reading whose attempt fails is dropped as replaced if a newer one was posted meanwhile, even if that one has since expired.
@@ -33,7 +36,7 @@
 - A passive sender pays nothing for a missing acknowledgment that nobody flags, so a node that's alone retries forever.
 - A passive sender waits 8 more bits after each attempt, so a less urgent frame can start before its next one.
 - Unlike CAN, a node that loses an arbitration, and then meets any error in that frame, up to its last bit, pauses after its error signal and the three-bit gap. The pause is 8 bits plus the place in the identifier at which it lost (1 to 11, not counting stuff bits), and costs no fault.
-- Unlike CAN, a sender that's already passive when it misses its acknowledgment pauses 20 bits in place of 8, which is longer than any loser.
+- Unlike CAN, a sender that's already passive when it misses its acknowledgment pauses 21 bits in place of 8, so it starts after any loser, even one that meets a wrong checksum a bit later.
 - More errors before either of those pauses don't cancel it. If another node starts first, the pause is over, and the node receives that frame. It takes any zero during the pause for such a start.
 - Unlike CAN, when the six equal bits that end a passive node's flag are ones, they also count as the first six of the eight ones that end its error signal. So a zero just after them is an error between frames, as it is anywhere among those eight.
 - Unlike CAN, a sender pays 1 when a stuff bit in its identifier is overridden. That's an error and not a lost arbitration, since those still competing have the same stuff bits.
