@@ -36,7 +36,7 @@
 - A passive sender pays nothing for a missing acknowledgment that nobody flags, so a node that's alone retries forever.
 - A passive sender waits 8 more bits after each attempt, so a less urgent frame can start before its next one.
 - Unlike CAN, a node that loses an arbitration, and then meets any error in that frame, up to its last bit, pauses after its error signal and the three-bit gap. The pause is 8 bits plus the place in the identifier at which it lost (1 to 11, not counting stuff bits), and costs no fault.
-- Unlike CAN, a sender that's already passive when it misses its acknowledgment pauses 21 bits in place of 8, so it starts after any loser, even one that meets a wrong checksum a bit later.
+- Unlike CAN, a sender that's already passive when it misses its acknowledgment pauses 21 bits in place of 8, which is longer than any loser.
 - More errors before either of those pauses don't cancel it. If another node starts first, the pause is over, and the node receives that frame. It takes any zero during the pause for such a start.
 - Unlike CAN, when the six equal bits that end a passive node's flag are ones, they also count as the first six of the eight ones that end its error signal. So a zero just after them is an error between frames, as it is anywhere among those eight.
 - Unlike CAN, a sender pays 1 when a stuff bit in its identifier is overridden. That's an error and not a lost arbitration, since those still competing have the same stuff bits.

@@ -6,13 +6,14 @@
 //
 // A node that misreads another's zero as its own one wins falsely. If the others are passive, all
 // that it notices is a missing acknowledgment. So a passive sender that misses one counts as having
-// lost just after the identifier, and waits longer than any true loser.
+// lost two places after the identifier, and waits longer than any true loser. One place would tie
+// with the last loser, which meets a wrong checksum in the bit after the acknowledgment.
 import ./arbitration { IdPosition }
 import ./frame { id_bits }
 import ./nodes { Mask }
 
-// The bits of the identifier, and one place after them.
-pub const places = id_bits + 1
+// The bits of the identifier, and two places after them.
+pub const places = id_bits + 2
 
 pub type Losers {
   // Plane k has the nodes that lost at position k of the identifier, or later, so plane 0 has all.

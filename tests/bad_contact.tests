@@ -50,12 +50,21 @@ test "behind a false loser, less urgent frames go first" {
   expect sendings(trial.run(50_000)).find_where(((id, _, _)) => id == 0x200) == 500
 }
 
-// This isn't wanted. NOTES.md puts it to the owner.
-test "a false winner still holds the bus if the true one loses at place 11, to a wrong checksum" {
+test "a false winner gives way to a true one that lost at place 11, and met a wrong checksum" {
   var trial = Trial(0x472, 5)
   _ = trial.run(5958)
   trial.bus.send(0, Frame(0x1f9, []))
   trial.bus.send(1, Frame(0x433, []))
-  expect sendings(trial.run(50_000)) is [(0x1f9, _, _)]
+  expect sendings(trial.run(50_000)) is [(0x1f9, 6022, _), (0x433, 6141, _)]
+}
+
+// README.md gives this as a limit. The true winner loses at place 11, and meets its error two bits
+// after the false one does.
+test "a false winner still holds the bus if the true one's pause ends with its own" {
+  var trial = Trial(0x26d, 2)
+  _ = trial.run(5266)
+  trial.bus.send(0, Frame(0x030, []))
+  trial.bus.send(1, Frame(0x05b, []))
+  expect sendings(trial.run(50_000)) is [(0x030, _, _)]
   expect trial.bus.backlog(1) == 1
 }

@@ -142,9 +142,9 @@ fn after_missed_acks(count: Size) -> Bus {
 // A passive flag of ones is also the first six bits of the delimiter.
 const passive_signal_bits = 8 + 3
 
-test "a sender pauses 20 bits for a missing acknowledgment, if it was passive already" {
+test "a sender pauses 21 bits for a missing acknowledgment, if it was passive already" {
   // The 16th makes it passive.
-  (count, bits) = each((15, signal_bits), (16, signal_bits + 8), (17, passive_signal_bits + 20))
+  (count, bits) = each((15, signal_bits), (16, signal_bits + 8), (17, passive_signal_bits + 21))
   var bus = after_missed_acks(count)
   expect bits_until_start(edit bus) == bits
 }
@@ -154,7 +154,7 @@ test "another error doesn't cancel the pause for a missing acknowledgment" {
   bus.run(each(6..10))
   bus.step(misread_by(0))
   expect errors_of(bus.take_events(), 0) == [:form]
-  expect bits_until_start(edit bus) == passive_signal_bits + 20
+  expect bits_until_start(edit bus) == passive_signal_bits + 21
 }
 
 test "a passive sender pauses 8 bits again if its next attempt fails in another way" {

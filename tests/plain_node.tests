@@ -243,7 +243,7 @@ fn PlainNode.error(edit self, error: BusError, as_sender: Int = 8, as_receiver: 
   if @mode is :body | :tail and @lost_at is some(place) { @owed_pause = 8 + place }
   @begin(if @is_passive() { :passive_flag } else { :active_flag })
   @owes_for_ack = @is_passive() and error is :no_ack
-  if @owes_for_ack { @owed_pause = 20 } else { @count_fault(as_sender, as_receiver) }
+  if @owes_for_ack { @owed_pause = 21 } else { @count_fault(as_sender, as_receiver) }
 }
 
 fn PlainNode.end_attempt(edit self) {
