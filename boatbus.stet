@@ -25,6 +25,8 @@ pub type BusError = bus.BusError
 pub type OutOfTime = bus.OutOfTime
 pub type Time = outbox.Time
 pub type IdTaken = outboxes.IdTaken
+pub type NotOwner = outboxes.NotOwner
+pub type StillQueued = outboxes.StillQueued
 
 pub type Lifetime = outboxes.Lifetime
 pub type DropReason = outbox.DropReason

@@ -11,7 +11,7 @@ import ./frame { Bit, Frame, Id, ack_bits, end_bits, id_bits, id_count, intermis
 import ./losers { Losers }
 import ./nodes { Mask, Node, NodeCount, NodeSet, first, first_nodes, has, has_several, only }
 import ./outbox { DropReason, Outbox, Queued, Time }
-import ./outboxes { IdTaken, Lifetime, Outboxes, Posting, WrongKind, latest }
+import ./outboxes { IdTaken, Lifetime, NotOwner, Outboxes, Posting, StillQueued, WrongKind, latest }
 import ./reader { Reader, stuffed_length, zero_is_lower }
 import ./repeats { AlreadyRepeating, NotRepeating, Repeat, Repeats }
 import ./schedule { BitTime, Period, keep_their_bounds, orderly_waits_are_bounded }
@@ -255,6 +255,14 @@ pub fn Bus.stop_repeat(edit self, node: Node, id: Id) fails NotRepeating {
   }
 
   @network.repeats.stop(node, id)
+}
+
+// Gives an identifier, and any repeat of it, to another node. It moves no frame.
+pub fn Bus.hand_over(edit self, from: Node, id: Id, to: Node) fails NotOwner | StillQueued {
+  require from < @node_count, to < @node_count
+
+  @network.outboxes.hand_over(from, id, to)
+  @network.repeats.hand_over(id, to)
 }
 
 // Returns how many frames a node has yet to send, including one that it's sending.

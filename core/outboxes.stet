@@ -98,6 +98,21 @@ IdTaken is Shown {
   fn text(self) -> Text { "identifier 0x{@id.hex(3)} belongs to node {@owner}" }
 }
 
+pub data NotOwner { id: Id, node: Node }
+
+NotOwner is Shown {
+  fn text(self) -> Text { "node {@node} doesn't own identifier 0x{@id.hex(3)}" }
+}
+
+// The node can only be rid of those frames by sending them, and they'd tie with a new owner's.
+pub data StillQueued { id: Id, node: Node }
+
+StillQueued is Shown {
+  fn text(self) -> Text {
+    "node {@node} still has frames to send with identifier 0x{@id.hex(3)}"
+  }
+}
+
 pub type FrameKind = ordinary | reading
 
 // The identifier has been used for the other kind of frame, which is the one that it `carries`.
@@ -128,7 +143,7 @@ pub fn Outboxes.kind_of(self, id: Id) -> FrameKind {
   if @reading_ids.has(id) { :reading } else { :ordinary }
 }
 
-// Gives an identifier to a node for good, for one kind of frame.
+// Gives an unused identifier to a node, for one kind of frame.
 pub fn Outboxes.reserve(edit self, node: Node, id: Id, kind: FrameKind) fails IdTaken | WrongKind {
   claim fails == not (old self).is_open_to(node, id, kind)
   claim if fails or (old self).owner_of(id) is not none { identical(self, old self) }
@@ -142,6 +157,13 @@ pub fn Outboxes.reserve(edit self, node: Node, id: Id, kind: FrameKind) fails Id
 
   @owners[id] = node
   if kind is :reading { @reading_ids.add(id) }
+}
+
+pub fn Outboxes.hand_over(edit self, from: Node, id: Id, to: Node) fails NotOwner | StillQueued {
+  if @owners[id] != from { fail NotOwner { id, node: from } }
+  if to == from { return }
+  if @by_node[from].has_id(id) { fail StillQueued { id, node: from } }
+  @owners[id] = to
 }
 
 pub spec fn Outboxes.is_reserved(self, node: Node, id: Id, kind: FrameKind) -> Bool {

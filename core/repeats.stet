@@ -56,6 +56,11 @@ pub fn Repeats.stop(edit self, node: Node, id: Id) fails NotRepeating {
   @beats.cancel(id)
 }
 
+// Has another node post this identifier's later beats, if it's repeating.
+pub fn Repeats.hand_over(edit self, id: Id, to: Node) {
+  if edit @by_id.get(id) is some(repeat) { repeat.node = to }
+}
+
 fn Repeats.find(self, node: Node, id: Id) -> Repeat fails NotRepeating {
   if @get(id) is some(repeat) and repeat.node == node { return repeat }
   fail NotRepeating { id, node }

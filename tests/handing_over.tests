@@ -1,0 +1,148 @@
+// Handing an identifier over to a spare instrument.
+import boatbus {
+  AlreadyRepeating, Bus, Frame, IdTaken, NotOwner, NotRepeating, StillQueued, WrongKind,
+}
+import ./helpers { faultless, fates, misread_by, reading, received_by, sendings }
+
+fn depth(byte: u8) -> Frame { Frame(0x120, [byte]) }
+
+fn silence_node_0(edit bus: Bus) {
+  for _ in 0..1000 { bus.step(misread_by(0)) }
+  expect bus.take_events().any(event => event.at == 142 and event.kind is :silenced)
+}
+
+test "an identifier belongs to the new node, and keeps its kind, until it's handed back" {
+  var bus = Bus(3)
+  bus.send(0, depth(1))
+  bus.run(100)
+  expect fates(bus.take_events(), 0) == [(1, 55, :sent_after(56))]
+
+  bus.hand_over(0, 0x120, to: 1)
+  expect bus.now == 100 and bus.take_events() == [] and bus.is_settled()
+  expect bus.send(0, depth(2)) fails IdTaken { id: 0x120, owner: 1 }
+  expect bus.post(1, reading(2), 500) fails WrongKind { id: 0x120, carries: :ordinary }
+  expect bus.hand_over(0, 0x120, to: 2) fails NotOwner { id: 0x120, node: 0 }
+  bus.send(1, depth(2))
+  bus.run(100)
+  events = bus.take_events()
+  expect fates(events, 1) == [(2, 154, :sent_after(55))]
+  for node in [0, 2] { expect received_by(events, node) == [depth(2)] }
+
+  bus.hand_over(1, 0x120, to: 0)
+  bus.send(0, depth(3))
+  bus.run(100)
+  expect fates(bus.take_events(), 0) == [(3, 254, :sent_after(55))]
+}
+
+test "a repeat goes with its identifier, and only the new node can change or stop it" {
+  var bus = Bus(3)
+  bus.repeat(0, reading(1), lifetime: 500, period: 1000, delay: 100)
+  bus.run(700)
+  bus.hand_over(0, 0x120, to: 1)
+  expect bus.change_repeat(0, reading(2)) fails NotRepeating { id: 0x120, node: 0 }
+  expect bus.stop_repeat(0, 0x120) fails NotRepeating { id: 0x120, node: 0 }
+  expect bus.post(1, reading(2), 500) fails AlreadyRepeating { id: 0x120 }
+  bus.run(800)
+  bus.change_repeat(1, reading(2))
+  bus.run(1000)
+  bus.stop_repeat(1, 0x120)
+  bus.run(10_000)
+
+  events = bus.take_events()
+  expect fates(events, 0) == [(1, 155, :sent_after(56))]
+  expect fates(events, 1) == [(1, 1155, :sent_after(56)), (2, 2154, :sent_after(55))]
+  expect fates(events, 2) == []
+}
+
+test "a spare takes over from a silenced sensor, which sends nothing once it has rejoined" {
+  var bus = Bus(3)
+  bus.repeat(0, reading(1), lifetime: 2000, period: 2500)
+  silence_node_0(edit bus)
+  bus.run(3600)
+  bus.hand_over(0, 0x120, to: 1)
+  expect bus.health(0).send_faults == 256
+  bus.run(1400)
+  expect bus.restart(0)
+  bus.run(3000)
+
+  events = bus.take_events()
+  expect events.any(event => event.at == 7407 and event.kind is :rejoined)
+  expect fates(events, 0) == [(1, 2000, :dropped(:expired)), (1, 4500, :dropped(:expired))]
+  expect fates(events, 1) == [(1, 5055, :sent_after(56)), (1, 7555, :sent_after(56))]
+}
+
+test "a repeat can be handed to a silenced node, and back" {
+  var bus = Bus(3)
+  bus.send(0, Frame(0x080, []))
+  silence_node_0(edit bus)
+  bus.repeat(1, reading(1), lifetime: 500, period: 1000, delay: 100)
+  bus.hand_over(1, 0x120, to: 0)
+  bus.run(1000)
+  bus.hand_over(0, 0x120, to: 1)
+  bus.run(1000)
+
+  events = bus.take_events()
+  expect fates(events, 0) == [(1, 1600, :dropped(:expired))]
+  expect fates(events, 1) == [(1, 2155, :sent_after(56))]
+}
+
+test "a hand-over doesn't disturb the old node's frame with another identifier" {
+  var bus = Bus(3)
+  bus.send(0, depth(1))
+  bus.run(100)
+  bus.send(0, Frame(0x080, []))
+  bus.run(20)
+  _ = bus.take_events()
+  bus.hand_over(0, 0x120, to: 1)
+  bus.send(1, depth(2))
+  bus.run(200)
+  expect sendings(bus.take_events()) == [(0x080, 147, 48), (0x120, 205, 86)]
+  expect bus.send(1, Frame(0x080, [])) fails IdTaken { id: 0x080, owner: 0 }
+}
+
+test "only the owner can hand an identifier over, even to itself" {
+  var bus = Bus(3)
+  expect bus.hand_over(0, 0x120, to: each(0, 1)) fails NotOwner { id: 0x120, node: 0 }
+  bus.send(2, depth(1))
+  bus.run(100)
+  expect bus.hand_over(0, 0x120, to: each(0..3)) fails NotOwner { id: 0x120, node: 0 }
+  bus.hand_over(2, 0x120, to: 2)
+  bus.send(2, depth(1))
+  bus.run(100)
+  expect fates(bus.take_events(), 2) == [(1, 55, :sent_after(56)), (1, 155, :sent_after(56))]
+}
+
+test "an identifier can't be handed over until the last bit of its last ordinary frame" {
+  var bus = Bus(3)
+  bus.send(0, depth(1))
+  bus.send(0, depth(2))
+  while bus.backlog(0) > 0 {
+    expect bus.hand_over(0, 0x120, to: 1) fails StillQueued { id: 0x120, node: 0 }
+    expect bus.send(1, depth(3)) fails IdTaken { id: 0x120, owner: 0 }
+    bus.hand_over(0, 0x120, to: 0)
+    bus.step()
+  }
+
+  bus.hand_over(0, 0x120, to: 1)
+  bus.send(1, depth(3))
+  bus.run(100)
+  expect received_by(bus.take_events(), 2) == [depth(1), depth(2), depth(3)]
+  for node in 0..3 { expect bus.health(node) == faultless }
+}
+
+// NOTES.md puts this to the owner.
+test "a silenced node keeps an identifier until it has rejoined, and sent its ordinary frames" {
+  var bus = Bus(3)
+  bus.send(0, depth(1))
+  silence_node_0(edit bus)
+  expect bus.hand_over(0, 0x120, to: 1) fails StillQueued { id: 0x120, node: 0 }
+  expect bus.restart(0)
+  bus.run(2000)
+  expect bus.hand_over(0, 0x120, to: 1) succeeds
+}
+
+test "each refusal of a hand-over says why" {
+  expect "{NotOwner { id: 0x120, node: 1 }}" == "node 1 doesn't own identifier 0x120"
+  expect "{StillQueued { id: 0x120, node: 0 }}"
+    == "node 0 still has frames to send with identifier 0x120"
+}
