@@ -257,7 +257,8 @@ pub fn Bus.stop_repeat(edit self, node: Node, id: Id) fails NotRepeating {
   @network.repeats.stop(node, id)
 }
 
-// Gives an identifier, and any repeat of it, to another node. It moves no frame.
+// Gives an identifier, and any repeat of it, to another node. It moves no frame, so a reading that
+// the old node holds stays there until it's sent, replaced or expired.
 pub fn Bus.hand_over(edit self, from: Node, id: Id, to: Node) fails NotOwner | StillQueued {
   require from < @node_count, to < @node_count
 

@@ -60,11 +60,10 @@ pub fn Outbox.backlog(self) -> Int {
   @waiting.size + @readings.count() + Int(@chosen is not none)
 }
 
-// Whether any of the node's frames has this identifier.
-pub fn Outbox.has_id(self, id: Id) -> Bool {
-  @loaded()?.frame.id == id
+// Whether any of the node's ordinary frames has this identifier.
+pub fn Outbox.has_ordinary_with(self, id: Id) -> Bool {
+  (@status is :ordinary and @loaded()?.frame.id == id)
     or @waiting.unordered().any(entry => entry.queued.frame.id == id)
-    or @readings.has(id)
 }
 
 pub fn Outbox.push(edit self, queued: Queued) {

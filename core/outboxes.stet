@@ -16,6 +16,8 @@ pub type Outboxes {
   by_node: List<Outbox>,
   // The node that each identifier belongs to.
   owners: List<Node?>,
+  // The node that had an identifier at its latest posting, if it has been handed over since.
+  former_owners: Map<Id, Node> = Map(),
   // The identifiers that carry readings.
   reading_ids: IdSet = IdSet(),
   // The identifiers of the loaded frames.
@@ -104,12 +106,12 @@ NotOwner is Shown {
   fn text(self) -> Text { "node {@node} doesn't own identifier 0x{@id.hex(3)}" }
 }
 
-// The node can only be rid of those frames by sending them, and they'd tie with a new owner's.
+// A node can only be rid of ordinary frames by sending them, and they'd tie with a new owner's.
 pub data StillQueued { id: Id, node: Node }
 
 StillQueued is Shown {
   fn text(self) -> Text {
-    "node {@node} still has frames to send with identifier 0x{@id.hex(3)}"
+    "node {@node} still has ordinary frames with identifier 0x{@id.hex(3)}"
   }
 }
 
@@ -138,6 +140,9 @@ pub spec fn Outboxes.of_node(self, node: Node) -> Outbox { @by_node[node] }
 
 pub fn Outboxes.owner_of(self, id: Id) -> Node? { @owners[id] }
 
+// The only node that can hold a reading with this identifier that isn't outdated.
+pub fn Outboxes.holder_of(self, id: Id) -> Node? { @former_owners.get(id) else @owners[id] }
+
 // It's ordinary if the identifier hasn't been used.
 pub fn Outboxes.kind_of(self, id: Id) -> FrameKind {
   if @reading_ids.has(id) { :reading } else { :ordinary }
@@ -159,10 +164,16 @@ pub fn Outboxes.reserve(edit self, node: Node, id: Id, kind: FrameKind) fails Id
   if kind is :reading { @reading_ids.add(id) }
 }
 
+// A reading stays behind, since the new owner's first one replaces it before the two can compete.
 pub fn Outboxes.hand_over(edit self, from: Node, id: Id, to: Node) fails NotOwner | StillQueued {
   if @owners[id] != from { fail NotOwner { id, node: from } }
   if to == from { return }
-  if @by_node[from].has_id(id) { fail StillQueued { id, node: from } }
+  if @kind_of(id) is :reading {
+    if not @former_owners.has(id) { @former_owners[id] = from }
+  } else if @by_node[from].has_ordinary_with(id) {
+    fail StillQueued { id, node: from }
+  }
+
   @owners[id] = to
 }
 
@@ -208,14 +219,16 @@ pub fn Outboxes.push(edit self, node: Node, frame: Frame, now: Time) fails IdTak
   @stale |= only(node)
 }
 
-// Adds a reading, whose identifier has been reserved. Returns the one that it has removed, if any.
+// Adds a reading, whose identifier has been reserved. Returns the one that it has removed from that
+// identifier's holder, if any.
 pub fn Outboxes.post(edit self, node: Node, queued: Queued, lifetime: Lifetime) -> Queued? {
   proved require @is_reserved(node, queued.frame.id, :reading)
   claim @has_exchanged(old self, node, queued, result)
   claim @postings == old @postings + [Posting { node, queued, lifetime }]
   claim @expiries.next >= min(old @expiries.next, queued.queued_at)
 
-  replaced = @outdate(node, queued.frame.id, :replaced)
+  holder = @former_owners.swap_remove(queued.frame.id) else node
+  replaced = @outdate(holder, queued.frame.id, :replaced)
   @by_node[node].post(queued)
   @pending |= only(node)
   @stale |= only(node)
@@ -226,7 +239,7 @@ pub fn Outboxes.post(edit self, node: Node, queued: Queued, lifetime: Lifetime) 
 
 // Ends the lifetime of an identifier's reading. Returns the reading, if that has removed it.
 pub fn Outboxes.expire(edit self, node: Node, id: Id) -> Queued? {
-  proved require @owner_of(id) == node
+  proved require @holder_of(id) == node
   claim @has_exchanged(old self, node, none, result) and @expiries.next >= old @expiries.next
   claim every now: Int {
     if (old @expiries).time_of(id) <= now < end_of_time {

@@ -28,12 +28,13 @@ fn Network.post(edit self, node: Node, frame: Frame, lifetime: Lifetime) {
     == (old @outboxes).postings
       + [Posting { node, queued: Queued { frame, queued_at: @now }, lifetime }]
 
+  holder = @outboxes.holder_of(frame.id) else never
   if @outboxes.post(node, Queued { frame, queued_at: @now }, lifetime) is some(replaced) {
-    @report_drop(node, replaced, :replaced, @now)
+    @report_drop(holder, replaced, :replaced, @now)
   }
 
-  prove @has_only_refreshed(old self) and @has_dropped_all_but(only(node))
-  @drop_if_outdated(node, @now)
+  prove @has_only_refreshed(old self) and @has_dropped_all_but(only(holder))
+  @drop_if_outdated(holder, @now)
 }
 
 // The time of the next bit that has something to do as it begins.
@@ -77,7 +78,7 @@ fn Network.expire(edit self, id: Id) {
   claim @has_only_refreshed(old self) and @is_up_to_date()
   claim 0 <= @outboxes.expiries.due_by(@now) < (old @outboxes).expiries.due_by(@now)
 
-  node = @outboxes.owner_of(id) else never
+  node = @outboxes.holder_of(id) else never
   if @outboxes.expire(node, id) is some(expired) { @report_drop(node, expired, :expired, @now) }
   prove @has_only_refreshed(old self) and @has_dropped_all_but(only(node))
   @drop_if_outdated(node, @now)

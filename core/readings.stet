@@ -15,8 +15,6 @@ pub fn Readings.new() -> Readings {
 
 pub fn Readings.count(self) -> Size { @by_id.size }
 
-pub fn Readings.has(self, id: Id) -> Bool { @ids.has(id) }
-
 pub spec fn Readings.get(self, id: Id) -> Queued? { @by_id.get(id) }
 
 pub fn Readings.add(edit self, queued: Queued) {

@@ -2,7 +2,7 @@
 import boatbus {
   AlreadyRepeating, Bus, Frame, IdTaken, NotOwner, NotRepeating, StillQueued, WrongKind,
 }
-import ./helpers { faultless, fates, misread_by, reading, received_by, sendings }
+import ./helpers { Fate, faultless, fates, misread_by, reading, received_by, sendings }
 
 fn depth(byte: u8) -> Frame { Frame(0x120, [byte]) }
 
@@ -141,8 +141,77 @@ test "a silenced node keeps an identifier until it has rejoined, and sent its or
   expect bus.hand_over(0, 0x120, to: 1) succeeds
 }
 
+test "a spare takes over from a silenced sensor that always holds a reading" {
+  var bus = Bus(3)
+  bus.repeat(0, reading(1), lifetime: each(2500, 1 << 40), period: 2500)
+  silence_node_0(edit bus)
+  bus.hand_over(0, 0x120, to: 1)
+  bus.change_repeat(1, reading(2))
+  expect bus.backlog(0) == 1 and bus.backlog(1) == 0
+  bus.run(2000)
+
+  events = bus.take_events()
+  expect fates(events, 0) == [(1, 2500, :dropped(:replaced))]
+  expect fates(events, 1) == [(2, 2554, :sent_after(55))]
+}
+
+test "a reading that's left behind is sent by the old node, or expires there" {
+  (lifetime, at, fate) = each((500, 106, Fate.sent_after(107)), (30, 30, Fate.dropped(:expired)))
+  var bus = Bus(3)
+  bus.send(2, Frame(0x080, []))
+  bus.post(0, reading(1), lifetime)
+  bus.run(each(0, 1, 20))
+  bus.hand_over(0, 0x120, to: 1)
+  expect bus.post(0, reading(2), 500) fails IdTaken { id: 0x120, owner: 1 }
+  expect bus.send(1, depth(2)) fails WrongKind { id: 0x120, carries: :reading }
+  bus.run(500)
+  expect fates(bus.take_events(), 0) == [(1, at, fate)] and bus.is_settled()
+}
+
+test "a reading that's left behind is replaced by the next, however often it has changed hands" {
+  var bus = Bus(3)
+  bus.post(0, reading(1), 500)
+  bus.hand_over(0, 0x120, to: 1)
+  owner = each(0..3)
+  bus.hand_over(1, 0x120, to: owner)
+  bus.post(owner, reading(2), 500)
+  expect fates(bus.take_events(), 0) == [(1, 0, :dropped(:replaced))]
+  bus.run(500)
+  expect fates(bus.take_events(), owner) == [(2, 54, :sent_after(55))]
+}
+
+test "a reading that's on the wire runs on, and the new owner's follows it" {
+  var bus = Bus(3)
+  bus.post(0, reading(1), 500)
+  bus.run(each(1..=55))
+  bus.hand_over(0, 0x120, to: 1)
+  bus.post(1, reading(2), 500)
+  bus.run(500)
+
+  events = bus.take_events()
+  expect fates(events, 0) is [(1, 55, :sent_after(56))]
+  expect fates(events, 1) is [(2, 113, :sent_after(_))]
+  expect received_by(events, 2) == [reading(1), reading(2)]
+  for node in 0..3 { expect bus.health(node) == faultless }
+}
+
+test "if that attempt fails, the old node drops it as replaced, and doesn't try again" {
+  var bus = Bus(3)
+  bus.post(0, reading(1), each(5, 500))
+  bus.run(10)
+  bus.hand_over(0, 0x120, to: 1)
+  bus.post(1, reading(2), 500)
+  bus.run(10)
+  bus.step(misread_by(0))
+  bus.run(500)
+
+  events = bus.take_events()
+  expect fates(events, 0) == [(1, 20, :dropped(:replaced))]
+  expect received_by(events, 2) == [reading(2)]
+}
+
 test "each refusal of a hand-over says why" {
   expect "{NotOwner { id: 0x120, node: 1 }}" == "node 1 doesn't own identifier 0x120"
   expect "{StillQueued { id: 0x120, node: 0 }}"
-    == "node 0 still has frames to send with identifier 0x120"
+    == "node 0 still has ordinary frames with identifier 0x120"
 }
