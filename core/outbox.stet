@@ -77,8 +77,8 @@ pub fn Outbox.push(edit self, queued: Queued) {
     @has_ordinary(other) == (other == queued or (old self).has_ordinary(other))
   }
 
-  // Between two bits, a frame only leaves by being replaced, so a later call sees a longer backlog.
-  ticket = @backlog()
+  // No ordinary frame leaves between two bits, so a later call sees more of them waiting.
+  ticket = @waiting.size
   @waiting.push(Entry { queued, ticket }, goes_before)
 }
 

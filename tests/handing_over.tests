@@ -2,6 +2,7 @@
 import boatbus {
   AlreadyRepeating, Bus, Frame, IdTaken, NotOwner, NotRepeating, StillQueued, WrongKind,
 }
+import random
 import ./helpers { Fate, faultless, fates, misread_by, reading, received_by, sendings }
 
 fn depth(byte: u8) -> Frame { Frame(0x120, [byte]) }
@@ -208,6 +209,53 @@ test "if that attempt fails, the old node drops it as replaced, and doesn't try 
   events = bus.take_events()
   expect fates(events, 0) == [(1, 20, :dropped(:replaced))]
   expect received_by(events, 2) == [reading(2)]
+}
+
+test "the old node's ordinary frames keep their order as its readings are replaced" {
+  var bus = Bus(3)
+  for id in 1..4 {
+    bus.post(0, Frame(id, []), 500)
+    bus.hand_over(0, id, to: 1)
+  }
+
+  bus.send(0, depth(1))
+  for id in 1..4 { bus.post(1, Frame(id, []), 500) }
+  bus.send(0, depth(2))
+  bus.run(500)
+  expect received_by(bus.take_events(), 1) == [depth(1), depth(2)]
+}
+
+test "a new owner that's out of step can start while the old one is still sending" {
+  var bus = Bus(3)
+  bus.post(0, reading(1), 5000)
+  bus.step(misread_by(1))  // It misses the start bit, so it's still idle.
+  bus.hand_over(0, 0x120, to: 1)
+  bus.post(1, reading(each(1, 2)), 5000)
+  bus.run(1000)
+
+  events = bus.take_events()
+  expect events.any(event => event.at == 1 and event.nodes.has(1) and event.kind is :started)
+  expect fates(events, 0) is [(1, _, :dropped(:replaced))]
+  expect fates(events, 1) is [(_, _, :sent_after(_))] and bus.is_settled()
+}
+
+test "without noise, hand-overs change nothing about which readings are sent, or when" (seed: Int) {
+  var rng = random.new(seed), bus = Bus(3), owners = List.filled(1 + rng.below(6), 0)
+  for id in 0..owners.size {
+    bus.repeat(0, Frame(id, []), 1 + rng.below(600), 1 + rng.below(600), rng.below(100))
+  }
+
+  var undisturbed = copy bus
+  while bus.now < 5000 {
+    (id, to) = (rng.below(owners.size), rng.below(3))
+    bus.hand_over(owners[id], id, to)
+    owners[id] = to
+    bus.run(rng.below([3, 200][rng.below(2)]))
+  }
+
+  undisturbed.run(bus.now)
+  expect sendings(bus.take_events()) == sendings(undisturbed.take_events())
+  for node in 0..3 { expect bus.health(node) == faultless }
 }
 
 test "each refusal of a hand-over says why" {

@@ -1,7 +1,9 @@
 // Runs the bus beside a list of plain nodes, with the same traffic and noise.
-import boatbus { Bus, Event, Frame, Id, NodeCount, NodeSet, Noise, Wire }
+import boatbus {
+  Bus, Event, Frame, Id, Node, NodeCount, NodeSet, Noise, NotOwner, StillQueued, Wire,
+}
 import random { Rng }
-import ./plain_node { Held, PlainNode, PlainRepeat }
+import ./plain_node { Held, PlainNode }
 
 type Weather =
   | calm
@@ -14,11 +16,16 @@ type Weather =
   // Every node reads a burst of random bits of its own.
   | lightning
 
+type PlainRepeat { frame: Frame, lifetime: Int, period: Int, first_beat: Int }
+
 type Trial {
   bus: Bus,
   nodes: List<PlainNode>,
   rng: Rng,
   reading_ids: List<Id> = [],
+  // Each identifier that has been used, and its node, which also posts any beats.
+  owners: Map<Id, Node> = Map(),
+  repeats: List<PlainRepeat> = [],
   events: List<Event> = [],
 }
 
@@ -26,13 +33,18 @@ fn Trial.send(edit self) {
   node = @rng.below(@nodes.size)
   if @nodes[node].queue.size >= 4 { return }
 
-  // No two nodes share an identifier.
+  // No two nodes draw the same identifier.
   id = @rng.below(2048 / @nodes.size) * @nodes.size + node
-  if @reading_ids.has(id) { return }
-  frame = @draw_frame(id)
+  if not @reading_ids.has(id) { @send_with(id) }
+}
+
+fn Trial.send_with(edit self, id: Id) {
+  (node, frame) = (@reserve(id), @draw_frame(id))
   @bus.send(node, frame)
   @nodes[node].queue.push(Held { frame, queued_at: @bus.now })
 }
+
+fn Trial.reserve(edit self, id: Id) -> Node { @owners.get_or_insert(id, id % @nodes.size) }
 
 // Bytes of equal bits bring out the stuffing.
 fn Trial.draw_frame(edit self, id: Id) -> Frame {
@@ -45,38 +57,65 @@ fn Trial.draw_bits(edit self) -> Int { (1 + @rng.below(8)) * [1, 10, 40, 200][@r
 // Posts a reading, or starts, changes or stops a repeat.
 fn Trial.use_reading(edit self) {
   frame = @draw_frame(@reading_ids[@rng.below(@reading_ids.size)])
-  node = frame.id % @nodes.size
+  node = @reserve(frame.id)
   lifetime = @draw_bits()
-  match @nodes[node].repeats.find_where(repeat => repeat.frame.id == frame.id) {
+  match @repeats.find_where(repeat => repeat.frame.id == frame.id) {
     some(at) if @rng.chance(0.5) => {
       @bus.change_repeat(node, frame)
-      @nodes[node].repeats[at].frame = frame
+      @repeats[at].frame = frame
     }
     some(at) => {
       @bus.stop_repeat(node, frame.id)
-      _ = @nodes[node].repeats.remove(at)
+      _ = @repeats.remove(at)
     }
     none if @rng.chance(0.3) => {
       (period, delay) = (@draw_bits(), @draw_bits() * @rng.below(2))
       @bus.repeat(node, frame, lifetime, period, delay)
-      @nodes[node].repeats.push(PlainRepeat {
-        frame,
-        lifetime,
-        period,
-        first_beat: @bus.now + delay,
-      })
+      @repeats.push(PlainRepeat { frame, lifetime, period, first_beat: @bus.now + delay })
     }
     none => {
       @bus.post(node, frame, lifetime)
-      @nodes[node].post(frame, lifetime)
+      @post_plainly(frame, lifetime)
     }
   }
 }
 
+// Tries to hand over an identifier, which is often one that's in use just now.
+fn Trial.hand_over(edit self) {
+  queued = @nodes.flat_map(node => node.queue.map(held => held.frame.id))
+  id = @rng.choice(queued + @reading_ids + @owners.keys().last_items(4)) else return
+  (stranger, to) = (@rng.below(@nodes.size), @rng.below(@nodes.size))
+  from = if @rng.chance(0.9) { @owners.get(id) else stranger } else { stranger }
+  is_ordinary = not @reading_ids.has(id)
+  if @owners.get(id) != from {
+    expect @bus.hand_over(from, id, to) fails NotOwner { .. }
+  } else if to != from and is_ordinary and queued.has(id) {
+    expect @bus.hand_over(from, id, to) fails StillQueued { .. }
+  } else {
+    @bus.hand_over(from, id, to)
+    @owners[id] = to
+    if is_ordinary { @send_with(id) }
+  }
+}
+
+fn Trial.post_plainly(edit self, frame: Frame, lifetime: Int) {
+  for edit node in @nodes { node.replace_readings(frame.id) }
+  edit owner = @nodes[@owners[frame.id]]
+  owner.queue.push(Held { frame, queued_at: owner.now, lifetime })
+}
+
 fn Trial.step_plain_nodes(edit self, noise: Noise) -> Wire {
+  now = @nodes[0].now
+  beating = @repeats.filter(
+    repeat => now >= repeat.first_beat and (now - repeat.first_beat) % repeat.period == 0
+  )
+  for repeat in beating.sorted_by(repeat => repeat.frame.id) {
+    @post_plainly(repeat.frame, repeat.lifetime)
+  }
+
   var drivers = NodeSet {}
   for index, edit node in @nodes {
-    node.begin_bit()
+    node.drop_expired()
     if node.output() == 0 { drivers.mask |= u64(1) << index }
   }
 
@@ -139,6 +178,7 @@ fn compare_for(
   weather: Weather,
   seed: Int,
   reading_count: Size = 0,
+  hand_overs: Size = 0,
 ) -> List<Event> {
   nodes = List.filled(node_count, PlainNode {})
   var trial = Trial { bus: Bus(node_count), nodes, rng: random.new(seed) }
@@ -150,6 +190,7 @@ fn compare_for(
       if trial.rng.chance(0.3) { trial.use_reading() }
     }
 
+    for _ in 0..hand_overs { trial.hand_over() }
     trial.disturb(weather)
     if trial.rng.chance(0.5) { trial.run(trial.rng.below(400)) }
     node = trial.rng.below(node_count)
@@ -199,4 +240,21 @@ test "they agree on readings that are dropped for each reason, as attempts fail 
   }
 
   expect lost >= 10 and erred >= 10
+}
+
+test "a small bus whose identifiers keep changing hands agrees with the model" (
+  node_count: FewNodes,
+  weather: Weather,
+  seed: Int,
+) {
+  _ = compare_for(3000, node_count, weather, seed, 1 + seed.floor_mod(8), hand_overs: 3)
+}
+
+test "a full bus whose identifiers keep changing hands agrees with the model" {
+  _ = compare_for(4000, 64, each(Weather.all), 1, reading_count: 100, hand_overs: 30)
+}
+
+test "they agree on hand-overs as nodes are silenced and rejoin" {
+  events = Weather.all.flat_map(weather => compare_for(60_000, 4, weather, 2, 3, hand_overs: 3))
+  expect events.count(event => event.kind is :rejoined) >= 10
 }

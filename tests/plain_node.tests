@@ -1,6 +1,6 @@
 // A plain model of one node, written from CAN's rules and the changes in NOTES.md. It keeps lists
 // of bits and ordinary numbers, and takes only types from the package.
-import boatbus { BusError, DropReason, EventKind, Frame, Health }
+import boatbus { BusError, DropReason, EventKind, Frame, Health, Id }
 import ../core/plain_wire { checksum_of, encode, ends_with_run, number_of }
 
 pub type Mode =
@@ -25,12 +25,9 @@ pub data Held {
   is_replaced: Bool = false,
 }
 
-pub data PlainRepeat { frame: Frame, lifetime: Int, period: Int, first_beat: Int }
-
 pub data PlainNode {
   now: Int = 0,
   queue: List<Held> = [],
-  repeats: List<PlainRepeat> = [],
   // Whether it started the latest frame and hasn't lost, and that frame's bits.
   is_sender: Bool = false,
   script: List<u8> = [],
@@ -70,31 +67,18 @@ pub fn PlainNode.restart(edit self) -> Bool {
   true
 }
 
-pub fn PlainNode.post(edit self, frame: Frame, lifetime: Int) {
+// Some node has posted a newer reading with this identifier.
+pub fn PlainNode.replace_readings(edit self, id: Id) {
   for edit held in @queue {
-    if held.frame.id == frame.id { held.is_replaced = true }
+    if held.frame.id == id { held.is_replaced = true }
   }
 
   @drop_replaced()
-  @queue.push(Held { frame, queued_at: @now, lifetime })
-}
-
-// This comes before `output`.
-pub fn PlainNode.begin_bit(edit self) {
-  now = @now
-  beating = @repeats.filter(
-    repeat => now >= repeat.first_beat and (now - repeat.first_beat) % repeat.period == 0
-  )
-  for repeat in beating.sorted_by(repeat => repeat.frame.id) {
-    @post(repeat.frame, repeat.lifetime)
-  }
-
-  @drop_expired()
 }
 
 fn PlainNode.drop_replaced(edit self) { @drop_waiting(:replaced, held => held.is_replaced) }
 
-fn PlainNode.drop_expired(edit self) {
+pub fn PlainNode.drop_expired(edit self) {
   now = @now
   @drop_waiting(:expired, held => held.lifetime is some(bits) and now >= held.queued_at + bits)
 }
