@@ -48,6 +48,16 @@ pub fn Identifiers.survivors(self, contenders: Mask, position: IdPosition) -> Ma
   if zeros == 0 { contenders } else { zeros }
 }
 
+pub spec fn Identifiers.are_distinct(self, nodes: Mask) -> Bool {
+  opaque
+
+  every a: Node {
+    every b: Node {
+      if has(nodes, a) and has(nodes, b) and @get(a) == @get(b) { a == b }
+    }
+  }
+}
+
 // Whether `left` is just those contenders whose identifiers are lowest in their first `count` bits.
 pub spec fn Identifiers.are_leading(self, left: Mask, contenders: Mask, count: Int) -> Bool {
   left != 0 and left & ~contenders == 0 and every a: Node {

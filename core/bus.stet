@@ -107,12 +107,14 @@ pub type Bus {
     @network.has_accounted_for_frames(old @network)
   }
 
-  // An identifier only comes to belong to a node, and a kind, by being sent, posted or repeated.
+  // An identifier gets its node and kind by being sent, posted or repeated. After that, only a
+  // hand-over changes its node.
+  claim every pub method except [send, post, repeat, hand_over] {
+    every id: Id { @owner_of(id) == (old self).owner_of(id) }
+  }
+
   claim every pub method except [send, post, repeat] {
-    every id: Id {
-      @owner_of(id) == (old self).owner_of(id)
-        and @outboxes().kind_of(id) == (old self).outboxes().kind_of(id)
-    }
+    every id: Id { @outboxes().kind_of(id) == (old self).outboxes().kind_of(id) }
   }
 
 spec fn Bus.state_of(self, node: Node) -> NodeState { @network.state_of(node) }
@@ -261,6 +263,25 @@ pub fn Bus.stop_repeat(edit self, node: Node, id: Id) fails NotRepeating {
 // the old node holds stays there until it's sent, replaced or expired.
 pub fn Bus.hand_over(edit self, from: Node, id: Id, to: Node) fails NotOwner | StillQueued {
   require from < @node_count, to < @node_count
+
+  // It's only refused if the identifier isn't that node's, or would leave an ordinary frame behind.
+  claim fails == not (old self).outboxes().may_hand_over(from, id, to)
+  claim if fails or to == from { identical(self, old self) }
+  claim if succeeds {
+    @outboxes().has_reserved((old self).outboxes(), to, id, (old self).outboxes().kind_of(id))
+      and @network.repeats.has_handed_over((old @network).repeats, id, to)
+  }
+
+  // It takes no time, reports and posts nothing, and leaves each node its frames, counts and phase.
+  claim identical(@network, Network {
+    ..old @network,
+    outboxes: @network.outboxes,
+    repeats: @network.repeats,
+  })
+
+  claim @outboxes().postings == (old self).outboxes().postings
+  claim every node: Node { identical(@state_of(node), (old self).state_of(node)) }
+  claim @network.has_only_refreshed(old @network) and @network.has_kept_order(old @network)
 
   @network.outboxes.hand_over(from, id, to)
   @network.repeats.hand_over(id, to)

@@ -24,3 +24,10 @@ test "a voyage posts and repeats readings too" {
   sent = events.filter_map(event => if event.kind is :sent(frame, _) { frame } else { none })
   expect sent == [depth, wind, shallower]
 }
+
+test "a voyage hands identifiers over too" {
+  var bus = Bus(2)
+  depth = Frame(0x120, "4.2")
+  events = sail(edit bus, [:repeat(0, depth, 500, 1000, 0), :hand_over(0, 0x120, 1), :run(1000)])
+  expect events.filter(event => event.kind is :sent(_, _)).map(event => event.nodes.list()) == [[1]]
+}

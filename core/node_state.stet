@@ -204,7 +204,7 @@ spec fn Network.has_waited_for_acks(self, before: Network, level: Bit, misread: 
 }
 
 // Whether the nodes that aren't silenced are all active and at the same bit, with no error to
-// signal or to give way for.
+// signal or to give way for, and no tie between their senders.
 spec fn Network.is_in_step(self) -> Bool {
   @groups is [Group { nodes, phase }] and @are_in_step(nodes, phase)
 }
@@ -214,6 +214,7 @@ spec fn Network.are_in_step(self, nodes: Mask, phase: Phase) -> Bool {
     and nodes & @faults.passive() == 0
     and (phase is :idle or nodes & @losers.giving_way == 0)
     and (phase is :idle | :intermission(_) or (phase.is_in_frame() and nodes & @senders != 0))
+    and if phase.is_in_frame() { @outboxes.identifiers.are_distinct(nodes & @senders) }
 }
 
 // The events, without drops, or the starts and losses that come before a frame is carried.

@@ -62,6 +62,8 @@ pub fn Outbox.backlog(self) -> Int {
 
 // Whether any of the node's ordinary frames has this identifier.
 pub fn Outbox.has_ordinary_with(self, id: Id) -> Bool {
+  claim result == any queued: Queued { @has_ordinary(queued) and queued.frame.id == id }
+
   (@status is :ordinary and @loaded()?.frame.id == id)
     or @waiting.unordered().any(entry => entry.queued.frame.id == id)
 }

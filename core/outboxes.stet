@@ -43,14 +43,19 @@ pub type Outboxes {
 
   // A node competes with the identifier of the frame that it has loaded.
   claim every node: Node {
-    if @by_node[node].loaded() is some(queued) {
-      @identifiers.get(node) == queued.frame.id and @owners[queued.frame.id] == node
+    if @by_node[node].loaded() is some(queued) { @identifiers.get(node) == queued.frame.id }
+  }
+
+  // Only an identifier's owner holds ordinary frames with it, and one node at most a fresh reading.
+  claim every node: Node {
+    every queued: Queued {
+      if @by_node[node].has_ordinary(queued) { @owners[queued.frame.id] == node }
     }
   }
 
   claim every node: Node {
-    every queued: Queued {
-      if @by_node[node].copies(queued) > 0 { @owners[queued.frame.id] == node }
+    every id: Id {
+      if @by_node[node].fresh(id) is not none { (@former_owners.get(id) else @owners[id]) == node }
     }
   }
 
@@ -166,6 +171,11 @@ pub fn Outboxes.reserve(edit self, node: Node, id: Id, kind: FrameKind) fails Id
 
 // A reading stays behind, since the new owner's first one replaces it before the two can compete.
 pub fn Outboxes.hand_over(edit self, from: Node, id: Id, to: Node) fails NotOwner | StillQueued {
+  claim fails == not (old self).may_hand_over(from, id, to)
+  claim if fails or to == from { identical(self, old self) }
+  claim if succeeds { @has_reserved(old self, to, id, (old self).kind_of(id)) }
+  claim identical(self, Outboxes { ..old self, owners: @owners, former_owners: @former_owners })
+
   if @owners[id] != from { fail NotOwner { id, node: from } }
   if to == from { return }
   if @kind_of(id) is :reading {
@@ -175,6 +185,13 @@ pub fn Outboxes.hand_over(edit self, from: Node, id: Id, to: Node) fails NotOwne
   }
 
   @owners[id] = to
+}
+
+pub spec fn Outboxes.may_hand_over(self, from: Node, id: Id, to: Node) -> Bool {
+  @owner_of(id) == from
+    and (to == from or every queued: Queued {
+      if @of_node(from).has_ordinary(queued) { queued.frame.id != id }
+    })
 }
 
 pub spec fn Outboxes.is_reserved(self, node: Node, id: Id, kind: FrameKind) -> Bool {
@@ -223,12 +240,13 @@ pub fn Outboxes.push(edit self, node: Node, frame: Frame, now: Time) fails IdTak
 // identifier's holder, if any.
 pub fn Outboxes.post(edit self, node: Node, queued: Queued, lifetime: Lifetime) -> Queued? {
   proved require @is_reserved(node, queued.frame.id, :reading)
-  claim @has_exchanged(old self, node, queued, result)
+  claim (old self).holder_of(queued.frame.id) is some(holder)
+    and @has_exchanged(old self, holder, result, Posting { node, queued, lifetime })
   claim @postings == old @postings + [Posting { node, queued, lifetime }]
   claim @expiries.next >= min(old @expiries.next, queued.queued_at)
 
-  holder = @former_owners.swap_remove(queued.frame.id) else node
-  replaced = @outdate(holder, queued.frame.id, :replaced)
+  replaced = @outdate(@holder_of(queued.frame.id) else never, queued.frame.id, :replaced)
+  _ = @former_owners.swap_remove(queued.frame.id)
   @by_node[node].post(queued)
   @pending |= only(node)
   @stale |= only(node)
@@ -240,7 +258,7 @@ pub fn Outboxes.post(edit self, node: Node, queued: Queued, lifetime: Lifetime) 
 // Ends the lifetime of an identifier's reading. Returns the reading, if that has removed it.
 pub fn Outboxes.expire(edit self, node: Node, id: Id) -> Queued? {
   proved require @holder_of(id) == node
-  claim @has_exchanged(old self, node, none, result) and @expiries.next >= old @expiries.next
+  claim @has_exchanged(old self, node, result, none) and @expiries.next >= old @expiries.next
   claim every now: Int {
     if (old @expiries).time_of(id) <= now < end_of_time {
       0 <= @expiries.due_by(now) < (old @expiries).due_by(now)
@@ -253,7 +271,7 @@ pub fn Outboxes.expire(edit self, node: Node, id: Id) -> Queued? {
 }
 
 fn Outboxes.outdate(edit self, node: Node, id: Id, reason: DropReason) -> Queued? {
-  claim @has_exchanged(old self, node, none, result) and @of_node(node).fresh(id) is none
+  claim @has_exchanged(old self, node, result, none) and @of_node(node).fresh(id) is none
 
   edit outbox = @by_node[node]
   removed = outbox.outdate(id, reason)
@@ -266,24 +284,27 @@ fn Outboxes.outdate(edit self, node: Node, id: Id, reason: DropReason) -> Queued
   removed
 }
 
-// Whether just this node has changed, by gaining and losing these readings, and has kept its loaded
-// frame.
+// Whether the only change is that the holder has lost one reading, and a node has posted another.
+// Every node has kept its loaded frame.
 pub spec fn Outboxes.has_exchanged(
   self,
   before: Outboxes,
-  node: Node,
-  added: Queued?,
+  holder: Node,
   removed: Queued?,
+  added: Posting?,
 ) -> Bool {
-  @of_node(node).loaded() == before.of_node(node).loaded()
-    and (if removed is some(queued) { @kind_of(queued.frame.id) is :reading })
-    and (every other: Node {
-      other == node or identical(@of_node(other), before.of_node(other))
-    })
-    and every queued: Queued {
-      @of_node(node).copies(queued)
-        == before.of_node(node).copies(queued) + Int(added == queued) - Int(removed == queued)
-    }
+  (if removed is some(queued) { @kind_of(queued.frame.id) is :reading }) and every node: Node {
+    (outbox, earlier) = (@of_node(node), before.of_node(node))
+    outbox.loaded() == earlier.loaded()
+      and (node == holder or outbox.drop_reason() == earlier.drop_reason())
+      and (node == holder or node == added?.node or identical(outbox, earlier))
+      and every queued: Queued {
+        outbox.copies(queued)
+          == earlier.copies(queued)
+            + Int(added is some(posting) and posting.node == node and posting.queued == queued)
+            - Int(node == holder and removed == queued)
+      }
+  }
 }
 
 // Rule 10: whether the node's loaded frame is an ordinary one, or else is the newest reading with

@@ -41,6 +41,13 @@ pub spec fn Repeats.has_set(self, before: Repeats, id: Id, repeat: Repeat?, beat
   }
 }
 
+// Rule 13: this identifier's repeat, if any, has changed nothing but its node, and no beat has
+// moved.
+pub spec fn Repeats.has_handed_over(self, before: Repeats, id: Id, to: Node) -> Bool {
+  moved = if before.get(id) is some(repeat) { Repeat { ..repeat, node: to } } else { none }
+  @has_set(before, id, moved, before.beats.time_of(id))
+}
+
 pub fn Repeats.start(edit self, repeat: Repeat, first_beat: Time) {
   @by_id[repeat.frame.id] = repeat
   @beats.set(repeat.frame.id, first_beat)
@@ -58,6 +65,9 @@ pub fn Repeats.stop(edit self, node: Node, id: Id) fails NotRepeating {
 
 // Has another node post this identifier's later beats, if it's repeating.
 pub fn Repeats.hand_over(edit self, id: Id, to: Node) {
+  claim @has_handed_over(old self, id, to)
+  claim ((old self).get(id) is some(repeat) and repeat.node != to) or identical(self, old self)
+
   if edit @by_id.get(id) is some(repeat) { repeat.node = to }
 }
 

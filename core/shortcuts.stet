@@ -21,7 +21,9 @@ fn Network.continue_frame(edit self, bit: Bit) -> Bool {
 
   claim if result { @has_waited_for_acks(old self, bit, 0) }
 
-  if @groups.size != 1 or @groups[0].nodes & @senders == 0 { return false }
+  if @groups.size != 1 { return false }
+  senders = @groups[0].nodes & @senders
+  if senders == 0 or has_several(senders) { return false }
   proof body_bit_is_sent(self, bit)
   if not @groups[0].phase.read_body(bit) { return false }
   proof body_bit_is_harmless(old self, self, bit)
@@ -168,6 +170,7 @@ fn Network.deliver(edit self, nodes: Mask, winner: Mask, start: Time) {
 fn Network.arbitrate(edit self, contenders: Mask) -> Mask {
   require contenders != 0
   proved require @now <= Int.max_value() - longest_frame_bits
+  proved require @outboxes.identifiers.are_distinct(contenders)
   proved require every node: Node {
     if has(contenders, node) { @outboxes.of_node(node).loaded() is not none }
   }

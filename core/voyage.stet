@@ -8,6 +8,7 @@ pub type Call =
   | repeat(Node, Frame, Lifetime, Period, BitTime)
   | change_repeat(Node, Frame)
   | stop_repeat(Node, Id)
+  | hand_over(Node, Id, Node)
   | step
   | run(Size)
   | take_events
@@ -73,6 +74,9 @@ fn make_call(edit bus: Bus, call: Call) {
     }
     :stop_repeat(node, id) => if node < bus.node_count {
       bus.stop_repeat(node, id) catch _ {}
+    }
+    :hand_over(from, id, to) => if from < bus.node_count and to < bus.node_count {
+      bus.hand_over(from, id, to) catch _ {}
     }
     :step => _ = bus.step() catch _ { return }
     :run(bits) => bus.run(bits) catch _ {}

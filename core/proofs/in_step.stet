@@ -41,6 +41,7 @@ spec fn Network.has_started(self, before: Network, nodes: Mask, next: Phase) -> 
 spec fn Network.has_loaded(self, before: Network, starting: Mask) -> Bool {
   outcomes(@events) == outcomes(before.events)
     and @outboxes.has_only_loaded(before.outboxes, starting)
+    and @outboxes.identifiers.are_distinct(starting)
     and every node: Node {
       if has(starting, node) { @outboxes.of_node(node).has_loaded_first() }
     }
@@ -111,6 +112,7 @@ spec fn Phase.most_bits_left(self, frame: Frame) -> Int {
 // sends a one has the lower identifier.
 proof fn drivers_are_lower(network: Network, senders: Mask, reader: Reader) {
   require network.are_sending(senders, :frame(reader))
+  require reader.position < id_bits or not has_several(senders)
 
   spec drivers = network.frame_drivers(senders, reader)
   spec ids = network.outboxes.identifiers
@@ -145,9 +147,9 @@ spec fn are_sending_bit(outboxes: Outboxes, senders: Mask, reader: Reader, bit: 
 
 proof fn someone_receives(network: Network, nodes: Mask, phase: Phase) {
   require phase is :ack(_) | :frame_end(_, _), network.are_sending(nodes & network.senders, phase)
-  claim if has_several(nodes) { nodes & ~network.senders != 0 }
+  claim if network.are_in_step(nodes, phase) { nodes & ~network.senders != 0 }
 
-  if nodes & network.senders != 0 {
+  if network.are_in_step(nodes, phase) {
     one_sender_is_left(network, nodes & network.senders, phase)
     others_are_left(nodes, first(nodes & network.senders))
   }
@@ -188,7 +190,7 @@ proof fn body_bit_is_sent(network: Network, bit: Bit) {
 
   spec group = network.groups[0]
 
-  require group.nodes & network.senders != 0
+  require group.nodes & network.senders != 0, not has_several(group.nodes & network.senders)
 
   claim if network.are_sending(group.nodes & network.senders, group.phase)
       and (bit == 0) == (network.drivers_in(group) & ~network.faults.silenced() != 0) {

@@ -204,14 +204,16 @@ proof fn place_follows_groups(
 // Senders that are in step past their identifiers have the same one, and so are the same node.
 proof fn one_sender_is_left(network: Network, senders: Mask, phase: Phase) {
   require senders != 0, network.are_sending(senders, phase)
+  require network.outboxes.identifiers.are_distinct(senders)
   require phase is :ack(_) | :frame_end(_, _)
     or (phase is :frame(reader) and reader.position >= id_bits)
   claim every node: Node { has(senders, node) == (node == first(senders)) }
-  claim senders == only(first(senders))
+  claim senders == only(first(senders)) and not has_several(senders)
 }
 
 proof fn one_is_leading(outboxes: Outboxes, left: Mask, contenders: Mask) {
   require outboxes.identifiers.are_leading(left, contenders, id_bits)
+  require outboxes.identifiers.are_distinct(contenders)
   require every node: Node {
     if has(contenders, node) { outboxes.of_node(node).loaded() is not none }
   }

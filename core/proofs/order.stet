@@ -74,10 +74,13 @@ proof fn leader_may_send(traffic: Traffic, before: Network, after: Network, lead
     and traffic.start_of(chosen) == before.now
     and traffic.may_send(after.outboxes, chosen)
 
+  ids = after.outboxes.identifiers
   prove every node: Node {
     every queued: Queued {
       if traffic.holds(after.outboxes, node, queued) {
-        has(after.outboxes.pending, node) and after.outboxes.of_node(node).has_loaded_first()
+        has(after.outboxes.pending, node)
+          and after.outboxes.of_node(node).has_loaded_first()
+          and (node == leader or ids.get(leader) < ids.get(node))
       }
     }
   }
