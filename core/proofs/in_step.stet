@@ -151,7 +151,6 @@ proof fn someone_receives(network: Network, nodes: Mask, phase: Phase) {
 
   if network.are_in_step(nodes, phase) {
     one_sender_is_left(network, nodes & network.senders, phase)
-    others_are_left(nodes, first(nodes & network.senders))
   }
 }
 

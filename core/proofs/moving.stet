@@ -227,17 +227,6 @@ proof fn one_is_leading(outboxes: Outboxes, left: Mask, contenders: Mask) {
       not has(left, node)
     }
   }
-
-  only_one(left)
-}
-
-proof fn only_one(nodes: Mask) {
-  require nodes != 0,
-    every node: Node {
-      if has(nodes, node) { node == first(nodes) }
-    }
-
-  claim nodes == only(first(nodes))
 }
 
 spec fn Network.are_sending(self, senders: Mask, phase: Phase) -> Bool {
