@@ -332,8 +332,14 @@ proof fn orderly_is_under_way(network: Network, traffic: Traffic) {
   groups_are_sound(network)
   prove outcomes(network.events) == []
   senders = network.groups[0].nodes & network.senders
-  if senders != 0 {
-    prove leads(network.outboxes, senders, lowest(network.outboxes, senders, 64))
+  if network.groups[0].phase.is_in_frame() {
+    leader = lowest(network.outboxes, senders, 64)
+    prove leads(network.outboxes, senders, leader)
+
+    // The leader's frame started no later than any other could have, and has 135 bits at most.
+    prove network.outboxes.of_node(leader).loaded() is some(chosen)
+      and traffic.may_send(network.outboxes, chosen)
+      and network.now < traffic.start_of(chosen) + 135
   }
 }
 
