@@ -20,7 +20,7 @@
 
 ## Other rules
 - An identifier belongs to the first node that sends, posts or repeats it, until it's handed over. It only ever carries that kind of frame: ordinary frames or readings.
-- A hand-over moves no frame. A reading that the old node still holds stays there until it's sent, expires or is replaced by the new owner's next, and is reported on the old node.
+- A reading that a hand-over leaves on the old node is reported there, and counts in that node's backlog.
 - A call that's wrong in several ways is refused for the first of these: another node's identifier, the wrong kind, an identifier that's repeating.
 - As a bit begins, its beats are posted, and then readings expire, each in the order of their identifiers. So a reading whose lifetime ends on a beat is replaced, and so is one whose lifetime ends just as a caller posts the next.
 - A reading whose attempt fails is dropped as replaced if a newer one was posted meanwhile, even if that one has since expired.

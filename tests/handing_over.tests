@@ -1,9 +1,11 @@
 // Handing an identifier over to a spare instrument.
 import boatbus {
-  AlreadyRepeating, Bus, Frame, IdTaken, NotOwner, NotRepeating, StillQueued, WrongKind,
+  AlreadyRepeating, Bus, Frame, IdTaken, NotOwner, NotRepeating, Standing, StillQueued, WrongKind,
 }
 import random
-import ./helpers { Fate, faultless, fates, misread_by, reading, received_by, sendings }
+import ./helpers {
+  Fate, after_failures, faultless, fates, misread_by, reading, received_by, sendings,
+}
 
 fn depth(byte: u8) -> Frame { Frame(0x120, [byte]) }
 
@@ -85,6 +87,21 @@ test "a repeat can be handed to a silenced node, and back" {
   events = bus.take_events()
   expect fates(events, 0) == [(1, 1600, :dropped(:expired))]
   expect fates(events, 1) == [(1, 2155, :sent_after(56))]
+}
+
+test "a passive or restarting node can take an identifier and give it back, at no cost" {
+  (failures, standing) = each((16, Standing.passive), (32, Standing.silenced))
+  var bus = after_failures(failures)
+  bus.restart(0)
+  before = bus.health(0)
+  expect before.standing == standing
+  bus.repeat(1, reading(1), lifetime: 500, period: 1000, delay: 100)
+  bus.hand_over(1, 0x120, to: 0)
+  bus.change_repeat(0, reading(2))
+  bus.hand_over(0, 0x120, to: 2)
+  expect bus.health(0) == before
+  bus.run(1000)
+  expect fates(bus.take_events(), 2) is [(2, _, :sent_after(_))]
 }
 
 test "a hand-over doesn't disturb the old node's frame with another identifier" {

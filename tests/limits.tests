@@ -56,6 +56,21 @@ test "a beat or an expiry that's past the end of the clock never comes" {
   bus.stop_repeat(0, 2)
 }
 
+test "every identifier can be handed over between any two beats, and none is lost" {
+  var bus = Bus(64)
+  for id in 0..2048 { bus.repeat(id % 64, Frame(id, []), 1 << 40, 1 << 40) }
+  for round in 0..3 {
+    bus.run(100)
+    for id in 0..2048 {
+      bus.hand_over((id + round) % 64, id, to: (id + round + 1) % 64)
+    }
+
+    bus.run((1 << 40) - 100)
+    sent = bus.take_events().filter(event => event.kind is :sent(_, _))
+    expect sent.map(event => event.nodes.list()[0]) == List.filled_by(2048, id => (id + round) % 64)
+  }
+}
+
 test "time passes at once between beats, with every identifier repeating" {
   node_count = each(2, 64)
   spacing = each(0, 1 << 29)
