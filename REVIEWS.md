@@ -26,3 +26,44 @@ Each is deliberate or a known limit, but could hurt. They're on three nodes unle
 
 ### What's called proved
 "Beats never drift" says more than its claims do. In a scratch copy, I had `run` skip a beat without posting it, and `restart` stop a repeat. All 406 claims were still proved. The committed code does neither, but only tests would catch that.
+
+## 2027-01-08, at 339867e (a second look)
+**One bug found.**
+
+### The bug: on a busy bus, a corroded display gets a healthy sensor silenced
+Nodes 0 and 1 are healthy sensors, and node 2 is a healthy display. Node 3 only listens, and misreads one bit in 500 at random. Without that noise the bus is 66% busy, and the longest bound is 1,932.
+
+```stet
+var bus = Bus(4), rng = random.new(1)
+bus.repeat(0, Frame(0x120, "12345678"), lifetime: 2_500, period: 2_500)
+for k in 0..24 { bus.repeat(1, Frame(0x080 + k, "12"), lifetime: 2_500, period: 2_500) }
+for _ in 0..15_000_000 {  // A minute at 250 kbit/s.
+  bus.step(if rng.below(500) == 0 { Noise { misread_by: NodeSet.of([3]) } } else { Noise {} })
+}
+```
+
+**The right answer:** node 0 stays on the wire. In SPEC.md it's the instrument that causes the errors that leaves, and tests/corrosion.tests says that "a receiver that misreads at random doesn't get a healthy sender silenced". None of README.md's limits applies: the frame has two healthy receivers, the noise is neither aimed nor steady, and node 3 never competes.
+
+**What it did:** node 0, which never misread a bit, is silenced in bit 7,881,801, and sends only 3,152 of its 6,000 readings. Node 3 is active at that moment, with 125 faults as a receiver.
+- Node 0 is silenced for each of the seeds 1 to 20, at one bit in 400, 500, 600 and 700. At one in 300 or 1,000, it's one seed of the 20.
+- At one in 500, it's 18 seeds if node 3 also sends a reading every 25,000 bits. It's 13 with 20 repeats on node 1 (56% busy), and none with 10 (30% busy).
+- README.md says that a neighbor that misreads at a steady beat only "rarely" does this. Of the 901 beats from 100 to 1,000 bits, 446 silence node 0 within the minute, and every 833rd bit does so in bit 109,126. With 10 repeats on node 1, 159 beats still do, and with 3, none.
+- It depends on the traffic. Among 2,486 random schedules of 2 to 15 sensors, mostly lighter, random misreads silenced a sensor in only 4.
+
+### What else I tried
+All through callers that aren't committed:
+- A million storms on 2 to 5 nodes, most after a short that left nodes passive. Where two nodes were left, the errors always ended within 228 bits of the noise.
+- A million busy buses on which a passive node misread one bit. No node missed more than two frames.
+- 400,000 false losers, after a short and a storm. None held the bus, but 50 got a healthy node silenced, as in gap 2.
+- Shorts and breaks in the wire, and a misread of each bit of a frame by receivers that are all passive.
+- All 2,048 bounds of overloaded schedules, and with the largest jitter (at most 3.7 s). A hand-over beside a million queued frames (under 2 ms).
+
+### More gaps for the owner to decide
+Each follows from a rule or a limit that's written down, but could hurt.
+1. **An ordinary frame can be reported as sent when nobody received it.** On two nodes, short the wire for the first 250 bits. At time 1,000 node 0 queues 0x120 with the byte 1, and node 1 misreads bit 1,050, after it has acknowledged. The frame is reported as sent in bit 1,055, and is never received or repeated. NOTES.md only warns of this "if another node acknowledged it".
+2. **A false loser can get a healthy sensor silenced on a quiet bus.** On three nodes with no data, node 0 repeats 0x414 (lifetime 2,500, period 25,000), node 1 repeats 0x6dd (both 25,000) and node 2 repeats 0x700 (both 250). Node 0 misreads the first bit after each of its starts. Node 1 is silenced in bit 900,038, while node 0 is active with 1 fault. The tests allow this, but README.md only says that a false loser can turn the others passive.
+3. **A break of just over a millisecond can silence every sensor.** Four nodes each repeat a reading from time 0, and the wire is forced to one for 500 bits. All four are silenced in bit 316, until a caller restarts them.
+4. **A short can silence a node that has nothing left to send.** On three nodes, node 0 sends 0x120 with the byte 1 in bit 55, and the wire is shorted for 300 bits from bit 56. It's silenced in bit 318. NOTES.md's "an error between frames costs the latest sender only 1, as a receiver" doesn't extend to the zeros that follow.
+5. **A spare sends the dead sounder's last depth as a fresh reading.** Silence node 0 as in the ticket's case 3, and hand 0x120 over five minutes later, without `change_repeat`. The display receives the old depth 6,000 times in the next minute. The ticket asks for the data to be kept, and README.md's example changes it, but nothing warns that a caller has to.
+6. **A sensor that's left alone fills the memory in one long `run`.** On two nodes with one silenced, the other repeats a reading every 2,500 bits. An hour, `run(900_000_000)`, takes 14 s and 1.2 GB, for 23 million events.
+7. **A full bus takes over a minute to refuse at the largest horizon.** With 20 messages of 8 bytes, each every 2,700 bits, `wait_bound` of the last takes 75 s at a horizon of 2^40, and 1 ms at the default.
