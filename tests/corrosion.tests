@@ -1,7 +1,7 @@
 // A corroded node mustn't take the healthy ones down with it.
-import boatbus { Bus, Frame, Health, Noise }
+import boatbus { Bus, Event, Frame, Health, Noise }
 import random
-import ./helpers { faultless, misread_by, next_level }
+import ./helpers { faultless, misread_by, next_level, sendings, silencings }
 
 // Node 0 sends a frame in each period, while node 2 misreads some bits.
 fn run_corroded(frames: Size, period: Size, misreads: fn(Int) -> Bool) -> Bus {
@@ -26,6 +26,43 @@ test "a receiver that misreads at random doesn't get a healthy sender silenced" 
   var rng = random.new(1)
   bus = run_corroded(10_000, 70, _ => rng.below(odds) == 0)
   expect bus.health(0).standing is not :silenced
+}
+
+// This is a minute at 250 kbit/s.
+const minute = 15_000_000
+
+// Node 0 sends the depth, node 1 keeps the bus two thirds busy, and nodes 2 and 3 only listen.
+fn busy_bus() -> Bus {
+  var bus = Bus(4)
+  bus.repeat(0, Frame(0x120, "12345678"), lifetime: 2500, period: 2500)
+  for id in 0x080..=0x097 { bus.repeat(1, Frame(id, "12"), lifetime: 2500, period: 2500) }
+  bus
+}
+
+// The last node misreads some of the bits before `end`. Returns all that happened.
+fn corrode_display(take bus: Bus, end: Int, misreads: fn(Int) -> Bool) -> List<Event> {
+  for now in 0..end {
+    if not misreads(now) { continue }
+    bus.run(now - bus.now)
+    bus.step(misread_by(bus.node_count - 1))
+  }
+
+  bus.run(end - bus.now)
+  bus.take_events()
+}
+
+test "on a busy bus, a display that misreads every 833rd bit costs the depth no reading" {
+  set_time_limit(120s)
+  events = corrode_display(busy_bus(), minute, now => now % 833 == 0)
+  expect silencings(events) == []
+  expect sendings(events).count(((id, _, _)) => id == 0x120) == 6000
+}
+
+test "on a busy bus, a display that misreads at random gets nobody silenced" {
+  set_time_limit(120s)
+  odds = each(300, 500, 700)
+  var rng = random.new(1)
+  expect silencings(corrode_display(busy_bus(), minute, _ => rng.below(odds) == 0)) == []
 }
 
 // Each of these identifiers has a stuff bit that's a one.

@@ -27,6 +27,12 @@ pub fn sendings(events: [Event]) -> List<(Id, Int, Int)> {
   })
 }
 
+// Returns each node that was silenced, and the bit in which it was.
+pub fn silencings(events: [Event]) -> List<(Node, Int)> {
+  silenced = events.filter(event => event.kind is :silenced)
+  silenced.flat_map(event => event.nodes.list().map(node => (node, event.at)))
+}
+
 // These readings have one identifier, and are told apart by their only byte.
 pub fn reading(byte: u8) -> Frame { Frame(0x120, [byte]) }
 

@@ -1,6 +1,6 @@
 // Fault counts, and what they do to a node.
 import boatbus { Bus, Frame, Health, Noise }
-import ./helpers { after_failures, errors_of, faultless, misread_by, received_by }
+import ./helpers { after_failures, errors_of, faultless, misread_by, received_by, sendings }
 
 test "losing arbitration never counts as a fault, however often it happens" {
   var bus = Bus(2)
@@ -29,6 +29,17 @@ test "a receiver that complains alone is blamed" {
   bus.step(misread_by(2))  // This is a stuff bit.
   bus.run(15)
   expect bus.health(2).receive_faults == 9 and bus.health(1).receive_faults == 1
+}
+
+test "a receiver that spoils a frame pays 32 more than the others, and its sender pays 8" {
+  var bus = Bus(3)
+  bus.send(0, Frame(0x120, [1]))
+  bus.run(30)
+  bus.step(misread_by(2))
+  bus.run(200)
+  expect sendings(bus.take_events()) == [(0x120, 122, 123)]
+  expect bus.health(0) == Health { ..faultless, send_faults: 7 } and bus.health(1) == faultless
+  expect bus.health(2) == Health { ..faultless, receive_faults: 32 }
 }
 
 test "a sender pays just 1 when a stuff bit in its identifier is overridden" {
