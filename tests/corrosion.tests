@@ -65,6 +65,34 @@ test "on a busy bus, a display that misreads at random gets nobody silenced" {
   expect silencings(corrode_display(busy_bus(), minute, _ => rng.below(odds) == 0)) == []
 }
 
+type Crew = Int where 3 <= it <= 64
+
+test "whatever the traffic, a display that misreads at random gets nobody silenced" (
+  node_count: Crew,
+  seed: Int,
+) {
+  set_time_limit(120s)
+  var rng = random.new(seed), bus = Bus(node_count)
+  var ids = List.filled_by(2048, id => id)
+  rng.shuffle(edit ids)
+
+  // A long frame among short ones is most at risk, if it has its node to itself.
+  largest = [0, 0, 2, 8][rng.below(4)]
+  sizes = [8] + List.filled_by(rng.below(50), _ => rng.below(largest + 1))
+
+  // The bus is anything from quiet to overloaded.
+  percent_busy = if rng.chance(0.3) { 1 + rng.below(120) } else { 70 + rng.below(30) }
+  period = sizes.sum(size => 50 + 9 * size) * 100 / percent_busy
+  for at, size in sizes {
+    node = if at == 0 { 0 } else { 1 + rng.below(node_count - 2) }
+    bus.repeat(node, Frame(ids[at], rng.bytes(size)), period, period, rng.below(period))
+  }
+
+  odds = 2 + rng.below([30, 1000, 1000, 3000][rng.below(4)])
+  end = min(3000 * odds, 1_500_000)
+  expect silencings(corrode_display(bus, end, _ => rng.below(odds) == 0)) == []
+}
+
 // Each of these identifiers has a stuff bit that's a one.
 test "a sensor that misses the one after five zeros is silenced, and doesn't hold the bus" {
   var bus = Bus(3), zeros = 0
