@@ -30,7 +30,7 @@
 - A sender doesn't receive its own frame.
 - An error in a frame's last two bits makes its sender repeat it, so a receiver can get it twice. So can an earlier one that only a passive sender notices. For the same reason, a reading that's reported as dropped may have been received.
 - A passive node that misreads a frame misses it, and the frame isn't repeated if another node acknowledged it.
-- An error costs a receiver 1 fault, and 8 more if its flag ends in zeros, and before the others'. Each frame that it acknowledges takes 1 away.
+- An error costs a receiver 1 fault, and 32 more if its flag ends in zeros, and before the others'. Each frame that it acknowledges takes 1 away.
 - A node pays 8 for misreading its own flag, and for every 8 zeros in a row after it.
 - A count stops rising once it's over 255.
 - A passive sender pays nothing for a missing acknowledgment that nobody flags, so a node that's alone retries forever.

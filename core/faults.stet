@@ -4,6 +4,7 @@ import ./counters { Counters }
 import ./nodes { Mask, Node, has }
 
 const penalty = 8
+const first_flag_penalty = 32
 
 pub type Standing =
   // The node signals an error with zeros, which spoil the frame for everyone.
@@ -63,6 +64,12 @@ pub fn Faults.count_slight_error(edit self, senders: Mask, receivers: Mask) {
 pub fn Faults.blame(edit self, senders: Mask, receivers: Mask) {
   @sending.add(senders, penalty)
   @receiving.add(receivers, penalty)
+}
+
+// Counts an error that these receivers flagged before anyone else. They work their faults off on
+// everybody's short frames, so at a sender's penalty they'd outlast the sender of a long one.
+pub fn Faults.blame_first_to_flag(edit self, receivers: Mask) {
+  @receiving.add(receivers, first_flag_penalty)
 }
 
 // A sender with no faults as a sender works off those that it has as a receiver, since there may

@@ -119,7 +119,7 @@ fn Network.read_passive_flag(edit self, nodes: Mask, flag: PassiveFlag, bit: Bit
 
 // If the others' flags end later, this node was the first to complain, and is the likely cause.
 fn Network.read_after_flag(edit self, nodes: Mask, bit: Bit) {
-  if bit == 0 { @charge(nodes & ~@senders, :blamed) }
+  if bit == 0 { @faults.blame_first_to_flag(nodes & ~@senders) }
   @read_other_flags(nodes, 1, bit)
 }
 

@@ -12,7 +12,7 @@ fn with_passive_receiver(node_count: NodeCount) -> Bus {
   }
 
   bus.run(300)
-  expect bus.health(0) == Health { standing: :passive, send_faults: 0, receive_faults: 241 }
+  expect bus.health(0) == Health { standing: :passive, send_faults: 0, receive_faults: 257 }
   bus
 }
 

@@ -31,7 +31,7 @@ test "a false winner doesn't hold the bus once every node is passive" {
   // After node 0's frame, nodes 1 and 2 start together.
   trial.bus.send(0, Frame(0x0ef, []))
   trial.bus.send(1, Frame(0x3a2, []))
-  expect sendings(trial.run(50_000)) is [(0x0ef, 7458, _), (0x3a2, 7564, _)]
+  expect sendings(trial.run(50_000)) is [(0x0ef, 7459, _), (0x3a2, 7565, _)]
 }
 
 test "a false loser that's still active doesn't get a passive sender silenced" {
@@ -39,7 +39,7 @@ test "a false loser that's still active doesn't get a passive sender silenced" {
   _ = trial.run(1500)
   trial.bus.send(0, Frame(0x775, []))
   trial.bus.send(1, Frame(0x6b5, []))
-  expect sendings(trial.run(50_000)) is [(0x6b5, 1609, _), (0x775, 1722, _)]
+  expect sendings(trial.run(50_000)) is [(0x6b5, 1563, _), (0x775, 1676, _)]
   for node in 0..3 { expect trial.bus.health(node).standing is not :silenced }
 }
 
@@ -50,12 +50,13 @@ test "behind a false loser, less urgent frames go first" {
   expect sendings(trial.run(50_000)).find_where(((id, _, _)) => id == 0x200) == 500
 }
 
+// With a pause of 20 bits in place of 21, the two would keep starting together.
 test "a false winner gives way to a true one that lost at place 11, and met a wrong checksum" {
   var trial = Trial(0x472, 5)
   _ = trial.run(5958)
   trial.bus.send(0, Frame(0x1f9, []))
   trial.bus.send(1, Frame(0x433, []))
-  expect sendings(trial.run(50_000)) is [(0x1f9, 6022, _), (0x433, 6141, _)]
+  expect sendings(trial.run(50_000)) is [(0x1f9, 6003, _), (0x433, 6122, _)]
 }
 
 // README.md gives this as a limit. The true winner loses at place 11, and meets its error two bits

@@ -120,7 +120,7 @@ pub fn PlainNode.input(edit self, bit: u8) {
       }
     }
     :waiting if bit == 1 => @begin_delimiter(1)
-    :waiting if count == 1 => @count_fault(0, 8)
+    :waiting if count == 1 => @count_fault(0, 32)
     :waiting => if count % 8 == 0 { @count_fault(8, 8) }
     :delimiter => if bit == 0 {
       @error_between_frames()

@@ -74,8 +74,8 @@ fn send_one(edit bus: Bus) {
 test "after a short, the only sender recovers as its receiver does, and the bus settles" {
   var bus = Bus(2)
   for _ in 0..250 { bus.step(Noise { forced: 0 }) }
-  for rounds in 0..=113 {
-    passive = Health { standing: :passive, send_faults: 0, receive_faults: 241 - rounds }
+  for rounds in 0..=129 {
+    passive = Health { standing: :passive, send_faults: 0, receive_faults: 257 - rounds }
     expect bus.health(0) == passive and bus.health(1) == passive and not bus.is_settled()
     send_one(edit bus)
   }

@@ -28,7 +28,7 @@ test "a receiver that complains alone is blamed" {
   bus.run(17)
   bus.step(misread_by(2))  // This is a stuff bit.
   bus.run(15)
-  expect bus.health(2).receive_faults == 9 and bus.health(1).receive_faults == 1
+  expect bus.health(2).receive_faults == 33 and bus.health(1).receive_faults == 1
 }
 
 test "a receiver that spoils a frame pays 32 more than the others, and its sender pays 8" {
