@@ -1,0 +1,61 @@
+// An acknowledgment tells a sender that its frame has arrived, so the frame has to be received.
+import boatbus { Bus, Event, EventKind, Frame, Health, Node, Noise }
+import ./helpers { after_failures, misread_by, received_by, sendings }
+
+const frame = Frame(0x120, [1]) catch _ { panic("one byte fits") }
+
+// A short leaves both nodes passive. Node 0 then starts the frame in bit 1,000, and this noise
+// disturbs a later bit. The acknowledgment is bit 1,047.
+fn disturb_passive(at: Int, noise: Noise) -> Bus {
+  var bus = Bus(2)
+  for _ in 0..250 { bus.step(Noise { forced: 0 }) }
+  bus.run(1000 - bus.now)
+  _ = bus.take_events()
+  bus.send(0, frame)
+  bus.run(at - bus.now)
+  bus.step(noise)
+  bus.run(500)
+  bus
+}
+
+fn history(events: [Event], node: Node) -> List<(Int, EventKind)> {
+  events.filter(event => event.nodes.has(node)).map(event => (event.at, event.kind))
+}
+
+test "a passive node that has acknowledged a frame receives it, just before it reports an error" {
+  at = each(1047..=1054)
+  var bus = disturb_passive(at, misread_by(1))
+  events = bus.take_events()
+  error: EventKind = if at == 1047 { :error(:bit) } else { :error(:form) }
+  expect history(events, 1) == [(at, :received(frame)), (at, error)]
+  expect sendings(events) == [(0x120, 1055, 56)]
+}
+
+test "that error costs it 1, as any other does" {
+  var bus = after_failures(20, node_count: 2)
+  bus.run(300)
+  bus.send(1, frame)
+  bus.run(each(47..=54))
+  before = bus.health(0)
+  bus.step(misread_by(0))
+  expect before.standing == :passive and received_by(bus.take_events(), 0) == [frame]
+  expect bus.health(0) == Health { ..before, receive_faults: before.receive_faults + 1 }
+}
+
+test "it doesn't receive a frame again for an error in the last bit" {
+  var bus = disturb_passive(1055, misread_by(1))
+  expect history(bus.take_events(), 1) == [(1054, :received(frame)), (1055, :error(:form))]
+}
+
+test "after an error just before the acknowledgment, it only receives the retry" {
+  var bus = disturb_passive(1046, misread_by(1))
+  expect history(bus.take_events(), 1) == [(1046, :error(:form)), (1134, :received(frame))]
+}
+
+test "if the sender meets that error too, the node receives the frame and then its retry" {
+  var bus = disturb_passive(1050, Noise { forced: 0 })
+  events = bus.take_events()
+  expect history(events, 1)
+    == [(1050, :received(frame)), (1050, :error(:form)), (1124, :received(frame))]
+  expect sendings(events) == [(0x120, 1125, 126)]
+}
