@@ -330,8 +330,9 @@ pub fn Bus.step(edit self, noise: Noise = Noise {}) -> ignorable Wire fails OutO
     @state_of(node).has_paid_for_error((old self).state_of(node))
   }
 
+  // A frame isn't sent without an acknowledgment, and a node that gives one honors it.
   claim if succeeds {
-    @network.has_waited_for_acks(old @network, result.level, noise.misread_by.mask)
+    @network.has_kept_to_acks(old @network, result.level, noise.misread_by.mask)
   }
 
   claim if succeeds { @network.has_posted_beats(old @network) }

@@ -48,7 +48,7 @@ inline fn Network.finish_bit(edit self, noise: Noise) -> ignorable Wire {
 inline fn Network.carry_bit(edit self, noise: Noise) -> Wire {
   proved require @is_sound(), @now < @next_timer(), @has_dropped_all_but(0)
   claim @is_sound() and @follows(old self) and @now == old @now + 1
-  claim @has_waited_for_acks(old self, result.level, noise.misread_by.mask)
+  claim @has_kept_to_acks(old self, result.level, noise.misread_by.mask)
   claim if noise == Noise {} { @has_stayed_calm(old self) }
   claim if noise == Noise {} and (old self).is_in_step() {
     @has_kept_step(old self, (old @groups)[0].nodes, (old @groups)[0].phase)

@@ -12,6 +12,7 @@ spec data Tally {
   losses: Int,
   errors: Int,
   rejoins: Int,
+  received: List<EventKind>,
   sent: List<Event>,
   dropped: List<Event>,
 }
@@ -46,6 +47,8 @@ spec fn tally_of(events: [Event], node: Node) -> Tally {
     losses: events.count(event => event.nodes.has(node) and event.kind is :lost_arbitration),
     errors: events.count(event => event.nodes.has(node) and event.kind is :error(_)),
     rejoins: events.count(event => event.nodes.has(node) and event.kind is :rejoined),
+    received: events.filter(event => event.nodes.has(node) and event.kind is :received(_))
+      .map(event => event.kind),
     sent: events.filter(event => event.nodes.has(node) and event.kind is :sent(_, _)),
     dropped: events.filter(event => event.nodes.has(node) and event.kind is :dropped(_, _)),
   }
@@ -88,6 +91,28 @@ spec fn NodeState.is_without_ack(self, before: NodeState) -> Bool {
 // Whether the frame has been acknowledged, once this bit has been read.
 spec fn Phase.has_ack(self, bit: Bit) -> Bool {
   self is :gap_after_ack(some(_)) | :frame_end(_, _) or (self is :ack(_) and bit == 0)
+}
+
+// Rule 14: a node that acknowledges a frame stays with it until it has received it, or else starts
+// a flag of zeros, which tells the sender. It receives that frame at most once, and no other.
+spec fn NodeState.has_honored_ack(self, before: NodeState) -> Bool {
+  (received, earlier) = (@tally.received, before.tally.received)
+  frame = before.acknowledged() else return received == earlier
+  if received == earlier {
+    @acknowledged() == frame or @place == :at(:signal(:flag(0)))
+  } else {
+    received == earlier + [EventKind.received(frame)] and @acknowledged() is none
+  }
+}
+
+// The frame that the node acknowledges in its next bit, or has acknowledged and not yet received.
+spec fn NodeState.acknowledged(self) -> Frame? {
+  match @place {
+    _ if @is_sender => none
+    :at(:ack(frame)) | :at(:gap_after_ack(frame)) => frame
+    :at(:frame_end(frame, passed)) if passed < 6 => frame
+    else => none
+  }
 }
 
 spec fn as_read(level: Bit, misread: Mask, node: Node) -> Bit {
@@ -195,11 +220,13 @@ spec fn Network.is_sound(self) -> Bool {
   }
 }
 
-spec fn Network.has_waited_for_acks(self, before: Network, level: Bit, misread: Mask) -> Bool {
+spec fn Network.has_kept_to_acks(self, before: Network, level: Bit, misread: Mask) -> Bool {
   opaque
 
   every node: Node {
-    @state_of(node).has_waited_for_ack(before.state_of(node), as_read(level, misread, node))
+    (after, earlier) = (@state_of(node), before.state_of(node))
+    after.has_waited_for_ack(earlier, as_read(level, misread, node))
+      and after.has_honored_ack(earlier)
   }
 }
 

@@ -87,7 +87,7 @@ fn Network.frame_drivers(self, senders: Mask, reader: Reader) -> Mask {
 fn Network.read_wire(edit self, level: Bit, misread: Mask) {
   proved require @is_sound(), @now < @next_timer(), @has_dropped_all_but(0)
   claim @is_sound() and @follows(old self) and @now == old @now
-  claim @has_waited_for_acks(old self, level, misread)
+  claim @has_kept_to_acks(old self, level, misread)
   claim if misread == 0
       and old @groups is [group]
       and (old self).is_quiet_bit(group.nodes, group.phase, level) {
@@ -418,6 +418,7 @@ fn Network.finish_sending(edit self, sender: Mask) {
     (after, before) = (@state_of(node), (old self).state_of(node))
     after.has_kept_frames(before)
       and after.has_recovered_by_sending(before)
+      and after.tally.received == before.tally.received
       and after.tally.losses == before.tally.losses
       and after.tally.errors == before.tally.errors
       and after.tally.rejoins == before.tally.rejoins

@@ -19,7 +19,7 @@ fn Network.continue_frame(edit self, bit: Bit) -> Bool {
     @has_kept_step(old self, (old @groups)[0].nodes, (old @groups)[0].phase)
   }
 
-  claim if result { @has_waited_for_acks(old self, bit, 0) }
+  claim if result { @has_kept_to_acks(old self, bit, 0) }
 
   if @groups.size != 1 { return false }
   senders = @groups[0].nodes & @senders

@@ -1,5 +1,6 @@
 // An acknowledgment tells a sender that its frame has arrived, so the frame has to be received.
 import boatbus { Bus, Event, EventKind, Frame, Health, Node, Noise }
+import random
 import ./helpers { after_failures, misread_by, received_by, sendings }
 
 const frame = Frame(0x120, [1]) catch _ { panic("one byte fits") }
@@ -58,4 +59,38 @@ test "if the sender meets that error too, the node receives the frame and then i
   expect history(events, 1)
     == [(1050, :received(frame)), (1050, :error(:form)), (1124, :received(frame))]
   expect sendings(events) == [(0x120, 1125, 126)]
+}
+
+type FewNodes = Int where 2 <= it <= 4
+
+// Whoever is in an attempt reads every bit correctly, and the others misread at random.
+test "a frame that's sent has been received, if noise leaves its sender alone" (
+  node_count: FewNodes,
+  seed: Int,
+) {
+  var rng = random.new(seed), bus = Bus(node_count)
+  for _ in 0..rng.below(250) { bus.step(Noise { forced: 0 }) }
+  bus.run(100)
+
+  odds = 10 + rng.below(300)
+  var attempting: u64 = 0, receipts = List<(Int, Frame)>()
+  while bus.now < 10_000 {
+    node = rng.below(node_count)
+    if rng.chance(0.02) {
+      bus.send(node, Frame(64 * rng.below(32) + node, rng.bytes(1)))
+    }
+
+    is_misread = rng.below(odds) == 0 and (attempting >> node) & 1 == 0
+    bus.step(if is_misread { misread_by(node) } else { Noise {} })
+    for event in bus.take_events() {
+      attempting &= ~event.nodes.mask
+      match event.kind {
+        :started => attempting |= event.nodes.mask
+        :received(received) => receipts.push((event.at, received))
+        :sent(sent, _) =>
+          expect receipts.any(((at, received)) => at >= event.at - 8 and received == sent)
+        else => {}
+      }
+    }
+  }
 }

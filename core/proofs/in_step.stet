@@ -220,7 +220,7 @@ spec fn Network.has_read_body(self, before: Network, bit: Bit) -> Bool {
 
 proof fn body_bit_is_harmless(before: Network, after: Network, bit: Bit) {
   require before.is_sound(), before.is_sending_bit(bit), after.has_read_body(before, bit)
-  claim after.is_sound() and after.follows(before) and after.has_waited_for_acks(before, bit, 0)
+  claim after.is_sound() and after.follows(before) and after.has_kept_to_acks(before, bit, 0)
 
   place_in_one_group(before.groups)
   place_in_one_group(after.groups)

@@ -40,6 +40,7 @@ spec fn NodeState.has_stepped(self, before: NodeState, bit: Bit) -> Bool {
     and @has_stayed_receiver(before)
     and @has_paid_for_error(before)
     and @has_waited_for_ack(before, bit)
+    and @has_honored_ack(before)
 }
 
 // What holds over any number of bits that have no beat or drop.
@@ -88,6 +89,7 @@ spec fn Tally.add(self, event: Event) -> Tally {
     losses: @losses + Int(event.kind is :lost_arbitration),
     errors: @errors + Int(event.kind is :error(_)),
     rejoins: @rejoins + Int(event.kind is :rejoined),
+    received: if event.kind is :received(_) { @received + [event.kind] } else { @received },
     sent: if event.kind is :sent(_, _) { @sent + [event] } else { @sent },
   }
 }

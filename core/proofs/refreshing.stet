@@ -21,7 +21,7 @@ spec fn Network.has_stepped(self, before: Network, level: Bit, misread: Mask) ->
     and @is_up_to_date()
     and @has_kept_rules(before)
     and @now == before.now + 1
-    and @has_waited_for_acks(before, level, misread)
+    and @has_kept_to_acks(before, level, misread)
     and every node: Node {
       (after, earlier) = (@state_of(node), before.state_of(node))
       after.has_lost_for_free(earlier)
