@@ -17,6 +17,7 @@
 11. Dropping a reading never damages a frame on the wire, costs a fault, or makes any frame outwait its bound.
 12. An identifier has at most one owner, and only its owner can queue, post or repeat it.
 13. Handing over a repeat never skips, doubles or moves a beat.
+14. A frame that's reported as sent has been received, unless noise deceived its sender or got past the checksum.
 
 ## Other rules
 - An identifier belongs to the first node that sends, posts or repeats it, until it's handed over. It only ever carries that kind of frame: ordinary frames or readings.
@@ -29,7 +30,8 @@
 - A node sends its lowest identifier first, and chooses again before each attempt. Frames with one identifier keep their order.
 - A sender doesn't receive its own frame.
 - An error in a frame's last two bits makes its sender repeat it, so a receiver can get it twice. So can an earlier one that only a passive sender notices. For the same reason, a reading that's reported as dropped may have been received.
-- A passive node that misreads a frame misses it, and the frame isn't repeated if another node acknowledged it.
+- A passive node that misreads a frame before its acknowledgment bit misses it, and the frame isn't repeated if another node acknowledged it.
+- Unlike CAN, a node that acknowledges a frame, and is passive when it meets an error in that bit or a later one, receives the frame all the same, unless it already has. That's reported in the same bit, just before the error. If the sender tries again, the node receives it again.
 - An error costs a receiver 1 fault, and 32 more if its flag ends in zeros, and before the others'. Each frame that it acknowledges takes 1 away.
 - A node pays 8 for misreading its own flag, and for every 8 zeros in a row after it.
 - A count stops rising once it's over 255.

@@ -47,7 +47,8 @@ spec fn tally_of(events: [Event], node: Node) -> Tally {
     losses: events.count(event => event.nodes.has(node) and event.kind is :lost_arbitration),
     errors: events.count(event => event.nodes.has(node) and event.kind is :error(_)),
     rejoins: events.count(event => event.nodes.has(node) and event.kind is :rejoined),
-    received: events.filter(event => event.nodes.has(node) and event.kind is :received(_))
+    received: events
+      .filter(event => event.nodes.has(node) and event.kind is :received(_))
       .map(event => event.kind),
     sent: events.filter(event => event.nodes.has(node) and event.kind is :sent(_, _)),
     dropped: events.filter(event => event.nodes.has(node) and event.kind is :dropped(_, _)),

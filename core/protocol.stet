@@ -28,6 +28,15 @@ fn Phase.is_in_frame(self) -> Bool {
   self is :frame(_) | :gap_before_ack(_) | :ack(_) | :gap_after_ack(_) | :frame_end(_, _)
 }
 
+// The frame that this phase's receivers acknowledge, or have acknowledged, and have yet to receive.
+fn Phase.unreceived_frame(self) -> Frame? {
+  match self {
+    :ack(frame) | :gap_after_ack(frame) => frame
+    :frame_end(frame, passed) if passed < end_bits - 1 => frame
+    else => none
+  }
+}
+
 // Returns the nodes of a group that drive a zero during the next bit.
 fn Network.drivers_in(self, group: Group) -> Mask {
   proved require @are_sending(group.nodes & @senders, group.phase)
@@ -157,7 +166,7 @@ fn Network.read_bit(edit self, nodes: Mask, phase: Phase, bit: Bit) {
     :idle => @read_idle(nodes, bit)
     :frame(reader) => @read_frame(nodes, reader, bit)
     :gap_before_ack(_) | :gap_after_ack(_) | :frame_end(_, _) if bit == 0 =>
-      @raise_error(nodes, :form)
+      @raise_late_error(nodes, phase, :form)
     :gap_before_ack(frame) => @enter(nodes, :ack(frame))
     :ack(frame) => @read_ack(nodes, frame, bit)
     :gap_after_ack(none) => @raise_error(nodes, :checksum)
@@ -381,8 +390,23 @@ fn Network.read_ack(edit self, nodes: Mask, frame: Frame?, bit: Bit) {
     @enter(nodes, :gap_after_ack(frame))
   } else {
     @raise_error(nodes & @senders, :no_ack)
-    @raise_error(nodes & ~@senders, :bit)
+    spec between = self
+    @raise_late_error(nodes & ~@senders, :ack(frame), :bit)
+    proof moving_adds_up(old self, between, self, nodes, @senders, :ack(frame), bit)
   }
+}
+
+// Raises an error that follows the checksum. A passive node's flag can't tell the sender to try
+// again, so if it has acknowledged the frame, it receives it all the same.
+fn Network.raise_late_error(edit self, nodes: Mask, phase: Phase, error: BusError) {
+  proved require @are_moving(nodes, phase), phase.is_in_frame(), error is :bit | :form
+  claim every bit: Bit { @has_moved(old self, nodes, phase, bit) }
+
+  if phase.unreceived_frame() is some(frame) {
+    @report(nodes & ~@senders & @faults.passive(), :received(frame))
+  }
+
+  @raise_error(nodes, error)
 }
 
 // Receivers accept a frame one bit before its sender does, so that it hears any of their errors.

@@ -54,6 +54,14 @@ fn Network.raise_error(edit self, nodes: Mask, error: BusError, charge: Charge =
     }
   }
 
+  // An active node flags the error with zeros.
+  claim every node: Node {
+    before = (old self).state_of(node)
+    if has(nodes, node) and before.place is :off and before.health.standing is :active {
+      @state_of(node).place == :at(:signal(:flag(0)))
+    }
+  }
+
   if nodes == 0 { return }
   @report(nodes, :error(error))
 

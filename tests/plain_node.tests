@@ -36,6 +36,8 @@ pub data PlainNode {
   seen: List<u8> = [],
   unstuffed: List<u8> = [],
   frame: Frame? = none,
+  // The frame that it has acknowledged, until it has received it or met an error.
+  acknowledged: Frame? = none,
   owes_for_ack: Bool = false,
   // The place in the identifier at which it lost, and any longer pause than usual that it owes.
   lost_at: Int? = none,
@@ -196,6 +198,7 @@ fn PlainNode.body_bit(edit self, sent: u8, bit: u8) {
 
 // The tail is a gap, the acknowledgment, another gap and seven end bits.
 fn PlainNode.tail_bit(edit self, sent: u8, bit: u8) {
+  if sent == 0 { @acknowledged = @frame }
   match @seen.size {
     2 if @is_sender => if bit == 1 { @error(:no_ack) }
     2 if sent == 1 => {}
@@ -203,7 +206,7 @@ fn PlainNode.tail_bit(edit self, sent: u8, bit: u8) {
     2 => @receive_faults = max(@receive_faults - 1, 0)
     _ if bit == 0 => @error(:form)
     3 if @frame is none => @error(:checksum)
-    9 => if not @is_sender and @frame is some(frame) { @note(:received(frame)) }
+    9 => if @acknowledged.take() is some(frame) { @note(:received(frame)) }
     10 => {
       if @queue.find_where(held => held.is_on_wire) is some(place) {
         Held { frame, queued_at, .. } = @queue.remove(place)
@@ -222,6 +225,7 @@ fn PlainNode.tail_bit(edit self, sent: u8, bit: u8) {
 }
 
 fn PlainNode.error(edit self, error: BusError, as_sender: Int = 8, as_receiver: Int = 1) {
+  if @acknowledged.take() is some(frame) and @is_passive() { @note(:received(frame)) }
   @note(:error(error))
   @end_attempt()
   if @mode is :body | :tail and @lost_at is some(place) { @owed_pause = 8 + place }

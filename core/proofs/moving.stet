@@ -31,6 +31,21 @@ spec fn Network.has_moved(self, before: Network, nodes: Mask, phase: Phase, bit:
   }
 }
 
+// Those of the nodes that are among `sooner` have moved, and then the rest have.
+proof fn moving_adds_up(
+  early: Network,
+  middle: Network,
+  late: Network,
+  nodes: Mask,
+  sooner: Mask,
+  phase: Phase,
+  bit: Bit,
+) {
+  require middle.has_moved(early, nodes & sooner, phase, bit)
+  require late.has_moved(middle, nodes & ~sooner, phase, bit)
+  claim late.has_moved(early, nodes, phase, bit)
+}
+
 spec fn NodeState.at(self, phase: Phase) -> NodeState { NodeState { ..self, place: :at(phase) } }
 
 spec fn NodeState.has_stepped(self, before: NodeState, bit: Bit) -> Bool {
