@@ -1,6 +1,8 @@
 // Fault counts, and what they do to a node.
 import boatbus { Bus, Frame, Health, Noise }
-import ./helpers { after_failures, errors_of, faultless, misread_by, received_by, sendings }
+import ./helpers {
+  after_failures, errors_of, faultless, misread_by, received_by, sendings, silencings,
+}
 
 test "losing arbitration never counts as a fault, however often it happens" {
   var bus = Bus(2)
@@ -113,6 +115,42 @@ test "a shorted wire silences the sender, and only makes a receiver passive" {
   bus.run(12)
   for _ in 0..1000 { bus.step(Noise { forced: 0 }) }
   expect bus.health(0).standing == :silenced and bus.health(1).standing == :passive
+}
+
+// Node 0 starts a frame whose last bit is 55, and the wire is then shorted for 300 bits.
+fn after_short(from: Size) -> Bus {
+  var bus = Bus(3)
+  bus.send(0, Frame(0x120, [1]))
+  bus.run(from)
+  for _ in 0..300 { bus.step(Noise { forced: 0 }) }
+  bus.run(1000)
+  bus
+}
+
+test "a short costs a node whose frame has been sent just what it costs the others" {
+  var bus = after_short(from: 56)
+  events = bus.take_events()
+  expect sendings(events) == [(0x120, 55, 56)] and silencings(events) == []
+  expect bus.health(each(0..3))
+    == Health { standing: :passive, send_faults: 0, receive_faults: 257 }
+}
+
+test "a short that starts in a frame's last bit still silences its sender" {
+  var bus = after_short(from: 55)
+  events = bus.take_events()
+  expect sendings(events) == [] and silencings(events) == [(0, 309)]
+}
+
+test "a node whose frame has been sent still pauses if a short then makes it passive" {
+  var bus = Bus(3)
+  bus.send(0, Frame(0x120, [1]))
+  bus.run(56)
+  for _ in 0..150 { bus.step(Noise { forced: 0 }) }
+  expect bus.health(0).standing == :passive
+  bus.send(0, Frame(0x120, [2]))
+  bus.send(1, Frame(0x700, []))
+  bus.run(300)
+  expect sendings(bus.take_events()).map(((id, _, _)) => id) == [0x120, 0x700, 0x120]
 }
 
 test "a restarted node stays off the wire for 128 gaps, and then sends what it kept" {
