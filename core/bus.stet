@@ -317,7 +317,8 @@ pub fn Bus.step(edit self, noise: Noise = Noise {}) -> ignorable Wire fails OutO
 
   claim if succeeds and noise.forced is none { (result.level == 0) == (result.drivers.mask != 0) }
 
-  // A silenced node takes no part, and losing arbitration is no fault, whatever the noise.
+  // A silenced node takes no part, losing arbitration is no fault, and a node that has lost or has
+  // sent its frame pays nothing as a sender, whatever the noise.
   claim every node: Node {
     (before, after) = ((old self).state_of(node), @state_of(node))
     after.has_kept_silence(before)

@@ -134,11 +134,11 @@ spec fn NodeState.has_lost_for_free(self, before: NodeState) -> Bool {
   @tally.losses == before.tally.losses or @health == before.health
 }
 
-// Rule 2: a loser is a receiver until its next start, and so pays nothing as a sender, whatever
-// becomes of the frame.
+// Rules 2 and 15: a node that has lost, or whose frame has been sent, is a receiver until its next
+// start, and so pays nothing as a sender, whatever happens on the wire.
 spec fn NodeState.has_stayed_receiver(self, before: NodeState) -> Bool {
-  has_lost = @tally.losses != before.tally.losses
-  if has_lost or (not before.is_sender and @tally.starts == before.tally.starts) {
+  is_done = @tally.losses != before.tally.losses or @tally.sent != before.tally.sent
+  if is_done or (not before.is_sender and @tally.starts == before.tally.starts) {
     not @is_sender and @health.send_faults <= before.health.send_faults
   }
 }
