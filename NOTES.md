@@ -18,6 +18,7 @@
 12. An identifier has at most one owner, and only its owner can queue, post or repeat it.
 13. Handing over a repeat never skips, doubles or moves a beat.
 14. A frame that's reported as sent has been received, unless noise deceived its sender or got past the checksum.
+15. Once a node's frame is sent, its count as a sender doesn't rise until it starts again.
 
 ## Other rules
 - An identifier belongs to the first node that sends, posts or repeats it, until it's handed over. It only ever carries that kind of frame: ordinary frames or readings.
@@ -43,6 +44,7 @@
 - Unlike CAN, when the six equal bits that end a passive node's flag are ones, they also count as the first six of the eight ones that end its error signal. So a zero just after them is an error between frames, as it is anywhere among those eight.
 - Unlike CAN, a sender pays 1 when a stuff bit in its identifier is overridden. That's an error and not a lost arbitration, since those still competing have the same stuff bits.
 - Unlike CAN, a zero just after a frame or an error signal is an error. There are no overload flags.
-- Unlike CAN, an error between frames costs the latest sender only 1, as a receiver.
+- Unlike CAN, an error between frames costs a sender whose attempt has just failed only 1, as a receiver.
+- Unlike CAN, from a frame's being reported as sent until its node starts again, that node pays for everything as a receiver. It still pauses as a sender.
 - Unlike CAN, each frame that's sent takes 1 from its node's count as a sender or, if that's already 0, from its count as a receiver. No count goes below 0.
 - Unlike CAN, one good frame doesn't make a passive receiver active again. It has to count its way down.

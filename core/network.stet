@@ -12,8 +12,10 @@ type Network {
   groups: List<Group>,
   // The groups as they were before the current bit. It's only kept to save allocating it.
   earlier_groups: List<Group> = [],
-  // The nodes that started the latest frame, and haven't lost arbitration.
+  // The nodes that started their latest frame, and have neither lost arbitration nor sent it.
   senders: Mask = 0,
+  // The nodes that have sent their latest frame. They pay as receivers, but pause as senders.
+  finished: Mask = 0,
   losers: Losers = Losers(),
   events: List<Event> = [],
   // Every reading that has been dropped.

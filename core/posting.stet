@@ -131,7 +131,7 @@ fn Network.report_drop(edit self, node: Node, queued: Queued, reason: DropReason
   })
 }
 
-// A sender stays among `senders` after its frame has ended or failed, so its phase matters too.
+// A sender stays among `senders` after its frame has failed, so its phase matters too.
 fn Network.is_attempting(self, node: Node) -> Bool {
   proved require @is_sound()
   claim result == @state_of(node).is_attempting()

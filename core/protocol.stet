@@ -267,6 +267,7 @@ fn Network.choose_senders(edit self, nodes: Mask, starting: Mask) {
   }
 
   @senders = (@senders & ~nodes) | starting
+  @finished &= ~nodes
   @losers.forget(nodes)
   @outboxes.load(starting)
   @report(starting, :started)
@@ -435,7 +436,7 @@ fn Network.read_frame_end(edit self, nodes: Mask, frame: Frame, count: u8) {
 fn Network.finish_sending(edit self, sender: Mask) {
   proved require sender != 0 and sender == only(first(sender))
   proved require @outboxes.of_node(first(sender)).loaded() is not none, @now < Int.max_value()
-  claim @faults.has_only_credited(old @faults, sender)
+  claim @faults.has_only_credited(old @faults, sender) and @senders == old @senders & ~sender
   claim if old @outboxes.outdated == 0 { @outboxes.outdated == 0 }
   claim @has_only_changed(old self, sender) and @has_finished(old self, sender)
   claim every node: Node {
@@ -449,6 +450,8 @@ fn Network.finish_sending(edit self, sender: Mask) {
   }
 
   queued = @outboxes.finish(first(sender))
+  @senders &= ~sender
+  @finished |= sender
   @faults.credit_senders(sender)
   @report(sender, :sent(queued.frame, @now + 1 - queued.queued_at))
 }
@@ -460,7 +463,7 @@ fn Network.read_intermission(edit self, nodes: Mask, count: u8, bit: Bit) {
     @has_kept_step(old self, nodes, :intermission(count - 1))
   }
 
-  pausing = nodes & ((@senders & @faults.passive()) | @losers.giving_way)
+  pausing = nodes & (((@senders | @finished) & @faults.passive()) | @losers.giving_way)
   if count < intermission_bits {
     if bit == 0 {
       @raise_error(nodes, :form, :between_frames)

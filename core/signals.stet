@@ -30,7 +30,7 @@ type Charge =
   // A sender pays just 1. Its stuff bit may have met the flag of a corroded node that was still
   // between frames, and paid only 1 for that. At 8, the healthy sender would be silenced first.
   | slight
-  // No frame was spoiled, so the latest sender pays only what a receiver does.
+  // No frame was spoiled, so a sender whose attempt has failed pays only what a receiver does.
   | between_frames
   | ordinary
   | blamed

@@ -31,6 +31,8 @@ pub data PlainNode {
   // Whether it started the latest frame and hasn't lost, and that frame's bits.
   is_sender: Bool = false,
   script: List<u8> = [],
+  // Whether it has reported a frame as sent, and hasn't started since.
+  has_sent: Bool = false,
   mode: Mode = :idle,
   // The bits read since the mode began, and the latest frame's bits without its stuff bits.
   seen: List<u8> = [],
@@ -169,6 +171,7 @@ fn PlainNode.start_frame(edit self, may_send: Bool) {
   place = @queue.find_min_by(held => held.frame.id) else panic("the queue isn't empty")
   @queue[place].is_on_wire = true
   @script = encode(@queue[place].frame.id, @queue[place].frame.data())
+  @has_sent = false
   @note(:started)
 }
 
@@ -211,6 +214,7 @@ fn PlainNode.tail_bit(edit self, sent: u8, bit: u8) {
       if @queue.find_where(held => held.is_on_wire) is some(place) {
         Held { frame, queued_at, .. } = @queue.remove(place)
         @note(:sent(frame, @now + 1 - queued_at))
+        @has_sent = true
         if @send_faults > 0 {
           @send_faults -= 1
         } else if @receive_faults > 0 {
@@ -244,7 +248,7 @@ fn PlainNode.error_between_frames(edit self) {
 }
 
 fn PlainNode.count_fault(edit self, as_sender: Int, as_receiver: Int) {
-  if @is_sender {
+  if @is_sender and not @has_sent {
     @send_faults += as_sender
   } else if @receive_faults < 256 {
     @receive_faults += as_receiver
