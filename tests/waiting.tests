@@ -46,6 +46,15 @@ test "a message that overloads the bus has no bound, and a more urgent one keeps
   expect schedule.wait_bound(2) fails :overloaded(2, 15_000_000)
 }
 
+test "a bus that's just full is refused at once, even at the largest horizon" {
+  var messages = List.filled_by(20, id => Message { id, size: 8, period: 2700 })
+  expect Schedule(messages).wait_bound(19, 1 << 40) fails :overloaded(19, 0x100_0000_0000)
+  expect Schedule(messages).wait_bound(18, 1 << 40) == 2696
+
+  messages[19].period = 2701
+  expect Schedule(messages).wait_bound(19, 1 << 40) == 2697
+}
+
 test "the largest numbers don't overflow" {
   messages = List.filled_by(2048, id => Message { id, size: 8, period: 1, jitter: 1 << 40 })
   expect Schedule(messages).wait_bound(2047, 1 << 40) fails :overloaded(2047, _)
