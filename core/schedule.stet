@@ -7,6 +7,7 @@
 
 part stretch, proofs/schedule, proofs/deliveries
 
+import cost
 import ./deliveries { Delivery, are_orderly }
 import ./frame {
   DataSize, Id, ack_bits, checksum_bits, end_bits, header_bits, id_count, intermission_bits,
@@ -77,6 +78,9 @@ pub fn Schedule.wait_bound(self, id: Id, horizon: BitTime = default_horizon) -> 
   // No frame of the message waits longer, however its frames and the others' are timed.
   claim if succeeds { @bounds_stretches(id, result) }
 
+  // A full bus is refused without a search, whatever the horizon.
+  claim if @is_full_at(id) { fails :overloaded(_, _) and cost.steps() <= 10 * id_count }
+
   rank = @messages.find_where(message => message.id == id) else fail :unknown_id(id)
   blocking = longest_blocking(@messages[rank + 1..])
   longest_wait(@messages[rank], @messages[..rank], blocking, horizon)
@@ -111,6 +115,21 @@ spec fn Schedule.allows(self, deliveries: [Delivery], dues: [Int]) -> Bool {
         if deliveries[earlier].frame.id == message.id { dues[earlier] + message.period <= dues[at] }
       }
   }
+}
+
+// Whether this message and those more urgent need all of the bus's time, or more.
+spec fn Schedule.is_full_at(self, id: Id) -> Bool {
+  rank = @rank_of(id)
+  rank < @messages.size and every span: Int {
+    if span >= 0 {
+      @messages[..rank + 1].sum(message => needed_in(message, span)) >= span
+    }
+  }
+}
+
+// The bits that a message needs in a span of time, at its average rate, rounded up.
+spec fn needed_in(message: Message, span: Int) -> Int {
+  (span * most_bits(message) + message.period - 1) / message.period
 }
 
 // This is the number of messages, if none has the identifier.

@@ -55,6 +55,21 @@ test "a bus that's just full is refused at once, even at the largest horizon" {
   expect Schedule(messages).wait_bound(19, 1 << 40) == 2697
 }
 
+test "any bus that's full is refused at once" (seed: Int) {
+  var rng = random.new(seed)
+
+  // The shares add up to the whole bus, and each period is exact or else rounded down.
+  shares = List.filled_by(1 + rng.below([8, 2048][rng.below(2)]), _ => 1 + rng.below(5))
+  whole = shares.sum()
+  messages = List.filled_by(shares.size, id => {
+    size = rng.below(9)
+    period = (55 + 10 * size) * whole / shares[id]
+    Message { id, size, period, jitter: if rng.chance(0.1) { rng.below(1000) } else { 0 } }
+  })
+
+  expect Schedule(messages).wait_bound(shares.size - 1, 1 << 40) fails :overloaded(_, _)
+}
+
 test "the largest numbers don't overflow" {
   messages = List.filled_by(2048, id => Message { id, size: 8, period: 1, jitter: 1 << 40 })
   expect Schedule(messages).wait_bound(2047, 1 << 40) fails :overloaded(2047, _)
