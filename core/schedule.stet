@@ -16,6 +16,10 @@ import ./frame {
 // This is a minute at 250 kbit/s.
 const default_horizon = 15_000_000
 
+// The span over which a bus's load is added up. Rounding adds less than a bit for each message, and
+// so less than one part in 2^41, which is too little to matter within any horizon.
+const load_span = 1 << 52
+
 // A time in bits. The limit, which is 50 days at 250 kbit/s, keeps the sums here within an Int.
 pub type BitTime = Int where 0 <= it <= 1 << 40
 pub type Period = Int where 1 <= it <= 1 << 40
@@ -42,8 +46,12 @@ ScheduleError is Shown {
 }
 
 // All the messages that a bus carries, with the most urgent first.
-pub type Schedule { messages: List<Message> }
-  claim @messages.size <= id_count
+pub type Schedule {
+  messages: List<Message>,
+  // The messages from this rank on have no bound, since the bus is full.
+  full_rank: Size,
+}
+  claim @messages.size <= id_count and is_full_from(@messages, @full_rank)
   claim every later in 0..@messages.size {
     every at in 0..later { @messages[at].id < @messages[later].id }
   }
@@ -65,11 +73,11 @@ pub fn Schedule.new(messages: [Message]) -> Schedule fails ScheduleError {
   }
 
   prove every at in 0..sorted.size { sorted[at].id >= at }
-  Schedule { messages: sorted }
+  Schedule { full_rank: find_full_rank(sorted), messages: sorted }
 }
 
 // Returns the most bits that can pass from queuing one of a message's frames to the end of that
-// frame. An overloaded bus stays busy forever, so the search gives up at `horizon`.
+// frame. A nearly full bus can stay busy for very long, so the search gives up at `horizon`.
 pub fn Schedule.wait_bound(self, id: Id, horizon: BitTime = default_horizon) -> Int
     fails ScheduleError {
   claim never panics
@@ -81,7 +89,16 @@ pub fn Schedule.wait_bound(self, id: Id, horizon: BitTime = default_horizon) -> 
   // A full bus is refused without a search, whatever the horizon.
   claim if @is_full_at(id) { fails :overloaded(_, _) and cost.steps() <= 10 * id_count }
 
+  // Nothing is refused as overloaded that a search would find a bound for.
+  claim if fails :overloaded(_, _) {
+    at = @rank_of(id)
+    blocked = longest_blocking(@messages[at + 1..])
+    longest_wait(@messages[at], @messages[..at], blocked, horizon) is none
+  }
+
   rank = @messages.find_where(message => message.id == id) else fail :unknown_id(id)
+  prove if @is_full_at(id) { all_needed_in(@messages[..rank + 1], load_span) >= load_span }
+  if rank >= @full_rank { fail :overloaded(id, horizon) }
   blocking = longest_blocking(@messages[rank + 1..])
   longest_wait(@messages[rank], @messages[..rank], blocking, horizon)
     else fail :overloaded(id, horizon)
@@ -121,10 +138,12 @@ spec fn Schedule.allows(self, deliveries: [Delivery], dues: [Int]) -> Bool {
 spec fn Schedule.is_full_at(self, id: Id) -> Bool {
   rank = @rank_of(id)
   rank < @messages.size and every span: Int {
-    if span >= 0 {
-      @messages[..rank + 1].sum(message => needed_in(message, span)) >= span
-    }
+    if span >= 0 { all_needed_in(@messages[..rank + 1], span) >= span }
   }
+}
+
+spec fn all_needed_in(messages: [Message], span: Int) -> Int {
+  messages.sum(message => needed_in(message, span))
 }
 
 // The bits that a message needs in a span of time, at its average rate, rounded up.
@@ -141,6 +160,21 @@ spec fn Schedule.rank_of(self, id: Id) -> Size {
   @messages.find_where(message => message.id == id) else @messages.size
 }
 
+// Returns the first rank at which the messages so far fill the bus, or else their number.
+fn find_full_rank(messages: [Message]) -> Size {
+  claim is_full_from(messages, result)
+
+  var load = 0
+  for rank, message in messages {
+    invariant load == all_needed_in(messages[..rank], load_span) and 0 <= load < load_span
+
+    load += (load_span * message.slot()).ceil_div(message.period)
+    if load >= load_span { return rank }
+  }
+
+  messages.size
+}
+
 // A less urgent frame is only in the way if it started at least one bit earlier.
 fn longest_blocking(less_urgent: [Message]) -> Int {
   claim 0 <= result < 135 and every message in less_urgent { most_bits(message) - 1 <= result }
@@ -153,6 +187,9 @@ fn longest_blocking(less_urgent: [Message]) -> Int {
 fn longest_wait(own: Message, urgent: [Message], blocking: Int, horizon: BitTime) -> Int? {
   proved require urgent.size <= id_count, 0 <= blocking < 135
   claim if result is some(bound) { bounds_all_frames(own, urgent, blocking, bound) }
+  claim if all_needed_in(urgent, load_span) + needed_in(own, load_span) >= load_span {
+    result is none
+  }
 
   var longest = 0, start = 0
   for sent in 0..horizon + 1 {
@@ -163,6 +200,7 @@ fn longest_wait(own: Message, urgent: [Message], blocking: Int, horizon: BitTime
     queued_at = own.earliest(sent)
     if queued_at > start {
       proof stretch_has_ended(own, urgent, blocking, sent, start, longest)
+      proof bus_is_not_full(own, urgent, sent, start)
       return longest
     }
 

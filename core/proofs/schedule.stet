@@ -172,3 +172,34 @@ proof fn stretch_has_ended(
     no_more_frames(stretch, own, urgent, sent, time, at + 1)
   }
 }
+
+spec fn is_full_from(messages: [Message], rank: Int) -> Bool {
+  0 <= rank <= messages.size and every at in 0..messages.size {
+    (all_needed_in(messages[..at + 1], load_span) >= load_span) == (at >= rank)
+  }
+}
+
+// If a stretch ends within a horizon, the bus has at least one bit to spare in that time.
+proof fn bus_is_not_full(own: Message, urgent: [Message], sent: Int, time: BitTime) {
+  require urgent.size <= id_count, has_room(own, urgent, 0, sent, time)
+  require first_queued(own, sent) > time
+  claim all_needed_in(urgent, load_span) + needed_in(own, load_span) < load_span
+
+  frames_cover_load(own, sent, time)
+  demand_covers_load(urgent, time)
+}
+
+proof fn demand_covers_load(urgent: [Message], time: BitTime) {
+  claim (time + 1) * (all_needed_in(urgent, load_span) - urgent.size)
+    <= demand(urgent, time) * load_span
+
+  if urgent.last() is some(last) {
+    demand_covers_load(urgent[..urgent.size - 1], time)
+    frames_cover_load(last, most_queued(last, time), time)
+  }
+}
+
+proof fn frames_cover_load(message: Message, count: Int, time: BitTime) {
+  require count * message.period > time
+  claim (time + 1) * (needed_in(message, load_span) - 1) < count * most_bits(message) * load_span
+}
