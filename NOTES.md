@@ -30,7 +30,7 @@
 - A node that only listens can turn passive, but is never silenced.
 - A node sends its lowest identifier first, and chooses again before each attempt. Frames with one identifier keep their order.
 - A sender doesn't receive its own frame.
-- An error in a frame's last two bits makes its sender repeat it, so a receiver can get it twice. So can an earlier one that only a passive sender notices. For the same reason, a reading that's reported as dropped may have been received.
+- An error in a frame's last two bits makes its sender repeat it, so a receiver can get it again, with no limit on how often. So can an earlier one that only a passive sender notices. For the same reason, a reading that's reported as dropped may have been received.
 - A passive node that misreads a frame before its acknowledgment bit misses it, and the frame isn't repeated if another node acknowledged it.
 - Unlike CAN, a node that acknowledges a frame, and is passive when it meets an error in that bit or a later one, receives the frame all the same, unless it already has. That's reported in the same bit, just before the error. If the sender tries again, the node receives it again.
 - An error costs a receiver 1 fault, and 32 more if its flag ends in zeros, and before the others'. Each frame that it acknowledges takes 1 away.

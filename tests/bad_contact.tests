@@ -1,22 +1,23 @@
-// A node with a bad contact misreads the same bit of each attempt, and so loses or wins falsely.
-import boatbus { Bus, Event, Frame, Id, Noise }
-import ./helpers { misread_by, sendings }
+// A node with a bad contact misreads the same bit of each attempt. So it loses or wins falsely, or
+// misses its acknowledgment.
+import boatbus { Bus, Event, Frame, Health, Id, Node, Noise }
+import ./helpers { misread_by, received_by, sendings }
 
-// Node 2 misreads the bit at this offset from each of its own start bits, whatever its level.
-type Trial { bus: Bus, offset: Int, start: Int = 0 }
+// The node misreads the bit at this offset from each of its own start bits, whatever its level.
+type Trial { bus: Bus, node: Node, offset: Int, start: Int = 0 }
 
 fn Trial.new(id: Id, offset: Int) -> Trial {
   var bus = Bus(3)
   bus.send(2, Frame(id, []))
-  Trial { bus, offset }
+  Trial { bus, node: 2, offset }
 }
 
 fn Trial.run(edit self, bits: Size) -> List<Event> {
   var events = List<Event>()
   for _ in 0..bits {
-    @bus.step(if @bus.now == @start + @offset { misread_by(2) } else { Noise {} })
+    @bus.step(if @bus.now == @start + @offset { misread_by(@node) } else { Noise {} })
     for event in @bus.take_events() {
-      if event.nodes.has(2) and event.kind is :started { @start = event.at }
+      if event.nodes.has(@node) and event.kind is :started { @start = event.at }
       events.push(event)
     }
   }
@@ -68,4 +69,15 @@ test "a false winner still holds the bus if the true one's pause ends with its o
   trial.bus.send(1, Frame(0x05b, []))
   expect sendings(trial.run(50_000)) is [(0x030, _, _)]
   expect trial.bus.backlog(1) == 1
+}
+
+// README.md gives this as a limit. The sender can't tell it from being alone.
+test "a sender that can't hear its acknowledgment repeats its frame without end" {
+  var trial = Trial { bus: Bus(3), node: 0, offset: 47 }
+  frame = Frame(0x120, [1])
+  trial.bus.send(0, frame)
+  events = trial.run(100_000)
+  expect trial.bus.health(0) is Health { standing: :passive, send_faults: 128, .. }
+  expect trial.bus.backlog(0) == 1
+  for node in 1..3 { expect received_by(events, node) == List.filled(1237, frame) }
 }
