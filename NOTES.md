@@ -1,7 +1,7 @@
 # Notes
 
 ## Open questions
-- **How should a spare take over from a node that still holds ordinary frames with that identifier?** For now that hand-over is refused, although the ticket lists no such refusal. Those frames can only leave their node by being sent (rule 5), so they'd tie with the spare's in arbitration, and both would be damaged (rules 1 and 4). It matters, since a node is silenced with its failed frame still queued, and so keeps that identifier until it has been restarted and has sent them. Readings have no such clash, and can always be handed over. If rule 5 may bend, I'd have the hand-over drop the old node's frames, and report each one.
+- **Should rule 16 hold when other noise has left every healthy node passive?** It doesn't now. A display is only blamed when another node answers its flag with zeros, and passive nodes don't. After a break of 100 bits, a display that misreads one bit in 200 can get both of two sensors silenced, though each receives the other's frames. Mending that would take another rule for blame, and the owner asked for just one, so README.md gives it as a limit.
 
 ## Rules that must always hold
 1. Among frames that start together, the lowest identifier wins, and arrives undamaged.
@@ -19,9 +19,11 @@
 13. Handing over a repeat never skips, doubles or moves a beat.
 14. A frame that's reported as sent has been received, unless noise deceived its sender or got past the checksum.
 15. Once a node's frame is sent, its count as a sender doesn't rise until it starts again.
+16. A display that only listens, and misreads at random, doesn't get a healthy sensor silenced while a healthy node receives its frames, however busy the bus is.
 
 ## Other rules
 - An identifier belongs to the first node that sends, posts or repeats it, until it's handed over. It only ever carries that kind of frame: ordinary frames or readings.
+- An ordinary frame is never dropped, so a hand-over is refused while the old node holds one with that identifier, even if that node is silenced.
 - A reading that a hand-over leaves on the old node is reported there, and counts in that node's backlog.
 - A call that's wrong in several ways is refused for the first of these: another node's identifier, the wrong kind, an identifier that's repeating.
 - As a bit begins, its beats are posted, and then readings expire, each in the order of their identifiers. So a reading whose lifetime ends on a beat is replaced, and so is one whose lifetime ends just as a caller posts the next.

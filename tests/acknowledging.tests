@@ -1,7 +1,7 @@
 // An acknowledgment tells a sender that its frame has arrived, so the frame has to be received.
 import boatbus { Bus, Event, EventKind, Frame, Health, Node, Noise }
 import random
-import ./helpers { after_failures, misread_by, received_by, sendings }
+import ./helpers { after_failures, misread_by, next_level, received_by, sendings }
 
 const frame = Frame(0x120, [1]) catch _ { panic("one byte fits") }
 
@@ -93,4 +93,22 @@ test "a frame that's sent has been received, if noise leaves its sender alone" (
       }
     }
   }
+}
+
+// README.md gives this as a limit.
+test "a node that has missed a whole frame can forge its acknowledgment, with a start bit" {
+  var bus = Bus(2)
+  for _ in 0..250 { bus.step(Noise { forced: 0 }) }
+  bus.run(1000 - bus.now)
+  _ = bus.take_events()
+  bus.send(0, frame)
+
+  // Node 1 reads nothing but ones, even as it starts a frame of its own.
+  while bus.now <= 1055 {
+    if bus.now == 1047 { bus.send(1, Frame(0x700, [])) }
+    bus.step(if next_level(bus) == 0 { misread_by(1) } else { Noise {} })
+  }
+
+  events = bus.take_events()
+  expect sendings(events) == [(0x120, 1055, 56)] and received_by(events, 1) == []
 }

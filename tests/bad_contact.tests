@@ -1,7 +1,7 @@
 // A node with a bad contact misreads the same bit of each attempt. So it loses or wins falsely, or
 // misses its acknowledgment.
 import boatbus { Bus, Event, Frame, Health, Id, Node, Noise }
-import ./helpers { misread_by, received_by, sendings }
+import ./helpers { misread_by, received_by, sendings, silencings }
 
 // The node misreads the bit at this offset from each of its own start bits, whatever its level.
 type Trial { bus: Bus, node: Node, offset: Int, start: Int = 0 }
@@ -69,6 +69,16 @@ test "a false winner still holds the bus if the true one's pause ends with its o
   trial.bus.send(1, Frame(0x05b, []))
   expect sendings(trial.run(50_000)) is [(0x030, _, _)]
   expect trial.bus.backlog(1) == 1
+}
+
+// README.md gives this as a limit. Node 1 pays for each start that it shares with node 0.
+test "a false loser that keeps starting with a healthy sender gets it silenced" {
+  var trial = Trial { bus: Bus(3), node: 0, offset: 1 }
+  trial.bus.repeat(0, Frame(0x414, []), lifetime: 2500, period: 25_000)
+  trial.bus.repeat(1, Frame(0x6dd, []), lifetime: 25_000, period: 25_000)
+  trial.bus.repeat(2, Frame(0x700, []), lifetime: 250, period: 250)
+  expect silencings(trial.run(1_000_000)) == [(1, 900_038)]
+  expect trial.bus.health(0).standing == :active
 }
 
 // README.md gives this as a limit. The sender can't tell it from being alone.

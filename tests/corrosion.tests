@@ -1,5 +1,5 @@
 // A corroded node mustn't take the healthy ones down with it.
-import boatbus { Bus, Event, Frame, Health, Noise }
+import boatbus { Bus, Event, Frame, Health, NodeCount, Noise }
 import random
 import ./helpers { faultless, misread_by, next_level, sendings, silencings }
 
@@ -122,7 +122,7 @@ test "a healthy sender outlasts a node whose flags keep landing on its identifie
   expect bus.backlog(0) == 0
 }
 
-// This test and the next show limits that README.md gives.
+// The rest of these tests show limits that README.md gives.
 test "a healthy sender is silenced if its only receiver is corroded" {
   var bus = Bus(2)
 
@@ -145,4 +145,46 @@ test "a healthy sender is silenced by noise that's aimed at its frames" {
   }
 
   expect bus.health(0).standing == :silenced
+}
+
+test "a break of 317 bits silences every node that has a frame waiting" {
+  bits = each(316, 317)
+  var bus = Bus(4)
+  for node in 0..3 { bus.send(node, Frame(0x100 + node, [])) }
+  for _ in 0..bits { bus.step(Noise { forced: 1 }) }
+  bus.run(1000)
+  expect silencings(bus.take_events())
+    == if bits == 317 { [(0, 316), (1, 316), (2, 316)] } else { [] }
+}
+
+// Nobody answers the display's flags with zeros, so it isn't blamed for them.
+test "a corroded display gets a sensor silenced if a break has left every healthy node passive" {
+  var bus = Bus(3), rng = random.new(1)
+  for node in 0..2 { bus.repeat(node, Frame(0x120 + node, "12345678"), 300, 300) }
+  for _ in 0..100 { bus.step(Noise { forced: 1 }) }
+  for node in 0..2 { expect bus.health(node).standing == :passive }
+  events = corrode_display(bus, 10_000, now => now >= 100 and rng.below(200) == 0)
+  expect silencings(events) == [(1, 4131), (0, 8637)]
+}
+
+// Node 0 sends the depth, node 1 fills the bus with the shortest frames, and the rest only listen.
+fn full_bus(node_count: NodeCount) -> Bus {
+  var bus = Bus(node_count)
+  bus.repeat(0, Frame(0x120, "12345678"), lifetime: 2500, period: 2500)
+  for id in 0x080..0x080 + 44 { bus.repeat(1, Frame(id, []), lifetime: 2500, period: 2500) }
+  bus
+}
+
+test "a display that misreads at a steady beat can keep hitting one sensor's frames" {
+  expect silencings(corrode_display(full_bus(4), 1_000_000, now => now % 800 == 0))
+    == [(0, 704_814)]
+}
+
+test "three displays that misread at random can together get a healthy sensor silenced" {
+  var bus = full_bus(6), rng = random.new(1)
+  for _ in 0..1_500_000 {
+    bus.step(if rng.below(500) == 0 { misread_by(3 + rng.below(3)) } else { Noise {} })
+  }
+
+  expect silencings(bus.take_events()) is [(0, _)]
 }

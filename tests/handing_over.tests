@@ -148,7 +148,6 @@ test "an identifier can't be handed over until the last bit of its last ordinary
   for node in 0..3 { expect bus.health(node) == faultless }
 }
 
-// NOTES.md puts this to the owner.
 test "a silenced node keeps an identifier until it has rejoined, and sent its ordinary frames" {
   var bus = Bus(3)
   bus.send(0, depth(1))
