@@ -2,7 +2,7 @@
 
 part network, protocol, signals, restarting, shortcuts, posting
 part node_state, freshness, traffic, voyage
-part proofs/moving, proofs/in_step, proofs/order, proofs/refreshing
+part proofs/moving, proofs/in_step, proofs/order, proofs/refreshing, proofs/ties
 
 import ./arbitration
 import ./deliveries { Delivery, are_orderly, free_after }
@@ -12,7 +12,7 @@ import ./losers { Losers }
 import ./nodes { Mask, Node, NodeCount, NodeSet, first, first_nodes, has, has_several, only }
 import ./outbox { DropReason, Outbox, Queued, Time }
 import ./outboxes { IdTaken, Lifetime, NotOwner, Outboxes, Posting, StillQueued, WrongKind, latest }
-import ./reader { Reader, stuffed_length, zero_is_lower }
+import ./reader { Reader, bit_was_sent, stuffed_length, zero_is_lower }
 import ./repeats { AlreadyRepeating, NotRepeating, Repeat, Repeats }
 import ./schedule { BitTime, Period, keep_their_bounds, orderly_waits_are_bounded }
 import ./timers { time_after }
@@ -157,6 +157,7 @@ pub fn Bus.send(edit self, node: Node, frame: Frame) fails IdTaken | WrongKind {
   claim @network.has_kept_order(old @network)
 
   @network.outboxes.push(node, frame, @now)
+  proof waiting_makes_no_tie(old @network, @network)
   prove every taken: Traffic {
     if (old @network).is_orderly(taken) { @network.is_orderly(taken) }
   } by {
@@ -390,4 +391,17 @@ pub fn Bus.take_events(edit self) -> List<Event> {
   claim identical(@network, Network { ..old @network, events: [] })
 
   replace(edit @network.events, [])
+}
+
+// Whatever the noise, and whatever has been handed over, an arbitration leaves just one sender
+// among the nodes that have read the same bits.
+pub proof fn arbitration_leaves_one_sender(bus: Bus, a: Node, b: Node) {
+  spec one = bus.state_of(a)
+  spec other = bus.state_of(b)
+
+  claim if one.place is :at(phase) and phase.is_past_identifier() and other.place == one.place {
+    if one.is_sender and other.is_sender { a == b }
+  }
+
+  senders_never_tie(bus.network, a, b)
 }

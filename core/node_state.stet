@@ -202,6 +202,10 @@ spec fn Phase.is_unfinished(self) -> Bool {
   }
 }
 
+spec fn Phase.is_past_identifier(self) -> Bool {
+  if self is :frame(reader) { reader.position >= id_bits } else { @is_in_frame() }
+}
+
 // A sender that's still in its frame has read nothing but the frame that it loaded.
 spec fn Phase.is_sending(self, loaded: Frame?) -> Bool {
   match self {
@@ -216,7 +220,7 @@ spec fn Phase.is_sending(self, loaded: Frame?) -> Bool {
 spec fn Network.is_sound(self) -> Bool {
   opaque
 
-  every node: Node {
+  @has_no_tie() and every node: Node {
     if node < @node_count { @state_of(node).is_sound() } else { @state_of(node).place is :off }
   }
 }

@@ -134,6 +134,7 @@ fn Network.read_wire(edit self, level: Bit, misread: Mask) {
   }
 
   @report(@faults.silenced() & ~silenced, :silenced)
+  proof advancing_makes_no_tie(old self, self, level, misread)
 }
 
 inline fn Network.read_group(edit self, nodes: Mask, phase: Phase, level: Bit, misread: Mask) {

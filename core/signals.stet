@@ -54,6 +54,11 @@ fn Network.raise_error(edit self, nodes: Mask, error: BusError, charge: Charge =
     }
   }
 
+  claim every node: Node {
+    has(@senders, node)
+      or @faults.health(node).send_faults == (old @faults).health(node).send_faults
+  }
+
   // An active node flags the error with zeros.
   claim every node: Node {
     before = (old self).state_of(node)

@@ -71,6 +71,16 @@ test "a false winner still holds the bus if the true one's pause ends with its o
   expect trial.bus.backlog(1) == 1
 }
 
+// README.md gives this as a limit. They've read different bits, so each thinks that it has won.
+test "one misread bit can leave two senders after an arbitration, and both pay" {
+  var trial = Trial { bus: Bus(3), node: 0, offset: 7 }
+  trial.bus.send(0, Frame(0x33e, []))
+  trial.bus.send(1, Frame(0x32e, []))
+  expect not trial.run(15).any(event => event.kind is :lost_arbitration | :error(_))
+  expect trial.bus.step().drivers.list() == [0, 1]
+  expect silencings(trial.run(2000)) == [(1, 1716), (0, 1727)]
+}
+
 // README.md gives this as a limit. Node 1 pays for each start that it shares with node 0.
 test "a false loser that keeps starting with a healthy sender gets it silenced" {
   var trial = Trial { bus: Bus(3), node: 0, offset: 1 }

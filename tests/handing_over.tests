@@ -1,8 +1,10 @@
 // Handing an identifier over to a spare instrument.
 import boatbus {
-  AlreadyRepeating, Bus, Frame, IdTaken, NotOwner, NotRepeating, Standing, StillQueued, WrongKind,
+  AlreadyRepeating, Bus, Frame, IdTaken, NodeSet, Noise, NotOwner, NotRepeating, Standing,
+  StillQueued, WrongKind,
 }
 import random
+import ../core/plain_wire { encode }
 import ./helpers {
   Fate, after_failures, faultless, fates, misread_by, reading, received_by, sendings,
 }
@@ -253,6 +255,27 @@ test "a new owner that's out of step can start while the old one is still sendin
   expect events.any(event => event.at == 1 and event.nodes.has(1) and event.kind is :started)
   expect fates(events, 0) is [(1, _, :dropped(:replaced))]
   expect fates(events, 1) is [(_, _, :sent_after(_))] and bus.is_settled()
+}
+
+// README.md gives this as a limit. The noise has each of them read just what it sent.
+test "heavy noise can leave both owners sending one identifier, but only at different bits" {
+  var bus = Bus(3)
+  (older, newer) = (encode(0x120, [1]), [u8(1)] + encode(0x120, [2]))
+  bus.post(0, reading(1), 5000)
+  for at in 0..20 {
+    if at == 1 {
+      bus.hand_over(0, 0x120, to: 1)
+      bus.post(1, reading(2), 5000)
+    }
+
+    bus.step(Noise {
+      forced: older[at],
+      misread_by: NodeSet { mask: 2 * u64(older[at] ^ newer[at]) },
+    })
+  }
+
+  events = bus.take_events().filter(event => event.nodes.has(0) or event.nodes.has(1))
+  expect events.map(event => (event.at, event.kind)) == [(0, :started), (1, :started)]
 }
 
 test "without noise, hand-overs change nothing about which readings are sent, or when" (seed: Int) {

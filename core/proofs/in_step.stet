@@ -172,6 +172,7 @@ spec fn Phase.is_later_in_body(self, before: Phase, bit: Bit) -> Bool {
   before is :frame(reader)
     and reader.position >= id_bits
     and @is_past(reader, bit)
+    and (reader.after(bit) is none or @comes_after(before, bit))
     and @is_unfinished()
 }
 
@@ -224,6 +225,7 @@ proof fn body_bit_is_harmless(before: Network, after: Network, bit: Bit) {
 
   place_in_one_group(before.groups)
   place_in_one_group(after.groups)
+  advancing_makes_no_tie(before, after, bit, 0)
 }
 
 proof fn body_bit_keeps_step(before: Network, after: Network, bit: Bit) {

@@ -56,6 +56,7 @@ spec fn NodeState.has_stepped(self, before: NodeState, bit: Bit) -> Bool {
     and @has_paid_for_error(before)
     and @has_waited_for_ack(before, bit)
     and @has_honored_ack(before)
+    and @has_advanced(before, bit)
 }
 
 // What holds over any number of bits that have no beat or drop.

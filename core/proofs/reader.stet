@@ -39,3 +39,65 @@ pub proof fn zero_is_lower(reader: Reader, low: Frame, high: Frame) {
 
   cases reader.position
 }
+
+// This is none if the bit is refused.
+pub spec fn Reader.after(self, bit: Bit) -> Reader? {
+  if @is_done() { return none }
+  var next = self
+  if next.push(bit) { next } else { none }
+}
+
+// The bits until the end of this frame's checksum, with just the stuff bits that it has.
+pub spec fn Reader.bits_left(self, frame: Frame) -> Int {
+  opaque
+
+  decreases @most_bits_left(frame)
+
+  if @is_reading(frame) and @after(@next_bit(frame)) is some(next) {
+    next.bits_left(frame) + 1
+  } else {
+    0
+  }
+}
+
+// A Reader that's following a frame was following it a bit earlier, and has read its next bit.
+pub proof fn bit_was_sent(reader: Reader, bit: Bit, frame: Frame) {
+  claim if reader.after(bit) is some(next) and next.is_reading(frame) {
+    reader.is_reading(frame) and bit == reader.next_bit(frame)
+  }
+
+  position = reader.position
+  if position < header_bits {
+    header_shrinks(frame, position, reader.header, bit)
+  } else if position - header_bits < 8 * frame.size {
+    data_shrinks(frame, position - header_bits, reader.data, bit)
+  } else if 0 <= position - reader.content_end < checksum_bits {
+    remainder_was_emptying(reader.remainder, position - reader.content_end, bit)
+  }
+}
+
+proof fn header_shrinks(frame: Frame, position: Int, header: u32, bit: Bit) {
+  require 0 <= position < header_bits, header < 1 << header_bits
+  claim if (header << 1) | u32(bit) == frame.header() >> (header_bits - position - 1) {
+    header == frame.header() >> (header_bits - position) and bit == frame.content_bit(position)
+  }
+
+  header_grows(frame, position)
+}
+
+proof fn data_shrinks(frame: Frame, count: Int, data: u64, bit: Bit) {
+  require 0 <= count < 8 * frame.size
+  claim if data < 1 << 63 and (data << 1) | u64(bit) == frame.first_data_bits(count + 1) {
+    data == frame.first_data_bits(count) and bit == frame.content_bit(header_bits + count)
+  }
+
+  data_grows(frame, count)
+}
+
+// A wrong bit in the checksum leaves a one at the end of the remainder.
+proof fn remainder_was_emptying(remainder: u16, count: Int, bit: Bit) {
+  require 0 <= count < checksum_bits
+  claim if ends_with_zeros(divide_bit(remainder, bit), count + 1) {
+    ends_with_zeros(remainder, count) and bit == highest_bit(remainder)
+  } by bits
+}

@@ -65,6 +65,7 @@ proof fn refreshing_is_harmless(before: Network, after: Network) {
     }
 
     unfold after.has_only_refreshed(before)
+    waiting_makes_no_tie(before, after)
     prove after.is_sound()
     prove after.has_kept_rules(before)
     prove after.has_stayed_calm(before)
