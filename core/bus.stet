@@ -396,12 +396,7 @@ pub fn Bus.take_events(edit self) -> List<Event> {
 // Whatever the noise, and whatever has been handed over, an arbitration leaves just one sender
 // among the nodes that have read the same bits.
 pub proof fn arbitration_leaves_one_sender(bus: Bus, a: Node, b: Node) {
-  spec one = bus.state_of(a)
-  spec other = bus.state_of(b)
-
-  claim if one.place is :at(phase) and phase.is_past_identifier() and other.place == one.place {
-    if one.is_sender and other.is_sender { a == b }
-  }
+  claim a == b or not bus.state_of(a).is_tied_with(bus.state_of(b))
 
   senders_never_tie(bus.network, a, b)
 }

@@ -202,6 +202,15 @@ spec fn Phase.is_unfinished(self) -> Bool {
   }
 }
 
+// Whether both nodes have read the same bits, to the end of an identifier, and are still sending.
+spec fn NodeState.is_tied_with(self, other: NodeState) -> Bool {
+  @is_sender
+    and other.is_sender
+    and @place == other.place
+    and @place is :at(phase)
+    and phase.is_past_identifier()
+}
+
 spec fn Phase.is_past_identifier(self) -> Bool {
   if self is :frame(reader) { reader.position >= id_bits } else { @is_in_frame() }
 }
@@ -236,7 +245,7 @@ spec fn Network.has_kept_to_acks(self, before: Network, level: Bit, misread: Mas
 }
 
 // Whether the nodes that aren't silenced are all active and at the same bit, with no error to
-// signal or to give way for, and no tie between their senders.
+// signal or to give way for.
 spec fn Network.is_in_step(self) -> Bool {
   @groups is [Group { nodes, phase }] and @are_in_step(nodes, phase)
 }
@@ -246,7 +255,6 @@ spec fn Network.are_in_step(self, nodes: Mask, phase: Phase) -> Bool {
     and nodes & @faults.passive() == 0
     and (phase is :idle or nodes & @losers.giving_way == 0)
     and (phase is :idle | :intermission(_) or (phase.is_in_frame() and nodes & @senders != 0))
-    and if phase.is_in_frame() { @outboxes.identifiers.are_distinct(nodes & @senders) }
 }
 
 // The events, without drops, or the starts and losses that come before a frame is carried.

@@ -60,7 +60,7 @@ fn Network.frame_drivers(self, senders: Mask, reader: Reader) -> Mask {
     result == @outboxes.identifiers.zeros(senders, reader.position)
   }
 
-  claim result == 0 or result == senders or reader.position < id_bits or has_several(senders)
+  claim result == 0 or result == senders or reader.position < id_bits
   claim every node: Node {
     if has(senders, node) and @outboxes.of_node(node).loaded() is some(queued) {
       has(result, node) == (reader.next_bit(queued.frame) == 0)
@@ -74,23 +74,9 @@ fn Network.frame_drivers(self, senders: Mask, reader: Reader) -> Mask {
 
   if reader.position < id_bits { return @outboxes.identifiers.zeros(senders, reader.position) }
 
-  // Only one sender is left, but that's only proved of nodes that are in step. One that's out of
-  // step can start with an identifier while its former owner is still sending it.
-  var drivers: Mask = 0, rest = senders
-  while rest != 0 {
-    invariant rest & ~senders == 0 and drivers & ~(senders & ~rest) == 0
-    invariant every node: Node {
-      if has(senders & ~rest, node) and @outboxes.of_node(node).loaded() is some(queued) {
-        has(drivers, node) == (reader.next_bit(queued.frame) == 0)
-      }
-    }
-
-    sender = first(rest)
-    if @outboxes.loaded(sender).content_bit(reader.position) == 0 { drivers |= only(sender) }
-    rest &= rest - 1
-  }
-
-  drivers
+  // No two senders tie, so only one is left.
+  proof one_sender_is_left(self, senders, :frame(reader))
+  if @outboxes.loaded(first(senders)).content_bit(reader.position) == 0 { senders } else { 0 }
 }
 
 fn Network.read_wire(edit self, level: Bit, misread: Mask) {
@@ -303,11 +289,7 @@ fn Network.read_frame(edit self, nodes: Mask, reader: Reader, bit: Bit) {
 
   // These senders have read just what they sent.
   prove are_sending_bit(@outboxes, agreeing, reader, bit)
-  proof if @are_in_step(nodes, :frame(reader)) {
-    if reader.position >= id_bits { one_sender_is_left(self, senders, :frame(reader)) }
-    drivers_are_lower(self, senders, reader)
-  }
-
+  proof drivers_are_lower(self, senders, reader)
   prove if @is_quiet_bit(nodes, :frame(reader), bit) {
     agreeing != 0 and (agreeing == drivers or agreeing == senders)
   }
@@ -424,11 +406,8 @@ fn Network.read_frame_end(edit self, nodes: Mask, frame: Frame, count: u8) {
   if count == end_bits - 1 { @report(nodes & ~@senders, :received(frame)) }
   if count < end_bits { return @enter(nodes, :frame_end(frame, count)) }
   if nodes & @senders != 0 {
-    proof if @are_in_step(nodes, :frame_end(frame, count - 1)) {
-      one_sender_is_left(self, nodes & @senders, :frame_end(frame, count))
-    }
-
-    @finish_sending(only(first(nodes & @senders)))
+    proof one_sender_is_left(self, nodes & @senders, :frame_end(frame, count))
+    @finish_sending(nodes & @senders)
   }
 
   @enter(nodes, :intermission(0))

@@ -21,9 +21,7 @@ fn Network.continue_frame(edit self, bit: Bit) -> Bool {
 
   claim if result { @has_kept_to_acks(old self, bit, 0) }
 
-  if @groups.size != 1 { return false }
-  senders = @groups[0].nodes & @senders
-  if senders == 0 or has_several(senders) { return false }
+  if @groups.size != 1 or @groups[0].nodes & @senders == 0 { return false }
   proof body_bit_is_sent(self, bit)
   if not @groups[0].phase.read_body(bit) { return false }
   proof body_bit_is_harmless(old self, self, bit)

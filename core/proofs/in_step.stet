@@ -112,7 +112,6 @@ spec fn Phase.most_bits_left(self, frame: Frame) -> Int {
 // sends a one has the lower identifier.
 proof fn drivers_are_lower(network: Network, senders: Mask, reader: Reader) {
   require network.are_sending(senders, :frame(reader))
-  require reader.position < id_bits or not has_several(senders)
 
   spec drivers = network.frame_drivers(senders, reader)
   spec ids = network.outboxes.identifiers
@@ -147,10 +146,11 @@ spec fn are_sending_bit(outboxes: Outboxes, senders: Mask, reader: Reader, bit: 
 
 proof fn someone_receives(network: Network, nodes: Mask, phase: Phase) {
   require phase is :ack(_) | :frame_end(_, _), network.are_sending(nodes & network.senders, phase)
-  claim if network.are_in_step(nodes, phase) { nodes & ~network.senders != 0 }
+  claim if has_several(nodes) { nodes & ~network.senders != 0 }
 
-  if network.are_in_step(nodes, phase) {
+  if nodes & network.senders != 0 {
     one_sender_is_left(network, nodes & network.senders, phase)
+    others_are_left(nodes, first(nodes & network.senders))
   }
 }
 
@@ -190,7 +190,7 @@ proof fn body_bit_is_sent(network: Network, bit: Bit) {
 
   spec group = network.groups[0]
 
-  require group.nodes & network.senders != 0, not has_several(group.nodes & network.senders)
+  require group.nodes & network.senders != 0
 
   claim if network.are_sending(group.nodes & network.senders, group.phase)
       and (bit == 0) == (network.drivers_in(group) & ~network.faults.silenced() != 0) {

@@ -7,6 +7,7 @@ spec fn Network.are_moving(self, nodes: Mask, phase: Phase) -> Bool {
   @now < @outboxes.expiries.next
     and (phase.is_in_frame() or nodes & @outboxes.outdated == 0)
     and phase.is_unfinished()
+    and @have_one_sender(nodes, phase)
     and every node: Node {
       if has(nodes, node) {
         @state_of(node).place is :off and @state_of(node).suits(phase)
@@ -166,6 +167,14 @@ proof fn groups_are_sound(network: Network) {
   claim every group in network.groups {
     if group.nodes != 0 { network.state_of(first(group.nodes)).suits(group.phase) }
   }
+
+  prove every a: Node {
+    every b: Node {
+      a == b or not network.state_of(a).is_tied_with(network.state_of(b))
+    }
+  } by {
+    senders_never_tie(network, a, b)
+  }
 }
 
 proof fn place_is_found(groups: [Group], count: Int, node: Node) {
@@ -219,12 +228,9 @@ proof fn place_follows_groups(
   }
 }
 
-// Senders that are in step past their identifiers have the same one, and so are the same node.
 proof fn one_sender_is_left(network: Network, senders: Mask, phase: Phase) {
   require senders != 0, network.are_sending(senders, phase)
-  require network.outboxes.identifiers.are_distinct(senders)
-  require phase is :ack(_) | :frame_end(_, _)
-    or (phase is :frame(reader) and reader.position >= id_bits)
+  require phase.is_past_identifier()
   claim every node: Node { has(senders, node) == (node == first(senders)) }
   claim senders == only(first(senders)) and not has_several(senders)
 }
@@ -248,8 +254,21 @@ proof fn one_is_leading(outboxes: Outboxes, left: Mask, contenders: Mask) {
 }
 
 spec fn Network.are_sending(self, senders: Mask, phase: Phase) -> Bool {
-  every node: Node {
+  senders & ~@senders == 0 and @have_one_sender(senders, phase) and every node: Node {
     if has(senders, node) { phase.is_sending(@outboxes.of_node(node).loaded()?.frame) }
+  }
+}
+
+// Whether at most one of these nodes is a sender, if this phase comes after an arbitration.
+spec fn Network.have_one_sender(self, nodes: Mask, phase: Phase) -> Bool {
+  if phase.is_past_identifier() {
+    every a: Node {
+      every b: Node {
+        if has(nodes, a) and has(nodes, b) and @state_of(a).is_sender and @state_of(b).is_sender {
+          a == b
+        }
+      }
+    }
   }
 }
 

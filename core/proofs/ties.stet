@@ -159,15 +159,9 @@ proof fn waiting_makes_no_tie(before: Network, after: Network) {
 // Senders that have read the same identifier have the same one, and so are the same node.
 proof fn senders_never_tie(network: Network, a: Node, b: Node) {
   require network.is_sound()
+  claim a == b or not network.state_of(a).is_tied_with(network.state_of(b))
 
-  spec one = network.state_of(a)
-  spec other = network.state_of(b)
-
-  claim if one.place is :at(phase) and phase.is_past_identifier() and other.place == one.place {
-    if one.is_sender and other.is_sender { a == b }
-  }
-
-  if one.attempt() is some(attempt) {
+  if network.state_of(a).attempt() is some(attempt) {
     prove attempt.phase.is_sending(attempt.frame) and not attempt.phase.is_apart_from(attempt.phase)
   }
 }
