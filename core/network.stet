@@ -29,6 +29,7 @@ fn Network.step(edit self, noise: Noise) -> ignorable Wire {
   claim @has_stepped(old self, result.level, noise.misread_by.mask)
   claim if noise == Noise {} { @has_stayed_calm(old self) }
   claim @has_posted_beats(old self)
+  claim result.is_driven_without((old @faults).silenced(), noise)
 
   if @next_timer() <= @now { @fire_timers() }
   @finish_bit(noise)
@@ -39,6 +40,7 @@ inline fn Network.finish_bit(edit self, noise: Noise) -> ignorable Wire {
   proved require @is_sound(), @is_up_to_date(), @now < @next_timer()
   claim @has_stepped(old self, result.level, noise.misread_by.mask)
   claim if noise == Noise {} { @has_stayed_calm(old self) }
+  claim result.is_driven_without((old @faults).silenced(), noise)
 
   wire = @carry_bit(noise)
   proof following_keeps_rules(old self, self)
@@ -50,6 +52,7 @@ inline fn Network.finish_bit(edit self, noise: Noise) -> ignorable Wire {
 inline fn Network.carry_bit(edit self, noise: Noise) -> Wire {
   proved require @is_sound(), @now < @next_timer(), @has_dropped_all_but(0)
   claim @is_sound() and @follows(old self) and @now == old @now + 1
+  claim result.is_driven_without((old @faults).silenced(), noise)
   claim @has_kept_to_acks(old self, result.level, noise.misread_by.mask)
   claim if noise == Noise {} { @has_stayed_calm(old self) }
   claim if noise == Noise {} and (old self).is_in_step() {
@@ -100,6 +103,7 @@ fn Network.run_until(edit self, end: Time) {
 
   // Each pass takes at least one bit.
   for earliest in @now..end {
+    // The rules hold after a shortcut, just as they do after a step.
     invariant @is_sound() and @is_up_to_date() and @has_kept_rules(old self)
     invariant earliest <= @now <= end
 

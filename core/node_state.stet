@@ -120,6 +120,11 @@ spec fn as_read(level: Bit, misread: Mask, node: Node) -> Bit {
   if has(misread, node) { 1 - level } else { level }
 }
 
+// Whether none of these nodes drove the bit, and only its drivers or noise made it a zero.
+spec fn Wire.is_driven_without(self, nodes: Mask, noise: Noise) -> Bool {
+  @drivers.mask & nodes == 0 and if noise.forced is none { (@level == 0) == (@drivers.mask != 0) }
+}
+
 // Rule 3: a silenced node takes no part in anything, and stays silenced, until it has rejoined. Its
 // readings can still be dropped.
 spec fn NodeState.has_kept_silence(self, before: NodeState) -> Bool {

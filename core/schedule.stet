@@ -97,7 +97,6 @@ pub fn Schedule.wait_bound(self, id: Id, horizon: BitTime = default_horizon) -> 
   }
 
   rank = @messages.find_where(message => message.id == id) else fail :unknown_id(id)
-  prove if @is_full_at(id) { all_needed_in(@messages[..rank + 1], load_span) >= load_span }
   if rank >= @full_rank { fail :overloaded(id, horizon) }
   blocking = longest_blocking(@messages[rank + 1..])
   longest_wait(@messages[rank], @messages[..rank], blocking, horizon)

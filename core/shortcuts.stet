@@ -132,6 +132,9 @@ fn Network.pass_intermission(edit self, nodes: Mask) {
   @groups.clear()
   @read_intermission(nodes, intermission_bits, 1)
   @now += intermission_bits + 1
+
+  // Nobody is in an attempt, before the intermission or after it.
+  proof waiting_makes_no_tie(old self, self)
 }
 
 // Passes to the last bit of the winner's frame.

@@ -148,10 +148,7 @@ proof fn someone_receives(network: Network, nodes: Mask, phase: Phase) {
   require phase is :ack(_) | :frame_end(_, _), network.are_sending(nodes & network.senders, phase)
   claim if has_several(nodes) { nodes & ~network.senders != 0 }
 
-  if nodes & network.senders != 0 {
-    one_sender_is_left(network, nodes & network.senders, phase)
-    others_are_left(nodes, first(nodes & network.senders))
-  }
+  if nodes & network.senders != 0 { one_sender_is_left(network, nodes & network.senders, phase) }
 }
 
 // Whether this is a phase that a sender of this bit can go on to, nearer the end of its frame.

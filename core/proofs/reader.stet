@@ -81,8 +81,6 @@ proof fn header_shrinks(frame: Frame, position: Int, header: u32, bit: Bit) {
   claim if (header << 1) | u32(bit) == frame.header() >> (header_bits - position - 1) {
     header == frame.header() >> (header_bits - position) and bit == frame.content_bit(position)
   }
-
-  header_grows(frame, position)
 }
 
 proof fn data_shrinks(frame: Frame, count: Int, data: u64, bit: Bit) {

@@ -68,7 +68,6 @@ proof fn refreshing_is_harmless(before: Network, after: Network) {
     waiting_makes_no_tie(before, after)
     prove after.is_sound()
     prove after.has_kept_rules(before)
-    prove after.has_stayed_calm(before)
   }
 }
 

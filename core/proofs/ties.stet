@@ -147,6 +147,7 @@ proof fn advancing_makes_no_tie(before: Network, after: Network, level: Bit, mis
   }
 }
 
+// Nothing but a bit on the wire can make a tie.
 proof fn waiting_makes_no_tie(before: Network, after: Network) {
   require before.is_sound()
   require every node: Node {
