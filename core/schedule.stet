@@ -7,7 +7,6 @@
 
 part stretch, proofs/schedule, proofs/deliveries
 
-import cost
 import ./deliveries { Delivery, are_orderly }
 import ./frame {
   DataSize, Id, ack_bits, checksum_bits, end_bits, header_bits, id_count, intermission_bits,
@@ -87,7 +86,8 @@ pub fn Schedule.wait_bound(self, id: Id, horizon: BitTime = default_horizon) -> 
   claim if succeeds { @bounds_stretches(id, result) }
 
   // A full bus is refused without a search, whatever the horizon.
-  claim if @is_full_at(id) { fails :overloaded(_, _) and cost.steps() <= 10 * id_count }
+  claim if @is_full_at(id) { fails :overloaded(_, _) }
+  claim if @is_full_at(id) { longest_wait never called }
 
   // Nothing is refused as overloaded that a search would find a bound for.
   claim if fails :overloaded(_, _) {
