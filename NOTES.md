@@ -1,8 +1,5 @@
 # Notes
 
-## Open questions
-- **Should rule 16 hold when other noise has left every healthy node passive?** It doesn't now. A display is only blamed when another node answers its flag with zeros, and passive nodes don't. After a break of 100 bits, a display that misreads one bit in 200 can get both of two sensors silenced, though each receives the other's frames. Mending that would take another rule for blame, and the owner asked for just one, so README.md gives it as a limit.
-
 ## Rules that must always hold
 1. Among frames that start together, the lowest identifier wins, and arrives undamaged.
 2. Losing arbitration never counts as a fault, even when the loss was false or the winner's frame then fails.
@@ -19,7 +16,7 @@
 13. Handing over a repeat never skips, doubles or moves a beat.
 14. A frame that's reported as sent has been received, unless noise deceived its sender or got past the checksum.
 15. Once a node's frame is sent, its count as a sender doesn't rise until it starts again.
-16. A display that only listens, and misreads at random, doesn't get a healthy sensor silenced while a healthy node receives its frames, however busy the bus is.
+16. A display that only listens, and misreads at random, doesn't get a healthy sensor silenced while a healthy node receives its frames, however busy the bus is. That doesn't cover a bus on which other noise has left every healthy node passive.
 
 ## Other rules
 - An identifier belongs to the first node that sends, posts or repeats it, until it's handed over. It only ever carries that kind of frame: ordinary frames or readings.
