@@ -1,7 +1,7 @@
 // An acknowledgment tells a sender that its frame has arrived, so the frame has to be received.
-import boatbus { Bus, Event, EventKind, Frame, Health, Node, Noise }
+import boatbus { Bus, EventKind, Frame, Health, Noise }
 import random
-import ./helpers { after_failures, misread_by, next_level, received_by, sendings }
+import ./helpers { after_failures, history, misread_by, next_level, received_by, sendings }
 
 const frame = Frame(0x120, [1]) catch _ { panic("one byte fits") }
 
@@ -17,10 +17,6 @@ fn disturb_passive(at: Int, noise: Noise) -> Bus {
   bus.step(noise)
   bus.run(500)
   bus
-}
-
-fn history(events: [Event], node: Node) -> List<(Int, EventKind)> {
-  events.filter(event => event.nodes.has(node)).map(event => (event.at, event.kind))
 }
 
 test "a passive node that has acknowledged a frame receives it, just before it reports an error" {

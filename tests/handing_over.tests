@@ -6,13 +6,14 @@ import boatbus {
 import random
 import ../core/plain_wire { encode }
 import ./helpers {
-  Fate, after_failures, faultless, fates, misread_by, reading, received_by, sendings,
+  Fate, after_failures, corrode_node_0, fates, faultless, history, misread_by, reading, received_by,
+  sendings,
 }
 
 fn depth(byte: u8) -> Frame { Frame(0x120, [byte]) }
 
 fn silence_node_0(edit bus: Bus) {
-  for _ in 0..1000 { bus.step(misread_by(0)) }
+  corrode_node_0(edit bus)
   expect bus.take_events().any(event => event.at == 142 and event.kind is :silenced)
 }
 
@@ -185,6 +186,22 @@ test "a reading that's left behind is sent by the old node, or expires there" {
   expect bus.send(1, depth(2)) fails WrongKind { id: 0x120, carries: :reading }
   bus.run(500)
   expect fates(bus.take_events(), 0) == [(1, at, fate)] and bus.is_settled()
+}
+
+test "the old node sends a reading that was left behind once it rejoins, if the spare posts none" {
+  var bus = Bus(3)
+  bus.post(0, reading(1), 100_000)
+  silence_node_0(edit bus)
+  bus.hand_over(0, 0x120, to: 1)
+  expect bus.restart(0)
+  bus.run(2000)
+
+  events = bus.take_events()
+  expect history(events, 0)
+    == [(2407, :rejoined), (2408, :started), (2463, :sent(reading(1), 2464))]
+  for node in 1..3 {
+    expect history(events, node) == [(2462, :received(reading(1)))]
+  }
 }
 
 test "a reading that's left behind is replaced by the next, however often it has changed hands" {

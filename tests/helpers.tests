@@ -1,5 +1,6 @@
 import boatbus {
-  Bit, Bus, BusError, DropReason, Event, Frame, Health, Id, Node, NodeCount, NodeSet, Noise,
+  Bit, Bus, BusError, DropReason, Event, EventKind, Frame, Health, Id, Node, NodeCount, NodeSet,
+  Noise,
 }
 
 pub const faultless = Health { standing: :active, send_faults: 0, receive_faults: 0 }
@@ -7,6 +8,16 @@ pub const faultless = Health { standing: :active, send_faults: 0, receive_faults
 pub fn misread_by(node: Node) -> Noise { Noise { misread_by: NodeSet.of([node]) } }
 
 pub fn next_level(take bus: Bus) -> Bit { bus.step().level }
+
+// Node 0 misreads each of the next 1,000 bits, which silences it if it has a frame to send.
+pub fn corrode_node_0(edit bus: Bus) {
+  for _ in 0..1000 { bus.step(misread_by(0)) }
+}
+
+// Returns each of a node's events, with its bit.
+pub fn history(events: [Event], node: Node) -> List<(Int, EventKind)> {
+  events.filter(event => event.nodes.has(node)).map(event => (event.at, event.kind))
+}
 
 pub fn errors_of(events: [Event], node: Node) -> List<BusError> {
   events.filter_map(event => {
@@ -58,4 +69,10 @@ pub fn after_failures(failures: Size, node_count: NodeCount = 3) -> Bus {
   }
 
   bus
+}
+
+// Returns the text of a call's failure, or none if it succeeds.
+pub fn refusal<E: Shown>(call: fn() fails E) -> Text? {
+  call() catch failure { return "{failure}" }
+  none
 }

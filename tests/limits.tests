@@ -1,6 +1,6 @@
 // Calls at the ends of their ranges, which mustn't panic or hang.
 import boatbus { Bus, Frame, Noise }
-import ./helpers { fates, received_by, sendings }
+import ./helpers { fates, received_by, refusal, sendings }
 
 const longest_run = 1 << 56
 
@@ -31,6 +31,7 @@ test "the bus works up to its clock's last bit, and then refuses to go on" {
   bus.run(200)
   expect received_by(bus.take_events(), 1) == [Frame(1, "last")]
   expect bus.step() fails boatbus.OutOfTime {}
+  expect refusal(() => bus.run(1)) == "the bus's clock can't count that many bits"
   expect bus.now == Int.max_value()
 }
 

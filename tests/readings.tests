@@ -1,6 +1,6 @@
 // Posting readings, and when they're dropped.
 import boatbus { Bus, Event, Frame, IdTaken, Lifetime, NodeSet, WrongKind }
-import ./helpers { after_failures, fates, faultless, misread_by, reading, received_by }
+import ./helpers { after_failures, fates, faultless, history, misread_by, reading, received_by }
 
 // Returns a bus on which node 1's reading is about to lose, in bit 3. The bus is free in bit 51.
 fn behind_0x080(lifetime: Lifetime = 1000) -> Bus {
@@ -94,6 +94,23 @@ test "a reading that meets an error is dropped in that bit if its lifetime is ov
   bus.step(misread_by(0))
   bus.run(2000)
   expect fates(bus.take_events(), 0) == [(1, max(lifetime, 25), :dropped(:expired))]
+}
+
+test "a reading that's dropped for an error in its last bit has been received all the same" {
+  var bus = Bus(3)
+  bus.post(0, reading(1), 10)
+  bus.run(55)
+  bus.step(misread_by(0))
+  bus.run(2000)
+
+  events = bus.take_events()
+  for node in 1..3 {
+    expect received_by(events, node) == [reading(1)]
+    expect history(events, node)[0] == (54, :received(reading(1)))
+  }
+
+  expect fates(events, 0) == [(1, 55, :dropped(:expired))]
+  expect bus.health(0).send_faults == 8
 }
 
 test "a reading that fails was replaced, even if the newer one has expired" {

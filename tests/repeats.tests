@@ -1,6 +1,6 @@
 // Readings that repeat by themselves.
 import boatbus { AlreadyRepeating, Bus, Frame, IdTaken, NotRepeating, WrongKind }
-import ./helpers { Fate, fates, misread_by, reading }
+import ./helpers { Fate, corrode_node_0, fates, reading }
 
 test "each beat carries the latest data, until the repeat is stopped" {
   var bus = Bus(2)
@@ -28,7 +28,7 @@ test "each beat carries the latest data, until the repeat is stopped" {
 test "a sensor that's restarted after a long silence sends only its newest reading" {
   var bus = Bus(3)
   bus.repeat(0, reading(1), lifetime: 2000, period: 2500)
-  for _ in 0..1000 { bus.step(misread_by(0)) }
+  corrode_node_0(edit bus)
   bus.run(99_000)
   var events = bus.take_events()
   expect events.any(event => event.at == 142 and event.kind is :silenced)
@@ -72,6 +72,27 @@ test "a beat comes before an expiry in the same bit" {
   bus.repeat(0, reading(2), lifetime: 20, period: 20, delay: 20)
   bus.run(50)
   expect fates(bus.take_events(), 0) == [(1, 20, :dropped(:replaced)), (2, 40, :dropped(:replaced))]
+}
+
+test "a bit's beats come first and then its expiries, each in the order of their identifiers" {
+  var bus = Bus(3)
+  bus.send(0, Frame(0x080, []))
+  bus.post(1, Frame(0x200, []), 20)
+  bus.post(2, Frame(0x100, []), 20)
+  bus.repeat(1, Frame(0x400, []), lifetime: 20, period: 20)
+  bus.repeat(2, Frame(0x300, []), lifetime: 20, period: 20)
+  bus.run(21)
+
+  drops = bus.take_events().filter_map(event => {
+    if event.kind is :dropped(frame, reason) { (event.at, frame.id, reason) } else { none }
+  })
+
+  expect drops == [
+    (20, 0x300, :replaced),
+    (20, 0x400, :replaced),
+    (20, 0x100, :expired),
+    (20, 0x200, :expired),
+  ]
 }
 
 test "a repeat that beats in every bit still gets frames through, each of them new" {

@@ -1,6 +1,7 @@
 // Sending and arbitration, on a wire without noise.
 import boatbus { Bus, DataSize, Event, Frame, Id, IdTaken, Node, NodeSet }
 import ../core/plain_wire { encode }
+import ./helpers { refusal }
 
 test "a frame goes out bit for bit, and the other nodes acknowledge it" {
   var bus = Bus(3)
@@ -68,4 +69,13 @@ test "a node can't send another's identifier" {
   var bus = Bus(2)
   bus.send(0, Frame(5, [1]))
   expect bus.send(1, Frame(5, [2])) fails IdTaken { id: 5, owner: 0 }
+}
+
+test "each refusal of a frame says why" {
+  var bus = Bus(3)
+  frame = Frame(0x080, [])
+  bus.send(0, frame)
+  expect refusal(() => bus.send(1, frame)) == "identifier 0x080 belongs to node 0"
+  expect refusal(() => { _ = Frame(0x080, "123456789") })
+    == "a frame holds at most 8 bytes, and this has 9"
 }

@@ -1,6 +1,6 @@
 // When the bounds on waits apply again after errors, and why they don't any sooner.
 import boatbus { Bus, Event, Frame, Health, Id, Message, Noise, Schedule }
-import ./helpers { after_failures }
+import ./helpers { after_failures, corrode_node_0, fates, misread_by, reading, sendings }
 
 fn longest_wait(events: [Event], id: Id) -> Int {
   waits = events.filter_map(event => {
@@ -41,6 +41,22 @@ test "the frames that a silenced node kept hold up the others, until the bus has
   for id in [compass.id, depth.id] { expect longest_wait(events, id) <= schedule.wait_bound(id) }
 }
 
+// README.md gives this as a limit.
+test "a rejoined node's old frames can make another node lose readings" {
+  var bus = Bus(3)
+  for _ in 0..1000 { bus.send(0, Frame(0x080, [])) }
+  corrode_node_0(edit bus)
+  bus.repeat(1, reading(1), lifetime: 2500, period: 2500)
+  expect bus.restart(0)
+  bus.run(100_000)
+
+  events = bus.take_events()
+  expect sendings(events).count(((id, _, _)) => id == 0x080) == 1000 and bus.backlog(0) == 0
+  outcomes = fates(events, 1).map(fate => fate.2)
+  expect outcomes.count(fate => fate is :sent_after(_)) == 21
+  expect outcomes.count(fate => fate == :dropped(:replaced)) == 19 and outcomes.size == 40
+}
+
 test "a bus isn't settled during an error signal, which a frame would wait for" {
   var bus = Bus(2)
   bus.step(Noise { forced: 0 })
@@ -64,6 +80,25 @@ test "a bus isn't settled while a node is passive, since it pauses between its f
   schedule = Schedule([Message { id: 1, size: 0, period: 1000, jitter: 7000 }])
   expect longest_wait(bus.take_events(), 1) > schedule.wait_bound(1)
   expect bus.is_settled()
+}
+
+// README.md gives this as a limit.
+test "a passive sender that has handed over its only identifier keeps the bus from settling" {
+  var bus = Bus(3)
+  bus.repeat(0, reading(1), lifetime: 2500, period: 2500)
+  for _ in 0..47 { bus.step(misread_by(0)) }
+  bus.hand_over(0, 0x120, to: 1)
+  bus.run(100_000 - bus.now)
+  expect bus.health(0) is Health { standing: :passive, send_faults: 159, .. }
+  expect not bus.restart(0) and not bus.is_settled()
+
+  for _ in 0..31 { bus.send(0, Frame(0x700, [])) }
+  bus.run(2400)
+  expect bus.health(0).send_faults == 128 and not bus.is_settled()
+
+  bus.send(0, Frame(0x700, []))
+  bus.run(100)
+  expect bus.health(0) is Health { standing: :active, send_faults: 127, .. } and bus.is_settled()
 }
 
 fn send_one(edit bus: Bus) {

@@ -1,7 +1,8 @@
 // Fault counts, and what they do to a node.
 import boatbus { Bus, Frame, Health, Noise }
 import ./helpers {
-  after_failures, errors_of, faultless, misread_by, received_by, sendings, silencings,
+  after_failures, corrode_node_0, errors_of, faultless, misread_by, received_by, sendings,
+  silencings,
 }
 
 test "losing arbitration never counts as a fault, however often it happens" {
@@ -167,6 +168,20 @@ test "a restarted node stays off the wire for 128 gaps, and then sends what it k
   expect bus.health(0) == faultless
   bus.run(100)
   expect received_by(bus.take_events(), 1) == [Frame(0x155, [1])]
+}
+
+test "a restarting node that misreads a bit loses only the gap that it was counting" {
+  var bus = Bus(3)
+  bus.send(0, Frame(0x120, [1]))
+  corrode_node_0(edit bus)
+  expect bus.restart(0)
+  bus.run(120)
+  bus.step(misread_by(0))
+  bus.run(2000)
+
+  events = bus.take_events()
+  expect events.any(event => event.at == 2418 and event.kind is :rejoined)
+  expect sendings(events) == [(0x120, 2474, 2475)]
 }
 
 test "a node rejoins a busy bus without disturbing it" {

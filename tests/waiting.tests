@@ -1,23 +1,31 @@
 // The bounds on waits, and how the bus keeps to them.
 import boatbus { Bus, Frame, Message, NodeSet, Noise, Schedule }
 import random { Rng }
-import ./helpers { misread_by, sendings }
+import ./helpers { misread_by, refusal, sendings }
 
 test "a message that's alone waits for one frame with all the stuff bits it could have" {
   size = each(0..=8)
   expect Schedule([Message { id: 1, size, period: 1000 }]).wait_bound(1) == 52 + 10 * size
 }
 
-test "a message waits for all that are more urgent, and for one that's less" {
-  schedule = Schedule([
+fn three_messages() -> Schedule {
+  Schedule([
     Message { id: 3, size: 8, period: 1000 },
     Message { id: 1, size: 0, period: 1000 },
     Message { id: 2, size: 4, period: 1000 },
   ])
+}
 
+test "a message waits for all that are more urgent, and for one that's less" {
+  schedule = three_messages()
   expect schedule.wait_bound(1) == 134 + 52
   expect schedule.wait_bound(2) == 134 + 55 + 92
   expect schedule.wait_bound(3) == 55 + 95 + 132
+}
+
+test "a message has a bound only if the bus is free again by the horizon" {
+  expect three_messages().wait_bound(3, horizon: 285) == 282
+  expect three_messages().wait_bound(3, horizon: 284) fails :overloaded(3, 284)
 }
 
 // Davis and others refuted the older analysis with this example. That one would give 372.
@@ -79,6 +87,15 @@ test "an identifier has to name exactly one message" {
   message = Message { id: 1, size: 0, period: 1000 }
   expect Schedule([message, Message { ..message, id: 2 }, message]) fails :repeated_id(1)
   expect Schedule([]).wait_bound(1) fails :unknown_id(1)
+}
+
+test "each refusal by a schedule says why" {
+  expect refusal(() => { _ = three_messages().wait_bound(3, horizon: 284) })
+    == "messages up to 0x003 can keep the bus busy past the horizon of 284 bits"
+  expect refusal(() => { _ = three_messages().wait_bound(4) }) == "no message has identifier 0x004"
+
+  message = Message { id: 1, size: 0, period: 1000 }
+  expect refusal(() => { _ = Schedule([message, message]) }) == "two messages have identifier 0x001"
 }
 
 data Release { at: Int, index: Int }
