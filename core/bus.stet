@@ -8,10 +8,10 @@ import ./arbitration
 import ./deliveries { Delivery, are_orderly, free_after }
 import ./faults { Faults, Health }
 import ./frame { Bit, Frame, Id, ack_bits, end_bits, id_bits, id_count, intermission_bits }
-import ./losers { Losers }
 import ./nodes { Mask, Node, NodeCount, NodeSet, first, first_nodes, has, has_several, only }
 import ./outbox { DropReason, Outbox, Queued, Time }
 import ./outboxes { IdTaken, Lifetime, NotOwner, Outboxes, Posting, StillQueued, WrongKind, latest }
+import ./pauses { Pauses, longest_pause }
 import ./reader { Reader, bit_was_sent, stuffed_length, zero_is_lower }
 import ./repeats { AlreadyRepeating, NotRepeating, Repeat, Repeats }
 import ./schedule { BitTime, Period, keep_their_bounds, orderly_waits_are_bounded }

@@ -14,9 +14,7 @@ type Network {
   earlier_groups: List<Group> = [],
   // The nodes that started their latest frame, and have neither lost arbitration nor sent it.
   senders: Mask = 0,
-  // The nodes that have sent their latest frame. They pay as receivers, but pause as senders.
-  finished: Mask = 0,
-  losers: Losers = Losers(),
+  pauses: Pauses = Pauses(),
   events: List<Event> = [],
   // Every reading that has been dropped.
   drops: ProofOnly<List<Drop>> = proof_only([]),

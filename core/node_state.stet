@@ -198,7 +198,7 @@ spec fn Phase.is_unfinished(self) -> Bool {
     :frame(reader) => not reader.is_done()
     :frame_end(_, passed) => passed < end_bits
     :intermission(passed) => passed < intermission_bits
-    :pause(passed) => passed < pause_bits + losers.places
+    :pause(passed) => passed < longest_pause
     :signal(:flag(passed)) => passed < flag_bits
     :signal(:passive_flag(flag)) => flag.run_length < flag_bits
     :signal(:other_flags(zeros)) => zeros < too_many_zeros
@@ -258,7 +258,7 @@ spec fn Network.is_in_step(self) -> Bool {
 spec fn Network.are_in_step(self, nodes: Mask, phase: Phase) -> Bool {
   has_several(nodes)
     and nodes & @faults.passive() == 0
-    and (phase is :idle or nodes & @losers.giving_way == 0)
+    and (phase is :idle or nodes & @pauses.giving_way() == 0)
     and (phase is :idle | :intermission(_) or (phase.is_in_frame() and nodes & @senders != 0))
 }
 

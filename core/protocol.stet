@@ -5,8 +5,6 @@
 
 part of bus
 
-const pause_bits = 8
-
 type Group { nodes: Mask, phase: Phase }
 
 // A phase is named for the bit that comes next. A u8 counts the phase's bits that have passed.
@@ -19,7 +17,7 @@ type Phase =
   | gap_after_ack(Frame?)
   | frame_end(Frame, u8)
   | intermission(u8)
-  // A passive node that has just sent lets the others go first, and so does a loser that gives way.
+  // The node lets the others go first, for one of the reasons in pauses.stet.
   | pause(u8)
   | signal(Signal)
   | restarting(Restart)
@@ -156,7 +154,7 @@ fn Network.read_bit(edit self, nodes: Mask, phase: Phase, bit: Bit) {
       @raise_late_error(nodes, phase, :form)
     :gap_before_ack(frame) => @enter(nodes, :ack(frame))
     :ack(frame) => @read_ack(nodes, frame, bit)
-    :gap_after_ack(none) => @raise_error(nodes, :checksum)
+    :gap_after_ack(none) => @raise_frame_error(nodes, :checksum)
     :gap_after_ack(some(frame)) => @enter(nodes, :frame_end(frame, 0))
     :frame_end(frame, passed) => @read_frame_end(nodes, frame, passed + 1)
     :intermission(passed) => @read_intermission(nodes, passed + 1, bit)
@@ -220,7 +218,7 @@ fn Network.read_idle(edit self, nodes: Mask, bit: Bit) {
   if bit == 1 and starting == 0 and nodes & @senders == 0 { return @enter(nodes, :idle) }
   @choose_senders(nodes, starting)
   if bit == 0 { return @enter(nodes, :frame(Reader())) }
-  @raise_error(starting, :bit)
+  @raise_frame_error(starting, :bit)
   @enter(nodes & ~starting, :idle)
 }
 
@@ -238,7 +236,7 @@ fn Network.choose_senders(edit self, nodes: Mask, starting: Mask) {
   claim @outboxes.identifiers.are_distinct(starting)
 
   claim nodes & @senders == starting and @has_only_changed(old self, nodes)
-  claim nodes & @losers.giving_way == 0
+  claim nodes & @pauses.giving_way() == 0
   claim @outboxes.has_only_loaded(old @outboxes, starting)
     and @are_sending(starting, :frame(Reader()))
   claim every node: Node {
@@ -254,8 +252,7 @@ fn Network.choose_senders(edit self, nodes: Mask, starting: Mask) {
   }
 
   @senders = (@senders & ~nodes) | starting
-  @finished &= ~nodes
-  @losers.forget(nodes)
+  @pauses.forget(nodes)
   @outboxes.load(starting)
   @report(starting, :started)
 }
@@ -300,7 +297,7 @@ fn Network.read_frame(edit self, nodes: Mask, reader: Reader, bit: Bit) {
   // Without noise, nodes that are in step never get here.
   prove not @is_quiet_bit(nodes, :frame(reader), bit)
   failed = senders & ~agreeing
-  @raise_error(failed, :bit)
+  @raise_frame_error(failed, :bit)
   @take_bit(nodes & ~failed, agreeing, reader, bit)
 }
 
@@ -319,7 +316,7 @@ inline fn Network.take_bit(edit self, nodes: Mask, agreeing: Mask, reader: Reade
       and old @groups.size == 0
       and (old self).are_in_step(nodes, :frame(reader)) {
     identical(@faults, old @faults)
-      and @losers.giving_way == old @losers.giving_way
+      and @pauses.giving_way() == (old @pauses).giving_way()
       and outcomes(@events) == outcomes(old @events)
       and @groups is [group]
       and group.nodes == nodes
@@ -329,13 +326,13 @@ inline fn Network.take_bit(edit self, nodes: Mask, agreeing: Mask, reader: Reade
   var next = reader
   if not next.push(bit) {
     // A sender only meets this error in its identifier, as it would be a bit error anywhere else.
-    return @raise_error(nodes, :stuffing, :slight)
+    return @raise_frame_error(nodes, :stuffing, :slight)
   }
 
   prove phase_after(next).is_past(reader, bit)
   overridden = nodes & @senders & ~agreeing
   if overridden != 0 {
-    @losers.add(overridden, reader.position)
+    @pauses.note_loss(overridden, reader.position)
     @withdraw(overridden)
   }
 
@@ -373,7 +370,8 @@ fn Network.read_ack(edit self, nodes: Mask, frame: Frame?, bit: Bit) {
     @faults.credit_receivers(nodes & ~@senders)
     @enter(nodes, :gap_after_ack(frame))
   } else {
-    @raise_error(nodes & @senders, :no_ack)
+    @pauses.note_missing_ack(nodes & @senders, @faults.passive())
+    @raise_frame_error(nodes & @senders, :no_ack)
     spec between = self
     @raise_late_error(nodes & ~@senders, :ack(frame), :bit)
     proof moving_adds_up(old self, between, self, nodes, @senders, :ack(frame), bit)
@@ -390,7 +388,7 @@ fn Network.raise_late_error(edit self, nodes: Mask, phase: Phase, error: BusErro
     @report(nodes & ~@senders & @faults.passive(), :received(frame))
   }
 
-  @raise_error(nodes, error)
+  @raise_frame_error(nodes, error)
 }
 
 // Receivers accept a frame one bit before its sender does, so that it hears any of their errors.
@@ -431,7 +429,7 @@ fn Network.finish_sending(edit self, sender: Mask) {
 
   queued = @outboxes.finish(first(sender))
   @senders &= ~sender
-  @finished |= sender
+  @pauses.note_sent(sender)
   @faults.credit_senders(sender)
   @report(sender, :sent(queued.frame, @now + 1 - queued.queued_at))
 }
@@ -443,7 +441,7 @@ fn Network.read_intermission(edit self, nodes: Mask, count: u8, bit: Bit) {
     @has_kept_step(old self, nodes, :intermission(count - 1))
   }
 
-  pausing = nodes & (((@senders | @finished) & @faults.passive()) | @losers.giving_way)
+  pausing = nodes & @pauses.due(@senders, @faults.passive())
   if count < intermission_bits {
     if bit == 0 {
       @raise_error(nodes, :form, :between_frames)
@@ -470,12 +468,7 @@ fn Network.read_pause(edit self, nodes: Mask, count: u8, bit: Bit) {
   claim @has_moved(old self, nodes, :pause(count - 1), bit)
 
   if bit == 1 {
-    waiting = if count < pause_bits {
-      nodes
-    } else {
-      nodes & @losers.waiting_after(count - pause_bits)
-    }
-
+    waiting = @pauses.longer_than(nodes, count)
     @enter(waiting, :pause(count))
     return @enter(nodes & ~waiting, :idle)
   }

@@ -106,7 +106,7 @@ fn Network.start_frame(edit self, nodes: Mask) -> Mask {
   claim @is_sound() and @follows(old self) and @has_winner(nodes, result)
   claim @has_loaded(old self, nodes & old @outboxes.pending)
   claim leads(@outboxes, nodes & old @outboxes.pending, first(result))
-  claim nodes & @losers.giving_way == 0
+  claim nodes & @pauses.giving_way() == 0
 
   proof place_in_one_group(@groups)
   @choose_senders(nodes, nodes & @outboxes.pending)
@@ -117,7 +117,7 @@ fn Network.start_frame(edit self, nodes: Mask) -> Mask {
 }
 
 fn Network.pass_intermission(edit self, nodes: Mask) {
-  proved require @is_idle(nodes), nodes & @losers.giving_way == 0
+  proved require @is_idle(nodes), nodes & @pauses.giving_way() == 0
   proved require @now < @next_timer() - intermission_bits, @outboxes.outdated == 0
   claim @is_sound() and @follows(old self) and @now == old @now + intermission_bits + 1
   claim if (old self).is_in_step() {

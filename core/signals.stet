@@ -35,7 +35,19 @@ type Charge =
   | ordinary
   | blamed
 
-fn Network.raise_error(edit self, nodes: Mask, error: BusError, charge: Charge = :ordinary) {
+// Raises an error that's inside a frame, from its start bit to its last.
+inline fn Network.raise_frame_error(
+  edit self,
+  nodes: Mask,
+  error: BusError,
+  charge: Charge = :ordinary,
+) {
+  @pauses.note_frame_error(nodes)
+  @raise_error(nodes, error, charge)
+}
+
+// Has these nodes report an error, pay for it and start their flags.
+fn Network.raise_error(edit self, nodes: Mask, error: BusError, charge: Charge) {
   claim if nodes == 0 { identical(self, old self) }
   claim every node: Node {
     before = (old self).state_of(node)
@@ -72,10 +84,6 @@ fn Network.raise_error(edit self, nodes: Mask, error: BusError, charge: Charge =
 
   // This is read first, since the error that makes a node passive still gets a flag of zeros.
   passive = nodes & @faults.passive()
-  @losers.add_unacknowledged(if error is :no_ack { passive } else { 0 })
-
-  // The other two charges are for errors that come after a frame has ended or failed.
-  @losers.note_error(if charge is :slight | :ordinary { nodes } else { 0 })
 
   // A node shouldn't be silenced just for being alone. So once it's passive, a missing
   // acknowledgment only counts if another node then flags the frame.
