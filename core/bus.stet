@@ -6,7 +6,7 @@ part proofs/moving, proofs/in_step, proofs/order, proofs/refreshing, proofs/ties
 
 import ./arbitration
 import ./deliveries { Delivery, are_orderly, free_after }
-import ./faults { Faults, Health }
+import ./faults { Charge, Faults, Health }
 import ./frame { Bit, Frame, Id, ack_bits, end_bits, id_bits, id_count, intermission_bits }
 import ./nodes { Mask, Node, NodeCount, NodeSet, first, first_nodes, has, has_several, only }
 import ./outbox { DropReason, Outbox, Queued, Time }

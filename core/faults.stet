@@ -3,8 +3,20 @@
 import ./counters { Counters }
 import ./nodes { Mask, Node, has }
 
-const penalty = 8
-const first_flag_penalty = 32
+// What a node pays for. `Faults.charge` has the costs.
+pub type Charge =
+  // It has noticed an error. A receiver pays less, as it's seldom the cause.
+  | ordinary
+  // A sender's stuff bit may have met the flag of a corroded node that was still between frames,
+  // and paid only 1 for that. At the ordinary cost, the healthy sender would be silenced first.
+  | slight
+  // No frame was spoiled, so a sender whose attempt has failed pays as a receiver.
+  | between_frames
+  // It has probably caused the error.
+  | blamed
+  // It flagged an error before anyone else. Receivers work their faults off on everybody's short
+  // frames, so at a sender's cost they'd outlast the sender of a long one.
+  | first_to_flag
 
 pub type Standing =
   // The node signals an error with zeros, which spoil the frame for everyone.
@@ -48,28 +60,43 @@ pub fn Faults.health(self, node: Node) -> Health {
   Health { standing, send_faults: @sending.get(node), receive_faults: @receiving.get(node) }
 }
 
-// Counts an error that these nodes noticed. A receiver pays less, as it's seldom the cause.
-pub fn Faults.count_error(edit self, senders: Mask, receivers: Mask) {
-  @sending.add(senders, penalty)
-  @receiving.add(receivers, 1)
+pub fn Faults.charge(edit self, senders: Mask, receivers: Mask, charge: Charge) {
+  // Only these nodes pay, and only the senders among them pay as senders.
+  claim every node: Node {
+    (before, after) = ((old self).health(node), @health(node))
+    (has(senders, node) or has(receivers, node) or after == before)
+      and (has(senders, node) or after.send_faults == before.send_faults)
+      and before.send_faults <= after.send_faults <= before.send_faults + 8
+  }
+
+  // Each of them does pay, unless its count has stopped, or it's a sender that was first to flag.
+  claim every node: Node {
+    (before, after) = ((old self).health(node), @health(node))
+    if has(senders, node) and charge is not :between_frames {
+      charge is :first_to_flag or after.send_faults > min(before.send_faults, 255)
+    } else if has(senders, node) or has(receivers, node) {
+      after.receive_faults > min(before.receive_faults, 255)
+    }
+  }
+
+  match charge {
+    :ordinary => @add(senders, 8, receivers, 1)
+    :slight => @add(senders, 1, receivers, 1)
+    :between_frames => @receiving.add(senders | receivers, 1)
+    :blamed => @add(senders, 8, receivers, 8)
+    :first_to_flag => @receiving.add(receivers, 32)
+  }
 }
 
-// Counts an error that's no more likely to be a sender's than a receiver's.
-pub fn Faults.count_slight_error(edit self, senders: Mask, receivers: Mask) {
-  @sending.add(senders, 1)
-  @receiving.add(receivers, 1)
-}
-
-// Counts an error that these nodes probably caused.
-pub fn Faults.blame(edit self, senders: Mask, receivers: Mask) {
-  @sending.add(senders, penalty)
-  @receiving.add(receivers, penalty)
-}
-
-// Counts an error that these receivers flagged before anyone else. They work their faults off on
-// everybody's short frames, so at a sender's penalty they'd outlast the sender of a long one.
-pub fn Faults.blame_first_to_flag(edit self, receivers: Mask) {
-  @receiving.add(receivers, first_flag_penalty)
+inline fn Faults.add(
+  edit self,
+  senders: Mask,
+  send_faults: u8,
+  receivers: Mask,
+  receive_faults: u8,
+) {
+  @sending.add(senders, send_faults)
+  @receiving.add(receivers, receive_faults)
 }
 
 // A sender with no faults as a sender works off those that it has as a receiver, since there may

@@ -25,16 +25,6 @@ type Signal =
 // A passive node drives nothing, and its flag lasts until it has read six equal bits.
 type PassiveFlag { last_bit: Bit = 1, run_length: u8 = 0, has_deferred_fault: Bool }
 
-// What an error does to the fault count of a node that notices it.
-type Charge =
-  // A sender pays just 1. Its stuff bit may have met the flag of a corroded node that was still
-  // between frames, and paid only 1 for that. At 8, the healthy sender would be silenced first.
-  | slight
-  // No frame was spoiled, so a sender whose attempt has failed pays only what a receiver does.
-  | between_frames
-  | ordinary
-  | blamed
-
 // Raises an error that's inside a frame, from its start bit to its last.
 inline fn Network.raise_frame_error(
   edit self,
@@ -42,12 +32,15 @@ inline fn Network.raise_frame_error(
   error: BusError,
   charge: Charge = :ordinary,
 ) {
+  proved require charge is not :first_to_flag
+
   @pauses.note_frame_error(nodes)
   @raise_error(nodes, error, charge)
 }
 
 // Has these nodes report an error, pay for it and start their flags.
 fn Network.raise_error(edit self, nodes: Mask, error: BusError, charge: Charge) {
+  proved require charge is not :first_to_flag
   claim if nodes == 0 { identical(self, old self) }
   claim every node: Node {
     before = (old self).state_of(node)
@@ -94,13 +87,8 @@ fn Network.raise_error(edit self, nodes: Mask, error: BusError, charge: Charge) 
   @enter(passive, :signal(:passive_flag(PassiveFlag { has_deferred_fault })))
 }
 
-fn Network.charge(edit self, nodes: Mask, charge: Charge) {
-  match charge {
-    :slight => @faults.count_slight_error(nodes & @senders, nodes & ~@senders)
-    :between_frames => @faults.count_error(0, nodes)
-    :ordinary => @faults.count_error(nodes & @senders, nodes & ~@senders)
-    :blamed => @faults.blame(nodes & @senders, nodes & ~@senders)
-  }
+inline fn Network.charge(edit self, nodes: Mask, charge: Charge) {
+  @faults.charge(nodes & @senders, nodes & ~@senders, charge)
 }
 
 fn Network.read_signal(edit self, nodes: Mask, signal: Signal, bit: Bit) {
@@ -140,7 +128,7 @@ fn Network.read_passive_flag(edit self, nodes: Mask, flag: PassiveFlag, bit: Bit
 
 // If the others' flags end later, this node was the first to complain, and is the likely cause.
 fn Network.read_after_flag(edit self, nodes: Mask, bit: Bit) {
-  if bit == 0 { @faults.blame_first_to_flag(nodes & ~@senders) }
+  if bit == 0 { @charge(nodes, :first_to_flag) }
   @read_other_flags(nodes, 1, bit)
 }
 
