@@ -15,6 +15,7 @@ import ./core/outbox
 import ./core/outboxes
 import ./core/repeats
 import ./core/schedule
+import ./core/time
 
 pub type Bus = bus.Bus
 pub type Wire = bus.Wire
@@ -23,12 +24,10 @@ pub type Event = bus.Event
 pub type EventKind = bus.EventKind
 pub type BusError = bus.BusError
 pub type OutOfTime = bus.OutOfTime
-pub type Time = outbox.Time
 pub type IdTaken = outboxes.IdTaken
 pub type NotOwner = outboxes.NotOwner
 pub type StillQueued = outboxes.StillQueued
 
-pub type Lifetime = outboxes.Lifetime
 pub type DropReason = outbox.DropReason
 pub type FrameKind = outboxes.FrameKind
 pub type WrongKind = outboxes.WrongKind
@@ -49,6 +48,9 @@ pub type Standing = faults.Standing
 
 pub type Schedule = schedule.Schedule
 pub type Message = schedule.Message
-pub type BitTime = schedule.BitTime
-pub type Period = schedule.Period
 pub type ScheduleError = schedule.ScheduleError
+
+pub type Time = time.Time
+pub type BitTime = time.BitTime
+pub type Period = time.Period
+pub type Lifetime = time.Lifetime

@@ -9,13 +9,13 @@ import ./deliveries { Delivery, are_orderly, free_after }
 import ./faults { Charge, Faults, Health }
 import ./frame { Bit, Frame, Id, ack_bits, end_bits, id_bits, id_count, intermission_bits }
 import ./nodes { Mask, Node, NodeCount, NodeSet, first, first_nodes, has, has_several, only }
-import ./outbox { DropReason, Outbox, Queued, Time }
-import ./outboxes { IdTaken, Lifetime, NotOwner, Outboxes, Posting, StillQueued, WrongKind, latest }
+import ./outbox { DropReason, Outbox, Queued }
+import ./outboxes { IdTaken, NotOwner, Outboxes, Posting, StillQueued, WrongKind, latest }
 import ./pauses { Pauses, longest_pause }
 import ./reader { Reader, bit_was_sent, stuffed_length, zero_is_lower }
 import ./repeats { AlreadyRepeating, NotRepeating, Repeat, Repeats }
-import ./schedule { BitTime, Period, keep_their_bounds, orderly_waits_are_bounded }
-import ./timers { time_after }
+import ./schedule { keep_their_bounds, orderly_waits_are_bounded }
+import ./time { BitTime, Lifetime, Period, Time, time_after }
 
 // One bit on the wire, and the nodes that drove a zero. A node sends a one by driving nothing.
 pub data Wire { level: Bit, drivers: NodeSet }

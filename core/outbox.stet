@@ -1,9 +1,7 @@
 // One node's queue of frames.
 import ./frame { Frame, Id }
 import ./readings { Readings }
-
-// A count of bits since the bus was made.
-pub type Time = Int where it >= 0
+import ./time { Time }
 
 pub data Queued { frame: Frame, queued_at: Time }
 

@@ -4,11 +4,9 @@ import ./arbitration { Identifiers }
 import ./frame { Frame, Id, id_count }
 import ./id_set { IdSet }
 import ./nodes { Mask, Node, first, has, max_nodes, only }
-import ./outbox { DropReason, Outbox, Queued, Time }
-import ./timers { Timers, end_of_time, time_after }
-
-// The number of bits for which a reading may start an attempt.
-pub type Lifetime = Int where 1 <= it <= 1 << 40
+import ./outbox { DropReason, Outbox, Queued }
+import ./time { Lifetime, Time, end_of_time, time_after }
+import ./timers { Timers }
 
 pub data Posting { node: Node, queued: Queued, lifetime: Lifetime }
 

@@ -1,10 +1,8 @@
 // The readings that repeat by themselves, and the time of each one's next beat.
 import ./frame { Frame, Id }
 import ./nodes { Node }
-import ./outbox { Time }
-import ./outboxes { Lifetime }
-import ./schedule { Period }
-import ./timers { Timers, end_of_time, time_after }
+import ./time { Lifetime, Period, Time, end_of_time, time_after }
+import ./timers { Timers }
 
 pub data Repeat { node: Node, frame: Frame, lifetime: Lifetime, period: Period }
 

@@ -11,6 +11,7 @@ import ./deliveries { Delivery, are_orderly }
 import ./frame {
   DataSize, Id, ack_bits, checksum_bits, end_bits, header_bits, id_count, intermission_bits,
 }
+import ./time { BitTime, Period }
 
 // This is a minute at 250 kbit/s.
 const default_horizon = 15_000_000
@@ -18,10 +19,6 @@ const default_horizon = 15_000_000
 // The span over which a bus's load is added up. Rounding adds less than a bit for each message, and
 // so less than one part in 2^41, which is too little to matter within any horizon.
 const load_span = 1 << 52
-
-// A time in bits. The limit, which is 50 days at 250 kbit/s, keeps the sums here within an Int.
-pub type BitTime = Int where 0 <= it <= 1 << 40
-pub type Period = Int where 1 <= it <= 1 << 40
 
 // A series of frames with one identifier and at most `size` bytes each. They fall due at least
 // `period` bits apart, and each is queued at most `jitter` bits after it's due.

@@ -1,9 +1,6 @@
 // One timer for each identifier. Setting one, or finding the earliest, takes 11 steps.
 import ./frame { Id, id_count }
-import ./outbox { Time }
-
-// The clock stops at this time, so its bit never begins.
-pub const end_of_time = Int.max_value()
+import ./time { Time, end_of_time }
 
 pub type Timers {
   // A binary tree of times, which stays empty until a timer is set. The root is at 1, and the
@@ -20,9 +17,6 @@ pub type Timers {
 spec fn has_earlier_child(tree: [Time], at: Int) -> Bool {
   1 <= at < tree.size / 2 and tree[at] == min(tree[2 * at], tree[2 * at + 1])
 }
-
-// Returns the time that's this many bits from now. One that's past the clock's end never comes.
-pub fn time_after(now: Time, bits: Size) -> Time { now.checked_add(bits) else end_of_time }
 
 pub fn Timers.new() -> Timers { Timers {} }
 
