@@ -22,15 +22,15 @@ type Status =
 
 pub type Outbox {
   // The frame that the node is sending, or last tried to send, and what kind it is.
-  chosen: Entry? = none,
+  loaded_entry: Entry? = none,
   status: Status = :ordinary,
   // The node's other frames. The readings are kept apart, so that they can be found and dropped.
   waiting: Heap<Entry> = Heap(),
   readings: Readings = Readings(),
 }
   claim is_heap(@waiting.items(), goes_before)
-  claim @chosen is not none or @status is :ordinary
-  claim if @status is :fresh_reading and @chosen is some(entry) {
+  claim @loaded_entry is not none or @status is :ordinary
+  claim if @status is :fresh_reading and @loaded_entry is some(entry) {
     @readings.get(entry.queued.frame.id) is none
   }
 
@@ -50,12 +50,12 @@ pub fn Outbox.new() -> Outbox {
   Outbox {}
 }
 
-pub fn Outbox.loaded(self) -> Queued? { @chosen?.queued }
+pub fn Outbox.loaded(self) -> Queued? { @loaded_entry?.queued }
 
 pub fn Outbox.backlog(self) -> Int {
   claim every queued: Queued { @copies(queued) <= result }
 
-  @waiting.size + @readings.count() + Int(@chosen is not none)
+  @waiting.size + @readings.count() + Int(@loaded_entry is not none)
 }
 
 // Whether any of the node's ordinary frames has this identifier.
@@ -136,14 +136,14 @@ pub fn Outbox.load(edit self) -> Frame {
     entry = Entry { queued, ticket: 0 }
     if not (@waiting.peek() is some(ordinary) and goes_before(ordinary, entry)) {
       @readings.remove(queued.frame.id)
-      @chosen = entry
+      @loaded_entry = entry
       @status = :fresh_reading
       return queued.frame
     }
   }
 
   next = @waiting.pop(goes_before) else never
-  @chosen = next
+  @loaded_entry = next
   next.queued.frame
 }
 
@@ -154,7 +154,7 @@ fn Outbox.unload(edit self) {
   claim @loaded() is none and @backlog() == (old self).backlog()
   claim every queued: Queued { @copies(queued) == (old self).copies(queued) }
 
-  entry = @chosen.take() else return
+  entry = @loaded_entry.take() else return
   if @status is :ordinary { @waiting.push(entry, goes_before) } else { @readings.add(entry.queued) }
   @status = :ordinary
 }
@@ -174,18 +174,18 @@ pub fn Outbox.finish(edit self) -> Queued {
   claim every id: Id { @fresh(id) is none or @fresh(id) == (old self).fresh(id) }
 
   @status = :ordinary
-  @chosen.take()?.queued else never
+  @loaded_entry.take()?.queued else never
 }
 
 // How many of the node's frames are this one, and were queued at this time.
 pub spec fn Outbox.copies(self, queued: Queued) -> Int {
   opaque
 
-  claim result >= Int(@chosen?.queued == queued)
+  claim result >= Int(@loaded_entry?.queued == queued)
 
   @waiting.items().count(entry => entry.queued == queued)
     + Int(@readings.get(queued.frame.id) == queued)
-    + Int(@chosen?.queued == queued)
+    + Int(@loaded_entry?.queued == queued)
 }
 
 pub spec fn Outbox.has_ordinary(self, queued: Queued) -> Bool {

@@ -23,7 +23,7 @@ pub type Outboxes {
   // The nodes that have a frame to send.
   pub readonly pending: Mask = 0,
   // The pending nodes whose most urgent frame may not be the loaded one.
-  stale: Mask = 0,
+  needing_load: Mask = 0,
   // The nodes whose loaded frame is a reading that has been replaced, or has expired.
   pub readonly outdated: Mask = 0,
   // When the lifetime of each identifier's latest reading is over, even if that has been sent.
@@ -33,10 +33,10 @@ pub type Outboxes {
 } where by_node.size == max_nodes and owners.size == id_count
   claim every node: Node { has(@pending, node) == (@by_node[node].backlog() > 0) }
   claim every node: Node {
-    if has(@stale, node) { has(@pending, node) }
+    if has(@needing_load, node) { has(@pending, node) }
   }
   claim every node: Node {
-    if has(@pending, node) and not has(@stale, node) { @by_node[node].has_loaded_first() }
+    if has(@pending, node) and not has(@needing_load, node) { @by_node[node].has_loaded_first() }
   }
 
   // A node competes with the identifier of the frame that it has loaded.
@@ -231,7 +231,7 @@ pub fn Outboxes.push(edit self, node: Node, frame: Frame, now: Time) fails IdTak
   @reserve(node, frame.id, :ordinary)
   @by_node[node].push(Queued { frame, queued_at: now })
   @pending |= only(node)
-  @stale |= only(node)
+  @needing_load |= only(node)
 }
 
 // Adds a reading, whose identifier has been reserved. Returns the one that it has removed from that
@@ -247,7 +247,7 @@ pub fn Outboxes.post(edit self, node: Node, queued: Queued, lifetime: Lifetime) 
   _ = @former_owners.swap_remove(queued.frame.id)
   @by_node[node].post(queued)
   @pending |= only(node)
-  @stale |= only(node)
+  @needing_load |= only(node)
   @expiries.set(queued.frame.id, time_after(queued.queued_at, lifetime))
   @postings = proof_only(@postings + [Posting { node, queued, lifetime }])
   replaced
@@ -276,7 +276,7 @@ fn Outboxes.outdate(edit self, node: Node, id: Id, reason: DropReason) -> Queued
   if outbox.drop_reason() is not none { @outdated |= only(node) }
   if outbox.backlog() == 0 {
     @pending &= ~only(node)
-    @stale &= ~only(node)
+    @needing_load &= ~only(node)
   }
 
   removed
@@ -325,9 +325,9 @@ pub fn Outboxes.load(edit self, nodes: Mask) {
     if has(nodes & @pending, node) { @of_node(node).has_loaded_first() }
   }
 
-  var rest = nodes & @stale
+  var rest = nodes & @needing_load
   while rest != 0 {
-    invariant @has_only_loaded(old self, nodes) and rest == nodes & @stale
+    invariant @has_only_loaded(old self, nodes) and rest == nodes & @needing_load
 
     @load_node(first(rest))
     rest &= rest - 1
@@ -335,11 +335,11 @@ pub fn Outboxes.load(edit self, nodes: Mask) {
 }
 
 fn Outboxes.load_node(edit self, node: Node) {
-  proved require has(@stale, node), not has(@outdated, node)
-  claim @has_only_loaded(old self, only(node)) and @stale == old @stale & ~only(node)
+  proved require has(@needing_load, node), not has(@outdated, node)
+  claim @has_only_loaded(old self, only(node)) and @needing_load == old @needing_load & ~only(node)
 
   @identifiers.set(node, @by_node[node].load().id)
-  @stale &= ~only(node)
+  @needing_load &= ~only(node)
 }
 
 // Whether every node holds the frames that it did, and only `nodes` may have loaded another.
@@ -377,10 +377,10 @@ pub fn Outboxes.finish(edit self, node: Node) -> Queued {
   finished = outbox.finish()
   @outdated &= ~only(node)
   if outbox.backlog() > 0 {
-    @stale |= only(node)
+    @needing_load |= only(node)
   } else {
     @pending &= ~only(node)
-    @stale &= ~only(node)
+    @needing_load &= ~only(node)
   }
 
   finished

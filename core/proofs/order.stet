@@ -55,11 +55,11 @@ spec fn Traffic.is_free(self, outboxes: Outboxes, now: Int) -> Bool {
   }
 }
 
-spec fn Traffic.may_send(self, outboxes: Outboxes, chosen: Queued) -> Bool {
-  @was_fair_to(chosen) and every node: Node {
+spec fn Traffic.may_send(self, outboxes: Outboxes, loaded: Queued) -> Bool {
+  @was_fair_to(loaded) and every node: Node {
     every queued: Queued {
       if @holds(outboxes, node, queued) {
-        @next(chosen.frame, chosen.queued_at, 0).is_fair_to(queued.frame.id, queued.queued_at)
+        @next(loaded.frame, loaded.queued_at, 0).is_fair_to(queued.frame.id, queued.queued_at)
       }
     }
   }
@@ -70,9 +70,9 @@ proof fn leader_may_send(traffic: Traffic, before: Network, after: Network, lead
   require traffic.is_at(:idle, before.outboxes, 0, before.now)
   require after.has_loaded(before, traffic.nodes & before.outboxes.pending)
   require leads(after.outboxes, traffic.nodes & before.outboxes.pending, leader)
-  claim after.outboxes.of_node(leader).loaded() is some(chosen)
-    and traffic.start_of(chosen) == before.now
-    and traffic.may_send(after.outboxes, chosen)
+  claim after.outboxes.of_node(leader).loaded() is some(loaded)
+    and traffic.start_of(loaded) == before.now
+    and traffic.may_send(after.outboxes, loaded)
 
   ids = after.outboxes.identifiers
   prove every node: Node {
@@ -90,13 +90,13 @@ proof fn delivery_is_fair(
   traffic: Traffic,
   before: Outboxes,
   after: Outboxes,
-  chosen: Queued,
+  loaded: Queued,
   event: Event,
 ) {
-  require traffic.has_been_fair(before, event.at), traffic.may_send(before, chosen)
-  require traffic.start_of(chosen) <= event.at, event.at + 4 <= traffic.deadline(chosen)
-  require event.reports_sent(chosen), holds_no_more(after, before)
-  require traffic.was_received(chosen.frame, traffic.nodes & ~event.nodes.mask)
+  require traffic.has_been_fair(before, event.at), traffic.may_send(before, loaded)
+  require traffic.start_of(loaded) <= event.at, event.at + 4 <= traffic.deadline(loaded)
+  require event.reports_sent(loaded), holds_no_more(after, before)
+  require traffic.was_received(loaded.frame, traffic.nodes & ~event.nodes.mask)
 
   spec next = traffic.add(event)
 
@@ -119,9 +119,9 @@ proof fn start_keeps_order(traffic: Traffic, before: Network, after: Network, ne
 
   prove every leader: Node {
     if leads(after.outboxes, nodes & after.senders, leader) {
-      after.outboxes.of_node(leader).loaded() is some(chosen)
-        and traffic.start_of(chosen) == before.now
-        and traffic.may_send(after.outboxes, chosen)
+      after.outboxes.of_node(leader).loaded() is some(loaded)
+        and traffic.start_of(loaded) == before.now
+        and traffic.may_send(after.outboxes, loaded)
     }
   } by {
     leader_may_send(traffic, before, after, leader)
@@ -178,9 +178,9 @@ proof fn step_keeps_order(before: Network, after: Network, taken: Traffic) {
   } else if phase is :frame_end(_, 6) {
     sender = first(nodes & before.senders)
     prove leads(before.outboxes, nodes & before.senders, sender)
-    if before.outboxes.of_node(sender).loaded() is some(chosen)
+    if before.outboxes.of_node(sender).loaded() is some(loaded)
         and after.events.last() is some(event) {
-      delivery_is_fair(traffic, before.outboxes, after.outboxes, chosen, event)
+      delivery_is_fair(traffic, before.outboxes, after.outboxes, loaded, event)
     }
   } else if phase.is_in_frame() {
     going_on_keeps_order(taken, before, after, phase, next)
@@ -198,19 +198,19 @@ spec fn Network.has_delivered(
   opaque
 
   if winner == 0 { return false }
-  chosen = before.outboxes.of_node(first(winner)).loaded() else return false
+  loaded = before.outboxes.of_node(first(winner)).loaded() else return false
   sent = @events.last() else return false
   received = Event {
     at: @now - 1,
     nodes: NodeSet { mask: nodes & ~winner },
-    kind: :received(chosen.frame),
+    kind: :received(loaded.frame),
   }
 
   outcomes(@events) == outcomes(before.events) + [received] + [sent]
     and sent.at == @now
     and sent.nodes.mask == winner
-    and sent.reports_sent(chosen)
-    and start < @now <= start + 51 + 10 * chosen.frame.size
+    and sent.reports_sent(loaded)
+    and start < @now <= start + 51 + 10 * loaded.frame.size
     and holds_no_more(@outboxes, before.outboxes)
 }
 
@@ -235,17 +235,17 @@ proof fn carrying_keeps_order(
   earlier = outcomes(before.events)
   traffic = taken.after(earlier)
   leader_may_send(traffic, before, started, first(winner))
-  if started.outboxes.of_node(first(winner)).loaded() is some(chosen)
+  if started.outboxes.of_node(first(winner)).loaded() is some(loaded)
       and delivered.events.last() is some(sent) {
     received = Event {
       at: delivered.now - 1,
       nodes: NodeSet { mask: nodes & ~winner },
-      kind: :received(chosen.frame),
+      kind: :received(loaded.frame),
     }
 
     one_more_event(taken, earlier, received)
     prove identical(traffic.add(received), Traffic { ..traffic, receipt: received })
-    delivery_is_fair(traffic.add(received), started.outboxes, delivered.outboxes, chosen, sent)
+    delivery_is_fair(traffic.add(received), started.outboxes, delivered.outboxes, loaded, sent)
   }
 }
 
@@ -337,9 +337,9 @@ proof fn orderly_is_under_way(network: Network, traffic: Traffic) {
     prove leads(network.outboxes, senders, leader)
 
     // The leader's frame started no later than any other could have, and has 135 bits at most.
-    prove network.outboxes.of_node(leader).loaded() is some(chosen)
-      and traffic.may_send(network.outboxes, chosen)
-      and network.now < traffic.start_of(chosen) + 135
+    prove network.outboxes.of_node(leader).loaded() is some(loaded)
+      and traffic.may_send(network.outboxes, loaded)
+      and network.now < traffic.start_of(loaded) + 135
   }
 }
 
