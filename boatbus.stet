@@ -12,7 +12,7 @@ import ./core/faults
 import ./core/frame
 import ./core/nodes
 import ./core/outbox
-import ./core/outboxes
+import ./core/owners
 import ./core/repeats
 import ./core/schedule
 import ./core/time
@@ -24,13 +24,13 @@ pub type Event = bus.Event
 pub type EventKind = bus.EventKind
 pub type BusError = bus.BusError
 pub type OutOfTime = bus.OutOfTime
-pub type IdTaken = outboxes.IdTaken
-pub type NotOwner = outboxes.NotOwner
-pub type StillQueued = outboxes.StillQueued
+pub type IdTaken = owners.IdTaken
+pub type NotOwner = owners.NotOwner
+pub type StillQueued = owners.StillQueued
 
 pub type DropReason = outbox.DropReason
-pub type FrameKind = outboxes.FrameKind
-pub type WrongKind = outboxes.WrongKind
+pub type FrameKind = owners.FrameKind
+pub type WrongKind = owners.WrongKind
 pub type AlreadyRepeating = repeats.AlreadyRepeating
 pub type NotRepeating = repeats.NotRepeating
 

@@ -10,7 +10,8 @@ import ./faults { Charge, Faults, Health }
 import ./frame { Bit, Frame, Id, ack_bits, end_bits, id_bits, id_count, intermission_bits }
 import ./nodes { Mask, Node, NodeCount, NodeSet, first, first_nodes, has, has_several, only }
 import ./outbox { DropReason, Outbox, Queued }
-import ./outboxes { IdTaken, NotOwner, Outboxes, Posting, StillQueued, WrongKind, latest }
+import ./outboxes { Outboxes, Posting, latest }
+import ./owners { IdTaken, NotOwner, Owners, StillQueued, WrongKind }
 import ./pauses { Pauses, longest_pause }
 import ./reader { Reader, bit_was_sent, stuffed_length, zero_is_lower }
 import ./repeats { AlreadyRepeating, NotRepeating, Repeat, Repeats }
@@ -114,14 +115,16 @@ pub type Bus {
   }
 
   claim every pub method except [send, post, repeat] {
-    every id: Id { @outboxes().kind_of(id) == (old self).outboxes().kind_of(id) }
+    every id: Id { @owners().kind_of(id) == (old self).owners().kind_of(id) }
   }
 
 spec fn Bus.state_of(self, node: Node) -> NodeState { @network.state_of(node) }
 
 spec fn Bus.outboxes(self) -> Outboxes { @network.outboxes }
 
-spec fn Bus.owner_of(self, id: Id) -> Node? { @network.outboxes.owner_of(id) }
+spec fn Bus.owners(self) -> Owners { @network.outboxes.owners }
+
+spec fn Bus.owner_of(self, id: Id) -> Node? { @owners().owner_of(id) }
 
 // Returns an idle bus, whose nodes are numbered from 0.
 pub fn Bus.new(node_count: NodeCount) -> Bus {
@@ -138,9 +141,9 @@ pub fn Bus.send(edit self, node: Node, frame: Frame) fails IdTaken | WrongKind {
 
   // It's only refused if the identifier is another node's or carries readings, and is otherwise
   // queued just once.
-  claim fails == not (old self).outboxes().is_open_to(node, frame.id, :ordinary)
+  claim fails == not (old self).owners().is_open_to(node, frame.id, :ordinary)
   claim if succeeds {
-    @outboxes().has_reserved((old self).outboxes(), node, frame.id, :ordinary)
+    @owners().has_reserved((old self).owners(), node, frame.id, :ordinary)
   }
 
   claim if fails { identical(self, old self) }
@@ -181,7 +184,7 @@ pub fn Bus.post(edit self, node: Node, frame: Frame, lifetime: Lifetime)
   require node < @node_count
   claim fails == not (old @network).accepts_reading(node, frame.id)
   claim if succeeds {
-    @outboxes().has_reserved((old self).outboxes(), node, frame.id, :reading)
+    @owners().has_reserved((old self).owners(), node, frame.id, :reading)
   }
 
   claim if fails { identical(self, old self) }
@@ -208,7 +211,7 @@ pub fn Bus.repeat(
   require node < @node_count
   claim fails == not (old @network).accepts_reading(node, frame.id)
   claim if succeeds {
-    @outboxes().has_reserved((old self).outboxes(), node, frame.id, :reading)
+    @owners().has_reserved((old self).owners(), node, frame.id, :reading)
   }
 
   claim if fails { identical(self, old self) }
@@ -269,7 +272,7 @@ pub fn Bus.hand_over(edit self, from: Node, id: Id, to: Node) fails NotOwner | S
   claim fails == not (old self).outboxes().may_hand_over(from, id, to)
   claim if fails or to == from { identical(self, old self) }
   claim if succeeds {
-    @outboxes().has_reserved((old self).outboxes(), to, id, (old self).outboxes().kind_of(id))
+    @owners().has_reserved((old self).owners(), to, id, (old self).owners().kind_of(id))
       and @network.repeats.has_handed_over((old @network).repeats, id, to)
   }
 

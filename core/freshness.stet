@@ -20,12 +20,12 @@ spec fn NodeState.is_attempting(self) -> Bool {
 
 spec fn Network.has_reserved_repeats(self) -> Bool {
   every id: Id {
-    if @repeats.get(id) is some(repeat) { @outboxes.is_reserved(repeat.node, id, :reading) }
+    if @repeats.get(id) is some(repeat) { @outboxes.owners.is_reserved(repeat.node, id, :reading) }
   }
 }
 
 spec fn Network.accepts_reading(self, node: Node, id: Id) -> Bool {
-  @outboxes.is_open_to(node, id, :reading) and @repeats.get(id) is none
+  @outboxes.owners.is_open_to(node, id, :reading) and @repeats.get(id) is none
 }
 
 // If this identifier had a beat in this bit, it has posted its reading, and its next beat is a
@@ -55,12 +55,12 @@ spec fn Network.has_accounted_for_frames(self, before: Network) -> Bool {
   opaque
 
   (every id: Id {
-    if before.outboxes.kind_of(id) is :reading { @outboxes.kind_of(id) is :reading }
+    if before.outboxes.owners.kind_of(id) is :reading { @outboxes.owners.kind_of(id) is :reading }
   })
     and (every node: Node {
       every queued: Queued {
         @missing(node, queued) == before.missing(node, queued)
-          and if @outboxes.kind_of(queued.frame.id) is :ordinary {
+          and if @outboxes.owners.kind_of(queued.frame.id) is :ordinary {
             @state_of(node).accounts_for(queued) == before.state_of(node).accounts_for(queued)
           }
       }

@@ -1,10 +1,10 @@
 // The frames that each node has yet to send. A node always competes with its most urgent frame, or
 // one of low priority could hold up the rest for longer than their bounds allow.
 import ./arbitration { Identifiers }
-import ./frame { Frame, Id, id_count }
-import ./id_set { IdSet }
+import ./frame { Frame, Id }
 import ./nodes { Mask, Node, first, has, max_nodes, only }
 import ./outbox { DropReason, Outbox, Queued }
+import ./owners { FrameKind, IdTaken, NotOwner, Owners, StillQueued, WrongKind }
 import ./time { Lifetime, Time, end_of_time, time_after }
 import ./timers { Timers }
 
@@ -12,12 +12,9 @@ pub data Posting { node: Node, queued: Queued, lifetime: Lifetime }
 
 pub type Outboxes {
   by_node: List<Outbox>,
-  // The node that each identifier belongs to.
-  owners: List<Node?>,
+  pub readonly owners: Owners = Owners(),
   // The node that had an identifier at its latest posting, if it has been handed over since.
   former_owners: Map<Id, Node> = Map(),
-  // The identifiers that carry readings.
-  reading_ids: IdSet = IdSet(),
   // The identifiers of the loaded frames.
   pub readonly identifiers: Identifiers = Identifiers(),
   // The nodes that have a frame to send.
@@ -30,7 +27,7 @@ pub type Outboxes {
   pub readonly expiries: Timers = Timers(),
   // Every reading that has been posted, oldest first.
   pub readonly postings: ProofOnly<List<Posting>> = proof_only([]),
-} where by_node.size == max_nodes and owners.size == id_count
+} where by_node.size == max_nodes
   claim every node: Node { has(@pending, node) == (@by_node[node].backlog() > 0) }
   claim every node: Node {
     if has(@needing_load, node) { has(@pending, node) }
@@ -47,13 +44,15 @@ pub type Outboxes {
   // Only an identifier's owner holds ordinary frames with it, and one node at most a fresh reading.
   claim every node: Node {
     every queued: Queued {
-      if @by_node[node].has_ordinary(queued) { @owners[queued.frame.id] == node }
+      if @by_node[node].has_ordinary(queued) { @owners.owner_of(queued.frame.id) == node }
     }
   }
 
   claim every node: Node {
     every id: Id {
-      if @by_node[node].fresh(id) is not none { (@former_owners.get(id) else @owners[id]) == node }
+      if @by_node[node].fresh(id) is not none {
+        (@former_owners.get(id) else @owners.owner_of(id)) == node
+      }
     }
   }
 
@@ -61,21 +60,19 @@ pub type Outboxes {
     has(@outdated, node) == (@by_node[node].drop_reason() is not none)
   }
   claim every id: Id {
-    if @owners[id] is none {
-      not @reading_ids.has(id) and @expiries.time_of(id) == end_of_time
-    }
+    if @owners.owner_of(id) is none { @expiries.time_of(id) == end_of_time }
   }
 
   // An identifier's frames are all of its kind.
   claim every node: Node {
     every queued: Queued {
-      if @by_node[node].has_ordinary(queued) { not @reading_ids.has(queued.frame.id) }
+      if @by_node[node].has_ordinary(queued) { @owners.kind_of(queued.frame.id) is :ordinary }
     }
   }
 
   claim every node: Node {
     if has(@outdated, node) {
-      @by_node[node].loaded() is some(queued) and @reading_ids.has(queued.frame.id)
+      @by_node[node].loaded() is some(queued) and @owners.kind_of(queued.frame.id) is :reading
     }
   }
 
@@ -83,7 +80,7 @@ pub type Outboxes {
   claim every node: Node {
     every id: Id {
       if @by_node[node].fresh(id) is some(queued) {
-        @reading_ids.has(id)
+        @owners.kind_of(id) is :reading
           and latest(@postings, id) is some(posting)
           and posting.queued == queued
           and @expiries.time_of(id) == min(queued.queued_at + posting.lifetime, end_of_time)
@@ -96,122 +93,48 @@ pub spec fn latest(postings: [Posting], id: Id) -> Posting? {
   if last.queued.frame.id == id { last } else { latest(postings[..postings.size - 1], id) }
 }
 
-// Two nodes with one identifier would tie in arbitration, and then spoil each other's data.
-pub data IdTaken { id: Id, owner: Node }
-
-IdTaken is Shown {
-  fn text(self) -> Text { "identifier 0x{@id.hex(3)} belongs to node {@owner}" }
-}
-
-pub data NotOwner { id: Id, node: Node }
-
-NotOwner is Shown {
-  fn text(self) -> Text { "node {@node} doesn't own identifier 0x{@id.hex(3)}" }
-}
-
-// A node can only be rid of ordinary frames by sending them, and they'd tie with a new owner's.
-pub data StillQueued { id: Id, node: Node }
-
-StillQueued is Shown {
-  fn text(self) -> Text {
-    "node {@node} still has ordinary frames with identifier 0x{@id.hex(3)}"
-  }
-}
-
-pub type FrameKind = ordinary | reading
-
-// The identifier has been used for the other kind of frame, which is the one that it `carries`.
-pub data WrongKind { id: Id, carries: FrameKind }
-
-WrongKind is Shown {
-  fn text(self) -> Text {
-    frames = if @carries is :reading { "readings" } else { "ordinary frames" }
-    "identifier 0x{@id.hex(3)} carries {frames}"
-  }
-}
-
 pub fn Outboxes.new() -> Outboxes {
   claim result.pending == 0 and result.outdated == 0
 
-  Outboxes {
-    by_node: List.filled_by(max_nodes, _ => Outbox()),
-    owners: List.filled(id_count, none),
-  }
+  Outboxes { by_node: List.filled_by(max_nodes, _ => Outbox()) }
 }
 
 pub spec fn Outboxes.of_node(self, node: Node) -> Outbox { @by_node[node] }
 
-pub fn Outboxes.owner_of(self, id: Id) -> Node? { @owners[id] }
-
 // The only node that can hold a reading with this identifier that isn't outdated.
-pub fn Outboxes.holder_of(self, id: Id) -> Node? { @former_owners.get(id) else @owners[id] }
-
-// It's ordinary if the identifier hasn't been used.
-pub fn Outboxes.kind_of(self, id: Id) -> FrameKind {
-  if @reading_ids.has(id) { :reading } else { :ordinary }
+pub fn Outboxes.holder_of(self, id: Id) -> Node? {
+  @former_owners.get(id) else @owners.owner_of(id)
 }
 
-// Gives an unused identifier to a node, for one kind of frame.
 pub fn Outboxes.reserve(edit self, node: Node, id: Id, kind: FrameKind) fails IdTaken | WrongKind {
-  claim fails == not (old self).is_open_to(node, id, kind)
-  claim if fails or (old self).owner_of(id) is not none { identical(self, old self) }
-  claim if succeeds { @has_reserved(old self, node, id, kind) }
-
-  if @owners[id] is some(owner) {
-    if owner != node { fail IdTaken { id, owner } }
-    if @kind_of(id) != kind { fail WrongKind { id, carries: @kind_of(id) } }
-    return
-  }
-
-  @owners[id] = node
-  if kind is :reading { @reading_ids.add(id) }
+  @owners.reserve(node, id, kind)
 }
 
 // A reading stays behind, since the new owner's first one replaces it before the two can compete.
 pub fn Outboxes.hand_over(edit self, from: Node, id: Id, to: Node) fails NotOwner | StillQueued {
   claim fails == not (old self).may_hand_over(from, id, to)
   claim if fails or to == from { identical(self, old self) }
-  claim if succeeds { @has_reserved(old self, to, id, (old self).kind_of(id)) }
+  claim if succeeds {
+    @owners.has_reserved(old @owners, to, id, (old @owners).kind_of(id))
+  }
+
   claim identical(self, Outboxes { ..old self, owners: @owners, former_owners: @former_owners })
 
-  if @owners[id] != from { fail NotOwner { id, node: from } }
+  @owners.check_owner(from, id)
   if to == from { return }
-  if @kind_of(id) is :reading {
-    if not @former_owners.has(id) { @former_owners[id] = from }
-  } else if @by_node[from].has_ordinary_with(id) {
+  if @owners.kind_of(id) is :ordinary and @by_node[from].has_ordinary_with(id) {
     fail StillQueued { id, node: from }
   }
 
-  @owners[id] = to
+  @owners.hand_over(id, to)
+  if @owners.kind_of(id) is :reading and not @former_owners.has(id) { @former_owners[id] = from }
 }
 
 pub spec fn Outboxes.may_hand_over(self, from: Node, id: Id, to: Node) -> Bool {
-  @owner_of(id) == from
+  @owners.owner_of(id) == from
     and (to == from or every queued: Queued {
       if @of_node(from).has_ordinary(queued) { queued.frame.id != id }
     })
-}
-
-pub spec fn Outboxes.is_reserved(self, node: Node, id: Id, kind: FrameKind) -> Bool {
-  @owner_of(id) == node and @kind_of(id) == kind
-}
-
-pub spec fn Outboxes.is_open_to(self, node: Node, id: Id, kind: FrameKind) -> Bool {
-  @owner_of(id) is none or @is_reserved(node, id, kind)
-}
-
-// Whether this identifier is reserved, and no other has changed its node or its kind.
-pub spec fn Outboxes.has_reserved(
-  self,
-  before: Outboxes,
-  node: Node,
-  id: Id,
-  kind: FrameKind,
-) -> Bool {
-  @is_reserved(node, id, kind) and every other: Id {
-    other == id
-      or (@owner_of(other) == before.owner_of(other) and @kind_of(other) == before.kind_of(other))
-  }
 }
 
 pub fn Outboxes.push(edit self, node: Node, frame: Frame, now: Time) fails IdTaken | WrongKind {
@@ -237,7 +160,7 @@ pub fn Outboxes.push(edit self, node: Node, frame: Frame, now: Time) fails IdTak
 // Adds a reading, whose identifier has been reserved. Returns the one that it has removed from that
 // identifier's holder, if any.
 pub fn Outboxes.post(edit self, node: Node, queued: Queued, lifetime: Lifetime) -> Queued? {
-  proved require @is_reserved(node, queued.frame.id, :reading)
+  proved require @owners.is_reserved(node, queued.frame.id, :reading)
   claim (old self).holder_of(queued.frame.id) is some(holder)
     and @has_exchanged(old self, holder, result, Posting { node, queued, lifetime })
   claim @postings == old @postings + [Posting { node, queued, lifetime }]
@@ -291,25 +214,26 @@ pub spec fn Outboxes.has_exchanged(
   removed: Queued?,
   added: Posting?,
 ) -> Bool {
-  (if removed is some(queued) { @kind_of(queued.frame.id) is :reading }) and every node: Node {
-    (outbox, earlier) = (@of_node(node), before.of_node(node))
-    outbox.loaded() == earlier.loaded()
-      and (node == holder or outbox.drop_reason() == earlier.drop_reason())
-      and (node == holder or node == added?.node or identical(outbox, earlier))
-      and every queued: Queued {
-        outbox.copies(queued)
-          == earlier.copies(queued)
-            + Int(added is some(posting) and posting.node == node and posting.queued == queued)
-            - Int(node == holder and removed == queued)
-      }
-  }
+  (if removed is some(queued) { @owners.kind_of(queued.frame.id) is :reading })
+    and every node: Node {
+      (outbox, earlier) = (@of_node(node), before.of_node(node))
+      outbox.loaded() == earlier.loaded()
+        and (node == holder or outbox.drop_reason() == earlier.drop_reason())
+        and (node == holder or node == added?.node or identical(outbox, earlier))
+        and every queued: Queued {
+          outbox.copies(queued)
+            == earlier.copies(queued)
+              + Int(added is some(posting) and posting.node == node and posting.queued == queued)
+              - Int(node == holder and removed == queued)
+        }
+    }
 }
 
 // Rule 10: whether the node's loaded frame is an ordinary one, or else is the newest reading with
 // its identifier, and within its lifetime.
 pub spec fn Outboxes.may_start(self, node: Node, now: Int) -> Bool {
   queued = @of_node(node).loaded() else return false
-  if @kind_of(queued.frame.id) is :ordinary { return true }
+  if @owners.kind_of(queued.frame.id) is :ordinary { return true }
   latest(@postings, queued.frame.id) is some(posting)
     and posting.queued == queued
     and now < queued.queued_at + posting.lifetime

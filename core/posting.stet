@@ -11,7 +11,7 @@ fn Network.reserve_reading(edit self, node: Node, id: Id)
   claim if fails {
     identical(self, old self)
   } else {
-    @outboxes.has_reserved(old @outboxes, node, id, :reading)
+    @outboxes.owners.has_reserved(old @outboxes.owners, node, id, :reading)
   }
 
   claim @has_only_refreshed(old self) and @has_reserved_repeats()
@@ -22,7 +22,9 @@ fn Network.reserve_reading(edit self, node: Node, id: Id)
 }
 
 fn Network.post(edit self, node: Node, frame: Frame, lifetime: Lifetime) {
-  proved require @is_sound(), @is_up_to_date(), @outboxes.is_reserved(node, frame.id, :reading)
+  proved require @is_sound(),
+    @is_up_to_date(),
+    @outboxes.owners.is_reserved(node, frame.id, :reading)
   claim @has_only_refreshed(old self) and @is_up_to_date()
   claim @outboxes.postings
     == (old @outboxes).postings

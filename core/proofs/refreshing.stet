@@ -40,7 +40,10 @@ proof fn rules_add_up(early: Network, middle: Network, late: Network) {
 proof fn following_keeps_rules(before: Network, after: Network) {
   require after.follows(before), after.drops == before.drops
   require after.outboxes.postings == before.outboxes.postings
-  require every id: Id { after.outboxes.kind_of(id) == before.outboxes.kind_of(id) }
+  require every id: Id {
+    after.outboxes.owners.kind_of(id) == before.outboxes.owners.kind_of(id)
+  }
+
   claim after.has_kept_rules(before)
 }
 
