@@ -1,6 +1,6 @@
 // The bus: a wire, and the nodes on it.
 
-part network, protocol, signals, restarting, shortcuts, posting
+part network, protocol, signals, restarting, shortcuts, post_and_drop
 part node_state, freshness, traffic, voyage
 part proofs/moving, proofs/in_step, proofs/order, proofs/refreshing, proofs/ties
 
@@ -10,9 +10,10 @@ import ./faults { Charge, Faults, Health }
 import ./frame { Bit, Frame, Id, ack_bits, end_bits, id_bits, id_count, intermission_bits }
 import ./nodes { Mask, Node, NodeCount, NodeSet, first, first_nodes, has, has_several, only }
 import ./outbox { DropReason, Outbox, Queued }
-import ./outboxes { Outboxes, Posting, latest }
+import ./outboxes { Outboxes }
 import ./owners { IdTaken, NotOwner, Owners, StillQueued, WrongKind }
 import ./pauses { Pauses, longest_pause }
+import ./postings { Posting, latest }
 import ./reader { Reader, bit_was_sent, stuffed_length, zero_is_lower }
 import ./repeats { AlreadyRepeating, NotRepeating, Repeat, Repeats }
 import ./schedule { keep_their_bounds, orderly_waits_are_bounded }
@@ -190,8 +191,8 @@ pub fn Bus.post(edit self, node: Node, frame: Frame, lifetime: Lifetime)
   claim if fails { identical(self, old self) }
   claim @network.has_only_refreshed(old @network) and @network.has_kept_order(old @network)
   claim if succeeds {
-    @outboxes().postings
-      == (old self).outboxes().postings
+    @outboxes().postings.history
+      == (old self).outboxes().postings.history
         + [Posting { node, queued: Queued { frame, queued_at: @now }, lifetime }]
   }
 
@@ -283,7 +284,7 @@ pub fn Bus.hand_over(edit self, from: Node, id: Id, to: Node) fails NotOwner | S
     repeats: @network.repeats,
   })
 
-  claim @outboxes().postings == (old self).outboxes().postings
+  claim @outboxes().postings.history == (old self).outboxes().postings.history
   claim every node: Node { identical(@state_of(node), (old self).state_of(node)) }
   claim @network.has_only_refreshed(old @network) and @network.has_kept_order(old @network)
 

@@ -31,10 +31,10 @@ spec fn Network.accepts_reading(self, node: Node, id: Id) -> Bool {
 // If this identifier had a beat in this bit, it has posted its reading, and its next beat is a
 // period later. Otherwise it has posted nothing, and its next beat hasn't moved.
 spec fn Network.has_kept_beat(self, before: Network, id: Id, is_due: Bool) -> Bool {
-  posting = latest(@outboxes.postings, id)
+  posting = latest(@outboxes.postings.history, id)
   next_beat = @repeats.beats.time_of(id)
   if not is_due {
-    return posting == latest(before.outboxes.postings, id)
+    return posting == latest(before.outboxes.postings.history, id)
       and next_beat == before.repeats.beats.time_of(id)
   }
 
@@ -74,7 +74,7 @@ spec fn Network.has_accounted_for_frames(self, before: Network) -> Bool {
 
 // The copies that a node has posted, less those that it holds, has reported as sent or has dropped.
 spec fn Network.missing(self, node: Node, queued: Queued) -> Int {
-  @outboxes.postings.count(posting => posting.node == node and posting.queued == queued)
+  @outboxes.postings.history.count(posting => posting.node == node and posting.queued == queued)
     - @state_of(node).accounts_for(queued)
     - @drops.count(drop => drop.node == node and drop.queued == queued)
 }

@@ -1,20 +1,20 @@
 // The frames that each node has yet to send. A node always competes with its most urgent frame, or
 // one of low priority could hold up the rest for longer than their bounds allow.
+//
+// `Owners` says which node may queue an identifier, and `Postings` which reading is its latest. The
+// claims here say that the queues agree with those two.
 import ./arbitration { Identifiers }
 import ./frame { Frame, Id }
 import ./nodes { Mask, Node, first, has, max_nodes, only }
 import ./outbox { DropReason, Outbox, Queued }
 import ./owners { FrameKind, IdTaken, NotOwner, Owners, StillQueued, WrongKind }
-import ./time { Lifetime, Time, end_of_time, time_after }
-import ./timers { Timers }
-
-pub data Posting { node: Node, queued: Queued, lifetime: Lifetime }
+import ./postings { Posting, Postings, latest }
+import ./time { Lifetime, Time, end_of_time }
 
 pub type Outboxes {
   by_node: List<Outbox>,
   pub readonly owners: Owners = Owners(),
-  // The node that had an identifier at its latest posting, if it has been handed over since.
-  former_owners: Map<Id, Node> = Map(),
+  pub readonly postings: Postings = Postings(),
   // The identifiers of the loaded frames.
   pub readonly identifiers: Identifiers = Identifiers(),
   // The nodes that have a frame to send.
@@ -23,10 +23,6 @@ pub type Outboxes {
   needing_load: Mask = 0,
   // The nodes whose loaded frame is a reading that has been replaced, or has expired.
   pub readonly outdated: Mask = 0,
-  // When the lifetime of each identifier's latest reading is over, even if that has been sent.
-  pub readonly expiries: Timers = Timers(),
-  // Every reading that has been posted, oldest first.
-  pub readonly postings: ProofOnly<List<Posting>> = proof_only([]),
 } where by_node.size == max_nodes
   claim every node: Node { has(@pending, node) == (@by_node[node].backlog() > 0) }
   claim every node: Node {
@@ -50,9 +46,7 @@ pub type Outboxes {
 
   claim every node: Node {
     every id: Id {
-      if @by_node[node].fresh(id) is not none {
-        (@former_owners.get(id) else @owners.owner_of(id)) == node
-      }
+      if @by_node[node].fresh(id) is not none { @postings.poster_of(id) == node }
     }
   }
 
@@ -60,7 +54,7 @@ pub type Outboxes {
     has(@outdated, node) == (@by_node[node].drop_reason() is not none)
   }
   claim every id: Id {
-    if @owners.owner_of(id) is none { @expiries.time_of(id) == end_of_time }
+    if @owners.owner_of(id) is none { @postings.expiries.time_of(id) == end_of_time }
   }
 
   // An identifier's frames are all of its kind.
@@ -81,17 +75,13 @@ pub type Outboxes {
     every id: Id {
       if @by_node[node].fresh(id) is some(queued) {
         @owners.kind_of(id) is :reading
-          and latest(@postings, id) is some(posting)
+          and latest(@postings.history, id) is some(posting)
           and posting.queued == queued
-          and @expiries.time_of(id) == min(queued.queued_at + posting.lifetime, end_of_time)
+          and @postings.expiries.time_of(id)
+            == min(queued.queued_at + posting.lifetime, end_of_time)
       }
     }
   }
-
-pub spec fn latest(postings: [Posting], id: Id) -> Posting? {
-  last = postings.last() else return none
-  if last.queued.frame.id == id { last } else { latest(postings[..postings.size - 1], id) }
-}
 
 pub fn Outboxes.new() -> Outboxes {
   claim result.pending == 0 and result.outdated == 0
@@ -100,11 +90,6 @@ pub fn Outboxes.new() -> Outboxes {
 }
 
 pub spec fn Outboxes.of_node(self, node: Node) -> Outbox { @by_node[node] }
-
-// The only node that can hold a reading with this identifier that isn't outdated.
-pub fn Outboxes.holder_of(self, id: Id) -> Node? {
-  @former_owners.get(id) else @owners.owner_of(id)
-}
 
 pub fn Outboxes.reserve(edit self, node: Node, id: Id, kind: FrameKind) fails IdTaken | WrongKind {
   @owners.reserve(node, id, kind)
@@ -118,7 +103,7 @@ pub fn Outboxes.hand_over(edit self, from: Node, id: Id, to: Node) fails NotOwne
     @owners.has_reserved(old @owners, to, id, (old @owners).kind_of(id))
   }
 
-  claim identical(self, Outboxes { ..old self, owners: @owners, former_owners: @former_owners })
+  claim identical(self, Outboxes { ..old self, owners: @owners })
 
   @owners.check_owner(from, id)
   if to == from { return }
@@ -127,7 +112,6 @@ pub fn Outboxes.hand_over(edit self, from: Node, id: Id, to: Node) fails NotOwne
   }
 
   @owners.hand_over(id, to)
-  if @owners.kind_of(id) is :reading and not @former_owners.has(id) { @former_owners[id] = from }
 }
 
 pub spec fn Outboxes.may_hand_over(self, from: Node, id: Id, to: Node) -> Bool {
@@ -161,33 +145,34 @@ pub fn Outboxes.push(edit self, node: Node, frame: Frame, now: Time) fails IdTak
 // identifier's holder, if any.
 pub fn Outboxes.post(edit self, node: Node, queued: Queued, lifetime: Lifetime) -> Queued? {
   proved require @owners.is_reserved(node, queued.frame.id, :reading)
-  claim (old self).holder_of(queued.frame.id) is some(holder)
-    and @has_exchanged(old self, holder, result, Posting { node, queued, lifetime })
-  claim @postings == old @postings + [Posting { node, queued, lifetime }]
-  claim @expiries.next >= min(old @expiries.next, queued.queued_at)
 
-  replaced = @outdate(@holder_of(queued.frame.id) else never, queued.frame.id, :replaced)
-  _ = @former_owners.swap_remove(queued.frame.id)
+  spec holder = (old @postings).poster_of(queued.frame.id) else node
+
+  claim @has_exchanged(old self, holder, result, Posting { node, queued, lifetime })
+  claim @postings.history == old @postings.history + [Posting { node, queued, lifetime }]
+  claim @postings.expiries.next >= min(old @postings.expiries.next, queued.queued_at)
+
+  replaced = @outdate(@postings.poster_of(queued.frame.id) else node, queued.frame.id, :replaced)
   @by_node[node].post(queued)
   @pending |= only(node)
   @needing_load |= only(node)
-  @expiries.set(queued.frame.id, time_after(queued.queued_at, lifetime))
-  @postings = proof_only(@postings + [Posting { node, queued, lifetime }])
+  @postings.add(Posting { node, queued, lifetime })
   replaced
 }
 
 // Ends the lifetime of an identifier's reading. Returns the reading, if that has removed it.
 pub fn Outboxes.expire(edit self, node: Node, id: Id) -> Queued? {
-  proved require @holder_of(id) == node
-  claim @has_exchanged(old self, node, result, none) and @expiries.next >= old @expiries.next
+  proved require @postings.poster_of(id) == node
+  claim @has_exchanged(old self, node, result, none)
+    and @postings.expiries.next >= old @postings.expiries.next
   claim every now: Int {
-    if (old @expiries).time_of(id) <= now < end_of_time {
-      0 <= @expiries.due_by(now) < (old @expiries).due_by(now)
+    if (old @postings.expiries).time_of(id) <= now < end_of_time {
+      0 <= @postings.expiries.due_by(now) < (old @postings.expiries).due_by(now)
     }
   }
 
   expired = @outdate(node, id, :expired)
-  @expiries.cancel(id)
+  @postings.cancel_expiry(id)
   expired
 }
 
@@ -234,7 +219,7 @@ pub spec fn Outboxes.has_exchanged(
 pub spec fn Outboxes.may_start(self, node: Node, now: Int) -> Bool {
   queued = @of_node(node).loaded() else return false
   if @owners.kind_of(queued.frame.id) is :ordinary { return true }
-  latest(@postings, queued.frame.id) is some(posting)
+  latest(@postings.history, queued.frame.id) is some(posting)
     and posting.queued == queued
     and now < queued.queued_at + posting.lifetime
 }

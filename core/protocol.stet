@@ -225,7 +225,7 @@ fn Network.read_idle(edit self, nodes: Mask, bit: Bit) {
 // Makes `starting` the senders of a new frame, and the rest of `nodes` its receivers.
 fn Network.choose_senders(edit self, nodes: Mask, starting: Mask) {
   proved require starting & ~(nodes & @outboxes.pending) == 0
-  proved require nodes & @outboxes.outdated == 0, @now < @outboxes.expiries.next
+  proved require nodes & @outboxes.outdated == 0, @now < @outboxes.postings.expiries.next
 
   // Every attempt starts here, and none is of a reading that has been replaced or has expired.
   claim every node: Node {

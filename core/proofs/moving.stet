@@ -4,7 +4,7 @@ part of bus
 
 // Whether these nodes have just left this phase, and have yet to be given their next.
 spec fn Network.are_moving(self, nodes: Mask, phase: Phase) -> Bool {
-  @now < @outboxes.expiries.next
+  @now < @outboxes.postings.expiries.next
     and (phase.is_in_frame() or nodes & @outboxes.outdated == 0)
     and phase.is_unfinished()
     and @have_one_sender(nodes, phase)
@@ -131,7 +131,7 @@ spec fn Network.is_partway(self, before: Network, count: Int, level: Bit, misrea
 proof fn group_is_ready(network: Network, before: Network, index: Int, level: Bit, misread: Mask) {
   require 0 <= index < before.groups.size, before.is_sound()
   require network.is_partway(before, index, level, misread)
-  require network.now < network.outboxes.expiries.next
+  require network.now < network.outboxes.postings.expiries.next
   require before.has_dropped_all_but(0)
 
   spec group = before.groups[index]

@@ -39,7 +39,7 @@ proof fn rules_add_up(early: Network, middle: Network, late: Network) {
 
 proof fn following_keeps_rules(before: Network, after: Network) {
   require after.follows(before), after.drops == before.drops
-  require after.outboxes.postings == before.outboxes.postings
+  require after.outboxes.postings.history == before.outboxes.postings.history
   require every id: Id {
     after.outboxes.owners.kind_of(id) == before.outboxes.owners.kind_of(id)
   }

@@ -26,11 +26,12 @@ fn Network.post(edit self, node: Node, frame: Frame, lifetime: Lifetime) {
     @is_up_to_date(),
     @outboxes.owners.is_reserved(node, frame.id, :reading)
   claim @has_only_refreshed(old self) and @is_up_to_date()
-  claim @outboxes.postings
-    == (old @outboxes).postings
+  claim @outboxes.postings.history
+    == (old @outboxes).postings.history
       + [Posting { node, queued: Queued { frame, queued_at: @now }, lifetime }]
 
-  holder = @outboxes.holder_of(frame.id) else never
+  // After a hand-over, the reading that this one replaces may be on another node.
+  holder = @outboxes.postings.poster_of(frame.id) else node
   if @outboxes.post(node, Queued { frame, queued_at: @now }, lifetime) is some(replaced) {
     @report_drop(holder, replaced, :replaced, @now)
   }
@@ -40,7 +41,7 @@ fn Network.post(edit self, node: Node, frame: Frame, lifetime: Lifetime) {
 }
 
 // The time of the next bit that has something to do as it begins.
-fn Network.next_timer(self) -> Time { min(@repeats.beats.next, @outboxes.expiries.next) }
+fn Network.next_timer(self) -> Time { min(@repeats.beats.next, @outboxes.postings.expiries.next) }
 
 fn Network.fire_timers(edit self) {
   proved require @is_sound(), @is_up_to_date(), @now < Int.max_value()
@@ -65,22 +66,24 @@ fn Network.fire_timers(edit self) {
 
   for fired in 0..id_count {
     invariant @has_only_refreshed(old self) and @is_up_to_date()
-    invariant @outboxes.expiries.due_by(@now) <= id_count - fired
+    invariant @outboxes.postings.expiries.due_by(@now) <= id_count - fired
 
-    if @outboxes.expiries.next > @now { break }
-    @expire(@outboxes.expiries.earliest())
+    if @outboxes.postings.expiries.next > @now { break }
+    @expire(@outboxes.postings.expiries.earliest())
   }
 }
 
 fn Network.expire(edit self, id: Id) {
   proved require @is_sound(),
     @is_up_to_date(),
-    @outboxes.expiries.time_of(id) == @now,
+    @outboxes.postings.expiries.time_of(id) == @now,
     @now < Int.max_value()
   claim @has_only_refreshed(old self) and @is_up_to_date()
-  claim 0 <= @outboxes.expiries.due_by(@now) < (old @outboxes).expiries.due_by(@now)
+  claim 0
+    <= @outboxes.postings.expiries.due_by(@now)
+    < (old @outboxes).postings.expiries.due_by(@now)
 
-  node = @outboxes.holder_of(id) else never
+  node = @outboxes.postings.poster_of(id) else never
   if @outboxes.expire(node, id) is some(expired) { @report_drop(node, expired, :expired, @now) }
   prove @has_only_refreshed(old self) and @has_dropped_all_but(only(node))
   @drop_if_outdated(node, @now)
