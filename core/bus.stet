@@ -1,7 +1,7 @@
 // The bus: a wire, and the nodes on it.
 
 part network, protocol, signals, restarting, shortcuts, post_and_drop
-part node_state, freshness, traffic, voyage
+part node_state, rule_sets, freshness, traffic, voyage
 part proofs/moving, proofs/in_step, proofs/order, proofs/refreshing, proofs/ties
 
 import ./arbitration
@@ -337,8 +337,12 @@ pub fn Bus.step(edit self, noise: Noise = Noise {}) -> ignorable Wire fails OutO
   }
 
   // A frame isn't sent without an acknowledgment, and a node that gives one honors it.
-  claim if succeeds {
-    @network.has_kept_to_acks(old @network, result.level, noise.misread_by.mask)
+  claim every node: Node {
+    (before, after) = ((old self).state_of(node), @state_of(node))
+    if succeeds {
+      after.has_waited_for_ack(before, as_read(result.level, noise.misread_by.mask, node))
+        and after.has_honored_ack(before)
+    }
   }
 
   claim if succeeds { @network.has_posted_beats(old @network) }

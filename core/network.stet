@@ -25,7 +25,7 @@ data Drop { node: Node, queued: Queued }
 fn Network.step(edit self, noise: Noise) -> ignorable Wire {
   proved require @is_sound(), @is_up_to_date(), @now < Int.max_value()
   claim @has_stepped(old self, result.level, noise.misread_by.mask)
-  claim if noise == Noise {} { @has_stayed_calm(old self) }
+  claim if noise == Noise {} { @has_stayed_in_step(old self) }
   claim @has_posted_beats(old self)
   claim result.is_driven_without((old @faults).silenced(), noise)
 
@@ -37,11 +37,11 @@ fn Network.step(edit self, noise: Noise) -> ignorable Wire {
 inline fn Network.finish_bit(edit self, noise: Noise) -> ignorable Wire {
   proved require @is_sound(), @is_up_to_date(), @now < @next_timer()
   claim @has_stepped(old self, result.level, noise.misread_by.mask)
-  claim if noise == Noise {} { @has_stayed_calm(old self) }
+  claim if noise == Noise {} { @has_stayed_in_step(old self) }
   claim result.is_driven_without((old @faults).silenced(), noise)
 
   wire = @carry_bit(noise)
-  proof following_keeps_rules(old self, self)
+  proof bits_keep_span_rules(old self, self)
   if @outboxes.outdated != 0 { @drop_failed_readings() }
   wire
 }
@@ -49,21 +49,12 @@ inline fn Network.finish_bit(edit self, noise: Noise) -> ignorable Wire {
 // Puts the current bit on the wire, has every node read it, and moves the clock on.
 inline fn Network.carry_bit(edit self, noise: Noise) -> Wire {
   proved require @is_sound(), @now < @next_timer(), @has_dropped_all_but(0)
-  claim @is_sound() and @follows(old self) and @now == old @now + 1
+  claim @is_sound() and @has_only_read_bits(old self) and @now == old @now + 1
   claim result.is_driven_without((old @faults).silenced(), noise)
-  claim @has_kept_to_acks(old self, result.level, noise.misread_by.mask)
-  claim if noise == Noise {} { @has_stayed_calm(old self) }
+  claim @has_kept_bit_rules(old self, result.level, noise.misread_by.mask)
+  claim if noise == Noise {} { @has_stayed_in_step(old self) }
   claim if noise == Noise {} and (old self).is_in_step() {
-    @has_kept_step(old self, (old @groups)[0].nodes, (old @groups)[0].phase)
-  }
-
-  claim every node: Node { @state_of(node).has_lost_for_free((old self).state_of(node)) }
-  claim every node: Node {
-    @state_of(node).has_stayed_receiver((old self).state_of(node))
-  }
-
-  claim every node: Node {
-    @state_of(node).has_paid_for_error((old self).state_of(node))
+    @has_read_quiet_bit(old self, (old @groups)[0].nodes, (old @groups)[0].phase)
   }
 
   proof groups_are_sound(self)
@@ -96,17 +87,17 @@ inline fn Network.carry_bit(edit self, noise: Noise) -> Wire {
 
 fn Network.run_until(edit self, end: Time) {
   proved require @is_sound(), @is_up_to_date(), @now <= end
-  claim @is_sound() and @is_up_to_date() and @has_kept_rules(old self)
-  claim @now == end and @has_stayed_calm(old self)
+  claim @is_sound() and @is_up_to_date() and @has_kept_span_rules(old self)
+  claim @now == end and @has_stayed_in_step(old self)
 
   // Each pass takes at least one bit.
   for earliest in @now..end {
     // The rules hold after a shortcut, just as they do after a step.
-    invariant @is_sound() and @is_up_to_date() and @has_kept_rules(old self)
+    invariant @is_sound() and @is_up_to_date() and @has_kept_span_rules(old self)
     invariant earliest <= @now <= end
 
     // There's no noise, so nodes that began in step are still in step.
-    invariant @has_stayed_calm(old self)
+    invariant @has_stayed_in_step(old self)
 
     if @now == end { return }
     if @next_timer() <= @now { @fire_timers() }

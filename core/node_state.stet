@@ -239,16 +239,6 @@ spec fn Network.is_sound(self) -> Bool {
   }
 }
 
-spec fn Network.has_kept_to_acks(self, before: Network, level: Bit, misread: Mask) -> Bool {
-  opaque
-
-  every node: Node {
-    (after, earlier) = (@state_of(node), before.state_of(node))
-    after.has_waited_for_ack(earlier, as_read(level, misread, node))
-      and after.has_honored_ack(earlier)
-  }
-}
-
 // Whether the nodes that aren't silenced are all active and at the same bit, with no error to
 // signal or to give way for.
 spec fn Network.is_in_step(self) -> Bool {

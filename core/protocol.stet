@@ -79,21 +79,12 @@ fn Network.frame_drivers(self, senders: Mask, reader: Reader) -> Mask {
 
 fn Network.read_wire(edit self, level: Bit, misread: Mask) {
   proved require @is_sound(), @now < @next_timer(), @has_dropped_all_but(0)
-  claim @is_sound() and @follows(old self) and @now == old @now
-  claim @has_kept_to_acks(old self, level, misread)
+  claim @is_sound() and @has_only_read_bits(old self) and @now == old @now
+  claim @has_kept_bit_rules(old self, level, misread)
   claim if misread == 0
       and old @groups is [group]
       and (old self).is_quiet_bit(group.nodes, group.phase, level) {
-    @has_kept_step(old self, group.nodes, group.phase)
-  }
-
-  claim every node: Node { @state_of(node).has_lost_for_free((old self).state_of(node)) }
-  claim every node: Node {
-    @state_of(node).has_stayed_receiver((old self).state_of(node))
-  }
-
-  claim every node: Node {
-    @state_of(node).has_paid_for_error((old self).state_of(node))
+    @has_read_quiet_bit(old self, group.nodes, group.phase)
   }
 
   silenced = @faults.silenced()
@@ -109,7 +100,7 @@ fn Network.read_wire(edit self, level: Bit, misread: Mask) {
         and misread == 0
         and old @groups is [group]
         and (old self).is_quiet_bit(group.nodes, group.phase, level) {
-      @has_kept_step(old self, group.nodes, group.phase)
+      @has_read_quiet_bit(old self, group.nodes, group.phase)
     }
 
     proof group_is_ready(self, old self, index, level, misread)
@@ -125,13 +116,13 @@ inline fn Network.read_group(edit self, nodes: Mask, phase: Phase, level: Bit, m
   proved require nodes == 0 or @are_moving(nodes, phase)
   claim @now == old @now and @has_only_changed(old self, nodes)
   claim if misread == 0 and old @groups.size == 0 and (old self).is_quiet_bit(nodes, phase, level) {
-    @has_kept_step(old self, nodes, phase)
+    @has_read_quiet_bit(old self, nodes, phase)
   }
 
   claim every node: Node {
     bit = as_read(level, misread, node)
     if has(nodes, node) {
-      @state_of(node).has_stepped((old self).state_of(node).at(phase), bit)
+      @state_of(node).has_moved((old self).state_of(node).at(phase), bit)
     }
   }
 
@@ -144,7 +135,7 @@ fn Network.read_bit(edit self, nodes: Mask, phase: Phase, bit: Bit) {
   proved require @are_moving(nodes, phase)
   claim @has_moved(old self, nodes, phase, bit)
   claim if old @groups.size == 0 and (old self).is_quiet_bit(nodes, phase, bit) {
-    @has_kept_step(old self, nodes, phase)
+    @has_read_quiet_bit(old self, nodes, phase)
   }
 
   match phase {
@@ -209,7 +200,7 @@ fn Network.read_idle(edit self, nodes: Mask, bit: Bit) {
   proved require @are_moving(nodes, :idle)
   claim @has_moved(old self, nodes, :idle, bit)
   claim if old @groups.size == 0 and (old self).is_quiet_bit(nodes, :idle, bit) {
-    @has_kept_step(old self, nodes, :idle)
+    @has_read_quiet_bit(old self, nodes, :idle)
   }
 
   starting = nodes & @outboxes.pending
@@ -261,7 +252,7 @@ fn Network.read_frame(edit self, nodes: Mask, reader: Reader, bit: Bit) {
   proved require @are_moving(nodes, :frame(reader))
   claim @has_moved(old self, nodes, :frame(reader), bit)
   claim if old @groups.size == 0 and (old self).is_quiet_bit(nodes, :frame(reader), bit) {
-    @has_kept_step(old self, nodes, :frame(reader))
+    @has_read_quiet_bit(old self, nodes, :frame(reader))
   }
 
   // Being overridden in arbitration is no fault, wherever the zero came from.
@@ -360,7 +351,7 @@ fn Network.read_ack(edit self, nodes: Mask, frame: Frame?, bit: Bit) {
   proved require @are_moving(nodes, :ack(frame))
   claim @has_moved(old self, nodes, :ack(frame), bit)
   claim if old @groups.size == 0 and (old self).is_quiet_bit(nodes, :ack(frame), bit) {
-    @has_kept_step(old self, nodes, :ack(frame))
+    @has_read_quiet_bit(old self, nodes, :ack(frame))
   }
 
   proof someone_receives(self, nodes, :ack(frame))
@@ -397,7 +388,7 @@ fn Network.read_frame_end(edit self, nodes: Mask, frame: Frame, count: u8) {
   claim @has_moved(old self, nodes, :frame_end(frame, count - 1), 1)
   claim if old @groups.size == 0
       and (old self).is_quiet_bit(nodes, :frame_end(frame, count - 1), 1) {
-    @has_kept_step(old self, nodes, :frame_end(frame, count - 1))
+    @has_read_quiet_bit(old self, nodes, :frame_end(frame, count - 1))
   }
 
   proof someone_receives(self, nodes, :frame_end(frame, count - 1))
@@ -438,7 +429,7 @@ fn Network.read_intermission(edit self, nodes: Mask, count: u8, bit: Bit) {
   proved require count > 0, @are_moving(nodes, :intermission(count - 1))
   claim @has_moved(old self, nodes, :intermission(count - 1), bit)
   claim if old @groups.size == 0 and (old self).is_quiet_bit(nodes, :intermission(count - 1), bit) {
-    @has_kept_step(old self, nodes, :intermission(count - 1))
+    @has_read_quiet_bit(old self, nodes, :intermission(count - 1))
   }
 
   pausing = nodes & @pauses.due(@senders, @faults.passive())

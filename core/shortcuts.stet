@@ -13,13 +13,13 @@ fn Network.continue_frame(edit self, bit: Bit) -> Bool {
     (bit == 0) == (@drivers_in(group) & ~@faults.silenced() != 0)
   }
 
-  claim @is_sound() and @follows(old self)
+  claim @is_sound() and @has_only_read_bits(old self)
   claim result or identical(self, old self)
   claim if result and (old self).is_in_step() {
-    @has_kept_step(old self, (old @groups)[0].nodes, (old @groups)[0].phase)
+    @has_read_quiet_bit(old self, (old @groups)[0].nodes, (old @groups)[0].phase)
   }
 
-  claim if result { @has_kept_to_acks(old self, bit, 0) }
+  claim if result { @has_kept_bit_rules(old self, bit, 0) }
 
   if @groups.size != 1 or @groups[0].nodes & @senders == 0 { return false }
   proof body_bit_is_sent(self, bit)
@@ -50,8 +50,8 @@ fn Network.skip_ahead(edit self, end: Time) -> Bool {
   claim if result {
     @is_sound()
       and @is_up_to_date()
-      and @has_kept_rules(old self)
-      and @has_stayed_calm(old self)
+      and @has_kept_span_rules(old self)
+      and @has_stayed_in_step(old self)
       and old @now < @now <= end
   } else {
     identical(self, old self)
@@ -72,7 +72,7 @@ fn Network.skip_ahead(edit self, end: Time) -> Bool {
   if not has_several(nodes) or end - @now < longest_frame_bits { return false }
   proof nothing_is_outdated(self, nodes)
   @carry_frame(nodes)
-  proof following_keeps_rules(old self, self)
+  proof bits_keep_span_rules(old self, self)
   true
 }
 
@@ -81,8 +81,10 @@ fn Network.carry_frame(edit self, nodes: Mask) {
   proved require @is_idle(nodes), has_several(nodes)
   proved require nodes & @outboxes.pending != 0, @outboxes.outdated == 0
   proved require @now <= @next_timer() - longest_frame_bits
-  claim @is_sound() and @follows(old self) and old @now < @now <= old @now + longest_frame_bits
-  claim @has_stayed_calm(old self) and @outboxes.outdated == 0
+  claim @is_sound()
+    and @has_only_read_bits(old self)
+    and old @now < @now <= old @now + longest_frame_bits
+  claim @has_stayed_in_step(old self) and @outboxes.outdated == 0
 
   start = @now
   winner = @start_frame(nodes)
@@ -103,7 +105,7 @@ fn Network.carry_frame(edit self, nodes: Mask) {
 fn Network.start_frame(edit self, nodes: Mask) -> Mask {
   proved require @is_idle(nodes), nodes & @outboxes.pending != 0, @outboxes.outdated == 0
   proved require @now <= @next_timer() - longest_frame_bits
-  claim @is_sound() and @follows(old self) and @has_winner(nodes, result)
+  claim @is_sound() and @has_only_read_bits(old self) and @has_winner(nodes, result)
   claim @has_loaded(old self, nodes & old @outboxes.pending)
   claim leads(@outboxes, nodes & old @outboxes.pending, first(result))
   claim nodes & @pauses.giving_way() == 0
@@ -119,7 +121,7 @@ fn Network.start_frame(edit self, nodes: Mask) -> Mask {
 fn Network.pass_intermission(edit self, nodes: Mask) {
   proved require @is_idle(nodes), nodes & @pauses.giving_way() == 0
   proved require @now < @next_timer() - intermission_bits, @outboxes.outdated == 0
-  claim @is_sound() and @follows(old self) and @now == old @now + intermission_bits + 1
+  claim @is_sound() and @has_only_read_bits(old self) and @now == old @now + intermission_bits + 1
   claim if (old self).is_in_step() {
     @groups == old @groups
       and @is_in_step()
@@ -145,7 +147,7 @@ fn Network.deliver(edit self, nodes: Mask, winner: Mask, start: Time) {
   // Some node that isn't silenced is there to acknowledge it.
   proved require nodes & ~winner & ~@faults.silenced() != 0
   claim @faults.has_only_credited(old @faults, nodes)
-  claim @is_sound() and @follows(old self)
+  claim @is_sound() and @has_only_read_bits(old self)
   claim @has_delivered(old self, nodes, winner, start)
   claim if old @outboxes.outdated == 0 { @outboxes.outdated == 0 }
   claim start < @now < start + longest_frame_bits - intermission_bits
@@ -161,10 +163,10 @@ fn Network.deliver(edit self, nodes: Mask, winner: Mask, start: Time) {
   @now = last_bit
 
   // This halves the proof, which is otherwise slow.
-  prove @is_sound() and @follows(old self)
+  prove @is_sound() and @has_only_read_bits(old self)
   spec received = self
   @finish_sending(winner)
-  prove @follows(received)
+  prove @has_only_read_bits(received)
 }
 
 // Runs through the identifiers that follow a start bit, and returns the contender that's left.

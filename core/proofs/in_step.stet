@@ -9,7 +9,7 @@ spec fn Network.is_quiet_bit(self, nodes: Mask, phase: Phase, bit: Bit) -> Bool 
     and (bit == 0) == (@drivers_in(Group { nodes, phase }) != 0)
 }
 
-spec fn Network.has_kept_step(self, before: Network, nodes: Mask, phase: Phase) -> Bool {
+spec fn Network.has_read_quiet_bit(self, before: Network, nodes: Mask, phase: Phase) -> Bool {
   opaque
 
   [Group { nodes: same, phase: next }] = @groups else return false
@@ -218,7 +218,9 @@ spec fn Network.has_read_body(self, before: Network, bit: Bit) -> Bool {
 
 proof fn body_bit_is_harmless(before: Network, after: Network, bit: Bit) {
   require before.is_sound(), before.is_sending_bit(bit), after.has_read_body(before, bit)
-  claim after.is_sound() and after.follows(before) and after.has_kept_to_acks(before, bit, 0)
+  claim after.is_sound()
+    and after.has_only_read_bits(before)
+    and after.has_kept_bit_rules(before, bit, 0)
 
   place_in_one_group(before.groups)
   place_in_one_group(after.groups)
@@ -228,6 +230,6 @@ proof fn body_bit_is_harmless(before: Network, after: Network, bit: Bit) {
 proof fn body_bit_keeps_step(before: Network, after: Network, bit: Bit) {
   require before.is_sending_bit(bit), after.has_read_body(before, bit)
   claim if before.is_in_step() {
-    after.has_kept_step(before, before.groups[0].nodes, before.groups[0].phase)
+    after.has_read_quiet_bit(before, before.groups[0].nodes, before.groups[0].phase)
   }
 }

@@ -27,7 +27,7 @@ spec fn Network.has_moved(self, before: Network, nodes: Mask, phase: Phase, bit:
 
   @now == before.now and @has_only_changed(before, nodes) and every node: Node {
     if has(nodes, node) {
-      @state_of(node).has_stepped(before.state_of(node).at(phase), bit)
+      @state_of(node).has_moved(before.state_of(node).at(phase), bit)
     }
   }
 }
@@ -49,40 +49,18 @@ proof fn moving_adds_up(
 
 spec fn NodeState.at(self, phase: Phase) -> NodeState { NodeState { ..self, place: :at(phase) } }
 
-spec fn NodeState.has_stepped(self, before: NodeState, bit: Bit) -> Bool {
+spec fn NodeState.has_moved(self, before: NodeState, bit: Bit) -> Bool {
   @is_sound()
-    and @follows(before)
-    and @has_lost_for_free(before)
-    and @has_stayed_receiver(before)
-    and @has_paid_for_error(before)
-    and @has_waited_for_ack(before, bit)
-    and @has_honored_ack(before)
+    and @has_only_read_bits(before)
+    and @has_kept_bit_rules(before, bit)
     and @has_advanced(before, bit)
 }
 
-// What holds over any number of bits that have no beat or drop.
-spec fn NodeState.follows(self, before: NodeState) -> Bool {
-  @has_kept_frames(before)
-    and @has_kept_silence(before)
-    and @has_paid_only_for_errors(before)
-    and @has_recovered_by_sending(before)
-}
-
-spec fn Network.follows(self, before: Network) -> Bool {
-  opaque
-
-  every node: Node {
-    if before.state_of(node).place is :off {
-      identical(@state_of(node), before.state_of(node))
-    } else {
-      @state_of(node).follows(before.state_of(node))
-    }
+proof fn bits_add_up(early: Network, middle: Network, late: Network) {
+  about middle.has_only_read_bits(early), late.has_only_read_bits(middle)
+  claim if middle.has_only_read_bits(early) and late.has_only_read_bits(middle) {
+    late.has_only_read_bits(early)
   }
-}
-
-proof fn following_adds_up(early: Network, middle: Network, late: Network) {
-  about middle.follows(early), late.follows(middle)
-  claim if middle.follows(early) and late.follows(middle) { late.follows(early) }
 }
 
 // Whether the only new events are of these nodes, and are starts or losses.
@@ -123,7 +101,7 @@ spec fn Network.is_partway(self, before: Network, count: Int, level: Bit, misrea
     if place_in(before.groups, count, node) is :off {
       identical(@state_of(node), NodeState { ..before.state_of(node), place: :off })
     } else {
-      @state_of(node).has_stepped(before.state_of(node), as_read(level, misread, node))
+      @state_of(node).has_moved(before.state_of(node), as_read(level, misread, node))
     }
   }
 }

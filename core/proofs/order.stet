@@ -166,7 +166,7 @@ proof fn step_keeps_order(before: Network, after: Network, taken: Traffic) {
     before.is_orderly(taken),
     before.is_in_step(),
     after.now == before.now + 1
-  require after.has_kept_step(before, before.groups[0].nodes, before.groups[0].phase)
+  require after.has_read_quiet_bit(before, before.groups[0].nodes, before.groups[0].phase)
   claim after.is_orderly(taken)
 
   Group { nodes, phase } = before.groups[0]
@@ -249,21 +249,10 @@ proof fn carrying_keeps_order(
   }
 }
 
-// What holds of any number of bits without noise.
-spec fn Network.has_stayed_calm(self, before: Network) -> Bool {
-  opaque
-
-  @has_kept_order(before)
-    and if before.is_in_step() {
-      @is_in_step()
-        and every node: Node { @faults.health(node).is_no_worse(before.faults.health(node)) }
-    }
-}
-
-proof fn calm_adds_up(early: Network, middle: Network, late: Network) {
-  about middle.has_stayed_calm(early), late.has_stayed_calm(middle)
-  claim if middle.has_stayed_calm(early) and late.has_stayed_calm(middle) {
-    late.has_stayed_calm(early)
+proof fn staying_in_step_adds_up(early: Network, middle: Network, late: Network) {
+  about middle.has_stayed_in_step(early), late.has_stayed_in_step(middle)
+  claim if middle.has_stayed_in_step(early) and late.has_stayed_in_step(middle) {
+    late.has_stayed_in_step(early)
   }
 }
 

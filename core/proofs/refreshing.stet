@@ -2,49 +2,21 @@
 
 part of bus
 
-// What holds over any number of bits, with their beats and drops.
-spec fn Network.has_kept_rules(self, before: Network) -> Bool {
-  opaque
-
-  @has_accounted_for_frames(before) and every node: Node {
-    (after, earlier) = (@state_of(node), before.state_of(node))
-    after.has_kept_silence(earlier)
-      and after.has_paid_only_for_errors(earlier)
-      and after.has_recovered_by_sending(earlier)
-      and if earlier.place is :off { after.place is :off and after.health == earlier.health }
+proof fn span_rules_add_up(early: Network, middle: Network, late: Network) {
+  about middle.has_kept_span_rules(early), late.has_kept_span_rules(middle)
+  claim if middle.has_kept_span_rules(early) and late.has_kept_span_rules(middle) {
+    late.has_kept_span_rules(early)
   }
 }
 
-// What holds over one bit.
-spec fn Network.has_stepped(self, before: Network, level: Bit, misread: Mask) -> Bool {
-  @is_sound()
-    and @is_up_to_date()
-    and @has_kept_rules(before)
-    and @now == before.now + 1
-    and @has_kept_to_acks(before, level, misread)
-    and every node: Node {
-      (after, earlier) = (@state_of(node), before.state_of(node))
-      after.has_lost_for_free(earlier)
-        and after.has_stayed_receiver(earlier)
-        and after.has_paid_for_error(earlier)
-    }
-}
-
-proof fn rules_add_up(early: Network, middle: Network, late: Network) {
-  about middle.has_kept_rules(early), late.has_kept_rules(middle)
-  claim if middle.has_kept_rules(early) and late.has_kept_rules(middle) {
-    late.has_kept_rules(early)
-  }
-}
-
-proof fn following_keeps_rules(before: Network, after: Network) {
-  require after.follows(before), after.drops == before.drops
+proof fn bits_keep_span_rules(before: Network, after: Network) {
+  require after.has_only_read_bits(before), after.drops == before.drops
   require after.outboxes.postings.history == before.outboxes.postings.history
   require every id: Id {
     after.outboxes.owners.kind_of(id) == before.outboxes.owners.kind_of(id)
   }
 
-  claim after.has_kept_rules(before)
+  claim after.has_kept_span_rules(before)
 }
 
 proof fn refreshing_adds_up(early: Network, middle: Network, late: Network) {
@@ -57,7 +29,7 @@ proof fn refreshing_adds_up(early: Network, middle: Network, late: Network) {
 proof fn refreshing_is_harmless(before: Network, after: Network) {
   about after.has_only_refreshed(before)
   claim if after.has_only_refreshed(before) and before.is_sound() {
-    after.is_sound() and after.has_kept_rules(before) and after.has_stayed_calm(before)
+    after.is_sound() and after.has_kept_span_rules(before) and after.has_stayed_in_step(before)
   }
 
   if after.has_only_refreshed(before) and before.is_sound() {
@@ -70,7 +42,7 @@ proof fn refreshing_is_harmless(before: Network, after: Network) {
     unfold after.has_only_refreshed(before)
     waiting_makes_no_tie(before, after)
     prove after.is_sound()
-    prove after.has_kept_rules(before)
+    prove after.has_kept_span_rules(before)
   }
 }
 
