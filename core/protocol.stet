@@ -115,9 +115,7 @@ fn Network.read_wire(edit self, level: Bit, misread: Mask) {
 inline fn Network.read_group(edit self, nodes: Mask, phase: Phase, level: Bit, misread: Mask) {
   proved require nodes == 0 or @are_moving(nodes, phase)
   claim @now == old @now and @has_only_changed(old self, nodes)
-  claim if misread == 0 and old @groups.size == 0 and (old self).is_quiet_bit(nodes, phase, level) {
-    @has_read_quiet_bit(old self, nodes, phase)
-  }
+  claim if misread == 0 { @has_moved_together(old self, nodes, phase, level) }
 
   claim every node: Node {
     bit = as_read(level, misread, node)
@@ -134,9 +132,7 @@ inline fn Network.read_group(edit self, nodes: Mask, phase: Phase, level: Bit, m
 fn Network.read_bit(edit self, nodes: Mask, phase: Phase, bit: Bit) {
   proved require @are_moving(nodes, phase)
   claim @has_moved(old self, nodes, phase, bit)
-  claim if old @groups.size == 0 and (old self).is_quiet_bit(nodes, phase, bit) {
-    @has_read_quiet_bit(old self, nodes, phase)
-  }
+  claim @has_moved_together(old self, nodes, phase, bit)
 
   match phase {
     :idle => @read_idle(nodes, bit)
@@ -157,7 +153,7 @@ fn Network.read_bit(edit self, nodes: Mask, phase: Phase, bit: Bit) {
 
 // Puts nodes in a phase for the next bit, leaving out any that have just been silenced.
 inline fn Network.enter(edit self, nodes: Mask, phase: Phase) {
-  claim if old @groups.size == 0 and nodes != 0 and nodes & @faults.passive() == 0 {
+  claim if (old self).has_placed_nobody() and nodes != 0 and nodes & @faults.passive() == 0 {
     @groups == [Group { nodes, phase }]
   }
 
@@ -185,7 +181,7 @@ inline fn Network.join(edit self, nodes: Mask, phase: Phase) {
     }
   }
 
-  claim if old @groups.size == 0 and nodes != 0 { @groups == [Group { nodes, phase }] }
+  claim if (old self).has_placed_nobody() and nodes != 0 { @groups == [Group { nodes, phase }] }
   claim if nodes == 0 { @groups == old @groups }
 
   if nodes == 0 { return }
@@ -199,9 +195,7 @@ inline fn Network.join(edit self, nodes: Mask, phase: Phase) {
 fn Network.read_idle(edit self, nodes: Mask, bit: Bit) {
   proved require @are_moving(nodes, :idle)
   claim @has_moved(old self, nodes, :idle, bit)
-  claim if old @groups.size == 0 and (old self).is_quiet_bit(nodes, :idle, bit) {
-    @has_read_quiet_bit(old self, nodes, :idle)
-  }
+  claim @has_moved_together(old self, nodes, :idle, bit)
 
   starting = nodes & @outboxes.pending
 
@@ -251,9 +245,7 @@ fn Network.choose_senders(edit self, nodes: Mask, starting: Mask) {
 fn Network.read_frame(edit self, nodes: Mask, reader: Reader, bit: Bit) {
   proved require @are_moving(nodes, :frame(reader))
   claim @has_moved(old self, nodes, :frame(reader), bit)
-  claim if old @groups.size == 0 and (old self).is_quiet_bit(nodes, :frame(reader), bit) {
-    @has_read_quiet_bit(old self, nodes, :frame(reader))
-  }
+  claim @has_moved_together(old self, nodes, :frame(reader), bit)
 
   // Being overridden in arbitration is no fault, wherever the zero came from.
   claim if reader.position < id_bits and reader.implied_bit() is none and bit == 0 {
@@ -304,7 +296,7 @@ inline fn Network.take_bit(edit self, nodes: Mask, agreeing: Mask, reader: Reade
   claim reader.expects_stuff_bit() or identical(@faults, old @faults)
   claim if agreeing != 0 or not reader.expects_stuff_bit() { nodes & @senders == agreeing }
   claim if agreeing != 0
-      and old @groups.size == 0
+      and (old self).has_placed_nobody()
       and (old self).are_in_step(nodes, :frame(reader)) {
     identical(@faults, old @faults)
       and @pauses.giving_way() == (old @pauses).giving_way()
@@ -350,9 +342,7 @@ fn Network.withdraw(edit self, losers: Mask) {
 fn Network.read_ack(edit self, nodes: Mask, frame: Frame?, bit: Bit) {
   proved require @are_moving(nodes, :ack(frame))
   claim @has_moved(old self, nodes, :ack(frame), bit)
-  claim if old @groups.size == 0 and (old self).is_quiet_bit(nodes, :ack(frame), bit) {
-    @has_read_quiet_bit(old self, nodes, :ack(frame))
-  }
+  claim @has_moved_together(old self, nodes, :ack(frame), bit)
 
   proof someone_receives(self, nodes, :ack(frame))
   if frame is none {
@@ -386,10 +376,7 @@ fn Network.raise_late_error(edit self, nodes: Mask, phase: Phase, error: BusErro
 fn Network.read_frame_end(edit self, nodes: Mask, frame: Frame, count: u8) {
   proved require count > 0, @are_moving(nodes, :frame_end(frame, count - 1))
   claim @has_moved(old self, nodes, :frame_end(frame, count - 1), 1)
-  claim if old @groups.size == 0
-      and (old self).is_quiet_bit(nodes, :frame_end(frame, count - 1), 1) {
-    @has_read_quiet_bit(old self, nodes, :frame_end(frame, count - 1))
-  }
+  claim @has_moved_together(old self, nodes, :frame_end(frame, count - 1), 1)
 
   proof someone_receives(self, nodes, :frame_end(frame, count - 1))
   if count == end_bits - 1 { @report(nodes & ~@senders, :received(frame)) }
@@ -428,9 +415,7 @@ fn Network.finish_sending(edit self, sender: Mask) {
 fn Network.read_intermission(edit self, nodes: Mask, count: u8, bit: Bit) {
   proved require count > 0, @are_moving(nodes, :intermission(count - 1))
   claim @has_moved(old self, nodes, :intermission(count - 1), bit)
-  claim if old @groups.size == 0 and (old self).is_quiet_bit(nodes, :intermission(count - 1), bit) {
-    @has_read_quiet_bit(old self, nodes, :intermission(count - 1))
-  }
+  claim @has_moved_together(old self, nodes, :intermission(count - 1), bit)
 
   pausing = nodes & @pauses.due(@senders, @faults.passive())
   if count < intermission_bits {

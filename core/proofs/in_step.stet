@@ -9,6 +9,25 @@ spec fn Network.is_quiet_bit(self, nodes: Mask, phase: Phase, bit: Bit) -> Bool 
     and (bit == 0) == (@drivers_in(Group { nodes, phase }) != 0)
 }
 
+// `read_wire` empties `groups` as a bit begins, and fills it again as it gives the nodes their next
+// phases. So there are no groups just when the first nodes are about to move.
+spec fn Network.has_placed_nobody(self) -> Bool { @groups.size == 0 }
+
+// If these nodes were in step and the bit was quiet, they're one group again. Nodes that are in
+// step are the only group, so they're always the first to move.
+spec fn Network.has_moved_together(
+  self,
+  before: Network,
+  nodes: Mask,
+  phase: Phase,
+  bit: Bit,
+) -> Bool {
+  if before.has_placed_nobody() and before.is_quiet_bit(nodes, phase, bit) {
+    @has_read_quiet_bit(before, nodes, phase)
+  }
+}
+
+// Whether these nodes are still in step, and have done just what follows this phase without noise.
 spec fn Network.has_read_quiet_bit(self, before: Network, nodes: Mask, phase: Phase) -> Bool {
   opaque
 
