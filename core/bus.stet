@@ -2,7 +2,7 @@
 
 part network, protocol, signals, restarting, shortcuts, post_and_drop
 part node_state, rule_sets, freshness, traffic, voyage
-part proofs/moving, proofs/in_step, proofs/order, proofs/refreshing, proofs/ties
+part proofs/moving, proofs/in_step, proofs/order, proofs/refreshing, proofs/ties, proofs/winner
 
 import ./arbitration
 import ./deliveries { Delivery, are_orderly, free_after }

@@ -55,9 +55,25 @@ spec fn tally_of(events: [Event], node: Node) -> Tally {
   }
 }
 
+// The event isn't a drop.
+spec fn Tally.add(self, event: Event) -> Tally {
+  Tally {
+    ..self,
+    events: @events + 1,
+    starts: @starts + Int(event.kind is :started),
+    losses: @losses + Int(event.kind is :lost_arbitration),
+    errors: @errors + Int(event.kind is :error(_)),
+    rejoins: @rejoins + Int(event.kind is :rejoined),
+    received: if event.kind is :received(_) { @received + [event.kind] } else { @received },
+    sent: if event.kind is :sent(_, _) { @sent + [event] } else { @sent },
+  }
+}
+
 spec fn Tally.has_only_dropped(self, before: Tally) -> Bool {
   self == Tally { ..before, dropped: @dropped }
 }
+
+spec fn NodeState.at(self, phase: Phase) -> NodeState { NodeState { ..self, place: :at(phase) } }
 
 spec fn NodeState.is_silenced(self) -> Bool { @health.send_faults > 255 }
 

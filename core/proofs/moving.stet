@@ -47,8 +47,6 @@ proof fn moving_adds_up(
   claim late.has_moved(early, nodes, phase, bit)
 }
 
-spec fn NodeState.at(self, phase: Phase) -> NodeState { NodeState { ..self, place: :at(phase) } }
-
 spec fn NodeState.has_moved(self, before: NodeState, bit: Bit) -> Bool {
   @is_sound()
     and @has_only_read_bits(before)
@@ -60,32 +58,6 @@ proof fn bits_add_up(early: Network, middle: Network, late: Network) {
   about middle.has_only_read_bits(early), late.has_only_read_bits(middle)
   claim if middle.has_only_read_bits(early) and late.has_only_read_bits(middle) {
     late.has_only_read_bits(early)
-  }
-}
-
-// Whether the only new events are of these nodes, and are starts or losses.
-spec fn has_only_noted(events: [Event], before: [Event], nodes: Mask) -> Bool {
-  outcomes(events) == outcomes(before) and every node: Node {
-    (tally, earlier) = (tally_of(events, node), tally_of(before, node))
-    tally.sent == earlier.sent
-      and tally.dropped == earlier.dropped
-      and tally.rejoins == earlier.rejoins
-      and tally.errors == earlier.errors
-      and (has(nodes, node) or tally == earlier)
-  }
-}
-
-// The event isn't a drop.
-spec fn Tally.add(self, event: Event) -> Tally {
-  Tally {
-    ..self,
-    events: @events + 1,
-    starts: @starts + Int(event.kind is :started),
-    losses: @losses + Int(event.kind is :lost_arbitration),
-    errors: @errors + Int(event.kind is :error(_)),
-    rejoins: @rejoins + Int(event.kind is :rejoined),
-    received: if event.kind is :received(_) { @received + [event.kind] } else { @received },
-    sent: if event.kind is :sent(_, _) { @sent + [event] } else { @sent },
   }
 }
 
@@ -206,71 +178,8 @@ proof fn place_follows_groups(
   }
 }
 
-proof fn one_sender_is_left(network: Network, senders: Mask, phase: Phase) {
-  require senders != 0, network.are_sending(senders, phase)
-  require phase.is_past_identifier()
-  claim every node: Node { has(senders, node) == (node == first(senders)) }
-  claim senders == only(first(senders)) and not has_several(senders)
-}
-
-proof fn one_is_leading(outboxes: Outboxes, left: Mask, contenders: Mask) {
-  require outboxes.identifiers.are_leading(left, contenders, id_bits)
-  require outboxes.identifiers.are_distinct(contenders)
-  require every node: Node {
-    if has(contenders, node) { outboxes.of_node(node).loaded() is not none }
-  }
-
-  claim left == only(first(left)) and leads(outboxes, contenders, first(left))
-
-  prove every node: Node {
-    if has(contenders, node) {
-      outboxes.identifiers.is_ranked(first(left), node, has(left, node), id_bits)
-    } else {
-      not has(left, node)
-    }
-  }
-}
-
 spec fn Network.are_sending(self, senders: Mask, phase: Phase) -> Bool {
   senders & ~@senders == 0 and @have_one_sender(senders, phase) and every node: Node {
     if has(senders, node) { phase.is_sending(@outboxes.of_node(node).loaded()?.frame) }
   }
-}
-
-// Whether at most one of these nodes is a sender, if this phase comes after an arbitration.
-spec fn Network.have_one_sender(self, nodes: Mask, phase: Phase) -> Bool {
-  if phase.is_past_identifier() {
-    every a: Node {
-      every b: Node {
-        if has(nodes, a) and has(nodes, b) and @state_of(a).is_sender and @state_of(b).is_sender {
-          a == b
-        }
-      }
-    }
-  }
-}
-
-spec fn Network.is_idle(self, nodes: Mask) -> Bool {
-  @is_sound() and @groups == [Group { nodes, phase: :idle }]
-}
-
-spec fn Network.has_winner(self, nodes: Mask, winner: Mask) -> Bool {
-  winner != 0
-    and winner == only(first(winner))
-    and winner == nodes & @senders
-    and @outboxes.of_node(first(winner)).loaded() is not none
-}
-
-proof fn someone_acknowledges(network: Network, nodes: Mask, winner: Mask) {
-  require network.is_idle(nodes), network.has_winner(nodes, winner), has_several(nodes)
-  claim nodes & ~winner & ~network.faults.silenced() != 0
-
-  // The winner isn't alone, and no idle node is silenced.
-  others_are_left(nodes, first(winner))
-  receiver = first(nodes & ~winner)
-  prove has(nodes, receiver) and not network.state_of(receiver).is_silenced()
-}
-
-proof fn others_are_left(nodes: Mask, node: Node) {
-  claim if has_several(nodes) { nodes & ~only(node) != 0 } by bits
 }

@@ -166,3 +166,23 @@ proof fn senders_never_tie(network: Network, a: Node, b: Node) {
     prove attempt.phase.is_sending(attempt.frame) and not attempt.phase.is_apart_from(attempt.phase)
   }
 }
+
+// Whether at most one of these nodes is a sender, if this phase comes after an arbitration.
+spec fn Network.have_one_sender(self, nodes: Mask, phase: Phase) -> Bool {
+  if phase.is_past_identifier() {
+    every a: Node {
+      every b: Node {
+        if has(nodes, a) and has(nodes, b) and @state_of(a).is_sender and @state_of(b).is_sender {
+          a == b
+        }
+      }
+    }
+  }
+}
+
+proof fn one_sender_is_left(network: Network, senders: Mask, phase: Phase) {
+  require senders != 0, network.are_sending(senders, phase)
+  require phase.is_past_identifier()
+  claim every node: Node { has(senders, node) == (node == first(senders)) }
+  claim senders == only(first(senders)) and not has_several(senders)
+}
