@@ -26,8 +26,3 @@ proof fn prefix_grows(ids: Identifiers, node: Node, position: IdPosition) {
   claim ids.prefix(node, position + 1)
     == 2 * ids.prefix(node, position) + Int(has(ids.planes[position], node)) by bits
 }
-
-pub proof fn fewer_are_distinct(ids: Identifiers, nodes: Mask, fewer: Mask) {
-  about ids.are_distinct(nodes), ids.are_distinct(fewer)
-  claim if ids.are_distinct(nodes) and fewer & ~nodes == 0 { ids.are_distinct(fewer) }
-}
