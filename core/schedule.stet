@@ -5,7 +5,7 @@
 // and more urgent ones, until none of those is left. Any of its frames in that stretch may be the
 // one that waits longest, so each is worked out. Times here are counted from the stretch's start.
 
-part stretch, proofs/schedule, proofs/deliveries
+part full_bus, schedule_terms, stretch, proofs/schedule, proofs/deliveries
 
 import ./deliveries { Delivery, are_orderly }
 import ./frame {
@@ -15,10 +15,6 @@ import ./time { BitTime, Period }
 
 // This is a minute at 250 kbit/s.
 const default_horizon = 15_000_000
-
-// The span over which a bus's load is added up. Rounding adds less than a bit for each message, and
-// so less than one part in 2^41, which is too little to matter within any horizon.
-const load_span = 1 << 52
 
 // A series of frames with one identifier and at most `size` bytes each. They fall due at least
 // `period` bits apart, and each is queued at most `jitter` bits after it's due.
@@ -100,86 +96,8 @@ pub fn Schedule.wait_bound(self, id: Id, horizon: BitTime = default_horizon) -> 
     else fail :overloaded(id, horizon)
 }
 
-// Whether each frame's wait is within its bound, for any schedule that the frames keep to.
-pub spec fn keep_their_bounds(deliveries: [Delivery]) -> Bool {
-  opaque
-
-  every schedule: Schedule {
-    every dues: List<Int> {
-      every horizon: BitTime {
-        every delivery in deliveries {
-          if schedule.allows(deliveries, dues)
-              and schedule.wait_bound(delivery.frame.id, horizon) returns bound {
-            delivery.end - delivery.queued_at <= bound
-          }
-        }
-      }
-    }
-  }
-}
-
-// Whether these frames keep to the schedule, if they fell due at these times.
-spec fn Schedule.allows(self, deliveries: [Delivery], dues: [Int]) -> Bool {
-  dues.size == deliveries.size and every at, delivery in deliveries {
-    @messages.get(@rank_of(delivery.frame.id)) is some(message)
-      and delivery.frame.size <= message.size
-      and dues[at] <= delivery.queued_at <= dues[at] + message.jitter
-      and every earlier in 0..at {
-        if deliveries[earlier].frame.id == message.id { dues[earlier] + message.period <= dues[at] }
-      }
-  }
-}
-
-// Whether this message and those more urgent need all of the bus's time, or more.
-spec fn Schedule.is_full_at(self, id: Id) -> Bool {
-  rank = @rank_of(id)
-  rank < @messages.size and every span: Int {
-    if span >= 0 { all_needed_in(@messages[..rank + 1], span) >= span }
-  }
-}
-
-spec fn all_needed_in(messages: [Message], span: Int) -> Int {
-  messages.sum(message => needed_in(message, span))
-}
-
-// The bits that a message needs in a span of time, at its average rate, rounded up.
-spec fn needed_in(message: Message, span: Int) -> Int {
-  (span * most_bits(message) + message.period - 1) / message.period
-}
-
-// This is the number of messages, if none has the identifier.
-spec fn Schedule.rank_of(self, id: Id) -> Size {
-  opaque
-
-  claim result <= @messages.size and if result < @messages.size { @messages[result].id == id }
-
-  @messages.find_where(message => message.id == id) else @messages.size
-}
-
-// Returns the first rank at which the messages so far fill the bus, or else their number.
-fn find_full_rank(messages: [Message]) -> Size {
-  claim is_full_from(messages, result)
-
-  var load = 0
-  for rank, message in messages {
-    invariant load == all_needed_in(messages[..rank], load_span) and 0 <= load < load_span
-
-    load += (load_span * message.slot()).ceil_div(message.period)
-    if load >= load_span { return rank }
-  }
-
-  messages.size
-}
-
-// A less urgent frame is only in the way if it started at least one bit earlier.
-fn longest_blocking(less_urgent: [Message]) -> Int {
-  claim 0 <= result < 135 and every message in less_urgent { most_bits(message) - 1 <= result }
-
-  var blocking = 0
-  for message in less_urgent { blocking = max(blocking, message.slot() - 1) }
-  blocking
-}
-
+// Works out the wait of each of the message's frames in a busy stretch, and returns the longest.
+// Returns none if the stretch can last past the horizon.
 fn longest_wait(own: Message, urgent: [Message], blocking: Int, horizon: BitTime) -> Int? {
   proved require urgent.size <= id_count, 0 <= blocking < 135
   claim if result is some(bound) { bounds_all_frames(own, urgent, blocking, bound) }
@@ -194,6 +112,8 @@ fn longest_wait(own: Message, urgent: [Message], blocking: Int, horizon: BitTime
 
     start = try latest_start(urgent, blocking + sent * own.slot(), start, horizon)
     queued_at = own.earliest(sent)
+
+    // The bus is free before this frame can be queued, so the stretch is over.
     if queued_at > start {
       proof stretch_has_ended(own, urgent, blocking, sent, start, longest)
       proof bus_is_not_full(own, urgent, sent, start)
@@ -228,6 +148,15 @@ fn latest_start(urgent: [Message], other_bits: Int, from: Int, horizon: BitTime)
   }
 
   none
+}
+
+// A less urgent frame is only in the way if it started at least one bit earlier.
+fn longest_blocking(less_urgent: [Message]) -> Int {
+  claim 0 <= result < 135 and every message in less_urgent { most_bits(message) - 1 <= result }
+
+  var blocking = 0
+  for message in less_urgent { blocking = max(blocking, message.slot() - 1) }
+  blocking
 }
 
 // The most bits that one frame takes, with its intermission. At worst, there's a stuff bit after

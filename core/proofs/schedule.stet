@@ -173,12 +173,6 @@ proof fn stretch_has_ended(
   }
 }
 
-spec fn is_full_from(messages: [Message], rank: Int) -> Bool {
-  0 <= rank <= messages.size and every at in 0..messages.size {
-    (all_needed_in(messages[..at + 1], load_span) >= load_span) == (at >= rank)
-  }
-}
-
 // If a stretch ends within a horizon, the bus has at least one bit to spare in that time.
 proof fn bus_is_not_full(own: Message, urgent: [Message], sent: Int, time: BitTime) {
   require urgent.size <= id_count, has_room(own, urgent, 0, sent, time)
