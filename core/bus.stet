@@ -5,6 +5,7 @@ part node_state, rule_sets, freshness, traffic, voyage
 part proofs/moving, proofs/in_step, proofs/order, proofs/refreshing, proofs/ties, proofs/winner
 
 import ./arbitration
+import ./claimed
 import ./deliveries { Delivery, are_orderly, free_after }
 import ./faults { Charge, Faults, Health }
 import ./frame { Bit, Frame, Id, ack_bits, end_bits, id_bits, id_count, intermission_bits }

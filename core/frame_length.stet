@@ -29,8 +29,8 @@ inline fn StuffingTable.get(self, run: Run, byte: u8) -> Stuffing {
 
 // Returns the number of bits from a frame's start to the end of its checksum, with the stuff bits.
 pub fn stuffed_length(frame: Frame) -> Int {
-  // With the 13 bits that follow, that's no more than the bounds on waits allow for.
-  claim 34 + 8 * frame.size <= result <= 42 + 10 * frame.size
+  // With the bits that follow, that's no more than the bounds on waits allow for.
+  claim 34 + 8 * frame.size <= result <= claimed.frame_bits(frame.size) - claimed.tail_bits
 
   // Leading zeros don't change a checksum, so the header can be taken as three bytes.
   [_, high, middle, low] = frame.header().be_bytes()

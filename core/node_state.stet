@@ -127,7 +127,7 @@ spec fn NodeState.acknowledged(self) -> Frame? {
   match @place {
     _ if @is_sender => none
     :at(:ack(frame)) | :at(:gap_after_ack(frame)) => frame
-    :at(:frame_end(frame, passed)) if passed < 6 => frame
+    :at(:frame_end(frame, passed)) if passed < claimed.end_bits_before_last => frame
     else => none
   }
 }

@@ -326,7 +326,8 @@ inline fn phase_after(reader: Reader) -> Phase {
   claim result is :frame(_) | :gap_before_ack(_) and result.is_unfinished()
   claim every frame: Frame {
     if reader.is_reading(frame) {
-      result.is_sending(frame) and result.most_bits_left(frame) == reader.most_bits_left(frame) + 13
+      result.is_sending(frame)
+        and result.most_bits_left(frame) == reader.most_bits_left(frame) + claimed.tail_bits
     }
   }
 

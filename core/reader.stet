@@ -5,6 +5,7 @@
 
 part frame_length, proofs/reader
 
+import ./claimed
 import ./frame { Bit, Frame, checksum_bits, header_bits, id_bits, max_data_size, size_in_header }
 
 const longest_run = 5

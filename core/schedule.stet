@@ -7,6 +7,7 @@
 
 part full_bus, schedule_terms, stretch, proofs/schedule, proofs/deliveries
 
+import ./claimed
 import ./deliveries { Delivery, are_orderly }
 import ./frame {
   DataSize, Id, ack_bits, checksum_bits, end_bits, header_bits, id_count, intermission_bits,
@@ -99,7 +100,7 @@ pub fn Schedule.wait_bound(self, id: Id, horizon: BitTime = default_horizon) -> 
 // Works out the wait of each of the message's frames in a busy stretch, and returns the longest.
 // Returns none if the stretch can last past the horizon.
 fn longest_wait(own: Message, urgent: [Message], blocking: Int, horizon: BitTime) -> Int? {
-  proved require urgent.size <= id_count, 0 <= blocking < 135
+  proved require urgent.size <= id_count, 0 <= blocking < claimed.longest_frame_bits
   claim if result is some(bound) { bounds_all_frames(own, urgent, blocking, bound) }
   claim if all_needed_in(urgent, load_span) + needed_in(own, load_span) >= load_span {
     result is none
@@ -152,7 +153,8 @@ fn latest_start(urgent: [Message], other_bits: Int, from: Int, horizon: BitTime)
 
 // A less urgent frame is only in the way if it started at least one bit earlier.
 fn longest_blocking(less_urgent: [Message]) -> Int {
-  claim 0 <= result < 135 and every message in less_urgent { most_bits(message) - 1 <= result }
+  claim 0 <= result < claimed.longest_frame_bits
+    and every message in less_urgent { most_bits(message) - 1 <= result }
 
   var blocking = 0
   for message in less_urgent { blocking = max(blocking, message.slot() - 1) }

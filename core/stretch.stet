@@ -10,7 +10,7 @@ spec data Turn { rank: Int, bits: Int }
 // The rest of a less urgent frame comes first, and the turns follow it with no time between them.
 spec data Stretch { blocked: Int, turns: List<Turn> }
 
-spec fn most_bits(message: Message) -> Int { 55 + 10 * message.size }
+spec fn most_bits(message: Message) -> Int { claimed.frame_bits(message.size) }
 
 spec fn first_queued(message: Message, earlier: Int) -> Int {
   max(earlier * message.period - message.jitter, 0)
@@ -44,7 +44,7 @@ spec fn Stretch.carries(self, own: Message, urgent: [Message]) -> Bool {
 
 // The wait of a turn's frame, if it was queued as early as it could be.
 spec fn Stretch.wait_of(self, turn: Int, own: Message, rank: Int) -> Int {
-  @start_of(turn + 1) - 3 - first_queued(own, @sent_before(turn, rank))
+  @start_of(turn + 1) - claimed.gap_bits - first_queued(own, @sent_before(turn, rank))
 }
 
 spec fn Stretch.has_waits_within(self, own: Message, rank: Int, bound: Int) -> Bool {

@@ -45,7 +45,7 @@ spec fn Traffic.next(self, frame: Frame, queued_at: Int, end: Int) -> Delivery {
 spec fn Traffic.is_under_way(self, outboxes: Outboxes, now: Int) -> Bool {
   every node: Node {
     every queued: Queued {
-      if @holds(outboxes, node, queued) { now < @start_of(queued) + 135 }
+      if @holds(outboxes, node, queued) { now < @start_of(queued) + claimed.longest_frame_bits }
     }
   }
 }

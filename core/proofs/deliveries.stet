@@ -16,7 +16,7 @@ spec fn stretch_start(deliveries: [Delivery], at: Int, id: Id) -> Int {
 spec fn is_held_up(deliveries: [Delivery], at: Int, id: Id) -> Bool {
   0 < at < deliveries.size
     and deliveries[at - 1].frame.id <= id
-    and deliveries[at].start() == deliveries[at - 1].end + 3
+    and deliveries[at].start() == deliveries[at - 1].end + claimed.gap_bits
 }
 
 // Whether the turns are the deliveries from `first` on, with times counted from `origin`.
@@ -32,9 +32,9 @@ spec fn Stretch.is_made_of(
     and every at, turn in @turns {
       delivery = deliveries[first + at]
       turn.rank == schedule.rank_of(delivery.frame.id)
-        and turn.bits == delivery.end + 3 - delivery.start()
+        and turn.bits == delivery.end + claimed.gap_bits - delivery.start()
         and delivery.queued_at >= origin
-        and (at == 0 or delivery.start() == deliveries[first + at - 1].end + 3)
+        and (at == 0 or delivery.start() == deliveries[first + at - 1].end + claimed.gap_bits)
     }
 }
 
@@ -121,7 +121,8 @@ proof fn wait_is_bounded(
   first = stretch_start(deliveries, last, id)
 
   // If a less urgent frame was in the way, it started before any of these was queued.
-  is_blocked = first > 0 and deliveries[first].start() == deliveries[first - 1].end + 3
+  is_blocked =
+    first > 0 and deliveries[first].start() == deliveries[first - 1].end + claimed.gap_bits
   origin = if is_blocked { deliveries[first - 1].start() + 1 } else { deliveries[first].start() }
   prove every at in first..last + 1 { deliveries[at].queued_at >= origin }
 
@@ -129,7 +130,7 @@ proof fn wait_is_bounded(
     blocked: deliveries[first].start() - origin,
     turns: deliveries[first..last + 1].map(delivery => Turn {
       rank: schedule.rank_of(delivery.frame.id),
-      bits: delivery.end + 3 - delivery.start(),
+      bits: delivery.end + claimed.gap_bits - delivery.start(),
     }),
   }
 

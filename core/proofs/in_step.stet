@@ -37,8 +37,9 @@ spec fn Network.has_read_quiet_bit(self, before: Network, nodes: Mask, phase: Ph
     and @faults.has_only_credited(before.faults, nodes)
     and match phase {
       :idle => @has_started(before, nodes, next)
-      :frame_end(_, 6) => next == :intermission(0) and @has_finished(before, nodes & before.senders)
-      :intermission(passed) => (if passed < 2 {
+      _ if phase.is_last_bit() =>
+        next == :intermission(0) and @has_finished(before, nodes & before.senders)
+      :intermission(passed) => (if passed < claimed.gap_bits - 1 {
         next == :intermission(passed + 1)
       } else {
         next is :idle
@@ -71,7 +72,7 @@ spec fn Network.has_gone_on(self, before: Network, nodes: Mask, phase: Phase, ne
   receivers = NodeSet { mask: nodes & ~@senders }
   next.is_in_frame()
     and outcomes(@events)
-      == (if next is :frame_end(frame, 6) {
+      == (if next.ending_frame() is some(frame) {
         outcomes(before.events)
           + [Event { at: before.now, nodes: receivers, kind: :received(frame) }]
       } else {
@@ -115,14 +116,25 @@ spec fn leads(outboxes: Outboxes, senders: Mask, leader: Node) -> Bool {
   }
 }
 
+// The frame whose last bit comes next, if any. It has been received, and is about to be sent.
+spec fn Phase.ending_frame(self) -> Frame? {
+  if self is :frame_end(frame, passed) and passed == claimed.end_bits_before_last {
+    frame
+  } else {
+    none
+  }
+}
+
+spec fn Phase.is_last_bit(self) -> Bool { @ending_frame() is not none }
+
 // The most bits until the bus is free again, from inside this frame.
 spec fn Phase.most_bits_left(self, frame: Frame) -> Int {
   match self {
-    :frame(reader) => reader.most_bits_left(frame) + 13
-    :gap_before_ack(_) => 13
-    :ack(_) => 12
-    :gap_after_ack(_) => 11
-    :frame_end(_, passed) => 10 - Int(passed)
+    :frame(reader) => reader.most_bits_left(frame) + claimed.tail_bits
+    :gap_before_ack(_) => claimed.tail_bits
+    :ack(_) => claimed.tail_bits - 1
+    :gap_after_ack(_) => claimed.tail_bits - 2
+    :frame_end(_, passed) => claimed.tail_bits - 3 - Int(passed)
     else => 0
   }
 }

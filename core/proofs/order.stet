@@ -23,14 +23,14 @@ spec fn Network.is_orderly(self, taken: Traffic) -> Bool {
 
 spec fn Traffic.is_at(self, phase: Phase, outboxes: Outboxes, senders: Mask, now: Int) -> Bool {
   @has_been_fair(outboxes, now)
-    and (if phase is :frame_end(frame, 6) {
+    and (if phase.ending_frame() is some(frame) {
       @was_received(frame, @nodes & ~senders)
     } else {
       @receipt is none
     })
     and match phase {
       :idle => @is_free(outboxes, now)
-      :intermission(passed) => @free_from() == now + 3 - Int(passed)
+      :intermission(passed) => @free_from() == now + claimed.gap_bits - Int(passed)
       else => every node: Node {
         if leads(outboxes, senders, node) {
           outboxes.of_node(node).loaded() is some(queued)
@@ -43,7 +43,7 @@ spec fn Traffic.is_at(self, phase: Phase, outboxes: Outboxes, senders: Mask, now
 }
 
 spec fn Traffic.deadline(self, queued: Queued) -> Int {
-  @start_of(queued) + 55 + 10 * queued.frame.size
+  @start_of(queued) + claimed.frame_bits(queued.frame.size)
 }
 
 // The bus is free, and no frame could have started earlier.
@@ -94,7 +94,8 @@ proof fn delivery_is_fair(
   event: Event,
 ) {
   require traffic.has_been_fair(before, event.at), traffic.may_send(before, loaded)
-  require traffic.start_of(loaded) <= event.at, event.at + 4 <= traffic.deadline(loaded)
+  require traffic.start_of(loaded) <= event.at,
+    event.at + 1 + claimed.gap_bits <= traffic.deadline(loaded)
   require event.reports_sent(loaded), holds_no_more(after, before)
   require traffic.was_received(loaded.frame, traffic.nodes & ~event.nodes.mask)
 
@@ -139,14 +140,14 @@ proof fn going_on_keeps_order(
   spec later = taken.after(outcomes(after.events))
   spec nodes = traffic.nodes
 
-  require phase.is_in_frame(), phase is not :frame_end(_, 6)
+  require phase.is_in_frame(), not phase.is_last_bit()
   require traffic.is_at(phase, before.outboxes, nodes & before.senders, before.now)
   require after.has_gone_on(before, nodes, phase, next)
 
   claim later.nodes == nodes
     and later.is_at(next, after.outboxes, nodes & after.senders, before.now + 1)
 
-  if next is :frame_end(frame, 6) {
+  if next.ending_frame() is some(frame) {
     receivers = NodeSet { mask: nodes & ~after.senders }
     one_more_event(taken, outcomes(before.events), Event {
       at: before.now,
@@ -175,7 +176,7 @@ proof fn step_keeps_order(before: Network, after: Network, taken: Traffic) {
   next = after.groups[0].phase
   if phase is :idle {
     start_keeps_order(traffic, before, after, next)
-  } else if phase is :frame_end(_, 6) {
+  } else if phase.is_last_bit() {
     sender = first(nodes & before.senders)
     prove leads(before.outboxes, nodes & before.senders, sender)
     if before.outboxes.of_node(sender).loaded() is some(loaded)
@@ -187,7 +188,7 @@ proof fn step_keeps_order(before: Network, after: Network, taken: Traffic) {
   }
 }
 
-// Whether the winner's frame has been received and then sent, in good time.
+// Whether the winner's frame has been received and then sent, with time left for its intermission.
 spec fn Network.has_delivered(
   self,
   before: Network,
@@ -210,7 +211,7 @@ spec fn Network.has_delivered(
     and sent.at == @now
     and sent.nodes.mask == winner
     and sent.reports_sent(loaded)
-    and start < @now <= start + 51 + 10 * loaded.frame.size
+    and start < @now < start + claimed.frame_bits(loaded.frame.size) - claimed.gap_bits
     and holds_no_more(@outboxes, before.outboxes)
 }
 
@@ -228,7 +229,9 @@ proof fn carrying_keeps_order(
   require started.has_loaded(before, nodes & before.outboxes.pending)
   require leads(started.outboxes, nodes & before.outboxes.pending, first(winner))
   require delivered.has_delivered(started, nodes, winner, before.now)
-  require after.is_idle(nodes), after.is_in_step(), after.now == delivered.now + 4
+  require after.is_idle(nodes),
+    after.is_in_step(),
+    after.now == delivered.now + 1 + claimed.gap_bits
   require after.events == delivered.events, identical(after.outboxes, delivered.outboxes)
   claim after.is_orderly(taken)
 
@@ -325,10 +328,10 @@ proof fn orderly_is_under_way(network: Network, traffic: Traffic) {
     leader = lowest(network.outboxes, senders, 64)
     prove leads(network.outboxes, senders, leader)
 
-    // The leader's frame started no later than any other could have, and has 135 bits at most.
+    // The leader's frame started no later than any other could have, and ends by its deadline.
     prove network.outboxes.of_node(leader).loaded() is some(loaded)
       and traffic.may_send(network.outboxes, loaded)
-      and network.now < traffic.start_of(loaded) + 135
+      and network.now < traffic.start_of(loaded) + claimed.longest_frame_bits
   }
 }
 

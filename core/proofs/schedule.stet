@@ -133,7 +133,7 @@ proof fn one_more_frame(
 ) {
   require bounds_first_frames(own, urgent, blocking, sent, bound)
   require has_room(own, urgent, blocking, sent, time)
-  require next >= bound, next >= time + most_bits(own) - 3 - first_queued(own, sent)
+  require next >= bound, next >= time + most_bits(own) - claimed.gap_bits - first_queued(own, sent)
   claim bounds_first_frames(own, urgent, blocking, sent + 1, next)
 
   prove every stretch: Stretch {

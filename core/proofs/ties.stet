@@ -29,7 +29,11 @@ spec fn Network.has_no_tie(self) -> Bool {
 
 // The bits from this phase to the end of a frame that it's sending.
 spec fn Phase.bits_left(self, frame: Frame) -> Int {
-  if self is :frame(reader) { reader.bits_left(frame) + 13 } else { @most_bits_left(frame) }
+  if self is :frame(reader) {
+    reader.bits_left(frame) + claimed.tail_bits
+  } else {
+    @most_bits_left(frame)
+  }
 }
 
 spec fn Phase.has_begun(self) -> Bool {
@@ -95,7 +99,8 @@ proof fn attempt_moves_on(state: NodeState, before: NodeState, bit: Bit) {
       and earlier.phase is :frame(reader) {
     prove every frame: Frame {
       if attempt.phase.is_sending(frame) {
-        reader.is_reading(frame) and attempt.phase.bits_left(frame) == reader.bits_left(frame) + 12
+        reader.is_reading(frame)
+          and attempt.phase.bits_left(frame) == reader.bits_left(frame) + claimed.tail_bits - 1
       }
     } by {
       bit_was_sent(reader, bit, attempt.frame)
