@@ -1,18 +1,26 @@
 // An acknowledgment tells a sender that its frame has arrived, so the frame has to be received.
 import boatbus { Bus, EventKind, Frame, Health, Noise }
 import random
-import ./helpers { after_failures, history, misread_by, next_level, received_by, sendings }
+import ./helpers {
+  after_failures, force_wire, history, misread_by, next_level, received_by, sendings,
+}
 
 const frame = Frame(0x120, [1]) catch _ { panic("one byte fits") }
 
-// A short leaves both nodes passive. Node 0 then starts the frame in bit 1,000, and this noise
-// disturbs a later bit. The acknowledgment is bit 1,047.
-fn disturb_passive(at: Int, noise: Noise) -> Bus {
+// A short leaves both nodes passive. Node 0 then starts the frame in bit 1,000, and the
+// acknowledgment is bit 1,047.
+fn passive_pair() -> Bus {
   var bus = Bus(2)
-  for _ in 0..250 { bus.step(Noise { forced: 0 }) }
+  force_wire(edit bus, 0, bits: 250)
   bus.run(1000 - bus.now)
   _ = bus.take_events()
   bus.send(0, frame)
+  bus
+}
+
+// Returns that bus once this noise has disturbed one bit of the frame.
+fn disturb_passive(at: Int, noise: Noise) -> Bus {
+  var bus = passive_pair()
   bus.run(at - bus.now)
   bus.step(noise)
   bus.run(500)
@@ -65,7 +73,7 @@ test "a frame that's sent has been received, if noise leaves its sender alone" (
   seed: Int,
 ) {
   var rng = random.new(seed), bus = Bus(node_count)
-  for _ in 0..rng.below(250) { bus.step(Noise { forced: 0 }) }
+  force_wire(edit bus, 0, bits: rng.below(250))
   bus.run(100)
 
   odds = 10 + rng.below(300)
@@ -93,11 +101,7 @@ test "a frame that's sent has been received, if noise leaves its sender alone" (
 
 // README.md gives this as a limit.
 test "a node that has missed a whole frame can forge its acknowledgment, with a start bit" {
-  var bus = Bus(2)
-  for _ in 0..250 { bus.step(Noise { forced: 0 }) }
-  bus.run(1000 - bus.now)
-  _ = bus.take_events()
-  bus.send(0, frame)
+  var bus = passive_pair()
 
   // Node 1 reads nothing but ones, even as it starts a frame of its own.
   while bus.now <= 1055 {

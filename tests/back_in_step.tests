@@ -2,7 +2,9 @@
 import boatbus { Bus, Frame, Health, NodeCount, Noise }
 import random
 import ../core/plain_wire { encode }
-import ./helpers { after_failures, faultless, misread_by, next_level, received_by, sendings }
+import ./helpers {
+  after_failures, faultless, force_wire, misread_by, next_level, received_by, sendings,
+}
 
 // Returns an idle bus on which only node 0 is passive.
 fn with_passive_receiver(node_count: NodeCount) -> Bus {
@@ -42,8 +44,8 @@ test "whichever bit of a frame it misreads, at most two frames go before its own
 test "a passive flag of ones counts toward the delimiter, and one of zeros doesn't" {
   (level, ones_left) = each((u8(1), 2), (u8(0), 8))
   var bus = with_passive_receiver(1)
-  for _ in 0..6 { bus.step(Noise { forced: 0 }) }
-  for _ in 0..6 { bus.step(Noise { forced: level }) }
+  force_wire(edit bus, 0, bits: 6)
+  force_wire(edit bus, level, bits: 6)
   bus.send(0, Frame(0x155, []))
   for _ in 0..ones_left + 3 { expect bus.step().level == 1 }
   expect bus.step().level == 0

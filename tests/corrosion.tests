@@ -1,7 +1,9 @@
 // A corroded node mustn't take the healthy ones down with it.
 import boatbus { Bus, Event, Frame, Health, NodeCount, Noise }
 import random
-import ./helpers { faultless, misread_by, next_level, sendings, silencings }
+import ./helpers {
+  faultless, force_wire, misread_by, next_level, sendings, silencings, wait_for_start,
+}
 
 // Node 0 sends a frame in each period, while node 2 misreads some bits.
 fn run_corroded(frames: Size, period: Size, misreads: fn(Int) -> Bool) -> Bus {
@@ -31,13 +33,19 @@ test "a receiver that misreads at random doesn't get a healthy sender silenced" 
 // This is a minute at 250 kbit/s.
 const minute = 15_000_000
 
-// Node 0 sends the depth, node 1 keeps the bus two thirds busy, and nodes 2 and 3 only listen.
-fn busy_bus() -> Bus {
-  var bus = Bus(4)
+// Node 0 repeats the depth, node 1 repeats this many more urgent frames, and the rest only listen.
+fn bus_with_traffic(node_count: NodeCount, count: Size, data: [u8]) -> Bus {
+  var bus = Bus(node_count)
   bus.repeat(0, Frame(0x120, "12345678"), lifetime: 2500, period: 2500)
-  for id in 0x080..=0x097 { bus.repeat(1, Frame(id, "12"), lifetime: 2500, period: 2500) }
+  for id in 0x080..0x080 + count { bus.repeat(1, Frame(id, data), lifetime: 2500, period: 2500) }
   bus
 }
+
+// It's two thirds busy.
+fn busy_bus() -> Bus { bus_with_traffic(4, count: 24, data: "12") }
+
+// The shortest frames leave it no spare time.
+fn full_bus(node_count: NodeCount) -> Bus { bus_with_traffic(node_count, count: 44, data: []) }
 
 // The last node misreads some of the bits before `end`. Returns all that happened.
 fn corrode_display(take bus: Bus, end: Int, misreads: fn(Int) -> Bool) -> List<Event> {
@@ -140,7 +148,7 @@ test "a healthy sender is silenced by noise that's aimed at its frames" {
   var bus = Bus(3)
   bus.send(0, Frame(0x155, []))
   for _ in 0..32 {
-    while not bus.take_events().any(event => event.kind is :started) { bus.step() }
+    wait_for_start(edit bus)
     bus.step(Noise { forced: 1 })
   }
 
@@ -151,7 +159,7 @@ test "a break of 317 bits silences every node that has a frame waiting" {
   bits = each(316, 317)
   var bus = Bus(4)
   for node in 0..3 { bus.send(node, Frame(0x100 + node, [])) }
-  for _ in 0..bits { bus.step(Noise { forced: 1 }) }
+  force_wire(edit bus, 1, bits)
   bus.run(1000)
   expect silencings(bus.take_events())
     == if bits == 317 { [(0, 316), (1, 316), (2, 316)] } else { [] }
@@ -161,18 +169,10 @@ test "a break of 317 bits silences every node that has a frame waiting" {
 test "a corroded display gets a sensor silenced if a break has left every healthy node passive" {
   var bus = Bus(3), rng = random.new(1)
   for node in 0..2 { bus.repeat(node, Frame(0x120 + node, "12345678"), 300, 300) }
-  for _ in 0..100 { bus.step(Noise { forced: 1 }) }
+  force_wire(edit bus, 1, bits: 100)
   for node in 0..2 { expect bus.health(node).standing == :passive }
   events = corrode_display(bus, 10_000, now => now >= 100 and rng.below(200) == 0)
   expect silencings(events) == [(1, 4131), (0, 8637)]
-}
-
-// Node 0 sends the depth, node 1 fills the bus with the shortest frames, and the rest only listen.
-fn full_bus(node_count: NodeCount) -> Bus {
-  var bus = Bus(node_count)
-  bus.repeat(0, Frame(0x120, "12345678"), lifetime: 2500, period: 2500)
-  for id in 0x080..0x080 + 44 { bus.repeat(1, Frame(id, []), lifetime: 2500, period: 2500) }
-  bus
 }
 
 test "a display that misreads at a steady beat can keep hitting one sensor's frames" {

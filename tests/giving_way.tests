@@ -2,7 +2,9 @@
 import boatbus { Bus, Event, Frame, Health, Id, NodeSet, Noise }
 import random { Rng }
 import ../core/plain_wire { encode, ends_with_run }
-import ./helpers { errors_of, faultless, misread_by, next_level, sendings }
+import ./helpers {
+  errors_of, faultless, force_wire, misread_by, next_level, sendings, wait_for_start,
+}
 
 // Returns a bus on which node 0 has queued a frame with this identifier, and node 2 has 0x120.
 fn against_0x120(id: Id) -> Bus {
@@ -51,12 +53,6 @@ fn after_false_loss(id: Id, offset: Size) -> Bus {
   bus
 }
 
-fn bits_until_start(edit bus: Bus) -> Int {
-  start = bus.now
-  while not bus.take_events().any(event => event.kind is :started) { bus.step() }
-  bus.now - 1 - start
-}
-
 // A flag, a delimiter and the gap between frames.
 const signal_bits = 6 + 8 + 3
 
@@ -64,7 +60,7 @@ test "a loser pauses for 8 bits plus its place, without the stuff bits, and at n
   place = each(1..=11)
   id = 1 << (11 - place)
   var bus = after_false_loss(id, offsets_of_ones(id)[0])
-  expect bits_until_start(edit bus) == signal_bits + 8 + place
+  expect wait_for_start(edit bus) == signal_bits + 8 + place
   expect bus.health(0) == Health { ..faultless, receive_faults: 1 }
 }
 
@@ -74,7 +70,7 @@ test "another error before the pause doesn't cancel it" {
   // In bit 6 a zero is another node's flag, and in bit 16 it's a start.
   bus.run(each(0, 5, 7, 13, 14, 15))
   bus.step(misread_by(0))
-  expect bits_until_start(edit bus) == signal_bits + 8 + 3
+  expect wait_for_start(edit bus) == signal_bits + 8 + 3
 }
 
 test "if another node starts first, the pause is over and the loser receives that frame" {
@@ -83,7 +79,7 @@ test "if another node starts first, the pause is over and the loser receives tha
   for bit in encode(0x700, []) { expect bus.step(Noise { forced: bit }).drivers.list() == [] }
   bus.run(10)
   expect bus.take_events().map(event => event.kind) == [:received(Frame(0x700, []))]
-  expect bits_until_start(edit bus) == 3
+  expect wait_for_start(edit bus) == 3
 }
 
 // Returns a bus whose only node has lost at place 1, and has read this from the wire.
@@ -101,7 +97,7 @@ test "a loser pauses for an error in any bit after the checksum, up to the frame
   at = each(0..good_tail.size)
   var bus = after_losing_to(encode(0x120, []) + good_tail[..at] + [1 - good_tail[at]])
   expect errors_of(bus.take_events(), 0) == [if at == 1 { :bit } else { :form }]
-  expect bits_until_start(edit bus) == signal_bits + 8 + 1
+  expect wait_for_start(edit bus) == signal_bits + 8 + 1
 }
 
 test "a loser pauses for a wrong checksum" {
@@ -109,7 +105,7 @@ test "a loser pauses for a wrong checksum" {
   wire[4] = 1
   var bus = after_losing_to(wire)
   expect errors_of(bus.take_events(), 0) == [:checksum]
-  expect bits_until_start(edit bus) == signal_bits + 8 + 1
+  expect wait_for_start(edit bus) == signal_bits + 8 + 1
 }
 
 test "a loser doesn't pause for an error after the frame, or for one in that error's flag" {
@@ -117,15 +113,15 @@ test "a loser doesn't pause for an error after the frame, or for one in that err
   bus.run(each(0, 1))
   for _ in 0..each(1, 2) { bus.step(misread_by(0)) }
   expect errors_of(bus.take_events(), 0).first() == :form
-  expect bits_until_start(edit bus) == signal_bits
+  expect wait_for_start(edit bus) == signal_bits
 }
 
 test "a loser doesn't pause again for a stuffing error in a later frame" {
   var bus = after_false_loss(0x120, 3)
   bus.run(signal_bits)
-  for _ in 0..6 { bus.step(Noise { forced: 0 }) }
+  force_wire(edit bus, 0, bits: 6)
   expect errors_of(bus.take_events(), 0) == [:stuffing]
-  expect bits_until_start(edit bus) == signal_bits
+  expect wait_for_start(edit bus) == signal_bits
 }
 
 // Returns a bus just after its only node has missed this many acknowledgments.
@@ -146,7 +142,7 @@ test "a sender pauses 21 bits for a missing acknowledgment, if it was passive al
   // The 16th makes it passive.
   (count, bits) = each((15, signal_bits), (16, signal_bits + 8), (17, passive_signal_bits + 21))
   var bus = after_missed_acks(count)
-  expect bits_until_start(edit bus) == bits
+  expect wait_for_start(edit bus) == bits
 }
 
 test "another error doesn't cancel the pause for a missing acknowledgment" {
@@ -154,14 +150,14 @@ test "another error doesn't cancel the pause for a missing acknowledgment" {
   bus.run(each(6..10))
   bus.step(misread_by(0))
   expect errors_of(bus.take_events(), 0) == [:form]
-  expect bits_until_start(edit bus) == passive_signal_bits + 21
+  expect wait_for_start(edit bus) == passive_signal_bits + 21
 }
 
 test "a passive sender pauses 8 bits again if its next attempt fails in another way" {
   var bus = after_missed_acks(17)
-  _ = bits_until_start(edit bus)
+  wait_for_start(edit bus)
   bus.step(misread_by(0))
-  expect bits_until_start(edit bus) == passive_signal_bits + 8
+  expect wait_for_start(edit bus) == passive_signal_bits + 8
 }
 
 // Returns where an identifier's ones are on the wire, counted from the start bit.

@@ -9,9 +9,21 @@ pub fn misread_by(node: Node) -> Noise { Noise { misread_by: NodeSet.of([node]) 
 
 pub fn next_level(take bus: Bus) -> Bit { bus.step().level }
 
+// A short holds the wire at 0, and a break holds it at 1.
+pub fn force_wire(edit bus: Bus, level: Bit, bits: Size) {
+  for _ in 0..bits { bus.step(Noise { forced: level }) }
+}
+
 // Node 0 misreads each of the next 1,000 bits, which silences it if it has a frame to send.
 pub fn corrode_node_0(edit bus: Bus) {
   for _ in 0..1000 { bus.step(misread_by(0)) }
+}
+
+// Steps until a node has started, and returns the bits before its start bit. It takes the events.
+pub fn wait_for_start(edit bus: Bus) -> ignorable Int {
+  start = bus.now
+  while not bus.take_events().any(event => event.kind is :started) { bus.step() }
+  bus.now - 1 - start
 }
 
 // Returns each of a node's events, with its bit.
@@ -63,7 +75,7 @@ pub fn after_failures(failures: Size, node_count: NodeCount = 3) -> Bus {
   var bus = Bus(node_count)
   bus.send(0, Frame(0x155, [1]))
   for _ in 0..failures {
-    while not bus.take_events().any(event => event.kind is :started) { bus.step() }
+    wait_for_start(edit bus)
     bus.run(11)
     bus.step(misread_by(0))  // This is the first bit after the identifier.
   }

@@ -1,6 +1,6 @@
 // Calls at the ends of their ranges, which mustn't panic or hang.
-import boatbus { Bus, Frame, Noise }
-import ./helpers { fates, received_by, refusal, sendings }
+import boatbus { Bus, Frame }
+import ./helpers { fates, force_wire, received_by, refusal, sendings }
 
 const longest_run = 1 << 56
 
@@ -14,7 +14,7 @@ test "time passes at once on a bus that has no nodes" {
 test "time passes at once when every node is silenced" {
   var bus = Bus(2)
   for node in 0..2 { bus.send(node, Frame(node, [])) }
-  for _ in 0..1000 { bus.step(Noise { forced: 1 }) }
+  force_wire(edit bus, 1, bits: 1000)
   expect bus.health(each(0, 1)).standing == :silenced
   bus.run(longest_run)
   expect bus.now == longest_run + 1000

@@ -1,6 +1,8 @@
 // When the bounds on waits apply again after errors, and why they don't any sooner.
 import boatbus { Bus, Event, Frame, Health, Id, Message, Noise, Schedule }
-import ./helpers { after_failures, corrode_node_0, fates, misread_by, reading, sendings }
+import ./helpers {
+  after_failures, corrode_node_0, fates, force_wire, misread_by, reading, sendings,
+}
 
 fn longest_wait(events: [Event], id: Id) -> Int {
   waits = events.filter_map(event => {
@@ -108,7 +110,7 @@ fn send_one(edit bus: Bus) {
 
 test "after a short, the only sender recovers as its receiver does, and the bus settles" {
   var bus = Bus(2)
-  for _ in 0..250 { bus.step(Noise { forced: 0 }) }
+  force_wire(edit bus, 0, bits: 250)
   for rounds in 0..=129 {
     passive = Health { standing: :passive, send_faults: 0, receive_faults: 257 - rounds }
     expect bus.health(0) == passive and bus.health(1) == passive and not bus.is_settled()

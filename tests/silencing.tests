@@ -1,8 +1,8 @@
 // Fault counts, and what they do to a node.
 import boatbus { Bus, Frame, Health, Noise }
 import ./helpers {
-  after_failures, corrode_node_0, errors_of, faultless, misread_by, received_by, sendings,
-  silencings,
+  after_failures, corrode_node_0, errors_of, faultless, force_wire, misread_by, received_by,
+  sendings, silencings,
 }
 
 test "losing arbitration never counts as a fault, however often it happens" {
@@ -95,7 +95,7 @@ test "a node past its fault limit drives no bits, and the others carry on" (nois
 test "a silenced node doesn't acknowledge a frame, even in a long run" {
   var bus = Bus(2)
   bus.send(0, Frame(1, []))
-  for _ in 0..1000 { bus.step(Noise { forced: 1 }) }
+  force_wire(edit bus, 1, bits: 1000)
   expect bus.health(0).standing == :silenced and bus.health(1) == faultless
 
   bus.send(1, Frame(2, []))
@@ -114,7 +114,7 @@ test "a shorted wire silences the sender, and only makes a receiver passive" {
   var bus = Bus(2)
   bus.send(0, Frame(0x155, [0xff]))
   bus.run(12)
-  for _ in 0..1000 { bus.step(Noise { forced: 0 }) }
+  force_wire(edit bus, 0, bits: 1000)
   expect bus.health(0).standing == :silenced and bus.health(1).standing == :passive
 }
 
@@ -123,7 +123,7 @@ fn after_short(from: Size) -> Bus {
   var bus = Bus(3)
   bus.send(0, Frame(0x120, [1]))
   bus.run(from)
-  for _ in 0..300 { bus.step(Noise { forced: 0 }) }
+  force_wire(edit bus, 0, bits: 300)
   bus.run(1000)
   bus
 }
@@ -146,7 +146,7 @@ test "a node whose frame has been sent still pauses if a short then makes it pas
   var bus = Bus(3)
   bus.send(0, Frame(0x120, [1]))
   bus.run(56)
-  for _ in 0..150 { bus.step(Noise { forced: 0 }) }
+  force_wire(edit bus, 0, bits: 150)
   expect bus.health(0).standing == :passive
   bus.send(0, Frame(0x120, [2]))
   bus.send(1, Frame(0x700, []))
