@@ -2,7 +2,7 @@
 import boatbus { Bus, EventKind, Frame, Health, Noise }
 import random
 import ./helpers {
-  after_failures, force_wire, history, misread_by, next_level, received_by, sendings,
+  TwoToFour, after_failures, force_wire, history, misread_by, next_level, received_by, sendings,
 }
 
 const frame = Frame(0x120, [1]) catch _ { panic("one byte fits") }
@@ -65,11 +65,9 @@ test "if the sender meets that error too, the node receives the frame and then i
   expect sendings(events) == [(0x120, 1125, 126)]
 }
 
-type FewNodes = Int where 2 <= it <= 4
-
 // Whoever is in an attempt reads every bit correctly, and the others misread at random.
 test "a frame that's sent has been received, if noise leaves its sender alone" (
-  node_count: FewNodes,
+  node_count: TwoToFour,
   seed: Int,
 ) {
   var rng = random.new(seed), bus = Bus(node_count)

@@ -3,7 +3,7 @@ import boatbus { Bus, Frame, Health, NodeCount, Noise }
 import random
 import ../core/plain_wire { encode }
 import ./helpers {
-  after_failures, faultless, force_wire, misread_by, next_level, received_by, sendings,
+  ThreeOrMore, after_failures, faultless, force_wire, misread_by, next_level, received_by, sendings,
 }
 
 // Returns an idle bus on which only node 0 is passive.
@@ -51,10 +51,8 @@ test "a passive flag of ones counts toward the delimiter, and one of zeros doesn
   expect bus.step().level == 0
 }
 
-type Crew = Int where 3 <= it <= 64
-
 test "on any busy bus, one misread bit keeps a passive node out for at most two frames" (
-  node_count: Crew,
+  node_count: ThreeOrMore,
   is_passive_as_sender: Bool,
   seed: Int,
 ) {

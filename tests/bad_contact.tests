@@ -1,32 +1,10 @@
 // A node with a bad contact misreads the same bit of each attempt. So it loses or wins falsely, or
 // misses its acknowledgment.
-import boatbus { Bus, Event, Frame, Health, Id, Node, Noise }
-import ./helpers { misread_by, received_by, sendings, silencings }
-
-// The node misreads the bit at this offset from each of its own start bits, whatever its level.
-type Trial { bus: Bus, node: Node, offset: Int, start: Int = 0 }
-
-fn Trial.new(id: Id, offset: Int) -> Trial {
-  var bus = Bus(3)
-  bus.send(2, Frame(id, []))
-  Trial { bus, node: 2, offset }
-}
-
-fn Trial.run(edit self, bits: Size) -> List<Event> {
-  var events = List<Event>()
-  for _ in 0..bits {
-    @bus.step(if @bus.now == @start + @offset { misread_by(@node) } else { Noise {} })
-    for event in @bus.take_events() {
-      if event.nodes.has(@node) and event.kind is :started { @start = event.at }
-      events.push(event)
-    }
-  }
-
-  events
-}
+import boatbus { Bus, Frame, Health }
+import ./helpers { BadContact, received_by, sendings, silencings }
 
 test "a false winner doesn't hold the bus once every node is passive" {
-  var trial = Trial(0x42c, 1)
+  var trial = BadContact(0x42c, 1)
   _ = trial.run(7400)
 
   // After node 0's frame, nodes 1 and 2 start together.
@@ -36,7 +14,7 @@ test "a false winner doesn't hold the bus once every node is passive" {
 }
 
 test "a false loser that's still active doesn't get a passive sender silenced" {
-  var trial = Trial(0x6ca, 2)
+  var trial = BadContact(0x6ca, 2)
   _ = trial.run(1500)
   trial.bus.send(0, Frame(0x775, []))
   trial.bus.send(1, Frame(0x6b5, []))
@@ -45,7 +23,7 @@ test "a false loser that's still active doesn't get a passive sender silenced" {
 }
 
 test "behind a false loser, less urgent frames go first" {
-  var trial = Trial(0x120, 3)
+  var trial = BadContact(0x120, 3)
   trial.bus.send(0, Frame(0x200, []))
   for _ in 0..500 { trial.bus.send(1, Frame(0x700, [])) }
   expect sendings(trial.run(50_000)).find_where(((id, _, _)) => id == 0x200) == 500
@@ -53,7 +31,7 @@ test "behind a false loser, less urgent frames go first" {
 
 // With a pause of 20 bits in place of 21, the two would keep starting together.
 test "a false winner gives way to a true one that lost at place 11, and met a wrong checksum" {
-  var trial = Trial(0x472, 5)
+  var trial = BadContact(0x472, 5)
   _ = trial.run(5958)
   trial.bus.send(0, Frame(0x1f9, []))
   trial.bus.send(1, Frame(0x433, []))
@@ -63,7 +41,7 @@ test "a false winner gives way to a true one that lost at place 11, and met a wr
 // README.md gives this as a limit. The true winner loses at place 11, and meets its error two bits
 // after the false one does.
 test "a false winner still holds the bus if the true one's pause ends with its own" {
-  var trial = Trial(0x26d, 2)
+  var trial = BadContact(0x26d, 2)
   _ = trial.run(5266)
   trial.bus.send(0, Frame(0x030, []))
   trial.bus.send(1, Frame(0x05b, []))
@@ -73,7 +51,7 @@ test "a false winner still holds the bus if the true one's pause ends with its o
 
 // README.md gives this as a limit. They've read different bits, so each thinks that it has won.
 test "one misread bit can leave two senders after an arbitration, and both pay" {
-  var trial = Trial { bus: Bus(3), node: 0, offset: 7 }
+  var trial = BadContact { bus: Bus(3), node: 0, offset: 7 }
   trial.bus.send(0, Frame(0x33e, []))
   trial.bus.send(1, Frame(0x32e, []))
   expect not trial.run(15).any(event => event.kind is :lost_arbitration | :error(_))
@@ -83,7 +61,7 @@ test "one misread bit can leave two senders after an arbitration, and both pay" 
 
 // README.md gives this as a limit. Node 1 pays for each start that it shares with node 0.
 test "a false loser that keeps starting with a healthy sender gets it silenced" {
-  var trial = Trial { bus: Bus(3), node: 0, offset: 1 }
+  var trial = BadContact { bus: Bus(3), node: 0, offset: 1 }
   trial.bus.repeat(0, Frame(0x414, []), lifetime: 2500, period: 25_000)
   trial.bus.repeat(1, Frame(0x6dd, []), lifetime: 25_000, period: 25_000)
   trial.bus.repeat(2, Frame(0x700, []), lifetime: 250, period: 250)
@@ -93,7 +71,7 @@ test "a false loser that keeps starting with a healthy sender gets it silenced" 
 
 // README.md gives this as a limit. The sender can't tell it from being alone.
 test "a sender that can't hear its acknowledgment repeats its frame without end" {
-  var trial = Trial { bus: Bus(3), node: 0, offset: 47 }
+  var trial = BadContact { bus: Bus(3), node: 0, offset: 47 }
   frame = Frame(0x120, [1])
   trial.bus.send(0, frame)
   events = trial.run(100_000)

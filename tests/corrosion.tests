@@ -2,7 +2,7 @@
 import boatbus { Bus, Event, Frame, Health, NodeCount, Noise }
 import random
 import ./helpers {
-  faultless, force_wire, misread_by, next_level, sendings, silencings, wait_for_start,
+  ThreeOrMore, faultless, force_wire, misread_by, next_level, sendings, silencings, wait_for_start,
 }
 
 // Node 0 sends a frame in each period, while node 2 misreads some bits.
@@ -73,10 +73,8 @@ test "on a busy bus, a display that misreads at random gets nobody silenced" {
   expect silencings(corrode_display(busy_bus(), minute, _ => rng.below(odds) == 0)) == []
 }
 
-type Crew = Int where 3 <= it <= 64
-
 test "whatever the traffic, a display that misreads at random gets nobody silenced" (
-  node_count: Crew,
+  node_count: ThreeOrMore,
   seed: Int,
 ) {
   set_time_limit(120s)

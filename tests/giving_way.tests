@@ -1,37 +1,25 @@
 // A node that loses to a zero that nobody sent has to give way to the healthy ones.
-import boatbus { Bus, Event, Frame, Health, Id, NodeSet, Noise }
+import boatbus { Bus, Frame, Health, Id, NodeSet, Noise }
 import random { Rng }
 import ../core/plain_wire { encode, ends_with_run }
 import ./helpers {
-  errors_of, faultless, force_wire, misread_by, next_level, sendings, wait_for_start,
-}
-
-// Returns a bus on which node 0 has queued a frame with this identifier, and node 2 has 0x120.
-fn against_0x120(id: Id) -> Bus {
-  var bus = Bus(3)
-  bus.send(0, Frame(id, []))
-  bus.send(2, Frame(0x120, []))
-  bus
+  BadContact, ThreeOrMore, errors_of, faultless, force_wire, misread_by, next_level, sendings,
+  wait_for_start,
 }
 
 test "a node that keeps misreading the first one in its identifier lets a less urgent frame by" {
   (id, sent_at) = each((0x700, 87), (0x200, 89))
-  var bus = against_0x120(id), events = List<Event>(), start = 0
-  for now in 0..50_000 {
-    bus.step(if now == start + 3 { misread_by(2) } else { Noise {} })
-    for event in bus.take_events() {
-      if event.nodes.has(2) and event.kind is :started { start = now }
-      events.push(event)
-    }
-  }
-
-  expect sendings(events) == [(id, sent_at, sent_at + 1)]
-  expect bus.backlog(2) == 1
-  for node in 0..3 { expect bus.health(node).send_faults == 0 }
+  var trial = BadContact(0x120, 3)
+  trial.bus.send(0, Frame(id, []))
+  expect sendings(trial.run(50_000)) == [(id, sent_at, sent_at + 1)]
+  expect trial.bus.backlog(2) == 1
+  for node in 0..3 { expect trial.bus.health(node).send_faults == 0 }
 }
 
 test "a sluggish contact doesn't hold the bus, or get the others silenced" {
-  var bus = against_0x120(0x700), level: u8 = 1
+  var bus = Bus(3), level: u8 = 1
+  bus.send(0, Frame(0x700, []))
+  bus.send(2, Frame(0x120, []))
   for _ in 0..50_000 {
     is_missed = level == 0 and next_level(bus) == 1
     level = bus.step(if is_missed { misread_by(2) } else { Noise {} }).level
@@ -192,10 +180,8 @@ fn FalseLoser.step(edit self, edit bus: Bus, edit rng: Rng) {
   }
 }
 
-type Crew = Int where 3 <= it <= 64
-
 test "wherever a node keeps losing falsely, the healthy nodes' frames get their turn" (
-  node_count: Crew,
+  node_count: ThreeOrMore,
   seed: Int,
 ) {
   var rng = random.new(seed), bus = Bus(node_count)

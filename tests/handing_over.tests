@@ -10,8 +10,6 @@ import ./helpers {
   sendings,
 }
 
-fn depth(byte: u8) -> Frame { Frame(0x120, [byte]) }
-
 fn silence_node_0(edit bus: Bus) {
   corrode_node_0(edit bus)
   expect bus.take_events().any(event => event.at == 142 and event.kind is :silenced)
@@ -19,23 +17,23 @@ fn silence_node_0(edit bus: Bus) {
 
 test "an identifier belongs to the new node, and keeps its kind, until it's handed back" {
   var bus = Bus(3)
-  bus.send(0, depth(1))
+  bus.send(0, reading(1))
   bus.run(100)
   expect fates(bus.take_events(), 0) == [(1, 55, :sent_after(56))]
 
   bus.hand_over(0, 0x120, to: 1)
   expect bus.now == 100 and bus.take_events() == [] and bus.is_settled()
-  expect bus.send(0, depth(2)) fails IdTaken { id: 0x120, owner: 1 }
+  expect bus.send(0, reading(2)) fails IdTaken { id: 0x120, owner: 1 }
   expect bus.post(1, reading(2), 500) fails WrongKind { id: 0x120, carries: :ordinary }
   expect bus.hand_over(0, 0x120, to: 2) fails NotOwner { id: 0x120, node: 0 }
-  bus.send(1, depth(2))
+  bus.send(1, reading(2))
   bus.run(100)
   events = bus.take_events()
   expect fates(events, 1) == [(2, 154, :sent_after(55))]
-  for node in [0, 2] { expect received_by(events, node) == [depth(2)] }
+  for node in [0, 2] { expect received_by(events, node) == [reading(2)] }
 
   bus.hand_over(1, 0x120, to: 0)
-  bus.send(0, depth(3))
+  bus.send(0, reading(3))
   bus.run(100)
   expect fates(bus.take_events(), 0) == [(3, 254, :sent_after(55))]
 }
@@ -109,13 +107,13 @@ test "a passive or restarting node can take an identifier and give it back, at n
 
 test "a hand-over doesn't disturb the old node's frame with another identifier" {
   var bus = Bus(3)
-  bus.send(0, depth(1))
+  bus.send(0, reading(1))
   bus.run(100)
   bus.send(0, Frame(0x080, []))
   bus.run(20)
   _ = bus.take_events()
   bus.hand_over(0, 0x120, to: 1)
-  bus.send(1, depth(2))
+  bus.send(1, reading(2))
   bus.run(200)
   expect sendings(bus.take_events()) == [(0x080, 147, 48), (0x120, 205, 86)]
   expect bus.send(1, Frame(0x080, [])) fails IdTaken { id: 0x080, owner: 0 }
@@ -124,36 +122,36 @@ test "a hand-over doesn't disturb the old node's frame with another identifier" 
 test "only the owner can hand an identifier over, even to itself" {
   var bus = Bus(3)
   expect bus.hand_over(0, 0x120, to: each(0, 1)) fails NotOwner { id: 0x120, node: 0 }
-  bus.send(2, depth(1))
+  bus.send(2, reading(1))
   bus.run(100)
   expect bus.hand_over(0, 0x120, to: each(0..3)) fails NotOwner { id: 0x120, node: 0 }
   bus.hand_over(2, 0x120, to: 2)
-  bus.send(2, depth(1))
+  bus.send(2, reading(1))
   bus.run(100)
   expect fates(bus.take_events(), 2) == [(1, 55, :sent_after(56)), (1, 155, :sent_after(56))]
 }
 
 test "an identifier can't be handed over until the last bit of its last ordinary frame" {
   var bus = Bus(3)
-  bus.send(0, depth(1))
-  bus.send(0, depth(2))
+  bus.send(0, reading(1))
+  bus.send(0, reading(2))
   while bus.backlog(0) > 0 {
     expect bus.hand_over(0, 0x120, to: 1) fails StillQueued { id: 0x120, node: 0 }
-    expect bus.send(1, depth(3)) fails IdTaken { id: 0x120, owner: 0 }
+    expect bus.send(1, reading(3)) fails IdTaken { id: 0x120, owner: 0 }
     bus.hand_over(0, 0x120, to: 0)
     bus.step()
   }
 
   bus.hand_over(0, 0x120, to: 1)
-  bus.send(1, depth(3))
+  bus.send(1, reading(3))
   bus.run(100)
-  expect received_by(bus.take_events(), 2) == [depth(1), depth(2), depth(3)]
+  expect received_by(bus.take_events(), 2) == [reading(1), reading(2), reading(3)]
   for node in 0..3 { expect bus.health(node) == faultless }
 }
 
 test "a silenced node keeps an identifier until it has rejoined, and sent its ordinary frames" {
   var bus = Bus(3)
-  bus.send(0, depth(1))
+  bus.send(0, reading(1))
   silence_node_0(edit bus)
   expect bus.hand_over(0, 0x120, to: 1) fails StillQueued { id: 0x120, node: 0 }
   expect bus.restart(0)
@@ -183,7 +181,7 @@ test "a reading that's left behind is sent by the old node, or expires there" {
   bus.run(each(0, 1, 20))
   bus.hand_over(0, 0x120, to: 1)
   expect bus.post(0, reading(2), 500) fails IdTaken { id: 0x120, owner: 1 }
-  expect bus.send(1, depth(2)) fails WrongKind { id: 0x120, carries: :reading }
+  expect bus.send(1, reading(2)) fails WrongKind { id: 0x120, carries: :reading }
   bus.run(500)
   expect fates(bus.take_events(), 0) == [(1, at, fate)] and bus.is_settled()
 }
@@ -253,11 +251,11 @@ test "the old node's ordinary frames keep their order as its readings are replac
     bus.hand_over(0, id, to: 1)
   }
 
-  bus.send(0, depth(1))
+  bus.send(0, reading(1))
   for id in 1..4 { bus.post(1, Frame(id, []), 500) }
-  bus.send(0, depth(2))
+  bus.send(0, reading(2))
   bus.run(500)
-  expect received_by(bus.take_events(), 1) == [depth(1), depth(2)]
+  expect received_by(bus.take_events(), 1) == [reading(1), reading(2)]
 }
 
 test "a new owner that's out of step can start while the old one is still sending" {

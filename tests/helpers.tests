@@ -3,6 +3,12 @@ import boatbus {
   Noise,
 }
 
+// Numbers of nodes, for tests to draw.
+pub type OneToFive = Int where 1 <= it <= 5
+pub type TwoToFour = Int where 2 <= it <= 4
+pub type TwoOrMore = Int where 2 <= it <= 64
+pub type ThreeOrMore = Int where 3 <= it <= 64
+
 pub const faultless = Health { standing: :active, send_faults: 0, receive_faults: 0 }
 
 pub fn misread_by(node: Node) -> Noise { Noise { misread_by: NodeSet.of([node]) } }
@@ -56,7 +62,8 @@ pub fn silencings(events: [Event]) -> List<(Node, Int)> {
   silenced.flat_map(event => event.nodes.list().map(node => (node, event.at)))
 }
 
-// These readings have one identifier, and are told apart by their only byte.
+// These frames have one identifier, and are told apart by their only byte. A test may also send one
+// as an ordinary frame.
 pub fn reading(byte: u8) -> Frame { Frame(0x120, [byte]) }
 
 pub type Fate = sent_after(Int) | dropped(DropReason)
@@ -87,4 +94,27 @@ pub fn after_failures(failures: Size, node_count: NodeCount = 3) -> Bus {
 pub fn refusal<E: Shown>(call: fn() fails E) -> Text? {
   call() catch failure { return "{failure}" }
   none
+}
+
+// The node misreads the bit at this offset from each of its own start bits, whatever its level.
+pub data BadContact { bus: Bus, node: Node, offset: Int, start: Int = 0 }
+
+// Node 2 of three has the bad contact, and has queued a frame with this identifier.
+pub fn BadContact.new(id: Id, offset: Int) -> BadContact {
+  var bus = Bus(3)
+  bus.send(2, Frame(id, []))
+  BadContact { bus, node: 2, offset }
+}
+
+pub fn BadContact.run(edit self, bits: Size) -> List<Event> {
+  var events = List<Event>()
+  for _ in 0..bits {
+    @bus.step(if @bus.now == @start + @offset { misread_by(@node) } else { Noise {} })
+    for event in @bus.take_events() {
+      if event.nodes.has(@node) and event.kind is :started { @start = event.at }
+      events.push(event)
+    }
+  }
+
+  events
 }

@@ -3,6 +3,7 @@ import boatbus {
   Bus, Event, Frame, Id, Node, NodeCount, NodeSet, Noise, NotOwner, StillQueued, Wire,
 }
 import random { Rng }
+import ./helpers { OneToFive }
 import ./plain_node { Held, PlainNode }
 
 type Weather =
@@ -200,13 +201,11 @@ fn compare_for(
   trial.events
 }
 
-type FewNodes = Int where 1 <= it <= 5
-
-test "a small bus agrees with the model" (node_count: FewNodes, weather: Weather, seed: Int) {
+test "a small bus agrees with the model" (node_count: OneToFive, weather: Weather, seed: Int) {
   _ = compare_for(3000, node_count, weather, seed)
 }
 
-test "a full bus agrees with the model" { _ = compare_for(8000, 64, each(Weather.all), 1) }
+test "a bus of 64 nodes agrees with the model" { _ = compare_for(8000, 64, each(Weather.all), 1) }
 
 test "they agree through every kind of error, and as nodes are silenced and rejoin" {
   events = Weather.all.flat_map(weather => compare_for(60_000, 4, weather, 2))
@@ -215,14 +214,14 @@ test "they agree through every kind of error, and as nodes are silenced and rejo
 }
 
 test "a small bus with readings agrees with the model" (
-  node_count: FewNodes,
+  node_count: OneToFive,
   weather: Weather,
   seed: Int,
 ) {
   _ = compare_for(3000, node_count, weather, seed, reading_count: 1 + seed.floor_mod(8))
 }
 
-test "a full bus with readings agrees with the model" {
+test "a bus of 64 nodes with readings agrees with the model" {
   _ = compare_for(4000, 64, each(Weather.all), 1, reading_count: 100)
 }
 
@@ -243,14 +242,14 @@ test "they agree on readings that are dropped for each reason, as attempts fail 
 }
 
 test "a small bus whose identifiers keep changing hands agrees with the model" (
-  node_count: FewNodes,
+  node_count: OneToFive,
   weather: Weather,
   seed: Int,
 ) {
   _ = compare_for(3000, node_count, weather, seed, 1 + seed.floor_mod(8), hand_overs: 3)
 }
 
-test "a full bus whose identifiers keep changing hands agrees with the model" {
+test "a bus of 64 nodes whose identifiers keep changing hands agrees with the model" {
   _ = compare_for(4000, 64, each(Weather.all), 1, reading_count: 100, hand_overs: 30)
 }
 

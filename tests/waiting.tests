@@ -1,7 +1,7 @@
 // The bounds on waits, and how the bus keeps to them.
 import boatbus { Bus, Frame, Message, NodeSet, Noise, Schedule }
 import random { Rng }
-import ./helpers { misread_by, refusal, sendings }
+import ./helpers { TwoOrMore, misread_by, refusal, sendings }
 
 test "a message that's alone waits for one frame with all the stuff bits it could have" {
   size = each(0..=8)
@@ -175,10 +175,8 @@ test "a real wait comes within a twentieth of its bound" {
     and bound * 19 / 20 <= wait <= bound
 }
 
-type Crew = Int where 2 <= it <= 64
-
 // Returns a bus that has been through noise, and has then settled. A node may still be silenced.
-fn after_storm(node_count: Crew, edit rng: Rng) -> Bus {
+fn after_storm(node_count: TwoOrMore, edit rng: Rng) -> Bus {
   var bus = Bus(node_count)
   corroded = rng.below(node_count)
   for _ in 0..rng.below(3000) {
@@ -210,7 +208,7 @@ fn after_storm(node_count: Crew, edit rng: Rng) -> Bus {
 }
 
 test "the bounds hold from the bit that a bus settles, for any nodes, frames and calls" (
-  node_count: Crew,
+  node_count: TwoOrMore,
   seed: Int,
 ) {
   var rng = random.new(seed)
@@ -253,7 +251,7 @@ test "the bounds hold from the bit that a bus settles, for any nodes, frames and
 type Source = ordinary | posted | repeated
 
 test "the bounds cover readings, and a repeat that outlasts its bound loses none" (
-  node_count: Crew,
+  node_count: TwoOrMore,
   seed: Int,
 ) {
   var rng = random.new(seed)
