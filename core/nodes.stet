@@ -5,6 +5,9 @@ pub const max_nodes = 64
 pub type Node = Int where 0 <= it < max_nodes
 pub type NodeCount = Int where 0 <= it <= max_nodes
 
+// A node's number in one byte, for a table with an entry for each identifier.
+pub type NodeByte = u8 where it < max_nodes
+
 // Bit n stands for node n.
 pub type Mask = u64
 

@@ -1,11 +1,12 @@
 // The node that each identifier belongs to, and the kind of frame that it carries.
 import ./frame { Id, id_count }
 import ./id_set { IdSet }
-import ./nodes { Node }
+import ./nodes { Node, NodeByte }
 
 pub type FrameKind = ordinary | reading
 
-pub type Owners { by_id: List<Node?>, reading_ids: IdSet = IdSet() } where by_id.size == id_count
+pub type Owners { by_id: List<NodeByte?>, reading_ids: IdSet = IdSet() }
+  where by_id.size == id_count
   claim every id: Id {
     if @by_id[id] is none { not @reading_ids.has(id) }
   }
@@ -48,7 +49,7 @@ pub fn Owners.new() -> Owners {
   Owners { by_id: List.filled(id_count, none) }
 }
 
-pub fn Owners.owner_of(self, id: Id) -> Node? { @by_id[id] }
+pub fn Owners.owner_of(self, id: Id) -> Node? { Int(try @by_id[id]) }
 
 // It's ordinary if the identifier hasn't been used.
 pub fn Owners.kind_of(self, id: Id) -> FrameKind {
@@ -61,25 +62,25 @@ pub fn Owners.reserve(edit self, node: Node, id: Id, kind: FrameKind) fails IdTa
   claim if fails or (old self).owner_of(id) is not none { identical(self, old self) }
   claim if succeeds { @has_reserved(old self, node, id, kind) }
 
-  if @by_id[id] is some(owner) {
+  if @owner_of(id) is some(owner) {
     if owner != node { fail IdTaken { id, owner } }
     if @kind_of(id) != kind { fail WrongKind { id, carries: @kind_of(id) } }
     return
   }
 
-  @by_id[id] = node
+  @by_id[id] = u8(node)
   if kind is :reading { @reading_ids.add(id) }
 }
 
 pub fn Owners.check_owner(self, node: Node, id: Id) fails NotOwner {
-  if @by_id[id] != node { fail NotOwner { id, node } }
+  if @owner_of(id) != node { fail NotOwner { id, node } }
 }
 
 // Gives an identifier to another node. It keeps its kind.
 pub fn Owners.hand_over(edit self, id: Id, to: Node) {
   claim @has_reserved(old self, to, id, (old self).kind_of(id))
 
-  @by_id[id] = to
+  @by_id[id] = u8(to)
 }
 
 pub spec fn Owners.is_reserved(self, node: Node, id: Id, kind: FrameKind) -> Bool {

@@ -24,15 +24,16 @@ pub const longest_pause = unacknowledged_pause
 pub type Pauses {
   // The nodes that sent it.
   sent: Mask = 0,
-  // The nodes that lost its arbitration, at each position of the identifier.
-  lost_at: [Mask; id_bits],
+  // The nodes that lost its arbitration. Plane k has those whose pause would be more than k bits
+  // longer than a sender's, so plane 0 has them all.
+  losers: [Mask; id_bits],
   // The losers that went on to meet an error in it.
   erring_losers: Mask = 0,
   // The senders that were already passive when they missed its acknowledgment.
   unacknowledged: Mask = 0,
 }
 
-pub fn Pauses.new() -> Pauses { Pauses { lost_at: [0; id_bits] } }
+pub fn Pauses.new() -> Pauses { Pauses { losers: [0; id_bits] } }
 
 // Returns the nodes that have to pause. `senders` have started their latest frame, and have neither
 // lost nor sent it.
@@ -49,23 +50,17 @@ pub fn Pauses.longer_than(self, pausing: Mask, bits: Size) -> Mask {
 
   if bits < sender_pause { return pausing }
   if bits >= unacknowledged_pause { return 0 }
-  var longer = @unacknowledged
-  for position, losers in @lost_at {
-    if bits < loser_pause(position) { longer |= losers & @erring_losers }
-  }
-
-  pausing & longer
+  late_losers = @losers.get(bits - sender_pause) else return pausing & @unacknowledged
+  pausing & (@unacknowledged | (late_losers & @erring_losers))
 }
 
 pub fn Pauses.note_sent(edit self, nodes: Mask) { @sent |= nodes }
 
 pub fn Pauses.note_loss(edit self, nodes: Mask, position: IdPosition) {
-  @lost_at[position] |= nodes
+  for k in 0..loser_pause(position) - sender_pause { @losers[k] |= nodes }
 }
 
-pub fn Pauses.note_frame_error(edit self, nodes: Mask) {
-  for position in 0..id_bits { @erring_losers |= nodes & @lost_at[position] }
-}
+pub fn Pauses.note_frame_error(edit self, nodes: Mask) { @erring_losers |= nodes & @losers[0] }
 
 pub fn Pauses.note_missing_ack(edit self, senders: Mask, passive: Mask) {
   @unacknowledged |= senders & passive
@@ -74,7 +69,7 @@ pub fn Pauses.note_missing_ack(edit self, senders: Mask, passive: Mask) {
 // These nodes are done with their latest frame, and with any pause after it.
 pub fn Pauses.forget(edit self, nodes: Mask) {
   @sent &= ~nodes
-  for position in 0..id_bits { @lost_at[position] &= ~nodes }
+  for k in 0..id_bits { @losers[k] &= ~nodes }
   @erring_losers &= ~nodes
   @unacknowledged &= ~nodes
 }

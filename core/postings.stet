@@ -1,13 +1,11 @@
 // Which node posted each identifier's latest reading, and when that reading's lifetime is over.
 import ./frame { Id, id_count }
-import ./nodes { Node, max_nodes }
+import ./nodes { Node, NodeByte }
 import ./outbox { Queued }
 import ./time { Lifetime, end_of_time, time_after }
 import ./timers { Timers }
 
 pub data Posting { node: Node, queued: Queued, lifetime: Lifetime }
-
-type NodeByte = u8 where it < max_nodes
 
 pub type Postings {
   // It's empty until the first posting, so a bus without readings stays quick to make and copy.

@@ -242,7 +242,7 @@ fn Network.choose_senders(edit self, nodes: Mask, starting: Mask) {
   @report(starting, :started)
 }
 
-fn Network.read_frame(edit self, nodes: Mask, reader: Reader, bit: Bit) {
+inline fn Network.read_frame(edit self, nodes: Mask, reader: Reader, bit: Bit) {
   proved require @are_moving(nodes, :frame(reader))
   claim @has_moved(old self, nodes, :frame(reader), bit)
   claim @has_moved_together(old self, nodes, :frame(reader), bit)

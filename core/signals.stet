@@ -26,12 +26,7 @@ type Signal =
 type PassiveFlag { last_bit: Bit = 1, run_length: u8 = 0, has_deferred_fault: Bool }
 
 // Raises an error that's inside a frame, from its start bit to its last.
-inline fn Network.raise_frame_error(
-  edit self,
-  nodes: Mask,
-  error: BusError,
-  charge: Charge = :ordinary,
-) {
+fn Network.raise_frame_error(edit self, nodes: Mask, error: BusError, charge: Charge = :ordinary) {
   proved require charge is not :first_to_flag
 
   @pauses.note_frame_error(nodes)
