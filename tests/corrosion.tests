@@ -18,9 +18,9 @@ fn run_corroded(frames: Size, period: Size, misreads: fn(Int) -> Bool) -> Bus {
   bus
 }
 
-test "a node that misreads at a steady beat can't hold the bus" {
-  beat = each(1..40)
-  expect run_corroded(50, 300, now => now % beat == 0).backlog(0) == 0
+test "a node that misreads at a steady interval can't hold the bus" {
+  interval = each(1..40)
+  expect run_corroded(50, 300, now => now % interval == 0).backlog(0) == 0
 }
 
 test "a receiver that misreads at random doesn't get a healthy sender silenced" {
@@ -117,12 +117,12 @@ test "a sensor that misses the one after five zeros is silenced, and doesn't hol
 // Node 2 meets an error between frames, and flags it as node 0 starts. If that cost node 0 a whole
 // penalty, it would be silenced.
 test "a healthy sender outlasts a node whose flags keep landing on its identifier's stuff bit" {
-  beat = each(17, 22)
+  interval = each(17, 22)
   var bus = Bus(3)
   bus.send(0, Frame(0x011, [1, 2]))
   bus.send(2, Frame(0x010, [1, 2]))
   for now in 0..20_000 {
-    bus.step(if now % beat == 0 { misread_by(2) } else { Noise {} })
+    bus.step(if now % interval == 0 { misread_by(2) } else { Noise {} })
   }
 
   expect bus.backlog(0) == 0
@@ -173,7 +173,7 @@ test "a corroded display gets a sensor silenced if a break has left every health
   expect silencings(events) == [(1, 4131), (0, 8637)]
 }
 
-test "a display that misreads at a steady beat can keep hitting one sensor's frames" {
+test "a display that misreads at a steady interval can keep hitting one sensor's frames" {
   expect silencings(corrode_display(full_bus(4), 1_000_000, now => now % 800 == 0))
     == [(0, 704_814)]
 }
