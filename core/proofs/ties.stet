@@ -18,15 +18,12 @@ spec fn Network.has_no_tie(self) -> Bool {
   opaque
 
   every a: Node {
-    every b: Node { @are_apart(a, b) }
-  }
-}
-
-// Whether these nodes are at different bits of their frames, if both are sending one identifier.
-spec fn Network.are_apart(self, a: Node, b: Node) -> Bool {
-  if @state_of(a).attempt() is some(one) and @state_of(b).attempt() is some(other) {
-    one.phase.has_begun()
-      and (a == b or one.frame.id != other.frame.id or one.phase.is_apart_from(other.phase))
+    every b: Node {
+      if @state_of(a).attempt() is some(one) and @state_of(b).attempt() is some(other) {
+        one.phase.has_begun()
+          and (a == b or one.frame.id != other.frame.id or one.phase.is_apart_from(other.phase))
+      }
+    }
   }
 }
 
@@ -66,14 +63,6 @@ spec fn NodeState.has_advanced(self, before: NodeState, bit: Bit) -> Bool {
   } else {
     attempt.phase == :frame(Reader()) and @outbox.drop_reason() is none
   }
-}
-
-spec fn Network.has_advanced(self, before: Network, node: Node, level: Bit, misread: Mask) -> Bool {
-  (state, earlier) = (@state_of(node), before.state_of(node))
-  state.attempt() is none
-    or (state.is_sound()
-      and earlier.is_sound()
-      and state.has_advanced(earlier, as_read(level, misread, node)))
 }
 
 spec fn Phase.comes_after(self, before: Phase, bit: Bit) -> Bool {
@@ -153,40 +142,33 @@ proof fn starters_differ(network: Network, a: Node, b: Node) {
   }
 }
 
-// Each of the two attempts has either just started or moved on, which makes four cases.
-proof fn pair_stays_apart(
-  before: Network,
-  after: Network,
-  a: Node,
-  b: Node,
-  level: Bit,
-  misread: Mask,
-) {
+proof fn advancing_makes_no_tie(before: Network, after: Network, level: Bit, misread: Mask) {
   require before.has_no_tie()
-  require after.has_advanced(before, a, level, misread),
-    after.has_advanced(before, b, level, misread)
-  claim after.are_apart(a, b)
+  require every node: Node {
+    (state, earlier) = (after.state_of(node), before.state_of(node))
+    state.attempt() is none
+      or (state.is_sound()
+        and earlier.is_sound()
+        and state.has_advanced(earlier, as_read(level, misread, node)))
+  }
 
-  // An importer has no saved proofs, and its release can miss this one without these steps.
-  if after.state_of(a).attempt() is not none and after.state_of(b).attempt() is not none {
+  claim after.has_no_tie()
+
+  prove Phase.frame(Reader()).has_begun()
+
+  // An importer has no saved proofs, and can miss this one unless it takes a pair at a time.
+  prove every a: Node {
+    every b: Node {
+      if after.state_of(a).attempt() is some(one) and after.state_of(b).attempt() is some(other) {
+        one.phase.has_begun()
+          and (a == b or one.frame.id != other.frame.id or one.phase.is_apart_from(other.phase))
+      }
+    }
+  } by {
     unfold before.has_no_tie()
-    prove Phase.frame(Reader()).has_begun()
     attempt_moves_on(after.state_of(a), before.state_of(a), as_read(level, misread, a))
     attempt_moves_on(after.state_of(b), before.state_of(b), as_read(level, misread, b))
     starters_differ(after, a, b)
-  }
-}
-
-proof fn advancing_makes_no_tie(before: Network, after: Network, level: Bit, misread: Mask) {
-  require before.has_no_tie()
-  require every node: Node { after.has_advanced(before, node, level, misread) }
-  claim after.has_no_tie()
-
-  // Taking one pair at a time keeps this proof quick, and steady in an importer's release.
-  prove every a: Node {
-    every b: Node { after.are_apart(a, b) }
-  } by {
-    pair_stays_apart(before, after, a, b, level, misread)
   }
 }
 
@@ -204,9 +186,6 @@ proof fn waiting_makes_no_tie(before: Network, after: Network) {
 proof fn senders_never_tie(network: Network, a: Node, b: Node) {
   require network.is_sound()
   claim a == b or not network.state_of(a).is_tied_with(network.state_of(b))
-
-  // Without this step, the proof needs a long search.
-  prove network.are_apart(a, b)
 
   if network.state_of(a).attempt() is some(attempt) {
     prove attempt.phase.is_sending(attempt.frame) and not attempt.phase.is_apart_from(attempt.phase)
