@@ -365,6 +365,10 @@ pub fn Bus.run(edit self, bits: Size) fails OutOfTime {
   // A silenced node doesn't start, send or receive a frame.
   claim every node: Node { @state_of(node).has_kept_silence((old self).state_of(node)) }
   claim @network.has_kept_order(old @network)
+
+  // Bus claims this already, but an importer needs it here to prove that a next step never panics.
+  claim @network.is_sound() and @network.is_up_to_date()
+
   claim if old @now + bits <= Int.max_value() {
     succeeds and @now == old @now + bits
   } else {
