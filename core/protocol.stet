@@ -242,7 +242,7 @@ fn Network.choose_senders(edit self, nodes: Mask, starting: Mask) {
   @report(starting, :started)
 }
 
-inline fn Network.read_frame(edit self, nodes: Mask, reader: Reader, bit: Bit) {
+fn Network.read_frame(edit self, nodes: Mask, reader: Reader, bit: Bit) {
   proved require @are_moving(nodes, :frame(reader))
   claim @has_moved(old self, nodes, :frame(reader), bit)
   claim @has_moved_together(old self, nodes, :frame(reader), bit)
@@ -262,6 +262,9 @@ inline fn Network.read_frame(edit self, nodes: Mask, reader: Reader, bit: Bit) {
         and identical(@faults, old @faults)
     }
   }
+
+  // Inside `read_wire`, this would slow the bits of every other phase, such as idle ones.
+  hint.no_inline()
 
   senders = nodes & @senders
   drivers = @frame_drivers(senders, reader)
