@@ -37,22 +37,33 @@ def make_programs(package, project, command):
         subprocess.run(["stet", command, file, "-o", name], cwd=project, check=True)
 
 
-def finish(process):
-    """Returns a program's seconds of processor time, and the lines that it printed."""
-    lines = process.stdout.read().splitlines()
-    _, status, usage = os.wait4(process.pid, 0)
-    if status != 0:
-        sys.exit(f"{process.args} failed")
-    return usage.ru_utime + usage.ru_stime, lines
+def race(programs):
+    """Runs them at once, each printing to a .txt file, and returns their processor times."""
+    processes = []
+    for program in programs:
+        with program.with_suffix(".txt").open("w") as output:
+            processes.append(subprocess.Popen(program, stdout=output))
+
+    seconds = {}
+    while len(seconds) < len(processes):
+        # Once one has ended, this loop spins in its place, so that the other still shares the core.
+        pid, status, usage = os.wait3(os.WNOHANG if seconds else 0)
+        if pid == 0:
+            continue
+        if status != 0:
+            sys.exit(f"{programs[0].name} failed")
+        seconds[pid] = usage.ru_utime + usage.ru_stime
+
+    return [seconds[process.pid] for process in processes]
 
 
 def keeps_up(old, new):
-    processes = [subprocess.Popen(path, stdout=subprocess.PIPE, text=True) for path in (old, new)]
-    (old_time, old_lines), (new_time, new_lines) = map(finish, processes)
+    old_time, new_time = race([old, new])
     change = new_time / old_time - 1
     print(f"{new.name}: {old_time:.2f} s before, {new_time:.2f} s now, {change:+.1%}")
 
     # main.stet prints a rate for each of its parts, which sharing the core halves.
+    old_lines, new_lines = (p.with_suffix(".txt").read_text().splitlines() for p in (old, new))
     for before, now in zip(old_lines, new_lines):
         if before != now:
             print(f"  before: {before}\n     now: {now}")
