@@ -4,7 +4,6 @@ part network, protocol, signals, restarting, shortcuts, post_and_drop
 part node_state, rule_sets, freshness, traffic, voyage
 part proofs/moving, proofs/in_step, proofs/order, proofs/refreshing, proofs/ties, proofs/winner
 
-import hint
 import ./arbitration
 import ./claimed
 import ./deliveries { Delivery, are_orderly, free_after }

@@ -48,9 +48,6 @@ fn Network.fire_timers(edit self) {
   claim @has_only_refreshed(old self) and @is_up_to_date() and @now < @next_timer()
   claim @has_posted_beats(old self)
 
-  // Few bits have a timer, and inside `step` this would slow them all.
-  hint.no_inline()
-
   // Each identifier has at most one beat in a bit, and one expiry.
   for fired in 0..id_count {
     invariant @has_only_refreshed(old self) and @is_up_to_date()

@@ -242,6 +242,7 @@ fn Network.choose_senders(edit self, nodes: Mask, starting: Mask) {
   @report(starting, :started)
 }
 
+// It isn't `inline`, since that slows the bits of every other phase, such as idle ones.
 fn Network.read_frame(edit self, nodes: Mask, reader: Reader, bit: Bit) {
   proved require @are_moving(nodes, :frame(reader))
   claim @has_moved(old self, nodes, :frame(reader), bit)
@@ -262,9 +263,6 @@ fn Network.read_frame(edit self, nodes: Mask, reader: Reader, bit: Bit) {
         and identical(@faults, old @faults)
     }
   }
-
-  // Inside `read_wire`, this would slow the bits of every other phase, such as idle ones.
-  hint.no_inline()
 
   senders = nodes & @senders
   drivers = @frame_drivers(senders, reader)

@@ -7,6 +7,7 @@ part of bus
 const longest_frame_bits = 135
 
 // Reads a bit in place, if it's from the body of a frame that has won. Returns false if it isn't.
+// Most bits of a busy bus are read here, and without `inline` some programs pay a call for each.
 inline fn Network.continue_frame(edit self, bit: Bit) -> Bool {
   proved require @is_sound()
   proved require if @groups is [group] {
